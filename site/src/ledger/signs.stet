@@ -54,7 +54,7 @@ pub fn solve(terms: [Term], change: Int, steps: Int = step_limit) -> Solution {
     every moves: List<Int> { not fits(terms, moves, change) }
   }
 
-  claim if result is :solved(settled) {
+  claim if result is :solved(_) {
     any moves: List<Int> { fits(terms, moves, change) }
   }
 

@@ -1,0 +1,108 @@
+// Cuts the rows at each printed balance, and checks every piece against the balances at its ends.
+import ./row { Balance, Row }
+import ./signs { Term, agrees, fits }
+
+pub type Verdict =
+  | verified
+  // More than one choice of signs fits, or the search couldn't rule that out.
+  | ambiguous
+  // There were too many choices to find one that fits, or to be sure that none does.
+  | too_many
+  // No choice of signs fits.
+  | differs
+  // A balance is missing at one end, so there's nothing to check against.
+  | unchecked
+
+// The rows between two balances. `moves` has each row's amount with its sign, if that's settled.
+pub type Stretch {
+  pub readonly opening: Balance?,
+  pub readonly rows: List<Row>,
+  pub readonly closing: Balance?,
+  pub readonly moves: List<Int?>,
+  pub readonly verdict: Verdict,
+}
+  // A move is always its row's amount, in or out.
+  claim @moves.size == @rows.size
+  claim every i in 0..@rows.size {
+    if @moves[i] is some(move) { move.abs() == @rows[i].amount() }
+  }
+  // A verified stretch carries its opening balance to its closing balance, to the cent.
+  claim if @verdict is :verified {
+    @opening is some(from)
+      and @closing is some(to)
+      and @moves.all(move => move is not none)
+      and from.cents + @moves.sum(move => move else 0) == to.cents
+  }
+  // No sign is ever picked while another choice fits too.
+  claim if @opening is some(from) and @closing is some(to) {
+    every choice: List<Int> {
+      if fits(terms_of(@rows), choice, to.cents - from.cents) { agrees(@moves, choice) }
+    }
+  }
+  // Where the balances haven't shown a choice that fits, only printed and answered signs are used.
+  claim if @verdict is :too_many | :differs | :unchecked { @moves == known_moves(@rows) }
+  // A difference is never a false alarm.
+  claim if @verdict is :differs {
+    @opening is some(from)
+      and @closing is some(to)
+      and every choice: List<Int> { not fits(terms_of(@rows), choice, to.cents - from.cents) }
+  }
+
+pub fn terms_of(rows: [Row]) -> List<Term> { rows.map(row => row.term()) }
+
+fn known_moves(rows: [Row]) -> List<Int?> { rows.map(row => row.term().known_move()) }
+
+pub fn Stretch.new(opening: Balance?, take rows: List<Row>, closing: Balance?) -> Stretch {
+  claim result.opening == opening and result.rows == rows and result.closing == closing
+  claim (result.verdict is :unchecked) == (opening is none or closing is none)
+
+  (some(from), some(to)) = (opening, closing)
+    else return Stretch { opening, closing, moves: known_moves(rows), rows, verdict: :unchecked }
+
+  (moves, verdict): (List<Int?>, Verdict) = match signs.solve(
+    terms_of(rows),
+    to.cents - from.cents,
+  ) {
+    :solved(settled) if settled.all(move => move is not none) => (settled, :verified)
+    :solved(settled) => (settled, :ambiguous)
+    :too_many => (known_moves(rows), :too_many)
+    :impossible => (known_moves(rows), :differs)
+  }
+
+  Stretch { opening, rows, closing, moves, verdict }
+}
+
+spec fn rows_in(stretches: [Stretch]) -> [Row] { stretches.flat_map(stretch => stretch.rows) }
+
+spec fn is_chained(stretches: [Stretch]) -> Bool {
+  every i in 1..stretches.size { stretches[i].opening == stretches[i - 1].closing }
+}
+
+// Every row is in exactly one stretch, and each stretch opens where the last one closed.
+pub fn stretches_of(rows: [Row]) -> List<Stretch> {
+  claim rows_in(result) == rows and is_chained(result)
+
+  var stretches = List<Stretch>(), pending = List<Row>()
+  for at, row in rows {
+    invariant rows_in(stretches) + pending == rows[..at] and is_chained(stretches)
+
+    close_at(edit stretches, edit pending, row.before)
+    pending.push(row)
+    close_at(edit stretches, edit pending, row.after)
+  }
+
+  if not pending.is_empty() { close(edit stretches, edit pending, none) }
+  stretches
+}
+
+fn close_at(edit stretches: List<Stretch>, edit pending: List<Row>, balances: [Balance]) {
+  claim rows_in(stretches) + pending == rows_in(old stretches) + old pending
+  claim if is_chained(old stretches) { is_chained(stretches) }
+
+  for balance in balances { close(edit stretches, edit pending, balance) }
+}
+
+fn close(edit stretches: List<Stretch>, edit pending: List<Row>, balance: Balance?) {
+  opening = stretches.last()?.closing
+  stretches.push(Stretch(opening, replace(edit pending, []), balance))
+}
