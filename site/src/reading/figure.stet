@@ -1,0 +1,61 @@
+// Sums of money as banks print them: 1,234.56, 1.234,56, (12.00), £3.50-, 12.00CR and so on.
+import ../ledger/row { Cents }
+
+// What a figure has in place of a sign. Its meaning depends on the kind of account.
+pub type Marker = plain | minus | plus | credit | debit
+
+pub data Figure { text: Text, cents: Cents, marker: Marker = :plain }
+
+// The longer symbols come first, so that the $ isn't taken out of them.
+const symbols: List<Text> = ["US$", "NZ$", "A$", "C$", "R$", "$", "£", "€", "¥", "₹"]
+
+// Reads one word. It needs its two decimals, or every shop number and reference would be money.
+pub fn read_figure(word: Str) -> Figure? {
+  if not word.has('.') and not word.has(',') { return none }
+  bare = without_symbols(word).replace("−", "-").replace("–", "-").replace("’", "'").upper_ascii()
+  (number, marker) = split_marker(bare)
+  Figure { text: word, cents: try read_cents(number), marker }
+}
+
+// Reads a marker that stands apart from its figure, as in "12.00 CR".
+pub table read_marker(word: Str) -> Marker? {
+  "CR" or "Cr" or "cr" or "C"         => :credit
+  "DR" or "Dr" or "dr" or "D" or "OD" => :debit
+  else                                => none
+}
+
+// Whether the word is a currency symbol, or the dash that stands for an empty column.
+pub fn is_filler(word: Str) -> Bool { word is "-" | "–" | "—" | "|" or symbols.has(word) }
+
+fn without_symbols(word: Str) -> Text {
+  symbol = symbols.first_where(it => word.contains(it)) else return word
+  word.replace_first(symbol, "")
+}
+
+fn split_marker(word: Str) -> (Str, Marker) {
+  if word.strip_prefix("(")?.strip_suffix(")") is some(inner) { return (inner, :minus) }
+  if word.strip_prefix("-") is some(rest) { return (rest, :minus) }
+  if word.strip_suffix("-") is some(rest) { return (rest, :minus) }
+  if word.strip_prefix("+") is some(rest) { return (rest, :plus) }
+  if word.strip_suffix("+") is some(rest) { return (rest, :plus) }
+  if word.strip_suffix("CR") is some(rest) { return (rest, :credit) }
+  if word.strip_suffix("DR") is some(rest) { return (rest, :debit) }
+  if word.strip_suffix("OD") is some(rest) { return (rest, :debit) }
+  (word, :plain)
+}
+
+fn read_cents(number: Str) -> Cents? {
+  point = number.size - 3
+  if point < 0 or number[point] is not '.' | ',' { return none }
+  whole = try without_separators(number[..point], if number[point] == '.' { ',' } else { '.' })
+  Cents.of(try (whole + number[point + 1..]).parse_digits(10))
+}
+
+// Groups of two are for lakhs and crores, as in 12,34,567.
+fn without_separators(whole: Str, separator: Ascii) -> Text? {
+  groups =
+    whole.replace("'", " ").replace("{Char(separator)}", " ").split(' ').list().map(it => Text(it))
+  [first, .., last] = groups else return whole
+  is_grouped = 1 <= first.size <= 3 and last.size == 3 and groups[1..].all(it => it.size is 2 | 3)
+  if is_grouped { groups.join("") } else { none }
+}
