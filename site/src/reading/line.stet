@@ -1,0 +1,122 @@
+// Takes one line apart into a date, some words, and the figures at its end.
+import ./figure { Figure, is_filler, read_figure, read_marker }
+import ./pencil { Pencil, split_mark }
+import ./phrases { Label }
+import ./printed_date { LooseYears, PrintedDate, read_date }
+
+// The habits of one statement. Each would misread a statement that doesn't have it.
+pub data Style {
+  years: LooseYears = :any_length,
+  // 24/7 is a date.
+  has_short_dates: Bool = true,
+  // The date is followed by another, for the day that the transaction was posted.
+  has_second_dates: Bool = false,
+  // 1 234,56 is one figure.
+  has_spaced_thousands: Bool = false,
+  // It has been through a spreadsheet, which made 3.50 into 3.5.
+  has_short_cells: Bool = false,
+  // A code such as EUR that's printed beside the figures.
+  currency: Text? = none,
+}
+
+// There are at most two `figures`, which are an amount and then a balance.
+pub data Line {
+  number: Int,
+  date: PrintedDate?,
+  date_text: Text,
+  words: List<Text>,
+  figures: List<Figure>,
+  pencil: Pencil?,
+}
+
+pub fn Line.is_blank(self) -> Bool { @date is none and @words.is_empty() and @figures.is_empty() }
+
+// The line may have totals before its balance, but a sale at a New Balance shop has a date.
+pub fn Line.label(self) -> Label? {
+  if @date is not none and phrases.plain(@words).has("new") { return none }
+  phrases.label_of(@words)
+}
+
+pub fn read_line(number: Int, text: Str, style: Style) -> Line {
+  (bare, pencil) = split_mark(text)
+  words = if style.has_short_cells { words_of(with_cents(bare)) } else { words_of(bare) }
+  date = leading_date(words, style)
+
+  var start = date?.word_count else 0
+  if date is not none and style.has_second_dates {
+    start += leading_date(words[start..], style)?.word_count else 0
+  }
+
+  var rest = words[start..].list()
+  figures = take_figures(edit rest, style)
+  Line { number, date, date_text: words[..start].join(" "), words: rest, figures, pencil }
+}
+
+pub fn words_of(text: Str) -> List<Text> {
+  var spaced = Text(text)
+  for space in ["\u{a0}", "\u{202f}", "\u{2009}", "\u{feff}"] {
+    spaced = spaced.replace(space, " ")
+  }
+
+  spaced.words().list().map(word => Text(word))
+}
+
+// Puts back the zeros that a spreadsheet dropped from the last two cells.
+pub fn with_cents(text: Str) -> Text {
+  var cells = text.split_text("\t").map(cell => Text(cell.trim())).filter(cell => cell != "")
+  if cells.size < 3 { return text }
+  for edit cell in cells.last_items(2) {
+    zeros = ["0", ".00"].first_where(it => read_figure("{cell}{it}") is not none) else continue
+    cell.add(zeros)
+  }
+
+  cells.join("\t")
+}
+
+fn leading_date(words: [Text], style: Style) -> PrintedDate? {
+  date = try read_date(words, style.years)
+  if date.shape == :numeric and date.year is none and not style.has_short_dates { return none }
+  date
+}
+
+fn take_figures(edit words: List<Text>, style: Style) -> List<Figure> {
+  last = take_figure(edit words, style) else return []
+  amount = take_figure(edit words, style) else return [last]
+
+  // Where both columns are printed, the empty one is 0.00. Any other third figure is description.
+  var shorter = copy words
+  if take_figure(edit shorter, style) is some(first) and (first.cents == 0 or amount.cents == 0) {
+    words = shorter
+    return [if amount.cents == 0 { first } else { amount }, last]
+  }
+
+  [amount, last]
+}
+
+// Removes the figure at the end of `words`, if there is one, with its symbol and its marker.
+fn take_figure(edit words: List<Text>, style: Style) -> Figure? {
+  var end = without_filler(words, style)
+  marker = read_marker(try words[..end].last())
+  marker_text = if marker is none { "" } else { " {words[end - 1]}" }
+  if marker is not none { end = without_filler(words[..end - 1], style) }
+
+  var figure = try read_figure(try words[..end].last())
+  end -= 1
+  while style.has_spaced_thousands and end > 0 and starts_with_three_digits(figure.text) {
+    figure = read_figure("{words[end - 1]} {figure.text}") else break
+    end -= 1
+  }
+
+  words.truncate(without_filler(words[..end], style))
+  Figure { ..figure, text: figure.text + marker_text, marker: marker else figure.marker }
+}
+
+// Returns how many words are left without the filler at their end.
+fn without_filler(words: [Text], style: Style) -> Size {
+  last = words.find_last_where(word => not is_filler(word) and style.currency != word) else return 0
+  last + 1
+}
+
+fn starts_with_three_digits(text: Str) -> Bool {
+  text.bytes.find_where(byte => not byte.is_digit()) == 3
+}

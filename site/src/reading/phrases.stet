@@ -1,0 +1,88 @@
+// The words that banks print round their transactions.
+import ./printed_date { read_month }
+
+pub type Label = opening | closing | running
+
+const labels: List<(Text, Label)> = [
+  ("opening balance", :opening),
+  ("beginning balance", :opening),
+  ("starting balance", :opening),
+  ("start balance", :opening),
+  ("previous balance", :opening),
+  ("previous statement balance", :opening),
+  ("balance from previous statement", :opening),
+  ("closing balance", :closing),
+  ("ending balance", :closing),
+  ("end balance", :closing),
+  ("new balance", :closing),
+  ("balance brought forward", :running),
+  ("balance carried forward", :running),
+  ("balance forward", :running),
+  ("balance b/f", :running),
+  ("balance c/f", :running),
+  ("brought forward", :running),
+  ("carried forward", :running),
+  ("balance", :running),
+]
+
+const column_words = split("""
+  date post posted posting trans transaction transactions type description details particulars
+  reference ref amount balance running money paid in out debit debits credit credits payment
+  payments receipts deposit deposits withdrawal withdrawals withdrawn value and
+  """)
+
+const total_words = split("""
+  total totals subtotal turnover deposits withdrawals payments receipts credits debits purchases
+  money limit minimum available rate
+  """)
+
+// These only make a total along with one of `total_words`. Alone, INTEREST is a transaction.
+const other_total_words = split("""
+  in out paid and other of for this the page period year to date fees charges interest charged
+  payment due amount balance credit overdraft arranged additions subtractions transaction
+  """)
+
+pub const currency_codes = split("USD EUR GBP CAD AUD NZD CHF JPY SEK NOK DKK PLN CZK INR ZAR SGD")
+
+// Returns the kind of balance that the words name. "Balance transfer" isn't one.
+pub fn label_of(words: [Text]) -> Label? {
+  phrase = plain(words).filter(word => not is_beside_label(word)).join(" ")
+  labels.first_where(((known, _)) => known == phrase).map(((_, label)) => label)
+}
+
+pub fn is_column_heading(words: [Text]) -> Bool {
+  names = plain(words)
+  names.size >= 3 and names.has("date") and names.all(word => column_words.has(word))
+}
+
+pub fn is_total(words: [Text]) -> Bool {
+  names = plain(words)
+  names.join(" ").contains("opening balance")
+    or (names.any(word => total_words.has(word))
+      and names.all(word => total_words.has(word) or other_total_words.has(word)))
+}
+
+// Page numbers, "continued overleaf" and the small print, which is wordier than any description.
+pub fn is_page_furniture(words: [Text]) -> Bool {
+  match plain(words) {
+    ["page" | "sheet"] | ["page" | "sheet", "of"] | ["continued", ..] => true
+    names => names.size > 11 or is_column_heading(words)
+  }
+}
+
+// As in "Your opening balance on 1 March 2026 (GBP)".
+fn is_beside_label(word: Str) -> Bool {
+  word is "your" | "on" | "at" | "as" | "of"
+    or read_month(word) is not none
+    or currency_codes.has(word.upper_ascii())
+}
+
+// Returns the words in lower case, without their punctuation, and without numbers or dates.
+pub fn plain(words: [Text]) -> List<Text> {
+  words
+    .map(word => word.trim_chars(ascii_set(".,:;()*-/&")).lower_ascii())
+    .filter(word => word.bytes.any(byte => byte is 'a'..='z') and not word[0].is_digit())
+    .map(word => Text(word.trim_suffix("(£").trim_suffix("($").trim_suffix("(€")))
+}
+
+fn split(text: Str) -> List<Text> { text.words().list().map(word => Text(word)) }

@@ -1,0 +1,16 @@
+expect label_of(split("OPENING BALANCE")) == :opening
+expect label_of(split("Your closing balance on 31st March 2026 (GBP):")) == :closing
+expect label_of(split("Balance b/f")) == :running
+expect label_of(split("BALANCE TRANSFER")) is none
+expect label_of(split("NEW BALANCE ATHLETICS")) is none
+
+expect is_column_heading(split("Date Description Money out (£) Money in(£) Balance"))
+expect not is_column_heading(split("PAYMENT IN CREDIT"))
+
+expect is_total(split("Total money in"))
+expect is_total(split("Arranged overdraft limit"))
+expect not is_total(split("TOTAL PETROL STATION"))
+expect not is_total(split("INTEREST PAID"))
+
+expect is_page_furniture(split("Page 2 of 3"))
+expect not is_page_furniture(split("PAGE ONE BOOKS"))

@@ -1,0 +1,71 @@
+// Learns a statement's habits from a first reading, and then reads its lines with them.
+import ./figure { read_figure }
+import ./line { Line, Style, read_line, with_cents, words_of }
+import ./phrases { currency_codes }
+import ./pencil { split_mark }
+import ./printed_date { read_date, read_month }
+
+pub fn read_lines(text: Str) -> List<Line> {
+  texts = text.split_text("\n")
+  style = style_of(texts)
+  var lines = List<Line>(), year: Int? = none, has_begun = false
+  for index, each in texts {
+    var line = read_line(index + 1, each, style)
+    if style.years == :four_digits and line.date?.year is some(printed) and is_transaction(line) {
+      // Where few lines have a year, "3 Jan 2020 VISION" may well be an optician.
+      is_likely = if year is some(last) { 0 <= printed - last <= 1 } else { not has_begun }
+      if not is_likely {
+        line = read_line(index + 1, each, Style { ..style, years: :never_read })
+      }
+    }
+
+    year = line.date?.year else year
+    has_begun = has_begun or (line.date is not none and is_transaction(line))
+    lines.push(line)
+  }
+
+  lines
+}
+
+fn is_transaction(line: Line) -> Bool { not line.words.is_empty() and line.label() is none }
+
+fn style_of(texts: [Str]) -> Style {
+  currency = currency_of(texts)
+  lines = texts.map(text => read_line(0, text, Style { has_spaced_thousands: true, currency }))
+  dated = lines.filter(line => line.date is not none)
+  with_years = dated.count(line => line.date?.year is not none)
+  short = dated.count(line => line.date?.shape == :numeric and line.date?.year is none)
+  Style {
+    years: if 2 * with_years > dated.size { :any_length } else { :four_digits },
+    has_short_dates: 3 * short >= dated.size,
+    has_second_dates: 2 * dated.count(line => read_date(line.words) is not none) > dated.size,
+    has_spaced_thousands: lines.any(has_spaced_balance),
+    has_short_cells: texts.any(ends_in_short_cell),
+    currency,
+  }
+}
+
+// A number before an amount may be a shop's, but one before a balance can only be its thousands.
+fn has_spaced_balance(line: Line) -> Bool {
+  last = line.figures.last() else return false
+  is_balance = line.figures.size == 2 or line.label() is not none
+  is_balance
+    and last.text.bytes.find(' ') is some(at)
+    and last.text[at + 1].is_digit()
+    and not is_after_month(line)
+}
+
+// In "Balance on March 31 250.00", the 31 is a day.
+fn is_after_month(line: Line) -> Bool {
+  line.figures.size == 1 and line.words.last() is some(word) and read_month(word) is not none
+}
+
+fn ends_in_short_cell(text: Str) -> Bool {
+  (bare, _) = split_mark(text)
+  words_of(with_cents(bare)).last() != words_of(bare).last()
+}
+
+fn currency_of(texts: [Str]) -> Text? {
+  priced = texts.map(words_of).filter(words => words.any(word => read_figure(word) is not none))
+  currency_codes.first_where(code => 2 * priced.count(words => words.has(code)) > priced.size)
+}
