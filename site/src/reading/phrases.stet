@@ -66,8 +66,13 @@ pub fn is_total(words: [Text]) -> Bool {
 pub fn is_page_furniture(words: [Text]) -> Bool {
   match plain(words) {
     ["page" | "sheet"] | ["page" | "sheet", "of"] | ["continued", ..] => true
+    ["statement", "period" | "date" | "for", ..] | ["account", "number", ..] => true
     names => names.size > 11 or is_column_heading(words)
   }
+}
+
+pub fn is_range_word(word: Str) -> Bool {
+  word.lower_ascii() is "to" | "through" | "thru" | "until" | "-" | "–" | "—"
 }
 
 // As in "Your opening balance on 1 March 2026 (GBP)".

@@ -1,0 +1,187 @@
+// Gathers each transaction from the lines that it's scattered over.
+import ./figure { Figure }
+import ./layout { Kind, Layout, layout_of }
+import ./line { Line }
+import ./pencil { Pencil }
+import ./phrases { Label }
+import ./printed_date { PrintedDate }
+
+// More lines than this under an amount are the page's footer.
+const max_continuation = 4
+
+// What became of a line.
+pub type Role =
+  | blank
+  | transaction
+  | description
+  | balance
+  | set_aside
+  | skipped
+  | no_amount
+  | no_date
+
+pub data PrintedBalance { line: Int, figure: Figure, label: Label = :running }
+
+// `line` is the one that has the amount.
+pub data Draft {
+  line: Int,
+  date: PrintedDate,
+  description: Text,
+  amount: Figure,
+  balance: PrintedBalance?,
+  pencil: Pencil?,
+}
+
+pub type Item = transaction(Draft) | balance(PrintedBalance)
+
+// The items are in the order that they're printed in, and there's a role for each line.
+pub data Gathered { items: List<Item>, roles: List<Role> }
+
+type Gatherer {
+  layout: Layout,
+  items: List<Item> = [],
+  roles: List<Role>,
+  // Banks often print the date only on a day's first transaction.
+  date: PrintedDate? = none,
+  // Lines of text that may belong to the last amount, or to the next.
+  waiting: List<Line> = [],
+  // Nothing has come between the last transaction and the waiting lines.
+  can_continue: Bool = false,
+  is_past_closing: Bool = false,
+  // A balance's name, whose figure may be on the next line.
+  label: Label? = none,
+}
+
+pub fn gather(lines: [Line]) -> Gathered {
+  layout = layout_of(lines)
+  var gatherer = Gatherer { layout, roles: List.filled(lines.size, Role.set_aside) }
+  for at, line in lines {
+    gatherer.read(line, layout.kinds[at], is_heading: at < layout.body_start)
+  }
+
+  gatherer.flush()
+  Gathered { items: gatherer.items, roles: gatherer.roles }
+}
+
+pub fn drafts_of(items: [Item]) -> List<Draft> {
+  items.filter_map(item => if item is :transaction(draft) { some(draft) } else { none })
+}
+
+fn Gatherer.read(edit self, line: Line, kind: Kind, is_heading: Bool = false) {
+  label = if kind == :blank { @label } else { @label.take() }
+  match kind {
+    :skipped => @set_role(line, :skipped)
+    :blank => {
+      @set_role(line, :blank)
+      if not @layout.is_double_spaced { @interrupt() }
+    }
+    :label(name) => @read_balance(line, name)
+    :amount if label is some(name) and is_lone_figure(line) => @read_balance(line, name)
+    _ if is_heading => {}
+    // Under "3 Mar AMAZON", a line such as "PAYMENTS 30.00" isn't a total.
+    :total if @has_begun_transaction() => @read_amount(line)
+    :furniture | :total => @interrupt()
+    :text => {
+      @note_date(line)
+      @waiting.push(line)
+    }
+    :amount => @read_amount(line)
+  }
+}
+
+fn Gatherer.read_balance(edit self, line: Line, label: Label) {
+  figure = line.figures.last() else {
+    @label = label
+    return
+  }
+
+  if label == :running and line.date is none and @take_as_balance(line) { return }
+  @note_date(line)
+  @interrupt()
+  @is_past_closing = label == :closing
+  @items.push(:balance(PrintedBalance { line: line.number, figure, label }))
+  @set_role(line, :balance)
+}
+
+fn Gatherer.read_amount(edit self, line: Line) {
+  if is_lone_figure(line) and line.pencil is none and @take_as_balance(line) { return }
+  @note_date(line)
+  if @is_past_closing and line.figures.size == 1 and line.pencil is none { return }
+  if @layout.is_amount_first and not line.words.is_empty() { @flush_unless_dated() }
+  date = @date else {
+    @set_role(line, :no_date)
+    return
+  }
+
+  above = replace(edit @waiting, [])
+  for each in above { @set_role(each, :description) }
+  @set_role(line, :transaction)
+  @can_continue = true
+  @items.push(:transaction(Draft {
+    line: line.number,
+    date,
+    description: (above.flat_map(all_words) + line.words).join(" "),
+    amount: line.figures[0],
+    balance: line.figures.get(1).map(figure => PrintedBalance { line: line.number, figure }),
+    pencil: line.pencil,
+  }))
+}
+
+// Gives the line's figure to the transaction just above it, if that has no balance yet.
+fn Gatherer.take_as_balance(edit self, line: Line) -> Bool {
+  if not @can_continue or not @waiting.is_empty() { return false }
+  figure = line.figures.last() else return false
+  if edit @items.last() is some(:transaction(draft)) and draft.balance is none {
+    draft.balance = PrintedBalance { line: line.number, figure }
+    @set_role(line, :balance)
+    return true
+  }
+
+  false
+}
+
+// A date ends whatever came before it.
+fn Gatherer.note_date(edit self, line: Line) {
+  date = line.date else return
+  @flush()
+  @date = date
+  @can_continue = false
+  @is_past_closing = false
+}
+
+// A transaction that has begun goes on over a blank line or a page break. Other text doesn't.
+fn Gatherer.interrupt(edit self) {
+  @flush_unless_dated()
+  @can_continue = false
+}
+
+fn Gatherer.flush_unless_dated(edit self) {
+  if @waiting.first()?.date is none { @flush() }
+}
+
+// The waiting lines won't get an amount, so they continue the last transaction if they can.
+fn Gatherer.flush(edit self) {
+  if @has_begun_transaction() and not @items.is_empty() { @set_role(copy @waiting[0], :no_amount) }
+  lines = replace(edit @waiting, [])
+  if not @can_continue { return }
+  for line in lines.first_items(max_continuation) {
+    if edit @items.last() is some(:transaction(draft)) {
+      draft.description = "{draft.description} {all_words(line).join(" ")}".trim()
+    }
+
+    @set_role(line, :description)
+  }
+}
+
+fn Gatherer.has_begun_transaction(self) -> Bool {
+  @waiting.first()?.date is not none and @waiting.any(line => not line.words.is_empty())
+}
+
+fn Gatherer.set_role(edit self, line: Line, role: Role) { @roles[line.number - 1] = role }
+
+fn is_lone_figure(line: Line) -> Bool {
+  line.date is none and line.words.is_empty() and line.figures.size == 1
+}
+
+// A line of text may end in a foreign price.
+fn all_words(line: Line) -> List<Text> { line.words + line.figures.map(figure => figure.text) }

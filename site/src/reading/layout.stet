@@ -1,0 +1,95 @@
+// Says what kind of thing each line is, and how the statement as a whole is laid out.
+import ./line { Line }
+import ./phrases { Label, currency_codes }
+import ./printed_date { read_date }
+
+pub type Kind = blank | skipped | label(Label) | furniture | total | text | amount
+
+pub data Layout {
+  // One for each line.
+  kinds: List<Kind>,
+  // The position of the first line after the bank's heading, as far as that can be told.
+  body_start: Size,
+  // The amount is on a transaction's first line, and not its last.
+  is_amount_first: Bool,
+  // Every other line is blank, so a blank line doesn't end anything.
+  is_double_spaced: Bool,
+}
+
+pub fn layout_of(lines: [Line]) -> Layout {
+  var kinds = lines.map(kind_of)
+  body_start = body_start_of(lines, kinds)
+  for at in body_start..lines.size {
+    if kinds[at] == :text and repeats_heading(lines[at], lines[..body_start]) {
+      kinds[at] = :furniture
+    }
+  }
+
+  starts = lines[body_start..].filter(line => begins_transaction(line))
+  Layout {
+    is_amount_first: 2 * starts.count(line => not line.figures.is_empty()) >= starts.size,
+    is_double_spaced: 5 * kinds.count(kind => kind == :blank) > 2 * kinds.size,
+    kinds,
+    body_start,
+  }
+}
+
+fn kind_of(line: Line) -> Kind {
+  if line.pencil == :skip { return :skipped }
+  if line.is_blank() { return :blank }
+
+  // Marking a line as in or out says that it's a transaction, whatever its words are.
+  if line.pencil is not none and not line.figures.is_empty() { return :amount }
+  if line.label() is some(label) { return :label(label) }
+  if line.figures.is_empty() {
+    return if is_furniture(line) { :furniture } else { :text }
+  }
+
+  if line.date is not none { return :amount }
+  if phrases.is_total(line.words) {
+    :total
+  } else if is_foreign_price(line) {
+    :text
+  } else {
+    :amount
+  }
+}
+
+fn is_furniture(line: Line) -> Bool {
+  if line.date is none { return phrases.is_page_furniture(line.words) }
+
+  // It's a period, such as "1 March 2026 to 31 March 2026".
+  line.words.first() is some(word)
+    and phrases.is_range_word(word)
+    and read_date(line.words[1..]) is not none
+}
+
+// As in "USD 12.00" or "at @ 1.27", under a purchase that was made abroad.
+fn is_foreign_price(line: Line) -> Bool {
+  word = line.words.last() else return false
+  line.figures.size == 1 and (word == "@" or currency_codes.has(word))
+}
+
+fn begins_transaction(line: Line) -> Bool {
+  line.date is not none and not line.words.is_empty() and kind_of(line) is :text | :amount
+}
+
+// The body begins at the last column headings or opening balance before the first transaction.
+fn body_start_of(lines: [Line], kinds: [Kind]) -> Size {
+  last_amount = kinds.find_last(:amount) else return 0
+  var start: Size = 0, has_date = false
+  for at, line in lines[..last_amount] {
+    has_date = has_date or (line.date is not none and kinds[at] is :text | :amount)
+    if has_date and kinds[at] == :amount { break }
+    if kinds[at] == :label(:opening) or phrases.is_column_heading(line.words) { start = at }
+  }
+
+  start
+}
+
+// Each page repeats the heading. A short line may be the customer's name, which is a payee too.
+fn repeats_heading(line: Line, heading: [Line]) -> Bool {
+  if line.date is not none { return false }
+  first = heading.first_where(it => not it.is_blank()) else return false
+  line.words == first.words or (line.words.size >= 3 and heading.any(it => it.words == line.words))
+}
