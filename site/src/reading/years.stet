@@ -1,0 +1,70 @@
+// Supplies the years that a statement doesn't print.
+import time { Date }
+
+import ./printed_date { DayOfYear }
+
+// A transaction is expected between this long before the one above it, and this long after.
+const days_back = 60
+const days_on = 240
+
+// Both days are included.
+pub data Period { from: Date, to: Date }
+
+// Says that one of a statement's transactions is in a period, or as near to it as it can be.
+pub type Anchor = first_in(Period) | last_in(Period)
+
+pub fn Period.around(date: Date, before: Int, after: Int) -> Period {
+  Period { from: date.plus_days(-before) else date, to: date.plus_days(after) else date }
+}
+
+pub fn Period.of_month(year: Int, month: time.Month) -> Period {
+  Period {
+    from: in_year(DayOfYear { month, day: 1 }, year),
+    to: in_year(DayOfYear { month, day: 31 }, year),
+  }
+}
+
+pub fn Period.of_year(year: Int) -> Period {
+  Period { from: Period.of_month(year, 1).from, to: Period.of_month(year, 12).to }
+}
+
+// Returns how many days the date is outside the period.
+pub fn Period.distance_to(self, date: Date) -> Int {
+  max(0, max(time.days_between(date, @from), time.days_between(@to, date)))
+}
+
+// Dates `days`, which are oldest first. If any has its year, that's used in place of the anchor.
+pub fn supply_years(days: [DayOfYear], anchor: Anchor) -> List<Date> {
+  if days.is_empty() { return [] }
+  (pivot, period) = match anchor {
+    :first_in(period) => (0, period)
+    :last_in(period) => (days.size - 1, period)
+  }
+
+  start = days.find_where(day => day.year is not none) else pivot
+  var dates = List.filled(days.size, nearest(days[start], period))
+  for at in start + 1..days.size {
+    dates[at] = nearest(days[at], Period.around(dates[at - 1], days_back, days_on))
+  }
+
+  for at in reverse 0..start {
+    dates[at] = nearest(days[at], Period.around(dates[at + 1], days_on, days_back))
+  }
+
+  dates
+}
+
+// Puts the day in the earliest of the years that bring it nearest to the period.
+fn nearest(day: DayOfYear, period: Period) -> Date {
+  if day.year is some(printed) { return in_year(day, printed) }
+  years = [period.from.year - 1, period.from.year, period.from.year + 1]
+  years.map(year => in_year(day, year)).min_by(date => period.distance_to(date))
+    else panic("there are three years")
+}
+
+// A day that the month doesn't have becomes its last. Callers point that out to the customer.
+pub fn in_year(day: DayOfYear, year: Int) -> Date {
+  possible = year.clamp(0, 9999)
+  Date.of(possible, day.month, min(day.day, time.days_in_month(possible, day.month)))
+    else panic("the day is within its month")
+}
