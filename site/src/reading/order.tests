@@ -1,0 +1,41 @@
+import ./gather { gather }
+import ./style { read_lines }
+
+fn items(text: Str) -> List<Item> { gather(read_lines(text)).items }
+
+fn dates(text: Str) -> List<PrintedDate> { read_lines(text).filter_map(line => line.date) }
+
+// Returns the line of each item, once they're placed.
+fn placed(text: Str) -> List<Int> {
+  with_summary_placed(items(text)).map(item => match item {
+    :transaction(draft) => draft.line
+    :balance(balance) => balance.line
+  })
+}
+
+expect shown_order(dates("01/02\n13/02")) == :day_first
+expect shown_order(dates("02/01\n02/13")) == :month_first
+expect shown_order(dates("02/01\n02/03\n13 Feb")) is none
+expect likelier_order(dates("02/01\n02/03\n02/07")) == :month_first
+expect likelier_order(dates("01/02\n03/02\n07/02")) == :day_first
+
+test "the dates say which way a statement runs, even over New Year" {
+  expect not is_newest_first(items("30 Dec A 1.00\n2 Jan B 1.00"), :day_first)
+  expect is_newest_first(items("2 Jan B 1.00\n30 Dec A 1.00"), :day_first)
+  expect not is_newest_first(items("2 Jan 2026 B 1.00\n30 Dec 2026 A 1.00"), :day_first)
+}
+
+test "within one day, the balances say" {
+  expect not is_newest_first(items("2 Jan A 1.00 99.00\n2 Jan B 5.00 94.00"), :day_first)
+  expect is_newest_first(items("2 Jan B 5.00 94.00\n2 Jan A 1.00 99.00"), :day_first)
+}
+
+test "a summary's balances go to their own ends" {
+  expect placed("Opening balance 5.00\nClosing balance 4.00\n2 Jan A 1.00") == [1, 3, 2]
+  expect placed("2 Jan A 1.00\nOpening balance 5.00\nClosing balance 4.00") == [2, 1, 3]
+}
+
+test "two statements in one paste each keep their own summary" {
+  one = "Opening balance 5.00\nClosing balance 4.00\n2 Jan A 1.00\n"
+  expect placed(one + one) == [1, 3, 2, 4, 6, 5]
+}

@@ -1,0 +1,60 @@
+// All that the customer has given the page. Everything that it shows is worked out from this.
+import json { Json }
+import time { Date }
+
+import ./reading/account { Account }
+import ./reading/pencil { Pencil, with_marks }
+import ./reading/printed_date { DateOrder }
+import ./ledger/row { Place }
+
+// A setting that's none is left for the page to work out.
+pub data Statement {
+  key id: Int,
+  text: Text,
+  pasted_on: Date,
+  first_year: time.Year? = none,
+  is_newest_first: Bool? = none,
+}
+
+pub data Workbook {
+  statements: List<Statement> = [],
+  account: Account? = none,
+  date_order: DateOrder? = none,
+}
+
+Workbook is Json
+
+// Statements are called A to Z, then AA, AB and so on.
+pub fn name_of(id: Int) -> Text {
+  if id < 1 { return "" }
+  name_of((id - 1) / 26) + "ABCDEFGHIJKLMNOPQRSTUVWXYZ"[(id - 1) % 26..].first_bytes(1)
+}
+
+// Returns the new statement's id.
+pub fn Workbook.add(edit self, text: Str, today: Date) -> Int {
+  id = 1 + (@statements.map(it => it.id).max() else 0)
+  @statements.push(Statement {
+    id,
+    text: text.replace("\r\n", "\n").replace("\r", "\n"),
+    pasted_on: today,
+  })
+
+  id
+}
+
+pub fn Workbook.statement(self, id: Int) -> edit Statement? {
+  @statements.first_where(it => it.id == id)
+}
+
+// The settings go with the last statement, since the next may be from another bank.
+pub fn Workbook.remove(edit self, id: Int) {
+  @statements.retain(it => it.id != id)
+  if @statements.is_empty() { self = Workbook {} }
+}
+
+pub fn Workbook.mark(edit self, places: [Place], pencil: Pencil?) {
+  for edit statement in @statements {
+    lines = places.filter(place => place.statement == statement.id).map(place => place.line)
+    statement.text = with_marks(statement.text, lines, pencil)
+  }
+}

@@ -1,0 +1,22 @@
+const today = Date { year: 2027, month: 1, day: 9 }
+
+expect [1, 2, 26, 27, 53].map(name_of).join(" ") == "A B Z AA BA"
+
+test "a mark goes on just the statement and the line that it's for" {
+  var workbook = Workbook {}
+  _ = workbook.add("a\r\nb", today)
+  second = workbook.add("a\nb", today)
+  workbook.mark([Place { statement: second, line: 2 }], :money_in)
+  expect workbook.statements.map(it => it.text) == ["a\nb", "a\nb [in]"]
+}
+
+test "a statement keeps its name when another is removed" {
+  var workbook = Workbook { account: :card }
+  _ = workbook.add("a", today)
+  _ = workbook.add("b", today)
+  workbook.remove(1)
+  expect workbook.add("c", today) == 3
+  workbook.remove(2)
+  workbook.remove(3)
+  expect workbook == Workbook {}
+}
