@@ -1,4 +1,4 @@
-const today = Date { year: 2027, month: 1, day: 9 }
+import ./helpers { today }
 
 expect [1, 2, 26, 27, 53].map(name_of).join(" ") == "A B Z AA BA"
 

@@ -1,0 +1,153 @@
+// Runs the stages that turn each statement's text into dated rows.
+import time { Date }
+
+import ../ledger/row { Balance, Place, Row, Transaction }
+import ../workbook { Statement, Workbook }
+import ./account { Account, looks_like_card }
+import ./dating { Dated, Undated, YearSource, date_all }
+import ./gather { Item, Role, drafts_of, gather }
+import ./heading { clue_in, dates_in }
+import ./line { Line }
+import ./order { is_newest_first, likelier_order, shown_order, with_summary_placed }
+import ./printed_date { DateOrder, PrintedDate }
+import ./style { read_lines }
+import ./years { Period }
+
+// One statement, as it was understood. Its rows are oldest first.
+pub data Reading {
+  key id: Int,
+  lines: List<Line>,
+  roles: List<Role>,
+  rows: List<Row>,
+  printed_period: Period?,
+  year_source: YearSource,
+  years_supplied: Int,
+  is_newest_first: Bool,
+  // The lines whose dates don't exist, such as the 30th of February.
+  impossible_dates: List<Int>,
+}
+
+// `swappable` is a line whose date could be read either way, if nothing settles which.
+pub data Readings {
+  list: List<Reading>,
+  account: Account,
+  date_order: DateOrder,
+  swappable: Place?,
+}
+
+// A statement whose transactions have been gathered. `heading` is all its other lines.
+data Sheet {
+  statement: Statement,
+  lines: List<Line>,
+  roles: List<Role>,
+  items: List<Item>,
+  heading: List<Line>,
+}
+
+// The statements are of one account, so what one shows about its dates goes for the others.
+pub fn read_all(workbook: Workbook) -> Readings {
+  sheets = workbook.statements.map(sheet_of)
+  account = workbook.account else account_of(sheets)
+  known_order = workbook.date_order else shown_order(sheets.flat_map(sheet => sheet.dates()))
+  date_order = known_order else likelier_order(sheets.flat_map(sheet => sheet.row_dates()))
+
+  undated = sheets.map(sheet => sheet.undated(shown_order(sheet.dates()) else date_order))
+  dated = date_all(undated)
+  list = List.filled_by(sheets.size, at => sheets[at].reading(undated[at], dated[at], account))
+  swappable = if known_order is none {
+    sheets.filter_map(it => it.swappable()).first()
+  } else {
+    none
+  }
+
+  Readings { list, account, date_order, swappable }
+}
+
+// The printed period, or else the days from the first transaction to the last.
+pub fn Reading.period(self) -> Period? {
+  dates =
+    @rows.map(row => row.date()) + (@printed_period.map(it => [it.from, it.to].list()) else [])
+  Period { from: try dates.min(), to: try dates.max() }
+}
+
+fn sheet_of(statement: Statement) -> Sheet {
+  lines = read_lines(statement.text)
+  gathered = gather(lines)
+  heading =
+    lines.filter(line => gathered.roles[line.number - 1] is :set_aside | :balance | :no_date)
+  Sheet { statement, lines, roles: gathered.roles, items: gathered.items, heading }
+}
+
+fn account_of(sheets: [Sheet]) -> Account {
+  if sheets.any(sheet => looks_like_card(sheet.heading)) { :card } else { :bank }
+}
+
+fn Sheet.row_dates(self) -> List<PrintedDate> { drafts_of(@items).map(draft => draft.date) }
+
+fn Sheet.dates(self) -> List<PrintedDate> { @row_dates() + dates_in(@heading) }
+
+fn Sheet.swappable(self) -> Place? {
+  @place(try drafts_of(@items).first_where(draft => draft.date.could_swap())?.line)
+}
+
+fn Sheet.place(self, line: Int) -> Place { Place { statement: @statement.id, line } }
+
+fn Sheet.undated(self, order: DateOrder) -> Undated {
+  is_reversed = @statement.is_newest_first else is_newest_first(@items, order)
+  days = @row_dates().map(date => date.in_order(order))
+  Undated {
+    days: if is_reversed { days.reversed() } else { days },
+    is_reversed,
+    clue: clue_in(@heading, order),
+    first_year: @statement.first_year,
+    pasted_on: @statement.pasted_on,
+  }
+}
+
+fn Sheet.reading(self, undated: Undated, dated: Dated, account: Account) -> Reading {
+  items = with_summary_placed(if undated.is_reversed { @items.reversed() } else { @items })
+  var impossible_dates = List<Int>()
+  for at, draft in drafts_of(items) {
+    if dated.dates[at].day != undated.days[at].day { impossible_dates.push(draft.line) }
+  }
+
+  Reading {
+    id: @statement.id,
+    lines: @lines,
+    roles: @roles,
+    rows: @rows(items, dated.dates, account),
+    printed_period: if dated.source is :chosen { none } else { undated.clue?.period },
+    year_source: dated.source,
+    years_supplied: undated.days.count(day => day.year is none),
+    is_newest_first: undated.is_reversed,
+    impossible_dates,
+  }
+}
+
+// A balance on a line of its own goes with the row above it, or with the first if there's none.
+fn Sheet.rows(self, items: [Item], dates: [Date], account: Account) -> List<Row> {
+  var rows = List<Row>(), leading = List<Balance>()
+  for item in items {
+    printed = match item {
+      :balance(balance) => some(balance)
+      :transaction(draft) => {
+        transaction = Transaction {
+          place: @place(draft.line),
+          date: dates[rows.size],
+          description: draft.description,
+          amount: draft.amount.cents,
+          sign: account.sign_of(draft),
+        }
+
+        rows.push(Row(transaction, before: replace(edit leading, [])))
+        draft.balance
+      }
+    }
+
+    found = printed else continue
+    balance = Balance { cents: account.held(found.figure), place: @place(found.line) }
+    if edit rows.last() is some(row) { row.after.push(balance) } else { leading.push(balance) }
+  }
+
+  rows
+}

@@ -1,0 +1,70 @@
+import ../helpers { workbook_of }
+
+fn dates(workbook: Workbook) -> Text {
+  read_all(workbook).list.flat_map(it => it.rows).map(row => "{row.date()}").join(" ")
+}
+
+fn sources(texts: [Text]) -> List<YearSource> {
+  read_all(workbook_of(texts)).list.map(it => it.year_source)
+}
+
+fn rows(text: Text) -> List<Row> { read_all(workbook_of([text])).list[0].rows }
+
+fn balances(text: Text) -> List<Int> {
+  rows(text).flat_map(row => row.before + row.after).map(it => it.cents)
+}
+
+test "a statement with no year takes it from the one beside it" {
+  texts: List<Text> = [
+    "28 Nov A 1.00",
+    "Statement date 31 Dec 2019\n30 Dec B 1.00",
+    "5 Jan C 1.00",
+    "1 Jun D 1.00",
+  ]
+  expect dates(workbook_of(texts)) == "2019-11-28 2019-12-30 2020-01-05 2020-06-01"
+  expect sources(texts) == [:neighbor, :heading(1), :neighbor, :guessed]
+}
+
+test "with no year anywhere, the guess is the latest that isn't in the future" {
+  expect dates(workbook_of(["30 Dec A 1.00", "5 Jan B 1.00"])) == "2026-12-30 2027-01-05"
+  expect dates(workbook_of(["30 Dec A 1.00", "25 Jan B 1.00"])) == "2025-12-30 2026-01-25"
+  expect sources(["no rows", "30 Dec A 1.00", "25 Jan B 1.00"])
+    == [:transactions, :guessed, :neighbor]
+}
+
+test "a chosen year is the first transaction's, and outranks the heading" {
+  var workbook = workbook_of(["January 2026\n30 Dec A 1.00\n2 Jan B 1.00"])
+  workbook.statements[0].first_year = 2021
+  expect dates(workbook) == "2021-12-30 2022-01-02"
+}
+
+test "one statement's dates show the order for another's" {
+  var workbook = workbook_of(["02/03/26 A 1.00"])
+  expect read_all(workbook).swappable == Place { statement: 1, line: 1 }
+  workbook = workbook_of(["02/03/26 A 1.00", "02/14/26 B 1.00"])
+  expect read_all(workbook).swappable is none
+  expect dates(workbook) == "2026-02-03 2026-02-14"
+}
+
+test "a statement that's newest first is turned round, with its balances" {
+  text = "Closing balance 94.00\n3 Jan B 5.00 94.00\n2 Jan A 1.00 99.00\nOpening balance 100.00"
+  expect rows(text).map(row => row.place().line) == [3, 2]
+  expect balances(text) == [10_000, 9_900, 9_400, 9_400]
+}
+
+test "a bank balance is owed if it's marked, and a card's unless it's marked" {
+  text = "2 Jan A 5.00 5.00\n3 Jan B -8.00 -3.00\n4 Jan C 1.00 CR 4.00 CR"
+  expect balances(text) == [500, -300, 400]
+  expect rows(text).map(row => row.sign()) == [:lost, :printed(:money_out), :printed(:money_in)]
+
+  card = "Credit limit 900.00\n{text}"
+  expect balances(card) == [-500, 300, 400]
+  expect rows(card).map(row => row.sign()) == [:lost, :printed(:money_in), :printed(:money_in)]
+}
+
+test "paying a card from a bank account doesn't make it a card" {
+  expect read_all(workbook_of(["2 Jan VISA 5.00\nMINIMUM PAYMENT"])).account == :bank
+}
+
+expect read_all(workbook_of(["30 Feb 2026 A 1.00"])).list[0].impossible_dates == [1]
+expect read_all(workbook_of([])).list == []
