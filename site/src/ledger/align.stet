@@ -1,0 +1,92 @@
+// Lines up two sequences of rows, as a diff does. Each row pairs with at most one other, and pairs
+// never cross, so two coffees on each side make two pairs.
+import ./row { Row }
+import ./weave { Step }
+
+// A pair's merit is multiplied by this, so that its position only settles ties.
+const merit_scale = 1_000_000_000
+
+// How many rows of each side come before the overlap, and so aren't paired.
+pub data Cut { left: Size, right: Size }
+
+data Pair { left: Size, right: Size }
+
+// The end of a run of pairs. `previous` is the position of the link before it.
+data Link { pair: Pair, previous: Int? }
+
+// The best run so far, among the left rows up to some point.
+data Best { score: Int = 0, link: Int? = none }
+
+// Plans the weave. Rows that have no partner go in by date.
+pub fn align(left: [Row], right: [Row], cut: Cut) -> List<Step> {
+  var plan = List.filled(cut.left, Step.left) + List.filled(cut.right, Step.right)
+  (lefts, rights) = (left[cut.left..], right[cut.right..])
+  var next = Pair { left: 0, right: 0 }
+  for pair in best_pairs(lefts, rights) {
+    plan += by_date(lefts[next.left..pair.left], rights[next.right..pair.right])
+    plan.push(:both)
+    next = Pair { left: pair.left + 1, right: pair.right + 1 }
+  }
+
+  plan + by_date(lefts[next.left..], rights[next.right..])
+}
+
+// Two statements may word a transaction differently, but they'll have some word in common.
+pub fn are_worded_alike(a: Row, b: Row) -> Bool {
+  (first, second) = (a.copies[0].description, b.copies[0].description)
+  if first == second or first == "" or second == "" { return true }
+  lower = second.lower_ascii()
+  first.lower_ascii().words().list().any(word => word.size >= 2 and lower.contains(word))
+}
+
+// Finds the run of pairs with the most merit, and of those the earliest.
+fn best_pairs(left: [Row], right: [Row]) -> List<Pair> {
+  positions = List.filled_by(left.size, i => i).group_by(i => likeness(left[i]))
+  var links = List<Link>(), best = List.filled(left.size + 1, Best {})
+  for j, row in right {
+    // Going backward stops this row from following a pair that it's in itself.
+    for i in reverse (positions.get(likeness(row)) else continue) {
+      if not left[i].could_be(row) { continue }
+      score = best[i].score + merit(left[i], row) * merit_scale - i - j
+      links.push(Link { pair: Pair { left: i, right: j }, previous: best[i].link })
+      for edit later in best[i + 1..] {
+        if later.score >= score { break }
+        later = Best { score, link: links.size - 1 }
+      }
+    }
+  }
+
+  var pairs = List<Pair>(), at = best[left.size].link
+  while at is some(position) {
+    pairs.push(links[position].pair)
+    at = links[position].previous
+  }
+
+  pairs.reversed()
+}
+
+fn likeness(row: Row) -> (Int, Int) { (row.date().day_number(), row.amount()) }
+
+// The balance after a row is the best way to tell one coffee from the next.
+fn merit(a: Row, b: Row) -> Int {
+  for_balance = match (a.after.first(), b.after.first()) {
+    (some(mine), some(theirs)) => if mine.cents == theirs.cents { 12 } else { 2 }
+    else => 8
+  }
+
+  if are_worded_alike(a, b) { for_balance + 3 } else { for_balance }
+}
+
+fn by_date(left: [Row], right: [Row]) -> List<Step> {
+  var plan = List<Step>(), i = 0
+  for row in right {
+    while i < left.size and left[i].date() <= row.date() {
+      plan.push(:left)
+      i += 1
+    }
+
+    plan.push(:right)
+  }
+
+  plan + List.filled(left.size - i, Step.left)
+}
