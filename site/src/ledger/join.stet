@@ -1,0 +1,82 @@
+// Joins all the statements into one sequence of rows.
+import time { Date }
+
+import ./overlap { Overlap, best_overlaps }
+import ./row { Place, Row, Transaction }
+import ./same_day { match_day_order }
+import ./weave { times, weave }
+
+// Asks how many of a statement's first rows are already in another. Each option is such a count.
+pub data Question { day: Date, options: List<Int> }
+
+// It's only used while its question is still the one that would be asked.
+pub data Answer { question: Question, shared: Int }
+
+pub data Part { statement: Int, rows: List<Row>, answer: Answer? = none }
+
+// `places` are the statement's rows that may be repeats. Until it's answered, as many as possible
+// are kept.
+pub data Doubt { statement: Int, question: Question, places: List<Place>, is_answered: Bool }
+
+pub data Joined { rows: List<Row> = [], doubts: List<Doubt> = [], strays: List<Place> = [] }
+
+pub fn join(parts: [Part]) -> Joined {
+  // Every transaction of every statement is in the result, exactly as often as it went in.
+  claim every it: Transaction {
+    times(result.rows, it) == parts.sum(part => times(part.rows, it))
+  }
+
+  var waiting = parts.sorted_by(first_day), joined = Joined {}
+  while not waiting.is_empty() {
+    invariant every it: Transaction {
+      times(joined.rows, it) + waiting.sum(part => times(part.rows, it))
+        == parts.sum(part => times(part.rows, it))
+    }
+
+    joined.add(waiting.remove(next_to_join(joined.rows, waiting)))
+  }
+
+  joined
+}
+
+fn first_day(part: Part) -> Int { part.rows.map(row => row.date().day_number()).min() else 0 }
+
+// Dates can't order the statements that begin on one day, so the one that fits best goes next.
+fn next_to_join(rows: [Row], waiting: [Part]) -> Size {
+  day = first_day(waiting[0])
+  rivals = waiting[..waiting.count(part => first_day(part) == day)]
+  if rivals.size == 1 { return 0 }
+  rivals.find_min_by(part => best_overlaps(rows, part.rows)[0].cost) else 0
+}
+
+fn Joined.add(edit self, part: Part) {
+  claim every it: Transaction {
+    times(@rows, it) == times(old @rows, it) + times(part.rows, it)
+  }
+
+  var rows = copy part.rows
+  match_day_order(@rows, edit rows)
+  (overlap, doubt) = choose(best_overlaps(@rows, rows), part)
+  @rows = weave(@rows, rows, overlap.plan)
+  @strays += overlap.strays
+  if doubt is some(it) { @doubts.push(it) }
+}
+
+fn choose(options: [Overlap], part: Part) -> (Overlap, Doubt?) {
+  [_, .., most] = options else return (options[0], none)
+  question = Question { day: part.rows[0].date(), options: options.map(it => it.shared.size) }
+  chosen = if part.answer is some(answer) and answer.question == question {
+    question.options.find(answer.shared)
+  } else {
+    none
+  }
+
+  doubt = Doubt {
+    statement: part.statement,
+    question,
+    places: most.shared,
+    is_answered: chosen is not none,
+  }
+
+  (options[chosen else 0], doubt)
+}

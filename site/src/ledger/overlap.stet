@@ -1,0 +1,106 @@
+// Decides where a statement starts among the rows that came before it.
+//
+// One statement may end with a coffee on the day that the next begins with one. That's one coffee
+// if they overlap and two if they don't, so each way is tried against the balances and the dates.
+import time { Date }
+
+import ./align { Cut, align, are_worded_alike }
+import ./row { Place, Row }
+import ./stretch { stretches_of }
+import ./weave { Step, weave }
+
+// A balance that doesn't add up counts for more than a row that looks out of place.
+const difference_cost = 2
+
+// One way to join. `shared` has the right side's rows that are taken to be on the left too, and
+// `strays` has the rows that one side lacks although it covers their day.
+pub data Overlap { plan: List<Step>, shared: List<Place>, strays: List<Place>, cost: Int }
+
+// Returns the ways that fit best, one for each number of shared rows, with the fewest first.
+pub fn best_overlaps(left: [Row], right: [Row]) -> List<Overlap> {
+  first_day = right.map(row => row.date()).min() else return [apart()]
+  first = left.find_where(row => row.date() >= first_day) else return [apart()]
+
+  // The rows before the last balance can't tell one way from another.
+  settled = left[..first].find_last_where(row => not row.after.is_empty()) else 0
+  tail = left[settled..]
+  options = cuts(tail, right, first - settled, first_day).map(cut => overlap_at(tail, right, cut))
+  least = options.map(it => it.cost).min()
+
+  var best = List<Overlap>()
+  for option in options {
+    if least != option.cost or best.any(it => it.shared.size == option.shared.size) { continue }
+    best.push(Overlap { ..option, plan: List.filled(settled, Step.left) + option.plan })
+  }
+
+  best.sorted_by(it => it.shared.size)
+}
+
+// An empty plan puts all of the left side first.
+fn apart() -> Overlap { Overlap { plan: [], shared: [], strays: [], cost: 0 } }
+
+// The overlap begins on the right side's first day, at either end of it or at a row that pairs.
+fn cuts(left: [Row], right: [Row], first: Size, day: Date) -> List<Cut> {
+  left_end = first + count_through(left[first..], day)
+  right_end = count_through(right, day)
+  var found: List<Cut> = [Cut { left: left.size, right: 0 }]
+  for at in first..=min(left_end, left.size - 1) {
+    if at == first or at == left_end or left[at].could_be(right[0]) {
+      found.push(Cut { left: at, right: 0 })
+    }
+  }
+
+  for at in 1..=right_end {
+    if at == right_end or right[at].could_be(left[first]) {
+      found.push(Cut { left: first, right: at })
+    }
+  }
+
+  found
+}
+
+// Counts the rows at the start that aren't after `day`.
+fn count_through(rows: [Row], day: Date) -> Size {
+  rows.find_where(row => row.date() > day) else rows.size
+}
+
+fn overlap_at(left: [Row], right: [Row], cut: Cut) -> Overlap {
+  plan = align(left, right, cut)
+  (lefts, rights) = (Extent.of(left, plan, :right), Extent.of(right, plan, :left))
+  var shared = List<Place>(), strays = List<Place>(), reworded = 0, i = 0, j = 0
+  for at, step in plan {
+    match step {
+      :left => if rights.surrounds(at, left[i]) { strays.push(left[i].place()) }
+      :right => if lefts.surrounds(at, right[j]) { strays.push(right[j].place()) }
+      :both => {
+        shared.push(right[j].place())
+        if not are_worded_alike(left[i], right[j]) { reworded += 1 }
+      }
+    }
+
+    if step != :right { i += 1 }
+    if step != :left { j += 1 }
+  }
+
+  differences = stretches_of(weave(left, right, plan)).count(it => it.verdict == :differs)
+  Overlap { cost: difference_cost * differences + strays.size + reworded, plan, shared, strays }
+}
+
+// Where one side's rows begin and end, in the plan and in time.
+data Extent { first_step: Int, last_step: Int, first_day: Date, last_day: Date }
+
+// The side takes part in every step but `other`, and has at least one row.
+fn Extent.of(rows: [Row], plan: [Step], other: Step) -> Extent {
+  dates = rows.map(row => row.date())
+  Extent {
+    first_step: plan.find_where(step => step != other) else panic("the side has a row"),
+    last_step: plan.find_last_where(step => step != other) else panic("the side has a row"),
+    first_day: dates.min() else panic("the side has a row"),
+    last_day: dates.max() else panic("the side has a row"),
+  }
+}
+
+// Whether this side should have had the row, going by where the plan puts it and by its date.
+fn Extent.surrounds(self, step: Int, row: Row) -> Bool {
+  (step > @first_step or row.date() > @first_day) and (step < @last_step or row.date() < @last_day)
+}

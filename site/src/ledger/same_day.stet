@@ -1,0 +1,58 @@
+// A bank's website and its printed statement often list a day's transactions in different orders.
+import time { Date }
+
+import ./align { are_worded_alike }
+import ./row { Row, Transaction }
+import ./weave { times }
+
+// Where both sides have the same day in different orders, puts `right` in the left side's order.
+pub fn match_day_order(left: [Row], edit right: List<Row>) {
+  claim every it: Transaction { times(right, it) == times(old right, it) }
+
+  var start: Size = 0
+  while start < right.size {
+    invariant every it: Transaction { times(right, it) == times(old right, it) }
+
+    day = right[start].date()
+    size = right[start..].find_where(row => row.date() != day) else right.size - start
+    wanted = left.filter(row => row.date() == day)
+    if is_shuffled(right[start..start + size], wanted) and share_an_end(left, right, day) {
+      rearrange(edit right, start, wanted)
+    }
+
+    start += size
+  }
+}
+
+// Whether both have the day's start, or both its end. If not, "coffee, bus" and "bus, coffee" may
+// well be different parts of the day.
+fn share_an_end(left: [Row], right: [Row], day: Date) -> Bool {
+  (left.any(row => row.date() < day) and right.any(row => row.date() < day))
+    or (left.any(row => row.date() > day) and right.any(row => row.date() > day))
+}
+
+fn is_shuffled(rows: [Row], wanted: [Row]) -> Bool {
+  (amounts, others) = (rows.map(row => row.amount()), wanted.map(row => row.amount()))
+  amounts != others and amounts.sorted() == others.sorted()
+}
+
+// The balances within the day were for the old order, so only those at its two ends are kept.
+fn rearrange(edit rows: List<Row>, start: Size, wanted: [Row]) {
+  claim every it: Transaction { times(rows, it) == times(old rows, it) }
+
+  end = start + wanted.size
+  (before, after) = (copy rows[start].before, copy rows[end - 1].after)
+  for at in start..end {
+    invariant every it: Transaction { times(rows, it) == times(old rows, it) }
+
+    rows.swap(at, at + closest(rows[at..end], wanted[at - start]))
+    rows[at].before = if at == start { before } else { [] }
+    rows[at].after = if at == end - 1 { after } else { [] }
+  }
+}
+
+fn closest(rows: [Row], wanted: Row) -> Size {
+  rows.find_max_by(
+    row => (row.amount() == wanted.amount(), row.could_be(wanted), are_worded_alike(row, wanted))
+  ) else panic("there's a row left for each that's wanted")
+}
