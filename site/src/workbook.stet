@@ -2,10 +2,11 @@
 import json { Json }
 import time { Date }
 
+import ./ledger/join { Answer }
+import ./ledger/row { Place }
 import ./reading/account { Account }
 import ./reading/pencil { Pencil, with_marks }
 import ./reading/printed_date { DateOrder }
-import ./ledger/row { Place }
 
 // A setting that's none is left for the page to work out.
 pub data Statement {
@@ -14,6 +15,7 @@ pub data Statement {
   pasted_on: Date,
   first_year: time.Year? = none,
   is_newest_first: Bool? = none,
+  overlap: Answer? = none,
 }
 
 pub data Workbook {

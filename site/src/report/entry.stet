@@ -1,0 +1,120 @@
+// The rows of the finished table.
+import fields
+import time { Date }
+
+import ../ledger/row { Place, Row }
+import ../ledger/stretch { Stretch, Verdict }
+import ./wording
+
+pub type Money = Decimal(2)
+
+pub table Status | label: Str {
+  verified       | "Verified"
+  question       | "Question"
+  difference     | "Difference"
+  unchecked      | "Unchecked"
+}
+
+// Where an entry's direction came from.
+pub type Basis = printed | balances | answer | unknown
+
+// Exactly one of the three amounts is there. `sources` has a line for each statement that prints
+// it.
+pub data Entry {
+  key id: Text,
+  date: Date,
+  description: Text,
+  money_in: Money?,
+  money_out: Money?,
+  in_or_out: Money?,
+  balance: Money?,
+  status: Status,
+  basis: Basis,
+  sources: List<Place>,
+  note: Text = "",
+}
+
+pub Entry is fields.Fields
+
+// What the entry adds to the account, in cents, as far as that's known.
+pub fn Entry.net(self) -> Int { (@money_in?.units else 0) - (@money_out?.units else 0) }
+
+// `is_in_doubt` says that it isn't yet known whether some of the rows are repeats.
+pub fn entries_of(stretch: Stretch, is_in_doubt: Bool = false) -> List<Entry> {
+  claim result.size == stretch.rows.size
+
+  // What the table calls verified adds up as it's shown, from one printed balance to the next.
+  claim if result.any(entry => entry.status is :verified) {
+    stretch.opening is some(from)
+      and stretch.closing is some(to)
+      and from.cents + result.sum(entry => entry.net()) == to.cents
+      and result.all(entry => entry.in_or_out is none)
+  }
+
+  // An amount goes in one of the two columns only if its sign is settled.
+  claim every i in 0..result.size {
+    (result[i].in_or_out is none) == (stretch.moves[i] is not none)
+  }
+
+  status = status_of(stretch.verdict, is_in_doubt)
+  var entries = List<Entry>(), total = 0
+  for at, row in stretch.rows {
+    invariant entries.size == at and total == stretch.moves[..at].sum(move => move else 0)
+    invariant entries.sum(entry => entry.net()) == total
+    invariant every i in 0..at {
+      entries[i].status == status
+        and (entries[i].in_or_out is none) == (stretch.moves[i] is not none)
+    }
+
+    move = stretch.moves[at]
+    total += move else 0
+
+    // Where the sums haven't been verified, only a printed balance is worth showing.
+    balance = if status is :verified {
+      stretch.opening.map(it => it.cents + total)
+    } else {
+      row.after.first()?.cents
+    }
+
+    entries.push(entry_of(row, move, balance, status))
+  }
+
+  entries
+}
+
+table status_of(verdict: Verdict, is_in_doubt: Bool) -> Status {
+  :differs   | _     => :difference
+  _          | true  => :question
+  :verified  | false => :verified
+  :unchecked | false => :unchecked
+  _          | false => :question
+}
+
+fn entry_of(row: Row, move: Int?, balance: Int?, status: Status) -> Entry {
+  proved require if move is some(cents) { cents.abs() == row.amount() }
+  claim result.net() == (move else 0) and (result.in_or_out is none) == (move is not none)
+  claim result.status == status
+
+  amount = Money.units(row.amount())
+  Entry {
+    id: wording.line(row.place()),
+    date: row.date(),
+    // One statement may cut short what another prints in full.
+    description: row.copies.max_by(it => it.description.size)?.description else "",
+    money_in: if move is some(cents) and cents >= 0 { amount } else { none },
+    money_out: if move is some(cents) and cents < 0 { amount } else { none },
+    in_or_out: if move is none { amount } else { none },
+    balance: balance.map(cents => Money.units(cents)),
+    status,
+    basis: basis_of(row, move),
+    sources: row.copies.map(it => it.place).sorted_by(place => place.statement),
+  }
+}
+
+fn basis_of(row: Row, move: Int?) -> Basis {
+  match row.sign() {
+    :printed(_) => :printed
+    :answered(_) => :answer
+    :lost => if move is none { :unknown } else { :balances }
+  }
+}

@@ -1,0 +1,70 @@
+import ../helpers { workbook_of }
+import ./wording
+
+// Returns each entry as "date description net balance status sources".
+fn table_of(texts: [Text]) -> List<Text> {
+  report_of(workbook_of(texts)).entries.map(entry => {
+    amount = if entry.in_or_out is some(unsigned) {
+      "±{unsigned}"
+    } else {
+      wording.money(entry.net())
+    }
+
+    balance = entry.balance.map(it => "{it}") else "_"
+    sources = entry.sources.map(wording.line).join("+")
+    "{entry.date} {entry.description} {amount} {balance} {entry.status.name} {sources}"
+  })
+}
+
+test "two overlapping statements become one table" {
+  printed = """
+    1 Dec 2025 to 2 Jan 2026
+    Opening balance 100.00
+    30 Dec PAY 50.00 150.00
+    2 Jan CAFE 3.50
+    CAFE 3.50 143.00
+    """
+  online = "3 Jan BUS 2.00 141.00\n2 Jan CAFE LEEDS 3.50 143.00\n2 Jan CAFE LEEDS 3.50 146.50"
+
+  // So far, the online copy could also be a refund and a third coffee.
+  expect report_of(workbook_of([online, printed])).entries.count(it => it.status == :question) == 2
+
+  longer = "{online}\n30 Dec PAY 50.00 150.00"
+  expect table_of([longer, printed]) == [
+    "2025-12-30 PAY 50.00 150.00 verified A4+B3",
+    "2026-01-02 CAFE LEEDS −3.50 146.50 verified A3+B4",
+    "2026-01-02 CAFE LEEDS −3.50 143.00 verified A2+B5",
+    "2026-01-03 BUS −2.00 141.00 verified A1",
+  ]
+}
+
+test "one statement's balances settle what another leaves open" {
+  daily = "Opening balance 100.00\n2 Jan 2026 SHOP 20.00\nSHOP 20.00 100.00"
+  expect table_of([daily])
+    == ["2026-01-02 SHOP ±20.00 _ question A2", "2026-01-02 SHOP ±20.00 100.00 question A3"]
+
+  each_row = "2 Jan 2026 SHOP 20.00 80.00\n2 Jan 2026 SHOP 20.00 100.00\n3 Jan 2026 BUS 2.00 98.00"
+  with_next_day = "{daily}\n3 Jan BUS 2.00 98.00"
+  expect table_of([with_next_day, each_row])[..2] == [
+    "2026-01-02 SHOP −20.00 80.00 verified A2+B1",
+    "2026-01-02 SHOP 20.00 100.00 verified A3+B2",
+  ]
+}
+
+test "a card's purchases go out, though its balance goes up" {
+  text = "Credit limit 900.00\nPrevious balance 10.00\nNew balance 3.50\n2 Jan 2026 CAFE 3.50\n3 Jan 2026 THANK YOU 10.00"
+  expect table_of([text])
+    == ["2026-01-02 CAFE −3.50 -13.50 verified A4", "2026-01-03 THANK YOU 10.00 -3.50 verified A5"]
+}
+
+test "rows that may be repeats aren't called verified" {
+  day = "Opening balance 100.00\n2 Jan 2026 SHOP 20.00 80.00\nREFUND 20.00 100.00"
+  expect report_of(workbook_of([day, day])).entries.map(it => it.status)
+    == [:verified, :verified, :question, :question]
+}
+
+test "the totals keep apart what has no direction" {
+  text = "1 Jan 2026 A 7.00 100.00\n2 Jan 2026 B 20.00 80.00\n3 Jan 2026 C 5.00 85.00"
+  expect report_of(workbook_of([text])).totals()
+    == Totals { money_in: 500, money_out: 2000, in_or_out: 700, verified: 2 }
+}
