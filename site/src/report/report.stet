@@ -3,9 +3,18 @@ import ../ledger/join { Doubt, Part, join }
 import ../ledger/stretch { Stretch, stretches_of }
 import ../reading/reading { Reading, Readings, read_all }
 import ../workbook { Workbook }
+import ./balance_findings { balance_findings }
 import ./entry { Entry, entries_of }
+import ./finding { Finding }
+import ./join_findings { overlap_question, silences, stray_warning }
+import ./reading_findings { reading_findings }
 
-pub data Report { readings: Readings, stretches: List<Stretch>, entries: List<Entry> }
+pub data Report {
+  readings: Readings,
+  stretches: List<Stretch>,
+  entries: List<Entry>,
+  findings: List<Finding>,
+}
 
 // Sums are in cents. Those of the two columns leave out what has no direction yet.
 pub data Totals { money_in: Int, money_out: Int, in_or_out: Int, verified: Int }
@@ -15,9 +24,17 @@ pub fn report_of(workbook: Workbook) -> Report {
   joined = join(readings.list.map(reading => part_of(reading, workbook)))
   doubts = joined.doubts.filter(doubt => not doubt.is_answered)
   stretches = stretches_of(joined.rows)
-  entries =
+  var entries =
     stretches.flat_map(stretch => entries_of(stretch, is_in_doubt: is_in_doubt(stretch, doubts)))
-  Report { readings, stretches, entries }
+
+  var findings = reading_findings(readings) + doubts.map(overlap_question)
+  findings += balance_findings(stretches, joined.rows, readings.list)
+  findings += silences(readings.list, entries, findings.filter(finding => finding.kind == :gap))
+  if stray_warning(joined.strays, entries) is some(warning) { findings.push(warning) }
+  findings.sort_by(finding => Int(finding.kind))
+
+  add_notes(edit entries, findings)
+  Report { readings, stretches, entries, findings }
 }
 
 pub fn Report.totals(self) -> Totals {
@@ -39,4 +56,13 @@ fn part_of(reading: Reading, workbook: Workbook) -> Part {
 
 fn is_in_doubt(stretch: Stretch, doubts: [Doubt]) -> Bool {
   doubts.any(doubt => stretch.rows.any(row => row.copies.any(it => doubt.places.has(it.place))))
+}
+
+// The notes keep gaps and differences in sight, in the table and in what's exported.
+fn add_notes(edit entries: List<Entry>, findings: [Finding]) {
+  for finding in findings {
+    if finding.kind is not :difference | :gap { continue }
+    at = finding.row else continue
+    entries[at].note = "{entries[at].note} {finding.title}.".trim()
+  }
 }

@@ -1,0 +1,187 @@
+// Says what's wrong with each stretch that isn't verified.
+import ../ledger/row { Balance, Place, Row }
+import ../ledger/signs { Term, shortfall, solve }
+import ../ledger/stretch { Stretch, terms_of }
+import ../reading/reading { Reading }
+import ../workbook { name_of }
+import ./finding { Finding, Remedy }
+import ./wording { money }
+
+// In a longer stretch, some line could nearly always be left out to make it add up.
+const max_suspects = 12
+
+pub fn balance_findings(stretches: [Stretch], rows: [Row], readings: [Reading]) -> List<Finding> {
+  var findings = List<Finding>(), first_row = 0
+  for stretch in stretches {
+    if finding_for(stretch, rows, readings) is some(found) {
+      findings.push(Finding { ..found, row: min(first_row, rows.size - 1) })
+    }
+
+    first_row += stretch.rows.size
+  }
+
+  findings
+}
+
+fn finding_for(stretch: Stretch, rows: [Row], readings: [Reading]) -> Finding? {
+  if stretch.verdict == :verified { return none }
+  from = stretch.opening else return unchecked(stretch)
+  to = stretch.closing else return unchecked(stretch)
+  if stretch.verdict != :differs { return undecided(stretch, from, to) }
+  if are_apart(from.place.statement, to.place.statement, rows) { return gap(stretch, from, to) }
+
+  var found = difference(stretch, from, to)
+  if stretch.rows.is_empty() and second_start(to.place, readings) is some(start) {
+    found.detail += " If a second statement begins there, it needs to be read by itself."
+    found.remedies.push(:split_at(start))
+  }
+
+  found
+}
+
+fn undecided(stretch: Stretch, from: Balance, to: Balance) -> Finding {
+  reason = if stretch.verdict == :too_many {
+    "There are too many choices of signs to try them all."
+  } else {
+    "More than one choice of signs may give that."
+  }
+
+  Finding {
+    kind: :question,
+    title: "Which way did {if open_places(stretch).size == 1 { "this" } else { "these" }} go?",
+    detail: "{movement(from, to)} {reason} Each answer settles all that follows from it.",
+    places: [from.place, to.place],
+    remedies: sign_remedies(stretch),
+  }
+}
+
+fn unchecked(stretch: Stretch) -> Finding? {
+  first = (try stretch.rows.first()).place()
+  last = stretch.rows[stretch.rows.size - 1].place()
+  missing = match (stretch.opening, stretch.closing) {
+    (none, none) => "No balance is printed"
+    (none, _) => "No earlier balance is printed"
+    else => "No later balance is printed"
+  }
+
+  Finding {
+    kind: if open_places(stretch).is_empty() { :warning } else { :question },
+    title: "{stretch.rows.size.with_noun("transaction", "transactions")} can’t be checked",
+    detail: "{missing}, so there’s nothing to check against. A line such as “Opening balance 120.00” or “Closing balance 80.00” would supply one.",
+    places: if first == last { [first] } else { [first, last] },
+    remedies: sign_remedies(stretch),
+  }
+}
+
+fn gap(stretch: Stretch, from: Balance, to: Balance) -> Finding {
+  (earlier, later) = (name_of(from.place.statement), name_of(to.place.statement))
+  Finding {
+    kind: :gap,
+    title: "{size_of(stretch, from, to)} is unaccounted for between {earlier} and {later}",
+    detail: "{movement(from, to)} {why_not(stretch)} A statement or a page is probably missing.",
+    places: [from.place, to.place],
+    remedies: answer_remedies(stretch, from, to),
+  }
+}
+
+fn difference(stretch: Stretch, from: Balance, to: Balance) -> Finding {
+  var found = Finding {
+    kind: :difference,
+    title: "{size_of(stretch, from, to)} is unexplained",
+    detail: "{movement(from, to)} {why_not(stretch)}",
+    places: [from.place, to.place],
+    remedies: answer_remedies(stretch, from, to),
+  }
+
+  if suspect(stretch, to.cents - from.cents) is some(row) {
+    found.detail += " It would add up without line {wording.line(row.place())}."
+    found.places.insert(1, row.place())
+    found.remedies.insert(0, :leave_out(row.copies.map(it => it.place)))
+  }
+
+  found
+}
+
+// Returns a row that the stretch fits without. A line that has a balance too can't be left out.
+fn suspect(stretch: Stretch, change: Int) -> Row? {
+  if stretch.rows.size > max_suspects { return none }
+  terms = terms_of(stretch.rows)
+  for at, row in stretch.rows {
+    if row.after.any(balance => row.copies.any(it => it.place == balance.place)) { continue }
+    if solve(terms[..at] + terms[at + 1..], change) is :solved(_) { return row }
+  }
+
+  none
+}
+
+// While some signs are unknown, so is the size, and this is the least that was found.
+fn size_of(stretch: Stretch, from: Balance, to: Balance) -> Text {
+  size = money(shortfall(terms_of(stretch.rows), to.cents - from.cents).abs())
+  if open_places(stretch).is_empty() { size } else { "At best, {size}" }
+}
+
+fn movement(from: Balance, to: Balance) -> Text {
+  if from.cents == to.cents { return "The balance starts and ends at {money(to.cents)}." }
+  "The balance goes from {money(from.cents)} to {money(to.cents)}."
+}
+
+fn why_not(stretch: Stretch) -> Text {
+  if stretch.rows.is_empty() { return "No transaction comes between." }
+  count = stretch.rows.size.with_noun("transaction", "transactions")
+  if open_places(stretch).is_empty() {
+    "The {count} between would move it by {money(stretch.moves.sum(move => move else 0))}."
+  } else {
+    "No choice of signs for the {count} between gives that."
+  }
+}
+
+fn open_places(stretch: Stretch) -> List<Place> {
+  List
+    .filled_by(stretch.rows.size, at => at)
+    .filter(at => stretch.moves[at] is none)
+    .map(at => stretch.rows[at].place())
+}
+
+fn sign_remedies(stretch: Stretch) -> List<Remedy> {
+  open = open_places(stretch)
+  if open.is_empty() { [] } else { [:choose_signs(open)] }
+}
+
+// Offers to take back the customer's answers, if it's those that stop the stretch from fitting.
+fn answer_remedies(stretch: Stretch, from: Balance, to: Balance) -> List<Remedy> {
+  answered = stretch.rows.filter(row => row.sign() is :answered(_))
+  unanswered = stretch.rows.map(row => {
+    if row.sign() is :answered(_) {
+      Term { low: -row.amount(), high: row.amount() }
+    } else {
+      row.term()
+    }
+  })
+
+  if answered.is_empty() or solve(unanswered, to.cents - from.cents) is :impossible { return [] }
+  [:rub_out(answered.flat_map(row => row.copies.map(it => it.place)))]
+}
+
+// Whether they're different statements with no row in common.
+fn are_apart(first: Int, second: Int, rows: [Row]) -> Bool {
+  first != second and not rows.any(row => {
+    row.copies.any(it => it.place.statement == first)
+      and row.copies.any(it => it.place.statement == second)
+  })
+}
+
+// If `place` is an opening balance with transactions above it, returns where its heading begins.
+fn second_start(place: Place, readings: [Reading]) -> Place? {
+  for reading in readings {
+    if reading.id != place.statement or reading.lines[place.line - 1].label() != :opening {
+      continue
+    }
+
+    above = reading.roles[..place.line - 1]
+    if not above.has(:transaction) { return none }
+    last = try above.find_last_where(role => role is :transaction | :description | :balance)
+    return Place { ..place, line: last + 2 }
+  }
+
+  none
+}

@@ -1,0 +1,31 @@
+// Something that the page has to ask, or to point out.
+import ../ledger/join { Doubt }
+import ../ledger/row { Place }
+
+// In the order that they're listed. An answer can change all that comes after it.
+pub table Kind | label: Str {
+  question     | "Question"
+  difference   | "Difference"
+  gap          | "Gap"
+  warning      | "Check"
+}
+
+// What the customer can do about a finding, short of editing the text.
+pub type Remedy =
+  | choose_signs(List<Place>)
+  | choose_overlap(Doubt)
+  | choose_date_order
+  | choose_year(statement: Int, year: Int)
+  | leave_out(List<Place>)
+  | rub_out(List<Place>)
+  | split_at(Place)
+
+// `places` are the lines that it's pinned to, and `row` is where in the table it's noted.
+pub data Finding {
+  kind: Kind,
+  title: Text,
+  detail: Text,
+  places: List<Place>,
+  row: Int? = none,
+  remedies: List<Remedy> = [],
+}

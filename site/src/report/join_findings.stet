@@ -1,0 +1,90 @@
+// Says what's uncertain about how the statements meet.
+import time
+
+import ../ledger/join { Doubt }
+import ../ledger/row { Place }
+import ../reading/reading { Reading }
+import ../reading/years { Period }
+import ../workbook { name_of }
+import ./entry { Entry }
+import ./finding { Finding }
+import ./wording
+
+// A long weekend may fall between two printed periods, and a quiet month between two transactions.
+const days_between_periods = 4
+const days_between_transactions = 31
+
+pub fn overlap_question(doubt: Doubt) -> Finding {
+  name = name_of(doubt.statement)
+  Finding {
+    kind: :question,
+    title: "The same again, or printed twice?",
+    detail: "Statement {name} starts on {wording.day(doubt.question.day)} with what another statement also shows that day, and the balances don’t say whether they overlap. Until you say, everything is kept.",
+    places: doubt.places,
+    remedies: [:choose_overlap(doubt)],
+  }
+}
+
+// A stray that the balances verify has filled a hole in the other statement, which needs no remark.
+pub fn stray_warning(strays: [Place], entries: [Entry]) -> Finding? {
+  places = entries
+    .filter(entry => entry.status != :verified and entry.sources.size == 1)
+    .map(entry => entry.sources[0])
+    .filter(place => strays.has(place))
+  if places.is_empty() { return none }
+  Finding {
+    kind: :warning,
+    title: "{places.size.with_noun("transaction is", "transactions are")} in only one of two overlapping statements",
+    detail: "The other statement covers the same day. Check that both were copied whole, and are for the same account.",
+    places,
+  }
+}
+
+// Finds the days that no statement covers. The balances can't show those if they happen to agree.
+pub fn silences(readings: [Reading], entries: [Entry], gaps: [Finding]) -> List<Finding> {
+  var dated = readings.filter(reading => not reading.rows.is_empty()).map(coverage_of)
+  dated.sort_by(it => it.period.from)
+  var findings = List<Finding>(), reached = copy (dated.first() else return [])
+  for next in dated[1..] {
+    is_known = gaps.any(gap => gap.places.last()?.statement == next.first.statement)
+    if not is_known and silence(reached, next) is some(found) {
+      findings.push(Finding { ..found, row: entries.find_where(it => it.sources.has(next.first)) })
+    }
+
+    if next.period.to > reached.period.to { reached = next }
+  }
+
+  findings
+}
+
+data Coverage { period: Period, is_printed: Bool, first: Place, last: Place }
+
+fn coverage_of(reading: Reading) -> Coverage {
+  Coverage {
+    period: reading.period() else panic("it has a row"),
+    is_printed: reading.printed_period is not none,
+    first: reading.rows[0].place(),
+    last: reading.rows[reading.rows.size - 1].place(),
+  }
+}
+
+fn silence(before: Coverage, after: Coverage) -> Finding? {
+  allowed = if before.is_printed and after.is_printed {
+    days_between_periods
+  } else {
+    days_between_transactions
+  }
+
+  if time.days_between(before.period.to, after.period.from) <= allowed { return none }
+  missing = Period {
+    from: try before.period.to.plus_days(1),
+    to: try after.period.from.plus_days(-1),
+  }
+
+  Finding {
+    kind: :gap,
+    title: "No statement covers {wording.days(missing)}",
+    detail: "The balances show nothing missing, but money may have come in and gone out again.",
+    places: [before.last, after.first],
+  }
+}

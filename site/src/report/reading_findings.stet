@@ -1,0 +1,94 @@
+// Says what was guessed, or couldn't be read, in the statements' own text.
+import time
+
+import ../ledger/row { Place }
+import ../reading/gather { Role }
+import ../reading/reading { Reading, Readings }
+import ../workbook { name_of }
+import ./finding { Finding }
+
+// A card payment can be listed some days after its date, but not this many.
+const days_out_of_order = 31
+
+pub fn reading_findings(readings: Readings) -> List<Finding> {
+  var findings = List<Finding>()
+  if readings.swappable is some(place) { findings.push(date_order_question(place)) }
+  for reading in readings.list {
+    found = [
+      year_question(reading),
+      emptiness(reading),
+      no_amounts(reading),
+      no_dates(reading),
+      odd_dates(reading),
+    ]
+    findings += found.filter_map(it => it)
+  }
+
+  findings
+}
+
+fn date_order_question(place: Place) -> Finding {
+  Finding {
+    kind: :question,
+    title: "Is 03/04 the 3rd of April, or March the 4th?",
+    detail: "Every date here could be read either way round.",
+    places: [place],
+    remedies: [:choose_date_order],
+  }
+}
+
+fn year_question(reading: Reading) -> Finding? {
+  if reading.year_source != :guessed or reading.rows.is_empty() { return none }
+  year = reading.rows[0].date().year
+  Finding {
+    kind: :question,
+    title: "Which year does statement {name_of(reading.id)} begin in?",
+    detail: "It doesn’t print one. The table has {year} for now.",
+    places: [reading.rows[0].place()],
+    remedies: [:choose_year(reading.id, year)],
+  }
+}
+
+fn emptiness(reading: Reading) -> Finding? {
+  if not reading.rows.is_empty() { return none }
+  Finding {
+    kind: :warning,
+    title: "No transactions were found in statement {name_of(reading.id)}",
+    detail: "Each needs a date, and an amount with its cents, as in “3 Mar CAFE 3.50 96.50”.",
+    places: [Place { statement: reading.id, line: 1 }],
+  }
+}
+
+fn no_amounts(reading: Reading) -> Finding? { unread(reading, :no_amount, "a date but no amount") }
+
+fn no_dates(reading: Reading) -> Finding? { unread(reading, :no_date, "an amount but no date") }
+
+fn unread(reading: Reading, role: Role, fault: Str) -> Finding? {
+  places = reading.lines
+    .filter(line => reading.roles[line.number - 1] == role)
+    .map(line => Place { statement: reading.id, line: line.number })
+  if places.is_empty() { return none }
+  Finding {
+    kind: :warning,
+    title: "{places.size.with_noun("line has", "lines have")} {fault}",
+    detail: "Such a line isn’t in the table. Mend it if it’s a transaction, or else leave it out.",
+    remedies: [:leave_out(places)],
+    places,
+  }
+}
+
+fn odd_dates(reading: Reading) -> Finding? {
+  var places = reading.impossible_dates.map(line => Place { statement: reading.id, line })
+  for at in 1..reading.rows.size {
+    step = time.days_between(reading.rows[at - 1].date(), reading.rows[at].date())
+    if step < -days_out_of_order { places.push(reading.rows[at].place()) }
+  }
+
+  if places.is_empty() { return none }
+  Finding {
+    kind: :warning,
+    title: "{places.size.with_noun("date looks", "dates look")} wrong",
+    detail: "Either the day isn’t in that month, and the month’s last day is used, or it’s more than a month out of order.",
+    places,
+  }
+}
