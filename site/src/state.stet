@@ -1,0 +1,45 @@
+// What the page remembers. Every change to the workbook goes through here, so that it can be
+// undone.
+import locale
+import storage
+import time
+import extra/undo
+
+import ./report/report { report_of }
+import ./workbook { Workbook }
+
+const undo_steps = 100
+
+var history = undo.History<Workbook>.new(undo_steps)
+
+// Another tab's work can't be undone from this one.
+live saved = storage.slot("workbook", Workbook {}, on.outside_change: @history.clear())
+
+pub live workbook = @saved.value
+pub live report = report_of(@workbook)
+pub live can_undo = @history.can_undo()
+pub live can_redo = @history.can_redo()
+
+pub fn add_statements(texts: [Text]) {
+  now = Clock.now()
+  today = locale.local_date(now) else time.date(now)
+  change(it => for text in texts { _ = it.add(text, today) })
+}
+
+pub fn change(make_change: fn(edit Workbook)) {
+  var changed = copy @workbook
+  make_change(edit changed)
+  if changed == @workbook { return }
+  @history.record(@workbook)
+  @saved.set(changed)
+}
+
+pub fn undo() {
+  var restored = copy @workbook
+  if @history.undo(edit restored) { @saved.set(restored) }
+}
+
+pub fn redo() {
+  var restored = copy @workbook
+  if @history.redo(edit restored) { @saved.set(restored) }
+}

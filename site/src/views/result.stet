@@ -1,0 +1,29 @@
+// The finished table, under a summary of it.
+import ../report/wording { money }
+import ../state
+import ./entry_table { EntryTable }
+
+pub view Result() {
+  <div class="result">
+    <Summary/>
+    <EntryTable/>
+  </div>
+}
+
+view Summary() {
+  live totals = state.report.totals()
+  live count = state.report.entries.size
+
+  <header class="summary">
+    <h2>
+      "{@totals.verified.with_commas()} of {@count.with_noun("transaction", "transactions")} verified"
+    </h2>
+  </header>
+  <dl class="stats">
+    <div><dt>"Money in"</dt><dd class="success">{money(@totals.money_in)}</dd></div>
+    <div><dt>"Money out"</dt><dd>{money(@totals.money_out)}</dd></div>
+    if @totals.in_or_out > 0 {
+      <div><dt>"Not yet in or out"</dt><dd class="warning">{money(@totals.in_or_out)}</dd></div>
+    }
+  </dl>
+}
