@@ -3,14 +3,14 @@ import widgets/toasts
 import widgets/tooltips
 
 import ./state
-import ./views/result { Result }
 import ./views/welcome { Welcome }
+import ./views/workspace { Workspace }
 import ./workbook { Workbook }
 
 view Page() {
   <div class="app">
     <TopBar/>
-    if state.workbook.statements.is_empty() { <Welcome/> } else { <main><Result/></main> }
+    if state.workbook.statements.is_empty() { <Welcome/> } else { <Workspace/> }
     <toasts.ToastList/>
     <tooltips.Tooltips/>
   </div>

@@ -29,3 +29,8 @@ pub data Finding {
   row: Int? = none,
   remedies: List<Remedy> = [],
 }
+
+// The finding's own lines, and those that it asks for a sign on.
+pub fn Finding.pinned(self) -> List<Place> {
+  @places + @remedies.flat_map(remedy => if remedy is :choose_signs(places) { places } else { [] })
+}

@@ -4,6 +4,7 @@ import extra/data_table { FilterOption, column }
 import ../report/entry { Entry, Money, Status }
 import ../report/wording
 import ../state
+import ./line_links { LineLinks }
 
 pub view EntryTable() {
   live columns = [
@@ -49,7 +50,7 @@ view Cell(entry: Entry, field: Text) {
     "money_out" => <span class="money-out">{amount(entry.money_out)}</span>
     "balance" => <span class="balance">{amount(entry.balance)}</span>
     "status" => <span class="status is-{entry.status.name}">{entry.status.label}</span>
-    else => <span>{entry.sources.map(wording.line).join(" ")}</span>
+    else => <LineLinks places={entry.sources}/>
   }
 }
 

@@ -1,0 +1,94 @@
+// What became of each line of a statement, to show beside its text.
+import ../ledger/row { Place }
+import ../reading/gather { Role }
+import ../reading/line { Line }
+import ../reading/reading { Reading }
+import ./entry { Basis, Entry }
+import ./finding { Kind }
+import ./report { Report }
+import ./wording
+
+// `flag` is the kind of the first finding that's pinned to the line.
+pub data Annotation { key place: Place, line: Line, role: Role, entry: Entry?, flag: Kind? }
+
+pub fn annotate(reading: Reading, report: Report) -> List<Annotation> {
+  var entries = Map<Place, Int>(), flags = Map<Place, Kind>()
+  for at, entry in report.entries {
+    for place in entry.sources { entries[place] = at }
+  }
+
+  for finding in reverse report.findings {
+    for place in finding.pinned() { flags[place] = finding.kind }
+  }
+
+  reading.lines.map(line => {
+    place = Place { statement: reading.id, line: line.number }
+    entry = entries.get(place).map(at => report.entries[at])
+    Annotation { place, line, role: reading.roles[line.number - 1], entry, flag: flags.get(place) }
+  })
+}
+
+// A word or two for the margin.
+pub fn Annotation.tag(self) -> Text {
+  entry = @entry else return role_tag(@role)
+  direction = if entry.in_or_out is not none {
+    "in or out?"
+  } else if entry.money_in is none {
+    "out"
+  } else {
+    "in"
+  }
+
+  twin = @twins().first() else return direction
+  "{direction} = {wording.line(twin)}"
+}
+
+pub fn Annotation.explanation(self) -> Text {
+  entry = @entry else return role_explanation(@role)
+  amount = wording.money((entry.money_in else (entry.money_out else entry.in_or_out))?.units else 0)
+  direction = if entry.in_or_out is not none {
+    ""
+  } else if entry.money_in is none {
+    " went out"
+  } else {
+    " came in"
+  }
+
+  twins = @twins().map(wording.line).join(" and ")
+  repeat = if twins == "" {
+    ""
+  } else {
+    " It’s the same transaction as {twins}, and is counted once."
+  }
+
+  "{amount}{direction} on {wording.day(entry.date)}, {basis_explanation(entry.basis)}.{repeat}"
+}
+
+// The other statements' lines for the same transaction.
+fn Annotation.twins(self) -> List<Place> {
+  (@entry?.sources else []).filter(place => place != @place)
+}
+
+table role_tag(role: Role) -> Str {
+  :balance   => "balance"
+  :skipped   => "left out"
+  :no_amount => "no amount"
+  :no_date   => "no date"
+  else       => ""
+}
+
+table role_explanation(role: Role) -> Str {
+  :description => "This is part of a transaction’s description."
+  :balance     => "This is a balance, which the transactions are checked against."
+  :skipped     => "You left this line out."
+  :no_amount   => "This has a date, but no amount was found for it."
+  :no_date     => "This has an amount, but no date comes before it."
+  else         => "This was set aside as a heading, a total or small print."
+}
+
+table basis_explanation(basis: Basis) -> Str {
+  :printed  => "as the bank printed it"
+  :balances => "as the balances show"
+  :answer   => "as you answered"
+  :unknown  => "and it isn’t known which way it went"
+}
