@@ -5,8 +5,10 @@ import storage
 import time
 import extra/undo
 
+import ./ledger/row { Place }
+import ./reading/pencil { Pencil }
 import ./report/report { report_of }
-import ./workbook { Workbook }
+import ./workbook { Statement, Workbook }
 
 const undo_steps = 100
 
@@ -24,6 +26,12 @@ pub fn add_statements(texts: [Text]) {
   now = Clock.now()
   today = locale.local_date(now) else time.date(now)
   change(it => for text in texts { _ = it.add(text, today) })
+}
+
+pub fn mark(places: [Place], pencil: Pencil?) { change(it => it.mark(places, pencil)) }
+
+pub fn change_statement(id: Int, make_change: fn(edit Statement)) {
+  change(it => if edit it.statement(id) is some(statement) { make_change(edit statement) })
 }
 
 pub fn change(make_change: fn(edit Workbook)) {

@@ -60,3 +60,14 @@ pub fn Workbook.mark(edit self, places: [Place], pencil: Pencil?) {
     statement.text = with_marks(statement.text, lines, pencil)
   }
 }
+
+// Makes that line and those below it a statement of their own.
+pub fn Workbook.split_at(edit self, place: Place) {
+  whole = copy (@statement(place.statement) else return)
+  lines = whole.text.split_text("\n").map(line => Text(line))
+  if not (1 < place.line <= lines.size) { return }
+  _ = @add(lines[place.line - 1..].join("\n"), whole.pasted_on)
+  if edit @statement(place.statement) is some(first) {
+    first.text = lines[..place.line - 1].join("\n")
+  }
+}

@@ -45,7 +45,7 @@ pub fn Annotation.tag(self) -> Text {
 
 pub fn Annotation.explanation(self) -> Text {
   entry = @entry else return role_explanation(@role)
-  amount = wording.money((entry.money_in else (entry.money_out else entry.in_or_out))?.units else 0)
+  amount = wording.money(entry.amount())
   direction = if entry.in_or_out is not none {
     ""
   } else if entry.money_in is none {

@@ -36,6 +36,8 @@ pub data Entry {
 
 pub Entry is fields.Fields
 
+pub fn Entry.amount(self) -> Int { (@money_in else (@money_out else @in_or_out))?.units else 0 }
+
 // What the entry adds to the account, in cents, as far as that's known.
 pub fn Entry.net(self) -> Int { (@money_in?.units else 0) - (@money_out?.units else 0) }
 

@@ -1,6 +1,8 @@
 // The one clean table.
+import icons { Icon }
 import extra/data_table { FilterOption, column }
 
+import ../reading/pencil { Pencil }
 import ../report/entry { Entry, Money, Status }
 import ../report/wording
 import ../state
@@ -17,9 +19,9 @@ pub view EntryTable() {
       "status",
       "Status",
       options: Status.all.map(it => FilterOption { value: it.name, label: it.label }),
-      width: 116,
+      width: 140,
     ),
-    column("lines", "Lines", width: 96, has_data: false),
+    column("lines", "Lines", width: 100, has_data: false),
   ]
 
   live table = data_table.table(state.report.entries, entry => entry.id, @columns, is_paged: false)
@@ -44,14 +46,42 @@ view Cell(entry: Entry, field: Text) {
     "date" => <time>{wording.day(entry.date)}</time>
     "description" => {
       <span class="description">{entry.description}</span>
+      if entry.basis == :answer { " " <span class="badge">"your answer"</span> }
       if entry.note != "" { <small class="note">{entry.note}</small> }
     }
+    "money_in" if entry.in_or_out is not none => <Undecided entry={entry} pencil={:money_in}/>
+    "money_out" if entry.in_or_out is not none => <Undecided entry={entry} pencil={:money_out}/>
     "money_in" => <span class="money-in">{amount(entry.money_in)}</span>
     "money_out" => <span class="money-out">{amount(entry.money_out)}</span>
     "balance" => <span class="balance">{amount(entry.balance)}</span>
-    "status" => <span class="status is-{entry.status.name}">{entry.status.label}</span>
+    "status" => <span class="verdict is-{entry.status.name}">
+      <StatusIcon status={entry.status}/>{entry.status.label}
+    </span>
     else => <LineLinks places={entry.sources}/>
   }
+}
+
+view StatusIcon(status: Status) {
+  match status {
+    :verified => <Icon name={icons.check}/>
+    :question => <Icon name={icons.circle_help}/>
+    :difference => <Icon name={icons.equal_not}/>
+    :unchecked => <Icon name={icons.circle_dashed}/>
+  }
+}
+
+// An amount with no sign stands in both columns, until it's picked in one.
+view Undecided(entry: Entry, pencil: Pencil) {
+  way = if pencil == :money_in { "in" } else { "out" }
+
+  <button
+    class="plain undecided"
+    aria-label="Mark {entry.id} as {amount(entry.in_or_out)} {way}"
+    data-tip="Mark as money {way}"
+    on.click={state.mark(entry.sources, pencil)}
+  >
+    "{amount(entry.in_or_out)}?"
+  </button>
 }
 
 fn amount(value: Money?) -> Text { value.map(it => wording.money(it.units)) else "" }

@@ -20,3 +20,9 @@ pub fn page_with_example() -> BrowserTab {
 }
 
 pub fn headline(tab: BrowserTab) -> Text { tab.texts(css(".summary h2")).join("") }
+
+pub fn findings(tab: BrowserTab) -> List<Text> { tab.texts(css(".finding h3")) }
+
+pub fn totals(tab: BrowserTab) -> List<Text> { tab.texts(css(".stats dd")) }
+
+pub fn dates(tab: BrowserTab) -> List<Text> { tab.texts(css("tbody time")) }

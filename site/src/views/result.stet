@@ -2,10 +2,12 @@
 import ../report/wording { money }
 import ../state
 import ./entry_table { EntryTable }
+import ./findings { Findings }
 
 pub view Result() {
   <div class="result">
     <Summary/>
+    <Findings/>
     <EntryTable/>
   </div>
 }

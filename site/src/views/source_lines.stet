@@ -49,14 +49,19 @@ view SourceLine(annotation: Annotation) {
 }
 
 view LineDetail(annotation: Annotation) {
-  fn mark(pencil: Pencil?) { state.change(it => it.mark([annotation.place], pencil)) }
+  fn mark(pencil: Pencil?) { state.mark([annotation.place], pencil) }
+
+  // An answer is written on every statement's line for the transaction.
+  fn take_back() {
+    state.mark(annotation.entry?.sources else [annotation.place], none)
+  }
 
   <div class="line-detail">
     <p>{annotation.explanation()}</p>
     <div class="row">
       match annotation.line.pencil {
         some(:skip) => <button class="small" on.click={mark(none)}>"Put it back"</button>
-        some(_) => <button class="small" on.click={mark(none)}>"Take back my answer"</button>
+        some(_) => <button class="small" on.click={take_back()}>"Take back my answer"</button>
         none => if annotation.role != :set_aside {
           <button class="small" on.click={mark(:skip)}>"Leave this line out"</button>
         } else if not annotation.line.figures.is_empty() {

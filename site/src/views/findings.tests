@@ -1,0 +1,94 @@
+import test_tabs { css }
+
+import ./helpers { dates, findings, headline, page_with, page_with_example, totals }
+
+with test_tabs
+
+const all_clear = "Everything adds up to the cent, from the first balance to the last."
+
+test "the example's question, difference and gap can each be dealt with" {
+  tab = page_with_example()
+  expect findings(tab) == [
+    "Which way did these go?",
+    "At best, 12.50 is unexplained",
+    "412.30 is unaccounted for between B and C",
+  ]
+  expect tab.texts(css(".finding .line-link")) == ["C6", "C12", "C14", "C16", "C19", "B2", "C4"]
+  expect totals(tab) == ["6,482.49", "2,916.51", "186.06"]
+
+  tab.click("C8 went out")
+  expect headline(tab) == "27 of 30 transactions verified"
+  tab.click("Leave out line C16")
+  expect headline(tab) == "29 of 29 transactions verified"
+  expect totals(tab) == ["6,527.49", "3,045.07"] and not tab.is_visible(all_clear)
+
+  tab.click("Add another")
+  tab.type("Statement text", "1 Feb 2026 to 28 Feb 2026\n14 Feb FLORIST 412.30 3,339.18")
+  tab.click("Add statement")
+  expect tab.is_visible(all_clear) and headline(tab) == "30 of 30 transactions verified"
+}
+
+test "an answer can be given in the table, outlasts a reload, and can be taken back" {
+  text = "Opening balance 50.00\n2 Mar 2026 SHOP 20.00\nFRIEND 20.00 50.00"
+  tab = page_with([
+    text,
+    "{text}\n3 Mar BUS 2.00 48.00".replace("Opening balance", "1 Mar 2026 PAY -1.00"),
+  ])
+  tab.click("Mark B2 as 20.00 in")
+  tab.reload()
+  expect tab.texts(css("tbody .money-in")) == ["", "20.00", "", ""]
+  expect tab.texts(css("tbody .badge")) == ["your answer"]
+
+  tab.click("Show line A2")
+  tab.click("Take back my answer")
+  expect tab.count(css("tbody .undecided")) == 4
+}
+
+test "a double click answers one question, and not the next as well" {
+  tab = page_with(["2 Mar 2026 A 1.00\nB 2.00\nC 3.00"])
+  tab.double_click("A1 went out")
+  expect totals(tab) == ["0.00", "1.00", "5.00"]
+}
+
+test "many signs can be answered at once, and taken back if they don't fit" {
+  tab = page_with(["Opening balance 50.00\n2 Mar 2026 A 1.00{"\nB 1.00".repeat(5)} 46.00"])
+  tab.click("All 6 went out")
+  expect findings(tab) == ["2.00 is unexplained"]
+    and headline(tab) == "0 of 6 transactions verified"
+  tab.click("Take back my answers here")
+  tab.click("A4 came in")
+  expect tab.is_visible(all_clear) and totals(tab) == ["1.00", "5.00"]
+}
+
+test "the customer says whether a coffee at the seam is one or two" {
+  tab = page_with(["1 Mar 2026 BUS -2.00\n2 Mar 2026 CAFE -3.50", "2 Mar 2026 CAFE -3.50"])
+  expect totals(tab) == ["0.00", "9.00"]
+  tab.click("1 is printed twice")
+  expect totals(tab) == ["0.00", "5.50"]
+  tab.click("Undo")
+  tab.click("They’re separate transactions")
+  expect totals(tab) == ["0.00", "9.00"] and findings(tab) == ["3 transactions can’t be checked"]
+}
+
+test "the page asks for the order of a date, and for a year" {
+  tab = page_with(["Opening balance 9.00\n03/04 CAFE 3.50 5.50"])
+  tab.click("March 4")
+  year = tab.texts(css(".remedy button"))[1]
+  tab.click(year)
+  expect dates(tab) == ["4 Mar {year}"] and tab.is_visible(all_clear)
+}
+
+test "two statements in one paste aren't merged until they're split" {
+  one = "Opening balance 9.00\n2 Mar 2026 CAFE 3.50 5.50\nClosing balance 5.50"
+  tab = page_with(["{one}\n{one}"])
+  expect totals(tab) == ["0.00", "7.00"]
+  tab.click("Start a new statement at A4")
+  expect totals(tab) == ["0.00", "3.50"] and tab.is_visible(all_clear)
+}
+
+test "a long list of findings is cut short until it's asked for" {
+  tab = page_with(["Opening balance 9.00{"\n2 Mar 2026 CAFE 3.50 9.00".repeat(6)}"])
+  expect findings(tab).size == 4
+  tab.click("Show 2 more")
+  expect findings(tab).size == 6
+}

@@ -1,0 +1,115 @@
+// The buttons that answer a question or mend a difference.
+import time
+
+import ../focus
+import ../ledger/join { Answer, Doubt }
+import ../ledger/row { Place }
+import ../report/entry { Entry }
+import ../report/finding { Remedy }
+import ../report/wording
+import ../state
+
+// Any more signs than this are asked for as these are answered, and in the table.
+const max_signs = 5
+
+pub view RemedyButtons(remedy: Remedy) {
+  <div class="row remedy">
+    match remedy {
+      :choose_signs(places) => <SignChoices places={places}/>
+      :choose_overlap(doubt) => <OverlapChoices doubt={doubt}/>
+      :choose_date_order => {
+        <button class="small" on.click={state.change(it => it.date_order = :day_first)}>
+          "3 April"
+        </button>
+        <button class="small" on.click={state.change(it => it.date_order = :month_first)}>
+          "March 4"
+        </button>
+      }
+      :choose_year(id, year) => <YearChoices id={id} guess={year}/>
+      :leave_out(places) => <button class="small" on.click={state.mark(places, :skip)}>
+        "Leave out {lines(places)}"
+      </button>
+      :rub_out(places) => <button class="small" on.click={state.mark(places, none)}>
+        "Take back my answers here"
+      </button>
+      :split_at(place) => <button class="small" on.click={split(place)}>
+        "Start a new statement at {wording.line(place)}"
+      </button>
+    }
+  </div>
+}
+
+view SignChoices(places: [Place]) {
+  live open = {
+    wanted = Set.of(places)
+    state.report.entries.filter(entry => entry.sources.any(place => wanted.has(place)))
+  }
+
+  <ul class="signs">
+    for entry in @open.first_items(max_signs) { <SignChoice entry={entry}/> }
+  </ul>
+  if @open.size > max_signs {
+    <small class="muted">"and {@open.size - max_signs} more"</small>
+    <button class="small end" on.click={state.mark(@open.flat_map(it => it.sources), :money_out)}>
+      "All {@open.size} went out"
+    </button>
+  }
+}
+
+view SignChoice(entry: Entry) {
+  <li>
+    <time class="muted">{wording.day(entry.date)}</time>
+    <span class="what">{entry.description}</span>
+    <b>{wording.money(entry.amount())}</b>
+    <button
+      class="small"
+      aria-label="{entry.id} came in"
+      on.click={state.mark(entry.sources, :money_in)}
+    >
+      "Came in"
+    </button>
+    <button
+      class="small"
+      aria-label="{entry.id} went out"
+      on.click={state.mark(entry.sources, :money_out)}
+    >
+      "Went out"
+    </button>
+  </li>
+}
+
+view OverlapChoices(doubt: Doubt) {
+  for shared in doubt.question.options {
+    answer = Answer { question: doubt.question, shared }
+    <button
+      class="small"
+      on.click={state.change_statement(doubt.statement, it => it.overlap = answer)}
+    >
+      if shared == 0 {
+        "They’re separate transactions"
+      } else {
+        "{shared.with_noun("is", "are")} printed twice"
+      }
+    </button>
+  }
+}
+
+view YearChoices(id: Int, guess: Int) {
+  for year in guess - 3..=guess + 1 {
+    <button
+      class="small"
+      on.click={state.change_statement(id, it => it.first_year = time.Year.of(year))}
+    >
+      "{year}"
+    </button>
+  }
+}
+
+fn split(place: Place) {
+  state.change(it => it.split_at(place))
+  focus.show_statement(state.workbook.statements.last()?.id)
+}
+
+fn lines(places: [Place]) -> Text {
+  if places is [only] { "line {wording.line(only)}" } else { "these {places.size} lines" }
+}
