@@ -10,6 +10,7 @@ pub type Side = table | statements
 
 var wanted: Int? = none
 pub var line: Place? = none
+pub var is_editing = false
 pub var side = Side.table
 
 // It falls back to the first statement, since the one that was wanted may have been removed.
@@ -18,12 +19,23 @@ pub live statement: Int? = {
   if @wanted is some(id) and ids.has(id) { id } else { ids.first() }
 }
 
+// The next statements to be pasted start with a clean slate.
+task start_over {
+  run while state.workbook.statements.is_empty()
+
+  show_statement(none)
+  @side = :table
+}
+
 pub fn show_side(chosen: Side) { @side = chosen }
 
 pub fn show_statement(id: Int?) {
   @wanted = id
   @line = none
+  @is_editing = false
 }
+
+pub fn toggle_editing() { @is_editing = not @is_editing }
 
 pub fn toggle_line(place: Place) {
   @line = if @line == place { none } else { place }
@@ -34,6 +46,7 @@ pub action show_line(place: Place) {
 
   @wanted = place.statement
   @line = place
+  @is_editing = false
   @side = :statements
   await next_draw()
   Window.scroll_to_row("lines", "{place.line}", -scroll_margin)

@@ -14,8 +14,11 @@ const undo_steps = 100
 
 var history = undo.History<Workbook>.new(undo_steps)
 
+// The statement that the last change typed into, if it was typing.
+var typed_into: Int? = none
+
 // Another tab's work can't be undone from this one.
-live saved = storage.slot("workbook", Workbook {}, on.outside_change: @history.clear())
+live saved = storage.slot("workbook", Workbook {}, on.outside_change: forget_history())
 
 pub live workbook = @saved.value
 pub live report = report_of(@workbook)
@@ -34,20 +37,40 @@ pub fn change_statement(id: Int, make_change: fn(edit Statement)) {
   change(it => if edit it.statement(id) is some(statement) { make_change(edit statement) })
 }
 
+// A run of typing in one statement is undone in one step.
+pub fn retype(id: Int, text: Str) {
+  var changed = copy @workbook
+  if edit changed.statement(id) is some(statement) { statement.text = text }
+  if changed == @workbook { return }
+  if @typed_into != id { @history.record(@workbook) }
+  save(changed)
+  @typed_into = id
+}
+
 pub fn change(make_change: fn(edit Workbook)) {
   var changed = copy @workbook
   make_change(edit changed)
   if changed == @workbook { return }
   @history.record(@workbook)
-  @saved.set(changed)
+  save(changed)
 }
 
 pub fn undo() {
   var restored = copy @workbook
-  if @history.undo(edit restored) { @saved.set(restored) }
+  if @history.undo(edit restored) { save(restored) }
 }
 
 pub fn redo() {
   var restored = copy @workbook
-  if @history.redo(edit restored) { @saved.set(restored) }
+  if @history.redo(edit restored) { save(restored) }
+}
+
+fn save(changed: Workbook) {
+  @saved.set(changed)
+  @typed_into = none
+}
+
+fn forget_history() {
+  @history.clear()
+  @typed_into = none
 }

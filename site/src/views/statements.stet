@@ -8,7 +8,9 @@ import ../reading/reading { Reading }
 import ../report/wording
 import ../state
 import ../workbook { name_of }
+import ./editor { Editor }
 import ./paste_form { PasteForm }
+import ./settings { Settings }
 import ./source_lines { SourceLines }
 
 pub view Statements() {
@@ -66,6 +68,14 @@ view Sheet(reading: Reading) {
         {reading.rows.size.with_noun("transaction", "transactions")}
       </p>
     </hgroup>
+    <button class="small" class.ghost={not focus.is_editing} on.click={focus.toggle_editing()}>
+      if focus.is_editing {
+        <Icon name={icons.check}/>"Done"
+      } else {
+        <Icon name={icons.pencil}/>"Edit"
+      }
+    </button>
+    <Settings reading={reading}/>
     <button
       class="ghost icon"
       aria-label="Remove statement"
@@ -75,5 +85,9 @@ view Sheet(reading: Reading) {
       <Icon name={icons.trash_2}/>
     </button>
   </div>
-  <SourceLines reading={reading}/>
+  if focus.is_editing and state.workbook.statement(reading.id) is some(statement) {
+    <Editor id={statement.id} text={statement.text}/>
+  } else {
+    <SourceLines reading={reading}/>
+  }
 }

@@ -1,0 +1,120 @@
+// Shows what the page worked out about a statement, and lets the customer overrule it.
+import icons { Icon }
+import widgets/menus
+
+import ../reading/account { Account }
+import ../reading/dating { YearSource }
+import ../reading/reading { Reading }
+import ../state
+import ../workbook { Statement }
+
+// How far back the list of years goes.
+const years_offered = 15
+
+pub view Settings(reading: Reading) {
+  <menus.Popover
+    class="ghost icon"
+    aria-label="How it’s read"
+    data-tip="How it’s read"
+    popup_label="Settings"
+  >
+    view label() { <Icon name={icons.sliders_horizontal}/> }
+    <div class="stack">
+      if state.workbook.statement(reading.id) is some(statement) {
+        <YearField reading={reading} statement={statement}/>
+        <OrderField reading={reading} statement={statement}/>
+      }
+      <hr/>
+      <AccountFields/>
+    </div>
+  </menus.Popover>
+}
+
+view YearField(reading: Reading, statement: Statement) {
+  latest = statement.pasted_on.year + 1
+
+  <label>
+    "Begins in"
+    <select
+      aria-label="Begins in"
+      disabled={reading.year_source == :transactions}
+      value={statement.first_year}
+      on.change={state.change_statement(reading.id, it => it.first_year = value)}
+    >
+      <option value="">"Work it out"</option>
+      for year in reverse latest - years_offered..=latest { <option value={year}>"{year}"</option> }
+    </select>
+    <small>{year_origin(reading.year_source)}</small>
+  </label>
+}
+
+view OrderField(reading: Reading, statement: Statement) {
+  <label>
+    "Runs"
+    <select
+      aria-label="Runs"
+      value={statement.is_newest_first}
+      on.change={state.change_statement(reading.id, it => it.is_newest_first = value)}
+    >
+      <option value="">"Work it out"</option>
+      <option value="false">"Oldest first"</option>
+      <option value="true">"Newest first"</option>
+    </select>
+    <small>
+      if reading.is_newest_first {
+        "It’s read from the bottom up."
+      } else {
+        "It’s read from the top down."
+      }
+    </small>
+  </label>
+  if statement.overlap is not none {
+    <button class="small" on.click={state.change_statement(reading.id, it => it.overlap = none)}>
+      "Ask about its overlap again"
+    </button>
+  }
+}
+
+view AccountFields() {
+  <label>
+    "All statements are for"
+    <select
+      aria-label="All statements are for"
+      value={state.workbook.account}
+      on.change={state.change(it => it.account = value)}
+    >
+      <option value="">"Work it out"</option>
+      <option value="bank">"A bank account"</option>
+      <option value="card">"A credit card"</option>
+    </select>
+    <small>{meaning_of_balance(state.report.readings.account)}</small>
+  </label>
+  <label>
+    "03/04 means"
+    <select
+      aria-label="03/04 means"
+      value={state.workbook.date_order}
+      on.change={state.change(it => it.date_order = value)}
+    >
+      <option value="">"Work it out"</option>
+      <option value="day_first">"3 April"</option>
+      <option value="month_first">"March 4"</option>
+    </select>
+    <small>"A statement with a date such as 13/04 settles that for itself."</small>
+  </label>
+}
+
+fn year_origin(source: YearSource) -> Text {
+  match source {
+    :transactions => "The transactions print their own years."
+    :chosen => "You chose the year."
+    :heading(line) => "The year is from line {line}."
+    :neighbor => "The year is from the statement that it adjoins."
+    :guessed => "The year is a guess."
+  }
+}
+
+table meaning_of_balance(account: Account) -> Str {
+  :bank => "A printed balance is read as what you have."
+  :card => "A printed balance is read as what you owe."
+}
