@@ -2,6 +2,7 @@
 import ../report/wording { money }
 import ../state
 import ./entry_table { EntryTable }
+import ./export_buttons { ExportButtons }
 import ./findings { Findings }
 
 pub view Result() {
@@ -20,6 +21,7 @@ view Summary() {
     <h2>
       "{@totals.verified.with_commas()} of {@count.with_noun("transaction", "transactions")} verified"
     </h2>
+    <ExportButtons/>
   </header>
   <dl class="stats">
     <div><dt>"Money in"</dt><dd class="success">{money(@totals.money_in)}</dd></div>
