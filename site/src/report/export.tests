@@ -22,5 +22,6 @@ test "a description can't run as a formula" {
 
 test "on the clipboard too, a formula is disarmed and an overdraft is still a number" {
   entries = report_of(workbook_of(["2 Mar 2026 =SUM(A1) -1.00 -5.00"])).entries
-  expect csv.rows(for_clipboard(entries), '\t')[1].join("|") == "2026-03-02|'=SUM(A1)||1.00||-5.00|Unchecked|A1|"
+  expect csv.rows(for_clipboard(entries), '\t')[1].join("|")
+    == "2026-03-02|'=SUM(A1)||1.00||-5.00|Unchecked|A1|"
 }

@@ -1,6 +1,7 @@
 // The finished table, under a summary of it.
 import ../report/wording { money }
 import ../state
+import ./chart { Chart }
 import ./entry_table { EntryTable }
 import ./export_buttons { ExportButtons }
 import ./findings { Findings }
@@ -8,6 +9,7 @@ import ./findings { Findings }
 pub view Result() {
   <div class="result">
     <Summary/>
+    <Chart/>
     <Findings/>
     <EntryTable/>
   </div>
