@@ -25,6 +25,17 @@ test "a pasted statement becomes a table" {
   expect tab.is_visible("3 of 3 transactions verified")
 }
 
+test "each stage says how much it did" {
+  tab = open_tab("/")
+  tab.click("Try an example")
+  expect tab.texts(css(".stages li")) == [
+    "34 gathered from 74 lines",
+    "34 given a year",
+    "4 joined in overlaps",
+    "25 signed by the balances",
+  ]
+}
+
 test "statements outlast a reload, until they're cleared" {
   tab = open_tab("/")
   tab.click("Try an example")

@@ -19,6 +19,9 @@ pub data Report {
 // Sums are in cents. Those of the two columns leave out what has no direction yet.
 pub data Totals { money_in: Int, money_out: Int, in_or_out: Int, verified: Int }
 
+// How much each stage did. `years` counts the statements' lines, and `signs` the table's rows.
+pub data Tally { lines: Int, gathered: Int, years: Int, joined: Int, signs: Int }
+
 pub fn report_of(workbook: Workbook) -> Report {
   readings = read_all(workbook)
   joined = join(readings.list.map(reading => part_of(reading, workbook)))
@@ -43,6 +46,18 @@ pub fn Report.totals(self) -> Totals {
     money_out: @entries.sum(entry => entry.money_out?.units else 0),
     in_or_out: @entries.sum(entry => entry.in_or_out?.units else 0),
     verified: @entries.count(entry => entry.status == :verified),
+  }
+}
+
+pub fn Report.tally(self) -> Tally {
+  readings = @readings.list
+  gathered = readings.sum(reading => reading.rows.size)
+  Tally {
+    lines: readings.sum(reading => reading.roles.count(role => role != :blank)),
+    gathered,
+    years: readings.sum(reading => reading.years_supplied),
+    joined: gathered - @entries.size,
+    signs: @entries.count(entry => entry.basis == :balances),
   }
 }
 

@@ -70,24 +70,29 @@ fn verified_balances(entry: Entry) -> (Int, Int)? {
   (after - entry.net(), after)
 }
 
-// The line steps up or down in the middle of each transaction's day.
+// The line steps up or down in the middle of each transaction's day. It runs on level as far as the
+// next transaction that isn't verified, but not into a gap.
 fn Timeline.runs_of(self, entries: [Entry], gaps: [Int]) -> List<List<Point>> {
-  var runs = List<List<Point>>(), last: Int? = none
+  var runs = List<List<Point>>(), points = List<Point>()
   for at, entry in entries {
-    (before, after) = verified_balances(entry) else {
-      last = none
-      continue
+    (before, after) = verified_balances(entry) else continue
+    x = @x(entry.date, offset: 0.5)
+    if points.is_empty() {
+      start = if at == 0 or gaps.has(at) {
+        @x(entry.date)
+      } else {
+        min(x, @x(entries[at - 1].date, offset: 1.0))
+      }
+
+      points.push(Point { x: start, y: @y(before) })
     }
 
-    if last != before or gaps.has(at) { runs.push([Point { x: @x(entry.date), y: @y(before) }]) }
-    x = @x(entry.date, offset: 0.5)
-    runs[runs.size - 1] += [Point { x, y: @y(before) }, Point { x, y: @y(after) }]
-    last = after
-  }
-
-  for edit run in runs {
-    end = run[run.size - 1]
-    run.push(Point { ..end, x: end.x + @x(@period.from, offset: 0.5) })
+    points += [Point { x, y: @y(before) }, Point { x, y: @y(after) }]
+    is_last = at + 1 == entries.size or gaps.has(at + 1)
+    if is_last or verified_balances(entries[at + 1])?.0 != after {
+      end = if is_last { @x(entry.date, offset: 1.0) } else { max(x, @x(entries[at + 1].date)) }
+      runs.push(replace(edit points, []) + [Point { x: end, y: @y(after) }])
+    }
   }
 
   runs

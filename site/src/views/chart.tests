@@ -15,7 +15,7 @@ test "the line follows the verified balances, and breaks at a gap" {
   expect tab.attribute(css("polyline:nth-of-type(1)"), "points")
     == "0.00,0.00 5.00,0.00 5.00,20.00 25.00,20.00 25.00,50.00 30.00,50.00"
   expect tab.attribute(css("polyline:nth-of-type(2)"), "points")
-    == "70.00,60.00 75.00,60.00 75.00,90.00 80.00,90.00"
+    == "70.00,60.00 75.00,60.00 75.00,90.00 90.00,90.00"
   expect tab.texts(css(".limit")) == ["100.00", "0.00"]
   expect tab.texts(css("figcaption span")) == ["1 Mar 2026", "Verified balance", "10 Mar 2026"]
   expect tab.attribute(css(".band.is-gap"), "style") == "left: 20%; width: 60%;"

@@ -1,6 +1,6 @@
 // The one clean table.
 import icons { Icon }
-import extra/data_table { FilterOption, column }
+import extra/data_table { FilterOption, Width, column }
 
 import ../reading/pencil { Pencil }
 import ../report/entry { Entry, Money, Status }
@@ -9,19 +9,20 @@ import ../state
 import ./line_links { LineLinks }
 
 pub view EntryTable() {
+  live money_width = width_for(state.report.entries)
   live columns = [
-    column("date", "Date", width: 112),
+    column("date", "Date", width: 104),
     column("description", "Description", cell_class: "wrap", also_shows: ["note", "in_or_out"]),
-    column("money_in", "In", width: 100),
-    column("money_out", "Out", width: 100),
-    column("balance", "Balance", sortable: false, width: 108),
+    column("money_in", "In", width: @money_width),
+    column("money_out", "Out", width: @money_width),
+    column("balance", "Balance", sortable: false, width: @money_width),
     column(
       "status",
       "Status",
       options: Status.all.map(it => FilterOption { value: it.name, label: it.label }),
-      width: 140,
+      width: 116,
     ),
-    column("lines", "Lines", width: 100, has_data: false),
+    column("lines", "Lines", width: 96, has_data: false),
   ]
 
   live table = data_table.table(state.report.entries, entry => entry.id, @columns, is_paged: false)
@@ -35,7 +36,7 @@ pub view EntryTable() {
       table={@table}
       label="Transactions"
       empty="No transactions yet."
-      class="in-pane"
+      cards={false}
       cell={Cell}
     />
   </section>
@@ -82,6 +83,13 @@ view Undecided(entry: Entry, pencil: Pencil) {
   >
     "{amount(entry.in_or_out)}?"
   </button>
+}
+
+// A figure must never be cut short, so the columns are as wide as the longest needs.
+fn width_for(entries: [Entry]) -> Width {
+  largest =
+    entries.map(entry => max(entry.amount(), (entry.balance?.units else 0).abs())).max() else 0
+  Width(32 + 8 * max(7, wording.money(largest).size))
 }
 
 fn amount(value: Money?) -> Text { value.map(it => wording.money(it.units)) else "" }

@@ -25,6 +25,7 @@ view Summary() {
     </h2>
     <ExportButtons/>
   </header>
+  <Stages/>
   <dl class="stats">
     <div><dt>"Money in"</dt><dd class="success">{money(@totals.money_in)}</dd></div>
     <div><dt>"Money out"</dt><dd>{money(@totals.money_out)}</dd></div>
@@ -32,4 +33,18 @@ view Summary() {
       <div><dt>"Not yet in or out"</dt><dd class="warning">{money(@totals.in_or_out)}</dd></div>
     }
   </dl>
+}
+
+view Stages() {
+  live tally = state.report.tally()
+
+  <ol class="stages" aria-label="What was done">
+    <li>
+      <b>{@tally.gathered.with_commas()}</b>
+      " gathered from {@tally.lines.with_noun("line", "lines")}"
+    </li>
+    <li><b>{@tally.years.with_commas()}</b> " given a year"</li>
+    <li><b>{@tally.joined.with_commas()}</b> " joined in overlaps"</li>
+    <li><b>{@tally.signs.with_commas()}</b> " signed by the balances"</li>
+  </ol>
 }

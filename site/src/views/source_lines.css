@@ -33,4 +33,5 @@
 .role-set_aside .date, .role-skipped .date { color: inherit; font-weight: inherit }
 .role-skipped .words { text-decoration: line-through }
 
+.line-detail p { margin: 0 }
 .line-detail { display: grid; gap: 0.4rem; padding: 0.15rem 0.75rem 0.6rem 2.8rem; font-size: 0.85rem }
