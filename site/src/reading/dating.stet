@@ -16,10 +16,11 @@ pub type YearSource =
   // Nothing says, so the page asks.
   | guessed
 
-// `days` are oldest first, and `is_reversed` says that they weren't printed that way.
+// `days` are oldest first. `is_reversed` says that they weren't printed that way, and is none if
+// that can't be told.
 pub data Undated {
   days: List<DayOfYear>,
-  is_reversed: Bool,
+  is_reversed: Bool?,
   clue: Clue?,
   first_year: time.Year?,
   pasted_on: Date,

@@ -1,5 +1,7 @@
 // Puts a statement's items in the order that they happened in.
+import ./account { Account }
 import ./gather { Draft, Item, drafts_of }
+import ./phrases { Label }
 import ./printed_date { DateOrder, DayOfYear, PrintedDate }
 
 // A rough year, of twelve months with 31 days each.
@@ -29,11 +31,16 @@ pub fn likelier_order(dates: [PrintedDate]) -> DateOrder {
 }
 
 // Goes by the dates, or if those don't say, by which way round the balances follow the amounts.
-pub fn is_newest_first(items: [Item], order: DateOrder) -> Bool {
+// Returns none if they follow both ways, since each way gives different signs.
+pub fn is_newest_first(items: [Item], order: DateOrder) -> Bool? {
   drafts = drafts_of(items)
   between = steps(drafts.map(draft => draft.date), order)
   (back, on) = (between.count(step => step < 0), between.count(step => step > 0))
-  if back != on { back > on } else { count_following(drafts.reversed()) > count_following(drafts) }
+  if back != on { return back > on }
+  if reads_the_same_backward(drafts) or drafts.all(draft => draft.balance is none) { return false }
+
+  (upward, downward) = (agreement(drafts.reversed(), items), agreement(drafts, items))
+  if upward == downward { none } else { upward > downward }
 }
 
 // A summary prints the opening and closing balances together, above the transactions or below.
@@ -62,14 +69,43 @@ pub fn with_summary_placed(items: [Item]) -> List<Item> {
   placed + early
 }
 
-fn count_following(drafts: [Draft]) -> Int {
-  var count = 0
-  for at in 1..drafts.size {
-    (some(before), some(after)) = (drafts[at - 1].balance, drafts[at].balance) else continue
-    if (after.figure.cents - before.figure.cents).abs() == drafts[at].amount.cents { count += 1 }
+fn reads_the_same_backward(drafts: [Draft]) -> Bool {
+  printed = drafts.map(draft => (draft.description, draft.amount, draft.balance?.figure))
+  printed == printed.reversed()
+}
+
+// Counts the evidence that `drafts` are oldest first. Each balance follows from the one before it,
+// and the last transaction has a balance, which is the closing one.
+fn agreement(drafts: [Draft], items: [Item]) -> Int {
+  var count = 0, previous = labeled(items, :opening)
+  for draft in drafts {
+    balance = draft.balance.map(it => Account.bank.held(it.figure))
+    if previous is some(before)
+        and balance is some(after)
+        and (after - before).abs() == draft.amount.cents {
+      count += 1
+    }
+
+    previous = balance
   }
 
-  count
+  if previous is none {
+    count
+  } else if previous == labeled(items, :closing) {
+    count + 2
+  } else {
+    count + 1
+  }
+}
+
+fn labeled(items: [Item], label: Label) -> Int? {
+  for item in items {
+    if item is :balance(balance) and balance.label == label {
+      return Account.bank.held(balance.figure)
+    }
+  }
+
+  none
 }
 
 // Returns roughly how many days each date is after the one before it.

@@ -20,14 +20,25 @@ expect likelier_order(dates("02/01\n02/03\n02/07")) == :month_first
 expect likelier_order(dates("01/02\n03/02\n07/02")) == :day_first
 
 test "the dates say which way a statement runs, even over New Year" {
-  expect not is_newest_first(items("30 Dec A 1.00\n2 Jan B 1.00"), :day_first)
-  expect is_newest_first(items("2 Jan B 1.00\n30 Dec A 1.00"), :day_first)
-  expect not is_newest_first(items("2 Jan 2026 B 1.00\n30 Dec 2026 A 1.00"), :day_first)
+  expect is_newest_first(items("30 Dec A 1.00\n2 Jan B 1.00"), :day_first) == false
+  expect is_newest_first(items("2 Jan B 1.00\n30 Dec A 1.00"), :day_first) == true
+  expect is_newest_first(items("2 Jan 2026 B 1.00\n30 Dec 2026 A 1.00"), :day_first) == false
 }
 
 test "within one day, the balances say" {
-  expect not is_newest_first(items("2 Jan A 1.00 99.00\n2 Jan B 5.00 94.00"), :day_first)
-  expect is_newest_first(items("2 Jan B 5.00 94.00\n2 Jan A 1.00 99.00"), :day_first)
+  expect is_newest_first(items("2 Jan A 1.00 99.00\n2 Jan B 5.00 94.00"), :day_first) == false
+  expect is_newest_first(items("2 Jan B 5.00 94.00\n2 Jan A 1.00 99.00"), :day_first) == true
+}
+
+test "where the amounts are equal, the opening balance says" {
+  expect is_newest_first(
+    items("Opening balance 9.00\n2 Jan A 1.00 7.00\n2 Jan A 1.00 8.00"),
+    :day_first,
+  ) == true
+}
+
+test "a coffee one way round is a refund the other way, so neither is chosen" {
+  expect is_newest_first(items("2 Jan A 1.00 7.00\n2 Jan A 1.00 8.00"), :day_first) is none
 }
 
 test "a summary's balances go to their own ends" {

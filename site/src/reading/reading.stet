@@ -22,7 +22,8 @@ pub data Reading {
   printed_period: Period?,
   year_source: YearSource,
   years_supplied: Int,
-  is_newest_first: Bool,
+  // It's none if that can't be told, and the rows are then as they're printed.
+  is_newest_first: Bool?,
   // The lines whose dates don't exist, such as the 30th of February.
   impossible_dates: List<Int>,
 }
@@ -96,7 +97,7 @@ fn Sheet.undated(self, order: DateOrder) -> Undated {
   is_reversed = @statement.is_newest_first else is_newest_first(@items, order)
   days = @row_dates().map(date => date.in_order(order))
   Undated {
-    days: if is_reversed { days.reversed() } else { days },
+    days: if is_reversed == true { days.reversed() } else { days },
     is_reversed,
     clue: clue_in(@heading, order),
     first_year: @statement.first_year,
@@ -105,7 +106,7 @@ fn Sheet.undated(self, order: DateOrder) -> Undated {
 }
 
 fn Sheet.reading(self, undated: Undated, dated: Dated, account: Account) -> Reading {
-  items = with_summary_placed(if undated.is_reversed { @items.reversed() } else { @items })
+  items = with_summary_placed(if undated.is_reversed == true { @items.reversed() } else { @items })
   var impossible_dates = List<Int>()
   for at, draft in drafts_of(items) {
     if dated.dates[at].day != undated.days[at].day { impossible_dates.push(draft.line) }

@@ -15,6 +15,7 @@ pub type Remedy =
   | choose_signs(List<Place>)
   | choose_overlap(Doubt)
   | choose_date_order
+  | choose_direction(statement: Int)
   | choose_year(statement: Int, year: Int)
   | leave_out(List<Place>)
   | rub_out(List<Place>)

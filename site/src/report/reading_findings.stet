@@ -16,6 +16,7 @@ pub fn reading_findings(readings: Readings) -> List<Finding> {
   for reading in readings.list {
     found = [
       year_question(reading),
+      direction_question(reading),
       emptiness(reading),
       no_amounts(reading),
       no_dates(reading),
@@ -46,6 +47,17 @@ fn year_question(reading: Reading) -> Finding? {
     detail: "It doesn’t print one. The table has {year} for now.",
     places: [reading.rows[0].place()],
     remedies: [:choose_year(reading.id, year)],
+  }
+}
+
+fn direction_question(reading: Reading) -> Finding? {
+  if reading.is_newest_first is not none { return none }
+  Finding {
+    kind: :question,
+    title: "Which way does statement {name_of(reading.id)} run?",
+    detail: "Neither its dates nor its balances say, and each way gives different signs.",
+    places: [reading.rows[0].place(), reading.rows[reading.rows.size - 1].place()],
+    remedies: [:choose_direction(reading.id)],
   }
 }
 

@@ -1,5 +1,6 @@
 // Runs every stage, from the pasted text to the finished table.
 import ../ledger/join { Doubt, Part, join }
+import ../ledger/row { Place }
 import ../ledger/stretch { Stretch, stretches_of }
 import ../reading/reading { Reading, Readings, read_all }
 import ../workbook { Workbook }
@@ -27,8 +28,8 @@ pub fn report_of(workbook: Workbook) -> Report {
   joined = join(readings.list.map(reading => part_of(reading, workbook)))
   doubts = joined.doubts.filter(doubt => not doubt.is_answered)
   stretches = stretches_of(joined.rows)
-  var entries =
-    stretches.flat_map(stretch => entries_of(stretch, is_in_doubt: is_in_doubt(stretch, doubts)))
+  doubtful = doubtful_places(readings, doubts)
+  var entries = stretches.flat_map(it => entries_of(it, is_in_doubt: has_any(it, doubtful)))
 
   var findings = reading_findings(readings) + doubts.map(overlap_question)
   findings += balance_findings(stretches, joined.rows, readings.list)
@@ -69,8 +70,16 @@ fn part_of(reading: Reading, workbook: Workbook) -> Part {
   }
 }
 
-fn is_in_doubt(stretch: Stretch, doubts: [Doubt]) -> Bool {
-  doubts.any(doubt => stretch.rows.any(row => row.copies.any(it => doubt.places.has(it.place))))
+// The lines whose signs may change once an overlap or a statement's direction has been answered.
+fn doubtful_places(readings: Readings, doubts: [Doubt]) -> Set<Place> {
+  undirected = readings.list.filter(reading => reading.is_newest_first is none)
+  Set.of(
+    doubts.flat_map(it => it.places) + undirected.flat_map(it => it.rows.map(row => row.place()))
+  )
+}
+
+fn has_any(stretch: Stretch, places: Set<Place>) -> Bool {
+  stretch.rows.any(row => row.copies.any(it => places.has(it.place)))
 }
 
 // The notes keep gaps and differences in sight, in the table and in what's exported.

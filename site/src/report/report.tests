@@ -1,4 +1,8 @@
+import time { Date }
+
 import ../helpers { workbook_of }
+import ../reading/reading { read_all }
+import ./printer { Fact, Habits, print }
 import ./wording
 
 // Returns each entry as "date description net balance status sources".
@@ -67,4 +71,69 @@ test "the totals keep apart what has no direction" {
   text = "1 Jan 2026 A 7.00 100.00\n2 Jan 2026 B 20.00 80.00\n3 Jan 2026 C 5.00 85.00"
   expect report_of(workbook_of([text])).totals()
     == Totals { money_in: 500, money_out: 2000, in_or_out: 700, verified: 2 }
+}
+
+table Event | payee: Str        | move: Int {
+  coffee    | "CORNER CAFE"     | -340
+  shoes     | "24 HOUR SHOES"   | -4_500
+  refund    | "R OKAFOR"        | 4_500
+  rent      | "BIRCH LETTINGS"  | -195_000
+  pay       | "HALDEN STUDIO 7" | 214_000
+}
+
+type Wait = Int where 0 <= it <= 2
+type Count = Int where 0 <= it <= 9
+
+// It runs over New Year, and in and out of an overdraft.
+fn history_of(events: [(Event, Wait)]) -> List<Fact> {
+  var facts = List<Fact>(), date = Date { year: 2025, month: 12, day: 24 }, balance = 100_000
+  for (event, wait) in events.first_items(24) {
+    date = date.plus_days(wait) else panic("it's in range")
+    balance += event.move
+    facts.push(Fact { date, kind: "CARD PAYMENT", payee: event.payee, move: event.move, balance })
+  }
+
+  facts
+}
+
+// Each statement has whole days, and starts no later than the day after those before it end.
+test "statements printed from a history give it back" (
+  events: List<(Event, Wait)>,
+  windows: List<(Count, Count, Habits)>,
+) {
+  days = history_of(events).chunks_by(fact => fact.date).map(day => day.list())
+  var texts = List<Text>(), directions = List<Bool>(), covered = 0
+  for (back, length, habits) in windows.first_items(4) {
+    start = max(0, covered - back)
+    end = min(days.size, start + length)
+    if start == end { continue }
+    texts.insert(0, print(days[start..end].flatten(), habits))
+    directions.insert(0, habits.is_newest_first)
+    covered = max(covered, end)
+  }
+
+  var workbook = workbook_of(texts)
+  workbook.date_order = :month_first
+
+  // Where the page asks which way a statement runs, it's told the truth.
+  for at, reading in read_all(workbook).list {
+    if reading.is_newest_first is none { workbook.statements[at].is_newest_first = directions[at] }
+  }
+
+  report = report_of(workbook)
+  truth = days[..covered].flatten()
+  expect report.findings.all(it => it.kind == :question)
+
+  // A day that adds up to nothing could have happened twice, and the page asks.
+  if report.findings.any(it => it.remedies is [:choose_overlap(_)]) {
+    expect report.entries.size >= truth.size
+    return
+  }
+
+  expect report.entries.map(it => (it.date, it.description, it.amount()))
+    == truth.map(it => (it.date, "{it.kind} {it.payee}", it.move.abs()))
+  for at, entry in report.entries {
+    expect entry.in_or_out is not none or entry.net() == truth[at].move
+    expect entry.status != :verified or entry.balance?.units == truth[at].balance
+  }
 }

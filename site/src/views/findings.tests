@@ -78,6 +78,13 @@ test "the page asks for the order of a date, and for a year" {
   expect dates(tab) == ["4 Mar {year}"] and tab.is_visible(all_clear)
 }
 
+test "nothing is verified until it's known which way a one-day statement runs" {
+  tab = page_with(["2 Mar 2026 CAFE 1.00 7.00\n2 Mar 2026 CAFE 1.00 8.00"])
+  expect headline(tab) == "0 of 2 transactions verified"
+  tab.click("The newest is at the top")
+  expect headline(tab) == "1 of 2 transactions verified" and totals(tab) == ["0.00", "1.00", "1.00"]
+}
+
 test "two statements in one paste aren't merged until they're split" {
   one = "Opening balance 9.00\n2 Mar 2026 CAFE 3.50 5.50\nClosing balance 5.50"
   tab = page_with(["{one}\n{one}"])

@@ -25,6 +25,12 @@ pub view RemedyButtons(remedy: Remedy) {
           "March 4"
         </button>
       }
+      :choose_direction(id) => {
+        <button class="small" on.click={set_direction(id, false)}>
+          "The oldest is at the top"
+        </button>
+        <button class="small" on.click={set_direction(id, true)}>"The newest is at the top"</button>
+      }
       :choose_year(id, year) => <YearChoices id={id} guess={year}/>
       :leave_out(places) => <button class="small" on.click={state.mark(places, :skip)}>
         "Leave out {lines(places)}"
@@ -103,6 +109,10 @@ view YearChoices(id: Int, guess: Int) {
       "{year}"
     </button>
   }
+}
+
+fn set_direction(id: Int, is_newest_first: Bool) {
+  state.change_statement(id, it => it.is_newest_first = is_newest_first)
 }
 
 fn split(place: Place) {

@@ -61,7 +61,7 @@ view OrderField(reading: Reading, statement: Statement) {
       <option value="true">"Newest first"</option>
     </select>
     <small>
-      if reading.is_newest_first {
+      if reading.is_newest_first == true {
         "It’s read from the bottom up."
       } else {
         "It’s read from the top down."
