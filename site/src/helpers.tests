@@ -18,3 +18,18 @@ pub fn outline(texts: [Text]) -> List<Text> {
     "{it.kind.name}: {it.title} at {it.places.map(wording.line).join(" ")}"
   })
 }
+
+// Returns each entry as "date description net balance status sources".
+pub fn table_of(texts: [Text]) -> List<Text> {
+  report_of(workbook_of(texts)).entries.map(entry => {
+    amount = if entry.in_or_out is some(unsigned) {
+      "±{unsigned}"
+    } else {
+      wording.money(entry.net())
+    }
+
+    balance = entry.balance.map(it => "{it}") else "_"
+    sources = entry.sources.map(wording.line).join("+")
+    "{entry.date} {entry.description} {amount} {balance} {entry.status.name} {sources}"
+  })
+}

@@ -3,7 +3,7 @@ import ./figure { Figure }
 import ./layout { Kind, Layout, layout_of }
 import ./line { Line }
 import ./pencil { Pencil }
-import ./phrases { Label }
+import ./phrases { Label, could_be_total }
 import ./printed_date { PrintedDate }
 
 // More lines than this under an amount are the page's footer.
@@ -109,7 +109,7 @@ fn Gatherer.read_amount(edit self, line: Line) {
   if @is_past_closing and line.figures.size == 1 and line.pencil is none { return }
   if @layout.is_amount_first and not line.words.is_empty() { @flush_unless_dated() }
   date = @date else {
-    @set_role(line, :no_date)
+    if not could_be_total(line.words) { @set_role(line, :no_date) }
     return
   }
 

@@ -25,9 +25,8 @@ pub fn layout_of(lines: [Line]) -> Layout {
     }
   }
 
-  starts = lines[body_start..].filter(line => begins_transaction(line))
   Layout {
-    is_amount_first: 2 * starts.count(line => not line.figures.is_empty()) >= starts.size,
+    is_amount_first: is_amount_first(lines[body_start..], kinds[body_start..]),
     is_double_spaced: 5 * kinds.count(kind => kind == :blank) > 2 * kinds.size,
     kinds,
     body_start,
@@ -70,8 +69,18 @@ fn is_foreign_price(line: Line) -> Bool {
   line.figures.size == 1 and (word == "@" or currency_codes.has(word))
 }
 
-fn begins_transaction(line: Line) -> Bool {
-  line.date is not none and not line.words.is_empty() and kind_of(line) is :text | :amount
+// Text between an amount and the next date shows that amounts come first, and a date with words but
+// no amount shows that they come last. A transaction on one line shows neither.
+fn is_amount_first(lines: [Line], kinds: [Kind]) -> Bool {
+  var first = 0, last = 0, previous = Kind.blank
+  for at, line in lines {
+    if kinds[at] == :blank { continue }
+    if line.date is not none and previous == :text { first += 1 }
+    if line.date is not none and kinds[at] == :text and not line.words.is_empty() { last += 1 }
+    previous = kinds[at]
+  }
+
+  first >= last
 }
 
 // The body begins at the last column headings or opening balance before the first transaction.

@@ -58,8 +58,13 @@ pub fn is_column_heading(words: [Text]) -> Bool {
 pub fn is_total(words: [Text]) -> Bool {
   names = plain(words)
   names.join(" ").contains("opening balance")
-    or (names.any(word => total_words.has(word))
-      and names.all(word => total_words.has(word) or other_total_words.has(word)))
+    or (names.any(word => total_words.has(word)) and could_be_total(words))
+}
+
+// "Interest charged" is a total in a heading, but a transaction further down.
+pub fn could_be_total(words: [Text]) -> Bool {
+  not words.is_empty()
+    and plain(words).all(word => total_words.has(word) or other_total_words.has(word))
 }
 
 // Page numbers, "continued overleaf" and the small print, which is wordier than any description.

@@ -1,24 +1,8 @@
 import time { Date }
 
-import ../helpers { workbook_of }
+import ../helpers { table_of, workbook_of }
 import ../reading/reading { read_all }
 import ./printer { Fact, Habits, print }
-import ./wording
-
-// Returns each entry as "date description net balance status sources".
-fn table_of(texts: [Text]) -> List<Text> {
-  report_of(workbook_of(texts)).entries.map(entry => {
-    amount = if entry.in_or_out is some(unsigned) {
-      "±{unsigned}"
-    } else {
-      wording.money(entry.net())
-    }
-
-    balance = entry.balance.map(it => "{it}") else "_"
-    sources = entry.sources.map(wording.line).join("+")
-    "{entry.date} {entry.description} {amount} {balance} {entry.status.name} {sources}"
-  })
-}
 
 test "two overlapping statements become one table" {
   printed = """
