@@ -14,6 +14,7 @@ pub table Kind | label: Str {
 pub type Remedy =
   | choose_signs(List<Place>)
   | choose_overlap(Doubt)
+  | choose_account
   | choose_date_order
   | choose_direction(statement: Int)
   | choose_year(statement: Int, year: Int)

@@ -42,7 +42,7 @@ pub fn stray_warning(strays: [Place], entries: [Entry]) -> Finding? {
 
 // Finds the days that no statement covers. The balances can't show those if they happen to agree.
 pub fn silences(readings: [Reading], entries: [Entry], gaps: [Finding]) -> List<Finding> {
-  var dated = readings.filter(reading => not reading.rows.is_empty()).map(coverage_of)
+  var dated = readings.filter_map(coverage_of)
   dated.sort_by(it => it.period.from)
   var findings = List<Finding>(), reached = copy (dated.first() else return [])
   for next in dated[1..] {
@@ -59,12 +59,14 @@ pub fn silences(readings: [Reading], entries: [Entry], gaps: [Finding]) -> List<
 
 data Coverage { period: Period, is_printed: Bool, first: Place, last: Place }
 
-fn coverage_of(reading: Reading) -> Coverage {
+// A quiet month's statement has no transactions, but still covers its period.
+fn coverage_of(reading: Reading) -> Coverage? {
+  top = Place { statement: reading.id, line: 1 }
   Coverage {
-    period: reading.period() else panic("it has a row"),
+    period: try reading.period(),
     is_printed: reading.printed_period is not none,
-    first: reading.rows[0].place(),
-    last: reading.rows[reading.rows.size - 1].place(),
+    first: reading.rows.first()?.place() else top,
+    last: reading.rows.last()?.place() else top,
   }
 }
 

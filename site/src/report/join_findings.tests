@@ -11,6 +11,13 @@ test "a missing month is a gap even if the balances agree" {
   expect outline([march, may.replace("May", "Apr").replace("31", "30")]) == []
 }
 
+test "a statement with no transactions still covers its month" {
+  april = "1 Apr 2026 to 30 Apr 2026\nOpening balance 96.50\nClosing balance 96.50"
+  may = "1 May 2026 to 31 May 2026\nOpening balance 96.50\n2 May BUS 2.00 94.50"
+  expect outline([march, april, may])
+    == ["warning: No transactions were found in statement B at B1"]
+}
+
 test "a gap that the balances show is only reported once" {
   may = "1 May 2026 to 31 May 2026\nOpening balance 50.00\n2 May BUS 2.00 48.00"
   expect outline([march, may]) == ["gap: 46.50 is unaccounted for between A and B at A3 B2"]

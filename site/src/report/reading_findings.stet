@@ -5,10 +5,14 @@ import ../ledger/row { Place }
 import ../reading/gather { Role }
 import ../reading/reading { Reading, Readings }
 import ../workbook { name_of }
+import ./entry { Entry }
 import ./finding { Finding }
 
 // A card payment can be listed some days after its date, but not this many.
 const days_out_of_order = 31
+
+// With fewer deposits than this, it's no surprise if they're most of the transactions.
+const telling_deposits = 4
 
 pub fn reading_findings(readings: Readings) -> List<Finding> {
   var findings = List<Finding>()
@@ -26,6 +30,20 @@ pub fn reading_findings(readings: Readings) -> List<Finding> {
   }
 
   findings
+}
+
+// A card's balance rises with each purchase. Read as a bank account's, it adds up just as well, but
+// with every sign the wrong way round.
+pub fn account_question(entries: [Entry]) -> Finding? {
+  deposits = entries.filter(entry => entry.basis == :balances and entry.money_in is not none)
+  if deposits.size < telling_deposits or 3 * deposits.size < 2 * entries.size { return none }
+  Finding {
+    kind: :question,
+    title: "Is this a credit card?",
+    detail: "Most of these raise the balance. On a card that’s spending, and in a bank account it’s money coming in.",
+    places: [deposits[0].sources[0]],
+    remedies: [:choose_account],
+  }
 }
 
 fn date_order_question(place: Place) -> Finding {

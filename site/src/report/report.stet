@@ -8,7 +8,7 @@ import ./balance_findings { balance_findings }
 import ./entry { Entry, entries_of }
 import ./finding { Finding }
 import ./join_findings { overlap_question, silences, stray_warning }
-import ./reading_findings { reading_findings }
+import ./reading_findings { account_question, reading_findings }
 
 pub data Report {
   readings: Readings,
@@ -32,6 +32,12 @@ pub fn report_of(workbook: Workbook) -> Report {
   var entries = stretches.flat_map(it => entries_of(it, is_in_doubt: has_any(it, doubtful)))
 
   var findings = reading_findings(readings) + doubts.map(overlap_question)
+  if workbook.account is none
+      and readings.account == :bank
+      and account_question(entries) is some(it) {
+    findings.insert(0, it)
+  }
+
   findings += balance_findings(stretches, joined.rows, readings.list)
   findings += silences(readings.list, entries, findings.filter(finding => finding.kind == :gap))
   if stray_warning(joined.strays, entries) is some(warning) { findings.push(warning) }

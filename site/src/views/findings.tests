@@ -85,6 +85,17 @@ test "nothing is verified until it's known which way a one-day statement runs" {
   expect headline(tab) == "1 of 2 transactions verified" and totals(tab) == ["0.00", "1.00", "1.00"]
 }
 
+test "the page asks whether a balance that keeps rising is a card's" {
+  text = "Opening balance 0.00\n2 Mar 2026 A 1.00\nB 2.00\nC 4.00\nD 8.00 15.00"
+  tab = page_with([text])
+  tab.click("It’s a credit card")
+  expect totals(tab) == ["0.00", "15.00"] and tab.is_visible(all_clear)
+  expect tab.is_visible("4 signed by the balances, as a credit card’s")
+  tab.click("Undo")
+  tab.click("It’s a bank account")
+  expect totals(tab) == ["15.00", "0.00"] and tab.is_visible(all_clear)
+}
+
 test "two statements in one paste aren't merged until they're split" {
   one = "Opening balance 9.00\n2 Mar 2026 CAFE 3.50 5.50\nClosing balance 5.50"
   tab = page_with(["{one}\n{one}"])

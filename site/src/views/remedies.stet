@@ -17,6 +17,14 @@ pub view RemedyButtons(remedy: Remedy) {
     match remedy {
       :choose_signs(places) => <SignChoices places={places}/>
       :choose_overlap(doubt) => <OverlapChoices doubt={doubt}/>
+      :choose_account => {
+        <button class="small" on.click={state.change(it => it.account = :card)}>
+          "It’s a credit card"
+        </button>
+        <button class="small" on.click={state.change(it => it.account = :bank)}>
+          "It’s a bank account"
+        </button>
+      }
       :choose_date_order => {
         <button class="small" on.click={state.change(it => it.date_order = :day_first)}>
           "3 April"

@@ -45,6 +45,9 @@ view Stages() {
     </li>
     <li><b>{@tally.years.with_commas()}</b> " given a year"</li>
     <li><b>{@tally.joined.with_commas()}</b> " joined in overlaps"</li>
-    <li><b>{@tally.signs.with_commas()}</b> " signed by the balances"</li>
+    <li>
+      <b>{@tally.signs.with_commas()}</b> " signed by the balances"
+      if state.report.readings.account == :card { ", as a credit card’s" }
+    </li>
   </ol>
 }
