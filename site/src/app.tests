@@ -1,4 +1,10 @@
-import test_tabs { css, open_tab }
+import json
+import test_tabs { css, open_blank_tab, open_tab }
+import time { Date }
+
+import ./helpers { workbook_of }
+import ./report/printer { Fact, Habits, print }
+import ./report/wording { money }
 
 with test_tabs
 
@@ -56,4 +62,46 @@ test "a text file is a statement, and a PDF is turned away" {
   tab.drop_files(css(".drop-zone"), ["week.pdf", "week.txt"])
   expect tab.is_visible("3 of 3 transactions verified")
   expect tab.is_visible("week.pdf isn’t plain text. Open it, copy its text, and paste that.")
+}
+
+test "the page still works when the browser won't save" {
+  tab = open_tab("/")
+  tab.set_storage_full(true)
+  tab.click("Try an example")
+  tab.click("C8 went out")
+  expect tab.is_visible("27 of 30 transactions verified")
+}
+
+test "two years of overlapping statements join up" {
+  set_time_limit(120s)
+  var facts = List<Fact>(), balance = 500_000
+  for at in 0..2900 {
+    move = if at % 40 == 0 { 40_001 } else if at % 4 < 2 { -340 } else { -1000 - 2 * (at % 700) }
+    balance += move
+    date = Date { year: 2024, month: 1, day: 1 }.plus_days(at / 4) else panic("it's in range")
+    facts.push(Fact { date, kind: "CARD PAYMENT", payee: "SHOP", move, balance })
+  }
+
+  habits = Habits {
+    layout: :amount_last,
+    dates: :named,
+    has_decimal_comma: false,
+    has_daily_balances: false,
+    is_newest_first: false,
+  }
+
+  texts = List.filled_by(24, month => print(facts[120 * month..120 * month + 140], habits))
+  tab = open_blank_tab()
+  tab.store(:local, "workbook", json.encode(workbook_of(texts)))
+  tab.visit("/")
+  expect tab.is_visible("2,900 of 2,900 transactions verified")
+  expect tab.texts(css(".stats dd"))
+    == [money(facts.sum(it => max(0, it.move))), money(facts.sum(it => max(0, -it.move)))]
+}
+
+test "no run of clicks and keys breaks the page" {
+  set_time_limit(120s)
+  tab = open_tab("/")
+  tab.click("Try an example")
+  tab.run_random_steps(60)
 }

@@ -11,17 +11,22 @@ import ./report/report { report_of }
 import ./workbook { Statement, Workbook }
 
 const undo_steps = 100
+const typing_pause = 250ms
 
 var history = undo.History<Workbook>.new(undo_steps)
 
 // The statement that the last change typed into, if it was typing.
 var typed_into: Int? = none
 
+// A statement's id, and the text that it will have at the next pause.
+var unsaved: (Int, Text)? = none
+
 // Another tab's work can't be undone from this one.
 live saved = storage.slot("workbook", Workbook {}, on.outside_change: forget_history())
 
 pub live workbook = @saved.value
 pub live report = report_of(@workbook)
+pub live is_typing = @unsaved is not none
 pub live can_undo = @history.can_undo()
 pub live can_redo = @history.can_redo()
 
@@ -37,8 +42,18 @@ pub fn change_statement(id: Int, make_change: fn(edit Statement)) {
   change(it => if edit it.statement(id) is some(statement) { make_change(edit statement) })
 }
 
+// Years of statements take a moment to work through, so that waits for a pause in the typing.
+pub action retype(id: Int, text: Text) {
+  restart if running
+
+  @unsaved = (id, text)
+  await sleep(typing_pause)
+  finish_typing()
+}
+
 // A run of typing in one statement is undone in one step.
-pub fn retype(id: Int, text: Str) {
+pub fn finish_typing() {
+  (id, text) = @unsaved.take() else return
   var changed = copy @workbook
   if edit changed.statement(id) is some(statement) { statement.text = text }
   if changed == @workbook { return }
@@ -48,6 +63,7 @@ pub fn retype(id: Int, text: Str) {
 }
 
 pub fn change(make_change: fn(edit Workbook)) {
+  finish_typing()
   var changed = copy @workbook
   make_change(edit changed)
   if changed == @workbook { return }
@@ -56,11 +72,13 @@ pub fn change(make_change: fn(edit Workbook)) {
 }
 
 pub fn undo() {
+  finish_typing()
   var restored = copy @workbook
   if @history.undo(edit restored) { save(restored) }
 }
 
 pub fn redo() {
+  finish_typing()
   var restored = copy @workbook
   if @history.redo(edit restored) { save(restored) }
 }

@@ -9,13 +9,14 @@ import ./weave { times }
 pub fn match_day_order(left: [Row], edit right: List<Row>) {
   claim every it: Transaction { times(right, it) == times(old right, it) }
 
+  days = left.group_by(row => row.date().day_number())
   var start: Size = 0
   while start < right.size {
     invariant every it: Transaction { times(right, it) == times(old right, it) }
 
     day = right[start].date()
     size = right[start..].find_where(row => row.date() != day) else right.size - start
-    wanted = left.filter(row => row.date() == day)
+    wanted = days.get(day.day_number()) else []
     if is_shuffled(right[start..start + size], wanted) and share_an_end(left, right, day) {
       rearrange(edit right, start, wanted)
     }

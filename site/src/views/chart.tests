@@ -36,5 +36,6 @@ test "an overdraft is drawn below the zero line, and nothing unverified is drawn
     and tab.attribute(css(".zero"), "y1") == "25"
   tab.click("Edit")
   tab.type("Text of the statement", "1 Mar 2026 A 100.00 75.00")
+  tab.click("Done")
   expect tab.count(css(".chart")) == 0
 }

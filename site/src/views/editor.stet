@@ -1,4 +1,4 @@
-// Edits a statement's text. The table follows each key, so there's no draft to lose.
+// Edits a statement's text. The table follows the typing, so there's no draft to lose.
 import extra/code_view { CodeField, Mark }
 
 import ../focus
@@ -20,7 +20,7 @@ pub view Editor(id: Int, text: Text) {
   task follow_text {
     restart on text
 
-    @typed = text
+    if not state.is_typing { @typed = text }
   }
 
   task go_to_line {
@@ -39,6 +39,7 @@ pub view Editor(id: Int, text: Text) {
       marks={@marks}
       value={edit @typed}
       on.input={state.retype(id, @typed)}
+      on.blur={state.finish_typing()}
     />
   </div>
 }
