@@ -18,8 +18,8 @@ pub fn overlap_question(doubt: Doubt) -> Finding {
   name = name_of(doubt.statement)
   Finding {
     kind: :question,
-    title: "The same again, or printed twice?",
-    detail: "Statement {name} starts on {wording.day(doubt.question.day)} with what another statement also shows that day, and the balances don’t say whether they overlap. Until you say, everything is kept.",
+    title: "Separate transactions, or printed twice?",
+    detail: "Statement {name} starts on {wording.day(doubt.question.day)} with what another statement also shows that day, and the balances don’t say whether they overlap. Until you say, the table keeps as many as it can.",
     places: doubt.places,
     remedies: [:choose_overlap(doubt)],
   }

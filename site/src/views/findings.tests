@@ -60,6 +60,11 @@ test "many signs can be answered at once, and taken back if they don't fit" {
   expect tab.is_visible(all_clear) and totals(tab) == ["1.00", "5.00"]
 }
 
+test "of many open signs, the largest are asked first" {
+  tab = page_with(["2 Mar 2026 A 1.00\nB 2.00\nC 3.00\nD 90.00\nE 5.00\nF 6.00"])
+  expect tab.texts(css(".signs b")) == ["90.00", "6.00", "5.00", "3.00", "2.00"]
+}
+
 test "the customer says whether a coffee at the seam is one or two" {
   tab = page_with(["1 Mar 2026 BUS -2.00\n2 Mar 2026 CAFE -3.50", "2 Mar 2026 CAFE -3.50"])
   expect totals(tab) == ["0.00", "9.00"]

@@ -59,11 +59,14 @@ view SignChoices(places: [Place]) {
     state.report.entries.filter(entry => entry.sources.any(place => wanted.has(place)))
   }
 
+  // The largest amounts settle the most, and are the likeliest to be remembered.
+  live asked = if @open.size > max_signs { @open.sorted_by(entry => -entry.amount()) } else { @open }
+
   <ul class="signs">
-    for entry in @open.first_items(max_signs) { <SignChoice entry={entry}/> }
+    for entry in @asked.first_items(max_signs) { <SignChoice entry={entry}/> }
   </ul>
   if @open.size > max_signs {
-    <small class="muted">"and {@open.size - max_signs} more"</small>
+    <small class="muted">"and {@open.size - max_signs} more, none larger"</small>
     <button class="small end" on.click={state.mark(@open.flat_map(it => it.sources), :money_out)}>
       "All {@open.size} went out"
     </button>
