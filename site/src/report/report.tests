@@ -3,6 +3,8 @@ import time { Date }
 import ../helpers { table_of, workbook_of }
 import ../reading/reading { read_all }
 import ./printer { Fact, Habits, print }
+import ./timeline { timeline_of }
+import ./wording
 
 test "two overlapping statements become one table" {
   printed = """
@@ -120,4 +122,28 @@ test "statements printed from a history give it back" (
     expect entry.in_or_out is not none or entry.net() == truth[at].move
     expect entry.status != :verified or entry.balance?.units == truth[at].balance
   }
+}
+
+type Piece = Int where 0 <= it <= 31
+
+const pieces: List<Text> = [
+  "\n", "\n", "\n", "\n", "\n2 Mar", "\n2 Mar", "\n3 Mar 2026", "\n29/02", "\n31.12.99", "\n01/02",
+  "\t", "CAFE", "CAFE", "Total", "é€", "3.50", "3.50", "3.50", "7.00", "0.00", "-3.50",
+  "999,999,999,999.99", "1", "CR", "[in]", "[skip]", "\nOpening balance", "\nClosing balance",
+  "\nBalance", "to", "1 Jan 2026", "\nStatement",
+]
+
+test "whatever is pasted, each transaction is in the table once" (pastes: List<List<Piece>>) {
+  texts = pastes.first_items(3).map(paste => paste.map(at => pieces[at]).join(" "))
+  report = report_of(workbook_of(texts))
+  read = report.readings.list.flat_map(it => it.rows.map(row => wording.line(row.place())))
+  expect report.entries.flat_map(it => it.sources.map(wording.line)).sorted() == read.sorted()
+
+  // Nothing is left unverified without a word, and every finding points at lines that exist.
+  expect report.findings.size > 0 or report.entries.all(it => it.status == :verified)
+  for place in report.findings.flat_map(it => it.pinned()) {
+    expect 1 <= place.line <= texts[place.statement - 1].count("\n") + 1
+  }
+
+  _ = timeline_of(report)
 }
