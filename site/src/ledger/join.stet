@@ -1,21 +1,21 @@
 // Joins all the statements into one sequence of rows.
 import time { Date }
 
-import ./overlap { Overlap, best_overlaps }
+import ./overlap { Overlap, Way, best_overlaps }
 import ./row { Place, Row, Transaction }
 import ./same_day { match_day_order }
 import ./weave { times, weave }
 
-// Asks how many of a statement's first rows are already in another. Each option is such a count.
-pub data Question { day: Date, options: List<Int> }
+// Asks how a statement meets the others on its first day.
+pub data Question { day: Date, options: List<Way> }
 
 // It's only used while its question is still the one that would be asked.
-pub data Answer { question: Question, shared: Int }
+pub data Answer { question: Question, way: Way }
 
 pub data Part { statement: Int, rows: List<Row>, answer: Answer? = none }
 
-// `places` are the statement's rows that may be repeats. Until it's answered, as many as possible
-// are kept.
+// `places` are the rows that may be repeats, or whose signs depend on the answer. Until it's
+// answered, as many rows as possible are kept.
 pub data Doubt { statement: Int, question: Question, places: List<Place>, is_answered: Bool }
 
 pub data Joined { rows: List<Row> = [], doubts: List<Doubt> = [], strays: List<Place> = [] }
@@ -63,10 +63,10 @@ fn Joined.add(edit self, part: Part) {
 }
 
 fn choose(options: [Overlap], part: Part) -> (Overlap, Doubt?) {
-  [_, .., most] = options else return (options[0], none)
-  question = Question { day: part.rows[0].date(), options: options.map(it => it.shared.size) }
+  if options.size == 1 { return (options[0], none) }
+  question = Question { day: part.rows[0].date(), options: options.map(it => it.way) }
   chosen = if part.answer is some(answer) and answer.question == question {
-    question.options.find(answer.shared)
+    question.options.find(answer.way)
   } else {
     none
   }
@@ -74,9 +74,20 @@ fn choose(options: [Overlap], part: Part) -> (Overlap, Doubt?) {
   doubt = Doubt {
     statement: part.statement,
     question,
-    places: most.shared,
+    places: contested(options),
     is_answered: chosen is not none,
   }
 
   (options[chosen else 0], doubt)
+}
+
+fn contested(options: [Overlap]) -> List<Place> {
+  var places = Set.of(options.flat_map(option => option.shared))
+  for option in options {
+    for place, move in option.moves {
+      if options.any(other => other.moves.get(place) != move) { places.add(place) }
+    }
+  }
+
+  places.keys().sorted_by(place => (place.statement, place.line))
 }

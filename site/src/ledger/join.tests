@@ -39,17 +39,26 @@ test "a refund isn't taken for the purchase before it" {
 
 test "with no balance to go by, both are kept until the question is answered" {
   var parts = parts_of(["1x9 2a5", "2a5 3b7"])
-  question = Question { day: march(2), options: [0, 1] }
+  question = Question { day: march(2), options: [Way { shared: 0 }, Way { shared: 1 }] }
   expect join(parts).doubts.map(it => (it.question, it.is_answered)) == [(question, false)]
   expect outline(join(parts).rows) == "x1 a1 a2 b2"
 
-  parts[1].answer = Answer { question, shared: 1 }
+  parts[1].answer = Answer { question, way: Way { shared: 1 } }
   expect outline(join(parts).rows) == "x1 a12 b2"
-  parts[1].answer = Answer { question: Question { ..question, day: march(9) }, shared: 1 }
+  parts[1].answer = Answer {
+    question: Question { ..question, day: march(9) },
+    way: Way { shared: 1 },
+  }
+
   expect outline(join(parts).rows) == "x1 a1 a2 b2"
 }
 
 expect joined(["1x9 2a5", "2b5 3c7"]) == "x1 a1 b2 c2"
+
+test "two pieces of a day that fit in either order, with different signs, are asked about" {
+  expect joined(["1a5=95", "1b5=90"]) == "a1 b2?"
+  expect joined(["1a5=95", "1b7=88"]) == "a1 b2"
+}
 
 test "one statement supplies a row that the other lost" {
   texts: List<Text> = ["=100 1a5=95 3c1=87", "=100 1a5=95 2b7=88 3c1=87"]

@@ -6,20 +6,32 @@ import time { Date }
 
 import ./align { Cut, align, are_worded_alike }
 import ./row { Place, Row }
-import ./stretch { stretches_of }
+import ./stretch { Stretch, stretches_of }
 import ./weave { Step, weave }
 
 // A balance that doesn't add up counts for more than a row that looks out of place.
 const difference_cost = 2
 
-// One way to join. `shared` has the right side's rows that are taken to be on the left too, and
-// `strays` has the rows that one side lacks although it covers their day.
-pub data Overlap { plan: List<Step>, shared: List<Place>, strays: List<Place>, cost: Int }
+// How many of the right side's rows are on the left too, and whether it begins earlier in the day.
+pub data Way { shared: Int, starts_earlier: Bool = false }
 
-// Returns the ways that fit best, one for each number of shared rows, with the fewest first.
+pub data Overlap {
+  way: Way = Way { shared: 0 },
+  // An empty plan puts all of the left side first.
+  plan: List<Step> = [],
+  // The right side's rows that are taken to be on the left too.
+  shared: List<Place> = [],
+  // The rows that one side lacks, although it covers their day.
+  strays: List<Place> = [],
+  // The rows whose signs this would settle, with their moves.
+  moves: Map<Place, Int> = Map(),
+  cost: Int = 0,
+}
+
+// Returns the ways that fit best and give different tables. Those that share least come first.
 pub fn best_overlaps(left: [Row], right: [Row]) -> List<Overlap> {
-  first_day = right.map(row => row.date()).min() else return [apart()]
-  first = left.find_where(row => row.date() >= first_day) else return [apart()]
+  first_day = right.map(row => row.date()).min() else return [Overlap {}]
+  first = left.find_where(row => row.date() >= first_day) else return [Overlap {}]
 
   // The rows before the last balance can't tell one way from another.
   settled = left[..first].find_last_where(row => not row.after.is_empty()) else 0
@@ -29,15 +41,17 @@ pub fn best_overlaps(left: [Row], right: [Row]) -> List<Overlap> {
 
   var best = List<Overlap>()
   for option in options {
-    if least != option.cost or best.any(it => it.shared.size == option.shared.size) { continue }
+    if least != option.cost or best.any(it => it.is_like(option)) { continue }
     best.push(Overlap { ..option, plan: List.filled(settled, Step.left) + option.plan })
   }
 
   best.sorted_by(it => it.shared.size)
 }
 
-// An empty plan puts all of the left side first.
-fn apart() -> Overlap { Overlap { plan: [], shared: [], strays: [], cost: 0 } }
+// Order within a day only matters if it changes a sign.
+fn Overlap.is_like(self, other: Overlap) -> Bool {
+  @way == other.way or (@way.shared == other.way.shared and @moves == other.moves)
+}
 
 // The overlap begins on the right side's first day, at either end of it or at a row that pairs.
 fn cuts(left: [Row], right: [Row], first: Size, day: Date) -> List<Cut> {
@@ -82,8 +96,27 @@ fn overlap_at(left: [Row], right: [Row], cut: Cut) -> Overlap {
     if step != :left { j += 1 }
   }
 
-  differences = stretches_of(weave(left, right, plan)).count(it => it.verdict == :differs)
-  Overlap { cost: difference_cost * differences + strays.size + reworded, plan, shared, strays }
+  stretches = stretches_of(weave(left, right, plan))
+  differences = stretches.count(it => it.verdict == :differs)
+  Overlap {
+    way: Way { shared: shared.size, starts_earlier: cut.right > 0 },
+    moves: settled_moves(stretches),
+    cost: difference_cost * differences + strays.size + reworded,
+    plan,
+    shared,
+    strays,
+  }
+}
+
+fn settled_moves(stretches: [Stretch]) -> Map<Place, Int> {
+  var moves = Map<Place, Int>()
+  for stretch in stretches {
+    for at, row in stretch.rows {
+      if stretch.moves[at] is some(move) { moves[row.place()] = move }
+    }
+  }
+
+  moves
 }
 
 // Where one side's rows begin and end, in the plan and in time.

@@ -42,6 +42,12 @@ pub spec fn agrees(settled: [Int?], moves: [Int]) -> Bool {
     and every i in 0..moves.size { settled[i] is none or settled[i] == some(moves[i]) }
 }
 
+spec fn keeps_known(terms: [Term], settled: [Int?]) -> Bool {
+  settled.size == terms.size and every i in 0..terms.size {
+    if terms[i].low == terms[i].high { settled[i] == some(terms[i].low) }
+  }
+}
+
 pub fn Term.exactly(move: Int) -> Term { Term { low: move, high: move } }
 
 pub fn Term.known_move(self) -> Int? {
@@ -64,6 +70,8 @@ pub fn solve(terms: [Term], change: Int, steps: Int = step_limit) -> Solution {
     }
   }
 
+  claim if result is :solved(settled) { keeps_known(terms, settled) }
+
   goal = Goal { least: change, most: change }
   var steps_left = steps
   match find(terms, goal, edit steps_left) {
@@ -76,6 +84,7 @@ pub fn solve(terms: [Term], change: Int, steps: Int = step_limit) -> Solution {
 // A move of `fitting` is forced if nothing fits once that move is turned round.
 fn forced_moves(terms: [Term], fitting: [Int], goal: Goal, edit steps: Int) -> List<Int?> {
   proved require is_choice(terms, fitting)
+  claim keeps_known(terms, result)
   claim every moves: List<Int> {
     if reaches(terms, moves, goal) { agrees(result, moves) }
   }

@@ -39,6 +39,11 @@ pub type Stretch {
       if fits(terms_of(@rows), choice, to.cents - from.cents) { agrees(@moves, choice) }
     }
   }
+  // A sign that the bank printed, or the customer gave, is never overruled to make things add up.
+  claim every i in 0..@rows.size {
+    if @rows[i].term().known_move() is some(known) { @moves[i] == some(known) }
+  }
+
   // Where the balances haven't shown a choice that fits, only printed and answered signs are used.
   claim if @verdict is :too_many | :differs | :unchecked { @moves == known_moves(@rows) }
   // A difference is never a false alarm.

@@ -18,8 +18,8 @@ pub fn overlap_question(doubt: Doubt) -> Finding {
   name = name_of(doubt.statement)
   Finding {
     kind: :question,
-    title: "Separate transactions, or printed twice?",
-    detail: "Statement {name} starts on {wording.day(doubt.question.day)} with what another statement also shows that day, and the balances don’t say whether they overlap. Until you say, the table keeps as many as it can.",
+    title: "How does statement {name} meet the others?",
+    detail: "It starts on {wording.day(doubt.question.day)}, which another statement covers too, and the balances fit more than one way of joining them. Until you say, the table keeps as many transactions as it can.",
     places: doubt.places,
     remedies: [:choose_overlap(doubt)],
   }

@@ -25,7 +25,7 @@ test "a gap that the balances show is only reported once" {
 
 test "an overlap that the balances can't decide is asked about" {
   expect outline(["2 Mar 2026 CAFE -3.50", "2 Mar 2026 CAFE -3.50"])[0]
-    == "question: Separate transactions, or printed twice? at B1"
+    == "question: How does statement B meet the others? at B1"
 }
 
 test "a row that one statement lacks is pointed out, unless the balances verify it" {

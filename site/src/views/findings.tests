@@ -75,6 +75,14 @@ test "the customer says whether a coffee at the seam is one or two" {
   expect totals(tab) == ["0.00", "9.00"] and findings(tab) == ["3 transactions can’t be checked"]
 }
 
+test "the customer says which of two pieces of a day came first" {
+  tab = page_with(["2 Mar 2026 CAFE 1.00 7.00", "2 Mar 2026 BUS 1.00 8.00"])
+  expect headline(tab) == "0 of 2 transactions verified"
+  tab.click("They’re separate transactions, and B comes first")
+  expect tab.texts(css("tbody .description")) == ["BUS", "CAFE"]
+  expect totals(tab) == ["0.00", "1.00", "1.00"]
+}
+
 test "the page asks for the order of a date, and for a year" {
   tab = page_with(["Opening balance 9.00\n03/04 CAFE 3.50 5.50"])
   tab.click("March 4")

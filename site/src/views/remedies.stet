@@ -3,11 +3,13 @@ import time
 
 import ../focus
 import ../ledger/join { Answer, Doubt }
+import ../ledger/overlap { Way }
 import ../ledger/row { Place }
 import ../report/entry { Entry }
 import ../report/finding { Remedy }
 import ../report/wording
 import ../state
+import ../workbook { name_of }
 
 // Any more signs than this are asked for as these are answered, and in the table.
 const max_signs = 5
@@ -60,7 +62,11 @@ view SignChoices(places: [Place]) {
   }
 
   // The largest amounts settle the most, and are the likeliest to be remembered.
-  live asked = if @open.size > max_signs { @open.sorted_by(entry => -entry.amount()) } else { @open }
+  live asked = if @open.size > max_signs {
+    @open.sorted_by(entry => -entry.amount())
+  } else {
+    @open
+  }
 
   <ul class="signs">
     for entry in @asked.first_items(max_signs) { <SignChoice entry={entry}/> }
@@ -96,17 +102,13 @@ view SignChoice(entry: Entry) {
 }
 
 view OverlapChoices(doubt: Doubt) {
-  for shared in doubt.question.options {
-    answer = Answer { question: doubt.question, shared }
+  for at, way in doubt.question.options key at {
+    answer = Answer { question: doubt.question, way }
     <button
       class="small"
       on.click={state.change_statement(doubt.statement, it => it.overlap = answer)}
     >
-      if shared == 0 {
-        "They’re separate transactions"
-      } else {
-        "{shared.with_noun("is", "are")} printed twice"
-      }
+      {way_label(way, doubt)}
     </button>
   }
 }
@@ -133,4 +135,15 @@ fn split(place: Place) {
 
 fn lines(places: [Place]) -> Text {
   if places is [only] { "line {wording.line(only)}" } else { "these {places.size} lines" }
+}
+
+fn way_label(way: Way, doubt: Doubt) -> Text {
+  sharing = if way.shared == 0 {
+    "They’re separate transactions"
+  } else {
+    "{way.shared.with_noun("is", "are")} printed twice"
+  }
+
+  if doubt.question.options.count(other => other.shared == way.shared) == 1 { return sharing }
+  "{sharing}, and {name_of(doubt.statement)} comes {if way.starts_earlier { "first" } else { "second" }}"
 }
