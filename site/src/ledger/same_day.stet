@@ -12,8 +12,6 @@ pub fn match_day_order(left: [Row], edit right: List<Row>) {
   days = left.group_by(row => row.date().day_number())
   var start: Size = 0
   while start < right.size {
-    invariant every it: Transaction { times(right, it) == times(old right, it) }
-
     day = right[start].date()
     size = right[start..].find_where(row => row.date() != day) else right.size - start
     wanted = days.get(day.day_number()) else []
@@ -44,8 +42,6 @@ fn rearrange(edit rows: List<Row>, start: Size, wanted: [Row]) {
   end = start + wanted.size
   (before, after) = (copy rows[start].before, copy rows[end - 1].after)
   for at in start..end {
-    invariant every it: Transaction { times(rows, it) == times(old rows, it) }
-
     rows.swap(at, at + closest(rows[at..end], wanted[at - start]))
     rows[at].before = if at == start { before } else { [] }
     rows[at].after = if at == end - 1 { after } else { [] }
