@@ -8,10 +8,29 @@
 }
 
 /* Each status, and each kind of finding, has one color wherever it's shown. */
-.is-verified { --tone: var(--success); --tone-mark: var(--success-mark); --tone-soft: var(--success-soft) }
-.is-question { --tone: var(--warning); --tone-mark: var(--warning-mark); --tone-soft: var(--warning-soft) }
-.is-difference, .is-gap { --tone: var(--destructive); --tone-mark: var(--destructive); --tone-soft: var(--destructive-soft) }
-.is-unchecked, .is-warning { --tone: var(--muted-foreground); --tone-mark: var(--input); --tone-soft: var(--secondary) }
+.is-verified {
+  --tone: var(--success);
+  --tone-mark: var(--success-mark);
+  --tone-soft: var(--success-soft);
+}
+
+.is-question {
+  --tone: var(--warning);
+  --tone-mark: var(--warning-mark);
+  --tone-soft: var(--warning-soft);
+}
+
+.is-difference, .is-gap {
+  --tone: var(--destructive);
+  --tone-mark: var(--destructive);
+  --tone-soft: var(--destructive-soft);
+}
+
+.is-unchecked, .is-warning {
+  --tone: var(--muted-foreground);
+  --tone-mark: var(--input);
+  --tone-soft: var(--secondary);
+}
 
 h2 { font-family: var(--font-heading) }
 

@@ -2,7 +2,15 @@
 .money-in { color: var(--success) }
 .balance, time { color: var(--muted-foreground) }
 .note { display: block; color: var(--destructive) }
-.verdict { display: inline-flex; align-items: center; gap: 0.3rem; color: var(--tone); font-size: 0.85rem; vertical-align: middle }
+
+.verdict {
+  display: inline-flex;
+  align-items: center;
+  gap: 0.3rem;
+  color: var(--tone);
+  font-size: 0.85rem;
+  vertical-align: middle;
+}
 
 .undecided {
   display: inline-block;
@@ -39,7 +47,17 @@
     border-bottom: 1px solid var(--border);
   }
 
-  .entries :global(tr:has(time) td) { display: block; width: auto !important; max-width: none; height: auto; padding: 0; border: 0; overflow: visible; box-shadow: none }
+  .entries :global(tr:has(time) td) {
+    display: block;
+    width: auto !important;
+    max-width: none;
+    height: auto;
+    padding: 0;
+    border: 0;
+    overflow: visible;
+    box-shadow: none;
+  }
+
   .entries :global(td:nth-child(1)) { grid-area: date; font-size: 0.85rem }
   .entries :global(td:nth-child(2)) { grid-area: what; min-width: 0 }
   .entries :global(td:nth-child(3)) { grid-area: in }

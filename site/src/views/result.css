@@ -11,7 +11,17 @@
 .summary { display: flex; flex-wrap: wrap; align-items: center; gap: 0.5rem }
 .summary h2 { flex: 1 1 19rem; margin: 0; font-size: 1.6rem }
 
-.stages { display: flex; flex-wrap: wrap; gap: 0.15rem 0.6rem; margin: -0.6rem 0 0; padding: 0; list-style: none; color: var(--muted-foreground); font-size: 0.85rem }
+.stages {
+  display: flex;
+  flex-wrap: wrap;
+  gap: 0.15rem 0.6rem;
+  margin: -0.6rem 0 0;
+  padding: 0;
+  list-style: none;
+  color: var(--muted-foreground);
+  font-size: 0.85rem;
+}
+
 .stages li { margin: 0 }
 .stages li:not(:last-child)::after { content: "→" / ""; margin-inline-start: 0.6rem }
 .stages b { color: var(--foreground) }

@@ -1,6 +1,18 @@
-.lines { flex: 1; min-height: 0; margin: 0; padding: 0.5rem 0 2rem; overflow: auto; list-style: none }
+.lines {
+  flex: 1;
+  min-height: 0;
+  margin: 0;
+  padding: 0.5rem 0 2rem;
+  overflow: auto;
+  list-style: none;
+}
 
-.line { margin: 0; border-inline-start: 3px solid var(--tone-mark, transparent); background: var(--tone-soft, none) }
+.line {
+  margin: 0;
+  border-inline-start: 3px solid var(--tone-mark, transparent);
+  background: var(--tone-soft, none);
+}
+
 .line.open { box-shadow: inset 0 0 0 1.5px var(--ring) }
 
 .line-text {
@@ -22,11 +34,27 @@
 
 .line-number { color: var(--muted-foreground); text-align: end }
 .words { overflow-wrap: anywhere }
-.tag { color: var(--tone, var(--muted-foreground)); font: 0.72rem var(--font-sans); white-space: nowrap }
+
+.tag {
+  color: var(--tone, var(--muted-foreground));
+  font: 0.72rem var(--font-sans);
+  white-space: nowrap;
+}
 
 .date { color: var(--primary-text); font-weight: 600 }
-.amount { padding: 0.05rem 0.2rem; border-radius: 0.2rem; background: var(--accent); font-weight: 600 }
-.role-transaction .figure:not(.amount), .role-balance .figure { text-decoration: underline double var(--input); text-underline-offset: 0.2em }
+
+.amount {
+  padding: 0.05rem 0.2rem;
+  border-radius: 0.2rem;
+  background: var(--accent);
+  font-weight: 600;
+}
+
+.role-transaction .figure:not(.amount), .role-balance .figure {
+  text-decoration: underline double var(--input);
+  text-underline-offset: 0.2em;
+}
+
 .pencil { color: var(--warning); font-style: italic }
 
 .role-set_aside .words, .role-skipped .words { color: var(--muted-foreground); font-style: italic }
@@ -34,4 +62,10 @@
 .role-skipped .words { text-decoration: line-through }
 
 .line-detail p { margin: 0 }
-.line-detail { display: grid; gap: 0.4rem; padding: 0.15rem 0.75rem 0.6rem 2.8rem; font-size: 0.85rem }
+
+.line-detail {
+  display: grid;
+  gap: 0.4rem;
+  padding: 0.15rem 0.75rem 0.6rem 2.8rem;
+  font-size: 0.85rem;
+}
