@@ -130,6 +130,8 @@ fn why_not(stretch: Stretch) -> Text {
   count = stretch.rows.size.with_noun("transaction", "transactions")
   if open_places(stretch).is_empty() {
     "The {count} between would move it by {money(stretch.moves.sum(move => move else 0))}."
+  } else if stretch.rows.size == 1 {
+    "Neither sign for the one transaction between gives that."
   } else {
     "No choice of signs for the {count} between gives that."
   }

@@ -55,7 +55,8 @@
     padding: 0;
     border: 0;
     overflow: visible;
-    box-shadow: none;
+    background: none !important;
+    box-shadow: none !important;
   }
 
   .entries :global(td:nth-child(1)) { grid-area: date; font-size: 0.85rem }
@@ -63,7 +64,7 @@
   .entries :global(td:nth-child(3)) { grid-area: in }
   .entries :global(td:nth-child(4)) { grid-area: out }
   .entries :global(td:nth-child(5)) { grid-area: balance; justify-self: end; font-size: 0.85rem }
-  .entries :global(td:nth-child(6)) { grid-area: status }
+  .entries :global(td:nth-child(6)) { grid-area: status; padding: 0 }
   .entries :global(td:nth-child(7)) { grid-area: lines }
 
   /* With no columns to say which way an amount went, it gets its sign. */
