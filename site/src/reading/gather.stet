@@ -70,7 +70,7 @@ pub fn drafts_of(items: [Item]) -> List<Draft> {
 fn Gatherer.read(edit self, line: Line, kind: Kind, is_heading: Bool = false) {
   label = if kind == :blank { @label } else { @label.take() }
   match kind {
-    :skipped => @set_role(line, :skipped)
+    :skipped => @skip(line)
     :blank => {
       @set_role(line, :blank)
       if not @layout.is_double_spaced { @interrupt() }
@@ -87,6 +87,14 @@ fn Gatherer.read(edit self, line: Line, kind: Kind, is_heading: Bool = false) {
     }
     :amount => @read_amount(line)
   }
+}
+
+// A transaction that's left out still dates those under it, and takes its continuation with it.
+fn Gatherer.skip(edit self, line: Line) {
+  @set_role(line, :skipped)
+  if line.figures.is_empty() { return }
+  @note_date(line)
+  if @layout.is_amount_first { @interrupt() }
 }
 
 fn Gatherer.read_balance(edit self, line: Line, label: Label) {

@@ -89,5 +89,10 @@ test "a pencil mark leaves a line out, or makes it a transaction" {
   expect gathered("4 Mar BUS 2.00\nTOTAL 45.00 [out]") == ["4|BUS|2.00|", "4|TOTAL|45.00|"]
 }
 
+test "leaving out a day's first transaction doesn't change the others" {
+  expect gathered("2 Mar CAFE 3.50\n3 Mar BUS 2.00 [skip]\nLEEDS\nTEA 1.00")
+    == ["2|CAFE|3.50|", "3|TEA|1.00|"]
+}
+
 expect gathered("3 Mar NEW BALANCE 89.99 10.01") == ["3|NEW BALANCE|89.99|10.01"]
 expect gathered("") == []
