@@ -59,12 +59,18 @@ pub fn Row.place(self) -> Place { @copies[0].place }
 
 // What a bank printed outranks what the customer answered.
 pub fn Row.sign(self) -> Sign {
+  claim any each in @copies { each.sign == result }
+  claim (result is :printed(_)) == @copies.any(it => it.sign is :printed(_))
+  claim (result is :lost) == @copies.all(it => it.sign is :lost)
+
   if @copies.first_where(it => it.sign is :printed(_)) is some(printed) { return printed.sign }
   @copies.first_where(it => it.sign is :answered(_))?.sign else :lost
 }
 
 pub fn Row.term(self) -> Term {
   claim result.low.abs() == @amount() and result.high.abs() == @amount()
+  claim if @sign() is :printed(:money_in) | :answered(:money_in) { result.low == @amount() }
+  claim if @sign() is :printed(:money_out) | :answered(:money_out) { result.high == -@amount() }
   claim if @copies.all(it => it.sign is :lost) {
     result.low == -@amount() and result.high == @amount()
   }

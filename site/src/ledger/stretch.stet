@@ -79,6 +79,12 @@ pub fn Stretch.new(opening: Balance?, take rows: List<Row>, closing: Balance?) -
 
 spec fn rows_in(stretches: [Stretch]) -> [Row] { stretches.flat_map(stretch => stretch.rows) }
 
+spec fn closings(stretches: [Stretch]) -> [Balance] {
+  stretches.flat_map(stretch => if stretch.closing is some(balance) { [balance] } else { [] })
+}
+
+spec fn printed_in(rows: [Row]) -> [Balance] { rows.flat_map(row => row.before + row.after) }
+
 spec fn is_chained(stretches: [Stretch]) -> Bool {
   every i in 1..stretches.size { stretches[i].opening == stretches[i - 1].closing }
 }
@@ -87,9 +93,13 @@ spec fn is_chained(stretches: [Stretch]) -> Bool {
 pub fn stretches_of(rows: [Row]) -> List<Stretch> {
   claim rows_in(result) == rows and is_chained(result)
 
+  // Every printed balance is checked, and none is made up.
+  claim closings(result) == printed_in(rows)
+
   var stretches = List<Stretch>(), pending = List<Row>()
   for at, row in rows {
     invariant rows_in(stretches) + pending == rows[..at] and is_chained(stretches)
+    invariant closings(stretches) == printed_in(rows[..at])
 
     close_at(edit stretches, edit pending, row.before)
     pending.push(row)
@@ -102,6 +112,7 @@ pub fn stretches_of(rows: [Row]) -> List<Stretch> {
 
 fn close_at(edit stretches: List<Stretch>, edit pending: List<Row>, balances: [Balance]) {
   claim rows_in(stretches) + pending == rows_in(old stretches) + old pending
+  claim closings(stretches) == closings(old stretches) + balances
   claim if is_chained(old stretches) { is_chained(stretches) }
 
   for balance in balances { close(edit stretches, edit pending, balance) }
