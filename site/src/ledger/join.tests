@@ -82,6 +82,7 @@ test "a late entry doesn't make consecutive statements overlap" {
 
 test "pieces of one day are put in order by their balances" {
   expect joined(["=985 1a5=980", "=1000 1a5 1a5=990", "=990 1a5=985"]) == "a2 a2 a3 a1"
+  expect joined(["=985 2a5=980", "=990 2a5=985", "=995 2a5=990", "=1000 1a5=995"]) == "a4 a3 a2 a1"
 }
 
 test "the same purchases in another order, at two ends of a day, aren't a shuffle" {

@@ -31,7 +31,8 @@ pub data Overlap {
 // Returns the ways that fit best and give different tables. Those that share least come first.
 pub fn best_overlaps(left: [Row], right: [Row]) -> List<Overlap> {
   first_day = right.map(row => row.date()).min() else return [Overlap {}]
-  first = left.find_where(row => row.date() >= first_day) else return [Overlap {}]
+  if left.is_empty() { return [Overlap {}] }
+  first = left.find_where(row => row.date() >= first_day) else left.size
 
   // The rows before the last balance can't tell one way from another.
   settled = left[..first].find_last_where(row => not row.after.is_empty()) else 0
@@ -58,6 +59,7 @@ fn cuts(left: [Row], right: [Row], first: Size, day: Date) -> List<Cut> {
   left_end = first + count_through(left[first..], day)
   right_end = count_through(right, day)
   var found: List<Cut> = [Cut { left: left.size, right: 0 }]
+  if first == left.size { return found }
   for at in first..=min(left_end, left.size - 1) {
     if at == first or at == left_end or left[at].could_be(right[0]) {
       found.push(Cut { left: at, right: 0 })
