@@ -36,3 +36,5 @@ pub data Finding {
 pub fn Finding.pinned(self) -> List<Place> {
   @places + @remedies.flat_map(remedy => if remedy is :choose_signs(places) { places } else { [] })
 }
+
+pub fn Finding.asks_account(self) -> Bool { @remedies.any(remedy => remedy is :choose_account) }

@@ -10,12 +10,14 @@ import ./finding { Finding }
 import ./join_findings { overlap_question, silences, stray_warning }
 import ./reading_findings { account_question, reading_findings }
 
-pub data Report {
-  readings: Readings,
-  stretches: List<Stretch>,
-  entries: List<Entry>,
-  findings: List<Finding>,
+pub type Report {
+  pub readonly readings: Readings,
+  pub readonly stretches: List<Stretch>,
+  pub readonly entries: List<Entry>,
+  pub readonly findings: List<Finding>,
 }
+  // No row is called verified while the page is asking what kind of account it is.
+  claim if @findings.any(it => it.asks_account()) { @entries.all(it => it.status is not :verified) }
 
 // Sums are in cents. Those of the two columns leave out what has no direction yet.
 pub data Totals { money_in: Int, money_out: Int, in_or_out: Int, verified: Int }

@@ -1,0 +1,55 @@
+// What asking about the kind of account may change, over generated statements.
+import time { Date }
+
+import ../helpers { workbook_of }
+import ../workbook { Workbook }
+import ./entry { Entry }
+import ./printer { Fact, Habits, print }
+import ./report { report_of }
+
+const days = 9
+
+type Day = Int where 0 <= it < days
+
+// Some days of one history. A day that's `lost` leaves a difference, or a hole for another to fill.
+data Paste { from: Day, to: Day, lost: Day?, has_opening: Bool, habits: Habits }
+
+// On each day, the balance rises unless that's one of the `falls`.
+fn texts_of(pastes: [Paste], falls: [Day]) -> List<Text> {
+  var facts = List<Fact>(), balance = 100_000
+  for day in 0..days {
+    move = (if falls.has(day) { -100 } else { 100 }) * 2.pow(day)
+    balance += move
+    date = Date { year: 2026, month: 3, day: 13 + day }
+    facts.push(Fact { date, kind: "TRANSFER", payee: "R OKAFOR", move, balance })
+  }
+
+  pastes.first_items(3).filter_map(paste => {
+    kept = facts[min(paste.from, paste.to)..=max(paste.from, paste.to)].filter(
+      fact => paste.lost != fact.date.day - 13
+    )
+    if kept.is_empty() { return none }
+    text = print(kept, paste.habits)
+    if paste.has_opening { text } else { text.replace("Opening balance", "Total") }
+  })
+}
+
+// Answering that the page has read it right verifies the rows that add up, and changes nothing
+// else.
+fn expect_only_verifying_waits(workbook: Workbook) {
+  open = report_of(workbook)
+  answered = report_of(Workbook { ..workbook, account: open.readings.account })
+  is_asking = open.findings.any(it => it.asks_account())
+  expect open.findings[if is_asking { 1 } else { 0 }..] == answered.findings
+  expect not answered.findings.any(it => it.asks_account())
+  expect open.entries == answered.entries.map(it => {
+    if is_asking and it.status == :verified { Entry { ..it, status: :question } } else { it }
+  })
+}
+
+test "the question keeps rows from being verified, and changes nothing else" (
+  pastes: List<Paste>,
+  falls: List<Day>,
+) {
+  expect_only_verifying_waits(workbook_of(texts_of(pastes, falls.first_items(2))))
+}
