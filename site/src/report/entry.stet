@@ -41,6 +41,11 @@ pub fn Entry.amount(self) -> Int { (@money_in else (@money_out else @in_or_out))
 // What the entry adds to the account, in cents, as far as that's known.
 pub fn Entry.net(self) -> Int { (@money_in?.units else 0) - (@money_out?.units else 0) }
 
+// The same entry, but as a question if it was verified.
+pub fn Entry.unverified(self) -> Entry {
+  Entry { ..self, status: if @status is :verified { :question } else { @status } }
+}
+
 // `is_in_doubt` says that an open question may yet change the rows, or their order.
 pub fn entries_of(stretch: Stretch, is_in_doubt: Bool = false) -> List<Entry> {
   claim result.size == stretch.rows.size

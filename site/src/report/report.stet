@@ -46,6 +46,9 @@ pub fn report_of(workbook: Workbook) -> Report {
   findings.sort_by(finding => Int(finding.kind))
 
   add_notes(edit entries, findings)
+
+  // The answer may reverse every sign. This comes last, since the findings go by what adds up.
+  if findings.any(it => it.asks_account()) { entries = entries.map(it => it.unverified()) }
   Report { readings, stretches, entries, findings }
 }
 

@@ -106,6 +106,9 @@ test "statements printed from a history give it back" (
     if reading.is_newest_first is none { workbook.statements[at].is_newest_first = directions[at] }
   }
 
+  // The same goes for the kind of account, so that the verified balances are compared too.
+  if report_of(workbook).findings.any(it => it.asks_account()) { workbook.account = :bank }
+
   report = report_of(workbook)
   truth = days[..covered].flatten()
   expect report.findings.all(it => it.kind == :question)
