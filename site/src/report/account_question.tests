@@ -2,10 +2,12 @@
 import time { Date }
 
 import ../helpers { workbook_of }
-import ../workbook { Workbook }
+import ../reading/account { Account }
+import ../workbook { Workbook, name_of }
 import ./entry { Entry }
 import ./printer { Fact, Habits, print }
 import ./report { report_of }
+import ./wording
 
 const days = 9
 
@@ -61,4 +63,42 @@ test "a row that can't be checked, or that fills a hole, is reported as before" 
   expect report_of(workbook).entries.map(it => it.status)
     == [:question, :question, :question, :question, :unchecked]
   expect_only_verifying_waits(workbook)
+}
+
+table Remark | words: Str                        | asks: Bool {
+  advert     | "Ask us about a credit card with a credit limit that suits you." | true
+  overdraft  | "Overdraft credit limit 500.00"   | true
+  title      | "DEBIT CARD STATEMENT"            | true
+  payment    | "Minimum Payment Due: $35.00"     | true
+  lost_card  | "Call us if your card is lost"    | false
+  limit      | "Arranged overdraft limit 250.00" | false
+}
+
+// Each statement gets a remark in place of its bank's name, and another at its foot.
+test "a remark can raise the question, but never changes a verified row or an answer" (
+  remarked: List<(Paste, Remark, Remark)>,
+  falls: List<Day>,
+  said: Account,
+) {
+  var plain = List<Text>(), texts = List<Text>(), asking = List<Text>()
+  for (paste, top, foot) in remarked.first_items(3) {
+    [text] = texts_of([paste], falls) else continue
+    plain.push(text)
+    texts.push("{text.replace("Tern Bank", top.words)}\n{foot.words}")
+    if top.asks { asking.push("{name_of(texts.size)}1") }
+    if foot.asks { asking.push("{name_of(texts.size)}{text.lines().size + 1}") }
+  }
+
+  open = report_of(workbook_of(texts))
+  if asking.first() is some(first) {
+    expect open.entries.all(it => it.status != :verified)
+    expect open.findings.filter(it => it.asks_account()).map(it => it.places.map(wording.line))
+      == [[first]]
+  } else {
+    expect open.entries == report_of(workbook_of(plain)).entries
+  }
+
+  expect_only_verifying_waits(workbook_of(texts))
+  expect report_of(Workbook { ..workbook_of(texts), account: said }).entries
+    == report_of(Workbook { ..workbook_of(plain), account: said }).entries
 }

@@ -26,6 +26,19 @@ pub data Totals { money_in: Int, money_out: Int, in_or_out: Int, verified: Int }
 pub data Tally { lines: Int, gathered: Int, years: Int, joined: Int, signs: Int }
 
 pub fn report_of(workbook: Workbook) -> Report {
+  // Once the customer has said what kind of account it is, no statement changes that.
+  claim if workbook.account is some(said) { result.readings.account == said }
+
+  // The page never decides by itself that it's a card.
+  claim if workbook.account is none and result.readings.account == :card {
+    result.findings.any(it => it.asks_account())
+  }
+
+  // So a bank account's money is never reversed and called verified, unless she says it's a card.
+  claim if result.entries.any(it => it.status is :verified) {
+    result.readings.account == (workbook.account else :bank)
+  }
+
   readings = read_all(workbook)
   joined = join(readings.list.map(reading => part_of(reading, workbook)))
   doubts = joined.doubts.filter(doubt => not doubt.is_answered)
