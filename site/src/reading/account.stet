@@ -7,12 +7,10 @@ import ./phrases { plain }
 
 pub type Account = bank | card
 
-// Only the lines outside the transactions count, since a bank account pays off cards too.
-pub fn looks_like_card(heading: [Line]) -> Bool {
-  heading.any(line => {
-    phrase = plain(line.words).join(" ")
-    ["credit limit", "minimum payment", "card statement"].any(it => phrase.contains(it))
-  })
+// A bank account's statement can have these words too, so they're only a reason to ask.
+pub fn has_card_wording(line: Line) -> Bool {
+  phrase = plain(line.words).join(" ")
+  ["credit limit", "minimum payment", "card statement"].any(it => phrase.contains(it))
 }
 
 // Returns what the account held, which is negative if money was owed.

@@ -3,7 +3,7 @@ import time { Date }
 
 import ../ledger/row { Balance, Place, Row, Transaction }
 import ../workbook { Statement, Workbook }
-import ./account { Account, looks_like_card }
+import ./account { Account, has_card_wording }
 import ./dating { Dated, Undated, YearSource, date_all }
 import ./gather { Item, Role, drafts_of, gather }
 import ./heading { clue_in, dates_in }
@@ -32,6 +32,8 @@ pub data Reading {
 pub data Readings {
   list: List<Reading>,
   account: Account,
+  // The first line that suggests a card, if the customer hasn't said what kind of account it is.
+  card_wording: Place?,
   date_order: DateOrder,
   swappable: Place?,
 }
@@ -48,7 +50,13 @@ data Sheet {
 // The statements are of one account, so what one shows about its dates goes for the others.
 pub fn read_all(workbook: Workbook) -> Readings {
   sheets = workbook.statements.map(sheet_of)
-  account = workbook.account else account_of(sheets)
+  card_wording = if workbook.account is none {
+    sheets.filter_map(it => it.card_wording()).first()
+  } else {
+    none
+  }
+
+  account = workbook.account else (if card_wording is none { :bank } else { :card })
   known_order = workbook.date_order else shown_order(sheets.flat_map(sheet => sheet.dates()))
   date_order = known_order else likelier_order(sheets.flat_map(sheet => sheet.row_dates()))
 
@@ -61,7 +69,7 @@ pub fn read_all(workbook: Workbook) -> Readings {
     none
   }
 
-  Readings { list, account, date_order, swappable }
+  Readings { list, account, card_wording, date_order, swappable }
 }
 
 // The printed period, or else the days from the first transaction to the last.
@@ -79,9 +87,8 @@ fn sheet_of(statement: Statement) -> Sheet {
   Sheet { statement, lines, roles: gathered.roles, items: gathered.items, heading }
 }
 
-fn account_of(sheets: [Sheet]) -> Account {
-  if sheets.any(sheet => looks_like_card(sheet.heading)) { :card } else { :bank }
-}
+// Only the lines outside the transactions count, since a bank account pays off cards too.
+fn Sheet.card_wording(self) -> Place? { @place(try @heading.first_where(has_card_wording)?.number) }
 
 fn Sheet.row_dates(self) -> List<PrintedDate> { drafts_of(@items).map(draft => draft.date) }
 

@@ -99,6 +99,6 @@ test "a remark can raise the question, but never changes a verified row or an an
   }
 
   expect_only_verifying_waits(workbook_of(texts))
-  expect report_of(Workbook { ..workbook_of(texts), account: said }).entries
-    == report_of(Workbook { ..workbook_of(plain), account: said }).entries
+  expect report_of(workbook_of(texts, account: said)).entries
+    == report_of(workbook_of(plain, account: said)).entries
 }

@@ -34,14 +34,28 @@ pub fn reading_findings(readings: Readings) -> List<Finding> {
 
 // A card's balance rises with each purchase. Read as a bank account's, it adds up just as well, but
 // with every sign the wrong way round.
-pub fn account_question(entries: [Entry]) -> Finding? {
+pub fn account_question(readings: Readings, entries: [Entry]) -> Finding? {
+  if readings.card_wording is some(place) {
+    return card_question(
+      place,
+      "This line sounds like a card’s statement, but a bank account’s can say the same. The amounts are read as a card’s for now, and your answer may reverse them.",
+    )
+  }
+
   deposits = entries.filter(entry => entry.basis == :balances and entry.money_in is not none)
   if deposits.size < telling_deposits or 3 * deposits.size < 2 * entries.size { return none }
+  card_question(
+    deposits[0].sources[0],
+    "Most of these raise the balance. On a card that’s spending, and in a bank account it’s money coming in.",
+  )
+}
+
+fn card_question(place: Place, detail: Text) -> Finding {
   Finding {
     kind: :question,
     title: "Is this a credit card?",
-    detail: "Most of these raise the balance. On a card that’s spending, and in a bank account it’s money coming in.",
-    places: [deposits[0].sources[0]],
+    detail,
+    places: [place],
     remedies: [:choose_account],
   }
 }

@@ -47,9 +47,7 @@ pub fn report_of(workbook: Workbook) -> Report {
   var entries = stretches.flat_map(it => entries_of(it, is_in_doubt: has_any(it, doubtful)))
 
   var findings = reading_findings(readings) + doubts.map(overlap_question)
-  if workbook.account is none
-      and readings.account == :bank
-      and account_question(entries) is some(it) {
+  if workbook.account is none and account_question(readings, entries) is some(it) {
     findings.insert(0, it)
   }
 

@@ -44,6 +44,8 @@ test "one statement's balances settle what another leaves open" {
 test "a card's purchases go out, though its balance goes up" {
   text = "Credit limit 900.00\nPrevious balance 10.00\nNew balance 3.50\n2 Jan 2026 CAFE 3.50\n3 Jan 2026 THANK YOU 10.00"
   expect table_of([text])
+    == ["2026-01-02 CAFE −3.50 -13.50 question A4", "2026-01-03 THANK YOU 10.00 -3.50 question A5"]
+  expect table_of([text], account: :card)
     == ["2026-01-02 CAFE −3.50 -13.50 verified A4", "2026-01-03 THANK YOU 10.00 -3.50 verified A5"]
 }
 

@@ -88,8 +88,9 @@ test "a credit card statement, with two dates a line and no running balance" {
     03/14 03/16 FELL OUTFITTERS $121.98
     Total fees charged in 2026 $0.00
     """
-  expect outline([text]) == []
-  expect table_of([text]) == [
+  expect outline([text]) == ["question: Is this a credit card? at A3"]
+  expect outline([text], account: :card) == []
+  expect table_of([text], account: :card) == [
     "2026-02-24 CORNER CAFE SEATTLE WA −4.75 -414.75 verified A11",
     "2026-02-24 CORNER CAFE SEATTLE WA −4.75 -419.50 verified A12",
     "2026-03-02 PAYMENT - THANK YOU 410.00 -9.50 verified A13",
