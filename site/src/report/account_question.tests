@@ -56,7 +56,7 @@ test "the question keeps rows from being verified, and changes nothing else" (
   expect_only_verifying_waits(workbook_of(texts_of(pastes, falls.first_items(2))))
 }
 
-test "a row that can't be checked, or that fills a hole, is reported as before" {
+test "while the page asks, an unchecked row stays so, and one that fills a hole needs no remark" {
   rising =
     "Opening balance 1.00\n13 Mar 2026 A 1.00 2.00\nB 2.00\nC 4.00 8.00\nD 8.00 16.00\nE 3.00"
   workbook = workbook_of([rising, rising.replace("B 2.00\n", "")])
