@@ -57,6 +57,8 @@ pub fn Row.amount(self) -> Cents { @copies[0].amount }
 
 pub fn Row.place(self) -> Place { @copies[0].place }
 
+pub fn Row.places(self) -> List<Place> { @copies.map(it => it.place) }
+
 // What a bank printed outranks what the customer answered.
 pub fn Row.sign(self) -> Sign {
   claim any each in @copies { each.sign == result }

@@ -5,6 +5,7 @@ import ../ledger/stretch { Stretch, stretches_of }
 import ../reading/reading { Reading, Readings, read_all }
 import ../workbook { Workbook }
 import ./balance_findings { balance_findings }
+import ./doubtful { doubtful_places }
 import ./entry { Entry, entries_of }
 import ./finding { Finding }
 import ./join_findings { overlap_question, silences, stray_warning }
@@ -43,7 +44,7 @@ pub fn report_of(workbook: Workbook) -> Report {
   joined = join(readings.list.map(reading => part_of(reading, workbook)))
   doubts = joined.doubts.filter(doubt => not doubt.is_answered)
   stretches = stretches_of(joined.rows)
-  doubtful = doubtful_places(readings, doubts)
+  doubtful = doubtful_places(joined.rows, readings.list, doubts)
   var entries = stretches.flat_map(it => entries_of(it, is_in_doubt: has_any(it, doubtful)))
 
   var findings = reading_findings(readings) + doubts.map(overlap_question)
@@ -90,14 +91,6 @@ fn part_of(reading: Reading, workbook: Workbook) -> Part {
     rows: reading.rows,
     answer: workbook.statement(reading.id)?.overlap,
   }
-}
-
-// The lines whose signs may change once an overlap or a statement's direction has been answered.
-fn doubtful_places(readings: Readings, doubts: [Doubt]) -> Set<Place> {
-  undirected = readings.list.filter(reading => reading.is_newest_first is none)
-  Set.of(
-    doubts.flat_map(it => it.places) + undirected.flat_map(it => it.rows.map(row => row.place()))
-  )
 }
 
 fn has_any(stretch: Stretch, places: Set<Place>) -> Bool {

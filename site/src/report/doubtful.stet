@@ -1,0 +1,45 @@
+// Finds what may still change, once the page is told how statements overlap or which way one runs.
+import ../ledger/join { Doubt }
+import ../ledger/row { Place, Row }
+import ../reading/reading { Reading }
+import ../reading/years { Period }
+
+// `doubts` are those that are open, and `rows` are all the statements' once they're joined.
+pub fn doubtful_places(rows: [Row], readings: [Reading], doubts: [Doubt]) -> Set<Place> {
+  undirected = readings.filter(it => it.is_newest_first is none)
+  covered = readings.filter_map(it => days_of(it.rows))
+  unsettled = undirected.filter_map(it => days_of(it.rows))
+    + doubts.filter_map(doubt => unsettled_days(doubt, rows, covered))
+  waiting = undirected.flat_map(it => it.rows) + unsettled.flat_map(it => around(it, rows, covered))
+  Set.of(doubts.flat_map(it => it.places) + waiting.flat_map(row => row.places()))
+}
+
+// A doubt names all that its answer changes in two statements, but knows nothing of a third.
+fn unsettled_days(doubt: Doubt, rows: [Row], covered: [Period]) -> Period? {
+  day = doubt.question.day
+  if covered.count(it => it.to >= day) <= 2 { return none }
+  places = Set.of(doubt.places)
+  contested = rows.filter(row => row.copies.any(it => places.has(it.place)))
+  Period { from: day, to: max(day, days_of(contested)?.to else day) }
+}
+
+// An answer can change the balance that those days end on, and so how later statements are joined.
+// So the rows wait from the last balance before them, through the next day that has a balance and
+// just one statement.
+fn around(days: Period, rows: [Row], covered: [Period]) -> List<Row> {
+  first = rows.find_where(row => row.date() >= days.from) else return []
+  start = (rows[..first].find_last_where(row => not row.after.is_empty()) else -1) + 1
+  firm = rows.first_where(row => {
+    row.date() > days.to
+      and not row.after.is_empty()
+      and covered.count(it => it.distance_to(row.date()) == 0) == 1
+  }) else return rows[start..].list()
+
+  last = rows.find_last_where(row => row.date() <= firm.date()) else panic("that row is one")
+  rows[start..=last].list()
+}
+
+fn days_of(rows: [Row]) -> Period? {
+  dates = rows.map(row => row.date())
+  Period { from: try dates.min(), to: try dates.max() }
+}

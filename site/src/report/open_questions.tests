@@ -1,0 +1,95 @@
+// What an open question about an overlap, or about which way a statement runs, has to hold back.
+import ../helpers { table_of, workbook_of }
+import ../ledger/join { Answer }
+import ../workbook { Workbook }
+import ./finding { Remedy }
+import ./report { report_of }
+import ./scraps { Scrap, workbook_from }
+
+// Returns the workbook after each of the answers that the remedy's buttons give.
+fn answers_to(remedy: Remedy, workbook: Workbook) -> List<Workbook> {
+  match remedy {
+    :choose_direction(id) => [false, true].map(is_newest_first => {
+      var answered = copy workbook
+      answered.statements[id - 1].is_newest_first = is_newest_first
+      answered
+    })
+    :choose_overlap(doubt) => doubt.question.options.map(way => {
+      var answered = copy workbook
+      answered.statements[doubt.statement - 1].overlap = Answer { question: doubt.question, way }
+      answered
+    })
+    else => []
+  }
+}
+
+fn expect_answers_reverse_nothing(workbook: Workbook) {
+  open = report_of(workbook)
+  for remedy in open.findings.flat_map(it => it.remedies) {
+    for answered in answers_to(remedy, workbook).map(report_of) {
+      expect not answered.findings.any(it => it.remedies.has(remedy))
+      for entry in open.entries.filter(it => it.status == :verified) {
+        later = answered.entries.filter(it => it.sources.any(place => entry.sources.has(place)))
+        expect later.all(it => it.net() != -entry.net())
+      }
+    }
+  }
+}
+
+test "an answer closes its question, and never reverses a row that was verified" (
+  scraps: List<Scrap>,
+) {
+  expect_answers_reverse_nothing(workbook_from(scraps))
+}
+
+const either_way = "2 Mar 2026 CAFE 2.00 7.00\n2 Mar 2026 CAFE 2.00 9.00"
+
+test "the row after a statement that may run either way waits too, but not the rest" {
+  before = "Opening balance 10.00\n1 Mar 2026 TEA 1.00 9.00"
+  after = "3 Mar 2026 BUS 1.00 8.00\n4 Mar 2026 BUS 1.00 7.00"
+  expect table_of([before, either_way, after]) == [
+    "2026-03-01 TEA −1.00 9.00 verified A2",
+    "2026-03-02 CAFE −2.00 7.00 question B1",
+    "2026-03-02 CAFE 2.00 9.00 question B2",
+    "2026-03-03 BUS −1.00 8.00 question C1",
+    "2026-03-04 BUS −1.00 7.00 verified C2",
+  ]
+
+  var workbook = workbook_of([before, either_way, after])
+  workbook.statements[1].is_newest_first = true
+  expect report_of(workbook).entries.map(it => (it.net(), it.status))[3] == (100, :verified)
+}
+
+// The generated test found each of these. A purchase is written as its day, amount and balance.
+const knock_on: List<List<Text>> = [
+  // Another statement covers the day that may run either way.
+  ["13 1.00 8.00\n13 1.00 5.00", "13 1.00 6.00\n13 1.00 7.00\n14 1.00"],
+  // A third statement is joined to an overlap that's in question.
+  [
+    "Opening 6.00\n14 2.00\nClosing 6.00",
+    "13 1.00\n14 2.00 5.00",
+    "14 2.00\n14 2.00\n14 1.00\nClosing 7.00",
+  ],
+  // The balance that such a day ends on decides how two later statements meet.
+  [
+    "14 2.00\n14 1.00 7.00\n15 2.00\nClosing 6.00",
+    "13 2.00 7.00\n13 2.00 6.00",
+    "14 2.00 6.00\n14 2.00 6.00\n14 1.00 5.00\n15 2.00 7.00",
+  ],
+  [
+    "14 1.00 7.00\nClosing 8.00",
+    "13 1.00\n13 1.00 6.00\n15 1.00\nClosing 8.00",
+    "13 1.00 7.00\n13 1.00 6.00\nClosing 5.00",
+  ],
+]
+
+fn in_full(line: Str) -> Text {
+  (first, rest) = line.cut(' ')
+  "{first} {if first.to_int() is none { "balance" } else { "Mar 2026 SHOP" }} {rest else ""}"
+}
+
+test "an answer that changes how other statements are joined reverses nothing either" {
+  for texts in knock_on {
+    expect_answers_reverse_nothing(workbook_of(texts.map(it => it.lines().map(in_full).join("\n"))))
+  }
+}
