@@ -3,7 +3,8 @@ import time { Date }
 
 import ./overlap { Overlap, Way, best_overlaps }
 import ./row { Place, Row, Transaction }
-import ./same_day { match_day_order }
+import ./same_day { match_day_order, set_aside }
+import ./stretch { Stretch }
 import ./weave { times, weave }
 
 // Asks how a statement meets the others on its first day.
@@ -18,7 +19,13 @@ pub data Part { statement: Int, rows: List<Row>, answer: Answer? = none }
 // answered, as many rows as possible are kept.
 pub data Doubt { statement: Int, question: Question, places: List<Place>, is_answered: Bool }
 
-pub data Joined { rows: List<Row> = [], doubts: List<Doubt> = [], strays: List<Place> = [] }
+pub data Joined {
+  rows: List<Row> = [],
+  doubts: List<Doubt> = [],
+  strays: List<Place> = [],
+  // One statement's own stretches, round the balances that have no place among the rows.
+  aside: List<Stretch> = [],
+}
 
 pub fn join(parts: [Part]) -> Joined {
   // Every transaction of every statement is in the result, exactly as often as it went in.
@@ -56,6 +63,7 @@ fn Joined.add(edit self, part: Part) {
 
   var rows = copy part.rows
   match_day_order(@rows, edit rows)
+  if rows != part.rows { @aside += set_aside(part.rows, rows) }
   (overlap, doubt) = choose(best_overlaps(@rows, rows), part)
   @rows = weave(@rows, rows, overlap.plan)
   @strays += overlap.strays

@@ -3,6 +3,7 @@ import time { Date }
 
 import ./align { are_worded_alike }
 import ./row { Row, Transaction }
+import ./stretch { Stretch, stretches_of }
 import ./weave { times }
 
 // Where both sides have the same day in different orders, puts `right` in the left side's order.
@@ -21,6 +22,15 @@ pub fn match_day_order(left: [Row], edit right: List<Row>) {
 
     start += size
   }
+}
+
+// Returns the printed order's stretches that open or close at a balance which reordering dropped.
+pub fn set_aside(printed: [Row], reordered: [Row]) -> List<Stretch> {
+  kept = Set.of(reordered.flat_map(row => row.before + row.after))
+  stretches_of(printed).filter(stretch => {
+    (stretch.opening is some(from) and not kept.has(from))
+      or (stretch.closing is some(to) and not kept.has(to))
+  })
 }
 
 // Whether both have the day's start, or both its end. If not, "coffee, bus" and "bus, coffee" may

@@ -4,6 +4,7 @@ import ../ledger/signs { Term, shortfall, solve }
 import ../ledger/stretch { Stretch, terms_of }
 import ../reading/reading { Reading }
 import ../workbook { name_of }
+import ./entry { Entry }
 import ./finding { Finding, Remedy }
 import ./wording { money }
 
@@ -21,6 +22,33 @@ pub fn balance_findings(stretches: [Stretch], rows: [Row], readings: [Reading]) 
   }
 
   findings
+}
+
+// A stretch that's set aside has to add up by itself, and with the signs that the table shows.
+pub fn aside_findings(aside: [Stretch], entries: [Entry]) -> List<Finding> {
+  if aside.is_empty() { return [] }
+  var positions = Map<Place, Int>()
+  for at, entry in entries {
+    for place in entry.sources { positions[place] = at }
+  }
+
+  aside.filter_map(stretch => {
+    rows = stretch.rows.map(row => positions[row.place()])
+    Finding { ..try aside_finding(stretch, rows.map(at => entries[at])), row: rows.first() }
+  })
+}
+
+fn aside_finding(stretch: Stretch, shown: [Entry]) -> Finding? {
+  (from, to) = (try stretch.opening, try stretch.closing)
+  if stretch.verdict == :differs { return difference(stretch, from, to) }
+  net = shown.sum(entry => entry.net())
+  if shown.any(entry => entry.in_or_out is not none) or from.cents + net == to.cents { return none }
+  Finding {
+    kind: :difference,
+    title: "{money((to.cents - from.cents - net).abs())} is unexplained",
+    detail: "Statement {name_of(to.place.statement)} lists a day in another order than the table does. {movement(from, to)} With the signs that the table shows, it would move by {money(net)}.",
+    places: [from.place, to.place],
+  }
 }
 
 fn finding_for(stretch: Stretch, rows: [Row], readings: [Reading]) -> Finding? {

@@ -4,7 +4,7 @@ import ../ledger/row { Place }
 import ../ledger/stretch { Stretch, stretches_of }
 import ../reading/reading { Reading, Readings, read_all }
 import ../workbook { Workbook }
-import ./balance_findings { balance_findings }
+import ./balance_findings { aside_findings, balance_findings }
 import ./doubtful { doubtful_places }
 import ./entry { Entry, entries_of }
 import ./finding { Finding }
@@ -53,6 +53,7 @@ pub fn report_of(workbook: Workbook) -> Report {
   }
 
   findings += balance_findings(stretches, joined.rows, readings.list)
+  findings += aside_findings(joined.aside, entries)
   findings += silences(readings.list, entries, findings.filter(finding => finding.kind == :gap))
   if stray_warning(joined.strays, entries) is some(warning) { findings.push(warning) }
   findings.sort_by(finding => Int(finding.kind))
