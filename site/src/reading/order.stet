@@ -46,7 +46,7 @@ pub fn is_newest_first(items: [Item], order: DateOrder) -> Bool? {
 // A summary prints the opening and closing balances together, above the transactions or below.
 // This moves each of them to its own end. The items are oldest first.
 pub fn with_summary_placed(items: [Item]) -> List<Item> {
-  last = items.find_last_where(item => item is :transaction(_)) else return items.list()
+  last = items.find_last_where(item => item is :transaction(_)) else return items.sorted_by(rank)
   var placed = List<Item>(), early = List<Item>(), has_transactions = false
   for at, item in items {
     :balance(balance) = item else {
@@ -67,6 +67,16 @@ pub fn with_summary_placed(items: [Item]) -> List<Item> {
   }
 
   placed + early
+}
+
+// With no transactions to go by, only its name says where a balance belongs.
+fn rank(item: Item) -> Int {
+  :balance(balance) = item else return 1
+  match balance.label {
+    :opening => 0
+    :running => 1
+    :closing => 2
+  }
 }
 
 fn reads_the_same_backward(drafts: [Draft]) -> Bool {

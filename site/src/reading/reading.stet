@@ -19,6 +19,8 @@ pub data Reading {
   lines: List<Line>,
   roles: List<Role>,
   rows: List<Row>,
+  // Its balances, if it has no rows to put them on.
+  loose_balances: List<Balance>,
   printed_period: Period?,
   year_source: YearSource,
   years_supplied: Int,
@@ -119,11 +121,13 @@ fn Sheet.reading(self, undated: Undated, dated: Dated, account: Account) -> Read
     if dated.dates[at].day != undated.days[at].day { impossible_dates.push(draft.line) }
   }
 
+  (rows, loose_balances) = @rows(items, dated.dates, account)
   Reading {
     id: @statement.id,
     lines: @lines,
     roles: @roles,
-    rows: @rows(items, dated.dates, account),
+    rows,
+    loose_balances,
     printed_period: if dated.source is :chosen { none } else { undated.clue?.period },
     year_source: dated.source,
     years_supplied: undated.days.count(day => day.year is none),
@@ -133,7 +137,8 @@ fn Sheet.reading(self, undated: Undated, dated: Dated, account: Account) -> Read
 }
 
 // A balance on a line of its own goes with the row above it, or with the first if there's none.
-fn Sheet.rows(self, items: [Item], dates: [Date], account: Account) -> List<Row> {
+// Returns the rows, and the balances that found no row.
+fn Sheet.rows(self, items: [Item], dates: [Date], account: Account) -> (List<Row>, List<Balance>) {
   var rows = List<Row>(), leading = List<Balance>()
   for item in items {
     printed = match item {
@@ -157,5 +162,5 @@ fn Sheet.rows(self, items: [Item], dates: [Date], account: Account) -> List<Row>
     if edit rows.last() is some(row) { row.after.push(balance) } else { leading.push(balance) }
   }
 
-  rows
+  (rows, leading)
 }

@@ -87,3 +87,51 @@ test "days in any order join up, and a cent out in any one balance is a differen
     it.kind == :difference and it.places.any(place => place.statement == 2)
   })
 }
+
+const nothing_in_a = "warning: No transactions were found in statement A at A1"
+
+test "a statement with no transactions has to close where it opened" {
+  expect outline(["Opening balance 420.00\nClosing balance 470.00"])
+    == ["difference: 50.00 is unexplained at A1 A2", nothing_in_a]
+  expect outline(["Closing balance 470.00\nOpening balance 420.00"])
+    == ["difference: 50.00 is unexplained at A2 A1", nothing_in_a]
+  expect outline(["Opening balance 420.00\nClosing balance 420.00"]) == [nothing_in_a]
+}
+
+fn quiet(month: Str, opening: Str, closing: Str) -> Text {
+  "1 {month} 2026 to 28 {month} 2026\nOpening balance {opening}\nClosing balance {closing}"
+}
+
+// Leaves out the warnings that there are no transactions.
+fn faults(texts: [Text]) -> List<Text> {
+  outline(texts).filter(it => not it.starts_with("warning"))
+}
+
+const march = "1 Mar 2026 to 31 Mar 2026\nOpening balance 100.00\n2 Mar CAFE 3.50 96.50"
+const may = "1 May 2026 to 31 May 2026\nOpening balance 96.50\n2 May BUS 2.00 94.50"
+
+test "a quiet month has to meet the statements on each side of it" {
+  expect faults([may, quiet("Apr", "96.50", "96.50"), march]) == []
+  expect faults([march, quiet("Apr", "90.00", "90.00"), may]) == [
+    "gap: 6.50 is unaccounted for between A and B at A3 B2",
+    "gap: 6.50 is unaccounted for between B and C at B3 C2",
+  ]
+  expect faults([march, quiet("Apr", "90.00", "90.00")])
+    == ["gap: 6.50 is unaccounted for between A and B at A3 B2"]
+  expect faults([march, quiet("Feb", "100.00", "100.00"), quiet("Jan", "99.00", "99.00")])
+    == ["gap: 1.00 is unaccounted for between C and B at C3 B2"]
+}
+
+test "what a month's unread transactions moved is reported once, and in that month" {
+  expect faults([
+    march,
+    quiet("Apr", "96.50", "46.50"),
+    may.replace("96.50", "46.50").replace("94", "44"),
+  ]) == ["difference: 50.00 is unexplained at B2 B3"]
+}
+
+test "a summary of days that have transactions is only checked by itself" {
+  expect faults([march, quiet("Mar", "100.00", "96.50")])
+    == ["difference: 3.50 is unexplained at B2 B3"]
+  expect report_of(workbook_of([march, quiet("Mar", "100.00", "96.50")])).totals().verified == 1
+}

@@ -1,5 +1,6 @@
 // Runs every stage, from the pasted text to the finished table.
 import ../ledger/join { Doubt, Part, join }
+import ../ledger/quiet { Quiet, place_quiet }
 import ../ledger/row { Place }
 import ../ledger/stretch { Stretch, stretches_of }
 import ../reading/reading { Reading, Readings, read_all }
@@ -41,7 +42,8 @@ pub fn report_of(workbook: Workbook) -> Report {
   }
 
   readings = read_all(workbook)
-  joined = join(readings.list.map(reading => part_of(reading, workbook)))
+  var joined = join(readings.list.map(reading => part_of(reading, workbook)))
+  aside = joined.aside + place_quiet(edit joined.rows, readings.list.map(quiet_of))
   doubts = joined.doubts.filter(doubt => not doubt.is_answered)
   stretches = stretches_of(joined.rows)
   doubtful = doubtful_places(joined.rows, readings.list, doubts)
@@ -53,7 +55,7 @@ pub fn report_of(workbook: Workbook) -> Report {
   }
 
   findings += balance_findings(stretches, joined.rows, readings.list)
-  findings += aside_findings(joined.aside, entries)
+  findings += aside_findings(aside, entries)
   findings += silences(readings.list, entries, findings.filter(finding => finding.kind == :gap))
   if stray_warning(joined.strays, entries) is some(warning) { findings.push(warning) }
   findings.sort_by(finding => Int(finding.kind))
@@ -91,6 +93,13 @@ fn part_of(reading: Reading, workbook: Workbook) -> Part {
     statement: reading.id,
     rows: reading.rows,
     answer: workbook.statement(reading.id)?.overlap,
+  }
+}
+
+fn quiet_of(reading: Reading) -> Quiet {
+  Quiet {
+    balances: reading.loose_balances,
+    days: reading.printed_period.map(it => (it.from, it.to)),
   }
 }
 

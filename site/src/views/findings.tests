@@ -123,3 +123,10 @@ test "a long list of findings is cut short until it's asked for" {
   tab.click("Show 2 more")
   expect findings(tab).size == 6
 }
+
+test "a statement with balances but no transactions says how much is unexplained" {
+  tab = page_with(["Opening balance 420.00\nClosing balance 470.00"])
+  expect findings(tab) == ["50.00 is unexplained", "No transactions were found in statement A"]
+  expect tab.is_visible("The balance goes from 420.00 to 470.00. No transaction comes between.")
+  expect tab.texts(css(".finding .line-link")) == ["A1", "A2", "A1"]
+}

@@ -1,0 +1,35 @@
+// A statement with no transactions still prints balances, which have no row of their own to go on.
+import time { Date }
+
+import ./row { Balance, Row }
+import ./stretch { Stretch }
+
+// `balances` are oldest first. `days` are the first and the last, if the statement prints them.
+pub data Quiet { balances: List<Balance>, days: (Date, Date)? }
+
+// Puts each statement's balances between the rows, where its days fall. If that can't be told, they
+// can only be checked against each other, and those stretches are returned.
+pub fn place_quiet(edit rows: List<Row>, statements: [Quiet]) -> List<Stretch> {
+  var aside = List<Stretch>(), leading = List<Balance>()
+  for quiet in statements.sorted_by(it => it.days?.0.day_number() else 0) {
+    match position_of(quiet, rows) {
+      none => aside += by_themselves(quiet.balances)
+      some(0) => leading += quiet.balances
+      some(at) => rows[at - 1].after += quiet.balances
+    }
+  }
+
+  if not rows.is_empty() { rows[0].before = leading + rows[0].before }
+  aside
+}
+
+// Returns how many rows come before the statement, if all the others come after it.
+fn position_of(quiet: Quiet, rows: [Row]) -> Size? {
+  (first, last) = try quiet.days
+  at = rows.find_where(row => row.date() >= first) else rows.size
+  if rows.is_empty() or rows[at..].any(row => row.date() <= last) { none } else { at }
+}
+
+fn by_themselves(balances: [Balance]) -> List<Stretch> {
+  List.filled_by(balances.size, at => Stretch(balances.get(at - 1), [], balances[at]))
+}
