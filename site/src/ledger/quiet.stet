@@ -19,7 +19,7 @@ pub fn place_quiet(edit rows: List<Row>, statements: [Quiet]) -> List<Stretch> {
     }
   }
 
-  if not rows.is_empty() { rows[0].before = leading + rows[0].before }
+  if edit rows.first() is some(row) { row.before = leading + replace(edit row.before, []) }
   aside
 }
 
