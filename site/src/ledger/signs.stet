@@ -48,6 +48,41 @@ spec fn keeps_known(terms: [Term], settled: [Int?]) -> Bool {
   }
 }
 
+pub spec fn unknowns(terms: [Term]) -> Int { terms.count(term => term.low < term.high) }
+
+// The search never runs out of steps on these.
+pub spec fn is_short(terms: [Term]) -> Bool {
+  unknowns(terms) == 0 or (unknowns(terms) <= 12 and terms.size <= 500)
+}
+
+// Whether two choices that fit give different moves to the term at that position.
+pub spec fn is_contested(terms: [Term], change: Int, at: Int) -> Bool {
+  0 <= at < terms.size and any one: List<Int> {
+    fits(terms, one, change)
+      and any other: List<Int> { fits(terms, other, change) and one[at] != other[at] }
+  }
+}
+
+pub spec fn has_one_fit(terms: [Term], change: Int) -> Bool {
+  any only: List<Int> {
+    fits(terms, only, change) and every other: List<Int> {
+      if fits(terms, other, change) { other == only }
+    }
+  }
+}
+
+// The most steps that a search takes for that many unknown signs.
+spec fn worst_case(signs: Int) -> Int {
+  claim result >= 0
+
+  if signs <= 0 { 0 } else { 2 * worst_case(signs - 1) + 1 }
+}
+
+proof fn twelve_signs(signs: Int) {
+  require signs <= 12
+  claim worst_case(signs) <= 4095
+}
+
 pub fn Term.exactly(move: Int) -> Term { Term { low: move, high: move } }
 
 pub fn Term.known_move(self) -> Int? {
@@ -72,6 +107,14 @@ pub fn solve(terms: [Term], change: Int, steps: Int = step_limit) -> Solution {
 
   claim if result is :solved(settled) { keeps_known(terms, settled) }
 
+  // A short stretch always gets its answer, and a sign is only left open if it could go either way.
+  claim if is_short(terms) and steps == step_limit { result is not :too_many }
+  claim if is_short(terms) and steps == step_limit and result is :solved(settled) {
+    every i in 0..terms.size {
+      if settled[i] is none { is_contested(terms, change, i) }
+    }
+  }
+
   goal = Goal { least: change, most: change }
   var steps_left = steps
   match find(terms, goal, edit steps_left) {
@@ -89,8 +132,15 @@ fn forced_moves(terms: [Term], fitting: [Int], goal: Goal, edit steps: Int) -> L
     if reaches(terms, moves, goal) { agrees(result, moves) }
   }
 
+  spec has_steps = unknowns(terms) <= 12 and old steps >= unknowns(terms) * (terms.size + 4095)
+  claim every i in 0..terms.size {
+    if has_steps and result[i] is none { could_turn(terms, i, fitting[i], goal) }
+  }
+
   var settled = List<Int?>()
   for i, term in terms {
+    invariant if has_steps { steps >= unknowns(terms[i..]) * (terms.size + 4095) }
+
     is_forced = term.low == term.high or is_only_move(terms, i, fitting[i], goal, edit steps)
     settled.push(if is_forced { fitting[i] } else { none })
   }
@@ -98,10 +148,22 @@ fn forced_moves(terms: [Term], fitting: [Int], goal: Goal, edit steps: Int) -> L
   settled
 }
 
+spec fn could_turn(terms: [Term], at: Int, move: Int, goal: Goal) -> Bool {
+  0 <= at < terms.size
+    and any moves: List<Int> { reaches(terms, moves, goal) and moves[at] != move }
+}
+
 fn is_only_move(terms: [Term], at: Size, move: Int, goal: Goal, edit steps: Int) -> Bool {
   proved require at < terms.size and (move == terms[at].low or move == terms[at].high)
   claim every moves: List<Int> {
     if result and reaches(terms, moves, goal) { moves[at] == move }
+  }
+
+  claim if unknowns(terms) <= 12 { steps >= old steps - terms.size - 4095 }
+  claim if unknowns(terms) <= 12
+      and old steps >= terms.size + 4095
+      and terms[at].low < terms[at].high {
+    result or could_turn(terms, at, move, goal)
   }
 
   if steps <= 0 { return false }
@@ -128,6 +190,11 @@ fn find(terms: [Term], goal: Goal, edit steps: Int) -> Search {
     every moves: List<Int> { not reaches(terms, moves, goal) }
   }
 
+  claim if unknowns(terms) <= 12 { steps >= old steps - terms.size - 4095 }
+  claim if unknowns(terms) == 0 or (unknowns(terms) <= 12 and old steps >= terms.size + 4095) {
+    result is not :gave_up
+  }
+
   steps -= terms.size
 
   // Trying the largest amounts first rules out most choices early.
@@ -135,6 +202,7 @@ fn find(terms: [Term], goal: Goal, edit steps: Int) -> Search {
   open.sort_by(i => terms[i].low)
   open.truncate(depth_limit)
 
+  proof twelve_signs(min(open.size, 12))
   var narrowed = terms.list()
   (lowest, highest) = (terms.sum(term => term.low), terms.sum(term => term.high))
   search(edit narrowed, open, lowest, highest, goal, edit steps)
@@ -154,6 +222,12 @@ fn search(
   claim if result is :found(moves) { reaches(terms, moves, goal) }
   claim if result is :impossible {
     every moves: List<Int> { not reaches(terms, moves, goal) }
+  }
+
+  claim steps >= old steps - worst_case(open.size)
+  claim if (open.is_empty() or old steps >= worst_case(open.size))
+      and every i in 0..terms.size { terms[i].low == terms[i].high or open.has(i) } {
+    result is not :gave_up
   }
 
   if lowest > goal.most or highest < goal.least { return :impossible }

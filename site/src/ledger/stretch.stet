@@ -1,6 +1,6 @@
 // Cuts the rows at each printed balance, and checks every piece against the balances at its ends.
 import ./row { Balance, Row }
-import ./signs { Term, agrees, fits }
+import ./signs { Term, agrees, fits, has_one_fit, is_contested, is_short }
 
 pub type Verdict =
   | verified
@@ -52,6 +52,19 @@ pub type Stretch {
       and @closing is some(to)
       and every choice: List<Int> { not fits(terms_of(@rows), choice, to.cents - from.cents) }
   }
+  // A short stretch is verified whenever exactly one choice fits.
+  claim if @opening is some(from) and @closing is some(to) and is_short(terms_of(@rows)) {
+    if has_one_fit(terms_of(@rows), to.cents - from.cents) { @verdict is :verified }
+  }
+  // If several do, it only leaves open the signs that they disagree on.
+  claim if @opening is some(from) and @closing is some(to) and is_short(terms_of(@rows)) {
+    @verdict is :differs or every i in 0..@rows.size {
+      if @moves[i] is none { is_contested(terms_of(@rows), to.cents - from.cents, i) }
+    }
+  }
+  // Any other with both its balances is verified, or has a sign to ask about.
+  claim (@verdict is :unchecked) == (@opening is none or @closing is none)
+  claim if @verdict is :ambiguous | :too_many { @moves.any(move => move is none) }
 
 pub fn terms_of(rows: [Row]) -> List<Term> { rows.map(row => row.term()) }
 
@@ -59,7 +72,6 @@ fn known_moves(rows: [Row]) -> List<Int?> { rows.map(row => row.term().known_mov
 
 pub fn Stretch.new(opening: Balance?, take rows: List<Row>, closing: Balance?) -> Stretch {
   claim result.opening == opening and result.rows == rows and result.closing == closing
-  claim (result.verdict is :unchecked) == (opening is none or closing is none)
 
   (some(from), some(to)) = (opening, closing)
     else return Stretch { opening, closing, moves: known_moves(rows), rows, verdict: :unchecked }
