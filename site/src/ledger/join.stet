@@ -2,9 +2,9 @@
 import time { Date }
 
 import ./overlap { Overlap, Way, best_overlaps }
-import ./row { Place, Row, Transaction }
+import ./row { Balance, Place, Row, Transaction, printings }
 import ./same_day { match_day_order, set_aside }
-import ./stretch { Stretch }
+import ./stretch { Stretch, closes_at }
 import ./weave { times, weave }
 
 // Asks how a statement meets the others on its first day.
@@ -27,10 +27,23 @@ pub data Joined {
   aside: List<Stretch> = [],
 }
 
+pub spec fn Joined.checks(self, balance: Balance) -> Bool {
+  printings(@rows, balance) > 0 or closes_at(@aside, balance)
+}
+
 pub fn join(parts: [Part]) -> Joined {
   // Every transaction of every statement is in the result, exactly as often as it went in.
   claim every it: Transaction {
     times(result.rows, it) == parts.sum(part => times(part.rows, it))
+  }
+
+  // Every printed balance is on the rows, or else is set aside to be checked. None is made up.
+  claim every it: Balance {
+    if parts.sum(part => printings(part.rows, it)) > 0 {
+      result.checks(it)
+    } else {
+      printings(result.rows, it) == 0
+    }
   }
 
   var waiting = parts.sorted_by(first_day), joined = Joined {}
@@ -38,6 +51,14 @@ pub fn join(parts: [Part]) -> Joined {
     invariant every it: Transaction {
       times(joined.rows, it) + waiting.sum(part => times(part.rows, it))
         == parts.sum(part => times(part.rows, it))
+    }
+
+    invariant every it: Balance {
+      if parts.sum(part => printings(part.rows, it)) > 0 {
+        joined.checks(it) or waiting.sum(part => printings(part.rows, it)) > 0
+      } else {
+        printings(joined.rows, it) == 0 and waiting.sum(part => printings(part.rows, it)) == 0
+      }
     }
 
     joined.add(waiting.remove(next_to_join(joined.rows, waiting)))
@@ -59,6 +80,14 @@ fn next_to_join(rows: [Row], waiting: [Part]) -> Size {
 fn Joined.add(edit self, part: Part) {
   claim every it: Transaction {
     times(@rows, it) == times(old @rows, it) + times(part.rows, it)
+  }
+
+  claim every it: Balance {
+    if (old self).checks(it) or printings(part.rows, it) > 0 { @checks(it) }
+  }
+
+  claim every it: Balance {
+    if printings(@rows, it) > 0 { printings(old @rows, it) + printings(part.rows, it) > 0 }
   }
 
   var rows = copy part.rows

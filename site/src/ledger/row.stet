@@ -43,6 +43,11 @@ pub type Row {
     each.date == @copies[0].date and each.amount == @copies[0].amount
   }
 
+// How many times the rows have that balance, before or after one of them.
+pub spec fn printings(rows: [Row], balance: Balance) -> Int {
+  rows.sum(row => row.before.count(it => it == balance) + row.after.count(it => it == balance))
+}
+
 pub fn Row.new(
   take transaction: Transaction,
   take before: List<Balance> = [],
@@ -98,6 +103,9 @@ pub fn Row.could_be(self, other: Row) -> Bool {
 pub fn Row.merged_with(self, other: Row) -> Row? {
   claim (result is not none) == @could_be(other)
   claim if result is some(row) { row.copies == @copies + other.copies }
+  claim if result is some(row) {
+    row.before == @before + other.before and row.after == @after + other.after
+  }
 
   if not @could_be(other) { return none }
   Row {

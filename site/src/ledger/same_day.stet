@@ -2,13 +2,16 @@
 import time { Date }
 
 import ./align { are_worded_alike }
-import ./row { Row, Transaction }
-import ./stretch { Stretch, stretches_of }
+import ./row { Balance, Row, Transaction, printings }
+import ./stretch { Stretch, among_printed, closes_at, stretches_of }
 import ./weave { times }
 
 // Where both sides have the same day in different orders, puts `right` in the left side's order.
 pub fn match_day_order(left: [Row], edit right: List<Row>) {
   claim every it: Transaction { times(right, it) == times(old right, it) }
+  claim every it: Balance {
+    if printings(right, it) > 0 { printings(old right, it) > 0 }
+  }
 
   days = left.group_by(row => row.date().day_number())
   var start: Size = 0
@@ -26,7 +29,17 @@ pub fn match_day_order(left: [Row], edit right: List<Row>) {
 
 // Returns the printed order's stretches that open or close at a balance which reordering dropped.
 pub fn set_aside(printed: [Row], reordered: [Row]) -> List<Stretch> {
+  claim every it: Balance {
+    if printings(printed, it) > 0 { printings(reordered, it) > 0 or closes_at(result, it) }
+  }
+
   kept = Set.of(reordered.flat_map(row => row.before + row.after))
+  prove every it: Balance {
+    if kept.has(it) { printings(reordered, it) > 0 }
+  } by {
+    among_printed(reordered, it)
+  }
+
   stretches_of(printed).filter(stretch => {
     (stretch.opening is some(from) and not kept.has(from))
       or (stretch.closing is some(to) and not kept.has(to))
@@ -48,6 +61,15 @@ fn is_shuffled(rows: [Row], wanted: [Row]) -> Bool {
 // The balances within the day were for the old order, so only those at its two ends are kept.
 fn rearrange(edit rows: List<Row>, start: Size, wanted: [Row]) {
   claim every it: Transaction { times(rows, it) == times(old rows, it) }
+  claim every it: Balance {
+    if printings(rows, it) > 0 { printings(old rows, it) > 0 }
+  }
+
+  // No other day is touched, and this one starts and ends on the same balances.
+  claim rows.size == old rows.size
+    and every i in 0..rows.size { start <= i < start + wanted.size or rows[i] == (old rows)[i] }
+  claim rows[start].before == (old rows)[start].before
+  claim rows[start + wanted.size - 1].after == (old rows)[start + wanted.size - 1].after
 
   end = start + wanted.size
   (before, after) = (copy rows[start].before, copy rows[end - 1].after)

@@ -1,5 +1,5 @@
 // Cuts the rows at each printed balance, and checks every piece against the balances at its ends.
-import ./row { Balance, Row }
+import ./row { Balance, Row, printings }
 import ./signs { Term, agrees, fits, has_one_fit, is_contested, is_short }
 
 pub type Verdict =
@@ -89,15 +89,20 @@ pub fn Stretch.new(opening: Balance?, take rows: List<Row>, closing: Balance?) -
   Stretch { opening, rows, closing, moves, verdict }
 }
 
-spec fn rows_in(stretches: [Stretch]) -> [Row] { stretches.flat_map(stretch => stretch.rows) }
+pub spec fn rows_in(stretches: [Stretch]) -> [Row] { stretches.flat_map(stretch => stretch.rows) }
 
 spec fn closings(stretches: [Stretch]) -> [Balance] {
   stretches.flat_map(stretch => if stretch.closing is some(balance) { [balance] } else { [] })
 }
 
-spec fn printed_in(rows: [Row]) -> [Balance] { rows.flat_map(row => row.before + row.after) }
+// Whether one of the stretches closes at that balance, and so checks it.
+pub spec fn closes_at(stretches: [Stretch], balance: Balance) -> Bool {
+  stretches.any(stretch => stretch.closing == some(balance))
+}
 
-spec fn is_chained(stretches: [Stretch]) -> Bool {
+pub spec fn printed_in(rows: [Row]) -> [Balance] { rows.flat_map(row => row.before + row.after) }
+
+pub spec fn is_chained(stretches: [Stretch]) -> Bool {
   every i in 1..stretches.size { stretches[i].opening == stretches[i - 1].closing }
 }
 
@@ -107,6 +112,7 @@ pub fn stretches_of(rows: [Row]) -> List<Stretch> {
 
   // Every printed balance is checked, and none is made up.
   claim closings(result) == printed_in(rows)
+  claim every it: Balance { closes_at(result, it) == (printings(rows, it) > 0) }
 
   var stretches = List<Stretch>(), pending = List<Row>()
   for at, row in rows {
@@ -119,7 +125,24 @@ pub fn stretches_of(rows: [Row]) -> List<Stretch> {
   }
 
   if not pending.is_empty() { close(edit stretches, edit pending, none) }
+  prove every it: Balance { closes_at(stretches, it) == (printings(rows, it) > 0) } by {
+    among_closings(stretches, it)
+    among_printed(rows, it)
+  }
+
   stretches
+}
+
+proof fn among_closings(stretches: [Stretch], balance: Balance) {
+  claim closes_at(stretches, balance) == closings(stretches).has(balance)
+
+  if stretches.size > 0 { among_closings(stretches[..stretches.size - 1], balance) }
+}
+
+pub proof fn among_printed(rows: [Row], balance: Balance) {
+  claim (printings(rows, balance) > 0) == printed_in(rows).has(balance)
+
+  if rows.size > 0 { among_printed(rows[..rows.size - 1], balance) }
 }
 
 fn close_at(edit stretches: List<Stretch>, edit pending: List<Row>, balances: [Balance]) {

@@ -1,6 +1,6 @@
 // Makes one sequence of rows out of two. Any plan is safe here, since a plan can only choose the
 // order and ask for merges, and a merge that a Row refuses keeps both rows.
-import ./row { Row, Transaction }
+import ./row { Balance, Row, Transaction, printings }
 
 // Takes the next row of the left sequence, of the right one, or of both as one row.
 pub type Step = left | right | both
@@ -14,11 +14,20 @@ pub fn weave(left: [Row], right: [Row], plan: [Step]) -> List<Row> {
   // No transaction is lost, and none is made up or repeated.
   claim every it: Transaction { times(result, it) == times(left, it) + times(right, it) }
 
+  // Nor is any balance.
+  claim every it: Balance {
+    printings(result, it) == printings(left, it) + printings(right, it)
+  }
+
   var rows = List<Row>(), i: Size = 0, j: Size = 0
   for step in plan {
     invariant i <= left.size and j <= right.size
     invariant every it: Transaction {
       times(rows, it) == times(left[..i], it) + times(right[..j], it)
+    }
+
+    invariant every it: Balance {
+      printings(rows, it) == printings(left[..i], it) + printings(right[..j], it)
     }
 
     takes_left = step != :right and i < left.size
