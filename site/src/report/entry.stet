@@ -46,6 +46,31 @@ pub fn Entry.unverified(self) -> Entry {
   Entry { ..self, status: if @status is :verified { :question } else { @status } }
 }
 
+// Whether the entry has that row's date, amount and lines.
+pub spec fn Entry.is_for(self, row: Row) -> Bool {
+  @date == row.date() and @amount() == row.amount() and is_permutation(@sources, row.places())
+}
+
+// Whether the entry is true to the stretch's row at that position.
+pub spec fn Entry.shows(self, stretch: Stretch, at: Int) -> Bool {
+  0 <= at < stretch.rows.size
+    and @is_for(stretch.rows[at])
+    and @net() == (stretch.moves[at] else 0)
+    and (@in_or_out is none) == (stretch.moves[at] is not none)
+    and if @status is :verified {
+      stretch.verdict is :verified
+        and stretch.opening is some(from)
+        and @balance is some(shown)
+        and shown.units == from.cents + stretch.moves[..=at].sum(move => move else 0)
+    }
+}
+
+// Whether only the note has changed, or a status that's no longer Verified.
+pub spec fn Entry.restates(self, earlier: Entry) -> Bool {
+  self == Entry { ..earlier, note: @note, status: @status }
+    and if @status is :verified { earlier.status is :verified }
+}
+
 // `is_in_doubt` says that an open question may yet change the rows, or their order.
 pub fn entries_of(stretch: Stretch, is_in_doubt: Bool = false) -> List<Entry> {
   claim result.size == stretch.rows.size
@@ -63,6 +88,11 @@ pub fn entries_of(stretch: Stretch, is_in_doubt: Bool = false) -> List<Entry> {
     (result[i].in_or_out is none) == (stretch.moves[i] is not none)
   }
 
+  claim every i in 0..result.size { result[i].shows(stretch, i) }
+  claim every entry in result {
+    (entry.status is :verified) == (stretch.verdict is :verified and not is_in_doubt)
+  }
+
   status = status_of(stretch.verdict, is_in_doubt)
   var entries = List<Entry>(), total = 0
   for at, row in stretch.rows {
@@ -72,6 +102,8 @@ pub fn entries_of(stretch: Stretch, is_in_doubt: Bool = false) -> List<Entry> {
       entries[i].status == status
         and (entries[i].in_or_out is none) == (stretch.moves[i] is not none)
     }
+
+    invariant every i in 0..at { entries[i].shows(stretch, i) }
 
     move = stretch.moves[at]
     total += move else 0
@@ -100,7 +132,8 @@ table status_of(verdict: Verdict, is_in_doubt: Bool) -> Status {
 fn entry_of(row: Row, move: Int?, balance: Int?, status: Status) -> Entry {
   proved require if move is some(cents) { cents.abs() == row.amount() }
   claim result.net() == (move else 0) and (result.in_or_out is none) == (move is not none)
-  claim result.status == status
+  claim result.status == status and result.is_for(row)
+  claim result.balance?.units == balance
 
   amount = Money.units(row.amount())
   Entry {

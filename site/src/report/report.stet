@@ -1,16 +1,20 @@
 // Runs every stage, from the pasted text to the finished table.
 import ../ledger/join { Doubt, Part, join }
 import ../ledger/quiet { Quiet, place_quiet }
-import ../ledger/row { Place }
-import ../ledger/stretch { Stretch, stretches_of }
+import ../ledger/row { Transaction }
+import ../ledger/stretch { Stretch, is_chained, rows_in, stretches_of }
+import ../ledger/weave { times }
 import ../reading/reading { Reading, Readings, read_all }
 import ../workbook { Workbook }
 import ./balance_findings { aside_findings, balance_findings }
 import ./doubtful { doubtful_places }
-import ./entry { Entry, entries_of }
+import ./entry { Entry }
 import ./finding { Finding }
 import ./join_findings { overlap_question, silences, stray_warning }
 import ./reading_findings { account_question, reading_findings }
+import ./sections {
+  adds_up, all_entries, is_table_of, lists, section, still_the_table, verified_adds_up,
+}
 
 pub type Report {
   pub readonly readings: Readings,
@@ -18,6 +22,17 @@ pub type Report {
   pub readonly entries: List<Entry>,
   pub readonly findings: List<Finding>,
 }
+  // Each entry has the sign that its stretch settled. A verified one has the running balance too.
+  claim is_table_of(@entries, @stretches) and is_chained(@stretches)
+  // What's called verified carries its opening balance to its closing balance, to the cent.
+  claim every at in 0..@stretches.size {
+    adds_up(section(@entries, @stretches, at), @stretches[at])
+  }
+  // Each row has one entry, and every transaction is in the rows as often as it was read.
+  claim lists(@entries, rows_in(@stretches))
+  claim every it: Transaction {
+    times(rows_in(@stretches), it) == @readings.list.sum(reading => times(reading.rows, it))
+  }
   // No row is called verified while the page is asking what kind of account it is.
   claim if @findings.any(it => it.asks_account()) { @entries.all(it => it.status is not :verified) }
 
@@ -47,7 +62,8 @@ pub fn report_of(workbook: Workbook) -> Report {
   doubts = joined.doubts.filter(doubt => not doubt.is_answered)
   stretches = stretches_of(joined.rows)
   doubtful = doubtful_places(joined.rows, readings.list, doubts)
-  var entries = stretches.flat_map(it => entries_of(it, is_in_doubt: has_any(it, doubtful)))
+  var entries = all_entries(stretches, doubtful)
+  spec drafted = entries
 
   var findings = reading_findings(readings) + doubts.map(overlap_question)
   if workbook.account is none and account_question(readings, entries) is some(it) {
@@ -64,6 +80,13 @@ pub fn report_of(workbook: Workbook) -> Report {
 
   // The answer may reverse every sign. This comes last, since the findings go by what adds up.
   if findings.any(it => it.asks_account()) { entries = entries.map(it => it.unverified()) }
+  proof still_the_table(entries, drafted, stretches)
+  prove every at in 0..stretches.size {
+    adds_up(section(entries, stretches, at), stretches[at])
+  } by {
+    verified_adds_up(section(entries, stretches, at), stretches[at])
+  }
+
   Report { readings, stretches, entries, findings }
 }
 
@@ -103,12 +126,12 @@ fn quiet_of(reading: Reading) -> Quiet {
   }
 }
 
-fn has_any(stretch: Stretch, places: Set<Place>) -> Bool {
-  stretch.rows.any(row => row.copies.any(it => places.has(it.place)))
-}
-
 // The notes keep gaps and differences in sight, in the table and in what's exported.
 fn add_notes(edit entries: List<Entry>, findings: [Finding]) {
+  claim entries.size == old entries.size and every i in 0..entries.size {
+    entries[i] == Entry { ..(old entries)[i], note: entries[i].note }
+  }
+
   for finding in findings {
     if finding.kind is not :difference | :gap { continue }
     at = finding.row else continue
