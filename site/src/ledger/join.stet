@@ -67,6 +67,8 @@ pub fn join(parts: [Part]) -> Joined {
   joined
 }
 
+pub fn Joined.open_doubts(self) -> List<Doubt> { @doubts.filter(doubt => not doubt.is_answered) }
+
 fn first_day(part: Part) -> Int { part.rows.map(row => row.date().day_number()).min() else 0 }
 
 // Dates can't order the statements that begin on one day, so the one that fits best goes next.

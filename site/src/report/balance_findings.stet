@@ -11,9 +11,31 @@ import ./wording { money }
 // In a longer stretch, some line could nearly always be left out to make it add up.
 const max_suspects = 12
 
+// Whether the finding says all that's wrong with the stretch: that it differs, or else each open
+// sign.
+pub spec fn speaks_for(finding: Finding, stretch: Stretch) -> Bool {
+  if stretch.verdict is :differs { return finding.disputes(stretch) }
+  every i in 0..stretch.rows.size {
+    if stretch.moves[i] is none { finding.asks_sign(stretch.rows[i].place()) }
+  }
+}
+
+// Only the stretch before the first balance can be unverified and have nothing to say.
+pub spec fn needs_finding(stretch: Stretch) -> Bool {
+  stretch.verdict is :differs or (stretch.verdict is not :verified and stretch.rows.size > 0)
+}
+
 pub fn balance_findings(stretches: [Stretch], rows: [Row], readings: [Reading]) -> List<Finding> {
+  claim every stretch in stretches {
+    if needs_finding(stretch) { result.any(it => speaks_for(it, stretch)) }
+  }
+
   var findings = List<Finding>(), first_row = 0
-  for stretch in stretches {
+  for done, stretch in stretches {
+    invariant every each in stretches[..done] {
+      if needs_finding(each) { findings.any(it => speaks_for(it, each)) }
+    }
+
     if finding_for(stretch, rows, readings) is some(found) {
       findings.push(Finding { ..found, row: min(first_row, rows.size - 1) })
     }
@@ -26,6 +48,10 @@ pub fn balance_findings(stretches: [Stretch], rows: [Row], readings: [Reading]) 
 
 // A stretch that's set aside has to add up by itself, and with the signs that the table shows.
 pub fn aside_findings(aside: [Stretch], entries: [Entry]) -> List<Finding> {
+  claim every stretch in aside {
+    if stretch.verdict is :differs { result.any(it => it.disputes(stretch)) }
+  }
+
   if aside.is_empty() { return [] }
   var positions = Map<Place, Int>()
   for at, entry in entries {
@@ -39,6 +65,11 @@ pub fn aside_findings(aside: [Stretch], entries: [Entry]) -> List<Finding> {
 }
 
 fn aside_finding(stretch: Stretch, shown: [Entry]) -> Finding? {
+  claim if stretch.verdict is :differs { result is some(it) and it.disputes(stretch) }
+  claim if stretch.opening is some(from) and stretch.closing is some(to) and result is none {
+    shown.any(it => it.in_or_out is not none) or from.cents + shown.sum(it => it.net()) == to.cents
+  }
+
   (from, to) = (try stretch.opening, try stretch.closing)
   if stretch.verdict == :differs { return difference(stretch, from, to) }
   net = shown.sum(entry => entry.net())
@@ -52,6 +83,8 @@ fn aside_finding(stretch: Stretch, shown: [Entry]) -> Finding? {
 }
 
 fn finding_for(stretch: Stretch, rows: [Row], readings: [Reading]) -> Finding? {
+  claim if needs_finding(stretch) { result is some(it) and speaks_for(it, stretch) }
+
   if stretch.verdict == :verified { return none }
   from = stretch.opening else return unchecked(stretch)
   to = stretch.closing else return unchecked(stretch)
@@ -166,6 +199,10 @@ fn why_not(stretch: Stretch) -> Text {
 }
 
 fn open_places(stretch: Stretch) -> List<Place> {
+  claim every i in 0..stretch.rows.size {
+    if stretch.moves[i] is none { result.has(stretch.rows[i].place()) }
+  }
+
   List
     .filled_by(stretch.rows.size, at => at)
     .filter(at => stretch.moves[at] is none)

@@ -1,6 +1,7 @@
 // Something that the page has to ask, or to point out.
 import ../ledger/join { Doubt }
 import ../ledger/row { Place }
+import ../ledger/stretch { Stretch }
 
 // In the order that they're listed. An answer can change all that comes after it.
 pub table Kind | label: Str {
@@ -38,3 +39,17 @@ pub fn Finding.pinned(self) -> List<Place> {
 }
 
 pub fn Finding.asks_account(self) -> Bool { @remedies.any(remedy => remedy is :choose_account) }
+
+// Whether it's a question, with buttons for which way the amount on that line went.
+pub spec fn Finding.asks_sign(self, place: Place) -> Bool {
+  @kind is :question and @remedies.any(remedy => remedy is :choose_signs(open) and open.has(place))
+}
+
+// Whether it's a difference or a gap that's pinned to both of the stretch's balances.
+pub spec fn Finding.disputes(self, stretch: Stretch) -> Bool {
+  @kind is :difference | :gap
+    and stretch.opening is some(from)
+    and stretch.closing is some(to)
+    and @places.has(from.place)
+    and @places.has(to.place)
+}

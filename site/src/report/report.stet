@@ -1,24 +1,26 @@
 // Runs every stage, from the pasted text to the finished table.
-import ../ledger/join { Doubt, Part, join }
+import ../ledger/join { Joined, Part, join }
 import ../ledger/quiet { Quiet, place_quiet }
-import ../ledger/row { Transaction }
-import ../ledger/stretch { Stretch, is_chained, rows_in, stretches_of }
+import ../ledger/row { Balance, Transaction, printings }
+import ../ledger/stretch { Stretch, closes_at, is_chained, rows_in, stretches_of }
 import ../ledger/weave { times }
 import ../reading/reading { Reading, Readings, read_all }
 import ../workbook { Workbook }
-import ./balance_findings { aside_findings, balance_findings }
+import ./balance_findings { aside_findings, balance_findings, needs_finding, speaks_for }
 import ./doubtful { doubtful_places }
 import ./entry { Entry }
 import ./finding { Finding }
 import ./join_findings { overlap_question, silences, stray_warning }
 import ./reading_findings { account_question, reading_findings }
 import ./sections {
-  adds_up, all_entries, is_table_of, lists, section, still_the_table, verified_adds_up,
+  adds_up, all_entries, is_table_of, lists, section, shows_all, still_the_table, verified_adds_up,
 }
 
 pub type Report {
   pub readonly readings: Readings,
   pub readonly stretches: List<Stretch>,
+  // These aren't in the table, and only check the balances that have no place in it.
+  pub readonly aside: List<Stretch>,
   pub readonly entries: List<Entry>,
   pub readonly findings: List<Finding>,
 }
@@ -33,8 +35,45 @@ pub type Report {
   claim every it: Transaction {
     times(rows_in(@stretches), it) == @readings.list.sum(reading => times(reading.rows, it))
   }
+  // A sign that's left open is asked for, unless no choice of signs fits its stretch.
+  claim every at in 0..@stretches.size {
+    @stretches[at].verdict is :differs
+      or asks_open_signs(@findings, section(@entries, @stretches, at))
+  }
+  // Every balance that was read closes a stretch, and those in the table are never made up.
+  claim every it: Balance {
+    if is_read(@readings, it) {
+      closes_at(@stretches, it) or closes_at(@aside, it)
+    } else {
+      not closes_at(@stretches, it)
+    }
+  }
+  // Every stretch that can't add up is pointed out.
+  claim every stretch in @stretches + @aside {
+    if stretch.verdict is :differs { @findings.any(it => it.disputes(stretch)) }
+  }
   // No row is called verified while the page is asking what kind of account it is.
   claim if @findings.any(it => it.asks_account()) { @entries.all(it => it.status is not :verified) }
+
+spec fn asks_open_signs(findings: [Finding], entries: [Entry]) -> Bool {
+  every entry in entries {
+    if entry.in_or_out is not none {
+      any place in entry.sources { findings.any(it => it.asks_sign(place)) }
+    }
+  }
+}
+
+proof fn open_signs_are_asked(findings: [Finding], entries: [Entry], stretch: Stretch) {
+  require shows_all(entries, stretch)
+  require if needs_finding(stretch) { findings.any(it => speaks_for(it, stretch)) }
+  claim stretch.verdict is :differs or asks_open_signs(findings, entries)
+
+  prove every i in 0..entries.size { entries[i].sources.has(stretch.rows[i].place()) }
+}
+
+spec fn is_read(readings: Readings, balance: Balance) -> Bool {
+  readings.list.any(it => printings(it.rows, balance) > 0 or it.loose_balances.has(balance))
+}
 
 // Sums are in cents. Those of the two columns leave out what has no direction yet.
 pub data Totals { money_in: Int, money_out: Int, in_or_out: Int, verified: Int }
@@ -57,25 +96,19 @@ pub fn report_of(workbook: Workbook) -> Report {
   }
 
   readings = read_all(workbook)
-  var joined = join(readings.list.map(reading => part_of(reading, workbook)))
-  aside = joined.aside + place_quiet(edit joined.rows, readings.list.map(quiet_of))
-  doubts = joined.doubts.filter(doubt => not doubt.is_answered)
+  joined = join_all(readings, workbook)
   stretches = stretches_of(joined.rows)
-  doubtful = doubtful_places(joined.rows, readings.list, doubts)
-  var entries = all_entries(stretches, doubtful)
+  var entries =
+    all_entries(stretches, doubtful_places(joined.rows, readings.list, joined.open_doubts()))
   spec drafted = entries
 
-  var findings = reading_findings(readings) + doubts.map(overlap_question)
-  if workbook.account is none and account_question(readings, entries) is some(it) {
-    findings.insert(0, it)
-  }
-
-  findings += balance_findings(stretches, joined.rows, readings.list)
-  findings += aside_findings(aside, entries)
-  findings += silences(readings.list, entries, findings.filter(finding => finding.kind == :gap))
-  if stray_warning(joined.strays, entries) is some(warning) { findings.push(warning) }
-  findings.sort_by(finding => Int(finding.kind))
-
+  findings = findings_of(
+    readings,
+    joined,
+    stretches,
+    entries,
+    is_account_known: workbook.account is not none,
+  )
   add_notes(edit entries, findings)
 
   // The answer may reverse every sign. This comes last, since the findings go by what adds up.
@@ -87,7 +120,13 @@ pub fn report_of(workbook: Workbook) -> Report {
     verified_adds_up(section(entries, stretches, at), stretches[at])
   }
 
-  Report { readings, stretches, entries, findings }
+  prove every at in 0..stretches.size {
+    stretches[at].verdict is :differs or asks_open_signs(findings, section(entries, stretches, at))
+  } by {
+    open_signs_are_asked(findings, section(entries, stretches, at), stretches[at])
+  }
+
+  Report { readings, stretches, aside: joined.aside, entries, findings }
 }
 
 pub fn Report.totals(self) -> Totals {
@@ -109,6 +148,53 @@ pub fn Report.tally(self) -> Tally {
     joined: gathered - @entries.size,
     signs: @entries.count(entry => entry.basis == :balances),
   }
+}
+
+fn join_all(readings: Readings, workbook: Workbook) -> Joined {
+  claim every it: Transaction {
+    times(result.rows, it) == readings.list.sum(reading => times(reading.rows, it))
+  }
+
+  claim every it: Balance {
+    if is_read(readings, it) { result.checks(it) } else { printings(result.rows, it) == 0 }
+  }
+
+  var joined = join(readings.list.map(reading => part_of(reading, workbook)))
+  unplaced = place_quiet(edit joined.rows, readings.list.map(quiet_of))
+  joined.aside += unplaced
+  joined
+}
+
+fn findings_of(
+  readings: Readings,
+  joined: Joined,
+  stretches: [Stretch],
+  entries: [Entry],
+  is_account_known: Bool = false,
+) -> List<Finding> {
+  claim every stretch in stretches {
+    if needs_finding(stretch) { result.any(it => speaks_for(it, stretch)) }
+  }
+
+  claim every stretch in joined.aside {
+    if stretch.verdict is :differs { result.any(it => it.disputes(stretch)) }
+  }
+
+  claim if not is_account_known and readings.card_wording is not none {
+    result.any(it => it.asks_account())
+  }
+
+  var findings = reading_findings(readings) + joined.open_doubts().map(overlap_question)
+  if not is_account_known and account_question(readings, entries) is some(it) {
+    findings.insert(0, it)
+  }
+
+  findings += balance_findings(stretches, joined.rows, readings.list)
+  findings += aside_findings(joined.aside, entries)
+  findings += silences(readings.list, entries, findings.filter(finding => finding.kind == :gap))
+  if stray_warning(joined.strays, entries) is some(warning) { findings.push(warning) }
+  findings.sort_by(finding => Int(finding.kind))
+  findings
 }
 
 fn part_of(reading: Reading, workbook: Workbook) -> Part {
