@@ -49,8 +49,21 @@ data Sheet {
   heading: List<Line>,
 }
 
+// Whether it can't be told which way the statement with that id runs.
+pub spec fn is_undirected(readings: [Reading], id: Int) -> Bool {
+  readings.any(it => it.id == id and it.is_newest_first is none)
+}
+
 // The statements are of one account, so what one shows about its dates goes for the others.
 pub fn read_all(workbook: Workbook) -> Readings {
+  // Once the customer has said which way a statement runs, that's settled.
+  claim result.list.size == workbook.statements.size and every i, statement in workbook.statements {
+    result.list[i].id == statement.id
+      and if statement.is_newest_first is some(said) {
+        result.list[i].is_newest_first == some(said)
+      }
+  }
+
   sheets = workbook.statements.map(sheet_of)
   card_wording = if workbook.account is none {
     sheets.filter_map(it => it.card_wording()).first()

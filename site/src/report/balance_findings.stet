@@ -30,6 +30,8 @@ pub fn balance_findings(stretches: [Stretch], rows: [Row], readings: [Reading]) 
     if needs_finding(stretch) { result.any(it => speaks_for(it, stretch)) }
   }
 
+  claim result.all(it => not it.holds_back())
+
   var findings = List<Finding>(), first_row = 0
   for done, stretch in stretches {
     invariant every each in stretches[..done] {
@@ -52,6 +54,8 @@ pub fn aside_findings(aside: [Stretch], entries: [Entry]) -> List<Finding> {
     if stretch.verdict is :differs { result.any(it => it.disputes(stretch)) }
   }
 
+  claim result.all(it => not it.holds_back())
+
   if aside.is_empty() { return [] }
   var positions = Map<Place, Int>()
   for at, entry in entries {
@@ -66,6 +70,7 @@ pub fn aside_findings(aside: [Stretch], entries: [Entry]) -> List<Finding> {
 
 fn aside_finding(stretch: Stretch, shown: [Entry]) -> Finding? {
   claim if stretch.verdict is :differs { result is some(it) and it.disputes(stretch) }
+  claim if result is some(it) { not it.holds_back() }
   claim if stretch.opening is some(from) and stretch.closing is some(to) and result is none {
     shown.any(it => it.in_or_out is not none) or from.cents + shown.sum(it => it.net()) == to.cents
   }
@@ -84,6 +89,7 @@ fn aside_finding(stretch: Stretch, shown: [Entry]) -> Finding? {
 
 fn finding_for(stretch: Stretch, rows: [Row], readings: [Reading]) -> Finding? {
   claim if needs_finding(stretch) { result is some(it) and speaks_for(it, stretch) }
+  claim if result is some(it) { not it.holds_back() }
 
   if stretch.verdict == :verified { return none }
   from = stretch.opening else return unchecked(stretch)

@@ -1,17 +1,46 @@
 // Finds what may still change, once the page is told how statements overlap or which way one runs.
 import ../ledger/join { Doubt }
 import ../ledger/row { Place, Row }
-import ../reading/reading { Reading }
+import ../reading/reading { Reading, is_undirected }
 import ../reading/years { Period }
 
 // `doubts` are those that are open, and `rows` are all the statements' once they're joined.
 pub fn doubtful_places(rows: [Row], readings: [Reading], doubts: [Doubt]) -> Set<Place> {
+  claim every doubt in doubts {
+    every place in doubt.places { result.has(place) }
+  }
+
+  claim every row in rows {
+    every place in row.places() {
+      if is_undirected(readings, place.statement) { result.has(place) }
+    }
+  }
+
+  // With no such question, nothing waits.
+  claim if doubts.is_empty() and readings.all(it => it.is_newest_first is not none) {
+    result.size == 0
+  }
+
   undirected = readings.filter(it => it.is_newest_first is none)
   covered = readings.filter_map(it => days_of(it.rows))
   unsettled = undirected.filter_map(it => days_of(it.rows))
     + doubts.filter_map(doubt => unsettled_days(doubt, rows, covered))
-  waiting = undirected.flat_map(it => it.rows) + unsettled.flat_map(it => around(it, rows, covered))
-  Set.of(doubts.flat_map(it => it.places) + waiting.flat_map(row => row.places()))
+  waiting = unsettled.flat_map(it => around(it, rows, covered))
+  Set.of(
+    doubts.flat_map(it => it.places)
+      + places_in(rows).filter(place => undirected.any(it => it.id == place.statement))
+      + places_in(waiting)
+  )
+}
+
+fn places_in(rows: [Row]) -> List<Place> {
+  claim every row in rows {
+    every place in row.places() { result.has(place) }
+  }
+
+  claim if rows.is_empty() { result.is_empty() }
+
+  rows.flat_map(row => row.places())
 }
 
 // A doubt names all that its answer changes in two statements, but knows nothing of a third.

@@ -53,3 +53,20 @@ pub spec fn Finding.disputes(self, stretch: Stretch) -> Bool {
     and @places.has(from.place)
     and @places.has(to.place)
 }
+
+// Whether it asks how statements overlap, or which way one runs.
+pub spec fn Finding.asks_order(self) -> Bool {
+  @remedies.any(remedy => remedy is :choose_overlap(_) | :choose_direction(_))
+}
+
+// Whether it's such a question, and is about the transaction on that line.
+pub spec fn Finding.asks_order_of(self, place: Place) -> Bool {
+  @remedies.any(remedy => match remedy {
+    :choose_overlap(doubt) => doubt.places.has(place)
+    :choose_direction(statement) => statement == place.statement
+    else => false
+  })
+}
+
+// Whether it's one of the questions that keep rows from being verified, though they add up.
+pub spec fn Finding.holds_back(self) -> Bool { @asks_account() or @asks_order() }

@@ -42,6 +42,8 @@ pub fn stray_warning(strays: [Place], entries: [Entry]) -> Finding? {
 
 // Finds the days that no statement covers. The balances can't show those if they happen to agree.
 pub fn silences(readings: [Reading], entries: [Entry], gaps: [Finding]) -> List<Finding> {
+  claim result.all(it => it.remedies.is_empty())
+
   var dated = readings.filter_map(coverage_of)
   dated.sort_by(it => it.period.from)
   var findings = List<Finding>(), reached = copy (dated.first() else return [])

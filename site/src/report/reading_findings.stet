@@ -3,7 +3,7 @@ import time
 
 import ../ledger/row { Place }
 import ../reading/gather { Role }
-import ../reading/reading { Reading, Readings }
+import ../reading/reading { Reading, Readings, is_undirected }
 import ../workbook { name_of }
 import ./entry { Entry }
 import ./finding { Finding }
@@ -14,10 +14,35 @@ const days_out_of_order = 31
 // With fewer deposits than this, it's no surprise if they're most of the transactions.
 const telling_deposits = 4
 
+// Whether any question that holds rows back is about a statement whose direction can't be told.
+pub spec fn only_asks_direction(finding: Finding, readings: [Reading]) -> Bool {
+  every remedy in finding.remedies {
+    match remedy {
+      :choose_direction(id) => is_undirected(readings, id)
+      :choose_overlap(_) | :choose_account => false
+      else => true
+    }
+  }
+}
+
 pub fn reading_findings(readings: Readings) -> List<Finding> {
+  claim result.all(it => only_asks_direction(it, readings.list))
+  claim every reading in readings.list {
+    if reading.is_newest_first is none {
+      result.any(it => it.remedies.has(:choose_direction(reading.id)))
+    }
+  }
+
   var findings = List<Finding>()
   if readings.swappable is some(place) { findings.push(date_order_question(place)) }
-  for reading in readings.list {
+  for done, reading in readings.list {
+    invariant findings.all(it => only_asks_direction(it, readings.list))
+    invariant every each in readings.list[..done] {
+      if each.is_newest_first is none {
+        findings.any(it => it.remedies.has(:choose_direction(each.id)))
+      }
+    }
+
     found = [
       year_question(reading),
       direction_question(reading),

@@ -1,10 +1,10 @@
 // Runs every stage, from the pasted text to the finished table.
 import ../ledger/join { Joined, Part, join }
 import ../ledger/quiet { Quiet, place_quiet }
-import ../ledger/row { Balance, Transaction, printings }
+import ../ledger/row { Balance, Place, Transaction, printings }
 import ../ledger/stretch { Stretch, closes_at, is_chained, rows_in, stretches_of }
 import ../ledger/weave { times }
-import ../reading/reading { Reading, Readings, read_all }
+import ../reading/reading { Reading, Readings, is_undirected, read_all }
 import ../workbook { Workbook }
 import ./balance_findings { aside_findings, balance_findings, needs_finding, speaks_for }
 import ./doubtful { doubtful_places }
@@ -54,6 +54,12 @@ pub type Report {
   }
   // No row is called verified while the page is asking what kind of account it is.
   claim if @findings.any(it => it.asks_account()) { @entries.all(it => it.status is not :verified) }
+  // Nor is a row that an open question about an overlap, or its statement's direction, is about.
+  claim every entry in @entries {
+    if entry.status is :verified {
+      every place in entry.sources { not @findings.any(it => it.asks_order_of(place)) }
+    }
+  }
 
 spec fn asks_open_signs(findings: [Finding], entries: [Entry]) -> Bool {
   every entry in entries {
@@ -98,8 +104,8 @@ pub fn report_of(workbook: Workbook) -> Report {
   readings = read_all(workbook)
   joined = join_all(readings, workbook)
   stretches = stretches_of(joined.rows)
-  var entries =
-    all_entries(stretches, doubtful_places(joined.rows, readings.list, joined.open_doubts()))
+  doubtful = doubtful_places(joined.rows, readings.list, joined.open_doubts())
+  var entries = all_entries(stretches, doubtful)
   spec drafted = entries
 
   findings = findings_of(
@@ -109,6 +115,12 @@ pub fn report_of(workbook: Workbook) -> Report {
     entries,
     is_account_known: workbook.account is not none,
   )
+  prove every row in joined.rows {
+    every place in row.places() {
+      if findings.any(it => it.asks_order_of(place)) { doubtful.has(place) }
+    }
+  }
+
   add_notes(edit entries, findings)
 
   // The answer may reverse every sign. This comes last, since the findings go by what adds up.
@@ -182,6 +194,17 @@ fn findings_of(
 
   claim if not is_account_known and readings.card_wording is not none {
     result.any(it => it.asks_account())
+  }
+
+  claim every finding in result {
+    every remedy in finding.remedies {
+      match remedy {
+        :choose_overlap(doubt) => joined.open_doubts().has(doubt)
+        :choose_direction(id) => is_undirected(readings.list, id)
+        :choose_account => not is_account_known
+        else => true
+      }
+    }
   }
 
   var findings = reading_findings(readings) + joined.open_doubts().map(overlap_question)

@@ -65,9 +65,17 @@ pub fn all_entries(stretches: [Stretch], doubtful: Set<Place>) -> List<Entry> {
     }
   }
 
+  claim every entry in result {
+    if entry.status is :verified { not entry.sources.any(place => doubtful.has(place)) }
+  }
+
   var entries = List<Entry>()
   for done, stretch in stretches {
     invariant entries.size == start_of(stretches, done)
+    invariant every entry in entries {
+      if entry.status is :verified { not entry.sources.any(place => doubtful.has(place)) }
+    }
+
     invariant lists(entries, rows_in(stretches[..done]))
     invariant every at in 0..done {
       start_of(stretches, at + 1) <= entries.size
