@@ -60,6 +60,16 @@ pub type Report {
       every place in entry.sources { not @findings.any(it => it.asks_order_of(place)) }
     }
   }
+  // With none of those questions open, every stretch that the balances verify is called verified.
+  claim if not @findings.any(it => it.holds_back()) {
+    every at in 0..@stretches.size {
+      if @stretches[at].verdict is :verified {
+        section(@entries, @stretches, at).all(it => it.status is :verified)
+      }
+    }
+  }
+  // The page says that everything adds up when it has no findings, and then every row is verified.
+  claim if @findings.is_empty() { @entries.all(it => it.status is :verified) }
 
 spec fn asks_open_signs(findings: [Finding], entries: [Entry]) -> Bool {
   every entry in entries {
@@ -99,6 +109,14 @@ pub fn report_of(workbook: Workbook) -> Report {
   // So a bank account's money is never reversed and called verified, unless she says it's a card.
   claim if result.entries.any(it => it.status is :verified) {
     result.readings.account == (workbook.account else :bank)
+  }
+
+  // Neither the kind of account nor a statement's direction is asked once she has said it.
+  claim if workbook.account is not none { not result.findings.any(it => it.asks_account()) }
+  claim every id: Int {
+    if result.findings.any(it => it.remedies.has(:choose_direction(id))) {
+      workbook.statements.any(it => it.id == id and it.is_newest_first is none)
+    }
   }
 
   readings = read_all(workbook)
@@ -207,7 +225,13 @@ fn findings_of(
     }
   }
 
-  var findings = reading_findings(readings) + joined.open_doubts().map(overlap_question)
+  claim if not result.any(it => it.asks_order()) {
+    joined.open_doubts().is_empty() and readings.list.all(it => it.is_newest_first is not none)
+  }
+
+  doubts = joined.open_doubts()
+  var findings = reading_findings(readings) + doubts.map(overlap_question)
+  prove doubts.is_empty() or findings[findings.size - 1].asks_order()
   if not is_account_known and account_question(readings, entries) is some(it) {
     findings.insert(0, it)
   }

@@ -69,11 +69,21 @@ pub fn all_entries(stretches: [Stretch], doubtful: Set<Place>) -> List<Entry> {
     if entry.status is :verified { not entry.sources.any(place => doubtful.has(place)) }
   }
 
+  claim if doubtful.size == 0
+      and stretches.all(it => it.verdict is :verified or it.rows.is_empty()) {
+    result.all(it => it.status is :verified)
+  }
+
   var entries = List<Entry>()
   for done, stretch in stretches {
     invariant entries.size == start_of(stretches, done)
     invariant every entry in entries {
       if entry.status is :verified { not entry.sources.any(place => doubtful.has(place)) }
+    }
+
+    invariant if doubtful.size == 0
+        and stretches.all(it => it.verdict is :verified or it.rows.is_empty()) {
+      entries.all(it => it.status is :verified)
     }
 
     invariant lists(entries, rows_in(stretches[..done]))
