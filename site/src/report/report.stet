@@ -1,19 +1,17 @@
 // Runs every stage, from the pasted text to the finished table.
 import ../ledger/join { Joined, Part, join }
 import ../ledger/quiet { Quiet, place_quiet }
-import ../ledger/row { Balance, Place, Transaction, printings }
+import ../ledger/row { Balance, Transaction, printings }
 import ../ledger/stretch { Stretch, closes_at, is_chained, rows_in, stretches_of }
 import ../ledger/weave { times }
-import ../reading/reading { Reading, Readings, is_undirected, read_all }
+import ../reading/reading { Reading, Readings, read_all }
 import ../workbook { Workbook }
-import ./balance_findings { aside_findings, balance_findings, needs_finding, speaks_for }
+import ./all_findings { asks_open_signs, findings_of, open_signs_are_asked }
 import ./doubtful { doubtful_places }
 import ./entry { Entry }
 import ./finding { Finding }
-import ./join_findings { overlap_question, silences, stray_warning }
-import ./reading_findings { account_question, reading_findings }
 import ./sections {
-  adds_up, all_entries, is_table_of, lists, section, shows_all, still_the_table, verified_adds_up,
+  adds_up, all_entries, is_table_of, lists, section, still_the_table, verified_adds_up,
 }
 
 pub type Report {
@@ -70,22 +68,6 @@ pub type Report {
   }
   // The page says that everything adds up when it has no findings, and then every row is verified.
   claim if @findings.is_empty() { @entries.all(it => it.status is :verified) }
-
-spec fn asks_open_signs(findings: [Finding], entries: [Entry]) -> Bool {
-  every entry in entries {
-    if entry.in_or_out is not none {
-      any place in entry.sources { findings.any(it => it.asks_sign(place)) }
-    }
-  }
-}
-
-proof fn open_signs_are_asked(findings: [Finding], entries: [Entry], stretch: Stretch) {
-  require shows_all(entries, stretch)
-  require if needs_finding(stretch) { findings.any(it => speaks_for(it, stretch)) }
-  claim stretch.verdict is :differs or asks_open_signs(findings, entries)
-
-  prove every i in 0..entries.size { entries[i].sources.has(stretch.rows[i].place()) }
-}
 
 spec fn is_read(readings: Readings, balance: Balance) -> Bool {
   readings.list.any(it => printings(it.rows, balance) > 0 or it.loose_balances.has(balance))
@@ -193,55 +175,6 @@ fn join_all(readings: Readings, workbook: Workbook) -> Joined {
   unplaced = place_quiet(edit joined.rows, readings.list.map(quiet_of))
   joined.aside += unplaced
   joined
-}
-
-fn findings_of(
-  readings: Readings,
-  joined: Joined,
-  stretches: [Stretch],
-  entries: [Entry],
-  is_account_known: Bool = false,
-) -> List<Finding> {
-  claim every stretch in stretches {
-    if needs_finding(stretch) { result.any(it => speaks_for(it, stretch)) }
-  }
-
-  claim every stretch in joined.aside {
-    if stretch.verdict is :differs { result.any(it => it.disputes(stretch)) }
-  }
-
-  claim if not is_account_known and readings.card_wording is not none {
-    result.any(it => it.asks_account())
-  }
-
-  claim every finding in result {
-    every remedy in finding.remedies {
-      match remedy {
-        :choose_overlap(doubt) => joined.open_doubts().has(doubt)
-        :choose_direction(id) => is_undirected(readings.list, id)
-        :choose_account => not is_account_known
-        else => true
-      }
-    }
-  }
-
-  claim if not result.any(it => it.asks_order()) {
-    joined.open_doubts().is_empty() and readings.list.all(it => it.is_newest_first is not none)
-  }
-
-  doubts = joined.open_doubts()
-  var findings = reading_findings(readings) + doubts.map(overlap_question)
-  prove doubts.is_empty() or findings[findings.size - 1].asks_order()
-  if not is_account_known and account_question(readings, entries) is some(it) {
-    findings.insert(0, it)
-  }
-
-  findings += balance_findings(stretches, joined.rows, readings.list)
-  findings += aside_findings(joined.aside, entries)
-  findings += silences(readings.list, entries, findings.filter(finding => finding.kind == :gap))
-  if stray_warning(joined.strays, entries) is some(warning) { findings.push(warning) }
-  findings.sort_by(finding => Int(finding.kind))
-  findings
 }
 
 fn part_of(reading: Reading, workbook: Workbook) -> Part {

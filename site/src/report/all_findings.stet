@@ -1,0 +1,75 @@
+// Gathers every stage's findings, in the order that they're listed in.
+import ../ledger/join { Joined }
+import ../ledger/stretch { Stretch }
+import ../reading/reading { Readings, is_undirected }
+import ./balance_findings { aside_findings, balance_findings, needs_finding, speaks_for }
+import ./entry { Entry }
+import ./finding { Finding }
+import ./join_findings { overlap_question, silences, stray_warning }
+import ./reading_findings { account_question, reading_findings }
+import ./sections { shows_all }
+
+pub fn findings_of(
+  readings: Readings,
+  joined: Joined,
+  stretches: [Stretch],
+  entries: [Entry],
+  is_account_known: Bool = false,
+) -> List<Finding> {
+  claim every stretch in stretches {
+    if needs_finding(stretch) { result.any(it => speaks_for(it, stretch)) }
+  }
+
+  claim every stretch in joined.aside {
+    if stretch.verdict is :differs { result.any(it => it.disputes(stretch)) }
+  }
+
+  claim if not is_account_known and readings.card_wording is not none {
+    result.any(it => it.asks_account())
+  }
+
+  claim every finding in result {
+    every remedy in finding.remedies {
+      match remedy {
+        :choose_overlap(doubt) => joined.open_doubts().has(doubt)
+        :choose_direction(id) => is_undirected(readings.list, id)
+        :choose_account => not is_account_known
+        else => true
+      }
+    }
+  }
+
+  claim if not result.any(it => it.asks_order()) {
+    joined.open_doubts().is_empty() and readings.list.all(it => it.is_newest_first is not none)
+  }
+
+  doubts = joined.open_doubts()
+  var findings = reading_findings(readings) + doubts.map(overlap_question)
+  prove doubts.is_empty() or findings[findings.size - 1].asks_order()
+  if not is_account_known and account_question(readings, entries) is some(it) {
+    findings.insert(0, it)
+  }
+
+  findings += balance_findings(stretches, joined.rows, readings.list)
+  findings += aside_findings(joined.aside, entries)
+  findings += silences(readings.list, entries, findings.filter(finding => finding.kind == :gap))
+  if stray_warning(joined.strays, entries) is some(warning) { findings.push(warning) }
+  findings.sort_by(finding => Int(finding.kind))
+  findings
+}
+
+pub spec fn asks_open_signs(findings: [Finding], entries: [Entry]) -> Bool {
+  every entry in entries {
+    if entry.in_or_out is not none {
+      any place in entry.sources { findings.any(it => it.asks_sign(place)) }
+    }
+  }
+}
+
+pub proof fn open_signs_are_asked(findings: [Finding], entries: [Entry], stretch: Stretch) {
+  require shows_all(entries, stretch)
+  require if needs_finding(stretch) { findings.any(it => speaks_for(it, stretch)) }
+  claim stretch.verdict is :differs or asks_open_signs(findings, entries)
+
+  prove every i in 0..entries.size { entries[i].sources.has(stretch.rows[i].place()) }
+}
