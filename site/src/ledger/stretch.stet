@@ -106,6 +106,30 @@ pub spec fn is_chained(stretches: [Stretch]) -> Bool {
   every i in 1..stretches.size { stretches[i].opening == stretches[i - 1].closing }
 }
 
+// Whether it runs from the last balance before its first row to the first after its last, with none
+// between.
+pub spec fn is_cut_at_balances(stretch: Stretch) -> Bool {
+  is_unbroken(stretch.rows)
+    and (if stretch.rows.first()?.before.last() is some(printed) {
+      stretch.opening == some(printed)
+    })
+    and (if stretch.rows.last()?.after.first() is some(printed) {
+      stretch.closing == some(printed)
+    })
+}
+
+spec fn is_unbroken(rows: [Row]) -> Bool {
+  every i in 1..rows.size { rows[i - 1].after.is_empty() and rows[i].before.is_empty() }
+}
+
+// Whether rows that are still waiting for a balance can begin the next stretch.
+spec fn can_follow(pending: [Row], stretches: [Stretch]) -> Bool {
+  is_unbroken(pending)
+    and if pending.first()?.before.last() is some(printed) {
+      stretches.last()?.closing == some(printed)
+    }
+}
+
 // Every row is in exactly one stretch, and each stretch opens where the last one closed.
 pub fn stretches_of(rows: [Row]) -> List<Stretch> {
   claim rows_in(result) == rows and is_chained(result)
@@ -114,10 +138,15 @@ pub fn stretches_of(rows: [Row]) -> List<Stretch> {
   claim closings(result) == printed_in(rows)
   claim every it: Balance { closes_at(result, it) == (printings(rows, it) > 0) }
 
+  // Each is checked where it's printed.
+  claim result.all(is_cut_at_balances)
+
   var stretches = List<Stretch>(), pending = List<Row>()
   for at, row in rows {
     invariant rows_in(stretches) + pending == rows[..at] and is_chained(stretches)
     invariant closings(stretches) == printed_in(rows[..at])
+    invariant stretches.all(is_cut_at_balances) and can_follow(pending, stretches)
+    invariant if pending.last() is some(last) { last.after.is_empty() }
 
     close_at(edit stretches, edit pending, row.before)
     pending.push(row)
@@ -149,8 +178,31 @@ fn close_at(edit stretches: List<Stretch>, edit pending: List<Row>, balances: [B
   claim rows_in(stretches) + pending == rows_in(old stretches) + old pending
   claim closings(stretches) == closings(old stretches) + balances
   claim if is_chained(old stretches) { is_chained(stretches) }
+  claim if balances.last() is some(last) {
+    pending.is_empty() and stretches.last()?.closing == some(last)
+  } else {
+    stretches == old stretches and pending == old pending
+  }
 
-  for balance in balances { close(edit stretches, edit pending, balance) }
+  spec is_in_place = (old stretches).all(is_cut_at_balances)
+    and can_follow(old pending, old stretches)
+    and if (old pending).last()?.after.first() is some(printed) {
+      balances.first() == some(printed)
+    }
+
+  claim if is_in_place { stretches.all(is_cut_at_balances) }
+
+  for at, balance in balances {
+    invariant if at == 0 {
+      stretches == old stretches and pending == old pending
+    } else {
+      pending.is_empty() and stretches.last()?.closing == some(balances[at - 1])
+    }
+
+    invariant if is_in_place { stretches.all(is_cut_at_balances) }
+
+    close(edit stretches, edit pending, balance)
+  }
 }
 
 fn close(edit stretches: List<Stretch>, edit pending: List<Row>, balance: Balance?) {

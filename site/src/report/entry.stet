@@ -57,6 +57,7 @@ pub spec fn Entry.shows(self, stretch: Stretch, at: Int) -> Bool {
     and @is_for(stretch.rows[at])
     and @net() == (stretch.moves[at] else 0)
     and (@in_or_out is none) == (stretch.moves[at] is not none)
+    and (@money_out is not none) == (stretch.moves[at] is some(move) and move < 0)
     and if @status is :verified {
       stretch.verdict is :verified
         and stretch.opening is some(from)
@@ -134,6 +135,7 @@ fn entry_of(row: Row, move: Int?, balance: Int?, status: Status) -> Entry {
   claim result.net() == (move else 0) and (result.in_or_out is none) == (move is not none)
   claim result.status == status and result.is_for(row)
   claim result.balance?.units == balance
+  claim (result.money_out is not none) == (move is some(cents) and cents < 0)
 
   amount = Money.units(row.amount())
   Entry {

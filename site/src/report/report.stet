@@ -2,7 +2,9 @@
 import ../ledger/join { Joined, Part, join }
 import ../ledger/quiet { Quiet, place_quiet }
 import ../ledger/row { Balance, Transaction, printings }
-import ../ledger/stretch { Stretch, closes_at, is_chained, rows_in, stretches_of }
+import ../ledger/stretch {
+  Stretch, closes_at, is_chained, is_cut_at_balances, rows_in, stretches_of,
+}
 import ../ledger/weave { times }
 import ../reading/reading { Reading, Readings, read_all }
 import ../workbook { Workbook }
@@ -23,7 +25,9 @@ pub type Report {
   pub readonly findings: List<Finding>,
 }
   // Each entry has the sign that its stretch settled. A verified one has the running balance too.
-  claim is_table_of(@entries, @stretches) and is_chained(@stretches)
+  claim is_table_of(@entries, @stretches)
+  // Each stretch runs from one printed balance to the next.
+  claim is_chained(@stretches) and @stretches.all(is_cut_at_balances)
   // What's called verified carries its opening balance to its closing balance, to the cent.
   claim every at in 0..@stretches.size {
     adds_up(section(@entries, @stretches, at), @stretches[at])
