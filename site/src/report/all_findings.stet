@@ -2,7 +2,8 @@
 import ../ledger/join { Joined }
 import ../ledger/stretch { Stretch }
 import ../reading/reading { Readings, is_undirected }
-import ./balance_findings { aside_findings, balance_findings, needs_finding, speaks_for }
+import ./aside_findings { aside_findings, fits_table }
+import ./balance_findings { balance_findings, needs_finding, speaks_for }
 import ./entry { Entry }
 import ./finding { Finding }
 import ./join_findings { overlap_question, silences, stray_warning }
@@ -21,7 +22,9 @@ pub fn findings_of(
   }
 
   claim every stretch in joined.aside {
-    if stretch.verdict is :differs { result.any(it => it.disputes(stretch)) }
+    if stretch.verdict is :differs or not fits_table(stretch, entries) {
+      result.any(it => it.disputes(stretch))
+    }
   }
 
   claim if not is_account_known and readings.card_wording is not none {

@@ -4,7 +4,6 @@ import ../ledger/signs { Term, shortfall, solve }
 import ../ledger/stretch { Stretch, terms_of }
 import ../reading/reading { Reading }
 import ../workbook { name_of }
-import ./entry { Entry }
 import ./finding { Finding, Remedy }
 import ./wording { money }
 
@@ -46,45 +45,6 @@ pub fn balance_findings(stretches: [Stretch], rows: [Row], readings: [Reading]) 
   }
 
   findings
-}
-
-// A stretch that's set aside has to add up by itself, and with the signs that the table shows.
-pub fn aside_findings(aside: [Stretch], entries: [Entry]) -> List<Finding> {
-  claim every stretch in aside {
-    if stretch.verdict is :differs { result.any(it => it.disputes(stretch)) }
-  }
-
-  claim result.all(it => not it.holds_back())
-
-  if aside.is_empty() { return [] }
-  var positions = Map<Place, Int>()
-  for at, entry in entries {
-    for place in entry.sources { positions[place] = at }
-  }
-
-  aside.filter_map(stretch => {
-    rows = stretch.rows.map(row => positions[row.place()])
-    Finding { ..try aside_finding(stretch, rows.map(at => entries[at])), row: rows.first() }
-  })
-}
-
-fn aside_finding(stretch: Stretch, shown: [Entry]) -> Finding? {
-  claim if stretch.verdict is :differs { result is some(it) and it.disputes(stretch) }
-  claim if result is some(it) { not it.holds_back() }
-  claim if stretch.opening is some(from) and stretch.closing is some(to) and result is none {
-    shown.any(it => it.in_or_out is not none) or from.cents + shown.sum(it => it.net()) == to.cents
-  }
-
-  (from, to) = (try stretch.opening, try stretch.closing)
-  if stretch.verdict == :differs { return difference(stretch, from, to) }
-  net = shown.sum(entry => entry.net())
-  if shown.any(entry => entry.in_or_out is not none) or from.cents + net == to.cents { return none }
-  Finding {
-    kind: :difference,
-    title: "{money((to.cents - from.cents - net).abs())} is unexplained",
-    detail: "Statement {name_of(to.place.statement)} lists a day in another order than the table does. {movement(from, to)} With the signs that the table shows, it would move by {money(net)}.",
-    places: [from.place, to.place],
-  }
 }
 
 fn finding_for(stretch: Stretch, rows: [Row], readings: [Reading]) -> Finding? {
@@ -151,7 +111,7 @@ fn gap(stretch: Stretch, from: Balance, to: Balance) -> Finding {
   }
 }
 
-fn difference(stretch: Stretch, from: Balance, to: Balance) -> Finding {
+pub fn difference(stretch: Stretch, from: Balance, to: Balance) -> Finding {
   var found = Finding {
     kind: :difference,
     title: "{size_of(stretch, from, to)} is unexplained",
@@ -187,7 +147,7 @@ fn size_of(stretch: Stretch, from: Balance, to: Balance) -> Text {
   if open_places(stretch).is_empty() { size } else { "At best, {size}" }
 }
 
-fn movement(from: Balance, to: Balance) -> Text {
+pub fn movement(from: Balance, to: Balance) -> Text {
   if from.cents == to.cents { return "The balance starts and ends at {money(to.cents)}." }
   "The balance goes from {money(from.cents)} to {money(to.cents)}."
 }

@@ -9,6 +9,7 @@ import ../ledger/weave { times }
 import ../reading/reading { Reading, Readings, read_all }
 import ../workbook { Workbook }
 import ./all_findings { asks_open_signs, findings_of, open_signs_are_asked }
+import ./aside_findings { fits_table, still_fits }
 import ./doubtful { doubtful_places }
 import ./entry { Entry }
 import ./finding { Finding }
@@ -53,6 +54,10 @@ pub type Report {
   // Every stretch that can't add up is pointed out.
   claim every stretch in @stretches + @aside {
     if stretch.verdict is :differs { @findings.any(it => it.disputes(stretch)) }
+  }
+  // So is one that's set aside, and doesn't add up with the signs that the table shows.
+  claim every stretch in @aside {
+    fits_table(stretch, @entries) or @findings.any(it => it.disputes(stretch))
   }
   // No row is called verified while the page is asking what kind of account it is.
   claim if @findings.any(it => it.asks_account()) { @entries.all(it => it.status is not :verified) }
@@ -140,6 +145,12 @@ pub fn report_of(workbook: Workbook) -> Report {
     stretches[at].verdict is :differs or asks_open_signs(findings, section(entries, stretches, at))
   } by {
     open_signs_are_asked(findings, section(entries, stretches, at), stretches[at])
+  }
+
+  prove every stretch in joined.aside {
+    fits_table(stretch, entries) == fits_table(stretch, drafted)
+  } by {
+    still_fits(stretch, entries, drafted)
   }
 
   Report { readings, stretches, aside: joined.aside, entries, findings }
