@@ -2,6 +2,7 @@ import time { Date }
 
 import ../helpers { table_of, workbook_of }
 import ../reading/reading { read_all }
+import ../workbook { name_of }
 import ./printer { Fact, Habits, print }
 import ./timeline { timeline_of }
 import ./wording
@@ -138,8 +139,12 @@ const pieces: List<Text> = [
   "\nBalance", "to", "1 Jan 2026", "\nStatement",
 ]
 
+fn texts_of(pastes: [List<Piece>]) -> List<Text> {
+  pastes.first_items(3).map(paste => paste.map(at => pieces[at]).join(" "))
+}
+
 test "whatever is pasted, each transaction is in the table once" (pastes: List<List<Piece>>) {
-  texts = pastes.first_items(3).map(paste => paste.map(at => pieces[at]).join(" "))
+  texts = texts_of(pastes)
   report = report_of(workbook_of(texts))
   read = report.readings.list.flat_map(it => it.rows.map(row => wording.line(row.place())))
   expect report.entries.flat_map(it => it.sources.map(wording.line)).sorted() == read.sorted()
@@ -151,4 +156,28 @@ test "whatever is pasted, each transaction is in the table once" (pastes: List<L
   }
 
   _ = timeline_of(report)
+}
+
+// The claims begin at the rows and balances that were read. This goes back to the lines, as the
+// page tags them.
+test "every line that's tagged as a transaction or a balance is used as one" (
+  pastes: List<List<Piece>>,
+) {
+  report = report_of(workbook_of(texts_of(pastes)))
+  var transactions = List<Text>(), balances = List<Text>()
+  for reading in report.readings.list {
+    for at, line in reading.lines {
+      name = "{name_of(reading.id)}{at + 1}"
+      is_transaction = reading.roles[at] == :transaction
+      if is_transaction { transactions.push(name) }
+      if reading.roles[at] == :balance or (is_transaction and line.figures.size > 1) {
+        balances.push(name)
+      }
+    }
+  }
+
+  expect report.entries.flat_map(it => it.sources.map(wording.line)).sorted()
+    == transactions.sorted()
+  closings = (report.stretches + report.aside).filter_map(it => it.closing)
+  expect Set.of(closings.map(it => wording.line(it.place))) == Set.of(balances)
 }
