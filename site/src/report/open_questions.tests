@@ -81,6 +81,8 @@ const knock_on: List<List<Text>> = [
     "13 1.00\n13 1.00 6.00\n15 1.00\nClosing 8.00",
     "13 1.00 7.00\n13 1.00 6.00\nClosing 5.00",
   ],
+  // The statement in question has a late entry, which is dated before its first.
+  ["13 1.00 7.00\n14 1.00", "15 1.00\n13 1.00\n14 2.00", "Opening 5.00\n15 1.00\n13 1.00 5.00"],
 ]
 
 fn in_full(line: Str) -> Text {

@@ -9,7 +9,7 @@ type Held = Int where 5 <= it <= 8
 
 data Purchase { day: Day, amount: Amount, balance: Held? }
 
-pub data Scrap { opening: Held?, purchases: List<Purchase>, closing: Held? }
+pub data Scrap { opening: Held?, purchases: List<Purchase>, closing: Held?, is_by_date: Bool }
 
 pub fn workbook_from(scraps: [Scrap]) -> Workbook {
   workbook_of(scraps.first_items(3).map(text_of), account: :bank)
@@ -18,7 +18,8 @@ pub fn workbook_from(scraps: [Scrap]) -> Workbook {
 fn text_of(scrap: Scrap) -> Text {
   var lines = List<Text>()
   if scrap.opening is some(held) { lines.push("Opening balance {held}.00") }
-  for purchase in scrap.purchases.first_items(4).sorted_by(it => it.day) {
+  for purchase in scrap.purchases.first_items(4)
+      .sorted_by(it => if scrap.is_by_date { it.day } else { 0 }) {
     balance = purchase.balance.map(held => "{held}.00") else ""
     lines.push("{purchase.day} Mar 2026 SHOP {purchase.amount}.00 {balance}")
   }
