@@ -54,19 +54,24 @@ fn unsettled_days(doubt: Doubt, rows: [Row], covered: [Period]) -> Period? {
 }
 
 // An answer can change the balance that those days end on, and so how later statements are joined.
-// So the rows wait from the last balance before them, through the next day that has a balance and
-// just one statement.
+// So the rows wait from the last balance before them, to the first after them that's firm.
 fn around(days: Period, rows: [Row], covered: [Period]) -> List<Row> {
   first = rows.find_where(row => row.date() >= days.from) else return []
   start = (rows[..first].find_last_where(row => not row.after.is_empty()) else -1) + 1
-  firm = rows.first_where(row => {
-    row.date() > days.to
-      and not row.after.is_empty()
-      and covered.count(it => it.distance_to(row.date()) == 0) == 1
-  }) else return rows[start..].list()
+  for at in first..rows.size {
+    if rows[at].date() > days.to and is_firm(rows[at], rows[at + 1..], covered) {
+      return rows[start..=at].list()
+    }
+  }
 
-  last = rows.find_last_where(row => row.date() <= firm.date()) else panic("that row is one")
-  rows[start..=last].list()
+  rows[start..].list()
+}
+
+// Whether the row has a balance, on a day that has one statement, and nothing earlier follows it.
+fn is_firm(row: Row, later: [Row], covered: [Period]) -> Bool {
+  not row.after.is_empty()
+    and covered.count(it => it.distance_to(row.date()) == 0) == 1
+    and later.all(it => it.date() >= row.date())
 }
 
 fn days_of(rows: [Row]) -> Period? {

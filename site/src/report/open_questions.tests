@@ -83,6 +83,11 @@ const knock_on: List<List<Text>> = [
   ],
   // The statement in question has a late entry, which is dated before its first.
   ["13 1.00 7.00\n14 1.00", "15 1.00\n13 1.00\n14 2.00", "Opening 5.00\n15 1.00\n13 1.00 5.00"],
+  // Late entries put a balance that's in doubt after a day that has one statement.
+  [
+    "13 1.00\n14 2.00 5.00\n13 1.00 7.00\n13 1.00 5.00",
+    "Opening 5.00\n16 1.00\n13 1.00 7.00\n13 1.00 8.00\n15 2.00 7.00\nClosing 6.00",
+  ],
 ]
 
 fn in_full(line: Str) -> Text {

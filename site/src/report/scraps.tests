@@ -1,9 +1,9 @@
-// Short statements over three days, with so few amounts and balances that they often overlap, fit
+// Short statements over five days, with so few amounts and balances that they often overlap, fit
 // in several ways, or disagree. They needn't come from any true history.
 import ../helpers { workbook_of }
 import ../workbook { Workbook }
 
-type Day = Int where 13 <= it <= 15
+type Day = Int where 13 <= it <= 17
 type Amount = Int where 1 <= it <= 2
 type Held = Int where 5 <= it <= 8
 
@@ -12,7 +12,7 @@ data Purchase { day: Day, amount: Amount, balance: Held? }
 pub data Scrap { opening: Held?, purchases: List<Purchase>, closing: Held?, is_by_date: Bool }
 
 pub fn workbook_from(scraps: [Scrap]) -> Workbook {
-  workbook_of(scraps.first_items(3).map(text_of), account: :bank)
+  workbook_of(scraps.first_items(5).map(text_of), account: :bank)
 }
 
 fn text_of(scrap: Scrap) -> Text {
