@@ -53,6 +53,14 @@ test "with no balance to go by, both are kept until the question is answered" {
   expect outline(join(parts).rows) == "x1 a1 a2 b2"
 }
 
+test "an answer is asked for again once there are other ways to choose from" {
+  var parts = parts_of(["1x9 2a5 2a5", "2a5 2a5 3b7"])
+  earlier = Question { day: march(2), options: [Way { shared: 0 }, Way { shared: 1 }] }
+  parts[1].answer = Answer { question: earlier, way: Way { shared: 1 } }
+  expect join(parts).open_doubts().map(it => it.question.options.size) == [3]
+  expect outline(join(parts).rows) == "x1 a1 a1 a2 a2 b2"
+}
+
 expect joined(["1x9 2a5", "2b5 3c7"]) == "x1 a1 b2 c2"
 
 test "two pieces of a day that fit in either order, with different signs, are asked about" {

@@ -135,3 +135,10 @@ test "a summary of days that have transactions is only checked by itself" {
     == ["difference: 3.50 is unexplained at B2 B3"]
   expect report_of(workbook_of([march, quiet("Mar", "100.00", "96.50")])).totals().verified == 1
 }
+
+test "so is a statement whose first or last day has another's transaction" {
+  for day in ["1", "28"] {
+    one = "Opening balance 100.00\n{day} Apr 2026 CAFE 3.50 96.50"
+    expect faults([one, quiet("Apr", "50.00", "50.00")]) == []
+  }
+}

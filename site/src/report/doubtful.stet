@@ -47,10 +47,7 @@ fn places_in(rows: [Row]) -> List<Place> {
 fn unsettled_days(doubt: Doubt, rows: [Row], covered: [Period]) -> Period? {
   // A late entry can be dated before the statement's first row, which the question goes by.
   day = (try days_of(rows.filter(row => row.places().any(it => it.statement == doubt.statement)))).from
-  if covered.count(it => it.to >= day) <= 2 { return none }
-  places = Set.of(doubt.places)
-  contested = rows.filter(row => row.copies.any(it => places.has(it.place)))
-  Period { from: day, to: max(day, days_of(contested)?.to else day) }
+  if covered.count(it => it.to >= day) <= 2 { none } else { Period { from: day, to: day } }
 }
 
 // An answer can change the balance that those days end on, and so how later statements are joined.

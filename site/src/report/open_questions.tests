@@ -60,6 +60,25 @@ test "the row after a statement that may run either way waits too, but not the r
   expect report_of(workbook).entries.map(it => (it.net(), it.status))[3] == (100, :verified)
 }
 
+fn statuses(texts: [Text]) -> Text {
+  report_of(workbook_of(texts)).entries.map(it => it.status.name).join(" ")
+}
+
+test "a row waits if the balance that closes it is such a statement's" {
+  before = "Opening balance 11.00\n28 Feb 2026 BUS 1.00 10.00\n1 Mar 2026 TEA 2.00"
+  opened = "Opening balance 8.00\n{either_way}"
+  expect statuses([before, opened]) == "verified question difference question"
+  expect statuses([before, opened, "3 Mar 2026 BUS 1.00 8.00"])
+    == "verified question difference question question"
+}
+
+test "the wait goes on through a day with no balance, and through an overlap" {
+  shared = "4 Mar 2026 TEA 3.00 5.00\n4 Mar 2026 BUS 1.00 4.00"
+  later = "{shared}\n5 Mar 2026 BUS 1.00 3.00\n6 Mar 2026 BUS 1.00 2.00"
+  expect statuses([either_way, "3 Mar 2026 BUS 1.00\n{shared}", later])
+    == "{"question ".repeat(6)}verified"
+}
+
 // The generated test found each of these. A purchase is written as its day, amount and balance.
 const knock_on: List<List<Text>> = [
   // Another statement covers the day that may run either way.
