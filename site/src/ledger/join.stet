@@ -48,6 +48,7 @@ pub fn join(parts: [Part]) -> Joined {
 
   var waiting = parts.sorted_by(first_day), joined = Joined {}
   while not waiting.is_empty() {
+    // Each transaction has been joined, or is still waiting.
     invariant every it: Transaction {
       times(joined.rows, it) + waiting.sum(part => times(part.rows, it))
         == parts.sum(part => times(part.rows, it))

@@ -3,7 +3,7 @@ import time { Date }
 
 import ./align { are_worded_alike }
 import ./row { Balance, Row, Transaction, printings }
-import ./stretch { Stretch, among_printed, closes_at, stretches_of }
+import ./stretch { Stretch, closes_at, stretches_of }
 import ./weave { times }
 
 // Where both sides have the same day in different orders, puts `right` in the left side's order.
@@ -36,8 +36,6 @@ pub fn set_aside(printed: [Row], reordered: [Row]) -> List<Stretch> {
   kept = Set.of(reordered.flat_map(row => row.before + row.after))
   prove every it: Balance {
     if kept.has(it) { printings(reordered, it) > 0 }
-  } by {
-    among_printed(reordered, it)
   }
 
   stretches_of(printed).filter(stretch => {

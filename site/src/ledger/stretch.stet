@@ -100,7 +100,7 @@ pub spec fn closes_at(stretches: [Stretch], balance: Balance) -> Bool {
   stretches.any(stretch => stretch.closing == some(balance))
 }
 
-pub spec fn printed_in(rows: [Row]) -> [Balance] { rows.flat_map(row => row.before + row.after) }
+spec fn printed_in(rows: [Row]) -> [Balance] { rows.flat_map(row => row.before + row.after) }
 
 pub spec fn is_chained(stretches: [Stretch]) -> Bool {
   every i in 1..stretches.size { stretches[i].opening == stretches[i - 1].closing }
@@ -168,7 +168,7 @@ proof fn among_closings(stretches: [Stretch], balance: Balance) {
   if stretches.size > 0 { among_closings(stretches[..stretches.size - 1], balance) }
 }
 
-pub proof fn among_printed(rows: [Row], balance: Balance) {
+proof fn among_printed(rows: [Row], balance: Balance) {
   claim (printings(rows, balance) > 0) == printed_in(rows).has(balance)
 
   if rows.size > 0 { among_printed(rows[..rows.size - 1], balance) }

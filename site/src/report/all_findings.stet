@@ -73,6 +73,4 @@ pub proof fn open_signs_are_asked(findings: [Finding], entries: [Entry], stretch
   require shows_all(entries, stretch)
   require if needs_finding(stretch) { findings.any(it => speaks_for(it, stretch)) }
   claim stretch.verdict is :differs or asks_open_signs(findings, entries)
-
-  prove every i in 0..entries.size { entries[i].sources.has(stretch.rows[i].place()) }
 }

@@ -47,7 +47,6 @@ pub fn aside_findings(aside: [Stretch], entries: [Entry]) -> List<Finding> {
   positions = positions_in(entries)
   var findings = List<Finding>()
   for done, stretch in aside {
-    invariant findings.all(it => not it.holds_back())
     invariant every each in aside[..done] {
       if each.verdict is :differs or not fits_table(each, entries) {
         findings.any(it => it.disputes(each))
@@ -57,8 +56,6 @@ pub fn aside_findings(aside: [Stretch], entries: [Entry]) -> List<Finding> {
     rows = stretch.rows.map(row => positions[row.place()])
     shown = rows.map(at => entries[at])
     prove every i in 0..shown.size { entry_at(entries, stretch.rows[i].place()) == some(shown[i]) }
-    prove shown.sum(it => it.net())
-      == stretch.rows.sum(row => entry_at(entries, row.place())?.net() else 0)
     if aside_finding(stretch, shown) is some(found) {
       findings.push(Finding { ..found, row: rows.first() })
     }

@@ -46,7 +46,9 @@ fn places_in(rows: [Row]) -> List<Place> {
 // A doubt names all that its answer changes in two statements, but knows nothing of a third.
 fn unsettled_days(doubt: Doubt, rows: [Row], covered: [Period]) -> Period? {
   // A late entry can be dated before the statement's first row, which the question goes by.
-  day = (try days_of(rows.filter(row => row.places().any(it => it.statement == doubt.statement)))).from
+  day = (try days_of(
+    rows.filter(row => row.places().any(it => it.statement == doubt.statement))
+  )).from
   if covered.count(it => it.to >= day) <= 2 { none } else { Period { from: day, to: day } }
 }
 

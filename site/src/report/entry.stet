@@ -99,10 +99,6 @@ pub fn entries_of(stretch: Stretch, is_in_doubt: Bool = false) -> List<Entry> {
   for at, row in stretch.rows {
     invariant entries.size == at and total == stretch.moves[..at].sum(move => move else 0)
     invariant entries.sum(entry => entry.net()) == total
-    invariant every i in 0..at {
-      entries[i].status == status
-        and (entries[i].in_or_out is none) == (stretch.moves[i] is not none)
-    }
 
     invariant every i in 0..at { entries[i].shows(stretch, i) }
 

@@ -36,7 +36,6 @@ pub fn reading_findings(readings: Readings) -> List<Finding> {
   var findings = List<Finding>()
   if readings.swappable is some(place) { findings.push(date_order_question(place)) }
   for done, reading in readings.list {
-    invariant findings.all(it => only_asks_direction(it, readings.list))
     invariant every each in readings.list[..done] {
       if each.is_newest_first is none {
         findings.any(it => it.remedies.has(:choose_direction(each.id)))
