@@ -2,7 +2,7 @@
 import ../ledger/join { Joined }
 import ../ledger/stretch { Stretch }
 import ../reading/reading { Readings, is_undirected }
-import ./aside_findings { aside_findings, fits_table }
+import ./aside_findings { aside_findings, fits_table, untied_warnings }
 import ./balance_findings { balance_findings, needs_finding, speaks_for }
 import ./entry { Entry }
 import ./finding { Finding }
@@ -54,7 +54,7 @@ pub fn findings_of(
   }
 
   findings += balance_findings(stretches, joined.rows, readings.list)
-  findings += aside_findings(joined.aside, entries)
+  findings += aside_findings(joined.aside, entries) + untied_warnings(joined.aside, stretches)
   findings += silences(readings.list, entries, findings.filter(finding => finding.kind == :gap))
   if stray_warning(joined.strays, entries) is some(warning) { findings.push(warning) }
   findings.sort_by(finding => Int(finding.kind))

@@ -64,6 +64,23 @@ pub fn aside_findings(aside: [Stretch], entries: [Entry]) -> List<Finding> {
   findings
 }
 
+// If reordering took all of a statement's balances off its rows, nothing ties them to the table's.
+pub fn untied_warnings(aside: [Stretch], stretches: [Stretch]) -> List<Finding> {
+  claim result.all(it => it.remedies.is_empty())
+
+  tied = Set.of(stretches.filter_map(it => it.closing?.place.statement))
+  untied = aside
+    .filter(it => it.opening is none and not it.rows.is_empty())
+    .filter_map(it => it.closing?.place)
+    .filter(place => not tied.has(place.statement))
+  untied.map(place => Finding {
+    kind: :warning,
+    title: "Statement {name_of(place.statement)}’s balances can’t be checked against the table",
+    detail: "They’re all in the middle of a day that it lists in another order. Its opening or closing balance would tie them in.",
+    places: [place],
+  })
+}
+
 fn positions_in(entries: [Entry]) -> Map<Place, Int> {
   claim every place, at in result {
     0 <= at < entries.size and entry_at(entries, place) == some(entries[at])

@@ -51,6 +51,13 @@ test "and so is an answer that such a day's balances rule out" {
   expect outline([daily.replace("SHOP 5.00", "SHOP 5.00 [in]"), online]).size == 3
 }
 
+test "a statement whose only balance is inside such a day doesn't get the all-clear" {
+  bare = "1 Mar 2026 BUS 1.00\n2 Mar 2026 REFUND 12.00\nSHOP 5.00 160.00\nFRIEND 7.00\n3 Mar 2026 BUS 1.00"
+  expect outline([printed, bare])
+    == ["warning: Statement B’s balances can’t be checked against the table at B3"]
+  expect outline([printed, "{bare.replace("160", "106")} 98.00"]) == []
+}
+
 type Slot = Int where 0 <= it < 12
 
 // Four days of three transactions. Each of `swaps` changes places with the first of its day.
