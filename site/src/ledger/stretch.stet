@@ -103,7 +103,8 @@ pub spec fn closes_at(stretches: [Stretch], balance: Balance) -> Bool {
 spec fn printed_in(rows: [Row]) -> [Balance] { rows.flat_map(row => row.before + row.after) }
 
 pub spec fn is_chained(stretches: [Stretch]) -> Bool {
-  every i in 1..stretches.size { stretches[i].opening == stretches[i - 1].closing }
+  stretches.first()?.opening is none
+    and every i in 1..stretches.size { stretches[i].opening == stretches[i - 1].closing }
 }
 
 // Whether it runs from the last balance before its first row to the first after its last, with none
