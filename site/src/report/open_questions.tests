@@ -1,4 +1,4 @@
-// What an open question about an overlap, or about which way a statement runs, has to hold back.
+// What an open question about an overlap, a statement's direction or a date has to hold back.
 import ../helpers { table_of, workbook_of }
 import ../ledger/join { Answer }
 import ../workbook { Workbook }
@@ -119,3 +119,24 @@ test "an answer that changes how other statements are joined reverses nothing ei
     expect_answers_reverse_nothing(workbook_of(texts.map(it => it.lines().map(in_full).join("\n"))))
   }
 }
+
+test "a row waits while the order of a date could turn its statement round" {
+  var workbook = workbook_of(["01/02/26 SHOP 5.00 95.00\n02/01/26 SHOP 5.00 90.00"])
+  expect report_of(workbook).entries.map(it => (it.net(), it.status))[1] == (500, :question)
+  workbook.date_order = :day_first
+  expect report_of(workbook).entries.map(it => it.status) == [:unchecked, :verified]
+  workbook.date_order = :month_first
+  expect report_of(workbook).entries.map(it => (it.net(), it.status))[1] == (-500, :verified)
+}
+
+test "a row waits while a year could put its statement after another" {
+  texts: List<Text> = ["2 Mar 2026 SHOP 5.00 95.00", "2 Sep SHOP 5.00 90.00"]
+  expect table_of(texts)[1] == "2026-03-02 SHOP 5.00 95.00 question A1"
+
+  var workbook = workbook_of(texts)
+  workbook.statements[1].first_year = 2026
+  expect report_of(workbook).entries.map(it => (it.net(), it.status))[1] == (-500, :verified)
+}
+
+// A year can't reorder a statement that's by itself.
+expect statuses(["Opening balance 9.00\n2 Mar CAFE 3.50 5.50"]) == "verified"
