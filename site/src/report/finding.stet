@@ -70,3 +70,10 @@ pub spec fn Finding.asks_order_of(self, place: Place) -> Bool {
 
 // Whether it's one of the questions that keep rows from being verified, though they add up.
 pub spec fn Finding.holds_back(self) -> Bool { @asks_account() or @asks_order() }
+
+// Whether it's a question about dates whose answer could reorder the rows of that many statements.
+pub fn Finding.could_redate(self, statements: Int) -> Bool {
+  @remedies.any(remedy => {
+    remedy is :choose_date_order or (remedy is :choose_year(_, _) and statements > 1)
+  })
+}

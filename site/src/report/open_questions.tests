@@ -1,10 +1,13 @@
 // What an open question about an overlap, a statement's direction or a date has to hold back.
+import time
+
 import ../helpers { table_of, workbook_of }
 import ../ledger/join { Answer }
+import ../reading/printed_date { DateOrder }
 import ../workbook { Workbook }
 import ./finding { Remedy }
 import ./report { report_of }
-import ./scraps { Scrap, workbook_from }
+import ./scraps { Dating, Scrap, workbook_from }
 
 // Returns the workbook after each of the answers that the remedy's buttons give.
 fn answers_to(remedy: Remedy, workbook: Workbook) -> List<Workbook> {
@@ -17,6 +20,12 @@ fn answers_to(remedy: Remedy, workbook: Workbook) -> List<Workbook> {
     :choose_overlap(doubt) => doubt.question.options.map(way => {
       var answered = copy workbook
       answered.statements[doubt.statement - 1].overlap = Answer { question: doubt.question, way }
+      answered
+    })
+    :choose_date_order => DateOrder.all.map(order => Workbook { ..workbook, date_order: order })
+    :choose_year(id, guess) => [guess - 1, guess, guess + 1].map(year => {
+      var answered = copy workbook
+      answered.statements[id - 1].first_year = time.Year.of(year)
       answered
     })
     else => []
@@ -40,6 +49,10 @@ test "an answer closes its question, and never reverses a row that was verified"
   scraps: List<Scrap>,
 ) {
   expect_answers_reverse_nothing(workbook_from(scraps))
+}
+
+test "nor does an answer about dates" (scraps: List<Scrap>, datings: List<Dating>) {
+  expect_answers_reverse_nothing(workbook_from(scraps, datings))
 }
 
 const either_way = "2 Mar 2026 CAFE 2.00 7.00\n2 Mar 2026 CAFE 2.00 9.00"

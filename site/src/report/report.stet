@@ -61,6 +61,10 @@ pub type Report {
   }
   // No row is called verified while the page is asking what kind of account it is.
   claim if @findings.any(it => it.asks_account()) { @entries.all(it => it.status is not :verified) }
+  // Nor while it's asking which number is the month, or for a year that could reorder statements.
+  claim if @findings.any(it => it.could_redate(@readings.list.size)) {
+    @entries.all(it => it.status is not :verified)
+  }
   // Nor is a row that an open question about an overlap, or its statement's direction, is about.
   claim every entry in @entries {
     if entry.status is :verified {
