@@ -72,7 +72,7 @@ pub type Report {
     }
   }
   // With none of those questions open, every stretch that the balances verify is called verified.
-  claim if not @findings.any(it => it.holds_back()) {
+  claim if not @findings.any(it => it.holds_back() or it.could_redate(@readings.list.size)) {
     every at in 0..@stretches.size {
       if @stretches[at].verdict is :verified {
         section(@entries, @stretches, at).all(it => it.status is :verified)
@@ -136,8 +136,11 @@ pub fn report_of(workbook: Workbook) -> Report {
 
   add_notes(edit entries, findings)
 
-  // The answer may reverse every sign. This comes last, since the findings go by what adds up.
-  if findings.any(it => it.asks_account()) { entries = entries.map(it => it.unverified()) }
+  // Such an answer may reverse any sign. This comes last, since the findings go by what adds up.
+  if findings.any(it => it.asks_account() or it.could_redate(readings.list.size)) {
+    entries = entries.map(it => it.unverified())
+  }
+
   proof still_the_table(entries, drafted, stretches)
   prove every at in 0..stretches.size {
     adds_up(section(entries, stretches, at), stretches[at])

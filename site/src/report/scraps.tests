@@ -16,7 +16,8 @@ pub type Dating = in_full | no_year | either_order
 
 // A statement that `datings` doesn't reach has its dates in full.
 pub fn workbook_from(scraps: [Scrap], datings: [Dating] = []) -> Workbook {
-  texts = List.filled_by(min(5, scraps.size), at => text_of(scraps[at], datings.get(at) else :in_full))
+  texts =
+    List.filled_by(min(5, scraps.size), at => text_of(scraps[at], datings.get(at) else :in_full))
   workbook_of(texts, account: :bank)
 }
 
