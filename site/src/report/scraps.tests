@@ -5,9 +5,9 @@ import ../workbook { Workbook }
 
 type Day = Int where 13 <= it <= 17
 type Amount = Int where 1 <= it <= 2
-type Held = Int where 5 <= it <= 8
+pub type Held = Int where 5 <= it <= 8
 
-data Purchase { day: Day, amount: Amount, balance: Held? }
+pub data Purchase { day: Day, amount: Amount, balance: Held? }
 
 pub data Scrap { opening: Held?, purchases: List<Purchase>, closing: Held?, is_by_date: Bool }
 
