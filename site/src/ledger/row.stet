@@ -64,6 +64,10 @@ pub fn Row.place(self) -> Place { @copies[0].place }
 
 pub fn Row.places(self) -> List<Place> { @copies.map(it => it.place) }
 
+pub fn Row.is_in(self, statement: Int) -> Bool {
+  @copies.any(it => it.place.statement == statement)
+}
+
 // What a bank printed outranks what the customer answered.
 pub fn Row.sign(self) -> Sign {
   claim any each in @copies { each.sign == result }

@@ -1,12 +1,13 @@
 // Gathers every stage's findings, in the order that they're listed in.
 import ../ledger/join { Joined }
+import ../ledger/row { Place }
 import ../ledger/stretch { Stretch }
 import ../reading/reading { Readings, is_undirected }
 import ./aside_findings { aside_findings, fits_table, untied_warnings }
 import ./balance_findings { balance_findings, needs_finding, speaks_for }
 import ./entry { Entry }
 import ./finding { Finding }
-import ./join_findings { overlap_question, silences, stray_warning }
+import ./join_findings { dispute_question, overlap_question, silences, stray_warning }
 import ./reading_findings { account_question, reading_findings }
 import ./sections { shows_all }
 
@@ -15,6 +16,7 @@ pub fn findings_of(
   joined: Joined,
   stretches: [Stretch],
   entries: [Entry],
+  disputed: [Place],
   is_account_known: Bool = false,
 ) -> List<Finding> {
   claim every stretch in stretches {
@@ -36,23 +38,27 @@ pub fn findings_of(
       match remedy {
         :choose_overlap(doubt) => joined.open_doubts().has(doubt)
         :choose_direction(id) => is_undirected(readings.list, id)
+        :settle_dispute(places) => places == disputed
         :choose_account => not is_account_known
         else => true
       }
     }
   }
 
-  claim if not result.any(it => it.asks_order()) {
-    joined.open_doubts().is_empty() and readings.list.all(it => it.is_newest_first is not none)
+  claim if not result.any(it => it.asks_about_rows()) {
+    joined.open_doubts().is_empty()
+      and disputed.is_empty()
+      and readings.list.all(it => it.is_newest_first is not none)
   }
 
   doubts = joined.open_doubts()
   var findings = reading_findings(readings) + doubts.map(overlap_question)
-  prove doubts.is_empty() or findings[findings.size - 1].asks_order()
+  prove doubts.is_empty() or findings[findings.size - 1].asks_about_rows()
   if not is_account_known and account_question(readings, entries) is some(it) {
     findings.insert(0, it)
   }
 
+  if not disputed.is_empty() { findings.push(dispute_question(disputed)) }
   findings += balance_findings(stretches, joined.rows, readings.list)
   findings += aside_findings(joined.aside, entries) + untied_warnings(joined.aside, stretches)
   findings += silences(readings.list, entries, findings.filter(finding => finding.kind == :gap))

@@ -38,6 +38,7 @@ test "a miscopied balance is a difference, though its day is listed in another o
 test "so is a day that adds up in each order, but with other signs" {
   reversed = online.replace("111.00", "87.00").replace("106.00", "92.00")
   expect outline([printed, reversed]) == [
+    "question: The statements disagree about which way these went at A3 A4 A5",
     "difference: 24.00 is unexplained at B1 B2",
     "difference: 10.00 is unexplained at B2 B3",
     "difference: 14.00 is unexplained at B3 B4",
@@ -48,7 +49,12 @@ test "and so is an answer that such a day's balances rule out" {
   daily = printed.replace(" 94.00", "").replace(" 87.00", "")
   expect outline([daily, online]) == ["question: Which way did these go? at B1 A5"]
   expect outline([daily.replace("SHOP 5.00", "SHOP 5.00 [out]"), online]) == []
-  expect outline([daily.replace("SHOP 5.00", "SHOP 5.00 [in]"), online]).size == 3
+  expect outline([daily.replace("SHOP 5.00", "SHOP 5.00 [in]"), online]) == [
+    "question: The statements disagree about which way these went at A4 A5",
+    "difference: 24.00 is unexplained at B1 B2",
+    "difference: 10.00 is unexplained at B2 B3",
+    "difference: 14.00 is unexplained at B3 B4",
+  ]
 }
 
 test "a statement whose only balance is inside such a day doesn't get the all-clear" {

@@ -197,10 +197,7 @@ fn answer_remedies(stretch: Stretch, from: Balance, to: Balance) -> List<Remedy>
 
 // Whether they're different statements with no row in common.
 fn are_apart(first: Int, second: Int, rows: [Row]) -> Bool {
-  first != second and not rows.any(row => {
-    row.copies.any(it => it.place.statement == first)
-      and row.copies.any(it => it.place.statement == second)
-  })
+  first != second and not rows.any(row => row.is_in(first) and row.is_in(second))
 }
 
 // If `place` is an opening balance with transactions above it, returns where its heading begins.

@@ -26,6 +26,13 @@ test "the page asks if one statement's balances say in, and another's say out" {
   ]
 }
 
+test "a statement that only says otherwise for want of a line is no dispute" {
+  whole = "Opening balance 100.00\n2 Mar 2026 PAY 20.00 120.00\n3 Mar 2026 SHOP 10.00 110.00"
+  lacking = "Opening balance 100.00\n1 Mar 2026 TEA 0.00 100.00\n3 Mar 2026 SHOP 10.00 110.00"
+  expect outline([lacking, whole, "Opening balance 50.00\n4 Mar 2026 BUS 2.00 48.00"])
+    == ["gap: 60.00 is unaccounted for between B and C at B3 C1"]
+}
+
 // Whether the table has a row in among that statement's, which the statement must have lost.
 fn has_lost_a_row(entries: [Entry], statement: Int) -> Bool {
   runs = entries.chunks_by(entry => entry.sources.any(it => it.statement == statement))

@@ -1,11 +1,18 @@
-// Finds what may still change, once the page is told how statements overlap or which way one runs.
+// Finds what may still change, once the page is told how statements overlap, which way one runs, or
+// which of them has a sign right.
 import ../ledger/join { Doubt }
 import ../ledger/row { Place, Row }
 import ../reading/reading { Reading, is_undirected }
 import ../reading/years { Period }
 
 // `doubts` are those that are open, and `rows` are all the statements' once they're joined.
-pub fn doubtful_places(rows: [Row], readings: [Reading], doubts: [Doubt]) -> Set<Place> {
+pub fn doubtful_places(
+  rows: [Row],
+  readings: [Reading],
+  doubts: [Doubt],
+  disputed: [Place],
+) -> Set<Place> {
+  claim every place in disputed { result.has(place) }
   claim every doubt in doubts {
     every place in doubt.places { result.has(place) }
   }
@@ -17,7 +24,9 @@ pub fn doubtful_places(rows: [Row], readings: [Reading], doubts: [Doubt]) -> Set
   }
 
   // With no such question, nothing waits.
-  claim if doubts.is_empty() and readings.all(it => it.is_newest_first is not none) {
+  claim if doubts.is_empty()
+      and disputed.is_empty()
+      and readings.all(it => it.is_newest_first is not none) {
     result.size == 0
   }
 
@@ -28,6 +37,7 @@ pub fn doubtful_places(rows: [Row], readings: [Reading], doubts: [Doubt]) -> Set
   waiting = unsettled.flat_map(it => around(it, rows, covered))
   Set.of(
     doubts.flat_map(it => it.places)
+      + disputed
       + places_in(rows).filter(place => undirected.any(it => it.id == place.statement))
       + places_in(waiting)
   )

@@ -14,6 +14,7 @@ pub table Kind | label: Str {
 // What the customer can do about a finding, short of editing the text.
 pub type Remedy =
   | choose_signs(List<Place>)
+  | settle_dispute(List<Place>)
   | choose_overlap(Doubt)
   | choose_account
   | choose_date_order
@@ -54,22 +55,23 @@ pub spec fn Finding.disputes(self, stretch: Stretch) -> Bool {
     and @places.has(to.place)
 }
 
-// Whether it asks how statements overlap, or which way one runs.
-pub spec fn Finding.asks_order(self) -> Bool {
-  @remedies.any(remedy => remedy is :choose_overlap(_) | :choose_direction(_))
+// Whether it asks how statements overlap, which way one runs, or which of them has a sign right.
+pub spec fn Finding.asks_about_rows(self) -> Bool {
+  @remedies.any(remedy => remedy is :choose_overlap(_) | :choose_direction(_) | :settle_dispute(_))
 }
 
 // Whether it's such a question, and is about the transaction on that line.
-pub spec fn Finding.asks_order_of(self, place: Place) -> Bool {
+pub spec fn Finding.is_about(self, place: Place) -> Bool {
   @remedies.any(remedy => match remedy {
     :choose_overlap(doubt) => doubt.places.has(place)
     :choose_direction(statement) => statement == place.statement
+    :settle_dispute(places) => places.has(place)
     else => false
   })
 }
 
 // Whether it's one of the questions that keep rows from being verified, though they add up.
-pub spec fn Finding.holds_back(self) -> Bool { @asks_account() or @asks_order() }
+pub spec fn Finding.holds_back(self) -> Bool { @asks_account() or @asks_about_rows() }
 
 // Whether it's a question about dates whose answer could reorder the rows of that many statements.
 pub fn Finding.could_redate(self, statements: Int) -> Bool {

@@ -25,6 +25,16 @@ pub fn overlap_question(doubt: Doubt) -> Finding {
   }
 }
 
+pub fn dispute_question(places: [Place]) -> Finding {
+  Finding {
+    kind: :question,
+    title: "The statements disagree about which way {if places.size == 1 { "this" } else { "these" }} went",
+    detail: "One statement’s balances show money coming in, and another’s show it going out. Mend the balance or the answer that’s wrong, or say which is right.",
+    places,
+    remedies: [:settle_dispute(places)],
+  }
+}
+
 // A stray that the balances verify has filled a hole in the other statement, which needs no remark.
 pub fn stray_warning(strays: [Place], entries: [Entry]) -> Finding? {
   places = entries

@@ -19,7 +19,7 @@ pub spec fn only_asks_direction(finding: Finding, readings: [Reading]) -> Bool {
   every remedy in finding.remedies {
     match remedy {
       :choose_direction(id) => is_undirected(readings, id)
-      :choose_overlap(_) | :choose_account => false
+      :choose_overlap(_) | :settle_dispute(_) | :choose_account => false
       else => true
     }
   }

@@ -1,4 +1,5 @@
 // Runs every stage, from the pasted text to the finished table.
+import ../ledger/dispute { disputed_places }
 import ../ledger/join { Joined, Part, join }
 import ../ledger/quiet { Quiet, place_quiet }
 import ../ledger/row { Balance, Transaction, printings }
@@ -65,10 +66,10 @@ pub type Report {
   claim if @findings.any(it => it.could_redate(@readings.list.size)) {
     @entries.all(it => it.status is not :verified)
   }
-  // Nor is a row that an open question about an overlap, or its statement's direction, is about.
+  // Nor is a row that an open question is about: its overlap, its direction, or its disputed sign.
   claim every entry in @entries {
     if entry.status is :verified {
-      every place in entry.sources { not @findings.any(it => it.asks_order_of(place)) }
+      every place in entry.sources { not @findings.any(it => it.is_about(place)) }
     }
   }
   // With none of those questions open, every stretch that the balances verify is called verified.
@@ -117,7 +118,8 @@ pub fn report_of(workbook: Workbook) -> Report {
   readings = read_all(workbook)
   joined = join_all(readings, workbook)
   stretches = stretches_of(joined.rows)
-  doubtful = doubtful_places(joined.rows, readings.list, joined.open_doubts())
+  disputed = disputed_places(joined.rows, stretches, joined.aside)
+  doubtful = doubtful_places(joined.rows, readings.list, joined.open_doubts(), disputed)
   var entries = all_entries(stretches, doubtful)
   spec drafted = entries
 
@@ -126,11 +128,12 @@ pub fn report_of(workbook: Workbook) -> Report {
     joined,
     stretches,
     entries,
+    disputed,
     is_account_known: workbook.account is not none,
   )
   prove every row in joined.rows {
     every place in row.places() {
-      if findings.any(it => it.asks_order_of(place)) { doubtful.has(place) }
+      if findings.any(it => it.is_about(place)) { doubtful.has(place) }
     }
   }
 

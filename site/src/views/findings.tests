@@ -130,3 +130,18 @@ test "a statement with balances but no transactions says how much is unexplained
   expect tab.is_visible("The balance goes from 420.00 to 470.00. No transaction comes between.")
   expect tab.texts(css(".finding .line-link")) == ["A1", "A2", "A1"]
 }
+
+test "the customer says which of two statements has a sign right" {
+  tab = page_with([
+    "Opening balance 100.00\n1 Mar 2026 TEA 1.00 99.00\n2 Mar 2026 CAFE 3.50 95.50\n3 Mar 2026 BUS 2.00 93.50",
+    "Opening balance 92.00\n2 Mar 2026 CAFE 3.50 95.50\n3 Mar 2026 BUS 2.00 93.50",
+  ])
+  expect headline(tab) == "2 of 3 transactions verified"
+  tab.click("A3 went out")
+  expect totals(tab) == ["0.00", "6.50"]
+  expect findings(tab) == ["7.00 is unexplained", "7.00 is unexplained"]
+  tab.click("Undo")
+  tab.click("A3 came in")
+  expect headline(tab) == "3 of 3 transactions verified"
+    and findings(tab) == ["7.00 is unexplained"]
+}

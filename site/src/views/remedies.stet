@@ -17,7 +17,7 @@ const max_signs = 5
 pub view RemedyButtons(remedy: Remedy) {
   <div class="row remedy">
     match remedy {
-      :choose_signs(places) => <SignChoices places={places}/>
+      :choose_signs(places) | :settle_dispute(places) => <SignChoices places={places}/>
       :choose_overlap(doubt) => <OverlapChoices doubt={doubt}/>
       :choose_account => {
         <button class="small" on.click={state.change(it => it.account = :card)}>
