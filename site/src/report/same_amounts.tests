@@ -1,5 +1,9 @@
 // Two statements may list a day in different orders, and two of its payees have the same amount.
-import ../helpers { outline, table_of }
+import time { Date }
+
+import ../helpers { outline, table_of, workbook_of }
+import ./printer { Fact, Habits, print }
+import ./report { report_of }
 
 fn statement(day: Str) -> Text {
   "Opening balance 100.00\n1 Mar 2026 TEA 1.00 99.00\n2 Mar 2026 {day}"
@@ -26,4 +30,51 @@ test "a purchase doesn't get the sign of a friend's repayment" {
     "2026-03-02 SHOE SHOP ±20.00 _ question A3+B4",
     "2026-03-02 FRIEND ±20.00 99.00 question A4+B3",
   ]
+}
+
+table Event | payee: Str              | move: Int {
+  coffee    | "CORNER CAFE"           | -350
+  paper     | "HIGH STREET NEWSAGENT" | -350
+  repaid    | "R OKAFOR"              | 350
+  bus       | "CITY BUSES"            | -200
+}
+
+// The day comes between a payday and a rent day.
+fn history(day: [Event]) -> List<Fact> {
+  all: List<(Int, Text, Int)> = [(13, Text("PAY"), 90_000)]
+    + day.map(it => (14, Text(it.payee), it.move))
+    + [(15, Text("RENT"), -70_000)]
+  var facts = List<Fact>(), balance = 0
+  for (number, payee, move) in all {
+    balance += move
+    date = Date.of(2026, 3, number) else panic("it's in March")
+    facts.push(Fact { date, kind: "CARD PAYMENT", payee, move, balance })
+  }
+
+  facts
+}
+
+type Position = Int where 0 <= it <= 6
+
+// The second statement lists the day by `Position`, and may stop partway through it.
+test "in whatever order a day is listed, a row's lines are all one payee's" (
+  ranked: List<(Event, Position)>,
+  kept: Position?,
+  habits: (Habits, Habits),
+) {
+  day = ranked.first_items(5)
+  truth = history(day.map(it => it.0))
+  reordered = history(day.sorted_by(it => it.1).map(it => it.0))
+  other = reordered.first_items(kept.map(it => it + 1) else reordered.size)
+  report = report_of(workbook_of([print(truth, habits.0), print(other, habits.1)], account: :bank))
+  for row in report.stretches.flat_map(it => it.rows) {
+    expect row.copies.all(it => it.description == row.copies[0].description)
+  }
+
+  if other.size < reordered.size { return }
+  expect report.entries.map(it => it.description).sorted()
+    == truth.map(it => "{it.kind} {it.payee}").sorted()
+  for entry in report.entries.filter(it => it.in_or_out is none) {
+    expect truth.any(it => entry.description.ends_with(it.payee) and entry.net() == it.move)
+  }
 }
