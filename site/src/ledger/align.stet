@@ -1,5 +1,6 @@
 // Lines up two sequences of rows, as a diff does. Each row pairs with at most one other, and pairs
 // never cross, so two coffees on each side make two pairs.
+import ./payees { Mismatches }
 import ./row { Row }
 import ./weave { Step }
 
@@ -18,11 +19,11 @@ data Link { pair: Pair, previous: Int? }
 data Best { score: Int = 0, link: Int? = none }
 
 // Plans the weave. Rows that have no partner go in by date.
-pub fn align(left: [Row], right: [Row], cut: Cut) -> List<Step> {
+pub fn align(left: [Row], right: [Row], cut: Cut, mismatches: Mismatches) -> List<Step> {
   var plan = List.filled(cut.left, Step.left) + List.filled(cut.right, Step.right)
   (lefts, rights) = (left[cut.left..], right[cut.right..])
   var next = Pair { left: 0, right: 0 }
-  for pair in best_pairs(lefts, rights) {
+  for pair in best_pairs(lefts, rights, mismatches) {
     plan += by_date(lefts[next.left..pair.left], rights[next.right..pair.right])
     plan.push(:both)
     next = Pair { left: pair.left + 1, right: pair.right + 1 }
@@ -40,13 +41,13 @@ pub fn are_worded_alike(a: Row, b: Row) -> Bool {
 }
 
 // Finds the run of pairs with the most merit, and of those the earliest.
-fn best_pairs(left: [Row], right: [Row]) -> List<Pair> {
-  positions = List.filled_by(left.size, i => i).group_by(i => likeness(left[i]))
+fn best_pairs(left: [Row], right: [Row], mismatches: Mismatches) -> List<Pair> {
+  positions = List.filled_by(left.size, i => i).group_by(i => left[i].day_and_amount())
   var links = List<Link>(), best = List.filled(left.size + 1, Best {})
   for j, row in right {
     // Going backward stops this row from following a pair that it's in itself.
-    for i in reverse (positions.get(likeness(row)) else continue) {
-      if not left[i].could_be(row) { continue }
+    for i in reverse (positions.get(row.day_and_amount()) else continue) {
+      if not mismatches.allows(left[i], row) { continue }
       score = best[i].score + merit(left[i], row) * merit_scale - i - j
       links.push(Link { pair: Pair { left: i, right: j }, previous: best[i].link })
       for edit later in best[i + 1..] {
@@ -64,8 +65,6 @@ fn best_pairs(left: [Row], right: [Row]) -> List<Pair> {
 
   pairs.reversed()
 }
-
-fn likeness(row: Row) -> (Int, Int) { (row.date().day_number(), row.amount()) }
 
 // The balance after a row is the best way to tell one coffee from the next.
 fn merit(a: Row, b: Row) -> Int {

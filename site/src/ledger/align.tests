@@ -3,7 +3,7 @@ import ./weave { weave }
 
 fn woven(first: Str, second: Str, cut: Cut = Cut { left: 0, right: 0 }) -> Text {
   (left, right) = (rows_of(1, first), rows_of(2, second))
-  outline(weave(left, right, align(left, right, cut)))
+  outline(weave(left, right, align(left, right, cut, Mismatches(left, right))))
 }
 
 expect woven("1a5 1a5 2b7", "1a5 1a5 2b7 3c1") == "a12 a12 b12 c2"

@@ -5,6 +5,7 @@
 import time { Date }
 
 import ./align { Cut, align, are_worded_alike }
+import ./payees { Mismatches }
 import ./row { Place, Row }
 import ./stretch { Stretch, stretches_of }
 import ./weave { Step, weave }
@@ -37,7 +38,9 @@ pub fn best_overlaps(left: [Row], right: [Row]) -> List<Overlap> {
   // The rows before the last balance can't tell one way from another.
   settled = left[..first].find_last_where(row => not row.after.is_empty()) else 0
   tail = left[settled..]
-  options = cuts(tail, right, first - settled, first_day).map(cut => overlap_at(tail, right, cut))
+  mismatches = Mismatches(tail, right)
+  options = cuts(tail, right, first - settled, first_day)
+    .map(cut => overlap_at(tail, right, cut, mismatches))
   least = options.map(it => it.cost).min()
 
   var best = List<Overlap>()
@@ -80,8 +83,8 @@ fn count_through(rows: [Row], day: Date) -> Size {
   rows.find_where(row => row.date() > day) else rows.size
 }
 
-fn overlap_at(left: [Row], right: [Row], cut: Cut) -> Overlap {
-  plan = align(left, right, cut)
+fn overlap_at(left: [Row], right: [Row], cut: Cut, mismatches: Mismatches) -> Overlap {
+  plan = align(left, right, cut, mismatches)
   (lefts, rights) = (Extent.of(left, plan, :right), Extent.of(right, plan, :left))
   var shared = List<Place>(), strays = List<Place>(), reworded = 0, i = 0, j = 0
   for at, step in plan {

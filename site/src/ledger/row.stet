@@ -60,6 +60,8 @@ pub fn Row.date(self) -> time.Date { @copies[0].date }
 
 pub fn Row.amount(self) -> Cents { @copies[0].amount }
 
+pub fn Row.day_and_amount(self) -> (Int, Int) { (@date().day_number(), @amount()) }
+
 pub fn Row.place(self) -> Place { @copies[0].place }
 
 pub fn Row.places(self) -> List<Place> { @copies.map(it => it.place) }

@@ -2,6 +2,7 @@
 import time { Date }
 
 import ./align { are_worded_alike }
+import ./payees { Mismatches }
 import ./row { Balance, Row, Transaction, printings }
 import ./stretch { Stretch, closes_at, stretches_of }
 import ./weave { times }
@@ -19,8 +20,10 @@ pub fn match_day_order(left: [Row], edit right: List<Row>) {
     day = right[start].date()
     size = right[start..].find_where(row => row.date() != day) else right.size - start
     wanted = days.get(day.day_number()) else []
-    if is_shuffled(right[start..start + size], wanted) and share_an_end(left, right, day) {
-      rearrange(edit right, start, wanted)
+    mismatches = Mismatches(wanted, right[start..start + size])
+    if is_shuffled(right[start..start + size], wanted, mismatches)
+        and share_an_end(left, right, day) {
+      rearrange(edit right, start, wanted, mismatches)
     }
 
     start += size
@@ -51,13 +54,18 @@ fn share_an_end(left: [Row], right: [Row], day: Date) -> Bool {
     or (left.any(row => row.date() > day) and right.any(row => row.date() > day))
 }
 
-fn is_shuffled(rows: [Row], wanted: [Row]) -> Bool {
+fn is_shuffled(rows: [Row], wanted: [Row], mismatches: Mismatches) -> Bool {
   (amounts, others) = (rows.map(row => row.amount()), wanted.map(row => row.amount()))
-  amounts != others and amounts.sorted() == others.sorted()
+  if amounts.sorted() != others.sorted() { return false }
+  for at, row in rows {
+    if not mismatches.allows(wanted[at], row) { return true }
+  }
+
+  false
 }
 
 // The balances within the day were for the old order, so only those at its two ends are kept.
-fn rearrange(edit rows: List<Row>, start: Size, wanted: [Row]) {
+fn rearrange(edit rows: List<Row>, start: Size, wanted: [Row], mismatches: Mismatches) {
   claim every it: Transaction { times(rows, it) == times(old rows, it) }
   claim every it: Balance {
     if printings(rows, it) > 0 { printings(old rows, it) > 0 }
@@ -71,15 +79,27 @@ fn rearrange(edit rows: List<Row>, start: Size, wanted: [Row]) {
 
   end = start + wanted.size
   (before, after) = (copy rows[start].before, copy rows[end - 1].after)
+  prove every it: Balance {
+    if before.has(it) or after.has(it) { printings(rows, it) > 0 }
+  }
+
   for at in start..end {
-    rows.swap(at, at + closest(rows[at..end], wanted[at - start]))
+    invariant every it: Balance {
+      if printings(rows, it) > 0 { printings(old rows, it) > 0 }
+    }
+
+    rows.swap(at, at + closest(rows[at..end], wanted[at - start], mismatches))
     rows[at].before = if at == start { before } else { [] }
     rows[at].after = if at == end - 1 { after } else { [] }
   }
 }
 
-fn closest(rows: [Row], wanted: Row) -> Size {
+fn closest(rows: [Row], wanted: Row, mismatches: Mismatches) -> Size {
   rows.find_max_by(
-    row => (row.amount() == wanted.amount(), row.could_be(wanted), are_worded_alike(row, wanted))
+    row => (
+      row.amount() == wanted.amount(),
+      mismatches.allows(wanted, row),
+      are_worded_alike(row, wanted),
+    )
   ) else panic("there's a row left for each that's wanted")
 }

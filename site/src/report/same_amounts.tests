@@ -78,3 +78,22 @@ test "in whatever order a day is listed, a row's lines are all one payee's" (
     expect truth.any(it => entry.description.ends_with(it.payee) and entry.net() == it.move)
   }
 }
+
+test "wording that's cut short, or has nothing in common, is still the same transaction" {
+  first = statement("CAFE 3.50 95.50\nCAFE LEEDS 3.50 92.00")
+  for day in [
+    "CAFE LEEDS 1 3.50 95.50\nCAFE LEEDS 2 3.50 92.00",
+    "Beans Ltd 3.50 95.50\nBeans Ltd 3.50 92.00",
+  ] {
+    expect report_of(workbook_of([first, statement(day)])).entries
+        .map(it => it.sources.map(place => place.line))
+      == [[2, 2], [3, 3], [4, 4]]
+  }
+}
+
+test "printed signs tell a purchase from its refund in either order" {
+  expect outline([
+    statement("SHOP -20.00 79.00\nSHOP +20.00 99.00"),
+    statement("SHOP +20.00 119.00\nSHOP -20.00 99.00"),
+  ]) == []
+}
