@@ -38,6 +38,15 @@ test "a chosen year is the first transaction's, and outranks the heading" {
   expect dates(workbook) == "2021-12-30 2022-01-02"
 }
 
+const annual = "Statement period 1 Jan 2025 to 31 Dec 2025"
+
+test "a quiet account's dates stay in its printed period, however far apart they are" {
+  expect dates(workbook_of(["{annual}\n5 Jan A 1.00\n6 Jan B 1.00\n7 Jan C 1.00\n20 Dec D 1.00"]))
+    == "2025-01-05 2025-01-06 2025-01-07 2025-12-20"
+  expect dates(workbook_of(["{annual}\n5 Feb A 10.00 110.00\n20 Oct B 10.00 120.00"]))
+    == "2025-02-05 2025-10-20"
+}
+
 test "one statement's dates show the order for another's" {
   var workbook = workbook_of(["02/03/26 A 1.00"])
   expect read_all(workbook).swappable == Place { statement: 1, line: 1 }
