@@ -1,4 +1,5 @@
 import ../helpers { workbook_of }
+import ../report/printer { Fact, Habits, print }
 
 fn dates(workbook: Workbook) -> Text {
   read_all(workbook).list.flat_map(it => it.rows).map(row => "{row.date()}").join(" ")
@@ -45,6 +46,23 @@ test "a quiet account's dates stay in its printed period, however far apart they
     == "2025-01-05 2025-01-06 2025-01-07 2025-12-20"
   expect dates(workbook_of(["{annual}\n5 Feb A 10.00 110.00\n20 Oct B 10.00 120.00"]))
     == "2025-02-05 2025-10-20"
+}
+
+type Offset = Int where 0 <= it <= 364
+
+test "whatever days of a year a statement has, its printed period gives them back" (
+  start: Offset,
+  offsets: List<Offset>,
+  habits: Habits,
+) {
+  var facts = List<Fact>()
+  for offset in Set.of([0] + offsets.first_items(3)).keys().sorted() {
+    date = Date { year: 2023, month: 6, day: 1 }.plus_days(start + offset) else panic("in range")
+    facts.push(Fact { date, kind: "PAY", payee: "ACME", move: 100, balance: 100 * facts.size })
+  }
+
+  workbook = Workbook { ..workbook_of([print(facts, habits)]), date_order: :month_first }
+  expect dates(workbook) == facts.map(it => "{it.date}").join(" ")
 }
 
 test "one statement's dates show the order for another's" {
