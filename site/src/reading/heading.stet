@@ -50,7 +50,7 @@ fn period_in(line: Line, order: DateOrder) -> Clue? {
 
   // A period never runs backward, however long it is.
   period = Period { from: if from > to { try from.plus_months(-12) } else { from }, to }
-  Clue { line: line.number, anchor: :first_in(period), period }
+  Clue { line: line.number, anchor: :all_in(period), period }
 }
 
 fn date_in(line: Line, order: DateOrder) -> Clue? {

@@ -3,6 +3,7 @@ import ./account { Account }
 import ./gather { Draft, Item, drafts_of }
 import ./phrases { Label }
 import ./printed_date { DateOrder, DayOfYear, PrintedDate }
+import ./years { Period, nearest }
 
 // A rough year, of twelve months with 31 days each.
 const year_length = 372
@@ -32,9 +33,9 @@ pub fn likelier_order(dates: [PrintedDate]) -> DateOrder {
 
 // Goes by the dates, or if those don't say, by which way round the balances follow the amounts.
 // Returns none if they follow both ways, since each way gives different signs.
-pub fn is_newest_first(items: [Item], order: DateOrder) -> Bool? {
+pub fn is_newest_first(items: [Item], order: DateOrder, period: Period? = none) -> Bool? {
   drafts = drafts_of(items)
-  between = steps(drafts.map(draft => draft.date), order)
+  between = steps(drafts.map(draft => draft.date), order, period)
   (back, on) = (between.count(step => step < 0), between.count(step => step > 0))
   if back != on { return back > on }
   if reads_the_same_backward(drafts) or drafts.all(draft => draft.balance is none) { return false }
@@ -119,8 +120,12 @@ fn labeled(items: [Item], label: Label) -> Int? {
 }
 
 // Returns roughly how many days each date is after the one before it.
-fn steps(dates: [PrintedDate], order: DateOrder) -> List<Int> {
-  days = dates.map(date => date.in_order(order))
+fn steps(dates: [PrintedDate], order: DateOrder, period: Period? = none) -> List<Int> {
+  var days = dates.map(date => date.in_order(order))
+  if period is some(printed) {
+    for edit day in days { day.year = nearest(day, printed).year }
+  }
+
   List.filled_by(max(0, days.size - 1), at => days_between(days[at], days[at + 1]))
 }
 

@@ -116,12 +116,13 @@ fn Sheet.swappable(self) -> Place? {
 fn Sheet.place(self, line: Int) -> Place { Place { statement: @statement.id, line } }
 
 fn Sheet.undated(self, order: DateOrder) -> Undated {
-  is_reversed = @statement.is_newest_first else is_newest_first(@items, order)
+  clue = clue_in(@heading, order)
+  is_reversed = @statement.is_newest_first else is_newest_first(@items, order, clue?.period)
   days = @row_dates().map(date => date.in_order(order))
   Undated {
     days: if is_reversed == true { days.reversed() } else { days },
     is_reversed,
-    clue: clue_in(@heading, order),
+    clue,
     first_year: @statement.first_year,
     pasted_on: @statement.pasted_on,
   }

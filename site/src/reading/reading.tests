@@ -48,6 +48,14 @@ test "a quiet account's dates stay in its printed period, however far apart they
     == "2025-02-05 2025-10-20"
 }
 
+test "more than a year in one paste runs on past the first statement's period" {
+  months = "5 Jan A 1.00\n5 May B 1.00\n5 Sep C 1.00\n6 Jan D 1.00"
+  for heading in [annual, "Statement period 1 Jan 2025 to 31 Jan 2025"] {
+    expect dates(workbook_of(["{heading}\n{months}"]))
+      == "2025-01-05 2025-05-05 2025-09-05 2026-01-06"
+  }
+}
+
 type Offset = Int where 0 <= it <= 364
 
 test "whatever days of a year a statement has, its printed period gives them back" (

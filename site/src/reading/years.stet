@@ -10,8 +10,8 @@ const days_on = 240
 // Both days are included.
 pub data Period { from: Date, to: Date }
 
-// Says that one of a statement's transactions is in a period, or as near to it as it can be.
-pub type Anchor = first_in(Period) | last_in(Period)
+// Says which of a statement's transactions are in a period, or as near to it as they can be.
+pub type Anchor = first_in(Period) | last_in(Period) | all_in(Period)
 
 pub fn Period.around(date: Date, before: Int, after: Int) -> Period {
   Period { from: date.plus_days(-before) else date, to: date.plus_days(after) else date }
@@ -39,6 +39,7 @@ pub fn supply_years(days: [DayOfYear], anchor: Anchor) -> List<Date> {
   (pivot, period) = match anchor {
     :first_in(period) => (0, period)
     :last_in(period) => (days.size - 1, period)
+    :all_in(period) => return in_period(days, period) else supply_years(days, :first_in(period))
   }
 
   start = days.find_where(day => day.year is not none) else pivot
@@ -54,8 +55,18 @@ pub fn supply_years(days: [DayOfYear], anchor: Anchor) -> List<Date> {
   dates
 }
 
+// Returns none if that would put them out of order, as when they run on for more than a year.
+fn in_period(days: [DayOfYear], period: Period) -> List<Date>? {
+  dates = days.map(day => nearest(day, period))
+  for at in 1..dates.size {
+    if time.days_between(dates[at], dates[at - 1]) > days_back { return none }
+  }
+
+  dates
+}
+
 // Puts the day in the earliest of the years that bring it nearest to the period.
-fn nearest(day: DayOfYear, period: Period) -> Date {
+pub fn nearest(day: DayOfYear, period: Period) -> Date {
   if day.year is some(printed) { return in_year(day, printed) }
   years = [period.from.year - 1, period.from.year, period.from.year + 1]
   years.map(year => in_year(day, year)).min_by(date => period.distance_to(date))
