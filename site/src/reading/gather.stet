@@ -20,7 +20,12 @@ pub type Role =
   | no_amount
   | no_date
 
-pub data PrintedBalance { line: Int, figure: Figure, label: Label = :running }
+pub data PrintedBalance {
+  line: Int,
+  figure: Figure,
+  label: Label = :running,
+  date: PrintedDate? = none,
+}
 
 // `line` is the one that has the amount.
 pub data Draft {
@@ -103,11 +108,13 @@ fn Gatherer.read_balance(edit self, line: Line, label: Label) {
     return
   }
 
-  if label == :running and line.date is none and @take_as_balance(line) { return }
+  date = line.any_date()
+  is_same_day = date is none or (date?.day, date?.month) == (@date?.day, @date?.month)
+  if label == :running and line.date is none and is_same_day and @take_as_balance(line) { return }
   @note_date(line)
   @interrupt()
   @is_past_closing = label == :closing
-  @items.push(:balance(PrintedBalance { line: line.number, figure, label }))
+  @items.push(:balance(PrintedBalance { line: line.number, figure, label, date }))
   @set_role(line, :balance)
 }
 

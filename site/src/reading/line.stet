@@ -37,6 +37,11 @@ pub fn Line.label(self) -> Label? {
   phrases.label_of(@words)
 }
 
+// The date that the line begins with, or else the first among its words.
+pub fn Line.any_date(self) -> PrintedDate? {
+  @date else List.filled_by(@words.size, at => read_date(@words[at..])).filter_map(it => it).first()
+}
+
 pub fn read_line(number: Int, text: Str, style: Style) -> Line {
   (bare, pencil) = split_mark(text)
   words = if style.has_short_cells { words_of(with_cents(bare)) } else { words_of(bare) }

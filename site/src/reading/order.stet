@@ -1,6 +1,6 @@
 // Puts a statement's items in the order that they happened in.
 import ./account { Account }
-import ./gather { Draft, Item, drafts_of }
+import ./gather { Draft, Item, PrintedBalance, drafts_of }
 import ./phrases { Label }
 import ./printed_date { DateOrder, DayOfYear, PrintedDate }
 import ./years { Period, nearest }
@@ -31,17 +31,24 @@ pub fn likelier_order(dates: [PrintedDate]) -> DateOrder {
   }
 }
 
-// Goes by the dates, or if those don't say, by which way round the balances follow the amounts.
-// Returns none if they follow both ways, since each way gives different signs.
+// Goes by the dates, or else by the balances at the two ends, or else by which way round the
+// balances follow the amounts. Returns none if that's as much one way as the other, since each way
+// gives different signs.
 pub fn is_newest_first(items: [Item], order: DateOrder, period: Period? = none) -> Bool? {
   drafts = drafts_of(items)
-  between = steps(drafts.map(draft => draft.date), order, period)
-  (back, on) = (between.count(step => step < 0), between.count(step => step > 0))
-  if back != on { return back > on }
-  if reads_the_same_backward(drafts) or drafts.all(draft => draft.balance is none) { return false }
 
-  (upward, downward) = (agreement(drafts.reversed(), items), agreement(drafts, items))
-  if upward == downward { none } else { upward > downward }
+  // Each of these votes is positive for the newest being first.
+  by_dates = votes(steps(drafts.map(draft => draft.date), order, period))
+  by_ends = vote_of_ends(items, order, period)
+  by_sums = followers(drafts.reversed(), items) - followers(drafts, items)
+  lean = if by_dates != 0 { by_dates } else { by_ends }
+  if lean != 0 {
+    return if lean * (by_dates + by_ends + by_sums) > 0 { lean > 0 } else { none }
+  }
+
+  if reads_the_same_backward(drafts) or drafts.all(draft => draft.balance is none) { return false }
+  total = by_sums + vote_of_only_balance(drafts)
+  if total == 0 { none } else { total > 0 }
 }
 
 // A summary prints the opening and closing balances together, above the transactions or below.
@@ -75,7 +82,7 @@ fn rank(item: Item) -> Int {
   :balance(balance) = item else return 1
   match balance.label {
     :opening => 0
-    :running => 1
+    :brought_forward | :carried_forward | :running => 1
     :closing => 2
   }
 }
@@ -85,9 +92,27 @@ fn reads_the_same_backward(drafts: [Draft]) -> Bool {
   printed == printed.reversed()
 }
 
-// Counts the evidence that `drafts` are oldest first. Each balance follows from the one before it,
-// and the last transaction has a balance, which is the closing one.
-fn agreement(drafts: [Draft], items: [Item]) -> Int {
+fn votes(between: [Int]) -> Int {
+  between.count(step => step < 0) - between.count(step => step > 0)
+}
+
+// Goes by the balances just above and below the transactions, unless they may be a summary's.
+fn vote_of_ends(items: [Item], order: DateOrder, period: Period?) -> Int {
+  first = items.find_where(item => item is :transaction(_)) else return 0
+  last = items.find_last_where(item => item is :transaction(_)) else return 0
+  (top, foot) = (running_balance(items.get(first - 1)), running_balance(items.get(last + 1)))
+  if top?.label == foot?.label and top?.label != :running { return 0 }
+  if foot?.label == :brought_forward { return 1 }
+  if foot?.label == :carried_forward { return -1 }
+  votes(steps([top?.date, foot?.date].filter_map(it => it), order, period))
+}
+
+fn running_balance(item: Item?) -> PrintedBalance? {
+  if item is some(:balance(it)) and it.label is not :opening | :closing { it } else { none }
+}
+
+// Counts the balances that follow from the one before, if `drafts` are oldest first.
+fn followers(drafts: [Draft], items: [Item]) -> Int {
   var count = 0, previous = labeled(items, :opening)
   for draft in drafts {
     balance = draft.balance.map(it => Account.bank.held(it.figure))
@@ -100,12 +125,18 @@ fn agreement(drafts: [Draft], items: [Item]) -> Int {
     previous = balance
   }
 
-  if previous is none {
-    count
-  } else if previous == labeled(items, :closing) {
-    count + 2
+  if previous is not none and previous == labeled(items, :closing) { count + 1 } else { count }
+}
+
+// If a day has just one balance, that's on its newest transaction.
+fn vote_of_only_balance(drafts: [Draft]) -> Int {
+  if drafts.count(draft => draft.balance is not none) != 1 { return 0 }
+  if drafts.first()?.balance is not none {
+    1
+  } else if drafts.last()?.balance is not none {
+    -1
   } else {
-    count + 1
+    0
   }
 }
 

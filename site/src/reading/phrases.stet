@@ -1,7 +1,7 @@
 // The words that banks print round their transactions.
 import ./printed_date { read_month }
 
-pub type Label = opening | closing | running
+pub type Label = opening | closing | brought_forward | carried_forward | running
 
 const labels: List<(Text, Label)> = [
   ("opening balance", :opening),
@@ -15,13 +15,13 @@ const labels: List<(Text, Label)> = [
   ("ending balance", :closing),
   ("end balance", :closing),
   ("new balance", :closing),
-  ("balance brought forward", :running),
-  ("balance carried forward", :running),
-  ("balance forward", :running),
-  ("balance b/f", :running),
-  ("balance c/f", :running),
-  ("brought forward", :running),
-  ("carried forward", :running),
+  ("balance brought forward", :brought_forward),
+  ("balance carried forward", :carried_forward),
+  ("balance forward", :brought_forward),
+  ("balance b/f", :brought_forward),
+  ("balance c/f", :carried_forward),
+  ("brought forward", :brought_forward),
+  ("carried forward", :carried_forward),
   ("balance", :running),
 ]
 

@@ -1,6 +1,6 @@
 expect label_of(split("OPENING BALANCE")) == :opening
 expect label_of(split("Your closing balance on 31st March 2026 (GBP):")) == :closing
-expect label_of(split("Balance b/f")) == :running
+expect label_of(split("Balance b/f")) == :brought_forward
 expect label_of(split("BALANCE TRANSFER")) is none
 expect label_of(split("NEW BALANCE ATHLETICS")) is none
 

@@ -58,6 +58,12 @@ test "whichever way up a true statement is, no verified sign is wrong" (
   var lines = lines_of(purchases, ends, ends_late: ends_late)
   if is_newest_first { lines.reverse() }
   var workbook = workbook_of([lines.join("\n")], account: :bank)
+
+  // If it adds up the other way too, it's just as much a statement with no late entry.
+  var turned = copy workbook
+  turned.statements[0].is_newest_first = not is_newest_first
+  if ends_late and report_of(turned).findings == [] { return }
+
   for entry in report_of(workbook).entries.filter(it => it.status == :verified) {
     at = entry.description.trim_prefix("SHOP ").to_int() else panic("each shop has its number")
     expect entry.net() == 100 * purchases[at].move
@@ -66,4 +72,16 @@ test "whichever way up a true statement is, no verified sign is wrong" (
   // Once it's known which way it runs, it adds up.
   workbook.statements[0].is_newest_first = is_newest_first
   expect purchases.is_empty() or report_of(workbook).findings.all(it => it.kind == :question)
+}
+
+test "the page asks if the opening balance points one way, and the closing balance the other" {
+  text = """
+    Opening balance 50.00
+    13 Mar 2026 A 1.00 49.00
+    B 1.00
+    C 1.00 51.00
+    D 2.00
+    Closing balance 49.00
+    """
+  expect outline([text]) == ["question: Which way does statement A run? at A2 A5"]
 }

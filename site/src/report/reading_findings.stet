@@ -111,7 +111,7 @@ fn direction_question(reading: Reading) -> Finding? {
   Finding {
     kind: :question,
     title: "Which way does statement {name_of(reading.id)} run?",
-    detail: "Neither its dates nor its balances say, and each way gives different signs.",
+    detail: "Its dates and its balances don’t settle that, and each way gives different signs.",
     places: [reading.rows[0].place(), reading.rows[reading.rows.size - 1].place()],
     remedies: [:choose_direction(reading.id)],
   }
