@@ -128,3 +128,11 @@ test "a bank's website, with a heading for each day" {
     "2026-03-03 Corner Cafe −3.40 1093.10 verified A4",
   ]
 }
+
+test "an overdraft whose minus stands apart from its figure" {
+  for balance in ["-£ 10#", "− 10#", "-GBP 10#", "10# -"] {
+    (opening, closing) = (balance.replace("#", "0.00"), balance.replace("#", "3.50"))
+    expect table_of(["Opening balance {opening}\n3 Mar 2026 CAFE 3.50\nClosing balance {closing}"])
+      == ["2026-03-03 CAFE −3.50 -103.50 verified A2"]
+  }
+}
