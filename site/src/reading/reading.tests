@@ -103,3 +103,39 @@ test "paying a card from a bank account doesn't make it a card" {
 
 expect read_all(workbook_of(["30 Feb 2026 A 1.00"])).list[0].impossible_dates == [1]
 expect read_all(workbook_of([])).list == []
+
+table Minus | text: Str {
+  hyphen    | "-"
+  dash      | "–"
+  typeset   | "−"
+}
+
+table Unit | text: Str {
+  bare     | ""
+  pounds   | "£"
+  dollars  | "US$"
+  code     | "GBP"
+}
+
+// Where the minus (m) and the unit (u) go round the number (n).
+table Spelling | text: Str {
+  first        | "mun"
+  inside       | "umn"
+  last         | "unm"
+  unit_apart   | "mu n"
+  both_apart   | "um n"
+  minus_apart  | "un m"
+  unit_after   | "mn u"
+  all_after    | "n u m"
+}
+
+// Before a figure, a dash by itself may be an empty column, and is taken for one.
+test "however an overdraft's minus is spelled, it's never read as money in the account" {
+  (minus, unit, spelling) = (each(Minus.all), each(Unit.all), each(Spelling.all))
+  figure = spelling.text.replace("m", minus.text).replace("u", unit.text).replace("n", "103.50")
+  if figure.starts_with("- ") or figure.starts_with("– ") { return }
+
+  for text in ["3 Mar 2026 CAFE 3.50 {figure}", "3 Mar 2026 CAFE 3.50\nClosing balance {figure}"] {
+    expect balances(text) == [-10_350] or (unit == :code and balances(text) == [])
+  }
+}
