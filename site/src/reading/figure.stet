@@ -1,5 +1,6 @@
 // Sums of money as banks print them: 1,234.56, 1.234,56, (12.00), £3.50-, 12.00CR and so on.
 import ../ledger/row { Cents }
+import ./phrases { currency_codes }
 
 // What a figure has in place of a sign. Its meaning depends on the kind of account.
 pub type Marker = plain | minus | plus | credit | debit
@@ -26,6 +27,15 @@ pub table read_marker(word: Str) -> Marker? {
 
 // Whether the word is a currency symbol, or the dash that stands for an empty column.
 pub fn is_filler(word: Str) -> Bool { word is "-" | "–" | "—" | "|" or symbols.has(word) }
+
+pub fn is_dash(word: Str) -> Bool { word is "-" | "–" | "−" }
+
+// Whether the word is the minus of the figure after it, as in "-£ 3.50". A hyphen or a dash by
+// itself may be an empty column.
+pub fn is_leading_minus(word: Str) -> Bool {
+  code = currency_codes.first_where(it => word.contains(it)) else ""
+  not is_filler(word) and is_dash(without_symbols(word).trim_prefix(code).trim_suffix(code))
+}
 
 fn without_symbols(word: Str) -> Text {
   symbol = symbols.first_where(it => word.contains(it)) else return word

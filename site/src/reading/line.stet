@@ -1,5 +1,5 @@
 // Takes one line apart into a date, some words, and the figures at its end.
-import ./figure { Figure, is_filler, read_figure, read_marker }
+import ./figure { Figure, is_dash, is_filler, is_leading_minus, read_figure, read_marker }
 import ./pencil { Pencil, split_mark }
 import ./phrases { Label }
 import ./printed_date { LooseYears, PrintedDate, read_date }
@@ -54,7 +54,24 @@ pub fn read_line(number: Int, text: Str, style: Style) -> Line {
 
   var rest = words[start..].list()
   figures = take_figures(edit rest, style)
-  Line { number, date, date_text: words[..start].join(" "), words: rest, figures, pencil }
+  var line = Line {
+    number,
+    date,
+    date_text: words[..start].join(" "),
+    words: rest,
+    figures,
+    pencil,
+  }
+
+  // No column comes after the balance, so a dash there is its minus.
+  is_balance = line.figures.size == 2 or line.label() is not none
+  if is_balance and words is [.., before, last] and is_dash(last) and not is_dash(before) {
+    if edit line.figures.last() is some(balance) {
+      balance = as_negative(balance, "{balance.text} {last}")
+    }
+  }
+
+  line
 }
 
 pub fn words_of(text: Str) -> List<Text> {
@@ -100,7 +117,9 @@ fn take_figures(edit words: List<Text>, style: Style) -> List<Figure> {
 
 // Removes the figure at the end of `words`, if there is one, with its symbol and its marker.
 fn take_figure(edit words: List<Text>, style: Style) -> Figure? {
-  var end = without_filler(words, style)
+  var end = words.size
+  if words.last() is some(word) and is_dash(word) { end -= 1 }
+  end = without_filler(words[..end], style)
   marker = read_marker(try words[..end].last())
   marker_text = if marker is none { "" } else { " {words[end - 1]}" }
   if marker is not none { end = without_filler(words[..end - 1], style) }
@@ -112,8 +131,19 @@ fn take_figure(edit words: List<Text>, style: Style) -> Figure? {
     end -= 1
   }
 
-  words.truncate(without_filler(words[..end], style))
-  Figure { ..figure, text: figure.text + marker_text, marker: marker else figure.marker }
+  figure = Figure { ..figure, text: figure.text + marker_text, marker: marker else figure.marker }
+  end = without_filler(words[..end], style)
+  if words[..end].last() is some(word) and is_leading_minus(word) {
+    figure = as_negative(figure, word + figure.text)
+    end = without_filler(words[..end - 1], style)
+  }
+
+  words.truncate(end)
+  figure
+}
+
+fn as_negative(figure: Figure, text: Text) -> Figure {
+  if figure.marker == :plain { Figure { ..figure, text, marker: :minus } } else { figure }
 }
 
 // Returns how many words are left without the filler at their end.

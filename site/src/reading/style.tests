@@ -46,3 +46,9 @@ expect parts("03/01 03/02 CAFE 3.50") == ["03/01 03/02|CAFE|350"]
 expect parts("3 Mar CAFE 3,50 EUR 96,50 EUR") == ["3 Mar|CAFE|350 9650"]
 
 test "no text makes it panic" (text: Text) { _ = read_lines(text) }
+
+test "a dash for an empty column isn't a minus" {
+  for text in ["3 Mar CAFE 3.50 - 96.50", "3 Mar PAY - 9.00 -", "Opening balance 100.00 - -"] {
+    expect read_lines(text)[0].figures.all(it => it.marker == :plain)
+  }
+}
