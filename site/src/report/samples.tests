@@ -136,3 +136,19 @@ test "an overdraft whose minus stands apart from its figure" {
       == ["2026-03-03 CAFE −3.50 -103.50 verified A2"]
   }
 }
+
+test "a transfer with its sort code on the next line" {
+  text = """
+    Statement period 1 Mar 2026 to 31 Mar 2026
+    Opening balance 100.00
+    3 Mar TRANSFER 10.00
+    20-11-45 12345678
+    CAFE 3.50 86.50
+    4 Mar BUS 2.00 84.50
+    """
+  expect table_of([text]) == [
+    "2026-03-03 TRANSFER 20-11-45 12345678 −10.00 90.00 verified A3",
+    "2026-03-03 CAFE −3.50 86.50 verified A5",
+    "2026-03-04 BUS −2.00 84.50 verified A6",
+  ]
+}
