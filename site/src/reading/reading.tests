@@ -139,3 +139,22 @@ test "however an overdraft's minus is spelled, it's never read as money in the a
     expect balances(text) == [-10_350] or (unit == :code and balances(text) == [])
   }
 }
+
+type Pair = Int where 1 <= it <= 40
+
+test "no sort code changes a date or a description, in any layout" (
+  numbers: (Pair, Pair, Pair),
+  has_code: (Bool, Bool, Bool),
+  habits: Habits,
+) {
+  code = [numbers.0, numbers.1, numbers.2].map(it => it.zero_pad(2)).join("-")
+  var facts = List<Fact>()
+  for at, is_coded in [has_code.0, has_code.1, has_code.2] {
+    date = Date { year: 2026, month: 3, day: 13 + at }
+    payee = if is_coded { "{code} 12345678" } else { "R OKAFOR" }
+    facts.push(Fact { date, kind: "TRANSFER", payee, move: -100, balance: 900 - 100 * at })
+  }
+
+  expect rows(print(facts, habits)).map(row => (row.date(), row.copies[0].description))
+    == facts.map(it => (it.date, "{it.kind} {it.payee}"))
+}
