@@ -1,5 +1,5 @@
 // Finds what a statement says about its own dates, outside its transactions.
-import ./line { Line, words_of }
+import ./line { Line, could_be_sort_code, words_of }
 import ./phrases { plain }
 import ./printed_date { DateOrder, PrintedDate, read_date, read_full_year, read_month }
 import ./years { Anchor, Period, in_year, supply_years }
@@ -78,7 +78,7 @@ fn month_in(line: Line) -> Clue? {
 fn mentions(words: [Text]) -> List<Mention> {
   var found = List<Mention>(), at = 0
   while at < words.size {
-    date = read_date(words[at..])
+    date = if is_sort_code(words, at) { none } else { read_date(words[at..]) }
     if date is some(it) {
       found.push(Mention { date: it, after: words.get(at - 1) else "" })
     }
@@ -87,6 +87,14 @@ fn mentions(words: [Text]) -> List<Mention> {
   }
 
   found
+}
+
+// It's named as one, or comes before an account number.
+fn is_sort_code(words: [Text], at: Size) -> Bool {
+  is_named = words.get(at - 1)?.lower_ascii().contains("code") == true
+  has_number =
+    words.get(at + 1) is some(next) and next.size == 8 and next.parse_digits(10) is not none
+  could_be_sort_code(words[at]) and (is_named or has_number)
 }
 
 // The dash in 01/03/2026-31/03/2026 is made a word of its own.

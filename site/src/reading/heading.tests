@@ -39,3 +39,9 @@ test "one date, or just a month, is enough for the year" {
 }
 
 expect december("Customer since 3 May 2009\nPayment due 5 Feb 2026") == "none"
+
+test "a sort code gives neither a year nor an order of dates" {
+  expect december("20-11-45 12345678") == "none"
+  expect dates_in(read_lines("Sort code: 11-20-45")) == []
+  expect december("Statement date 14-01-26") == "2025-12-30"
+}

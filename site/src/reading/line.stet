@@ -9,6 +9,8 @@ pub data Style {
   years: LooseYears = :any_length,
   // 24/7 is a date.
   has_short_dates: Bool = true,
+  // 20-11-26 is a date, and not a sort code.
+  has_hyphenated_dates: Bool = true,
   // The date is followed by another, for the day that the transaction was posted.
   has_second_dates: Bool = false,
   // 1 234,56 is one figure.
@@ -95,9 +97,15 @@ pub fn with_cents(text: Str) -> Text {
   cells.join("\t")
 }
 
+pub fn could_be_sort_code(word: Str) -> Bool {
+  parts = word.split_text("-")
+  parts.size == 3 and parts.all(part => part.size == 2 and part.parse_digits(10) is not none)
+}
+
 fn leading_date(words: [Text], style: Style) -> PrintedDate? {
   date = try read_date(words, style.years)
   if date.shape == :numeric and date.year is none and not style.has_short_dates { return none }
+  if could_be_sort_code(words[0]) and not style.has_hyphenated_dates { return none }
   date
 }
 

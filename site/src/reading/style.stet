@@ -1,6 +1,6 @@
 // Learns a statement's habits from a first reading, and then reads its lines with them.
 import ./figure { read_figure }
-import ./line { Line, Style, read_line, with_cents, words_of }
+import ./line { Line, Style, could_be_sort_code, read_line, with_cents, words_of }
 import ./phrases { currency_codes }
 import ./pencil { split_mark }
 import ./printed_date { read_date, read_month }
@@ -35,14 +35,25 @@ fn style_of(texts: [Str]) -> Style {
   dated = lines.filter(line => line.date is not none)
   with_years = dated.count(line => line.date?.year is not none)
   short = dated.count(line => line.date?.shape == :numeric and line.date?.year is none)
+  starts = dated.filter(could_start_transaction)
   Style {
     years: if 2 * with_years > dated.size { :any_length } else { :four_digits },
     has_short_dates: 3 * short >= dated.size,
+    has_hyphenated_dates: 2 * starts.count(line => could_be_sort_code(line.date_text))
+      >= starts.size,
     has_second_dates: 2 * dated.count(line => read_date(line.words) is not none) > dated.size,
     has_spaced_thousands: lines.any(has_spaced_balance),
     has_short_cells: texts.any(ends_in_short_cell),
     currency,
   }
+}
+
+// It has a date by itself or before some words, and isn't a balance or a period.
+fn could_start_transaction(line: Line) -> Bool {
+  first = line.words.first() else return true
+  not phrases.plain(line.words).is_empty()
+    and not phrases.is_range_word(first)
+    and line.label() is none
 }
 
 // A number before an amount may be a shop's, but one before a balance can only be its thousands.

@@ -52,3 +52,8 @@ test "a dash for an empty column isn't a minus" {
     expect read_lines(text)[0].figures.all(it => it.marker == :plain)
   }
 }
+
+test "a date with hyphens is a date where the statement's others have them too" {
+  expect parts("1 Mar 2026 to 31 Mar 2026\n03-03-26 CAFE 3.50")[1] == "03-03-26|CAFE|350"
+  expect parts("31 March 2026\n03-03-26\nCAFE\n3.50")[1] == "03-03-26||"
+}
