@@ -23,3 +23,8 @@ test "lines that couldn't be read are pointed out" {
     "warning: 1 line has an amount but no date at A2",
   ]
 }
+
+test "so is the top line, if something follows its amount" {
+  text = "4 Mar 2026 BUS 2.00 94.50 Pending\n3 Mar 2026 CAFE 3.50 96.50\nOpening balance 100.00"
+  expect outline([text]) == ["warning: 1 line has a date but no amount at A1"]
+}
