@@ -1,4 +1,6 @@
-import ../helpers { outline }
+import ../helpers { outline, workbook_of }
+import ../ledger/row { Place }
+import ./report { report_of }
 
 fn after_opening(lines: Str) -> List<Text> { outline(["Opening balance 100.00\n{lines}"]) }
 
@@ -27,4 +29,28 @@ test "lines that couldn't be read are pointed out" {
 test "so is the top line, if something follows its amount" {
   text = "4 Mar 2026 BUS 2.00 94.50 Pending\n3 Mar 2026 CAFE 3.50 96.50\nOpening balance 100.00"
   expect outline([text]) == ["warning: 1 line has a date but no amount at A1"]
+}
+
+table Scrap    | text: Str                         | is_spent: Bool {
+  whole        | "4 Mar 2026 BUS 2.00 94.50"       | true
+  pending      | "4 Mar 2026 BUS 2.00 Pending"     | true
+  starred      | "4 Mar 2026 BUS 2.00 94.50 *"     | true
+  amount_first | "4 Mar 2026 -2.00 BUS"            | true
+  bank         | "Tern Bank"                       | false
+  date         | "5 March 2026"                    | false
+  columns      | "Date Description Amount Balance" | false
+  opening      | "Opening balance 96.50"           | false
+  closing      | "Closing balance 94.50"           | false
+  blank        | ""                                | false
+}
+
+test "wherever a dated line with a sum on it is, it's in the table or pointed out" (
+  scraps: List<Scrap>,
+) {
+  report = report_of(workbook_of([scraps.map(it => it.text).join("\n")]))
+  used = report.entries.flat_map(it => it.sources)
+    + report.findings.filter(it => it.remedies is [:leave_out(_)]).flat_map(it => it.places)
+  for at, scrap in scraps {
+    expect not scrap.is_spent or used.has(Place { statement: 1, line: at + 1 })
+  }
 }
