@@ -1,5 +1,5 @@
 // Gathers each transaction from the lines that it's scattered over.
-import ./figure { Figure }
+import ./figure { Figure, read_figure }
 import ./layout { Kind, Layout, layout_of }
 import ./line { Line }
 import ./pencil { Pencil }
@@ -65,6 +65,14 @@ pub fn gather(lines: [Line]) -> Gathered {
   }
 
   gatherer.flush()
+
+  // Even among the heading's lines, one with a date and a sum may be a transaction.
+  for at, line in lines {
+    if layout.kinds[at] == :text and gatherer.roles[at] == :set_aside and has_stranded_sum(line) {
+      gatherer.roles[at] = :no_amount
+    }
+  }
+
   Gathered { items: gatherer.items, roles: gatherer.roles }
 }
 
@@ -193,6 +201,10 @@ fn Gatherer.has_begun_transaction(self) -> Bool {
 }
 
 fn Gatherer.set_role(edit self, line: Line, role: Role) { @roles[line.number - 1] = role }
+
+fn has_stranded_sum(line: Line) -> Bool {
+  line.date is not none and line.words.any(word => read_figure(word) is not none)
+}
 
 fn is_lone_figure(line: Line) -> Bool {
   line.date is none and line.words.is_empty() and line.figures.size == 1

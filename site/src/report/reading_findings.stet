@@ -139,7 +139,7 @@ fn unread(reading: Reading, role: Role, fault: Str) -> Finding? {
   Finding {
     kind: :warning,
     title: "{places.size.with_noun("line has", "lines have")} {fault}",
-    detail: "Such a line isn’t in the table. Mend it if it’s a transaction, or else leave it out.",
+    detail: "Such a line isn’t in the table. A transaction starts with its date, and ends with its figures. Mend it if it’s one, or else leave it out.",
     remedies: [:leave_out(places)],
     places,
   }
