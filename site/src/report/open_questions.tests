@@ -92,6 +92,17 @@ test "the wait goes on through a day with no balance, and through an overlap" {
     == "{"question ".repeat(6)}verified"
 }
 
+test "the page asks which of a day's like rows a short statement has" {
+  day = "Opening balance 99.00\n2 Mar 2026 SHOP 20.00\nSHOP 20.00\nSHOP 20.00\nSHOP 20.00 99.00"
+  expect statuses(["{day}\n3 Mar 2026 BUS 1.00 98.00", "2 Mar 2026 SHOP 20.00 79.00"])
+    == "question question question question verified"
+
+  // The one row may be the first of the three, or the last.
+  one = "Opening balance 50.00\n2 Mar 2026 SHOP 20.00 70.00"
+  three = "2 Mar 2026 SHOP 20.00\nSHOP 20.00\nSHOP 20.00 70.00"
+  expect statuses([one, three]) == "question question question"
+}
+
 // The generated test found each of these. A purchase is written as its day, amount and balance.
 const knock_on: List<List<Text>> = [
   // Another statement covers the day that may run either way.
