@@ -1,0 +1,67 @@
+// Statements that are true pieces of one history, which is nearly all the same shop and amount.
+import ../helpers { workbook_of }
+import ./report { report_of }
+
+type Edge = Int where 0 <= it <= 7
+type Shown = each_row | each_day | never
+
+data Event { is_refund: Bool, is_next_day: Bool }
+
+// It starts `back` rows before the end of those before it, so that there's no gap.
+data Window { back: Edge, length: Edge, shown: Shown, has_opening: Bool, has_closing: Bool }
+
+data Fact { day: Int, move: Int, balance: Int }
+
+fn history_of(events: [Event]) -> List<Fact> {
+  var facts = List<Fact>(), day = 13, balance = 500
+  for event in events.first_items(8) {
+    if event.is_next_day { day += 1 }
+    move = if event.is_refund { 20 } else { -20 }
+    balance += move
+    facts.push(Fact { day, move, balance })
+  }
+
+  facts
+}
+
+// Its transactions begin on the second line.
+fn text_of(facts: [Fact], window: Window) -> Text {
+  var lines: List<Text> = [
+    if window.has_opening { "Opening balance {facts[0].balance - facts[0].move}.00" } else { "" },
+  ]
+  for at, fact in facts {
+    ends_day = facts.get(at + 1)?.day != fact.day
+    is_shown = window.shown == :each_row or (window.shown == :each_day and ends_day)
+    lines.push("{fact.day} Mar 2026 SHOP 20.00 {if is_shown { "{fact.balance}.00" } else { "" }}")
+  }
+
+  if window.has_closing {
+    lines.push("Closing balance {facts[facts.size - 1].balance}.00")
+  }
+
+  lines.join("\n")
+}
+
+test "however two true statements overlap, a verified sign is the true one" (
+  events: List<Event>,
+  windows: (Window, Window),
+  is_pasted_backward: Bool,
+) {
+  facts = history_of(events)
+  var pieces = List<(Int, Text)>(), covered = 0
+  for window in [windows.0, windows.1] {
+    start = max(0, covered - window.back)
+    end = min(facts.size, start + window.length)
+    if start < end { pieces.push((start, text_of(facts[start..end], window))) }
+    covered = max(covered, end)
+  }
+
+  if is_pasted_backward { pieces.reverse() }
+  var workbook = workbook_of(pieces.map(it => it.1), account: :bank)
+  for edit statement in workbook.statements { statement.is_newest_first = false }
+  for entry in report_of(workbook).entries.filter(it => it.status == :verified) {
+    for place in entry.sources {
+      expect entry.net() == 100 * facts[pieces[place.statement - 1].0 + place.line - 2].move
+    }
+  }
+}
