@@ -20,7 +20,7 @@ data Best { score: Int = 0, link: Int? = none }
 
 // Plans the weave. Rows that have no partner go in by date.
 pub fn align(left: [Row], right: [Row], cut: Cut, mismatches: Mismatches) -> List<Step> {
-  var plan = List.filled(cut.left, Step.left) + List.filled(cut.right, Step.right)
+  var plan = cut.lead_in()
   (lefts, rights) = (left[cut.left..], right[cut.right..])
   var next = Pair { left: 0, right: 0 }
   for pair in best_pairs(lefts, rights, mismatches) {
@@ -30,6 +30,23 @@ pub fn align(left: [Row], right: [Row], cut: Cut, mismatches: Mismatches) -> Lis
   }
 
   plan + by_date(lefts[next.left..], rights[next.right..])
+}
+
+// Plans a weave that pairs the rows straight after the cut, for as long as it can.
+pub fn align_in_step(left: [Row], right: [Row], cut: Cut, mismatches: Mismatches) -> List<Step> {
+  (lefts, rights) = (left[cut.left..], right[cut.right..])
+  var run: Size = 0
+  while run < min(lefts.size, rights.size) and mismatches.allows(lefts[run], rights[run]) {
+    run += 1
+  }
+
+  cut.lead_in()
+    + List.filled(run, Step.both)
+    + align(lefts[run..], rights[run..], Cut { left: 0, right: 0 }, mismatches)
+}
+
+fn Cut.lead_in(self) -> List<Step> {
+  List.filled(@left, Step.left) + List.filled(@right, Step.right)
 }
 
 // Two statements may word a transaction differently, but they'll have some word in common.

@@ -16,8 +16,14 @@ pub data Answer { question: Question, way: Way }
 pub data Part { statement: Int, rows: List<Row>, answer: Answer? = none }
 
 // `places` are the rows that may be repeats, or whose signs depend on the answer. Until it's
-// answered, as many rows as possible are kept.
-pub data Doubt { statement: Int, question: Question, places: List<Place>, is_answered: Bool }
+// answered, as many rows as possible are kept. `first_pairs` has each option's first shared lines.
+pub data Doubt {
+  statement: Int,
+  question: Question,
+  first_pairs: List<(Place, Place)?>,
+  places: List<Place>,
+  is_answered: Bool,
+}
 
 pub data Joined {
   rows: List<Row> = [],
@@ -114,6 +120,7 @@ fn choose(options: [Overlap], part: Part) -> (Overlap, Doubt?) {
   doubt = Doubt {
     statement: part.statement,
     question,
+    first_pairs: options.map(it => it.first_pair),
     places: contested(options),
     is_answered: chosen is not none,
   }

@@ -4,7 +4,7 @@
 // if they overlap and two if they don't, so each way is tried against the balances and the dates.
 import time { Date }
 
-import ./align { Cut, align, are_worded_alike }
+import ./align { Cut, align, align_in_step, are_worded_alike }
 import ./payees { Mismatches }
 import ./row { Place, Row }
 import ./stretch { Stretch, stretches_of }
@@ -14,7 +14,8 @@ import ./weave { Step, weave }
 const difference_cost = 2
 
 // How many of the right side's rows are on the left too, and whether it begins earlier in the day.
-pub data Way { shared: Int, starts_earlier: Bool = false }
+// `rank` tells apart the ways that agree on both.
+pub data Way { shared: Int, starts_earlier: Bool = false, rank: Int = 0 }
 
 pub data Overlap {
   way: Way = Way { shared: 0 },
@@ -22,9 +23,11 @@ pub data Overlap {
   plan: List<Step> = [],
   // The right side's rows that are taken to be on the left too.
   shared: List<Place> = [],
+  // The first of those, after its line on the left.
+  first_pair: (Place, Place)? = none,
   // The rows that one side lacks, although it covers their day.
   strays: List<Place> = [],
-  // The rows whose signs this would settle, with their moves.
+  // The lines whose signs this would settle, with their moves.
   moves: Map<Place, Int> = Map(),
   cost: Int = 0,
 }
@@ -39,14 +42,23 @@ pub fn best_overlaps(left: [Row], right: [Row]) -> List<Overlap> {
   settled = left[..first].find_last_where(row => not row.after.is_empty()) else 0
   tail = left[settled..]
   mismatches = Mismatches(tail, right)
-  options = cuts(tail, right, first - settled, first_day)
-    .map(cut => overlap_at(tail, right, cut, mismatches))
+  options = cuts(tail, right, first - settled, first_day).flat_map(cut => {
+    plans =
+      Set.of([align(tail, right, cut, mismatches), align_in_step(tail, right, cut, mismatches)])
+    plans.keys().map(plan => overlap_of(tail, right, plan, starts_earlier: cut.right > 0))
+  })
+
   least = options.map(it => it.cost).min()
 
   var best = List<Overlap>()
   for option in options {
     if least != option.cost or best.any(it => it.is_like(option)) { continue }
-    best.push(Overlap { ..option, plan: List.filled(settled, Step.left) + option.plan })
+    rank = best.count(it => Way { ..it.way, rank: 0 } == option.way)
+    best.push(Overlap {
+      ..option,
+      way: Way { ..option.way, rank },
+      plan: List.filled(settled, Step.left) + option.plan,
+    })
   }
 
   best.sorted_by(it => it.shared.size)
@@ -54,7 +66,9 @@ pub fn best_overlaps(left: [Row], right: [Row]) -> List<Overlap> {
 
 // Order within a day only matters if it changes a sign.
 fn Overlap.is_like(self, other: Overlap) -> Bool {
-  @way == other.way or (@way.shared == other.way.shared and @moves == other.moves)
+  is_same_start =
+    @way.starts_earlier == other.way.starts_earlier and @first_pair == other.first_pair
+  @way.shared == other.way.shared and (is_same_start or @moves == other.moves)
 }
 
 // The overlap begins on the right side's first day, at either end of it or at a row that pairs.
@@ -83,15 +97,16 @@ fn count_through(rows: [Row], day: Date) -> Size {
   rows.find_where(row => row.date() > day) else rows.size
 }
 
-fn overlap_at(left: [Row], right: [Row], cut: Cut, mismatches: Mismatches) -> Overlap {
-  plan = align(left, right, cut, mismatches)
+fn overlap_of(left: [Row], right: [Row], plan: [Step], starts_earlier: Bool = false) -> Overlap {
   (lefts, rights) = (Extent.of(left, plan, :right), Extent.of(right, plan, :left))
   var shared = List<Place>(), strays = List<Place>(), reworded = 0, i = 0, j = 0
+  var first_pair: (Place, Place)? = none
   for at, step in plan {
     match step {
       :left => if rights.surrounds(at, left[i]) { strays.push(left[i].place()) }
       :right => if lefts.surrounds(at, right[j]) { strays.push(right[j].place()) }
       :both => {
+        if shared.is_empty() { first_pair = (left[i].place(), right[j].place()) }
         shared.push(right[j].place())
         if not are_worded_alike(left[i], right[j]) { reworded += 1 }
       }
@@ -104,7 +119,8 @@ fn overlap_at(left: [Row], right: [Row], cut: Cut, mismatches: Mismatches) -> Ov
   stretches = stretches_of(weave(left, right, plan))
   differences = stretches.count(it => it.verdict == :differs)
   Overlap {
-    way: Way { shared: shared.size, starts_earlier: cut.right > 0 },
+    way: Way { shared: shared.size, starts_earlier },
+    first_pair,
     moves: settled_moves(stretches),
     cost: difference_cost * differences + strays.size + reworded,
     plan,
@@ -117,7 +133,8 @@ fn settled_moves(stretches: [Stretch]) -> Map<Place, Int> {
   var moves = Map<Place, Int>()
   for stretch in stretches {
     for at, row in stretch.rows {
-      if stretch.moves[at] is some(move) { moves[row.place()] = move }
+      move = stretch.moves[at] else continue
+      for place in row.places() { moves[place] = move }
     }
   }
 

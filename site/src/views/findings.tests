@@ -145,3 +145,15 @@ test "the customer says which of two statements has a sign right" {
   expect headline(tab) == "3 of 3 transactions verified"
     and findings(tab) == ["7.00 is unexplained"]
 }
+
+test "the customer says which of a day's like rows a short statement has" {
+  tab = page_with([
+    "Opening balance 99.00\n2 Mar 2026 SHOP 20.00\nSHOP 20.00\nSHOP 20.00\nSHOP 20.00 99.00\n3 Mar BUS 1.00 98.00",
+    "2 Mar 2026 SHOP 20.00 79.00",
+  ])
+  tab.click("1 is printed twice (B1 is A4)")
+  tab.reload()
+  expect totals(tab) == ["20.00", "1.00", "60.00"]
+    and headline(tab) == "2 of 5 transactions verified"
+  expect tab.texts(css("tbody .balance")) == ["", "", "79.00", "99.00", "98.00"]
+}

@@ -108,7 +108,7 @@ view OverlapChoices(doubt: Doubt) {
       class="small"
       on.click={state.change_statement(doubt.statement, it => it.overlap = answer)}
     >
-      {way_label(way, doubt)}
+      {way_label(way, doubt.first_pairs[at], doubt)}
     </button>
   }
 }
@@ -137,13 +137,23 @@ fn lines(places: [Place]) -> Text {
   if places is [only] { "line {wording.line(only)}" } else { "these {places.size} lines" }
 }
 
-fn way_label(way: Way, doubt: Doubt) -> Text {
-  sharing = if way.shared == 0 {
+// Says just enough to tell the way from the others.
+fn way_label(way: Way, first_pair: (Place, Place)?, doubt: Doubt) -> Text {
+  var label: Text = if way.shared == 0 {
     "They’re separate transactions"
   } else {
     "{way.shared.with_noun("is", "are")} printed twice"
   }
 
-  if doubt.question.options.count(other => other.shared == way.shared) == 1 { return sharing }
-  "{sharing}, and {name_of(doubt.statement)} comes {if way.starts_earlier { "first" } else { "second" }}"
+  rivals = doubt.question.options.filter(it => it.shared == way.shared and it != way)
+  if rivals.any(it => it.starts_earlier != way.starts_earlier) {
+    label += ", and {name_of(doubt.statement)} comes {if way.starts_earlier { "first" } else { "second" }}"
+  }
+
+  if rivals.any(it => it.starts_earlier == way.starts_earlier)
+      and first_pair is some((left, right)) {
+    label += " ({wording.line(right)} is {wording.line(left)})"
+  }
+
+  label
 }
