@@ -68,6 +68,10 @@ test "two pieces of a day that fit in either order, with different signs, are as
   expect joined(["1a5=95", "1b7=88"]) == "a1 b2"
 }
 
+test "so they are when a third statement has the day before" {
+  expect joined(["1x9", "2a5=95", "2b5=90"]) == "x1 a2 b3?"
+}
+
 test "one statement supplies a row that the other lost" {
   texts: List<Text> = ["=100 1a5=95 3c1=87", "=100 1a5=95 2b7=88 3c1=87"]
   expect joined(texts) == "a12 b2 c12"
