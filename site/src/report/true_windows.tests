@@ -1,5 +1,5 @@
 // Statements that are true pieces of one history, which is nearly all the same shop and amount.
-import ../helpers { workbook_of }
+import ../helpers { today, workbook_of }
 import ./report { report_of }
 
 type Edge = Int where 0 <= it <= 7
@@ -46,6 +46,7 @@ test "however two true statements overlap, a verified sign is the true one" (
   events: List<Event>,
   windows: (Window, Window),
   is_pasted_backward: Bool,
+  has_earlier: Bool,
 ) {
   facts = history_of(events)
   var pieces = List<(Int, Text)>(), covered = 0
@@ -58,9 +59,10 @@ test "however two true statements overlap, a verified sign is the true one" (
 
   if is_pasted_backward { pieces.reverse() }
   var workbook = workbook_of(pieces.map(it => it.1), account: :bank)
+  if has_earlier { _ = workbook.add("12 Mar 2026 PAY 7.00", today) }
   for edit statement in workbook.statements { statement.is_newest_first = false }
   for entry in report_of(workbook).entries.filter(it => it.status == :verified) {
-    for place in entry.sources {
+    for place in entry.sources.filter(it => it.statement <= pieces.size) {
       expect entry.net() == 100 * facts[pieces[place.statement - 1].0 + place.line - 2].move
     }
   }
