@@ -98,13 +98,13 @@ fn count_through(rows: [Row], day: Date) -> Size {
 }
 
 fn overlap_of(left: [Row], right: [Row], plan: [Step], starts_earlier: Bool = false) -> Overlap {
-  (lefts, rights) = (Extent.of(left, plan, :right), Extent.of(right, plan, :left))
+  (lefts, rights) = (extents_of(left, plan, :right), extents_of(right, plan, :left))
   var shared = List<Place>(), strays = List<Place>(), reworded = 0, i = 0, j = 0
   var first_pair: (Place, Place)? = none
   for at, step in plan {
     match step {
-      :left => if rights.surrounds(at, left[i]) { strays.push(left[i].place()) }
-      :right => if lefts.surrounds(at, right[j]) { strays.push(right[j].place()) }
+      :left => if rights.any(it => it.surrounds(at, left[i])) { strays.push(left[i].place()) }
+      :right => if lefts.any(it => it.surrounds(at, right[j])) { strays.push(right[j].place()) }
       :both => {
         if shared.is_empty() { first_pair = (left[i].place(), right[j].place()) }
         shared.push(right[j].place())
@@ -141,21 +141,33 @@ fn settled_moves(stretches: [Stretch]) -> Map<Place, Int> {
   moves
 }
 
-// Where one side's rows begin and end, in the plan and in time.
+// Where one statement's rows begin and end, in the plan and in time.
 data Extent { first_step: Int, last_step: Int, first_day: Date, last_day: Date }
 
-// The side takes part in every step but `other`, and has at least one row.
-fn Extent.of(rows: [Row], plan: [Step], other: Step) -> Extent {
-  dates = rows.map(row => row.date())
-  Extent {
-    first_step: plan.find_where(step => step != other) else panic("the side has a row"),
-    last_step: plan.find_last_where(step => step != other) else panic("the side has a row"),
-    first_day: dates.min() else panic("the side has a row"),
-    last_day: dates.max() else panic("the side has a row"),
+// Returns one for each of the side's statements. The side takes part in every step but `other`.
+fn extents_of(rows: [Row], plan: [Step], other: Step) -> List<Extent> {
+  steps = List.filled_by(plan.size, at => at).filter(at => plan[at] != other)
+  var extents = Map<Int, Extent>()
+  for at, row in rows {
+    (step, day) = (steps[at], row.date())
+    for each in row.copies {
+      edit extent = extents.get_or_insert(each.place.statement, Extent {
+        first_step: step,
+        last_step: step,
+        first_day: day,
+        last_day: day,
+      })
+
+      extent.last_step = step
+      extent.first_day = min(extent.first_day, day)
+      extent.last_day = max(extent.last_day, day)
+    }
   }
+
+  extents.values()
 }
 
-// Whether this side should have had the row, going by where the plan puts it and by its date.
+// Whether this statement should have had the row, going by where the plan puts it and by its date.
 fn Extent.surrounds(self, step: Int, row: Row) -> Bool {
   (step > @first_step or row.date() > @first_day) and (step < @last_step or row.date() < @last_day)
 }
