@@ -13,7 +13,13 @@ pub data Question { day: Date, options: List<Way> }
 // It's only used while its question is still the one that would be asked.
 pub data Answer { question: Question, way: Way }
 
-pub data Part { statement: Int, rows: List<Row>, answer: Answer? = none }
+// `period` is its first day and its last, if it prints them.
+pub data Part {
+  statement: Int,
+  rows: List<Row>,
+  answer: Answer? = none,
+  period: (Date, Date)? = none,
+}
 
 // `places` are the rows that may be repeats, or whose signs depend on the answer. Until it's
 // answered, as many rows as possible are kept. `first_pairs` has each option's first shared lines.
@@ -68,7 +74,8 @@ pub fn join(parts: [Part]) -> Joined {
       }
     }
 
-    joined.add(waiting.remove(next_to_join(joined.rows, waiting)))
+    part = waiting.remove(next_to_join(joined.rows, waiting))
+    joined.add(part, is_later: follows_on(part, joined.rows, parts))
   }
 
   joined
@@ -76,7 +83,22 @@ pub fn join(parts: [Part]) -> Joined {
 
 pub fn Joined.open_doubts(self) -> List<Doubt> { @doubts.filter(doubt => not doubt.is_answered) }
 
-fn first_day(part: Part) -> Int { part.rows.map(row => row.date().day_number()).min() else 0 }
+// A late entry is dated before its statement's period, but doesn't make that begin any earlier.
+fn first_day(part: Part) -> Int {
+  earliest = part.rows.map(row => row.date()).min() else return 0
+  max(earliest, part.period?.0 else earliest).day_number()
+}
+
+// Whether the part's printed period comes after that of each statement whose days it reaches into.
+fn follows_on(part: Part, rows: [Row], parts: [Part]) -> Bool {
+  (start, _) = part.period else return false
+  earliest = part.rows.map(row => row.date()).min() else return false
+  reached = rows.filter(row => row.date() >= earliest)
+  parts.all(other => {
+    (other.period is some((_, end)) and end < start)
+      or not reached.any(row => row.is_in(other.statement))
+  })
+}
 
 // Dates can't order the statements that begin on one day, so the one that fits best goes next.
 fn next_to_join(rows: [Row], waiting: [Part]) -> Size {
@@ -86,7 +108,7 @@ fn next_to_join(rows: [Row], waiting: [Part]) -> Size {
   rivals.find_min_by(part => best_overlaps(rows, part.rows)[0].cost) else 0
 }
 
-fn Joined.add(edit self, part: Part) {
+fn Joined.add(edit self, part: Part, is_later: Bool = false) {
   claim every it: Transaction {
     times(@rows, it) == times(old @rows, it) + times(part.rows, it)
   }
@@ -102,7 +124,7 @@ fn Joined.add(edit self, part: Part) {
   var rows = copy part.rows
   match_day_order(@rows, edit rows)
   if rows != part.rows { @aside += set_aside(part.rows, rows) }
-  (overlap, doubt) = choose(best_overlaps(@rows, rows), part)
+  (overlap, doubt) = choose(best_overlaps(@rows, rows, is_later: is_later), part)
   @rows = weave(@rows, rows, overlap.plan)
   @strays += overlap.strays
   if doubt is some(it) { @doubts.push(it) }

@@ -33,7 +33,8 @@ pub data Overlap {
 }
 
 // Returns the ways that fit best and give different tables. Those that share least come first.
-pub fn best_overlaps(left: [Row], right: [Row]) -> List<Overlap> {
+// `is_later` says that the right side's printed period comes after the left's.
+pub fn best_overlaps(left: [Row], right: [Row], is_later: Bool = false) -> List<Overlap> {
   first_day = right.map(row => row.date()).min() else return [Overlap {}]
   if left.is_empty() { return [Overlap {}] }
   first = left.find_where(row => row.date() >= first_day) else left.size
@@ -42,11 +43,17 @@ pub fn best_overlaps(left: [Row], right: [Row]) -> List<Overlap> {
   settled = left[..first].find_last_where(row => not row.after.is_empty()) else 0
   tail = left[settled..]
   mismatches = Mismatches(tail, right)
-  options = cuts(tail, right, first - settled, first_day).flat_map(cut => {
+  var options = cuts(tail, right, first - settled, first_day).flat_map(cut => {
     plans =
       Set.of([align(tail, right, cut, mismatches), align_in_step(tail, right, cut, mismatches)])
     plans.keys().map(plan => overlap_of(tail, right, plan, starts_earlier: cut.right > 0))
   })
+
+  // The first puts one side after the other. Late entries are no reason against that.
+  if is_later {
+    options[0].cost -= options[0].strays.size
+    options[0].strays.clear()
+  }
 
   least = options.map(it => it.cost).min()
 

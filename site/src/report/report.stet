@@ -207,6 +207,7 @@ fn part_of(reading: Reading, workbook: Workbook) -> Part {
     statement: reading.id,
     rows: reading.rows,
     answer: workbook.statement(reading.id)?.overlap,
+    period: reading.printed_period.map(it => (it.from, it.to)),
   }
 }
 
