@@ -21,6 +21,14 @@ test "typing is kept if the editor is left before the pause" {
   expect headline(tab) == "1 of 1 transaction verified"
 }
 
+test "so it is if the page is reloaded before the pause" {
+  tab = page_with([miscopied])
+  tab.click("Edit")
+  tab.type(field, miscopied.replace("8.50", "3.50"))
+  tab.reload()
+  expect headline(tab) == "1 of 1 transaction verified"
+}
+
 test "the table follows the typing, which is undone in one step" {
   tab = page_with([miscopied])
   tab.click("Edit")
