@@ -78,3 +78,21 @@ test "two tabs take turns without losing or undoing each other's work" {
   retype(first, first.value(field).replace("8.50", "3.50"))
   expect headline(second) == "1 of 1 transaction verified"
 }
+
+// Each place where text can be typed.
+table Box | label: Str              | opener: Str {
+  welcome | "Statement text"        | ""
+  another | "Statement text"        | "Add another"
+  editor  | "Text of the statement" | "Edit"
+}
+
+test "whatever field she's typing in, a reload loses none of it" {
+  (box, pause) = (each(Box.all), each(0ms, 250ms))
+  tab = page_with(if box == :welcome { [] } else { [miscopied] })
+  if box != :welcome { tab.click(box.opener) }
+  tab.type(box.label, "3 Mar 2026 BUS 2.00")
+  wait(pause)
+  tab.reload()
+  if box != :welcome { tab.click(box.opener) }
+  expect tab.value(box.label) == "3 Mar 2026 BUS 2.00"
+}
