@@ -48,5 +48,6 @@ view TopBar() {
 
 fn clear_all() {
   state.change(it => it = Workbook {})
+  state.set_draft("")
   toasts.show("Cleared. Undo brings it back until you leave the page.")
 }

@@ -72,6 +72,14 @@ test "the page still works when the browser won't save" {
   expect tab.is_visible("27 of 30 transactions verified")
 }
 
+test "and a statement can still be pasted" {
+  tab = open_tab("/")
+  tab.set_storage_full(true)
+  tab.type("Statement text", week)
+  tab.click("Add statement")
+  expect tab.is_visible("3 of 3 transactions verified")
+}
+
 test "two years of overlapping statements join up" {
   set_time_limit(120s)
   var facts = List<Fact>(), balance = 500_000

@@ -24,11 +24,17 @@ var unsaved: (Int, Text)? = none
 // Another tab's work can't be undone from this one.
 live saved = storage.slot("workbook", Workbook {}, on.outside_change: forget_history())
 
+// What's in the paste form. It's this tab's alone, and goes when the tab is closed.
+live saved_draft = storage.slot("draft", "", area: :session)
+
+pub live draft = @saved_draft.value
 pub live workbook = @saved.value
 pub live report = report_of(@workbook)
 pub live is_typing = @unsaved is not none
 pub live can_undo = @history.can_undo()
 pub live can_redo = @history.can_redo()
+
+pub fn set_draft(text: Text) { @saved_draft.set(text) }
 
 pub fn add_statements(texts: [Text]) {
   now = Clock.now()
@@ -49,6 +55,14 @@ pub action retype(id: Int, text: Text) {
   @unsaved = (id, text)
   await sleep(typing_pause)
   finish_typing()
+}
+
+// The pause never comes if the page is closed, reloaded or put away first.
+task save_on_leaving {
+  loop {
+    await Window.wait_for(["pagehide", "visibilitychange"])
+    finish_typing()
+  }
 }
 
 // A run of typing in one statement is undone in one step.

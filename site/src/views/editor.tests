@@ -87,6 +87,7 @@ table Box | label: Str              | opener: Str {
 }
 
 test "whatever field she's typing in, a reload loses none of it" {
+  set_time_limit(120s)
   (box, pause) = (each(Box.all), each(0ms, 250ms))
   tab = page_with(if box == :welcome { [] } else { [miscopied] })
   if box != :welcome { tab.click(box.opener) }

@@ -4,14 +4,11 @@ import widgets/toasts
 
 import ../state
 
-// It's kept here so that closing the form by accident doesn't lose it.
-var draft = ""
-
 pub view PasteForm(on.add, children: view()) {
   fn submit() {
-    if @draft.is_blank() { return }
-    state.add_statements([@draft])
-    @draft = ""
+    if state.draft.is_blank() { return }
+    state.add_statements([state.draft])
+    state.set_draft("")
     on.add()
   }
 
@@ -31,10 +28,11 @@ pub view PasteForm(on.add, children: view()) {
         placeholder="Select a whole statement, with its heading and balances, and paste it here."
         spellcheck="false"
         autofocus
-        value={edit @draft}
+        value={state.draft}
+        on.input={state.set_draft(value)}
       ></textarea>
       <div class="row">
-        <button class="primary" disabled={@draft.is_blank()}>"Add statement"</button>
+        <button class="primary" disabled={state.draft.is_blank()}>"Add statement"</button>
         <uploads.FileButton accept=".txt,.tsv,text/plain" on.files={open(value)}>
           "Open text files"
         </uploads.FileButton>

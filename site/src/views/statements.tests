@@ -49,6 +49,9 @@ test "a paste that's cancelled is still there next time" {
   expect headline(tab) == "2 of 2 transactions verified"
   tab.click("Add another")
   expect tab.value("Statement text") == online
+  tab.press("escape")
+  tab.click("Clear all")
+  expect not (tab.stored(:session, "draft") else "").contains("BUS")
 }
 
 test "removing a statement takes only its own rows, and can be undone" {
