@@ -39,6 +39,13 @@ test "a chosen year is the first transaction's, and outranks the heading" {
   expect dates(workbook) == "2021-12-30 2022-01-02"
 }
 
+test "the second half of a statement that's split keeps its year" {
+  var workbook = workbook_of(["2 Mar A 1.00\n3 Mar B 1.00", "1 Mar 2026 C 1.00"])
+  workbook.statements[0].first_year = 2022
+  workbook.split_at(Place { statement: 1, line: 2 })
+  expect dates(workbook) == "2022-03-02 2022-03-03 2026-03-01"
+}
+
 const annual = "Statement period 1 Jan 2025 to 31 Dec 2025"
 
 test "a quiet account's dates stay in its printed period, however far apart they are" {
