@@ -46,6 +46,16 @@ test "the second half of a statement that's split keeps its year" {
   expect dates(workbook) == "2022-03-02 2022-03-03 2026-03-01"
 }
 
+type Half = Int where 0 <= it <= 5
+
+test "splitting any statement anywhere changes no date" (years: List<Half>, which: Half, at: Half) {
+  var workbook = workbook_of(years.map(_ => "30 Dec A 1.00\n31 Dec B 1.00\n2 Jan C 1.00"))
+  for index, year in years { workbook.statements[index].first_year = 2015 + 2 * year }
+  before = dates(workbook).split_text(" ").map(it => Text(it)).sorted()
+  workbook.split_at(Place { statement: which, line: at })
+  expect dates(workbook).split_text(" ").map(it => Text(it)).sorted() == before
+}
+
 const annual = "Statement period 1 Jan 2025 to 31 Dec 2025"
 
 test "a quiet account's dates stay in its printed period, however far apart they are" {
