@@ -34,7 +34,7 @@ pub fn name_of(id: Int) -> Text {
 
 // Returns the new statement's id.
 pub fn Workbook.add(edit self, text: Str, today: Date) -> Int {
-  id = 1 + (@statements.map(it => it.id).max() else 0)
+  id = @next_id()
   @statements.push(Statement {
     id,
     text: text.replace("\r\n", "\n").replace("\r", "\n"),
@@ -61,13 +61,19 @@ pub fn Workbook.mark(edit self, places: [Place], pencil: Pencil?) {
   }
 }
 
-// Makes that line and those below it a statement of their own.
+// Makes that line and those below it a statement of their own. It goes next in the list, since a
+// statement with no year takes it from the one before.
 pub fn Workbook.split_at(edit self, place: Place) {
-  whole = copy (@statement(place.statement) else return)
+  at = @statements.find_where(it => it.id == place.statement) else return
+  whole = copy @statements[at]
   lines = whole.text.split_text("\n").map(line => Text(line))
   if not (1 < place.line <= lines.size) { return }
-  _ = @add(lines[place.line - 1..].join("\n"), whole.pasted_on)
-  if edit @statement(place.statement) is some(first) {
-    first.text = lines[..place.line - 1].join("\n")
-  }
+  @statements[at].text = lines[..place.line - 1].join("\n")
+  @statements.insert(at + 1, Statement {
+    id: @next_id(),
+    text: lines[place.line - 1..].join("\n"),
+    pasted_on: whole.pasted_on,
+  })
 }
+
+fn Workbook.next_id(self) -> Int { 1 + (@statements.map(it => it.id).max() else 0) }

@@ -130,7 +130,7 @@ fn set_direction(id: Int, is_newest_first: Bool) {
 
 fn split(place: Place) {
   state.change(it => it.split_at(place))
-  focus.show_statement(state.workbook.statements.last()?.id)
+  focus.show_statement(state.workbook.statements.map(it => it.id).max())
 }
 
 fn lines(places: [Place]) -> Text {
