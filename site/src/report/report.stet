@@ -63,8 +63,11 @@ pub type Report {
   // No row is called verified while the page is asking what kind of account it is.
   claim if @findings.any(it => it.asks_account()) { @entries.all(it => it.status is not :verified) }
   // Nor while it's asking which number is the month, or for a year that could reorder statements.
-  claim if @findings.any(it => it.could_redate(@readings.list.size)) {
-    @entries.all(it => it.status is not :verified)
+  claim every finding in @findings {
+    if finding.remedies.has(:choose_date_order)
+        or (@readings.list.size > 1 and finding.remedies.any(it => it is :choose_year(_, _))) {
+      @entries.all(it => it.status is not :verified)
+    }
   }
   // Nor is a row that an open question is about: its overlap, its direction, or its disputed sign.
   claim every entry in @entries {
