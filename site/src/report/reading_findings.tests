@@ -14,6 +14,14 @@ expect after_opening("04/04/26 CAFE 3.50 96.50") == []
 expect after_opening("30 Feb 2026 CAFE 3.50 96.50") == ["warning: 1 date looks wrong at A2"]
 expect outline(["Dear customer"]) == ["warning: No transactions were found in statement A at A1"]
 
+test "the page asks which number is the month if only the heading depends on it" {
+  text = "04/05/2026 to 05/04/2026\nOpening balance 100.00\nApr 25 CAFE 3.50 96.50"
+  expect outline([text]) == ["question: Is 03/04 the 3rd of April, or March the 4th? at A1"]
+
+  // Here the year is the same either way.
+  expect outline([text.replace("04/05/2026 to 05/04", "01/04/2026 to 01/05")]) == []
+}
+
 test "a date that's far out of order is pointed out" {
   lines = "2 Mar 2026 A 1.00\n3 Mar 2026 B 1.00\n4 Mar 2025 C 1.00\n5 Mar 2026 D 1.00 96.00"
   expect after_opening(lines) == ["warning: 1 date looks wrong at A4"]
