@@ -1,5 +1,6 @@
 import ../helpers { workbook_of }
 import ../report/printer { Fact, Habits, print }
+import ../report/wording
 
 fn dates(workbook: Workbook) -> Text {
   read_all(workbook).list.flat_map(it => it.rows).map(row => "{row.date()}").join(" ")
@@ -88,6 +89,32 @@ test "whatever days of a year a statement has, its printed period gives them bac
 
   workbook = Workbook { ..workbook_of([print(facts, habits)]), date_order: :month_first }
   expect dates(workbook) == facts.map(it => "{it.date}").join(" ")
+}
+
+type Within = Int where 0 <= it <= 27
+type Small = Int where 1 <= it <= 12
+
+test "a period that's all numbers gives the true year, or else the page asks" (
+  month: Small,
+  first_day: Small,
+  offset: Within,
+  order: DateOrder,
+) {
+  from = Date.of(2025, month, first_day) else panic("it's a date")
+  to = from.plus_months(1) else panic("in range")
+  date = from.plus_days(offset) else panic("in range")
+  period = [from, to].map(it => {
+    if order == :day_first {
+      "{it.day}/{it.month}/{it.year}"
+    } else {
+      "{it.month}/{it.day}/{it.year}"
+    }
+  })
+
+  row = "{date.day} {wording.month(date)} CAFE 3.50"
+  var workbook = workbook_of(["{period.join(" to ")}\n{row}"])
+  if read_all(workbook).swappable is not none { workbook.date_order = order }
+  expect dates(workbook) == "{date}"
 }
 
 test "one statement's dates show the order for another's" {
