@@ -110,7 +110,18 @@ fn Sheet.row_dates(self) -> List<PrintedDate> { drafts_of(@items).map(draft => d
 fn Sheet.dates(self) -> List<PrintedDate> { @row_dates() + dates_in(@heading) }
 
 fn Sheet.swappable(self) -> Place? {
-  @place(try drafts_of(@items).first_where(draft => draft.date.could_swap())?.line)
+  if drafts_of(@items).first_where(draft => draft.date.could_swap()) is some(draft) {
+    return @place(draft.line)
+  }
+
+  // The heading's dates only matter if they supply other years.
+  if not dates_in(@heading).any(date => date.could_swap()) { return none }
+  (day_first, month_first) = (@undated(:day_first), @undated(:month_first))
+  if date_all([day_first]) == date_all([month_first]) {
+    none
+  } else {
+    @place(try day_first.clue?.line)
+  }
 }
 
 fn Sheet.place(self, line: Int) -> Place { Place { statement: @statement.id, line } }
