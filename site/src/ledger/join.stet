@@ -74,8 +74,9 @@ pub fn join(parts: [Part]) -> Joined {
       }
     }
 
-    part = waiting.remove(next_to_join(joined.rows, waiting))
-    joined.add(part, is_later: follows_on(part, joined.rows, parts))
+    next = next_to_join(joined.rows, waiting)
+    is_later = follows_on(waiting[next], joined.rows, parts)
+    joined.add(waiting.remove(next), is_later: is_later)
   }
 
   joined

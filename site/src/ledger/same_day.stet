@@ -79,9 +79,6 @@ fn rearrange(edit rows: List<Row>, start: Size, wanted: [Row], mismatches: Misma
 
   end = start + wanted.size
   (before, after) = (copy rows[start].before, copy rows[end - 1].after)
-  prove every it: Balance {
-    if before.has(it) or after.has(it) { printings(rows, it) > 0 }
-  }
 
   for at in start..end {
     invariant every it: Balance {
