@@ -75,6 +75,12 @@ pub fn join(parts: [Part]) -> Joined {
     }
 
     next = next_to_join(joined.rows, waiting)
+
+    // The next part has no balance that the waiting ones don't.
+    prove every it: Balance {
+      printings(waiting[next].rows, it) <= waiting.sum(part => printings(part.rows, it))
+    }
+
     is_later = follows_on(waiting[next], joined.rows, parts)
     joined.add(waiting.remove(next), is_later: is_later)
   }
