@@ -4,7 +4,7 @@ import time { Date }
 
 import ./ledger/join { Answer }
 import ./ledger/row { Place }
-import ./reading/account { Account }
+import ./reading/account { Account, MinusMeaning }
 import ./reading/pencil { Pencil, with_marks }
 import ./reading/printed_date { DateOrder }
 
@@ -16,6 +16,7 @@ pub data Statement {
   first_year: time.Year? = none,
   is_newest_first: Bool? = none,
   overlap: Answer? = none,
+  minus: MinusMeaning? = none,
 }
 
 pub data Workbook {
@@ -62,7 +63,7 @@ pub fn Workbook.mark(edit self, places: [Place], pencil: Pencil?) {
 }
 
 // Makes that line and those below it a statement of their own. It goes next in the list, since a
-// statement with no year takes it from the one before.
+// statement with no year takes it from the one before. Its figures mean what they did.
 pub fn Workbook.split_at(edit self, place: Place) {
   at = @statements.find_where(it => it.id == place.statement) else return
   whole = copy @statements[at]
@@ -73,6 +74,7 @@ pub fn Workbook.split_at(edit self, place: Place) {
     id: @next_id(),
     text: lines[place.line - 1..].join("\n"),
     pasted_on: whole.pasted_on,
+    minus: whole.minus,
   })
 }
 

@@ -1,11 +1,22 @@
 // What a figure's marker means. A card's statement prints what's owed, so its signs are reversed.
 import ../ledger/row { Direction, Sign }
 import ./figure { Figure, Marker }
-import ./gather { Draft }
+import ./gather { Draft, Item, balances_of, drafts_of }
 import ./line { Line }
 import ./phrases { plain }
 
 pub type Account = bank | card
+
+// What a minus means on a card's statement.
+pub type MinusMeaning = payment | spending
+
+// How one statement marks its figures.
+pub type Notation =
+  | bank
+  // A card's, on which a minus is a payment.
+  | card
+  // A card's, on which a minus is spending. If its balances are signed, a plain one is in credit.
+  | spending(has_signed_balances: Bool)
 
 // A bank account's statement can have these words too, so they're only a reason to ask.
 pub fn has_card_wording(line: Line) -> Bool {
@@ -13,12 +24,27 @@ pub fn has_card_wording(line: Line) -> Bool {
   ["credit limit", "minimum payment", "card statement"].any(it => phrase.contains(it))
 }
 
+pub fn notation_of(items: [Item], account: Account, minus: MinusMeaning?) -> Notation {
+  if account == :bank { return :bank }
+  if minus != :spending { return :card }
+  :spending(has_signed_balances: balances_of(items).any(it => it.figure.marker == :minus))
+}
+
+// Returns the first line with a minus, unless they're few enough to be a card's payments.
+pub fn doubtful_minus(items: [Item]) -> Int? {
+  drafts = drafts_of(items)
+  amounts = drafts.filter(it => it.amount.marker == :minus).map(it => it.line)
+  balances = balances_of(items).filter(it => it.figure.marker == :minus).map(it => it.line)
+  if balances.is_empty() and 2 * amounts.size <= drafts.size { return none }
+  (amounts + balances).min()
+}
+
 // Returns what the account held, which is negative if money was owed.
-pub fn Account.held(self, balance: Figure) -> Int {
+pub fn Notation.held(self, balance: Figure) -> Int {
   if is_owed(self, balance.marker) { -balance.cents } else { balance.cents }
 }
 
-pub fn Account.sign_of(self, draft: Draft) -> Sign {
+pub fn Notation.sign_of(self, draft: Draft) -> Sign {
   if direction_of(self, draft.amount.marker) is some(printed) { return :printed(printed) }
   match draft.pencil {
     some(:money_in) => :answered(:money_in)
@@ -27,21 +53,21 @@ pub fn Account.sign_of(self, draft: Draft) -> Sign {
   }
 }
 
-table is_owed(account: Account, marker: Marker) -> Bool {
-  _     | :debit  => true
-  _     | :credit => false
-  :bank | :minus  => true
-  :bank | _       => false
-  :card | :minus  => false
-  :card | _       => true
+table is_owed(notation: Notation, marker: Marker) -> Bool {
+  _                        | :debit  => true
+  _                        | :credit => false
+  :card                    | :minus  => false
+  _                        | :minus  => true
+  :bank or :spending(true) | _       => false
+  _                        | _       => true
 }
 
 // Card issuers disagree about what a plus means, so that's left to the balances.
-table direction_of(account: Account, marker: Marker) -> Direction? {
+table direction_of(notation: Notation, marker: Marker) -> Direction? {
   _     | :debit  => :money_out
   _     | :credit => :money_in
-  :bank | :minus  => :money_out
-  :bank | :plus   => :money_in
   :card | :minus  => :money_in
+  _     | :minus  => :money_out
+  :bank | :plus   => :money_in
   _     | _       => none
 }

@@ -80,6 +80,14 @@ pub fn drafts_of(items: [Item]) -> List<Draft> {
   items.filter_map(item => if item is :transaction(draft) { some(draft) } else { none })
 }
 
+// Those on lines of their own, and those beside an amount.
+pub fn balances_of(items: [Item]) -> List<PrintedBalance> {
+  items.filter_map(item => match item {
+    :balance(balance) => some(balance)
+    :transaction(draft) => draft.balance
+  })
+}
+
 fn Gatherer.read(edit self, line: Line, kind: Kind, is_heading: Bool = false) {
   label = if kind == :blank { @label } else { @label.take() }
   match kind {

@@ -1,5 +1,5 @@
 // Puts a statement's items in the order that they happened in.
-import ./account { Account }
+import ./account { Notation }
 import ./gather { Draft, Item, PrintedBalance, drafts_of }
 import ./phrases { Label }
 import ./printed_date { DateOrder, DayOfYear, PrintedDate }
@@ -115,7 +115,7 @@ fn running_balance(item: Item?) -> PrintedBalance? {
 fn followers(drafts: [Draft], items: [Item]) -> Int {
   var count = 0, previous = labeled(items, :opening)
   for draft in drafts {
-    balance = draft.balance.map(it => Account.bank.held(it.figure))
+    balance = draft.balance.map(it => Notation.bank.held(it.figure))
     if previous is some(before)
         and balance is some(after)
         and (after - before).abs() == draft.amount.cents {
@@ -143,7 +143,7 @@ fn vote_of_only_balance(drafts: [Draft]) -> Int {
 fn labeled(items: [Item], label: Label) -> Int? {
   for item in items {
     if item is :balance(balance) and balance.label == label {
-      return Account.bank.held(balance.figure)
+      return Notation.bank.held(balance.figure)
     }
   }
 

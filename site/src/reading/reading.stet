@@ -3,7 +3,7 @@ import time { Date }
 
 import ../ledger/row { Balance, Place, Row, Transaction }
 import ../workbook { Statement, Workbook }
-import ./account { Account, has_card_wording }
+import ./account { Account, Notation, doubtful_minus, has_card_wording, notation_of }
 import ./dating { Dated, Undated, YearSource, date_all }
 import ./gather { Item, Role, drafts_of, gather }
 import ./heading { clue_in, dates_in }
@@ -28,6 +28,9 @@ pub data Reading {
   is_newest_first: Bool?,
   // The lines whose dates don't exist, such as the 30th of February.
   impossible_dates: List<Int>,
+  notation: Notation,
+  // Its first minus, if the customer has yet to say what that means.
+  open_minus: Place? = none,
 }
 
 // `swappable` is a line whose date could be read either way, if nothing settles which.
@@ -77,7 +80,11 @@ pub fn read_all(workbook: Workbook) -> Readings {
 
   undated = sheets.map(sheet => sheet.undated(shown_order(sheet.dates()) else date_order))
   dated = date_all(undated)
-  list = List.filled_by(sheets.size, at => sheets[at].reading(undated[at], dated[at], account))
+  list = List.filled_by(sheets.size, at => Reading {
+    ..sheets[at].reading(undated[at], dated[at], account),
+    open_minus: if workbook.account == :card { sheets[at].open_minus() } else { none },
+  })
+
   swappable = if known_order is none {
     sheets.filter_map(it => it.swappable()).first()
   } else {
@@ -104,6 +111,10 @@ fn sheet_of(statement: Statement) -> Sheet {
 
 // Only the lines outside the transactions count, since a bank account pays off cards too.
 fn Sheet.card_wording(self) -> Place? { @place(try @heading.first_where(has_card_wording)?.number) }
+
+fn Sheet.open_minus(self) -> Place? {
+  if @statement.minus is none { @place(try doubtful_minus(@items)) } else { none }
+}
 
 fn Sheet.row_dates(self) -> List<PrintedDate> { drafts_of(@items).map(draft => draft.date) }
 
@@ -146,7 +157,8 @@ fn Sheet.reading(self, undated: Undated, dated: Dated, account: Account) -> Read
     if dated.dates[at].day != undated.days[at].day { impossible_dates.push(draft.line) }
   }
 
-  (rows, loose_balances) = @rows(items, dated.dates, account)
+  notation = notation_of(items, account, @statement.minus)
+  (rows, loose_balances) = @rows(items, dated.dates, notation)
   Reading {
     id: @statement.id,
     lines: @lines,
@@ -158,12 +170,18 @@ fn Sheet.reading(self, undated: Undated, dated: Dated, account: Account) -> Read
     years_supplied: undated.days.count(day => day.year is none),
     is_newest_first: undated.is_reversed,
     impossible_dates,
+    notation,
   }
 }
 
 // A balance on a line of its own goes with the row above it, or with the first if there's none.
 // Returns the rows, and the balances that found no row.
-fn Sheet.rows(self, items: [Item], dates: [Date], account: Account) -> (List<Row>, List<Balance>) {
+fn Sheet.rows(
+  self,
+  items: [Item],
+  dates: [Date],
+  notation: Notation,
+) -> (List<Row>, List<Balance>) {
   var rows = List<Row>(), leading = List<Balance>()
   for item in items {
     printed = match item {
@@ -174,7 +192,7 @@ fn Sheet.rows(self, items: [Item], dates: [Date], account: Account) -> (List<Row
           date: dates[rows.size],
           description: draft.description,
           amount: draft.amount.cents,
-          sign: account.sign_of(draft),
+          sign: notation.sign_of(draft),
         }
 
         rows.push(Row(transaction, before: replace(edit leading, [])))
@@ -183,7 +201,7 @@ fn Sheet.rows(self, items: [Item], dates: [Date], account: Account) -> (List<Row
     }
 
     found = printed else continue
-    balance = Balance { cents: account.held(found.figure), place: @place(found.line) }
+    balance = Balance { cents: notation.held(found.figure), place: @place(found.line) }
     if edit rows.last() is some(row) { row.after.push(balance) } else { leading.push(balance) }
   }
 

@@ -17,6 +17,7 @@ pub type Remedy =
   | settle_dispute(List<Place>)
   | choose_overlap(Doubt)
   | choose_account
+  | choose_minus(statement: Int)
   | choose_date_order
   | choose_direction(statement: Int)
   | choose_year(statement: Int, year: Int)
@@ -40,6 +41,9 @@ pub fn Finding.pinned(self) -> List<Place> {
 }
 
 pub fn Finding.asks_account(self) -> Bool { @remedies.any(remedy => remedy is :choose_account) }
+
+// Whether it asks what a statement's minus means.
+pub fn Finding.asks_meaning(self) -> Bool { @remedies.any(remedy => remedy is :choose_minus(_)) }
 
 // Whether it's a question, with buttons for which way the amount on that line went.
 pub spec fn Finding.asks_sign(self, place: Place) -> Bool {
@@ -71,7 +75,9 @@ pub spec fn Finding.is_about(self, place: Place) -> Bool {
 }
 
 // Whether it's one of the questions that keep rows from being verified, though they add up.
-pub spec fn Finding.holds_back(self) -> Bool { @asks_account() or @asks_about_rows() }
+pub spec fn Finding.holds_back(self) -> Bool {
+  @asks_account() or @asks_meaning() or @asks_about_rows()
+}
 
 // Whether it's a question about dates whose answer could reorder the rows of that many statements.
 pub fn Finding.could_redate(self, statements: Int) -> Bool {

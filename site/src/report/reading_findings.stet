@@ -43,6 +43,7 @@ pub fn reading_findings(readings: Readings) -> List<Finding> {
     }
 
     found = [
+      minus_question(reading),
       year_question(reading),
       direction_question(reading),
       emptiness(reading),
@@ -91,6 +92,16 @@ fn date_order_question(place: Place) -> Finding {
     detail: "Every date here could be read either way round.",
     places: [place],
     remedies: [:choose_date_order],
+  }
+}
+
+fn minus_question(reading: Reading) -> Finding? {
+  Finding {
+    kind: :question,
+    title: "What does a minus mean on statement {name_of(reading.id)}?",
+    detail: "Some cards put a minus on payments, and others on spending and on what’s owed. It’s read as a payment for now, and your answer may reverse the amounts.",
+    places: [try reading.open_minus],
+    remedies: [:choose_minus(reading.id)],
   }
 }
 

@@ -62,6 +62,10 @@ pub type Report {
   }
   // No row is called verified while the page is asking what kind of account it is.
   claim if @findings.any(it => it.asks_account()) { @entries.all(it => it.status is not :verified) }
+  // Nor while it's asking what a minus means, on any statement.
+  claim if @findings.any(it => it.remedies.any(remedy => remedy is :choose_minus(_))) {
+    @entries.all(it => it.status is not :verified)
+  }
   // Nor while it's asking which number is the month, or for a year that could reorder statements.
   claim every finding in @findings {
     if finding.remedies.has(:choose_date_order)
@@ -143,7 +147,9 @@ pub fn report_of(workbook: Workbook) -> Report {
   add_notes(edit entries, findings)
 
   // Such an answer may reverse any sign. This comes last, since the findings go by what adds up.
-  if findings.any(it => it.asks_account() or it.could_redate(readings.list.size)) {
+  if findings.any(
+    it => it.asks_account() or it.asks_meaning() or it.could_redate(readings.list.size)
+  ) {
     entries = entries.map(it => it.unverified())
   }
 

@@ -2,7 +2,7 @@
 import csv
 import test_tabs { BrowserTab, css }
 
-import ./helpers { findings, headline, page_with, totals }
+import ./helpers { findings, headline, last_balance, page_with, pins, totals }
 
 with test_tabs
 
@@ -27,10 +27,6 @@ const april = """
   4 Apr RENT 80.00 1,337.00
   Closing balance 1,337.00
   """
-
-fn pins(tab: BrowserTab) -> List<Text> { tab.texts(css(".finding .line-link")) }
-
-fn last_balance(tab: BrowserTab) -> Text? { tab.texts(css("tbody .balance")).last() }
 
 // Returns the rows' statuses, which have to be the same in the table, the copy and the download.
 fn statuses(tab: BrowserTab) -> List<Text> {

@@ -23,6 +23,10 @@ pub fn headline(tab: BrowserTab) -> Text { tab.texts(css(".summary h2")).join(""
 
 pub fn findings(tab: BrowserTab) -> List<Text> { tab.texts(css(".finding h3")) }
 
+pub fn pins(tab: BrowserTab) -> List<Text> { tab.texts(css(".finding .line-link")) }
+
+pub fn last_balance(tab: BrowserTab) -> Text? { tab.texts(css("tbody .balance")).last() }
+
 pub fn totals(tab: BrowserTab) -> List<Text> { tab.texts(css(".stats dd")) }
 
 pub fn dates(tab: BrowserTab) -> List<Text> { tab.texts(css("tbody time")) }

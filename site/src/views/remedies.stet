@@ -27,6 +27,14 @@ pub view RemedyButtons(remedy: Remedy) {
           "It’s a bank account"
         </button>
       }
+      :choose_minus(id) => {
+        <button class="small" on.click={state.change_statement(id, it => it.minus = :payment)}>
+          "A payment"
+        </button>
+        <button class="small" on.click={state.change_statement(id, it => it.minus = :spending)}>
+          "Spending"
+        </button>
+      }
       :choose_date_order => {
         <button class="small" on.click={state.change(it => it.date_order = :day_first)}>
           "3 April"

@@ -2,7 +2,7 @@
 import icons { Icon }
 import widgets/menus
 
-import ../reading/account { Account }
+import ../reading/account { Notation }
 import ../reading/dating { YearSource }
 import ../reading/reading { Reading }
 import ../state
@@ -23,9 +23,10 @@ pub view Settings(reading: Reading) {
       if state.workbook.statement(reading.id) is some(statement) {
         <YearField reading={reading} statement={statement}/>
         <OrderField reading={reading} statement={statement}/>
+        if reading.notation != :bank { <MinusField statement={statement}/> }
       }
       <hr/>
-      <AccountFields/>
+      <AccountFields notation={reading.notation}/>
     </div>
   </menus.Popover>
 }
@@ -75,7 +76,23 @@ view OrderField(reading: Reading, statement: Statement) {
   }
 }
 
-view AccountFields() {
+view MinusField(statement: Statement) {
+  <label>
+    "A minus means"
+    <select
+      aria-label="A minus means"
+      value={statement.minus}
+      on.change={state.change_statement(statement.id, it => it.minus = value)}
+    >
+      <option value="">"Work it out"</option>
+      <option value="payment">"A payment"</option>
+      <option value="spending">"Spending"</option>
+    </select>
+    <small>"It’s read as a payment unless you say otherwise."</small>
+  </label>
+}
+
+view AccountFields(notation: Notation) {
   <label>
     "All statements are for"
     <select
@@ -87,7 +104,7 @@ view AccountFields() {
       <option value="bank">"A bank account"</option>
       <option value="card">"A credit card"</option>
     </select>
-    <small>{meaning_of_balance(state.report.readings.account)}</small>
+    <small>{meaning_of_balance(notation)}</small>
   </label>
   <label>
     "03/04 means"
@@ -114,7 +131,8 @@ fn year_origin(source: YearSource) -> Text {
   }
 }
 
-table meaning_of_balance(account: Account) -> Str {
-  :bank => "A printed balance is read as what you have."
-  :card => "A printed balance is read as what you owe."
+table meaning_of_balance(notation: Notation) -> Str {
+  :bank           => "A printed balance is read as what you have."
+  :spending(true) => "A balance with a minus is read as what you owe."
+  else            => "A printed balance is read as what you owe."
 }

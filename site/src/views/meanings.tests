@@ -1,0 +1,61 @@
+// The questions about what a statement's marks mean, as the page asks and keeps them.
+import test_tabs { BrowserTab }
+
+import ./helpers { findings, headline, last_balance, page_with, pins, totals }
+
+with test_tabs
+
+const website = """
+  Previous balance -100.00
+  13 Mar 2026 CAFE -3.00 -103.00
+  14 Mar 2026 PAYMENT 50.00 -53.00
+  """
+
+fn card_page_with(texts: [Text]) -> BrowserTab {
+  tab = page_with(texts)
+  tab.click("How it’s read")
+  tab.type("All statements are for", "A credit card")
+  tab.press("escape")
+  tab
+}
+
+test "what a card's minus means is asked, kept, and can be undone or changed" {
+  tab = card_page_with([website])
+  expect findings(tab) == ["What does a minus mean on statement A?"] and pins(tab) == ["A1"]
+  expect headline(tab) == "0 of 2 transactions verified"
+
+  tab.click("A payment")
+  expect headline(tab) == "2 of 2 transactions verified" and totals(tab) == ["3.00", "50.00"]
+  tab.click("Undo")
+  expect headline(tab) == "0 of 2 transactions verified"
+
+  tab.click("Spending")
+  tab.reload()
+  expect findings(tab) == [] and headline(tab) == "2 of 2 transactions verified"
+  expect totals(tab) == ["50.00", "3.00"] and last_balance(tab) == "−53.00"
+
+  tab.click("How it’s read")
+  expect tab.is_visible("A balance with a minus is read as what you owe.")
+  tab.type("A minus means", "A payment")
+  expect findings(tab) == [] and headline(tab) == "2 of 2 transactions verified"
+  expect totals(tab) == ["3.00", "50.00"] and last_balance(tab) == "53.00"
+
+  tab.type("All statements are for", "A bank account")
+  expect findings(tab) == [] and totals(tab) == ["50.00", "3.00"]
+  expect not tab.is_visible("A minus means")
+}
+
+test "each statement's minus has its own answer, and every row waits for them all" {
+  paper = "Previous balance 53.00\n20 Mar 2026 PAYMENT -60.00 -7.00"
+  tab = card_page_with([website])
+  tab.click("Spending")
+  tab.click("Add another")
+  tab.type("Statement text", paper)
+  tab.click("Add statement")
+  expect findings(tab) == ["What does a minus mean on statement B?"] and pins(tab) == ["B2"]
+  expect headline(tab) == "0 of 3 transactions verified"
+
+  tab.click("A payment")
+  expect findings(tab) == [] and headline(tab) == "3 of 3 transactions verified"
+  expect totals(tab) == ["110.00", "3.00"] and last_balance(tab) == "7.00"
+}
