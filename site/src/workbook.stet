@@ -5,6 +5,7 @@ import time { Date }
 import ./ledger/join { Answer }
 import ./ledger/row { Place }
 import ./reading/account { Account, MinusMeaning }
+import ./reading/dashes { DashMeaning }
 import ./reading/pencil { Pencil, with_marks }
 import ./reading/printed_date { DateOrder }
 
@@ -17,6 +18,7 @@ pub data Statement {
   is_newest_first: Bool? = none,
   overlap: Answer? = none,
   minus: MinusMeaning? = none,
+  dash: DashMeaning? = none,
 }
 
 pub data Workbook {
@@ -75,6 +77,7 @@ pub fn Workbook.split_at(edit self, place: Place) {
     text: lines[place.line - 1..].join("\n"),
     pasted_on: whole.pasted_on,
     minus: whole.minus,
+    dash: whole.dash,
   })
 }
 

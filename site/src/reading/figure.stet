@@ -5,7 +5,8 @@ import ./phrases { currency_codes }
 // What a figure has in place of a sign. Its meaning depends on the kind of account.
 pub type Marker = plain | minus | plus | credit | debit
 
-pub data Figure { text: Text, cents: Cents, marker: Marker = :plain }
+// `dash` is one that stands by itself just before the figure. It isn't part of `text`.
+pub data Figure { text: Text, cents: Cents, marker: Marker = :plain, dash: Text? = none }
 
 // The longer symbols come first, so that the $ isn't taken out of them.
 const symbols: List<Text> = ["US$", "NZ$", "A$", "C$", "R$", "$", "£", "€", "¥", "₹"]
@@ -25,8 +26,14 @@ pub table read_marker(word: Str) -> Marker? {
   else                                => none
 }
 
-// Whether the word is a currency symbol, or the dash that stands for an empty column.
-pub fn is_filler(word: Str) -> Bool { word is "-" | "–" | "—" | "|" or symbols.has(word) }
+// Whether the word is a currency symbol, a column's rule, or a dash that may be an empty column.
+pub fn is_filler(word: Str) -> Bool {
+  could_be_empty_column(word) or word == "|" or is_symbol(word)
+}
+
+pub fn is_symbol(word: Str) -> Bool { symbols.has(word) }
+
+pub fn could_be_empty_column(word: Str) -> Bool { word is "-" | "–" | "—" }
 
 pub fn is_dash(word: Str) -> Bool { word is "-" | "–" | "−" }
 
@@ -35,6 +42,10 @@ pub fn is_dash(word: Str) -> Bool { word is "-" | "–" | "−" }
 pub fn is_leading_minus(word: Str) -> Bool {
   code = currency_codes.first_where(it => word.contains(it)) else ""
   not is_filler(word) and is_dash(without_symbols(word).trim_prefix(code).trim_suffix(code))
+}
+
+pub fn as_negative(figure: Figure, text: Text) -> Figure {
+  if figure.marker == :plain { Figure { ..figure, text, marker: :minus } } else { figure }
 }
 
 fn without_symbols(word: Str) -> Text {

@@ -1,7 +1,7 @@
 // Takes one line apart into a date, some words, and the figures at its end.
-import ./figure { Figure, is_dash, is_filler, is_leading_minus, read_figure, read_marker }
+import ./figure { Figure, as_negative, could_be_empty_column, is_dash, is_filler, is_leading_minus, is_symbol, read_figure, read_marker }
 import ./pencil { Pencil, split_mark }
-import ./phrases { Label }
+import ./phrases { Label, currency_codes }
 import ./printed_date { LooseYears, PrintedDate, read_date }
 
 // The habits of one statement. Each would misread a statement that doesn't have it.
@@ -140,6 +140,7 @@ fn take_figure(edit words: List<Text>, style: Style) -> Figure? {
   }
 
   figure = Figure { ..figure, text: figure.text + marker_text, marker: marker else figure.marker }
+  figure.dash = dash_at_end(words[..end])
   end = without_filler(words[..end], style)
   if words[..end].last() is some(word) and is_leading_minus(word) {
     figure = as_negative(figure, word + figure.text)
@@ -150,8 +151,10 @@ fn take_figure(edit words: List<Text>, style: Style) -> Figure? {
   figure
 }
 
-fn as_negative(figure: Figure, text: Text) -> Figure {
-  if figure.marker == :plain { Figure { ..figure, text, marker: :minus } } else { figure }
+// Returns the dash that the words end with, but for a currency.
+fn dash_at_end(words: [Text]) -> Text? {
+  word = try words.last_where(it => not is_symbol(it) and not currency_codes.has(it))
+  if could_be_empty_column(word) { word } else { none }
 }
 
 // Returns how many words are left without the filler at their end.

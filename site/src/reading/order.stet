@@ -88,7 +88,7 @@ fn rank(item: Item) -> Int {
 }
 
 fn reads_the_same_backward(drafts: [Draft]) -> Bool {
-  printed = drafts.map(draft => (draft.description, draft.amount, draft.balance?.figure))
+  printed = drafts.map(draft => (draft.description, draft.amount.text, draft.balance?.figure.text))
   printed == printed.reversed()
 }
 

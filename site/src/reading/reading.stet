@@ -2,8 +2,10 @@
 import time { Date }
 
 import ../ledger/row { Balance, Place, Row, Transaction }
+import ../ledger/stretch { stretches_of }
 import ../workbook { Statement, Workbook }
 import ./account { Account, Notation, doubtful_minus, has_card_wording, notation_of }
+import ./dashes { DashMeaning, first_dash, with_dashes_as }
 import ./dating { Dated, Undated, YearSource, date_all }
 import ./gather { Item, Role, drafts_of, gather }
 import ./heading { clue_in, dates_in }
@@ -31,6 +33,10 @@ pub data Reading {
   notation: Notation,
   // Its first minus, if the customer has yet to say what that means.
   open_minus: Place? = none,
+  // What a dash before a balance is read as. It's none if there's no such dash.
+  dash: DashMeaning?,
+  // Its first such dash, if neither the customer nor the balances have said what that means.
+  open_dash: Place?,
 }
 
 // `swappable` is a line whose date could be read either way, if nothing settles which.
@@ -50,6 +56,8 @@ data Sheet {
   roles: List<Role>,
   items: List<Item>,
   heading: List<Line>,
+  dash: DashMeaning? = none,
+  open_dash: Place? = none,
 }
 
 // Whether it can't be told which way the statement with that id runs.
@@ -67,18 +75,19 @@ pub fn read_all(workbook: Workbook) -> Readings {
       }
   }
 
-  sheets = workbook.statements.map(sheet_of)
+  printed = workbook.statements.map(sheet_of)
   card_wording = if workbook.account is none {
-    sheets.filter_map(it => it.card_wording()).first()
+    printed.filter_map(it => it.card_wording()).first()
   } else {
     none
   }
 
   account = workbook.account else (if card_wording is none { :bank } else { :card })
-  known_order = workbook.date_order else shown_order(sheets.flat_map(sheet => sheet.dates()))
-  date_order = known_order else likelier_order(sheets.flat_map(sheet => sheet.row_dates()))
+  known_order = workbook.date_order else shown_order(printed.flat_map(sheet => sheet.dates()))
+  date_order = known_order else likelier_order(printed.flat_map(sheet => sheet.row_dates()))
 
-  undated = sheets.map(sheet => sheet.undated(shown_order(sheet.dates()) else date_order))
+  sheets = printed.map(sheet => sheet.with_dashes_read(date_order, account))
+  undated = sheets.map(sheet => sheet.undated(sheet.order(date_order)))
   dated = date_all(undated)
   list = List.filled_by(sheets.size, at => Reading {
     ..sheets[at].reading(undated[at], dated[at], account),
@@ -101,6 +110,11 @@ pub fn Reading.period(self) -> Period? {
   Period { from: try dates.min(), to: try dates.max() }
 }
 
+fn Reading.has_difference(self) -> Bool {
+  stretches_of(@rows).any(it => it.verdict == :differs)
+    or @loose_balances.any(it => it.cents != @loose_balances[0].cents)
+}
+
 fn sheet_of(statement: Statement) -> Sheet {
   lines = read_lines(statement.text)
   gathered = gather(lines)
@@ -112,6 +126,32 @@ fn sheet_of(statement: Statement) -> Sheet {
 // Only the lines outside the transactions count, since a bank account pays off cards too.
 fn Sheet.card_wording(self) -> Place? { @place(try @heading.first_where(has_card_wording)?.number) }
 
+// Goes by the customer's answer, or else by the only meaning that the sheet's balances allow.
+fn Sheet.with_dashes_read(self, usual: DateOrder, account: Account) -> Sheet {
+  line = first_dash(@items) else return self
+  if @statement.dash is some(said) { return @with_dashes(said) }
+  fitting = DashMeaning.all.filter(it => @with_dashes(it).could_add_up(@order(usual), account))
+  if fitting is [only] { return @with_dashes(only) }
+  Sheet { ..@with_dashes(:empty_column), open_dash: @place(line) }
+}
+
+fn Sheet.with_dashes(self, meaning: DashMeaning) -> Sheet {
+  Sheet { ..self, items: with_dashes_as(meaning, @items), dash: meaning }
+}
+
+// Whether there's no difference between its own balances, in some direction that it may run.
+fn Sheet.could_add_up(self, order: DateOrder, account: Account) -> Bool {
+  var undated = @undated(order)
+  dated = date_all([undated])[0]
+  directions: List<Bool> = if undated.is_reversed is some(known) { [known] } else { [false, true] }
+  for is_reversed in directions {
+    undated.is_reversed = is_reversed
+    if not @reading(undated, dated, account).has_difference() { return true }
+  }
+
+  false
+}
+
 fn Sheet.open_minus(self) -> Place? {
   if @statement.minus is none { @place(try doubtful_minus(@items)) } else { none }
 }
@@ -119,6 +159,8 @@ fn Sheet.open_minus(self) -> Place? {
 fn Sheet.row_dates(self) -> List<PrintedDate> { drafts_of(@items).map(draft => draft.date) }
 
 fn Sheet.dates(self) -> List<PrintedDate> { @row_dates() + dates_in(@heading) }
+
+fn Sheet.order(self, usual: DateOrder) -> DateOrder { shown_order(@dates()) else usual }
 
 fn Sheet.swappable(self) -> Place? {
   if drafts_of(@items).first_where(draft => draft.date.could_swap()) is some(draft) {
@@ -171,6 +213,8 @@ fn Sheet.reading(self, undated: Undated, dated: Dated, account: Account) -> Read
     is_newest_first: undated.is_reversed,
     impossible_dates,
     notation,
+    dash: @dash,
+    open_dash: @open_dash,
   }
 }
 

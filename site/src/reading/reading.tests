@@ -173,14 +173,16 @@ table Spelling | text: Str {
   all_after    | "n u m"
 }
 
-// Before a figure, a dash by itself may be an empty column, and is taken for one.
+// Before a figure, a dash by itself may be an empty column, so that's asked about.
 test "however an overdraft's minus is spelled, it's never read as money in the account" {
   (minus, unit, spelling) = (each(Minus.all), each(Unit.all), each(Spelling.all))
   figure = spelling.text.replace("m", minus.text).replace("u", unit.text).replace("n", "103.50")
-  if figure.starts_with("- ") or figure.starts_with("– ") { return }
 
   for text in ["3 Mar 2026 CAFE 3.50 {figure}", "3 Mar 2026 CAFE 3.50\nClosing balance {figure}"] {
-    expect balances(text) == [-10_350] or (unit == :code and balances(text) == [])
+    var workbook = workbook_of([text])
+    if read_all(workbook).list[0].open_dash is not none { workbook.statements[0].dash = :minus }
+    read = read_all(workbook).list[0].rows.flat_map(row => row.after).map(it => it.cents)
+    expect read == [-10_350] or (unit == :code and read == [])
   }
 }
 

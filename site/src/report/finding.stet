@@ -18,6 +18,7 @@ pub type Remedy =
   | choose_overlap(Doubt)
   | choose_account
   | choose_minus(statement: Int)
+  | choose_dash(statement: Int)
   | choose_date_order
   | choose_direction(statement: Int)
   | choose_year(statement: Int, year: Int)
@@ -42,8 +43,8 @@ pub fn Finding.pinned(self) -> List<Place> {
 
 pub fn Finding.asks_account(self) -> Bool { @remedies.any(remedy => remedy is :choose_account) }
 
-// Whether it asks what a statement's minus means.
-pub fn Finding.asks_meaning(self) -> Bool { @remedies.any(remedy => remedy is :choose_minus(_)) }
+// Whether it asks what a statement's minus or dash means.
+pub fn Finding.asks_meaning(self) -> Bool { @remedies.any(remedy => remedy is :choose_minus(_) | :choose_dash(_)) }
 
 // Whether it's a question, with buttons for which way the amount on that line went.
 pub spec fn Finding.asks_sign(self, place: Place) -> Bool {

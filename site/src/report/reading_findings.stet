@@ -43,6 +43,7 @@ pub fn reading_findings(readings: Readings) -> List<Finding> {
     }
 
     found = [
+      dash_question(reading),
       minus_question(reading),
       year_question(reading),
       direction_question(reading),
@@ -92,6 +93,16 @@ fn date_order_question(place: Place) -> Finding {
     detail: "Every date here could be read either way round.",
     places: [place],
     remedies: [:choose_date_order],
+  }
+}
+
+fn dash_question(reading: Reading) -> Finding? {
+  Finding {
+    kind: :question,
+    title: "What does a dash before a balance mean on statement {name_of(reading.id)}?",
+    detail: "It may be a minus or an empty column, and the balances don’t settle which. Such dashes are read as empty columns for now, and your answer may reverse the amounts.",
+    places: [try reading.open_dash],
+    remedies: [:choose_dash(reading.id)],
   }
 }
 

@@ -62,8 +62,8 @@ pub type Report {
   }
   // No row is called verified while the page is asking what kind of account it is.
   claim if @findings.any(it => it.asks_account()) { @entries.all(it => it.status is not :verified) }
-  // Nor while it's asking what a minus means, on any statement.
-  claim if @findings.any(it => it.remedies.any(remedy => remedy is :choose_minus(_))) {
+  // Nor while it's asking what a minus or a dash means, on any statement.
+  claim if @findings.any(it => it.remedies.any(remedy => remedy is :choose_minus(_) | :choose_dash(_))) {
     @entries.all(it => it.status is not :verified)
   }
   // Nor while it's asking which number is the month, or for a year that could reorder statements.

@@ -1,5 +1,5 @@
 // The questions about what a statement's marks mean, as the page asks and keeps them.
-import test_tabs { BrowserTab }
+import test_tabs { BrowserTab, css }
 
 import ./helpers { findings, headline, last_balance, page_with, pins, totals }
 
@@ -58,4 +58,37 @@ test "each statement's minus has its own answer, and every row waits for them al
   tab.click("A payment")
   expect findings(tab) == [] and headline(tab) == "3 of 3 transactions verified"
   expect totals(tab) == ["110.00", "3.00"] and last_balance(tab) == "7.00"
+}
+
+test "what a dash means is asked, kept, and can be undone or changed" {
+  text = """
+    Opening balance - 100.00
+    13 Mar 2026 CAFE 3.00 - 103.00
+    14 Mar 2026 GROCER 20.00 - 123.00
+    """
+  tab = page_with([text])
+  expect findings(tab) == ["What does a dash before a balance mean on statement A?"]
+  expect pins(tab) == ["A1"] and headline(tab) == "0 of 2 transactions verified"
+  expect tab.texts(css(".line .words")) == text.lines().map(it => Text(it))
+
+  tab.click("They’re empty columns")
+  expect headline(tab) == "2 of 2 transactions verified" and totals(tab) == ["23.00", "0.00"]
+  tab.click("Undo")
+  expect headline(tab) == "0 of 2 transactions verified"
+
+  tab.click("They’re minuses")
+  tab.reload()
+  expect findings(tab) == [] and headline(tab) == "2 of 2 transactions verified"
+  expect totals(tab) == ["0.00", "23.00"] and last_balance(tab) == "−123.00"
+
+  tab.click("How it’s read")
+  expect tab.is_visible("It’s read as a minus.")
+  tab.type("A dash before a balance means", "An empty column")
+  expect findings(tab) == [] and headline(tab) == "2 of 2 transactions verified"
+  expect totals(tab) == ["23.00", "0.00"] and last_balance(tab) == "123.00"
+}
+
+test "a balance's dash is shown once, where it's printed" {
+  text = "Opening balance – GBP 1.00\n13 Mar 2026 TEA - GREEN 3.00 – 4.00"
+  expect page_with([text]).texts(css(".line .words")) == text.lines().map(it => Text(it))
 }

@@ -35,6 +35,14 @@ pub view RemedyButtons(remedy: Remedy) {
           "Spending"
         </button>
       }
+      :choose_dash(id) => {
+        <button class="small" on.click={state.change_statement(id, it => it.dash = :minus)}>
+          "They’re minuses"
+        </button>
+        <button class="small" on.click={state.change_statement(id, it => it.dash = :empty_column)}>
+          "They’re empty columns"
+        </button>
+      }
       :choose_date_order => {
         <button class="small" on.click={state.change(it => it.date_order = :day_first)}>
           "3 April"

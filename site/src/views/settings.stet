@@ -3,6 +3,7 @@ import icons { Icon }
 import widgets/menus
 
 import ../reading/account { Notation }
+import ../reading/dashes { DashMeaning }
 import ../reading/dating { YearSource }
 import ../reading/reading { Reading }
 import ../state
@@ -23,6 +24,7 @@ pub view Settings(reading: Reading) {
       if state.workbook.statement(reading.id) is some(statement) {
         <YearField reading={reading} statement={statement}/>
         <OrderField reading={reading} statement={statement}/>
+        if reading.dash is some(dash) { <DashField statement={statement} meaning={dash}/> }
         if reading.notation != :bank { <MinusField statement={statement}/> }
       }
       <hr/>
@@ -74,6 +76,24 @@ view OrderField(reading: Reading, statement: Statement) {
       "Ask about its overlap again"
     </button>
   }
+}
+
+view DashField(statement: Statement, meaning: DashMeaning) {
+  <label>
+    "A dash before a balance means"
+    <select
+      aria-label="A dash before a balance means"
+      value={statement.dash}
+      on.change={state.change_statement(statement.id, it => it.dash = value)}
+    >
+      <option value="">"Work it out"</option>
+      <option value="minus">"A minus"</option>
+      <option value="empty_column">"An empty column"</option>
+    </select>
+    <small>
+      if meaning == :minus { "It’s read as a minus." } else { "It’s read as an empty column." }
+    </small>
+  </label>
 }
 
 view MinusField(statement: Statement) {

@@ -36,6 +36,7 @@ view SourceLine(annotation: Annotation) {
         {line.words.join(" ")}
         for at, figure in line.figures key at {
           " "
+          if annotation.dash_before(at) is some(dash) { "{dash} " }
           <span class="figure" class.amount={at == 0 and annotation.role == :transaction}>
             {figure.text}
           </span>
