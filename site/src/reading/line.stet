@@ -1,5 +1,8 @@
 // Takes one line apart into a date, some words, and the figures at its end.
-import ./figure { Figure, as_negative, could_be_empty_column, is_dash, is_filler, is_leading_minus, is_symbol, read_figure, read_marker }
+import ./figure {
+  Figure, as_negative, could_be_empty_column, is_dash, is_filler, is_leading_minus, is_symbol,
+  read_figure, read_marker,
+}
 import ./pencil { Pencil, split_mark }
 import ./phrases { Label, currency_codes }
 import ./printed_date { LooseYears, PrintedDate, read_date }

@@ -65,6 +65,20 @@ pub spec fn is_undirected(readings: [Reading], id: Int) -> Bool {
   readings.any(it => it.id == id and it.is_newest_first is none)
 }
 
+// Whether it goes by what the customer said that the statement's minus and dash mean.
+pub spec fn Reading.heeds(self, statement: Statement, account: Account) -> Bool {
+  (if statement.dash is some(said) {
+    @open_dash is none and (@dash is none or @dash == some(said))
+  })
+    and if statement.minus is some(said) {
+      @open_minus is none and match @notation {
+        :bank => account == :bank
+        :card => said == :payment
+        :spending(_) => said == :spending
+      }
+    }
+}
+
 // The statements are of one account, so what one shows about its dates goes for the others.
 pub fn read_all(workbook: Workbook) -> Readings {
   // Once the customer has said which way a statement runs, that's settled.
@@ -73,6 +87,10 @@ pub fn read_all(workbook: Workbook) -> Readings {
       and if statement.is_newest_first is some(said) {
         result.list[i].is_newest_first == some(said)
       }
+  }
+
+  claim every i, statement in workbook.statements {
+    result.list[i].heeds(statement, result.account)
   }
 
   printed = workbook.statements.map(sheet_of)

@@ -64,11 +64,15 @@ pub fn Annotation.explanation(self) -> Text {
   "{amount}{direction} on {wording.day(entry.date)}, {basis_explanation(entry.basis)}.{repeat}"
 }
 
-// The dash to show before the figure at that position, if that's a balance. In "Balance - GBP 5.00",
-// the line's words have it already.
+// The dash to show before the figure at that position, if that's a balance. In "Balance - GBP
+// 5.00", the line's words have it already.
 pub fn Annotation.dash_before(self, at: Size) -> Text? {
   dash = try @line.figures[at].dash
-  if at == 1 or (@role == :balance and not @line.words.last_items(2).has(dash)) { dash } else { none }
+  if at == 1 or (@role == :balance and not @line.words.last_items(2).has(dash)) {
+    dash
+  } else {
+    none
+  }
 }
 
 // The other statements' lines for the same transaction.

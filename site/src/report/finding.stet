@@ -44,7 +44,9 @@ pub fn Finding.pinned(self) -> List<Place> {
 pub fn Finding.asks_account(self) -> Bool { @remedies.any(remedy => remedy is :choose_account) }
 
 // Whether it asks what a statement's minus or dash means.
-pub fn Finding.asks_meaning(self) -> Bool { @remedies.any(remedy => remedy is :choose_minus(_) | :choose_dash(_)) }
+pub fn Finding.asks_meaning(self) -> Bool {
+  @remedies.any(remedy => remedy is :choose_minus(_) | :choose_dash(_))
+}
 
 // Whether it's a question, with buttons for which way the amount on that line went.
 pub spec fn Finding.asks_sign(self, place: Place) -> Bool {

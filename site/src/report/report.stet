@@ -63,7 +63,9 @@ pub type Report {
   // No row is called verified while the page is asking what kind of account it is.
   claim if @findings.any(it => it.asks_account()) { @entries.all(it => it.status is not :verified) }
   // Nor while it's asking what a minus or a dash means, on any statement.
-  claim if @findings.any(it => it.remedies.any(remedy => remedy is :choose_minus(_) | :choose_dash(_))) {
+  claim if @findings.any(
+    it => it.remedies.any(remedy => remedy is :choose_minus(_) | :choose_dash(_))
+  ) {
     @entries.all(it => it.status is not :verified)
   }
   // Nor while it's asking which number is the month, or for a year that could reorder statements.
@@ -121,6 +123,12 @@ pub fn report_of(workbook: Workbook) -> Report {
       workbook.statements.any(it => it.id == id and it.is_newest_first is none)
     }
   }
+
+  // Once she has said what a statement's minus or dash means, no other statement changes that.
+  claim result.readings.list.size == workbook.statements.size
+    and every i, statement in workbook.statements {
+      result.readings.list[i].heeds(statement, result.readings.account)
+    }
 
   readings = read_all(workbook)
   joined = join_all(readings, workbook)
