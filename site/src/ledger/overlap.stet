@@ -124,7 +124,9 @@ fn overlap_of(left: [Row], right: [Row], plan: [Step], starts_earlier: Bool = fa
   }
 
   stretches = stretches_of(weave(left, right, plan))
-  differences = stretches.count(it => it.verdict == :differs)
+
+  // A balance from before missing days mustn't choose the way, since that gives signs too.
+  differences = stretches.count(it => it.verdict == :differs and not it.crosses_gap())
   Overlap {
     way: Way { shared: shared.size, starts_earlier },
     first_pair,

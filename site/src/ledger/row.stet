@@ -12,8 +12,9 @@ pub type Sign = lost | printed(Direction) | answered(Direction)
 // A line of a statement. `statement` is its id, and lines count from 1.
 pub data Place { statement: Int, line: Int }
 
-// What the account held at some point. It's negative if money was owed.
-pub data Balance { cents: Int, place: Place }
+// What the account held at some point. It's negative if money was owed. `gaps_before` counts the
+// runs of missing days before it.
+pub data Balance { cents: Int, place: Place, gaps_before: Int = 0 }
 
 // `place` is the line that has the amount.
 pub data Transaction {

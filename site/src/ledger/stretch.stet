@@ -8,6 +8,8 @@ pub type Verdict =
   | ambiguous
   // There were too many choices to find one that fits, or to be sure that none does.
   | too_many
+  // It crosses missing days, so its lost signs have to be given, even if just one choice fits.
+  | across_gap
   // No choice of signs fits.
   | differs
   // A balance is missing at one end, so there's nothing to check against.
@@ -46,25 +48,37 @@ pub type Stretch {
 
   // Where the balances haven't shown a choice that fits, only printed and answered signs are used.
   claim if @verdict is :too_many | :differs | :unchecked { @moves == known_moves(@rows) }
+  // Nor do balances on opposite sides of missing days ever supply a sign.
+  claim if @opening is some(from) and @closing is some(to) and from.gaps_before != to.gaps_before {
+    @moves == known_moves(@rows)
+  }
+  claim if @verdict is :across_gap {
+    @opening is some(from) and @closing is some(to) and from.gaps_before != to.gaps_before
+  }
   // A difference is never a false alarm.
   claim if @verdict is :differs {
     @opening is some(from)
       and @closing is some(to)
       and every choice: List<Int> { not fits(terms_of(@rows), choice, to.cents - from.cents) }
   }
-  // A short stretch is verified whenever exactly one choice fits.
+  // A short stretch that can't add up is a difference, even across missing days.
   claim if @opening is some(from) and @closing is some(to) and is_short(terms_of(@rows)) {
-    if has_one_fit(terms_of(@rows), to.cents - from.cents) { @verdict is :verified }
+    @verdict is :differs
+      or any choice: List<Int> { fits(terms_of(@rows), choice, to.cents - from.cents) }
+  }
+  // A short stretch is verified whenever exactly one choice fits, unless it waits for such a sign.
+  claim if @opening is some(from) and @closing is some(to) and is_short(terms_of(@rows)) {
+    if has_one_fit(terms_of(@rows), to.cents - from.cents) { @verdict is :verified | :across_gap }
   }
   // If several do, it only leaves open the signs that they disagree on.
   claim if @opening is some(from) and @closing is some(to) and is_short(terms_of(@rows)) {
-    @verdict is :differs or every i in 0..@rows.size {
+    @verdict is :differs | :across_gap or every i in 0..@rows.size {
       if @moves[i] is none { is_contested(terms_of(@rows), to.cents - from.cents, i) }
     }
   }
   // Any other with both its balances is verified, or has a sign to ask about.
   claim (@verdict is :unchecked) == (@opening is none or @closing is none)
-  claim if @verdict is :ambiguous | :too_many { @moves.any(move => move is none) }
+  claim if @verdict is :ambiguous | :too_many | :across_gap { @moves.any(move => move is none) }
 
 pub fn terms_of(rows: [Row]) -> List<Term> { rows.map(row => row.term()) }
 
@@ -80,14 +94,22 @@ pub fn Stretch.new(opening: Balance?, take rows: List<Row>, closing: Balance?) -
     terms_of(rows),
     to.cents - from.cents,
   ) {
+    :impossible => (known_moves(rows), :differs)
+    _ if are_across_gap(from, to) and known_moves(rows).has(none) =>
+      (known_moves(rows), :across_gap)
     :solved(settled) if settled.all(move => move is not none) => (settled, :verified)
     :solved(settled) => (settled, :ambiguous)
     :too_many => (known_moves(rows), :too_many)
-    :impossible => (known_moves(rows), :differs)
   }
 
   Stretch { opening, rows, closing, moves, verdict }
 }
+
+pub fn Stretch.crosses_gap(self) -> Bool {
+  @opening is some(from) and @closing is some(to) and are_across_gap(from, to)
+}
+
+fn are_across_gap(from: Balance, to: Balance) -> Bool { from.gaps_before != to.gaps_before }
 
 pub spec fn rows_in(stretches: [Stretch]) -> [Row] { stretches.flat_map(stretch => stretch.rows) }
 

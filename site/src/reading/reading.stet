@@ -5,6 +5,7 @@ import ../ledger/row { Balance, Place, Row, Transaction }
 import ../ledger/stretch { stretches_of }
 import ../workbook { Statement, Workbook }
 import ./account { Account, Notation, doubtful_minus, has_card_wording, notation_of }
+import ./coverage { Silence, silences_in, with_gaps_counted }
 import ./dashes { DashMeaning, first_dash, with_dashes_as }
 import ./dating { Dated, Undated, YearSource, date_all }
 import ./gather { Item, Role, drafts_of, gather }
@@ -47,6 +48,7 @@ pub data Readings {
   card_wording: Place?,
   date_order: DateOrder,
   swappable: Place?,
+  silences: List<Silence>,
 }
 
 // A statement whose transactions have been gathered. `heading` is all its other lines.
@@ -107,18 +109,20 @@ pub fn read_all(workbook: Workbook) -> Readings {
   sheets = printed.map(sheet => sheet.with_dashes_read(date_order, account))
   undated = sheets.map(sheet => sheet.undated(sheet.order(date_order)))
   dated = date_all(undated)
-  list = List.filled_by(sheets.size, at => Reading {
+  apart = List.filled_by(sheets.size, at => Reading {
     ..sheets[at].reading(undated[at], dated[at], account),
     open_minus: if workbook.account == :card { sheets[at].open_minus() } else { none },
   })
 
+  silences = silences_in(apart)
+  list = apart.map(reading => with_gaps_counted(reading, silences))
   swappable = if known_order is none {
     sheets.filter_map(it => it.swappable()).first()
   } else {
     none
   }
 
-  Readings { list, account, card_wording, date_order, swappable }
+  Readings { list, account, card_wording, date_order, swappable, silences }
 }
 
 // The printed period, or else the days from the first transaction to the last.
@@ -146,6 +150,11 @@ fn Sheet.card_wording(self) -> Place? { @place(try @heading.first_where(has_card
 
 // Goes by the customer's answer, or else by the only meaning that the sheet's balances allow.
 fn Sheet.with_dashes_read(self, usual: DateOrder, account: Account) -> Sheet {
+  claim result.statement == @statement
+  claim if @statement.dash is some(said) {
+    result.open_dash == @open_dash and (result.dash == @dash or result.dash == some(said))
+  }
+
   line = first_dash(@items) else return self
   if @statement.dash is some(said) { return @with_dashes(said) }
   fitting = DashMeaning.all.filter(it => @with_dashes(it).could_add_up(@order(usual), account))
@@ -211,6 +220,14 @@ fn Sheet.undated(self, order: DateOrder) -> Undated {
 }
 
 fn Sheet.reading(self, undated: Undated, dated: Dated, account: Account) -> Reading {
+  claim result.id == @statement.id and result.is_newest_first == undated.is_reversed
+  claim result.dash == @dash and result.open_dash == @open_dash
+  claim match result.notation {
+    :bank => account == :bank
+    :card => @statement.minus != :spending
+    :spending(_) => @statement.minus == :spending
+  }
+
   items = with_summary_placed(if undated.is_reversed == true { @items.reversed() } else { @items })
   var impossible_dates = List<Int>()
   for at, draft in drafts_of(items) {

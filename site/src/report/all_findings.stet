@@ -7,7 +7,7 @@ import ./aside_findings { aside_findings, fits_table, untied_warnings }
 import ./balance_findings { balance_findings, needs_finding, speaks_for }
 import ./entry { Entry }
 import ./finding { Finding }
-import ./join_findings { dispute_question, overlap_question, silences, stray_warning }
+import ./join_findings { dispute_question, overlap_question, silence_findings, stray_warning }
 import ./reading_findings { account_question, reading_findings }
 import ./sections { shows_all }
 
@@ -61,7 +61,7 @@ pub fn findings_of(
   if not disputed.is_empty() { findings.push(dispute_question(disputed)) }
   findings += balance_findings(stretches, joined.rows, readings.list)
   findings += aside_findings(joined.aside, entries) + untied_warnings(joined.aside, stretches)
-  findings += silences(readings.list, entries, findings.filter(finding => finding.kind == :gap))
+  findings += silence_findings(readings.silences, entries, findings.filter(it => it.kind == :gap))
   if stray_warning(joined.strays, entries) is some(warning) { findings.push(warning) }
   findings.sort_by(finding => Int(finding.kind))
   findings

@@ -67,16 +67,17 @@ fn finding_for(stretch: Stretch, rows: [Row], readings: [Reading]) -> Finding? {
 }
 
 fn undecided(stretch: Stretch, from: Balance, to: Balance) -> Finding {
-  reason = if stretch.verdict == :too_many {
-    "There are too many choices of signs to try them all."
-  } else {
-    "More than one choice of signs may give that."
+  follows = "Each answer settles all that follows from it."
+  reason = match stretch.verdict {
+    :across_gap => "No statement covers some of the days between, so that can’t settle a sign."
+    :too_many => "There are too many choices of signs to try them all. {follows}"
+    else => "More than one choice of signs may give that. {follows}"
   }
 
   Finding {
     kind: :question,
     title: "Which way did {if open_places(stretch).size == 1 { "this" } else { "these" }} go?",
-    detail: "{movement(from, to)} {reason} Each answer settles all that follows from it.",
+    detail: "{movement(from, to)} {reason}",
     places: [from.place, to.place],
     remedies: sign_remedies(stretch),
   }

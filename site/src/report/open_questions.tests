@@ -154,8 +154,12 @@ test "a row waits while the order of a date could turn its statement round" {
 }
 
 test "a row waits while a year could put its statement after another" {
-  texts: List<Text> = ["2 Mar 2026 SHOP 5.00 95.00", "2 Sep SHOP 5.00 90.00"]
-  expect table_of(texts)[1] == "2026-03-02 SHOP 5.00 95.00 question A1"
+  // The period leaves no days missing, whichever side of it the other statement is.
+  texts: List<Text> = [
+    "3 Sep 2025 to 1 Sep 2026\n2 Mar 2026 SHOP 5.00 95.00",
+    "2 Sep SHOP 5.00 90.00",
+  ]
+  expect table_of(texts)[1] == "2026-03-02 SHOP 5.00 95.00 question A2"
 
   var workbook = workbook_of(texts)
   workbook.statements[1].first_year = 2026

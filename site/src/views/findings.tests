@@ -157,3 +157,18 @@ test "the customer says which of a day's like rows a short statement has" {
     and headline(tab) == "2 of 5 transactions verified"
   expect tab.texts(css("tbody .balance")) == ["", "", "79.00", "99.00", "98.00"]
 }
+
+test "the customer gives the sign of the first row after a missing month" {
+  tab = page_with([
+    "Statement period 1 January 2026 to 31 January 2026\nOpening balance 120.00\n5 Jan SHOP 20.00 100.00",
+    "Statement period 1 March 2026 to 31 March 2026\n5 Mar CAFE 10.00 110.00\n6 Mar BUS 2.00 108.00",
+  ])
+  expect findings(tab) == ["Which way did this go?", "No statement covers 1–28 Feb 2026"]
+  expect headline(tab) == "2 of 3 transactions verified"
+  tab.click("B2 went out")
+  expect findings(tab) == ["20.00 is unaccounted for between A and B"]
+  tab.click("Undo")
+  tab.click("B2 came in")
+  expect findings(tab) == ["No statement covers 1–28 Feb 2026"]
+  expect headline(tab) == "3 of 3 transactions verified"
+}
