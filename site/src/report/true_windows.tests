@@ -67,3 +67,40 @@ test "however two true statements overlap, a verified sign is the true one" (
     }
   }
 }
+
+test "however many pieces a day is in, what's verified is true, and the all-clear has no extra row" (
+  refunds: List<Bool>,
+  cuts: List<(Edge, Edge, Shown)>,
+  whole_at: Edge,
+) {
+  facts =
+    history_of(refunds.first_items(4).map(is_refund => Event { is_refund, is_next_day: false }))
+  if facts.is_empty() { return }
+
+  // One piece is the whole day, so that there's no gap.
+  var spans = cuts.first_items(3).map(((from, length, shown)) => {
+    start = from % facts.size
+    (start, start + 1 + length % (facts.size - start), shown)
+  })
+
+  spans.insert(min(whole_at, spans.size), (0, facts.size, :each_day))
+  texts = spans.map(((start, end, shown)) => {
+    text_of(facts[start..end], Window {
+      back: 0,
+      length: 0,
+      shown,
+      has_opening: true,
+      has_closing: true,
+    })
+  })
+
+  var workbook = workbook_of(texts, account: :bank)
+  for edit statement in workbook.statements { statement.is_newest_first = false }
+  report = report_of(workbook)
+  expect not report.findings.is_empty() or report.entries.size == facts.size
+  for entry in report.entries.filter(it => it.status == :verified) {
+    for place in entry.sources {
+      expect entry.net() == 100 * facts[spans[place.statement - 1].0 + place.line - 2].move
+    }
+  }
+}
