@@ -8,6 +8,7 @@ import ./balance_findings { balance_findings, needs_finding, speaks_for }
 import ./entry { Entry }
 import ./finding { Finding }
 import ./join_findings { dispute_question, overlap_question, silence_findings, stray_warning }
+import ./pieces { piece_warnings }
 import ./reading_findings { account_question, reading_findings }
 import ./sections { shows_all }
 
@@ -62,6 +63,7 @@ pub fn findings_of(
   findings += balance_findings(stretches, joined.rows, readings.list)
   findings += aside_findings(joined.aside, entries) + untied_warnings(joined.aside, stretches)
   findings += silence_findings(readings.silences, entries, findings.filter(it => it.kind == :gap))
+  findings += piece_warnings(entries)
   if stray_warning(joined.strays, entries) is some(warning) { findings.push(warning) }
   findings.sort_by(finding => Int(finding.kind))
   findings

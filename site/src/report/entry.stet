@@ -41,9 +41,9 @@ pub fn Entry.amount(self) -> Int { (@money_in else (@money_out else @in_or_out))
 // What the entry adds to the account, in cents, as far as that's known.
 pub fn Entry.net(self) -> Int { (@money_in?.units else 0) - (@money_out?.units else 0) }
 
-// The same entry, but as a question if it was verified.
-pub fn Entry.unverified(self) -> Entry {
-  Entry { ..self, status: if @status is :verified { :question } else { @status } }
+// The same entry, but with that status if it was verified.
+pub fn Entry.unverified(take self, status: Status) -> Entry {
+  Entry { ..self, status: if @status is :verified { status } else { @status } }
 }
 
 // Whether the entry has that row's date, amount and lines.

@@ -1,4 +1,6 @@
 // Something that the page has to ask, or to point out.
+import time { Date }
+
 import ../ledger/join { Doubt }
 import ../ledger/row { Place }
 import ../ledger/stretch { Stretch }
@@ -34,6 +36,8 @@ pub data Finding {
   places: List<Place>,
   row: Int? = none,
   remedies: List<Remedy> = [],
+  // A day whose rows it keeps from being verified, though they add up.
+  unchecked_day: Date? = none,
 }
 
 // The finding's own lines, and those that it asks for a sign on.

@@ -81,11 +81,19 @@ pub type Report {
       every place in entry.sources { not @findings.any(it => it.is_about(place)) }
     }
   }
-  // With none of those questions open, every stretch that the balances verify is called verified.
+  // Nor is a row on a day that the page warns may be joined wrongly.
+  claim every entry in @entries {
+    if entry.status is :verified {
+      not @findings.any(it => it.unchecked_day == some(entry.date))
+    }
+  }
+  // With none of those questions open, every other row that the balances verify is called verified.
   claim if not @findings.any(it => it.holds_back() or it.could_redate(@readings.list.size)) {
     every at in 0..@stretches.size {
       if @stretches[at].verdict is :verified {
-        section(@entries, @stretches, at).all(it => it.status is :verified)
+        section(@entries, @stretches, at).all(entry => {
+          entry.status is :verified or @findings.any(it => it.unchecked_day == some(entry.date))
+        })
       }
     }
   }
@@ -153,12 +161,13 @@ pub fn report_of(workbook: Workbook) -> Report {
   }
 
   add_notes(edit entries, findings)
+  uncheck_days(edit entries, findings)
 
   // Such an answer may reverse any sign. This comes last, since the findings go by what adds up.
   if findings.any(
     it => it.asks_account() or it.asks_meaning() or it.could_redate(readings.list.size)
   ) {
-    entries = entries.map(it => it.unverified())
+    entries = entries.map(it => it.unverified(:question))
   }
 
   proof still_the_table(entries, drafted, stretches)
@@ -245,5 +254,21 @@ fn add_notes(edit entries: List<Entry>, findings: [Finding]) {
     if finding.kind is not :difference | :gap { continue }
     at = finding.row else continue
     entries[at].note = "{entries[at].note} {finding.title}.".trim()
+  }
+}
+
+fn uncheck_days(edit entries: List<Entry>, findings: [Finding]) {
+  claim entries.size == old entries.size and every i in 0..entries.size {
+    entries[i]
+      == if findings.any(it => it.unchecked_day == some((old entries)[i].date)) {
+        (old entries)[i].unverified(:unchecked)
+      } else {
+        (old entries)[i]
+      }
+  }
+
+  days = findings.filter_map(it => it.unchecked_day)
+  for edit entry in entries {
+    if days.has(entry.date) { entry = entry.unverified(:unchecked) }
   }
 }

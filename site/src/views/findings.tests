@@ -1,6 +1,6 @@
-import test_tabs { css }
+import test_tabs { css, role }
 
-import ./helpers { dates, findings, headline, page_with, page_with_example, totals }
+import ./helpers { dates, findings, headline, page_with, page_with_example, pins, totals }
 
 with test_tabs
 
@@ -171,4 +171,23 @@ test "the customer gives the sign of the first row after a missing month" {
   tab.click("B2 came in")
   expect findings(tab) == ["No statement covers 1–28 Feb 2026"]
   expect headline(tab) == "3 of 3 transactions verified"
+}
+
+test "a day that's in pieces is unchecked until it's pasted whole" {
+  tab = page_with([
+    "Opening balance 503.40\n19 Nov 2025 TRANSFER 3.40 500.00\nClosing balance 500.00",
+    "Opening balance 500.00\n19 Nov 2025 REFUND 3.40 503.40\nClosing balance 503.40",
+    "Opening balance 500.00\n19 Nov 2025 REFUND 3.40\nTRANSFER 3.40\nTRANSFER 3.40 496.60\nClosing balance 496.60",
+  ])
+  expect findings(tab) == ["19 Nov 2025 may be joined wrongly"] and pins(tab) == ["A2", "B2", "C2"]
+  expect tab.texts(css(".finding p"))[0].ends_with("Paste the day whole, in place of the pieces.")
+  expect tab.texts(css("tbody .verdict")).all(it => it == "Unchecked")
+
+  for name in ["A", "B"] {
+    tab.click(role(:tab, name))
+    tab.click("Remove statement")
+  }
+
+  tab.click("C2 came in")
+  expect tab.is_visible(all_clear) and headline(tab) == "3 of 3 transactions verified"
 }
