@@ -65,3 +65,10 @@ test "it takes three statements, two that lack a row, and two equal amounts" {
     [days, start, end].map(it => it.replace("3.50 92.00", "4.50 91.00").replace("PAY 10", "PAY 11"))
   ) == []
 }
+
+test "three copies of a day that adds up to nothing are pieces while their overlap is in question" {
+  day = piece("500.00", "19 Nov REFUND 3.40 503.40\n19 Nov SHOP 3.40 500.00", "500.00")
+  found = outline([day, day, day])
+  expect found[0].starts_with("question: How does statement B meet the others?")
+  expect found.last() == "{warning} at A3 B3 C3"
+}

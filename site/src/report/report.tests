@@ -114,14 +114,16 @@ test "statements printed from a history give it back" (
 
   report = report_of(workbook)
   truth = days[..covered].flatten()
-  expect report.findings.all(it => it.kind == :question)
 
-  // A day that adds up to nothing could have happened twice, and the page asks.
+  // A day that adds up to nothing could have happened twice, and the page asks. Meanwhile it keeps
+  // each statement's rows, so that three of them are pieces of the table's day.
   if report.findings.any(it => it.remedies is [:choose_overlap(_)]) {
+    expect report.findings.all(it => it.kind == :question or it.unchecked_day is not none)
     expect report.entries.size >= truth.size
     return
   }
 
+  expect report.findings.all(it => it.kind == :question)
   expect report.entries.map(it => (it.date, it.description, it.amount()))
     == truth.map(it => (it.date, "{it.kind} {it.payee}", it.move.abs()))
   for at, entry in report.entries {
