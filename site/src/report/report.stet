@@ -160,8 +160,15 @@ pub fn report_of(workbook: Workbook) -> Report {
     }
   }
 
+  prove every entry in drafted {
+    if entry.status is :verified {
+      every place in entry.sources { not findings.any(it => it.is_about(place)) }
+    }
+  }
+
   add_notes(edit entries, findings)
   uncheck_days(edit entries, findings)
+  proof only_those_days(entries, drafted, stretches, findings)
 
   // Such an answer may reverse any sign. This comes last, since the findings go by what adds up.
   if findings.any(
@@ -270,5 +277,28 @@ fn uncheck_days(edit entries: List<Entry>, findings: [Finding]) {
   days = findings.filter_map(it => it.unchecked_day)
   for edit entry in entries {
     if days.has(entry.date) { entry = entry.unverified(:unchecked) }
+  }
+}
+
+// What was verified in a section still is, unless it's on such a day.
+proof fn only_those_days(
+  entries: [Entry],
+  earlier: [Entry],
+  stretches: [Stretch],
+  findings: [Finding],
+) {
+  require entries.size == earlier.size and every i in 0..entries.size {
+    if earlier[i].status is :verified {
+      entries[i].status is :verified
+        or findings.any(it => it.unchecked_day == some(entries[i].date))
+    }
+  }
+
+  claim every at in 0..stretches.size {
+    if section(earlier, stretches, at).all(it => it.status is :verified) {
+      section(entries, stretches, at).all(entry => {
+        entry.status is :verified or findings.any(it => it.unchecked_day == some(entry.date))
+      })
+    }
   }
 }
