@@ -3,7 +3,7 @@ import time { Date }
 
 import ./heading { Clue }
 import ./printed_date { DayOfYear }
-import ./years { Anchor, Period, supply_years }
+import ./years { Anchor, Period, in_year, nearest, supply_unordered, supply_years }
 
 // A statement that's this close to a dated one is taken to be its neighbor without asking.
 const neighbor_days = 45
@@ -16,14 +16,16 @@ pub type YearSource =
   // Nothing says, so the page asks.
   | guessed
 
-// `days` are oldest first. `is_reversed` says that they weren't printed that way, and is none if
-// that can't be told.
+// `days` are oldest first, unless they're unordered. `is_reversed` says that they're the other way
+// round from how they were printed, and is none if that can't be told.
 pub data Undated {
   days: List<DayOfYear>,
   is_reversed: Bool?,
   clue: Clue?,
   first_year: time.Year?,
   pasted_on: Date,
+  // Each day gets its year by itself, and not from the one before it.
+  is_unordered: Bool = false,
 }
 
 pub data Dated { dates: List<Date>, source: YearSource }
@@ -38,6 +40,10 @@ pub fn date_all(statements: [Undated]) -> List<Dated> {
 
 fn by_itself(statement: Undated) -> Dated? {
   if statement.days.is_empty() or statement.days.any(day => day.year is not none) {
+    if statement.is_unordered {
+      return statement.each_in(statement.known_period(), :transactions)
+    }
+
     return statement.dated(statement.recently(), :transactions)
   }
 
@@ -46,6 +52,10 @@ fn by_itself(statement: Undated) -> Dated? {
   }
 
   clue = try statement.clue
+  if statement.is_unordered {
+    return statement.each_in(clue.anchor.period(), :heading(clue.line))
+  }
+
   statement.dated(clue.anchor, :heading(clue.line))
 }
 
@@ -63,8 +73,9 @@ fn all_guessed(statements: [Undated]) -> List<Dated> {
 
   dated = statements.map(by_itself)
   years_ahead = time.days_between(today, latest).ceil_div(366)
-  dated[first] =
-    statement.dated(:first_in(Period.of_year(guess[first].dates[0].year - years_ahead)), :guessed)
+  dates = guess[first].dates
+  start = if statement.is_unordered { dates.sorted()[0] } else { dates[0] }
+  dated[first] = statement.dated(:first_in(Period.of_year(start.year - years_ahead)), :guessed)
   fill_in(edit dated, statements)
 }
 
@@ -85,7 +96,7 @@ fn fill_one(edit dated: Dated?, statement: Undated, neighbor: Period?) -> Period
 }
 
 fn Undated.beside(self, neighbor: Period) -> Dated {
-  options = [supply_years(@days, :first_in(neighbor)), supply_years(@days, :last_in(neighbor))]
+  options = [@supplied(:first_in(neighbor)), @supplied(:last_in(neighbor))]
   dates = options.min_by(it => distance(it, neighbor)) else panic("there are two options")
   Dated {
     dates,
@@ -100,5 +111,19 @@ fn distance(dates: [Date], period: Period) -> Int {
 fn Undated.recently(self) -> Anchor { :last_in(Period.around(@pasted_on, 364, 0)) }
 
 fn Undated.dated(self, anchor: Anchor, source: YearSource) -> Dated {
-  Dated { dates: supply_years(@days, anchor), source }
+  Dated { dates: @supplied(anchor), source }
+}
+
+fn Undated.supplied(self, anchor: Anchor) -> List<Date> {
+  if @is_unordered { supply_unordered(@days, anchor) } else { supply_years(@days, anchor) }
+}
+
+fn Undated.each_in(self, period: Period, source: YearSource) -> Dated {
+  Dated { dates: @days.map(day => nearest(day, period)), source }
+}
+
+// The printed period, or else that of the days which have their years.
+fn Undated.known_period(self) -> Period {
+  dates = @days.filter_map(day => day.year.map(year => in_year(day, year)))
+  @clue?.period else (Period.spanning(dates) else @recently().period())
 }

@@ -2,11 +2,8 @@
 import ./account { Notation }
 import ./gather { Draft, Item, PrintedBalance, drafts_of }
 import ./phrases { Label }
-import ./printed_date { DateOrder, DayOfYear, PrintedDate }
+import ./printed_date { DateOrder, DayOfYear, PrintedDate, year_length }
 import ./years { Period, nearest }
-
-// A rough year, of twelve months with 31 days each.
-const year_length = 372
 
 // Returns the order that most of the telling dates are in, such as 13/01.
 pub fn shown_order(dates: [PrintedDate]) -> DateOrder? {
@@ -161,7 +158,7 @@ fn steps(dates: [PrintedDate], order: DateOrder, period: Period? = none) -> List
 }
 
 fn days_between(from: DayOfYear, to: DayOfYear) -> Int {
-  days = 31 * (to.month - from.month) + to.day - from.day
+  days = to.position() - from.position()
   if from.year is some(first) and to.year is some(second) {
     return year_length * (second - first) + days
   }

@@ -25,7 +25,13 @@ const weekdays: List<Text> = [
   "monday", "tuesday", "wednesday", "thursday", "friday", "saturday", "sunday",
 ]
 
+// A rough year, of twelve months with 31 days each.
+pub const year_length = 372
+
 const separators = ascii_set("/-.")
+
+// How far into such a year the day is.
+pub fn DayOfYear.position(self) -> Int { 31 * (@month - 1) + @day }
 
 // Returns the order that the date has to be in, if only one is possible.
 pub fn PrintedDate.only_order(self) -> DateOrder? {

@@ -1,7 +1,7 @@
 // Supplies the years that a statement doesn't print.
 import time { Date }
 
-import ./printed_date { DayOfYear }
+import ./printed_date { DayOfYear, year_length }
 
 // A transaction is expected between this long before the one above it, and this long after.
 const days_back = 60
@@ -31,6 +31,30 @@ pub fn Period.of_year(year: Int) -> Period {
 // Returns how many days the date is outside the period.
 pub fn Period.distance_to(self, date: Date) -> Int {
   max(0, max(time.days_between(date, @from), time.days_between(@to, date)))
+}
+
+pub fn Period.spanning(dates: [Date]) -> Period? {
+  Period { from: try dates.min(), to: try dates.max() }
+}
+
+pub fn Anchor.period(self) -> Period {
+  match self {
+    :first_in(period) | :last_in(period) | :all_in(period) => period
+  }
+}
+
+// Dates `days`, which are in no order and have no years. They're taken to begin after the longest
+// part of the year that has none of them.
+pub fn supply_unordered(days: [DayOfYear], anchor: Anchor) -> List<Date> {
+  var sorted = days.sorted_by(day => day.position())
+  start = List.filled_by(sorted.size, at => at).max_by(at => {
+    previous = sorted[(at - 1).floor_mod(sorted.size)]
+    (sorted[at].position() - previous.position()).floor_mod(year_length)
+  }) else return []
+
+  sorted.rotate_left(start)
+  period = Period.spanning(supply_years(sorted, anchor)) else panic("there's a date for each day")
+  days.map(day => nearest(day, period))
 }
 
 // Dates `days`, which are oldest first. If any has its year, that's used in place of the anchor.

@@ -43,3 +43,13 @@ test "dates that have lost their years get them back" (offset: Offset, steps: Li
   expect supply_years(days, :first_in(Period.of_year(dates[0].year))) == dates
   expect supply_years(days, :last_in(Period.of_year(dates[dates.size - 1].year))) == dates
 }
+
+type Day = Int where 0 <= it <= 180
+
+test "so do those of half a year, in any order" (offset: Offset, days_on: List<Day>) {
+  dates = days_on.map(it => date("2020-01-01").plus_days(offset + it) else panic("in range"))
+  period = Period.spanning(dates) else return
+  days = dates.map(it => on(it.day, it.month))
+  expect supply_unordered(days, :first_in(Period.of_year(period.from.year))) == dates
+  expect supply_unordered(days, :last_in(Period.of_year(period.to.year))) == dates
+}
