@@ -13,8 +13,8 @@ pub type Sign = lost | printed(Direction) | answered(Direction)
 pub data Place { statement: Int, line: Int }
 
 // What the account held at some point. It's negative if money was owed. `gaps_before` counts the
-// runs of missing days before it.
-pub data Balance { cents: Int, place: Place, gaps_before: Int = 0 }
+// runs of missing days before it. A daily balance has the `day` that it ends.
+pub data Balance { cents: Int, place: Place, gaps_before: Int = 0, day: time.Date? = none }
 
 // `place` is the line that has the amount.
 pub data Transaction {

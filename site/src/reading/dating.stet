@@ -26,6 +26,8 @@ pub data Undated {
   pasted_on: Date,
   // Each day gets its year by itself, and not from the one before it.
   is_unordered: Bool = false,
+  // The days of its daily balances, as they're printed.
+  balance_days: List<DayOfYear> = [],
 }
 
 pub data Dated { dates: List<Date>, source: YearSource }
@@ -36,6 +38,18 @@ pub fn date_all(statements: [Undated]) -> List<Dated> {
   is_dated = dated.any(it => it?.dates.is_empty() == false)
   if not is_dated { return all_guessed(statements) }
   fill_in(edit dated, statements)
+}
+
+// The period that it prints, unless the customer has chosen its year.
+pub fn Undated.printed_period(self, dated: Dated) -> Period? {
+  if dated.source is :chosen { none } else { @clue?.period }
+}
+
+// Dates its daily balances, once its transactions are dated.
+pub fn Undated.balance_dates(self, dated: Dated) -> List<Date> {
+  period = (@printed_period(dated) else Period.spanning(dated.dates))
+    else return supply_unordered(@balance_days, @clue?.anchor else @recently())
+  @balance_days.map(day => nearest(day, period))
 }
 
 fn by_itself(statement: Undated) -> Dated? {

@@ -15,6 +15,9 @@ pub type Role =
   | transaction
   | description
   | balance
+  | daily_balance
+  // A daily balance, on a statement whose transactions have their own.
+  | spare_balance
   | set_aside
   | skipped
   | no_amount
@@ -57,8 +60,9 @@ type Gatherer {
   label: Label? = none,
 }
 
-pub fn gather(lines: [Line]) -> Gathered {
-  layout = layout_of(lines)
+// `known` has the kinds that earlier stages found, by line number.
+pub fn gather(lines: [Line], known: Map<Int, Kind> = Map()) -> Gathered {
+  layout = layout_of(lines, known)
   var gatherer = Gatherer { layout, roles: List.filled(lines.size, Role.set_aside) }
   for at, line in lines {
     gatherer.read(line, layout.kinds[at], is_heading: at < layout.body_start)
@@ -73,7 +77,21 @@ pub fn gather(lines: [Line]) -> Gathered {
     }
   }
 
+  if has_running_balance(gatherer.items) {
+    gatherer.items.retain(item => not item.is_daily())
+    for edit role in gatherer.roles {
+      if role == :daily_balance { role = :spare_balance }
+    }
+  }
+
   Gathered { items: gatherer.items, roles: gatherer.roles }
+}
+
+pub fn Item.is_daily(self) -> Bool { self is :balance(balance) and balance.label == :daily }
+
+// Whether a transaction has a balance beside it.
+pub fn has_running_balance(items: [Item]) -> Bool {
+  items.any(item => item is :transaction(draft) and draft.balance is not none)
 }
 
 pub fn drafts_of(items: [Item]) -> List<Draft> {
@@ -97,11 +115,13 @@ fn Gatherer.read(edit self, line: Line, kind: Kind, is_heading: Bool = false) {
       if not @layout.is_double_spaced { @interrupt() }
     }
     :label(name) => @read_balance(line, name)
-    :amount if label is some(name) and is_lone_figure(line) => @read_balance(line, name)
+    :amount if label is some(name) and line.is_lone_figure() => @read_balance(line, name)
+    :daily(balances) => @read_daily(line, balances)
+    :garbled => @set_role(line, :no_amount)
     _ if is_heading => {}
     // Under "3 Mar AMAZON", a line such as "PAYMENTS 30.00" isn't a total.
     :total if @has_begun_transaction() => @read_amount(line)
-    :furniture | :total => @interrupt()
+    :furniture | :total | :daily_title => @interrupt()
     :text => {
       @note_date(line)
       @waiting.push(line)
@@ -134,8 +154,14 @@ fn Gatherer.read_balance(edit self, line: Line, label: Label) {
   @set_role(line, :balance)
 }
 
+fn Gatherer.read_daily(edit self, line: Line, balances: [PrintedBalance]) {
+  @interrupt()
+  for balance in balances { @items.push(:balance(balance)) }
+  @set_role(line, if line.pencil == :skip { :skipped } else { :daily_balance })
+}
+
 fn Gatherer.read_amount(edit self, line: Line) {
-  if is_lone_figure(line) and line.pencil is none and @take_as_balance(line) { return }
+  if line.is_lone_figure() and line.pencil is none and @take_as_balance(line) { return }
   @note_date(line)
   if @is_past_closing and line.figures.size == 1 and line.pencil is none { return }
   if @layout.is_amount_first and not line.words.is_empty() { @flush_unless_dated() }
@@ -212,10 +238,6 @@ fn Gatherer.set_role(edit self, line: Line, role: Role) { @roles[line.number - 1
 
 fn has_stranded_sum(line: Line) -> Bool {
   line.date is not none and line.words.any(word => read_figure(word) is not none)
-}
-
-fn is_lone_figure(line: Line) -> Bool {
-  line.date is none and line.words.is_empty() and line.figures.size == 1
 }
 
 // A line of text may end in a foreign price.

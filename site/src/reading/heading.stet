@@ -1,4 +1,5 @@
 // Finds what a statement says about its own dates, outside its transactions.
+import ./gather { PrintedBalance }
 import ./line { Line, could_be_sort_code, words_of }
 import ./phrases { plain }
 import ./printed_date { DateOrder, PrintedDate, read_date, read_full_year, read_month }
@@ -28,6 +29,13 @@ pub fn clue_in(lines: [Line], order: DateOrder) -> Clue? {
     + about_statement.filter_map(line => date_in(line, order))
     + about_statement.filter_map(month_in)
   clues.first()
+}
+
+// Daily balances may print the years that the transactions don't.
+pub fn clue_of_daily(daily: [PrintedBalance], order: DateOrder) -> Clue? {
+  dates = daily.filter_map(it => in_year((try it.date).in_order(order), try it.date?.year))
+  period = try Period.spanning(dates)
+  Clue { line: daily[0].line, anchor: :all_in(period) }
 }
 
 // It names the statement or a balance, or it has nothing but a date.

@@ -1,9 +1,22 @@
 // Says what kind of thing each line is, and how the statement as a whole is laid out.
+import ./gather { PrintedBalance }
 import ./line { Line }
 import ./phrases { Label, currency_codes }
 import ./printed_date { read_date }
 
-pub type Kind = blank | skipped | label(Label) | furniture | total | text | amount
+pub type Kind =
+  | blank
+  | skipped
+  | label(Label)
+  | furniture
+  | total
+  | text
+  | amount
+  // The rest depend on the lines above them.
+  | daily_title
+  | daily(List<PrintedBalance>)
+  // It's in a table of daily balances, but can't be read.
+  | garbled
 
 pub data Layout {
   // One for each line.
@@ -16,8 +29,9 @@ pub data Layout {
   is_double_spaced: Bool,
 }
 
-pub fn layout_of(lines: [Line]) -> Layout {
-  var kinds = lines.map(kind_of)
+// `known` has the kinds that earlier stages found, by line number.
+pub fn layout_of(lines: [Line], known: Map<Int, Kind>) -> Layout {
+  var kinds = lines.map(line => known.get(line.number) else kind_of(line))
   body_start = body_start_of(lines, kinds)
   for at in body_start..lines.size {
     if kinds[at] == :text and repeats_heading(lines[at], lines[..body_start]) {
@@ -72,12 +86,12 @@ fn is_foreign_price(line: Line) -> Bool {
 // Text between an amount and the next date shows that amounts come first, and a date with words but
 // no amount shows that they come last. A transaction on one line shows neither.
 fn is_amount_first(lines: [Line], kinds: [Kind]) -> Bool {
-  var first = 0, last = 0, previous = Kind.blank
+  var first = 0, last = 0, is_after_text = false
   for at, line in lines {
     if kinds[at] == :blank { continue }
-    if line.date is not none and previous == :text { first += 1 }
+    if line.date is not none and is_after_text { first += 1 }
     if line.date is not none and kinds[at] == :text and not line.words.is_empty() { last += 1 }
-    previous = kinds[at]
+    is_after_text = kinds[at] == :text
   }
 
   first >= last

@@ -36,6 +36,19 @@ pub data Line {
 
 pub fn Line.is_blank(self) -> Bool { @date is none and @words.is_empty() and @figures.is_empty() }
 
+// It has no date or figure, and hasn't been left out.
+pub fn Line.is_words(self) -> Bool {
+  @date is none and @figures.is_empty() and not @words.is_empty() and @pencil != :skip
+}
+
+pub fn Line.is_lone_date(self) -> Bool {
+  @date is not none and @words.is_empty() and @figures.is_empty()
+}
+
+pub fn Line.is_lone_figure(self) -> Bool {
+  @date is none and @words.is_empty() and @figures.size == 1
+}
+
 // The line may have totals before its balance, but a sale at a New Balance shop has a date.
 pub fn Line.label(self) -> Label? {
   if @date is not none and phrases.plain(@words).has("new") { return none }
@@ -90,14 +103,47 @@ pub fn words_of(text: Str) -> List<Text> {
 
 // Puts back the zeros that a spreadsheet dropped from the last two cells.
 pub fn with_cents(text: Str) -> Text {
-  var cells = text.split_text("\t").map(cell => Text(cell.trim())).filter(cell => cell != "")
+  var cells = cells_of(text)
   if cells.size < 3 { return text }
-  for edit cell in cells.last_items(2) {
-    zeros = ["0", ".00"].first_where(it => read_figure("{cell}{it}") is not none) else continue
-    cell.add(zeros)
+  for edit cell in cells.last_items(2) { add_cents(edit cell) }
+  cells.join("\t")
+}
+
+// Takes apart a line that lists several things, each of which ends with a figure. In a spreadsheet,
+// each has that many cells.
+pub fn cut_after_figures(text: Str, style: Style, cells: Int = 1) -> List<List<Text>> {
+  (bare, _) = split_mark(text)
+  var pieces = cells_of(bare)
+  for at in 0..pieces.size {
+    is_last = (at + 1) % cells == 0 or at + 1 == pieces.size
+    if style.has_short_cells and is_last { add_cents(edit pieces[at]) }
   }
 
-  cells.join("\t")
+  var parts = List<List<Text>>(), has_figure = true
+  for word in pieces.flat_map(words_of) {
+    if parts.is_empty() or (has_figure and not could_follow_figure(word)) {
+      parts.push([])
+      has_figure = false
+    }
+
+    has_figure = has_figure or read_figure(word) is not none
+    parts[parts.size - 1].push(word)
+  }
+
+  parts
+}
+
+fn could_follow_figure(word: Text) -> Bool {
+  is_filler(word) or is_dash(word) or read_marker(word) is not none or currency_codes.has(word)
+}
+
+fn cells_of(text: Str) -> List<Text> {
+  text.split_text("\t").map(cell => Text(cell.trim())).filter(cell => cell != "")
+}
+
+fn add_cents(edit cell: Text) {
+  zeros = ["0", ".00"].first_where(it => read_figure("{cell}{it}") is not none) else return
+  cell.add(zeros)
 }
 
 pub fn could_be_sort_code(word: Str) -> Bool {
@@ -127,7 +173,7 @@ fn take_figures(edit words: List<Text>, style: Style) -> List<Figure> {
 }
 
 // Removes the figure at the end of `words`, if there is one, with its symbol and its marker.
-fn take_figure(edit words: List<Text>, style: Style) -> Figure? {
+pub fn take_figure(edit words: List<Text>, style: Style) -> Figure? {
   var end = words.size
   if words.last() is some(word) and is_dash(word) { end -= 1 }
   end = without_filler(words[..end], style)

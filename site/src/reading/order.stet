@@ -48,6 +48,15 @@ pub fn is_newest_first(items: [Item], order: DateOrder, period: Period? = none) 
   if total == 0 { none } else { total > 0 }
 }
 
+// For a statement whose rows go by date, this only says which rows a balance such as "Brought
+// forward" comes after. So the balances count first, and the dates only if they all agree.
+pub fn runs_backward(items: [Item], order: DateOrder, period: Period?) -> Bool {
+  by_ends = vote_of_ends(items, order, period)
+  if by_ends != 0 { return by_ends > 0 }
+  between = steps(drafts_of(items).map(draft => draft.date), order, period)
+  between.all(step => step <= 0) and between.any(step => step < 0)
+}
+
 // A summary prints the opening and closing balances together, above the transactions or below.
 // This moves each of them to its own end. The items are oldest first.
 pub fn with_summary_placed(items: [Item]) -> List<Item> {
@@ -79,7 +88,7 @@ fn rank(item: Item) -> Int {
   :balance(balance) = item else return 1
   match balance.label {
     :opening => 0
-    :brought_forward | :carried_forward | :running => 1
+    :brought_forward | :carried_forward | :running | :daily => 1
     :closing => 2
   }
 }

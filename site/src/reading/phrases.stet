@@ -1,7 +1,7 @@
 // The words that banks print round their transactions.
 import ./printed_date { read_month }
 
-pub type Label = opening | closing | brought_forward | carried_forward | running
+pub type Label = opening | closing | brought_forward | carried_forward | running | daily
 
 const labels: List<(Text, Label)> = [
   ("opening balance", :opening),
@@ -42,6 +42,11 @@ const other_total_words = split("""
   payment due amount balance credit overdraft arranged additions subtractions transaction
   """)
 
+const daily_words = split("""
+  daily ending ledger closing running account balance balances summary information detail details
+  end of day by date continued cont cont'd
+  """)
+
 pub const currency_codes = split("USD EUR GBP CAD AUD NZD CHF JPY SEK NOK DKK PLN CZK INR ZAR SGD")
 
 // Returns the kind of balance that the words name. "Balance transfer" isn't one.
@@ -76,6 +81,25 @@ pub fn is_page_furniture(words: [Text]) -> Bool {
   }
 }
 
+// As in "Daily ending balance" or "Balance by date". "Average daily balance" isn't one.
+pub fn is_daily_title(words: [Text]) -> Bool {
+  if not words.any(word => word.lower_ascii().starts_with("balance")) { return false }
+  names = terms(words)
+  names.any(word => word is "daily" | "day" | "by") and names.all(word => daily_words.has(word))
+}
+
+pub fn is_daily_column_heading(words: [Text]) -> Bool {
+  terms(words).all(word => word is "date" | "amount" | "balance")
+}
+
+// As in "Transaction history" or "Date Description Amount".
+pub fn heads_transactions(words: [Text]) -> Bool {
+  names = terms(words)
+  names.any(
+    word => word is "description" | "details" | "particulars" | "transaction" | "transactions"
+  ) and names.all(word => column_words.has(word) or word is "history" | "detail")
+}
+
 pub fn is_range_word(word: Str) -> Bool {
   word.lower_ascii() is "to" | "through" | "thru" | "until" | "-" | "–" | "—"
 }
@@ -93,6 +117,13 @@ pub fn plain(words: [Text]) -> List<Text> {
     .map(word => word.trim_chars(ascii_set(".,:;()*-/&")).lower_ascii())
     .filter(word => word.bytes.any(byte => byte is 'a'..='z') and not word[0].is_digit())
     .map(word => Text(word.trim_suffix("(£").trim_suffix("($").trim_suffix("(€")))
+}
+
+// Returns the words in lower case, cut at their punctuation. Unlike `plain`, it keeps numbers.
+fn terms(words: [Text]) -> List<Text> {
+  var text = words.join(" ").lower_ascii().replace("’", "'")
+  for mark in ["–", "—", "£", "€"] { text = text.replace(mark, " ") }
+  text.split_in(ascii_set(" .,:;()*-+/&#$")).filter(word => word != "").map(word => Text(word))
 }
 
 fn split(text: Str) -> List<Text> { text.words().list().map(word => Text(word)) }

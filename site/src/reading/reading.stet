@@ -2,18 +2,21 @@
 import time { Date }
 
 import ../ledger/row { Balance, Place, Row, Transaction }
-import ../ledger/stretch { stretches_of }
+import ../ledger/same_day { set_aside }
+import ../ledger/stretch { Stretch, stretches_of }
 import ../workbook { Statement, Workbook }
 import ./account { Account, Notation, doubtful_minus, has_card_wording, notation_of }
+import ./by_date { in_date_order, place_daily }
 import ./coverage { Silence, silences_in, with_gaps_counted }
+import ./daily { daily_tables }
 import ./dashes { DashMeaning, first_dash, with_dashes_as }
 import ./dating { Dated, Undated, YearSource, date_all }
-import ./gather { Item, Role, drafts_of, gather }
-import ./heading { clue_in, dates_in }
+import ./gather { Item, PrintedBalance, Role, balances_of, drafts_of, gather }
+import ./heading { clue_in, clue_of_daily, dates_in }
 import ./line { Line }
-import ./order { is_newest_first, likelier_order, shown_order, with_summary_placed }
+import ./order { is_newest_first, likelier_order, runs_backward, shown_order, with_summary_placed }
 import ./printed_date { DateOrder, PrintedDate }
-import ./style { read_lines }
+import ./style { lines_in, style_of }
 import ./years { Period }
 
 // One statement, as it was understood. Its rows are oldest first.
@@ -24,6 +27,11 @@ pub data Reading {
   rows: List<Row>,
   // Its balances, if it has no rows to put them on.
   loose_balances: List<Balance>,
+  // Its stretches as they're printed, round the balances that have no place once it's in date
+  // order.
+  aside: List<Stretch>,
+  // Its rows go by date, and then as printed.
+  is_by_date: Bool,
   printed_period: Period?,
   year_source: YearSource,
   years_supplied: Int,
@@ -57,6 +65,7 @@ data Sheet {
   lines: List<Line>,
   roles: List<Role>,
   items: List<Item>,
+  is_by_date: Bool,
   heading: List<Line>,
   dash: DashMeaning? = none,
   open_dash: Place? = none,
@@ -133,16 +142,32 @@ pub fn Reading.period(self) -> Period? {
 }
 
 fn Reading.has_difference(self) -> Bool {
-  stretches_of(@rows).any(it => it.verdict == :differs)
+  (stretches_of(@rows) + @aside).any(it => it.verdict == :differs)
     or @loose_balances.any(it => it.cents != @loose_balances[0].cents)
 }
 
 fn sheet_of(statement: Statement) -> Sheet {
-  lines = read_lines(statement.text)
-  gathered = gather(lines)
+  texts = statement.text.split_text("\n")
+  var style = style_of(texts), lines = lines_in(texts, style)
+  tables = daily_tables(lines, texts, style)
+
+  // The transactions' habits are the same with a table as without.
+  if not tables.is_empty() {
+    style = style_of(lines.filter(it => not tables.has(it.number)).map(it => texts[it.number - 1]))
+    lines = lines_in(texts, style)
+  }
+
+  gathered = gather(lines, known: tables)
   heading =
     lines.filter(line => gathered.roles[line.number - 1] is :set_aside | :balance | :no_date)
-  Sheet { statement, lines, roles: gathered.roles, items: gathered.items, heading }
+  Sheet {
+    statement,
+    lines,
+    roles: gathered.roles,
+    items: gathered.items,
+    is_by_date: gathered.items.any(it => it.is_daily()),
+    heading,
+  }
 }
 
 // Only the lines outside the transactions count, since a bank account pays off cards too.
@@ -185,13 +210,23 @@ fn Sheet.open_minus(self) -> Place? {
 
 fn Sheet.row_dates(self) -> List<PrintedDate> { drafts_of(@items).map(draft => draft.date) }
 
-fn Sheet.dates(self) -> List<PrintedDate> { @row_dates() + dates_in(@heading) }
+fn Sheet.daily(self) -> List<PrintedBalance> { balances_of(@items.filter(it => it.is_daily())) }
+
+fn Sheet.daily_dates(self) -> List<PrintedDate> {
+  @daily().map(it => it.date else panic("a daily balance has a date"))
+}
+
+fn Sheet.dates(self) -> List<PrintedDate> { @row_dates() + @daily_dates() + dates_in(@heading) }
 
 fn Sheet.order(self, usual: DateOrder) -> DateOrder { shown_order(@dates()) else usual }
 
 fn Sheet.swappable(self) -> Place? {
   if drafts_of(@items).first_where(draft => draft.date.could_swap()) is some(draft) {
     return @place(draft.line)
+  }
+
+  if @daily().first_where(it => it.date?.could_swap() == true) is some(balance) {
+    return @place(balance.line)
   }
 
   // The heading's dates only matter if they supply other years.
@@ -207,8 +242,8 @@ fn Sheet.swappable(self) -> Place? {
 fn Sheet.place(self, line: Int) -> Place { Place { statement: @statement.id, line } }
 
 fn Sheet.undated(self, order: DateOrder) -> Undated {
-  clue = clue_in(@heading, order)
-  is_reversed = @statement.is_newest_first else is_newest_first(@items, order, clue?.period)
+  clue = clue_in(@heading, order) else clue_of_daily(@daily(), order)
+  is_reversed = @statement.is_newest_first else @direction(order, clue?.period)
   days = @row_dates().map(date => date.in_order(order))
   Undated {
     days: if is_reversed == true { days.reversed() } else { days },
@@ -216,7 +251,14 @@ fn Sheet.undated(self, order: DateOrder) -> Undated {
     clue,
     first_year: @statement.first_year,
     pasted_on: @statement.pasted_on,
+    is_unordered: @is_by_date,
+    balance_days: @daily_dates().map(date => date.in_order(order)),
   }
+}
+
+fn Sheet.direction(self, order: DateOrder, period: Period?) -> Bool? {
+  if not @is_by_date { return is_newest_first(@items, order, period) }
+  runs_backward(@items.filter(it => not it.is_daily()), order, period)
 }
 
 fn Sheet.reading(self, undated: Undated, dated: Dated, account: Account) -> Reading {
@@ -228,21 +270,32 @@ fn Sheet.reading(self, undated: Undated, dated: Dated, account: Account) -> Read
     :spending(_) => @statement.minus == :spending
   }
 
-  items = with_summary_placed(if undated.is_reversed == true { @items.reversed() } else { @items })
+  var listed = @items.filter(it => not it.is_daily())
+  if undated.is_reversed == true { listed.reverse() }
+  items = with_summary_placed(listed)
   var impossible_dates = List<Int>()
   for at, draft in drafts_of(items) {
     if dated.dates[at].day != undated.days[at].day { impossible_dates.push(draft.line) }
   }
 
-  notation = notation_of(items, account, @statement.minus)
+  notation = notation_of(@items, account, @statement.minus)
+  var daily = List<Balance>()
+  days = undated.balance_dates(dated)
+  for at, printed in @daily() {
+    if days[at].day != undated.balance_days[at].day { impossible_dates.push_unique(printed.line) }
+    daily.push(Balance { ..@balance(printed, notation), day: days[at] })
+  }
+
   (rows, loose_balances) = @rows(items, dated.dates, notation)
-  Reading {
+  reading = Reading {
     id: @statement.id,
     lines: @lines,
     roles: @roles,
     rows,
     loose_balances,
-    printed_period: if dated.source is :chosen { none } else { undated.clue?.period },
+    aside: [],
+    is_by_date: @is_by_date,
+    printed_period: undated.printed_period(dated),
     year_source: dated.source,
     years_supplied: undated.days.count(day => day.year is none),
     is_newest_first: undated.is_reversed,
@@ -251,6 +304,29 @@ fn Sheet.reading(self, undated: Undated, dated: Dated, account: Account) -> Read
     dash: @dash,
     open_dash: @open_dash,
   }
+
+  if @is_by_date {
+    reading.by_date(daily.sorted_by(it => it.day?.day_number() else 0))
+  } else {
+    reading
+  }
+}
+
+// `daily` are its daily balances, in order of date.
+fn Reading.by_date(take self, daily: [Balance]) -> Reading {
+  if @rows.is_empty() {
+    opening = @loose_balances.first_items(1)
+    return Reading { ..self, loose_balances: opening + daily + @loose_balances[opening.size..] }
+  }
+
+  var rows = in_date_order(@rows)
+  aside = set_aside(@rows, rows)
+  place_daily(edit rows, daily)
+  Reading { ..self, rows, aside }
+}
+
+fn Sheet.balance(self, printed: PrintedBalance, notation: Notation) -> Balance {
+  Balance { cents: notation.held(printed.figure), place: @place(printed.line) }
 }
 
 // A balance on a line of its own goes with the row above it, or with the first if there's none.
@@ -280,7 +356,7 @@ fn Sheet.rows(
     }
 
     found = printed else continue
-    balance = Balance { cents: notation.held(found.figure), place: @place(found.line) }
+    balance = @balance(found, notation)
     if edit rows.last() is some(row) { row.after.push(balance) } else { leading.push(balance) }
   }
 

@@ -7,7 +7,10 @@ import ./printed_date { read_date, read_month }
 
 pub fn read_lines(text: Str) -> List<Line> {
   texts = text.split_text("\n")
-  style = style_of(texts)
+  lines_in(texts, style_of(texts))
+}
+
+pub fn lines_in(texts: [Str], style: Style) -> List<Line> {
   var lines = List<Line>(), year: Int? = none, has_begun = false
   for index, each in texts {
     var line = read_line(index + 1, each, style)
@@ -29,7 +32,7 @@ pub fn read_lines(text: Str) -> List<Line> {
 
 fn is_transaction(line: Line) -> Bool { not line.words.is_empty() and line.label() is none }
 
-fn style_of(texts: [Str]) -> Style {
+pub fn style_of(texts: [Str]) -> Style {
   currency = currency_of(texts)
   lines = texts.map(text => read_line(0, text, Style { has_spaced_thousands: true, currency }))
   dated = lines.filter(line => line.date is not none)

@@ -68,7 +68,7 @@ pub fn Annotation.explanation(self) -> Text {
 // 5.00", the line's words have it already.
 pub fn Annotation.dash_before(self, at: Size) -> Text? {
   dash = try @line.figures[at].dash
-  if at == 1 or (@role == :balance and not @line.words.last_items(2).has(dash)) {
+  if at == 1 or (@role is :balance | :daily_balance and not @line.words.last_items(2).has(dash)) {
     dash
   } else {
     none
@@ -81,20 +81,24 @@ fn Annotation.twins(self) -> List<Place> {
 }
 
 table role_tag(role: Role) -> Str {
-  :balance   => "balance"
-  :skipped   => "left out"
-  :no_amount => "no amount"
-  :no_date   => "no date"
-  else       => ""
+  :balance       => "balance"
+  :daily_balance => "daily balance"
+  :spare_balance => "daily balance, not used"
+  :skipped       => "left out"
+  :no_amount     => "no amount"
+  :no_date       => "no date"
+  else           => ""
 }
 
 table role_explanation(role: Role) -> Str {
-  :description => "This is part of a transaction’s description."
-  :balance     => "This is a balance, which the transactions are checked against."
-  :skipped     => "You left this line out."
-  :no_amount   => "This has a date, but no amount was found for it."
-  :no_date     => "This has an amount, but no date comes before it."
-  else         => "This was set aside as a heading, a total or small print."
+  :description   => "This is part of a transaction’s description."
+  :balance       => "This is a balance, which the transactions are checked against."
+  :daily_balance => "Each figure is the balance at the end of its day, which the transactions are checked against."
+  :spare_balance => "This table is left out, since the transactions have balances beside them."
+  :skipped       => "You left this line out."
+  :no_amount     => "This has a date, but no amount was found for it."
+  :no_date       => "This has an amount, but no date comes before it."
+  else           => "This was set aside as a heading, a total or small print."
 }
 
 table basis_explanation(basis: Basis) -> Str {

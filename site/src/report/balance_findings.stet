@@ -149,8 +149,16 @@ fn size_of(stretch: Stretch, from: Balance, to: Balance) -> Text {
 }
 
 pub fn movement(from: Balance, to: Balance) -> Text {
-  if from.cents == to.cents { return "The balance starts and ends at {money(to.cents)}." }
-  "The balance goes from {money(from.cents)} to {money(to.cents)}."
+  if from.cents == to.cents and from.day is none and to.day is none {
+    return "The balance starts and ends at {money(to.cents)}."
+  }
+
+  "The balance goes from {with_day(from)} to {with_day(to)}."
+}
+
+fn with_day(balance: Balance) -> Text {
+  day = balance.day else return money(balance.cents)
+  "{money(balance.cents)} on {wording.day(day)}"
 }
 
 fn why_not(stretch: Stretch) -> Text {
@@ -210,7 +218,9 @@ fn second_start(place: Place, readings: [Reading]) -> Place? {
 
     above = reading.roles[..place.line - 1]
     if not above.has(:transaction) { return none }
-    last = try above.find_last_where(role => role is :transaction | :description | :balance)
+    last = try above.find_last_where(
+      role => role is :transaction | :description | :balance | :daily_balance | :spare_balance
+    )
     return Place { ..place, line: last + 2 }
   }
 

@@ -231,7 +231,7 @@ fn join_all(readings: Readings, workbook: Workbook) -> Joined {
 
   var joined = join(readings.list.map(reading => part_of(reading, workbook)))
   unplaced = place_quiet(edit joined.rows, readings.list.map(quiet_of))
-  joined.aside += unplaced
+  joined.aside += unplaced + readings.list.flat_map(it => it.aside)
   joined
 }
 

@@ -50,15 +50,19 @@
   font-weight: 600;
 }
 
-.role-transaction .figure:not(.amount), .role-balance .figure {
+.role-transaction .figure:not(.amount), .role-balance .figure, .role-daily_balance .figure {
   text-decoration: underline double var(--input);
   text-underline-offset: 0.2em;
 }
 
 .pencil { color: var(--warning); font-style: italic }
 
-.role-set_aside .words, .role-skipped .words { color: var(--muted-foreground); font-style: italic }
-.role-set_aside .date, .role-skipped .date { color: inherit; font-weight: inherit }
+:is(.role-set_aside, .role-skipped, .role-spare_balance) .words {
+  color: var(--muted-foreground);
+  font-style: italic;
+}
+
+:is(.role-set_aside, .role-skipped, .role-spare_balance) .date { color: inherit; font-weight: inherit }
 .role-skipped .words { text-decoration: line-through }
 
 .line-detail p { margin: 0 }
