@@ -7,7 +7,9 @@ import ./signs { Term }
 pub type Cents = Int where 0 <= it < 100_000_000_000_000
 
 pub type Direction = money_in | money_out
-pub type Sign = lost | printed(Direction) | answered(Direction)
+
+// A sign that's `headed` is from the heading of its section.
+pub type Sign = lost | printed(Direction) | answered(Direction) | headed(Direction)
 
 // A line of a statement. `statement` is its id, and lines count from 1.
 pub data Place { statement: Int, line: Int }
@@ -71,35 +73,45 @@ pub fn Row.is_in(self, statement: Int) -> Bool {
   @copies.any(it => it.place.statement == statement)
 }
 
-// What a bank printed outranks what the customer answered.
+// What a bank printed outranks what the customer answered, and that outranks a heading.
 pub fn Row.sign(self) -> Sign {
   claim any each in @copies { each.sign == result }
   claim (result is :printed(_)) == @copies.any(it => it.sign is :printed(_))
+  claim if @copies.any(it => it.sign is :answered(_)) { result is :printed(_) | :answered(_) }
   claim (result is :lost) == @copies.all(it => it.sign is :lost)
 
   if @copies.first_where(it => it.sign is :printed(_)) is some(printed) { return printed.sign }
-  @copies.first_where(it => it.sign is :answered(_))?.sign else :lost
+  if @copies.first_where(it => it.sign is :answered(_)) is some(answered) { return answered.sign }
+  @copies.first_where(it => it.sign is :headed(_))?.sign else :lost
 }
 
 pub fn Row.term(self) -> Term {
   claim result.low.abs() == @amount() and result.high.abs() == @amount()
-  claim if @sign() is :printed(:money_in) | :answered(:money_in) { result.low == @amount() }
-  claim if @sign() is :printed(:money_out) | :answered(:money_out) { result.high == -@amount() }
+  claim if @sign() is :printed(:money_in) | :answered(:money_in) | :headed(:money_in) {
+    result.low == @amount()
+  }
+
+  claim if @sign() is :printed(:money_out) | :answered(:money_out) | :headed(:money_out) {
+    result.high == -@amount()
+  }
+
   claim if @copies.all(it => it.sign is :lost) {
     result.low == -@amount() and result.high == @amount()
   }
 
   match @sign() {
     :lost => Term { low: -@amount(), high: @amount() }
-    :printed(:money_in) | :answered(:money_in) => Term.exactly(@amount())
-    :printed(:money_out) | :answered(:money_out) => Term.exactly(-@amount())
+    :printed(:money_in) | :answered(:money_in) | :headed(:money_in) => Term.exactly(@amount())
+    :printed(:money_out) | :answered(:money_out) | :headed(:money_out) => Term.exactly(-@amount())
   }
 }
 
 // Whether the two could be one transaction, as two statements print it.
 pub fn Row.could_be(self, other: Row) -> Bool {
   if @amount() != other.amount() or @date() != other.date() { return false }
-  if @sign() is :printed(mine) and other.sign() is :printed(theirs) and mine != theirs {
+  if @sign() is :printed(mine) | :headed(mine)
+      and other.sign() is :printed(theirs) | :headed(theirs)
+      and mine != theirs {
     return false
   }
 

@@ -44,12 +44,13 @@ pub fn Notation.held(self, balance: Figure) -> Int {
   if is_owed(self, balance.marker) { -balance.cents } else { balance.cents }
 }
 
-pub fn Notation.sign_of(self, draft: Draft) -> Sign {
+// `heading` is the direction of the section that it's in.
+pub fn Notation.sign_of(self, draft: Draft, heading: Direction?) -> Sign {
   if direction_of(self, draft.amount.marker) is some(printed) { return :printed(printed) }
   match draft.pencil {
     some(:money_in) => :answered(:money_in)
     some(:money_out) => :answered(:money_out)
-    else => :lost
+    else => if heading is some(direction) { :headed(direction) } else { :lost }
   }
 }
 

@@ -2,9 +2,10 @@
 import ./figure { as_negative, is_dash }
 import ./gather { PrintedBalance }
 import ./layout { Kind }
-import ./line { Line, Style, cut_after_figures, take_figure }
-import ./phrases { currency_codes, is_daily_column_heading, is_daily_title, plain }
+import ./line { Line, Style, cut_after_figures, figure_under, take_figure }
+import ./phrases { currency_codes, is_daily_column_heading, is_daily_title, plain, terms }
 import ./printed_date { read_date, read_month }
+import ./section { is_heading }
 
 // Returns the kind of each line that's in such a table, by its number. A table goes on over page
 // breaks and small print, until transactions begin.
@@ -76,12 +77,6 @@ fn balance_in(number: Int, words: [Text], style: Style) -> PrintedBalance? {
   none
 }
 
-// The figure that's by itself on the first line that isn't blank.
-fn figure_under(lines: [Line]) -> Line? {
-  line = try lines.first_where(it => not it.is_blank())
-  if line.is_lone_figure() and line.pencil is none | some(:skip) { line } else { none }
-}
-
 // It looks like a line of the table, but something on it is miscopied.
 fn is_garbled(line: Line) -> Bool {
   line.date is not none
@@ -91,7 +86,10 @@ fn is_garbled(line: Line) -> Bool {
 }
 
 fn begins_transactions(line: Line) -> Bool {
-  if line.is_words() { return phrases.heads_transactions(line.words) }
+  if line.is_words() {
+    return phrases.heads_transactions(line.words) or is_heading(terms(line.words))
+  }
+
   line.date is not none
     and not line.figures.is_empty()
     and line.label() is none

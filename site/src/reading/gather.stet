@@ -15,6 +15,9 @@ pub type Role =
   | transaction
   | description
   | balance
+  // A section's heading, and its total.
+  | heading
+  | total
   | daily_balance
   // A daily balance, on a statement whose transactions have their own.
   | spare_balance
@@ -118,6 +121,16 @@ fn Gatherer.read(edit self, line: Line, kind: Kind, is_heading: Bool = false) {
     :amount if label is some(name) and line.is_lone_figure() => @read_balance(line, name)
     :daily(balances) => @read_daily(line, balances)
     :garbled => @set_role(line, :no_amount)
+    :divider(role) => {
+      @flush()
+      @date = none
+      @can_continue = false
+      @set_role(line, role)
+    }
+    :repeated_heading => {
+      @interrupt()
+      @set_role(line, :heading)
+    }
     _ if is_heading => {}
     // Under "3 Mar AMAZON", a line such as "PAYMENTS 30.00" isn't a total.
     :total if @has_begun_transaction() => @read_amount(line)

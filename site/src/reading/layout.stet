@@ -1,5 +1,5 @@
 // Says what kind of thing each line is, and how the statement as a whole is laid out.
-import ./gather { PrintedBalance }
+import ./gather { PrintedBalance, Role }
 import ./line { Line }
 import ./phrases { Label, currency_codes }
 import ./printed_date { read_date }
@@ -17,6 +17,9 @@ pub type Kind =
   | daily(List<PrintedBalance>)
   // It's in a table of daily balances, but can't be read.
   | garbled
+  // It begins or ends a section, so no date or description goes on over it.
+  | divider(Role)
+  | repeated_heading
 
 pub data Layout {
   // One for each line.
@@ -68,7 +71,7 @@ fn kind_of(line: Line) -> Kind {
   }
 }
 
-fn is_furniture(line: Line) -> Bool {
+pub fn is_furniture(line: Line) -> Bool {
   if line.date is none { return phrases.is_page_furniture(line.words) }
 
   // It's a period, such as "1 March 2026 to 31 March 2026".

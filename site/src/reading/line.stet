@@ -49,6 +49,12 @@ pub fn Line.is_lone_figure(self) -> Bool {
   @date is none and @words.is_empty() and @figures.size == 1
 }
 
+// The figure that's by itself on the first line that isn't blank.
+pub fn figure_under(lines: [Line]) -> Line? {
+  line = try lines.first_where(it => not it.is_blank())
+  if line.is_lone_figure() and line.pencil is none | some(:skip) { line } else { none }
+}
+
 // The line may have totals before its balance, but a sale at a New Balance shop has a date.
 pub fn Line.label(self) -> Label? {
   if @date is not none and phrases.plain(@words).has("new") { return none }

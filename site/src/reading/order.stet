@@ -49,10 +49,16 @@ pub fn is_newest_first(items: [Item], order: DateOrder, period: Period? = none) 
 }
 
 // For a statement whose rows go by date, this only says which rows a balance such as "Brought
-// forward" comes after. So the balances count first, and the dates only if they all agree.
-pub fn runs_backward(items: [Item], order: DateOrder, period: Period?) -> Bool {
+// forward" comes after. So the balances count first, and the dates only if they all agree and
+// aren't in sections.
+pub fn runs_backward(
+  items: [Item],
+  order: DateOrder,
+  period: Period?,
+  is_grouped: Bool = false,
+) -> Bool {
   by_ends = vote_of_ends(items, order, period)
-  if by_ends != 0 { return by_ends > 0 }
+  if by_ends != 0 or is_grouped { return by_ends > 0 }
   between = steps(drafts_of(items).map(draft => draft.date), order, period)
   between.all(step => step <= 0) and between.any(step => step < 0)
 }

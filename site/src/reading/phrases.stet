@@ -120,10 +120,10 @@ pub fn plain(words: [Text]) -> List<Text> {
 }
 
 // Returns the words in lower case, cut at their punctuation. Unlike `plain`, it keeps numbers.
-fn terms(words: [Text]) -> List<Text> {
+pub fn terms(words: [Text]) -> List<Text> {
   var text = words.join(" ").lower_ascii().replace("’", "'")
   for mark in ["–", "—", "£", "€"] { text = text.replace(mark, " ") }
   text.split_in(ascii_set(" .,:;()*-+/&#$")).filter(word => word != "").map(word => Text(word))
 }
 
-fn split(text: Str) -> List<Text> { text.words().list().map(word => Text(word)) }
+pub fn split(text: Str) -> List<Text> { text.words().list().map(word => Text(word)) }

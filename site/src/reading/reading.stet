@@ -12,10 +12,12 @@ import ./daily { daily_tables }
 import ./dashes { DashMeaning, first_dash, with_dashes_as }
 import ./dating { Dated, Undated, YearSource, date_all }
 import ./gather { Item, PrintedBalance, Role, balances_of, drafts_of, gather }
+import ./grouping { gather_grouped }
 import ./heading { clue_in, clue_of_daily, dates_in }
 import ./line { Line }
 import ./order { is_newest_first, likelier_order, runs_backward, shown_order, with_summary_placed }
 import ./printed_date { DateOrder, PrintedDate }
+import ./section { Section, section_at }
 import ./style { lines_in, style_of }
 import ./years { Period }
 
@@ -30,6 +32,8 @@ pub data Reading {
   // Its stretches as they're printed, round the balances that have no place once it's in date
   // order.
   aside: List<Stretch>,
+  // It has none unless it's grouped by kind.
+  sections: List<Section>,
   // Its rows go by date, and then as printed.
   is_by_date: Bool,
   printed_period: Period?,
@@ -65,6 +69,7 @@ data Sheet {
   lines: List<Line>,
   roles: List<Role>,
   items: List<Item>,
+  sections: List<Section>,
   is_by_date: Bool,
   heading: List<Line>,
   dash: DashMeaning? = none,
@@ -157,7 +162,8 @@ fn sheet_of(statement: Statement) -> Sheet {
     lines = lines_in(texts, style)
   }
 
-  gathered = gather(lines, known: tables)
+  grouped = gather_grouped(lines, tables)
+  gathered = grouped?.gathered else gather(lines, known: tables)
   heading =
     lines.filter(line => gathered.roles[line.number - 1] is :set_aside | :balance | :no_date)
   Sheet {
@@ -165,7 +171,8 @@ fn sheet_of(statement: Statement) -> Sheet {
     lines,
     roles: gathered.roles,
     items: gathered.items,
-    is_by_date: gathered.items.any(it => it.is_daily()),
+    sections: grouped?.sections else [],
+    is_by_date: grouped is not none or gathered.items.any(it => it.is_daily()),
     heading,
   }
 }
@@ -258,7 +265,12 @@ fn Sheet.undated(self, order: DateOrder) -> Undated {
 
 fn Sheet.direction(self, order: DateOrder, period: Period?) -> Bool? {
   if not @is_by_date { return is_newest_first(@items, order, period) }
-  runs_backward(@items.filter(it => not it.is_daily()), order, period)
+  runs_backward(
+    @items.filter(it => not it.is_daily()),
+    order,
+    period,
+    is_grouped: not @sections.is_empty(),
+  )
 }
 
 fn Sheet.reading(self, undated: Undated, dated: Dated, account: Account) -> Reading {
@@ -294,6 +306,7 @@ fn Sheet.reading(self, undated: Undated, dated: Dated, account: Account) -> Read
     rows,
     loose_balances,
     aside: [],
+    sections: @sections,
     is_by_date: @is_by_date,
     printed_period: undated.printed_period(dated),
     year_source: dated.source,
@@ -337,6 +350,7 @@ fn Sheet.rows(
   dates: [Date],
   notation: Notation,
 ) -> (List<Row>, List<Balance>) {
+  directions = @sections.map(it => it.direction(notation))
   var rows = List<Row>(), leading = List<Balance>()
   for item in items {
     printed = match item {
@@ -347,7 +361,10 @@ fn Sheet.rows(
           date: dates[rows.size],
           description: draft.description,
           amount: draft.amount.cents,
-          sign: notation.sign_of(draft),
+          sign: notation.sign_of(
+            draft,
+            section_at(@sections, draft.line).map(at => directions[at]) else none,
+          ),
         }
 
         rows.push(Row(transaction, before: replace(edit leading, [])))

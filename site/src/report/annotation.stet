@@ -103,6 +103,7 @@ table role_explanation(role: Role) -> Str {
 
 table basis_explanation(basis: Basis) -> Str {
   :printed  => "as the bank printed it"
+  :heading => "as its section’s heading says"
   :balances => "as the balances show"
   :answer   => "as you answered"
   :unknown  => "and it isn’t known which way it went"

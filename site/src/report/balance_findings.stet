@@ -219,7 +219,7 @@ fn second_start(place: Place, readings: [Reading]) -> Place? {
     above = reading.roles[..place.line - 1]
     if not above.has(:transaction) { return none }
     last = try above.find_last_where(
-      role => role is :transaction | :description | :balance | :daily_balance | :spare_balance
+      role => role is :transaction | :description | :balance | :total | :daily_balance | :spare_balance
     )
     return Place { ..place, line: last + 2 }
   }

@@ -16,7 +16,7 @@ pub table Status | label: Str {
 }
 
 // Where an entry's direction came from.
-pub type Basis = printed | balances | answer | unknown
+pub type Basis = printed | heading | balances | answer | unknown
 
 // Exactly one of the three amounts is there. `sources` has a line for each statement that prints
 // it.
@@ -153,6 +153,7 @@ fn basis_of(row: Row, move: Int?) -> Basis {
   match row.sign() {
     :printed(_) => :printed
     :answered(_) => :answer
+    :headed(_) => :heading
     :lost => if move is none { :unknown } else { :balances }
   }
 }
