@@ -17,7 +17,7 @@ import ./heading { clue_in, clue_of_daily, dates_in }
 import ./line { Line }
 import ./order { is_newest_first, likelier_order, runs_backward, shown_order, with_summary_placed }
 import ./printed_date { DateOrder, PrintedDate }
-import ./section { Section, section_at }
+import ./section { Section, Sum, section_at, sums_of }
 import ./style { lines_in, style_of }
 import ./years { Period }
 
@@ -34,6 +34,7 @@ pub data Reading {
   aside: List<Stretch>,
   // It has none unless it's grouped by kind.
   sections: List<Section>,
+  sums: List<Sum>,
   // Its rows go by date, and then as printed.
   is_by_date: Bool,
   printed_period: Period?,
@@ -303,6 +304,7 @@ fn Sheet.reading(self, undated: Undated, dated: Dated, account: Account) -> Read
     id: @statement.id,
     lines: @lines,
     roles: @roles,
+    sums: sums_of(@sections, @statement.id, rows, notation),
     rows,
     loose_balances,
     aside: [],

@@ -1,5 +1,5 @@
 // A section is the transactions of one kind, under a heading that's made of bank wording.
-import ../ledger/row { Cents, Direction }
+import ../ledger/row { Cents, Direction, Place, Row }
 import ./account { Notation }
 import ./phrases { split }
 import ./printed_date { read_full_year }
@@ -11,6 +11,9 @@ pub data Total { line: Int, cents: Cents }
 
 // `headings` are the lines of its heading, with any repeats, and `wordings` their words.
 pub data Section { headings: List<Int>, wordings: List<List<Text>>, total: Total? = none }
+
+// A total that's checked. The transactions on `rows` have to net to `cents`, in or out.
+pub data Sum { heading: Place, total: Place, cents: Cents, rows: List<Place> }
 
 // Words such as "in", "received" and "returned" aren't here, since they can turn a kind round.
 const heading_words = split("""
@@ -79,6 +82,25 @@ pub fn section_at(sections: [Section], line: Int) -> Size? {
   at = sections.partition_point(it => it.headings[0] < line) - 1
   total = (try sections.get(at)).total
   if total is some(it) and it.line < line { none } else { at }
+}
+
+// Returns one for each section that has a total and a direction. The rows are that statement's.
+pub fn sums_of(sections: [Section], statement: Int, rows: [Row], notation: Notation) -> List<Sum> {
+  if sections.is_empty() { return [] }
+  places = rows.map(row => row.place()).group_by(place => section_at(sections, place.line) else -1)
+  var sums = List<Sum>()
+  for at, section in sections {
+    total = section.total else continue
+    if section.direction(notation) is none { continue }
+    sums.push(Sum {
+      heading: Place { statement, line: section.headings[0] },
+      total: Place { statement, line: total.line },
+      cents: total.cents,
+      rows: places.get(at) else [],
+    })
+  }
+
+  sums
 }
 
 fn is_heading_word(word: Text) -> Bool {

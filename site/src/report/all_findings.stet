@@ -11,6 +11,7 @@ import ./join_findings { dispute_question, overlap_question, silence_findings, s
 import ./pieces { piece_warnings }
 import ./reading_findings { account_question, reading_findings }
 import ./sections { shows_all }
+import ./totals { total_findings }
 
 pub fn findings_of(
   readings: Readings,
@@ -60,6 +61,7 @@ pub fn findings_of(
   }
 
   if not disputed.is_empty() { findings.push(dispute_question(disputed)) }
+  findings += total_findings(readings.list, entries)
   findings += balance_findings(stretches, joined.rows, readings.list)
   findings += aside_findings(joined.aside, entries) + untied_warnings(joined.aside, stretches)
   findings += silence_findings(readings.silences, entries, findings.filter(it => it.kind == :gap))

@@ -81,7 +81,7 @@ pub fn untied_warnings(aside: [Stretch], stretches: [Stretch]) -> List<Finding> 
   })
 }
 
-fn positions_in(entries: [Entry]) -> Map<Place, Int> {
+pub fn positions_in(entries: [Entry]) -> Map<Place, Int> {
   claim every place, at in result {
     0 <= at < entries.size and entry_at(entries, place) == some(entries[at])
   }
