@@ -45,7 +45,7 @@ pub action show_line(place: Place) {
   restart if running
 
   @wanted = place.statement
-  @line = place
+  @line = place.whole_line()
   @is_editing = false
   @side = :statements
   await next_draw()

@@ -11,8 +11,9 @@ pub type Direction = money_in | money_out
 // A sign that's `headed` is from the heading of its section.
 pub type Sign = lost | printed(Direction) | answered(Direction) | headed(Direction)
 
-// A line of a statement. `statement` is its id, and lines count from 1.
-pub data Place { statement: Int, line: Int }
+// A line of a statement. `statement` is its id, and lines count from 1. If the line has several
+// checks, `nth` says which, also from 1.
+pub data Place { statement: Int, line: Int, nth: Int = 0 }
 
 // What the account held at some point. It's negative if money was owed. `gaps_before` counts the
 // runs of missing days before it. A daily balance has the `day` that it ends.
@@ -50,6 +51,8 @@ pub type Row {
 pub spec fn printings(rows: [Row], balance: Balance) -> Int {
   rows.sum(row => row.before.count(it => it == balance) + row.after.count(it => it == balance))
 }
+
+pub fn Place.whole_line(self) -> Place { Place { ..self, nth: 0 } }
 
 pub fn Row.new(
   take transaction: Transaction,

@@ -8,7 +8,7 @@ import ../ledger/row { Balance, Row }
 pub fn in_date_order(printed: [Row]) -> List<Row> {
   order = List
     .filled_by(printed.size, at => at)
-    .sorted_by(at => (printed[at].date(), printed[at].place().line))
+    .sorted_by(at => (printed[at].date(), printed[at].place().line, printed[at].place().nth))
   var rows = List<Row>(), furthest = 0
   for at, from in order {
     furthest = max(furthest, from)

@@ -33,9 +33,10 @@ pub data PrintedBalance {
   date: PrintedDate? = none,
 }
 
-// `line` is the one that has the amount.
+// `line` is the one that has the amount, and `nth` is as in a Place.
 pub data Draft {
   line: Int,
+  nth: Int = 0,
   date: PrintedDate,
   description: Text,
   amount: Figure,
@@ -120,6 +121,7 @@ fn Gatherer.read(edit self, line: Line, kind: Kind, is_heading: Bool = false) {
     :label(name) => @read_balance(line, name)
     :amount if label is some(name) and line.is_lone_figure() => @read_balance(line, name)
     :daily(balances) => @read_daily(line, balances)
+    :checks(drafts) => @read_checks(line, drafts)
     :garbled => @set_role(line, :no_amount)
     :divider(role) => {
       @flush()
@@ -171,6 +173,16 @@ fn Gatherer.read_daily(edit self, line: Line, balances: [PrintedBalance]) {
   @interrupt()
   for balance in balances { @items.push(:balance(balance)) }
   @set_role(line, if line.pencil == :skip { :skipped } else { :daily_balance })
+}
+
+// No line continues a check's description.
+fn Gatherer.read_checks(edit self, line: Line, drafts: [Draft]) {
+  @flush()
+  for draft in drafts { @items.push(:transaction(draft)) }
+  @date = drafts.last()?.date
+  @can_continue = false
+  @is_past_closing = false
+  @set_role(line, :transaction)
 }
 
 fn Gatherer.read_amount(edit self, line: Line) {

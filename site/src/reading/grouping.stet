@@ -1,7 +1,8 @@
 // Finds the sections of a statement that's grouped by kind.
+import ./checks { checks_on }
 import ./gather { Gathered, drafts_of, gather, has_running_balance }
 import ./layout { Kind, is_furniture }
-import ./line { Line, figure_under }
+import ./line { Line, Style, figure_under }
 import ./phrases { terms }
 import ./section {
   Section, Total, is_bank_wording, is_continued, is_heading, is_total_word, kinds_in, section_at,
@@ -25,7 +26,12 @@ type Scan {
 }
 
 // Returns none if the statement isn't grouped. `tables` are the lines of its daily balances.
-pub fn gather_grouped(lines: [Line], tables: Map<Int, Kind>) -> Grouped? {
+pub fn gather_grouped(
+  lines: [Line],
+  texts: [Str],
+  style: Style,
+  tables: Map<Int, Kind>,
+) -> Grouped? {
   headings = Map.of(
     lines.filter(line => line.is_words() and is_heading(terms(line.words))),
     line => (line.number, terms(line.words)),
@@ -33,7 +39,14 @@ pub fn gather_grouped(lines: [Line], tables: Map<Int, Kind>) -> Grouped? {
 
   if headings.is_empty() { return none }
   var scan = Scan { kinds: tables, headings }
-  for at in 0..lines.size { scan.read(lines[at], lines[at + 1..]) }
+  for at, line in lines {
+    if scan.takes_checks(line) and checks_on(line, texts[at], style) is some(checks) {
+      scan.kinds[line.number] = :checks(checks)
+      scan.note_row()
+    } else {
+      scan.read(line, lines[at + 1..])
+    }
+  }
 
   gathered = gather(lines, known: scan.kinds)
   first = (try drafts_of(gathered.items).first()).line
@@ -41,6 +54,14 @@ pub fn gather_grouped(lines: [Line], tables: Map<Int, Kind>) -> Grouped? {
     (try section_at(scan.sections, first)) + 1 < scan.sections.size or scan.last_total > first
   if not is_followed or has_running_balance(gathered.items) { return none }
   Grouped { gathered, sections: scan.sections }
+}
+
+fn Scan.takes_checks(self, line: Line) -> Bool {
+  section = @sections.last() else return false
+  section.total is none
+    and section.kinds().has(:checks)
+    and line.pencil != :skip
+    and not @kinds.has(line.number)
 }
 
 fn Scan.read(edit self, line: Line, below: [Line]) {

@@ -1,5 +1,5 @@
 // Says what kind of thing each line is, and how the statement as a whole is laid out.
-import ./gather { PrintedBalance, Role }
+import ./gather { Draft, PrintedBalance, Role }
 import ./line { Line }
 import ./phrases { Label, currency_codes }
 import ./printed_date { read_date }
@@ -20,6 +20,7 @@ pub type Kind =
   // It begins or ends a section, so no date or description goes on over it.
   | divider(Role)
   | repeated_heading
+  | checks(List<Draft>)
 
 pub data Layout {
   // One for each line.
@@ -102,11 +103,11 @@ fn is_amount_first(lines: [Line], kinds: [Kind]) -> Bool {
 
 // The body begins at the last column headings or opening balance before the first transaction.
 fn body_start_of(lines: [Line], kinds: [Kind]) -> Size {
-  last_amount = kinds.find_last(:amount) else return 0
+  last_amount = kinds.find_last_where(kind => kind is :amount | :checks(_)) else return 0
   var start: Size = 0, has_date = false
   for at, line in lines[..last_amount] {
     has_date = has_date or (line.date is not none and kinds[at] is :text | :amount)
-    if has_date and kinds[at] == :amount { break }
+    if kinds[at] is :checks(_) or (has_date and kinds[at] == :amount) { break }
     if kinds[at] == :label(:opening) or phrases.is_column_heading(line.words) { start = at }
   }
 

@@ -163,7 +163,7 @@ fn sheet_of(statement: Statement) -> Sheet {
     lines = lines_in(texts, style)
   }
 
-  grouped = gather_grouped(lines, tables)
+  grouped = gather_grouped(lines, texts, style, tables)
   gathered = grouped?.gathered else gather(lines, known: tables)
   heading =
     lines.filter(line => gathered.roles[line.number - 1] is :set_aside | :balance | :no_date)
@@ -288,7 +288,7 @@ fn Sheet.reading(self, undated: Undated, dated: Dated, account: Account) -> Read
   items = with_summary_placed(listed)
   var impossible_dates = List<Int>()
   for at, draft in drafts_of(items) {
-    if dated.dates[at].day != undated.days[at].day { impossible_dates.push(draft.line) }
+    if dated.dates[at].day != undated.days[at].day { impossible_dates.push_unique(draft.line) }
   }
 
   notation = notation_of(@items, account, @statement.minus)
@@ -359,7 +359,7 @@ fn Sheet.rows(
       :balance(balance) => some(balance)
       :transaction(draft) => {
         transaction = Transaction {
-          place: @place(draft.line),
+          place: Place { ..@place(draft.line), nth: draft.nth },
           date: dates[rows.size],
           description: draft.description,
           amount: draft.amount.cents,

@@ -8,29 +8,47 @@ import ./finding { Kind }
 import ./report { Report }
 import ./wording
 
-// `flag` is the kind of the first finding that's pinned to the line.
-pub data Annotation { key place: Place, line: Line, role: Role, entry: Entry?, flag: Kind? }
+// `entries` are the line's transactions. `flag` is the kind of the first finding that's pinned to
+// it.
+pub data Annotation { key place: Place, line: Line, role: Role, entries: List<Entry>, flag: Kind? }
 
 pub fn annotate(reading: Reading, report: Report) -> List<Annotation> {
-  var entries = Map<Place, Int>(), flags = Map<Place, Kind>()
+  var rows = Map<Place, List<(Int, Int)>>(), flags = Map<Place, Kind>()
   for at, entry in report.entries {
-    for place in entry.sources { entries[place] = at }
+    for place in entry.sources.filter(it => it.statement == reading.id) {
+      rows.get_or_insert(place.whole_line(), []).push((place.nth, at))
+    }
   }
 
   for finding in reverse report.findings {
-    for place in finding.pinned() { flags[place] = finding.kind }
+    for place in finding.pinned() { flags[place.whole_line()] = finding.kind }
   }
 
   reading.lines.map(line => {
     place = Place { statement: reading.id, line: line.number }
-    entry = entries.get(place).map(at => report.entries[at])
-    Annotation { place, line, role: reading.roles[line.number - 1], entry, flag: flags.get(place) }
+    entries = (rows.get(place) else []).sorted().map(((_, at)) => report.entries[at])
+    Annotation {
+      place,
+      line,
+      role: reading.roles[line.number - 1],
+      entries,
+      flag: flags.get(place),
+    }
   })
 }
 
 // A word or two for the margin.
 pub fn Annotation.tag(self) -> Text {
-  entry = @entry else return role_tag(@role)
+  if @entries.is_empty() { return role_tag(@role) }
+  @entries.map(entry => @entry_tag(entry)).join(", ")
+}
+
+pub fn Annotation.explanation(self) -> Text {
+  if @entries.is_empty() { return role_explanation(@role) }
+  @entries.map(entry => @entry_explanation(entry)).join(" ")
+}
+
+fn Annotation.entry_tag(self, entry: Entry) -> Text {
   direction = if entry.in_or_out is not none {
     "in or out?"
   } else if entry.money_in is none {
@@ -39,12 +57,11 @@ pub fn Annotation.tag(self) -> Text {
     "in"
   }
 
-  twin = @twins().first() else return direction
+  twin = @twins(entry).first() else return direction
   "{direction} = {wording.line(twin)}"
 }
 
-pub fn Annotation.explanation(self) -> Text {
-  entry = @entry else return role_explanation(@role)
+fn Annotation.entry_explanation(self, entry: Entry) -> Text {
   amount = wording.money(entry.amount())
   direction = if entry.in_or_out is not none {
     ""
@@ -54,7 +71,7 @@ pub fn Annotation.explanation(self) -> Text {
     " came in"
   }
 
-  twins = @twins().map(wording.line).join(" and ")
+  twins = @twins(entry).map(wording.line).join(" and ")
   repeat = if twins == "" {
     ""
   } else {
@@ -76,8 +93,8 @@ pub fn Annotation.dash_before(self, at: Size) -> Text? {
 }
 
 // The other statements' lines for the same transaction.
-fn Annotation.twins(self) -> List<Place> {
-  (@entry?.sources else []).filter(place => place != @place)
+fn Annotation.twins(self, entry: Entry) -> List<Place> {
+  entry.sources.filter(place => place.whole_line() != @place)
 }
 
 table role_tag(role: Role) -> Str {
@@ -103,7 +120,7 @@ table role_explanation(role: Role) -> Str {
 
 table basis_explanation(basis: Basis) -> Str {
   :printed  => "as the bank printed it"
-  :heading => "as its section’s heading says"
+  :heading  => "as its section’s heading says"
   :balances => "as the balances show"
   :answer   => "as you answered"
   :unknown  => "and it isn’t known which way it went"

@@ -130,12 +130,14 @@ pub fn difference(stretch: Stretch, from: Balance, to: Balance) -> Finding {
   found
 }
 
-// Returns a row that the stretch fits without. A line that has a balance too can't be left out.
+// Returns a row that the stretch fits without. A line that has a balance too, or another check,
+// can't be left out.
 fn suspect(stretch: Stretch, change: Int) -> Row? {
   if stretch.rows.size > max_suspects { return none }
   terms = terms_of(stretch.rows)
   for at, row in stretch.rows {
     if row.after.any(balance => row.copies.any(it => it.place == balance.place)) { continue }
+    if row.places().any(it => it.nth > 0) { continue }
     if solve(terms[..at] + terms[at + 1..], change) is :solved(_) { return row }
   }
 
@@ -219,7 +221,8 @@ fn second_start(place: Place, readings: [Reading]) -> Place? {
     above = reading.roles[..place.line - 1]
     if not above.has(:transaction) { return none }
     last = try above.find_last_where(
-      role => role is :transaction | :description | :balance | :total | :daily_balance | :spare_balance
+      role => role is :transaction | :description | :balance | :total | :daily_balance
+        | :spare_balance
     )
     return Place { ..place, line: last + 2 }
   }

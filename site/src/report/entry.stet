@@ -135,7 +135,7 @@ fn entry_of(row: Row, move: Int?, balance: Int?, status: Status) -> Entry {
 
   amount = Money.units(row.amount())
   Entry {
-    id: wording.line(row.place()),
+    id: wording.line(row.place()) + if row.place().nth == 0 { "" } else { ".{row.place().nth}" },
     date: row.date(),
     // One statement may cut short what another prints in full.
     description: row.copies.max_by(it => it.description.size)?.description else "",

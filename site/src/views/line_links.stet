@@ -6,8 +6,11 @@ import ../report/wording
 const max_links = 8
 
 pub view LineLinks(places: [Place]) {
+  // One line may have several checks, or several daily balances.
+  live lines = Set.of(places.map(it => it.whole_line())).keys()
+
   <span class="line-links">
-    for at, place in places.first_items(max_links) key at {
+    for at, place in @lines.first_items(max_links) key at {
       <button
         class="plain line-link"
         aria-label="Show line {wording.line(place)}"
@@ -16,6 +19,6 @@ pub view LineLinks(places: [Place]) {
         {wording.line(place)}
       </button>
     }
-    if places.size > max_links { <small>"and {places.size - max_links} more"</small> }
+    if @lines.size > max_links { <small>"and {@lines.size - max_links} more"</small> }
   </span>
 }

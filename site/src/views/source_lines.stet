@@ -54,7 +54,7 @@ view LineDetail(annotation: Annotation) {
 
   // An answer is written on every statement's line for the transaction.
   fn take_back() {
-    state.mark(annotation.entry?.sources else [annotation.place], none)
+    state.mark(annotation.entries.flat_map(it => it.sources) + [annotation.place], none)
   }
 
   <div class="line-detail">
