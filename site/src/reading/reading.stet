@@ -5,7 +5,7 @@ import ../ledger/row { Balance, Place, Row, Transaction }
 import ../ledger/same_day { set_aside }
 import ../ledger/stretch { Stretch, stretches_of }
 import ../workbook { Statement, Workbook }
-import ./account { Account, Notation, doubtful_minus, has_card_wording, notation_of }
+import ./account { Account, MinusMeaning, Notation, doubtful_minus, has_card_wording, notation_of }
 import ./by_date { in_date_order, place_daily }
 import ./coverage { Silence, silences_in, with_gaps_counted }
 import ./daily { daily_tables }
@@ -59,6 +59,8 @@ pub data Readings {
   account: Account,
   // The first line that suggests a card, if the customer hasn't said what kind of account it is.
   card_wording: Place?,
+  // Without either, the first heading of a statement that only adds up as a card's.
+  card_heading: Place?,
   date_order: DateOrder,
   swappable: Place?,
   silences: List<Silence>,
@@ -137,7 +139,16 @@ pub fn read_all(workbook: Workbook) -> Readings {
     none
   }
 
-  Readings { list, account, card_wording, date_order, swappable, silences }
+  card_heading = if workbook.account is none and card_wording is none {
+    List
+      .filled_by(printed.size, at => printed[at].card_heading(apart[at], date_order))
+      .filter_map(it => it)
+      .first()
+  } else {
+    none
+  }
+
+  Readings { list, account, card_wording, card_heading, date_order, swappable, silences }
 }
 
 // The printed period, or else the days from the first transaction to the last.
@@ -150,6 +161,13 @@ pub fn Reading.period(self) -> Period? {
 fn Reading.has_difference(self) -> Bool {
   (stretches_of(@rows) + @aside).any(it => it.verdict == :differs)
     or @loose_balances.any(it => it.cents != @loose_balances[0].cents)
+}
+
+// Whether its balances are known to fit, and its totals agree.
+fn Reading.adds_up(self) -> Bool {
+  moves = Map.of(@rows, row => (row.place(), row.term().low))
+  (stretches_of(@rows) + @aside).all(it => it.verdict is not :differs | :too_many)
+    and @sums.all(sum => sum.rows.sum(place => moves[place]).abs() == sum.cents)
 }
 
 fn sheet_of(statement: Statement) -> Sheet {
@@ -180,6 +198,25 @@ fn sheet_of(statement: Statement) -> Sheet {
 
 // Only the lines outside the transactions count, since a bank account pays off cards too.
 fn Sheet.card_wording(self) -> Place? { @place(try @heading.first_where(has_card_wording)?.number) }
+
+// Returns its first heading, if it adds up as a card's but not as it has been read.
+fn Sheet.card_heading(self, as_bank: Reading, usual: DateOrder) -> Place? {
+  first = try @sections.first()
+  if not as_bank.has_difference() { return none }
+
+  // What its minus means is only asked once it's known to be a card's.
+  is_open = @open_minus() is not none
+  for minus in MinusMeaning.all.filter(it => is_open or it == (@statement.minus else :payment)) {
+    sheet =
+      Sheet { ..self, statement: Statement { ..@statement, minus } }.with_dashes_read(usual, :card)
+    undated = sheet.undated(sheet.order(usual))
+    if sheet.reading(undated, date_all([undated])[0], :card).adds_up() {
+      return @place(first.headings[0])
+    }
+  }
+
+  none
+}
 
 // Goes by the customer's answer, or else by the only meaning that the sheet's balances allow.
 fn Sheet.with_dashes_read(self, usual: DateOrder, account: Account) -> Sheet {

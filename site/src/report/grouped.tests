@@ -165,3 +165,50 @@ test "a balance that's brought forward opens it, though its sections' dates run 
   text = two_pages.replace("Opening balance", "Balance brought forward")
   expect outline([text]) == [] and table_of([text]) == table_of([two_pages])
 }
+
+const card = """
+  Statement period 1 March 2026 to 31 March 2026
+  Previous balance 410.00
+  New balance 65.95
+  PAYMENTS AND OTHER CREDITS
+  13 Mar Payment Thank You 410.00
+  PURCHASE
+  2 Mar CAFE 4.75
+  24 Mar GROCER 61.20
+  """
+
+fn questions(text: Text, account: Account? = none) -> List<Text> {
+  outline([text], account).filter_map(it => it.strip_prefix("question: ").map(rest => Text(rest)))
+}
+
+test "a statement that only adds up as a card's asks if it is one, at its first heading" {
+  expect questions(card) == ["Is this a credit card? at A4"]
+  expect table_of([card]).map(it => it.contains("verified")) == [false, false, false]
+  expect outline([card], account: :card) == []
+  expect table_of([card], account: :card) == [
+    "2026-03-02 CAFE −4.75 -414.75 verified A7",
+    "2026-03-13 Payment Thank You 410.00 -4.75 verified A5",
+    "2026-03-24 GROCER −61.20 -65.95 verified A8",
+  ]
+}
+
+test "wording has the first say in where that's pinned, and an answer closes it" {
+  expect questions(card.replace("New balance", "Credit limit 900.00\nNew balance"))
+    == ["Is this a credit card? at A3"]
+  expect questions(card, account: :bank) == []
+}
+
+test "it isn't asked if the statement adds up both ways, or neither" {
+  expect questions(card.replace("65.95", "66.95")) == []
+  expect outline([
+    "{period}\nOpening balance 5.00\nCredits\n13 Mar A 1.00\nDebits\n14 Mar B 1.00\nClosing balance 5.00",
+  ]) == []
+}
+
+test "it's asked of a card that puts a minus on spending" {
+  text = card.replace("balance ", "balance -").replace(" AND OTHER CREDITS", "")
+  expect questions(text) == ["Is this a credit card? at A4"]
+  both = text.replace("4.75", "-4.75").replace("61.20", "-61.20")
+  expect questions(both) == ["Is this a credit card? at A4"]
+  expect questions(both, account: :card) == ["What does a minus mean on statement A? at A2"]
+}

@@ -68,6 +68,13 @@ pub fn account_question(readings: Readings, entries: [Entry]) -> Finding? {
     )
   }
 
+  if readings.card_heading is some(place) {
+    return card_question(
+      place,
+      "Its sections add up as a card’s statement, but not as a bank account’s. The amounts are read as a bank account’s until you say.",
+    )
+  }
+
   deposits = entries.filter(entry => entry.basis == :balances and entry.money_in is not none)
   if deposits.size < telling_deposits or 3 * deposits.size < 2 * entries.size { return none }
   card_question(
