@@ -1,6 +1,7 @@
 // Joins all the statements into one sequence of rows.
 import time { Date }
 
+import ./day_order { DayOrders }
 import ./overlap { Overlap, Way, best_overlaps }
 import ./row { Balance, Place, Row, Transaction, printings }
 import ./same_day { match_day_order, set_aside }
@@ -19,6 +20,7 @@ pub data Part {
   rows: List<Row>,
   answer: Answer? = none,
   period: (Date, Date)? = none,
+  is_grouped: Bool = false,
 }
 
 // `places` are the rows that may be repeats, or whose signs depend on the answer. Until it's
@@ -59,6 +61,7 @@ pub fn join(parts: [Part]) -> Joined {
   }
 
   var waiting = parts.sorted_by(first_day), joined = Joined {}
+  orders = DayOrders(waiting)
   while not waiting.is_empty() {
     // Each transaction has been joined, or is still waiting.
     invariant every it: Transaction {
@@ -82,7 +85,7 @@ pub fn join(parts: [Part]) -> Joined {
     }
 
     is_later = follows_on(waiting[next], joined.rows, parts)
-    joined.add(waiting.remove(next), is_later: is_later)
+    joined.add(waiting.remove(next), orders, is_later: is_later)
   }
 
   joined
@@ -115,7 +118,7 @@ fn next_to_join(rows: [Row], waiting: [Part]) -> Size {
   rivals.find_min_by(part => best_overlaps(rows, part.rows)[0].cost) else 0
 }
 
-fn Joined.add(edit self, part: Part, is_later: Bool = false) {
+fn Joined.add(edit self, part: Part, orders: DayOrders, is_later: Bool = false) {
   claim every it: Transaction {
     times(@rows, it) == times(old @rows, it) + times(part.rows, it)
   }
@@ -129,6 +132,7 @@ fn Joined.add(edit self, part: Part, is_later: Bool = false) {
   }
 
   var rows = copy part.rows
+  if part.is_grouped { orders.apply(edit rows) }
   match_day_order(@rows, edit rows)
   if rows != part.rows { @aside += set_aside(part.rows, rows) }
   (overlap, doubt) = choose(best_overlaps(@rows, rows, is_later: is_later), part)

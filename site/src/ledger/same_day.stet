@@ -23,7 +23,7 @@ pub fn match_day_order(left: [Row], edit right: List<Row>) {
     mismatches = Mismatches(wanted, right[start..start + size])
     if is_shuffled(right[start..start + size], wanted, mismatches)
         and share_an_end(left, right, day) {
-      rearrange(edit right, start, wanted, mismatches)
+      rearrange(edit right, start, wanted, (rest, next) => closest(rest, next, mismatches))
     }
 
     start += size
@@ -65,7 +65,8 @@ fn is_shuffled(rows: [Row], wanted: [Row], mismatches: Mismatches) -> Bool {
 }
 
 // The balances within the day were for the old order, so only those at its two ends are kept.
-fn rearrange(edit rows: List<Row>, start: Size, wanted: [Row], mismatches: Mismatches) {
+// `find` says which of the rows that are left stands for one that's wanted.
+pub fn rearrange(edit rows: List<Row>, start: Size, wanted: [Row], find: fn([Row], Row) -> Size) {
   claim every it: Transaction { times(rows, it) == times(old rows, it) }
   claim every it: Balance {
     if printings(rows, it) > 0 { printings(old rows, it) > 0 }
@@ -85,7 +86,7 @@ fn rearrange(edit rows: List<Row>, start: Size, wanted: [Row], mismatches: Misma
       if printings(rows, it) > 0 { printings(old rows, it) > 0 }
     }
 
-    rows.swap(at, at + closest(rows[at..end], wanted[at - start], mismatches))
+    rows.swap(at, at + find(rows[at..end], wanted[at - start]))
     rows[at].before = if at == start { before } else { [] }
     rows[at].after = if at == end - 1 { after } else { [] }
   }

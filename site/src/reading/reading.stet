@@ -206,16 +206,15 @@ fn Sheet.card_heading(self, as_bank: Reading, usual: DateOrder) -> Place? {
 
   // What its minus means is only asked once it's known to be a card's.
   is_open = @open_minus() is not none
-  for minus in MinusMeaning.all.filter(it => is_open or it == (@statement.minus else :payment)) {
-    sheet =
-      Sheet { ..self, statement: Statement { ..@statement, minus } }.with_dashes_read(usual, :card)
-    undated = sheet.undated(sheet.order(usual))
-    if sheet.reading(undated, date_all([undated])[0], :card).adds_up() {
-      return @place(first.headings[0])
-    }
-  }
+  meanings = MinusMeaning.all.filter(it => is_open or it == (@statement.minus else :payment))
+  if meanings.any(it => @adds_up_as_card(it, usual)) { @place(first.headings[0]) } else { none }
+}
 
-  none
+fn Sheet.adds_up_as_card(self, minus: MinusMeaning, usual: DateOrder) -> Bool {
+  sheet =
+    Sheet { ..self, statement: Statement { ..@statement, minus } }.with_dashes_read(usual, :card)
+  undated = sheet.undated(sheet.order(usual))
+  sheet.reading(undated, date_all([undated])[0], :card).adds_up()
 }
 
 // Goes by the customer's answer, or else by the only meaning that the sheet's balances allow.

@@ -241,6 +241,7 @@ fn part_of(reading: Reading, workbook: Workbook) -> Part {
     rows: reading.rows,
     answer: workbook.statement(reading.id)?.overlap,
     period: reading.printed_period.map(it => (it.from, it.to)),
+    is_grouped: not reading.sections.is_empty(),
   }
 }
 
