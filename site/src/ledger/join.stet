@@ -1,6 +1,7 @@
 // Joins all the statements into one sequence of rows.
 import time { Date }
 
+import ./day_ends { end_days }
 import ./day_order { DayOrders }
 import ./overlap { Overlap, Way, best_overlaps }
 import ./row { Balance, Place, Row, Transaction, printings }
@@ -137,6 +138,7 @@ fn Joined.add(edit self, part: Part, orders: DayOrders, is_later: Bool = false) 
   if rows != part.rows { @aside += set_aside(part.rows, rows) }
   (overlap, doubt) = choose(best_overlaps(@rows, rows, is_later: is_later), part)
   @rows = weave(@rows, rows, overlap.plan)
+  end_days(edit @rows)
   @strays += overlap.strays
   if doubt is some(it) { @doubts.push(it) }
 }

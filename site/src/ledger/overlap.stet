@@ -5,6 +5,7 @@
 import time { Date }
 
 import ./align { Cut, align, align_in_step, are_worded_alike }
+import ./day_ends { end_days }
 import ./payees { Mismatches }
 import ./row { Place, Row }
 import ./stretch { Stretch, stretches_of }
@@ -123,7 +124,9 @@ fn overlap_of(left: [Row], right: [Row], plan: [Step], starts_earlier: Bool = fa
     if step != :left { j += 1 }
   }
 
-  stretches = stretches_of(weave(left, right, plan))
+  var woven = weave(left, right, plan)
+  end_days(edit woven)
+  stretches = stretches_of(woven)
 
   // A balance from before missing days mustn't choose the way, since that gives signs too.
   differences = stretches.count(it => it.verdict == :differs and not it.crosses_gap())

@@ -1,5 +1,6 @@
 // A grouped statement, beside others that have the same days.
 import ../helpers { outline, table_of, workbook_of }
+import ./grouped { harbor }
 import ./report { report_of }
 
 const paper = """
@@ -73,4 +74,17 @@ test "an answer on the other statement's line outranks the heading, and shows in
   answered = "{website}\n14 Mar 2026 SHOP 10.00 [in]\nOpening balance 100.00"
   expect table_of([totaled, answered])[0] == "2026-03-14 SHOP 10.00 _ difference A6+B5"
   expect outline([totaled, answered])[0] == "difference: 13.60 is unexplained in a section at A5 A9"
+}
+
+test "a line that another statement supplies comes before its day's balance" {
+  lost = harbor.replace("Cafe 4.50", "Cafe 4.50 [skip]")
+  online = "2 Mar 2026 Acme Payroll 900.00 1,900.00\n3 Mar 2026 Corner Cafe 4.50 1,895.50\n5 Mar 2026 Rent 500.00 1,395.50"
+  expect table_of([lost, online])[1] == "2026-03-03 Corner Cafe −4.50 1895.50 verified B2"
+  expect outline([lost, online]) == ["difference: 4.50 is unexplained in a section at A10 A13"]
+}
+
+test "but the next statement's late entry comes after it" {
+  march = harbor.replace("Ending Balance $2,233.50", "") + "\n03/31 2,233.50"
+  april = "1 April 2026 to 30 April 2026\n30 Mar BUS 2.00 2,231.50"
+  expect outline([march, april]) == []
 }
