@@ -19,6 +19,7 @@ pub data Statement {
   overlap: Answer? = none,
   minus: MinusMeaning? = none,
   dash: DashMeaning? = none,
+  is_grouping_off: Bool = false,
 }
 
 pub data Workbook {
@@ -78,6 +79,7 @@ pub fn Workbook.split_at(edit self, place: Place) {
     pasted_on: whole.pasted_on,
     minus: whole.minus,
     dash: whole.dash,
+    is_grouping_off: whole.is_grouping_off,
   })
 }
 

@@ -20,3 +20,11 @@ test "a statement keeps its name when another is removed" {
   workbook.remove(3)
   expect workbook == Workbook {}
 }
+
+test "both halves of a split statement keep grouping turned off" {
+  var workbook = Workbook {}
+  _ = workbook.add("a\nb", today)
+  workbook.statements[0].is_grouping_off = true
+  workbook.split_at(Place { statement: 1, line: 2 })
+  expect workbook.statements.map(it => it.is_grouping_off) == [true, true]
+}

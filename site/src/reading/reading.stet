@@ -181,7 +181,12 @@ fn sheet_of(statement: Statement) -> Sheet {
     lines = lines_in(texts, style)
   }
 
-  grouped = gather_grouped(lines, texts, style, tables)
+  grouped = if statement.is_grouping_off {
+    none
+  } else {
+    gather_grouped(lines, texts, style, tables)
+  }
+
   gathered = grouped?.gathered else gather(lines, known: tables)
   heading =
     lines.filter(line => gathered.roles[line.number - 1] is :set_aside | :balance | :no_date)

@@ -1,5 +1,5 @@
 // What became of each line of a statement, to show beside its text.
-import ../ledger/row { Place }
+import ../ledger/row { Direction, Place }
 import ../reading/gather { Role }
 import ../reading/line { Line }
 import ../reading/reading { Reading }
@@ -8,9 +8,19 @@ import ./finding { Kind }
 import ./report { Report }
 import ./wording
 
+// What a section's heading or total says. Each is none if the heading names both directions.
+pub type Remark = heading(Direction?) | total(agrees: Bool?)
+
 // `entries` are the line's transactions. `flag` is the kind of the first finding that's pinned to
 // it.
-pub data Annotation { key place: Place, line: Line, role: Role, entries: List<Entry>, flag: Kind? }
+pub data Annotation {
+  key place: Place,
+  line: Line,
+  role: Role,
+  entries: List<Entry>,
+  flag: Kind?,
+  remark: Remark?,
+}
 
 pub fn annotate(reading: Reading, report: Report) -> List<Annotation> {
   var rows = Map<Place, List<(Int, Int)>>(), flags = Map<Place, Kind>()
@@ -24,6 +34,7 @@ pub fn annotate(reading: Reading, report: Report) -> List<Annotation> {
     for place in finding.pinned() { flags[place.whole_line()] = finding.kind }
   }
 
+  remarks = remarks_on(reading, report)
   reading.lines.map(line => {
     place = Place { statement: reading.id, line: line.number }
     entries = (rows.get(place) else []).sorted().map(((_, at)) => report.entries[at])
@@ -33,17 +44,39 @@ pub fn annotate(reading: Reading, report: Report) -> List<Annotation> {
       role: reading.roles[line.number - 1],
       entries,
       flag: flags.get(place),
+      remark: remarks.get(line.number),
     }
   })
 }
 
+// By line number.
+fn remarks_on(reading: Reading, report: Report) -> Map<Int, Remark> {
+  var remarks = Map<Int, Remark>()
+  for section in reading.sections {
+    for line in section.headings {
+      remarks[line] = :heading(section.direction(reading.notation))
+    }
+
+    if section.total is some(total) { remarks[total.line] = :total(agrees: none) }
+  }
+
+  for sum in reading.sums {
+    remarks[sum.total.line] =
+      :total(agrees: not report.findings.any(it => it.places.has(sum.total)))
+  }
+
+  remarks
+}
+
 // A word or two for the margin.
 pub fn Annotation.tag(self) -> Text {
+  if @remark is some(remark) { return remark_tag(remark) }
   if @entries.is_empty() { return role_tag(@role) }
   @entries.map(entry => @entry_tag(entry)).join(", ")
 }
 
 pub fn Annotation.explanation(self) -> Text {
+  if @remark is some(remark) { return remark_explanation(remark) }
   if @entries.is_empty() { return role_explanation(@role) }
   @entries.map(entry => @entry_explanation(entry)).join(" ")
 }
@@ -116,6 +149,24 @@ table role_explanation(role: Role) -> Str {
   :no_amount     => "This has a date, but no amount was found for it."
   :no_date       => "This has an amount, but no date comes before it."
   else           => "This was set aside as a heading, a total or small print."
+}
+
+table remark_tag(remark: Remark) -> Str {
+  :heading(some(:money_in))  => "money in"
+  :heading(some(:money_out)) => "money out"
+  :heading(none)             => "in and out"
+  :total(some(true))         => "total agrees"
+  :total(some(false))        => "total differs"
+  :total(none)               => "total not checked"
+}
+
+table remark_explanation(remark: Remark) -> Str {
+  :heading(some(:money_in))  => "This is a section’s heading. An unmarked amount under it came in."
+  :heading(some(:money_out)) => "This is a section’s heading. An unmarked amount under it went out."
+  :heading(none)             => "This heading names both directions, so it gives no sign."
+  :total(some(true))         => "The section’s transactions come to this total."
+  :total(some(false))        => "The section’s transactions don’t come to this total."
+  :total(none)               => "This total isn’t checked, since its heading names both directions."
 }
 
 table basis_explanation(basis: Basis) -> Str {

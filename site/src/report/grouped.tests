@@ -166,7 +166,7 @@ test "a balance that's brought forward opens it, though its sections' dates run 
   expect outline([text]) == [] and table_of([text]) == table_of([two_pages])
 }
 
-const card = """
+pub const card = """
   Statement period 1 March 2026 to 31 March 2026
   Previous balance 410.00
   New balance 65.95

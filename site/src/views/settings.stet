@@ -22,6 +22,9 @@ pub view Settings(reading: Reading) {
     view label() { <Icon name={icons.sliders_horizontal}/> }
     <div class="stack">
       if state.workbook.statement(reading.id) is some(statement) {
+        if statement.is_grouping_off or not reading.sections.is_empty() {
+          <GroupingField statement={statement}/>
+        }
         <YearField reading={reading} statement={statement}/>
         <OrderField reading={reading} statement={statement}/>
         if reading.dash is some(dash) { <DashField statement={statement} meaning={dash}/> }
@@ -31,6 +34,26 @@ pub view Settings(reading: Reading) {
       <AccountFields notation={reading.notation}/>
     </div>
   </menus.Popover>
+}
+
+view GroupingField(statement: Statement) {
+  <div>
+    <label>
+      <input
+        type="checkbox"
+        checked={not statement.is_grouping_off}
+        on.change={state.change_statement(statement.id, it => it.is_grouping_off = not checked)}
+      />
+      "Grouped by kind"
+    </label>
+    <small class="muted">
+      if statement.is_grouping_off {
+        "You turned that off, so its headings and totals aren’t used."
+      } else {
+        "It’s read as grouped, so each section’s heading gives its signs."
+      }
+    </small>
+  </div>
 }
 
 view YearField(reading: Reading, statement: Statement) {
@@ -64,7 +87,9 @@ view OrderField(reading: Reading, statement: Statement) {
       <option value="true">"Newest first"</option>
     </select>
     <small>
-      if reading.is_newest_first == true {
+      if reading.is_by_date {
+        "Its rows go by date, and then as printed."
+      } else if reading.is_newest_first == true {
         "It’s read from the bottom up."
       } else {
         "It’s read from the top down."

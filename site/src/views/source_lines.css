@@ -55,6 +55,8 @@
   text-underline-offset: 0.2em;
 }
 
+.role-heading .words { font-weight: 700 }
+
 .pencil { color: var(--warning); font-style: italic }
 
 :is(.role-set_aside, .role-skipped, .role-spare_balance) .words {
