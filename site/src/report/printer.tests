@@ -53,9 +53,9 @@ fn entry(fact: Fact, habits: Habits, has_balance: Bool = true) -> Text {
   }
 }
 
-fn long(date: Date) -> Text { "{date.day} {months[date.month - 1]} {date.year}" }
+pub fn long(date: Date) -> Text { "{date.day} {months[date.month - 1]} {date.year}" }
 
-fn short(date: Date, style: DateStyle) -> Text {
+pub fn short(date: Date, style: DateStyle) -> Text {
   match style {
     :named => "{date.day.zero_pad(2)} {months[date.month - 1]}"
     :american => "{date.month.zero_pad(2)}/{date.day.zero_pad(2)}"
@@ -63,7 +63,7 @@ fn short(date: Date, style: DateStyle) -> Text {
   }
 }
 
-fn figure(cents: Int, habits: Habits) -> Text {
+pub fn figure(cents: Int, habits: Habits) -> Text {
   (whole, part) = ((cents.abs() / 100).with_commas(), (cents.abs() % 100).zero_pad(2))
   number = if habits.has_decimal_comma {
     "{whole.replace(",", ".")},{part}"
