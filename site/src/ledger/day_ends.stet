@@ -9,11 +9,15 @@ pub fn end_days(edit rows: List<Row>) {
   claim every it: Balance { printings(rows, it) == printings(old rows, it) }
 
   for at in 1..rows.size {
-    if not rows[at - 1].after.any(it => is_early(it, rows[at..])) { continue }
-    early = rows[at - 1].after.filter(it => is_early(it, rows[at..]))
-    kept = rows[at - 1].after.filter(it => not is_early(it, rows[at..]))
-    rows[at - 1].after = kept
-    rows[at].after += early
+    invariant every it: Balance { printings(rows, it) == printings(old rows, it) }
+
+    while rows[at - 1].after.find_where(it => is_early(it, rows[at..])) is some(early) {
+      invariant at < rows.size
+      invariant every it: Balance { printings(rows, it) == printings(old rows, it) }
+
+      balance = rows[at - 1].after.remove(early)
+      rows[at].after.push(balance)
+    }
   }
 }
 

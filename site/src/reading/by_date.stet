@@ -1,37 +1,64 @@
 // Puts a statement's rows in order of date, where the order that they're printed in says nothing.
 import time { Date }
 
-import ../ledger/row { Balance, Row }
+import ../ledger/row { Balance, Row, Transaction }
+import ../ledger/weave { times }
+
+pub spec fn is_in_date_order(rows: [Row]) -> Bool {
+  every later in 0..rows.size {
+    every earlier in 0..later { rows[earlier].date() <= rows[later].date() }
+  }
+}
+
+// Whether the balance would come after all the rows up to its day, and before all later ones, with
+// that many rows before it.
+spec fn ends_its_day(balance: Balance, rows: [Row], passed: Int) -> Bool {
+  balance.day is some(day) and every i in 0..rows.size { (i < passed) == (rows[i].date() <= day) }
+}
 
 // Sorts by date, and then as printed. A balance among the rows keeps its place if the same rows
 // still come before it, and is otherwise dropped.
 pub fn in_date_order(printed: [Row]) -> List<Row> {
-  order = List
-    .filled_by(printed.size, at => at)
-    .sorted_by(at => (printed[at].date(), printed[at].place().line, printed[at].place().nth))
-  var rows = List<Row>(), furthest = 0
-  for at, from in order {
-    furthest = max(furthest, from)
-    var row = copy printed[from]
-    row.before = if at == 0 { printed[at].before } else { [] }
-    row.after = if furthest == at { printed[at].after } else { [] }
-    rows.push(row)
+  claim every it: Transaction { times(result, it) == times(printed, it) }
+  claim is_in_date_order(result)
+
+  var rows = printed.sorted_by(rank), latest = rank(printed.first() else return [])
+  for at, each in printed {
+    invariant rows.size == printed.size and is_in_date_order(rows)
+    invariant every it: Transaction { times(rows, it) == times(printed, it) }
+
+    latest = max(latest, rank(each))
+    rows[at].before = if at == 0 { each.before } else { [] }
+    rows[at].after = if latest == rank(rows[at]) { each.after } else { [] }
   }
 
   rows
 }
 
+fn rank(row: Row) -> (Date, Int, Int) { (row.date(), row.place().line, row.place().nth) }
+
 // Puts each balance at the end of its day. Both lists are in order of date.
 pub fn place_daily(edit rows: List<Row>, daily: [Balance]) {
-  if rows.is_empty() { return }
-  rows[0].before += daily[..count_before(daily, rows[0].date())]
-  for at in 0..rows.size {
-    start = count_before(daily, rows[at].date())
-    end = if at + 1 < rows.size { count_before(daily, rows[at + 1].date()) } else { daily.size }
-    rows[at].after.replace_range(0, 0, daily[start..end].list())
+  proved require is_in_date_order(rows)
+  claim rows.size == old rows.size
+    and every i in 0..rows.size { rows[i].copies == (old rows)[i].copies }
+  claim every i in 0..rows.size {
+    (every it in rows[i].before { (old rows)[i].before.has(it) or ends_its_day(it, rows, i) })
+      and every it in rows[i].after { (old rows)[i].after.has(it) or ends_its_day(it, rows, i + 1) }
   }
-}
 
-fn count_before(daily: [Balance], date: Date) -> Size {
-  daily.partition_point(it => it.day is some(day) and day < date)
+  claim every it in daily {
+    rows.is_empty() or rows.any(row => row.before.has(it) or row.after.has(it))
+  }
+
+  opening = rows.first()?.before.size else return
+  for balance in reverse daily {
+    day = balance.day else panic("a daily balance has its day")
+    passed = rows.partition_point(row => row.date() <= day)
+    if passed == 0 {
+      rows[0].before.insert(opening, balance)
+    } else {
+      rows[passed - 1].after.insert(0, balance)
+    }
+  }
 }

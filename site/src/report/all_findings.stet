@@ -11,7 +11,7 @@ import ./join_findings { dispute_question, overlap_question, silence_findings, s
 import ./pieces { piece_warnings }
 import ./reading_findings { account_question, reading_findings }
 import ./sections { shows_all }
-import ./totals { total_findings }
+import ./totals { agrees, is_pinned_to, total_findings }
 
 pub fn findings_of(
   readings: Readings,
@@ -28,6 +28,12 @@ pub fn findings_of(
   claim every stretch in joined.aside {
     if stretch.verdict is :differs or not fits_table(stretch, entries) {
       result.any(it => it.disputes(stretch))
+    }
+  }
+
+  claim every reading in readings.list {
+    every sum in reading.sums {
+      agrees(sum, entries) or result.any(it => is_pinned_to(it, sum))
     }
   }
 

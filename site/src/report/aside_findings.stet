@@ -9,7 +9,7 @@ import ./finding { Finding }
 import ./wording { money }
 
 // The entry for the transaction on that line.
-spec fn entry_at(entries: [Entry], place: Place) -> Entry? {
+pub spec fn entry_at(entries: [Entry], place: Place) -> Entry? {
   entries.last_where(it => it.sources.has(place))
 }
 

@@ -17,6 +17,7 @@ import ./finding { Finding }
 import ./sections {
   adds_up, all_entries, is_table_of, lists, section, still_the_table, verified_adds_up,
 }
+import ./totals { agrees, is_pinned_to, still_agrees }
 
 pub type Report {
   pub readonly readings: Readings,
@@ -59,6 +60,16 @@ pub type Report {
   // So is one that's set aside, and doesn't add up with the signs that the table shows.
   claim every stretch in @aside {
     fits_table(stretch, @entries) or @findings.any(it => it.disputes(stretch))
+  }
+  // So is a section whose rows don't net to its total, and there's then no all-clear.
+  claim every reading in @readings.list {
+    every sum in reading.sums {
+      agrees(sum, @entries) or @findings.any(it => is_pinned_to(it, sum))
+    }
+  }
+  // What a statement set aside, when its rows were put in date order, is checked like the rest.
+  claim every reading in @readings.list {
+    every stretch in reading.aside { @aside.has(stretch) }
   }
   // No row is called verified while the page is asking what kind of account it is.
   claim if @findings.any(it => it.asks_account()) { @entries.all(it => it.status is not :verified) }
@@ -196,6 +207,8 @@ pub fn report_of(workbook: Workbook) -> Report {
     still_fits(stretch, entries, drafted)
   }
 
+  proof still_agrees(entries, drafted)
+
   Report { readings, stretches, aside: joined.aside, entries, findings }
 }
 
@@ -227,6 +240,10 @@ fn join_all(readings: Readings, workbook: Workbook) -> Joined {
 
   claim every it: Balance {
     if is_read(readings, it) { result.checks(it) } else { printings(result.rows, it) == 0 }
+  }
+
+  claim every reading in readings.list {
+    every stretch in reading.aside { result.aside.has(stretch) }
   }
 
   var joined = join(readings.list.map(reading => part_of(reading, workbook)))
