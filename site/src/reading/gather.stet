@@ -81,6 +81,7 @@ pub fn gather(lines: [Line], known: Map<Int, Kind> = Map()) -> Gathered {
     }
   }
 
+  if not known.is_empty() { free_last_balance(edit gatherer.items, lines) }
   if has_running_balance(gatherer.items) {
     gatherer.items.retain(item => not item.is_daily())
     for edit role in gatherer.roles {
@@ -89,6 +90,18 @@ pub fn gather(lines: [Line], known: Map<Int, Kind> = Map()) -> Gathered {
   }
 
   Gathered { items: gatherer.items, roles: gatherer.roles }
+}
+
+// A line such as "Balance 96.60" under the last transaction isn't beside it, if no other has one.
+fn free_last_balance(edit items: List<Item>, lines: [Line]) {
+  last = items.find_last_where(item => item is :transaction(_)) else return
+  if has_running_balance(items[..last]) { return }
+  if edit items[last] is :transaction(draft)
+      and draft.balance is some(it)
+      and lines[it.line - 1].label() is not none {
+    balance = draft.balance.take() else panic("it has one")
+    items.insert(last + 1, :balance(balance))
+  }
 }
 
 pub fn Item.is_daily(self) -> Bool { self is :balance(balance) and balance.label == :daily }

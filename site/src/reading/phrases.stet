@@ -44,7 +44,7 @@ const other_total_words = split("""
 
 const daily_words = split("""
   daily ending ledger closing running account balance balances summary information detail details
-  end of day by date continued cont cont'd
+  your activity history record end of day by date continued cont cont'd
   """)
 
 pub const currency_codes = split("USD EUR GBP CAD AUD NZD CHF JPY SEK NOK DKK PLN CZK INR ZAR SGD")

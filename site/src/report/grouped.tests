@@ -212,3 +212,11 @@ test "it's asked of a card that puts a minus on spending" {
   expect questions(both) == ["Is this a credit card? at A4"]
   expect questions(both, account: :card) == ["What does a minus mean on statement A? at A2"]
 }
+
+test "a line that just says Balance, under the last transaction, closes it" {
+  text = "{period}\nOpening balance 100.00\nDeposits\n30 Mar PAY 20.00\nFees\n14 Mar ATM 10.00\nBalance 110.00"
+  expect outline([text]) == []
+  expect table_of([text])
+    == ["2026-03-14 ATM −10.00 90.00 verified A6", "2026-03-30 PAY 20.00 110.00 verified A4"]
+  expect not is_grouped("Deposits\n13 Mar A 1.00\nBalance 5.00\nFees\n14 Mar B 1.00\nBalance 4.00")
+}
