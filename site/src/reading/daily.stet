@@ -3,7 +3,7 @@ import ./figure { as_negative, is_dash }
 import ./gather { PrintedBalance }
 import ./layout { Kind }
 import ./line { Line, Style, cut_after_figures, figure_under, take_figure }
-import ./phrases { currency_codes, is_daily_column_heading, is_daily_title, plain, terms }
+import ./phrases { currency_codes, is_daily_column_heading, is_daily_title, plain }
 import ./printed_date { read_date, read_month }
 import ./section { is_heading }
 
@@ -87,7 +87,7 @@ fn is_garbled(line: Line) -> Bool {
 
 fn begins_transactions(line: Line) -> Bool {
   if line.is_words() {
-    return phrases.heads_transactions(line.words) or is_heading(terms(line.words))
+    return phrases.heads_transactions(line.words) or is_heading(line.words)
   }
 
   line.date is not none

@@ -33,7 +33,7 @@ pub fn gather_grouped(
   tables: Map<Int, Kind>,
 ) -> Grouped? {
   headings = Map.of(
-    lines.filter(line => line.is_words() and is_heading(terms(line.words))),
+    lines.filter(line => line.is_words() and is_heading(line.words)),
     line => (line.number, terms(line.words)),
   )
 

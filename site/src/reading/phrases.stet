@@ -121,8 +121,12 @@ pub fn plain(words: [Text]) -> List<Text> {
 
 // Returns the words in lower case, cut at their punctuation. Unlike `plain`, it keeps numbers.
 pub fn terms(words: [Text]) -> List<Text> {
-  var text = words.join(" ").lower_ascii().replace("’", "'")
-  for mark in ["–", "—", "£", "€"] { text = text.replace(mark, " ") }
+  var text = words.join(" ").lower_ascii()
+  if text.bytes.any(byte => byte >= 128) {
+    for mark in ["–", "—", "£", "€"] { text = text.replace(mark, " ") }
+    text = text.replace("’", "'")
+  }
+
   text.split_in(ascii_set(" .,:;()*-+/&#$")).filter(word => word != "").map(word => Text(word))
 }
 

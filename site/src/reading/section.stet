@@ -1,7 +1,7 @@
 // A section is the transactions of one kind, under a heading that's made of bank wording.
 import ../ledger/row { Cents, Direction, Place, Row }
 import ./account { Notation }
-import ./phrases { split }
+import ./phrases { split, terms }
 import ./printed_date { read_full_year }
 
 // What a heading can name.
@@ -47,7 +47,10 @@ pub fn kinds_in(wording: [Text]) -> List<Named> {
   kinds
 }
 
-pub fn is_heading(wording: [Text]) -> Bool {
+pub fn is_heading(words: [Text]) -> Bool {
+  // Most descriptions can be ruled out by their first word.
+  if not terms(words.first_items(1)).all(is_heading_word) { return false }
+  wording = terms(words)
   wording.all(is_heading_word) and not kinds_in(wording).is_empty()
 }
 
