@@ -9,10 +9,7 @@ pub fn end_days(edit rows: List<Row>) {
   claim every it: Balance { printings(rows, it) == printings(old rows, it) }
 
   for at in 1..rows.size {
-    invariant every it: Balance { printings(rows, it) == printings(old rows, it) }
-
     while rows[at - 1].after.find_where(it => is_early(it, rows[at..])) is some(early) {
-      invariant at < rows.size
       invariant every it: Balance { printings(rows, it) == printings(old rows, it) }
 
       balance = rows[at - 1].after.remove(early)

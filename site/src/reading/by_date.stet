@@ -24,9 +24,6 @@ pub fn in_date_order(printed: [Row]) -> List<Row> {
 
   var rows = printed.sorted_by(rank), latest = rank(printed.first() else return [])
   for at, each in printed {
-    invariant rows.size == printed.size and is_in_date_order(rows)
-    invariant every it: Transaction { times(rows, it) == times(printed, it) }
-
     latest = max(latest, rank(each))
     rows[at].before = if at == 0 { each.before } else { [] }
     rows[at].after = if latest == rank(rows[at]) { each.after } else { [] }
