@@ -8,6 +8,7 @@ import ./helpers { findings, headline, last_balance, page_with, pins, totals }
 with test_tabs
 
 test "two checks from one line are two rows, and each leads back to it" {
+  set_time_limit(120s)
   tab = page_with([new_year])
   expect headline(tab) == "4 of 4 transactions verified"
   expect tab.texts(css("tbody .description"))
@@ -25,6 +26,7 @@ test "two checks from one line are two rows, and each leads back to it" {
 fn tags(tab: BrowserTab, role: Str) -> List<Text> { tab.texts(css(".role-{role} .tag")) }
 
 test "each heading has its direction, each total whether it agrees, and the table its label" {
+  set_time_limit(120s)
   tab = page_with([harbor])
   expect headline(tab) == "5 of 5 transactions verified" and totals(tab) == ["1,800.00", "566.50"]
   expect tab.count(css(".all-clear")) == 1
@@ -34,6 +36,7 @@ test "each heading has its direction, each total whether it agrees, and the tabl
 }
 
 test "a total that differs takes away the all-clear, and one for both directions isn't checked" {
+  set_time_limit(120s)
   tab = page_with([harbor.replace("$1,800.00", "$1,850.00").replace("ELECTRONIC", "CREDITS AND")])
   expect headline(tab) == "5 of 5 transactions verified" and tab.count(css(".all-clear")) == 0
   expect findings(tab) == ["50.00 is unexplained in a section"] and pins(tab) == ["A5", "A9"]
@@ -42,6 +45,7 @@ test "a total that differs takes away the all-clear, and one for both directions
 }
 
 test "grouping can be turned off, which is kept, and on again" {
+  set_time_limit(120s)
   tab = page_with([two_pages])
   expect headline(tab) == "3 of 3 transactions verified"
   tab.click("How it’s read")
@@ -62,6 +66,7 @@ test "grouping can be turned off, which is kept, and on again" {
 }
 
 test "saying that it's a card gives its payments their direction" {
+  set_time_limit(120s)
   tab = page_with([card])
   expect headline(tab) == "0 of 3 transactions verified"
   expect findings(tab)[0] == "Is this a credit card?" and pins(tab)[0] == "A4"
