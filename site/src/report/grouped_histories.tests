@@ -18,7 +18,7 @@ type Wait = Int where 0 <= it <= 2
 type Count = Int where 0 <= it <= 9
 type Columns = Int where 1 <= it <= 3
 
-data Format {
+pub data Format {
   dates: DateStyle,
   has_totals: Bool,
   has_summary: Bool,
@@ -29,7 +29,7 @@ data Format {
   columns: Columns,
 }
 
-const plain = Habits {
+pub const plain = Habits {
   layout: :one_line,
   dates: :named,
   has_decimal_comma: false,
@@ -50,7 +50,7 @@ fn history_of(events: [(Event, Wait)]) -> List<Fact> {
   facts
 }
 
-fn print_grouped(facts: [Fact], format: Format) -> Text {
+pub fn print_grouped(facts: [Fact], format: Format) -> Text {
   (first, last) = (facts[0], facts[facts.size - 1])
   var sections = facts.group_by(fact => fact.kind).values().sorted_by(it => it[0].kind[..])
   if format.is_backward { sections.reverse() }
@@ -111,7 +111,7 @@ fn report_on(texts: [Text]) -> Report {
 
 // A daily balance comes after all of its statement's transactions up to that day, and before all
 // later ones.
-fn expect_days_ended(report: Report) {
+pub fn expect_days_ended(report: Report) {
   rows = report.stretches.flat_map(it => it.rows)
   var passed = 0
   for stretch in report.stretches {
