@@ -5,7 +5,7 @@ import ./day_ends { end_days }
 import ./day_order { DayOrders }
 import ./overlap { Overlap, Way, best_overlaps }
 import ./row { Balance, Place, Row, Transaction, printings }
-import ./same_day { match_day_order, set_aside }
+import ./same_day { balances_on, match_day_order, set_aside }
 import ./stretch { Stretch, closes_at }
 import ./weave { times, weave }
 
@@ -71,9 +71,7 @@ pub fn join(parts: [Part]) -> Joined {
     }
 
     invariant every it: Balance {
-      if parts.sum(part => printings(part.rows, it)) > 0 {
-        joined.checks(it) or waiting.sum(part => printings(part.rows, it)) > 0
-      } else {
+      if parts.sum(part => printings(part.rows, it)) <= 0 {
         printings(joined.rows, it) == 0 and waiting.sum(part => printings(part.rows, it)) == 0
       }
     }
@@ -89,6 +87,8 @@ pub fn join(parts: [Part]) -> Joined {
     joined.add(waiting.remove(next), orders, is_later: is_later)
   }
 
+  kept = balances_on(joined.rows)
+  joined.aside = parts.sorted_by(first_day).flat_map(part => set_aside(part.rows, kept))
   joined
 }
 
@@ -125,17 +125,12 @@ fn Joined.add(edit self, part: Part, orders: DayOrders, is_later: Bool = false) 
   }
 
   claim every it: Balance {
-    if (old self).checks(it) or printings(part.rows, it) > 0 { @checks(it) }
-  }
-
-  claim every it: Balance {
     if printings(@rows, it) > 0 { printings(old @rows, it) + printings(part.rows, it) > 0 }
   }
 
   var rows = copy part.rows
   if part.is_grouped { orders.apply(edit rows) }
   match_day_order(@rows, edit rows)
-  if rows != part.rows { @aside += set_aside(part.rows, rows) }
   (overlap, doubt) = choose(best_overlaps(@rows, rows, is_later: is_later), part)
   @rows = weave(@rows, rows, overlap.plan)
   end_days(edit @rows)

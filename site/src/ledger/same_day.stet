@@ -30,17 +30,21 @@ pub fn match_day_order(left: [Row], edit right: List<Row>) {
   }
 }
 
-// Returns the printed order's stretches that open or close at a balance which reordering dropped.
-pub fn set_aside(printed: [Row], reordered: [Row]) -> List<Stretch> {
+pub fn balances_on(rows: [Row]) -> Set<Balance> {
   claim every it: Balance {
-    if printings(printed, it) > 0 { printings(reordered, it) > 0 or closes_at(result, it) }
+    if result.has(it) { printings(rows, it) > 0 }
   }
 
-  kept = Set.of(reordered.flat_map(row => row.before + row.after))
-  prove every it: Balance {
-    if kept.has(it) { printings(reordered, it) > 0 }
+  Set.of(rows.flat_map(row => row.before + row.after))
+}
+
+// Returns the printed order's stretches that open or close at a balance which reordering dropped.
+pub fn set_aside(printed: [Row], kept: Set<Balance>) -> List<Stretch> {
+  claim every it: Balance {
+    if printings(printed, it) > 0 { kept.has(it) or closes_at(result, it) }
   }
 
+  if printed.all(row => (row.before + row.after).all(it => kept.has(it))) { return [] }
   stretches_of(printed).filter(stretch => {
     (stretch.opening is some(from) and not kept.has(from))
       or (stretch.closing is some(to) and not kept.has(to))

@@ -2,7 +2,7 @@
 import time { Date }
 
 import ../ledger/row { Balance, Place, Row, Transaction }
-import ../ledger/same_day { set_aside }
+import ../ledger/same_day { balances_on, set_aside }
 import ../ledger/stretch { Stretch, stretches_of }
 import ../workbook { Statement, Workbook }
 import ./account { Account, MinusMeaning, Notation, doubtful_minus, has_card_wording, notation_of }
@@ -376,7 +376,7 @@ fn Reading.by_date(take self, daily: [Balance]) -> Reading {
   }
 
   var rows = in_date_order(@rows)
-  aside = set_aside(@rows, rows)
+  aside = set_aside(@rows, balances_on(rows))
   place_daily(edit rows, daily)
   Reading { ..self, rows, aside }
 }
