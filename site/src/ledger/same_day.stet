@@ -68,9 +68,16 @@ fn is_shuffled(rows: [Row], wanted: [Row], mismatches: Mismatches) -> Bool {
   false
 }
 
+// `wanted` has the same rows as come from `start` on.
+pub fn put_in_order(edit rows: List<Row>, start: Size, wanted: [Row]) {
+  rearrange(edit rows, start, wanted, (rest, next) => {
+    rest.find_where(row => row.place() == next.place()) else panic("they're the same rows")
+  })
+}
+
 // The balances within the day were for the old order, so only those at its two ends are kept.
 // `find` says which of the rows that are left stands for one that's wanted.
-pub fn rearrange(edit rows: List<Row>, start: Size, wanted: [Row], find: fn([Row], Row) -> Size) {
+fn rearrange(edit rows: List<Row>, start: Size, wanted: [Row], find: fn([Row], Row) -> Size) {
   claim every it: Transaction { times(rows, it) == times(old rows, it) }
   claim every it: Balance {
     if printings(rows, it) > 0 { printings(old rows, it) > 0 }
