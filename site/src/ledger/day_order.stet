@@ -1,7 +1,7 @@
 // A grouped statement doesn't know the order within a day, so it takes that from one that does.
 import ./join { Part }
 import ./partners { Listed, in_order_of, partners_in, with_moves }
-import ./row { Balance, Row, Transaction, printings }
+import ./row { Balance, Place, Row, Transaction, printings }
 import ./same_day { put_in_order }
 import ./weave { times }
 
@@ -23,7 +23,8 @@ pub fn DayOrders.new(parts: [Part]) -> DayOrders {
 }
 
 // Puts each day of a grouped statement in the order of an ungrouped one that has all of its rows.
-pub fn DayOrders.apply(self, edit rows: List<Row>) {
+// The other days' rows are added to `unordered`.
+pub fn DayOrders.apply(self, edit rows: List<Row>, edit unordered: Set<Place>) {
   claim every it: Transaction { times(rows, it) == times(old rows, it) }
   claim every it: Balance {
     if printings(rows, it) > 0 { printings(old rows, it) > 0 }
@@ -35,6 +36,8 @@ pub fn DayOrders.apply(self, edit rows: List<Row>) {
     size = rows[start..].find_where(row => day_of(row) != day) else rows.size - start
     if @order_of(rows[start..start + size]) is some(wanted) {
       put_in_order(edit rows, start, wanted)
+    } else {
+      for row in rows[start..start + size] { unordered.add(row.place()) }
     }
 
     start += size

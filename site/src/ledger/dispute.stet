@@ -22,7 +22,7 @@ pub fn disputed_places(rows: [Row], stretches: [Stretch], aside: [Stretch]) -> L
 
 // The rows from that statement's first to its last, with only its own balances. It may have lost
 // one of them, which another statement supplies.
-fn as_balanced_by(statement: Int, rows: [Row]) -> List<Row> {
+pub fn as_balanced_by(statement: Int, rows: [Row]) -> List<Row> {
   first = rows.find_where(row => row.is_in(statement)) else return []
   last = rows.find_last_where(row => row.is_in(statement)) else return []
   var part = rows[first..=last].list()

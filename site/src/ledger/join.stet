@@ -1,6 +1,7 @@
 // Joins all the statements into one sequence of rows.
 import time { Date }
 
+import ./day_by_day { or_day_by_day }
 import ./day_ends { end_days }
 import ./day_order { DayOrders }
 import ./overlap { Overlap, Way, best_overlaps }
@@ -38,6 +39,8 @@ pub data Joined {
   rows: List<Row> = [],
   doubts: List<Doubt> = [],
   strays: List<Place> = [],
+  // A grouped statement's rows, on the days that no other statement gives the order of.
+  unordered: Set<Place> = Set(),
   // One statement's own stretches, round the balances that have no place among the rows.
   aside: List<Stretch> = [],
 }
@@ -116,7 +119,7 @@ fn next_to_join(rows: [Row], waiting: [Part]) -> Size {
   day = first_day(waiting[0])
   rivals = waiting[..waiting.count(part => first_day(part) == day)]
   if rivals.size == 1 { return 0 }
-  rivals.find_min_by(part => best_overlaps(rows, part.rows)[0].cost) else 0
+  rivals.find_min_by(part => best_overlaps(rows, part.rows)[0].cost()) else 0
 }
 
 fn Joined.add(edit self, part: Part, orders: DayOrders, is_later: Bool = false) {
@@ -129,9 +132,12 @@ fn Joined.add(edit self, part: Part, orders: DayOrders, is_later: Bool = false) 
   }
 
   var rows = copy part.rows
-  if part.is_grouped { orders.apply(edit rows) }
+  if part.is_grouped { orders.apply(edit rows, edit @unordered) }
   match_day_order(@rows, edit rows)
-  (overlap, doubt) = choose(best_overlaps(@rows, rows, is_later: is_later), part)
+  var options = best_overlaps(@rows, rows, is_later: is_later)
+  if not is_later { options = or_day_by_day(options, @rows, rows, @unordered) }
+  (overlap, doubt) = choose(options, part)
+  for day in overlap.days { day.apply(edit @rows, edit rows, skipped: overlap.settled) }
   @rows = weave(@rows, rows, overlap.plan)
   end_days(edit @rows)
   @strays += overlap.strays

@@ -8,6 +8,7 @@ import ./align { Cut, align, align_in_step, are_worded_alike }
 import ./day_ends { end_days }
 import ./payees { Mismatches }
 import ./row { Place, Row }
+import ./shared_day { SharedDay }
 import ./stretch { Stretch, stretches_of }
 import ./weave { Step, weave }
 
@@ -20,6 +21,9 @@ pub data Way { shared: Int, starts_earlier: Bool = false, rank: Int = 0 }
 
 pub data Overlap {
   way: Way = Way { shared: 0 },
+  // The days whose order has to change first, among the rows that come after `settled`.
+  days: List<SharedDay> = [],
+  settled: Size = 0,
   // An empty plan puts all of the left side first.
   plan: List<Step> = [],
   // The right side's rows that are taken to be on the left too.
@@ -30,7 +34,16 @@ pub data Overlap {
   strays: List<Place> = [],
   // The lines whose signs this would settle, with their moves.
   moves: Map<Place, Int> = Map(),
-  cost: Int = 0,
+  differences: Int = 0,
+  // How many of the shared rows the two sides word differently.
+  reworded: Int = 0,
+}
+
+pub fn Overlap.cost(self) -> Int { difference_cost * @differences + @strays.size + @reworded }
+
+// The same overlap, with that many more rows at the start of the left side.
+pub fn Overlap.after(take self, settled: Size) -> Overlap {
+  Overlap { ..self, settled, plan: List.filled(settled, Step.left) + @plan }
 }
 
 // Returns the ways that fit best and give different tables. Those that share least come first.
@@ -39,9 +52,7 @@ pub fn best_overlaps(left: [Row], right: [Row], is_later: Bool = false) -> List<
   first_day = right.map(row => row.date()).min() else return [Overlap {}]
   if left.is_empty() { return [Overlap {}] }
   first = left.find_where(row => row.date() >= first_day) else left.size
-
-  // The rows before the last balance can't tell one way from another.
-  settled = left[..first].find_last_where(row => not row.after.is_empty()) else 0
+  settled = settled_rows(left[..first])
   tail = left[settled..]
   mismatches = Mismatches(tail, right)
   var options = cuts(tail, right, first - settled, first_day).flat_map(cut => {
@@ -51,22 +62,23 @@ pub fn best_overlaps(left: [Row], right: [Row], is_later: Bool = false) -> List<
   })
 
   // The first puts one side after the other. Late entries are no reason against that.
-  if is_later {
-    options[0].cost -= options[0].strays.size
-    options[0].strays.clear()
-  }
+  if is_later { options[0].strays.clear() }
+  cheapest(options).map(it => it.after(settled))
+}
 
-  least = options.map(it => it.cost).min()
+// The rows before the last balance can't tell one way from another.
+pub fn settled_rows(earlier: [Row]) -> Size {
+  earlier.find_last_where(row => not row.after.is_empty()) else 0
+}
+
+pub fn cheapest(options: [Overlap]) -> List<Overlap> {
+  least = options.map(it => it.cost()).min()
 
   var best = List<Overlap>()
   for option in options {
-    if least != option.cost or best.any(it => it.is_like(option)) { continue }
-    rank = best.count(it => Way { ..it.way, rank: 0 } == option.way)
-    best.push(Overlap {
-      ..option,
-      way: Way { ..option.way, rank },
-      plan: List.filled(settled, Step.left) + option.plan,
-    })
+    if least != option.cost() or best.any(it => it.is_like(option)) { continue }
+    rank = best.count(it => Way { ..it.way, rank: option.way.rank } == option.way)
+    best.push(Overlap { ..option, way: Way { ..option.way, rank } })
   }
 
   best.sorted_by(it => it.shared.size)
@@ -105,7 +117,12 @@ fn count_through(rows: [Row], day: Date) -> Size {
   rows.find_where(row => row.date() > day) else rows.size
 }
 
-fn overlap_of(left: [Row], right: [Row], plan: [Step], starts_earlier: Bool = false) -> Overlap {
+pub fn overlap_of(
+  left: [Row],
+  right: [Row],
+  plan: [Step],
+  starts_earlier: Bool = false,
+) -> Overlap {
   (lefts, rights) = (extents_of(left, plan, :right), extents_of(right, plan, :left))
   var shared = List<Place>(), strays = List<Place>(), reworded = 0, i = 0, j = 0
   var first_pair: (Place, Place)? = none
@@ -134,7 +151,8 @@ fn overlap_of(left: [Row], right: [Row], plan: [Step], starts_earlier: Bool = fa
     way: Way { shared: shared.size, starts_earlier },
     first_pair,
     moves: settled_moves(stretches),
-    cost: difference_cost * differences + strays.size + reworded,
+    differences,
+    reworded,
     plan,
     shared,
     strays,

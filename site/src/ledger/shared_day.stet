@@ -1,0 +1,137 @@
+// One side has all of a day, and the other has some of the same rows, in any order.
+import ./partners { Listed, in_order_of, partners_in, rows_of }
+import ./payees { Mismatches }
+import ./row { Balance, Place, Row, Transaction, printings }
+import ./same_day { put_in_order }
+import ./weave { Step, times }
+
+// One side's rows for a day, which begin at `start`. It has the day's start if it comes from
+// earlier rows, and its end if it goes on to later ones.
+pub data Day { is_left: Bool, start: Size, rows: List<Listed>, has_start: Bool, has_end: Bool }
+
+// `partners` says where each of the part's rows is in the whole.
+pub data SharedDay { whole: Day, part: Day, partners: List<Int>, change: Change? = none }
+
+// What makes the two orders agree.
+type Change =
+  // The whole day goes in this order.
+  | regroup(List<Row>)
+  // The part takes the whole day's order, and gives up its balances inside the day.
+  | follow
+
+pub fn Day.end(self) -> Size { @start + @rows.size }
+
+// `unordered` has the rows that no statement gives an order within their day.
+pub fn share(whole: Day, take part: Day, unordered: Set<Place>) -> SharedDay? {
+  if part.rows.size == whole.rows.size { part = Day { ..part, has_start: true, has_end: true } }
+  if in_place(whole, part) is some(partners) { return SharedDay { whole, part, partners } }
+  if not part.has_start and not part.has_end { return none }
+  partners = try if part.has_start {
+    partners_in(whole.rows, part.rows)
+  } else {
+    latest_partners(whole.rows, part.rows)
+  }
+
+  if part.has_start and part.has_end {
+    return SharedDay {
+      whole,
+      part,
+      partners,
+      change: if is_rising(partners) { none } else { :follow },
+    }
+  }
+
+  if not whole.rows.all(it => it.row.places().any(place => unordered.has(place))) {
+    return SharedDay { whole, part, partners, change: :follow }
+  }
+
+  shared = partners.map(at => whole.rows[at].row)
+  others = rows_of(whole.rows).filter(row => not shared.has(row))
+  wanted = if part.has_start { shared + others } else { others + shared }
+  SharedDay { whole, part, partners: at_its_end(whole, part), change: :regroup(wanted) }
+}
+
+// Where the part's rows would be, at whichever end of the day it has.
+fn at_its_end(whole: Day, part: Day) -> List<Int> {
+  first = if part.has_start { 0 } else { whole.rows.size - part.rows.size }
+  List.filled_by(part.rows.size, at => first + at)
+}
+
+fn in_place(whole: Day, part: Day) -> List<Int>? {
+  if part.has_start == part.has_end and part.rows.size < whole.rows.size { return none }
+  partners = at_its_end(whole, part)
+  mismatches = Mismatches(rows_of(whole.rows), rows_of(part.rows))
+  for at, mine in part.rows {
+    theirs = whole.rows[partners[at]]
+    if not mismatches.allows(theirs.row, mine.row) { return none }
+    if mine.move is some(move) and theirs.move is some(other) and move != other { return none }
+  }
+
+  partners
+}
+
+// A list that has the day's end has the later of two coffees.
+fn latest_partners(whole: [Listed], part: [Listed]) -> List<Int>? {
+  (try partners_in(whole.reversed(), part.reversed())).reversed().map(at => whole.size - 1 - at)
+}
+
+fn is_rising(partners: [Int]) -> Bool { partners == partners.sorted() }
+
+// Weaves the day, once the change has been made.
+pub fn SharedDay.plan(self) -> List<Step> {
+  var plan = List.filled(@whole.rows.size, if @whole.is_left { Step.left } else { Step.right })
+  for at in @partners { plan[at] = :both }
+  plan
+}
+
+// A part that lacks an end of the day isn't expected to have all of its rows.
+pub fn SharedDay.excused(self) -> List<Place> {
+  if @part.has_start and @part.has_end { [] } else { @whole.rows.map(it => it.row.place()) }
+}
+
+// `left` has `skipped` more rows at its start than when the day was found.
+pub fn SharedDay.apply(self, edit left: List<Row>, edit right: List<Row>, skipped: Size = 0) {
+  claim every it: Transaction {
+    times(left, it) == times(old left, it) and times(right, it) == times(old right, it)
+  }
+
+  claim every it: Balance {
+    if printings(left, it) + printings(right, it) > 0 {
+      printings(old left, it) + printings(old right, it) > 0
+    }
+  }
+
+  if @whole.is_left {
+    @apply_at(edit left, skipped + @whole.start, edit right, @part.start)
+  } else {
+    @apply_at(edit right, @whole.start, edit left, skipped + @part.start)
+  }
+}
+
+fn SharedDay.apply_at(
+  self,
+  edit whole: List<Row>,
+  whole_at: Size,
+  edit part: List<Row>,
+  part_at: Size,
+) {
+  match @change else return {
+    :regroup(wanted) => regroup(edit whole, whole_at, wanted)
+    :follow => {
+      put_in_order(edit part, part_at, in_order_of(@partners, @part.rows))
+      if @part.rows.size < @whole.rows.size { part[part_at].before.clear() }
+
+      // The day ends on the same balance in any order.
+      closing = replace(edit part[part_at + @part.rows.size - 1].after, [])
+      if @part.has_end { whole[whole_at + @whole.rows.size - 1].after += closing }
+    }
+  }
+}
+
+// The rows at each end that don't move keep their balances, which may be another list's.
+fn regroup(edit rows: List<Row>, start: Size, wanted: [Row]) {
+  moved = List
+    .filled_by(wanted.size, at => at)
+    .filter(at => rows[start + at].place() != wanted[at].place())
+  if moved is [first, .., last] { put_in_order(edit rows, start + first, wanted[first..=last]) }
+}
