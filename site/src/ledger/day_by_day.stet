@@ -2,15 +2,15 @@
 // lines those up, so this joins them a day at a time, and tries that against the balances too.
 import ./align { Cut, align }
 import ./dispute { as_balanced_by }
+import ./inside_day { could_be_inside, could_carry, terms_in }
 import ./overlap { Overlap, cheapest, overlap_of, settled_rows }
-import ./partners { with_moves }
+import ./partners { rows_of, with_moves }
 import ./payees { Mismatches }
 import ./row { Place, Row }
 import ./same_day { balances_on, set_aside }
 import ./shared_day { Day, SharedDay, share }
-import ./signs { Term, solve }
 import ./stretch { Stretch }
-import ./weave { Step }
+import ./weave { Step, weave }
 
 // `usual` are the best of the ways that keep each side's order. Returns the best of all.
 pub fn or_day_by_day(
@@ -25,17 +25,24 @@ pub fn or_day_by_day(
   tail = left[settled..]
   days = shared_days(days_of(tail, is_left: true), days_of(right), unordered)
   if days.all(it => it.change is none) { return usual.list() }
-  found = overlap_by_days(tail, right, days)
-  if not is_as_good(found, usual) { return usual.list() }
-  cheapest(usual + [found.after(settled)])
+  trial = trial_of(tail, right, days)
+  if not trial.is_as_good_as(usual) { return usual.list() }
+  cheapest(usual + [trial.overlap.after(settled)])
 }
 
+// It `is_inside` if a list has only part of one day, and none of its balances are in the table. It
+// `is_far_fetched` if no order of that day would give them.
+data Trial { overlap: Overlap, is_inside: Bool, is_far_fetched: Bool }
+
 // Whether it's worth offering beside them, or in their place.
-fn is_as_good(found: Overlap, usual: [Overlap]) -> Bool {
-  least = usual[0].cost()
-  rival =
-    usual.first_where(it => it.way.shared == found.way.shared) else return found.cost() <= least
-  found.cost() < least and found.differences <= rival.differences
+fn Trial.is_as_good_as(self, usual: [Overlap]) -> Bool {
+  (cost, least) = (@overlap.cost(), usual[0].cost())
+  rival = usual.first_where(it => it.way.shared == @overlap.way.shared)
+    else return cost < least or (cost == least and not @is_far_fetched)
+
+  // They share as many rows, so a balance is only set aside if that explains something.
+  mended = rival.differences - @overlap.differences
+  cost < least and not @is_far_fetched and (mended > 0 or (mended == 0 and not @is_inside))
 }
 
 // Leaves out any day whose rows aren't all together.
@@ -73,8 +80,13 @@ fn shared_days(
   for number, mine in right {
     theirs = left.get(number) else continue
     if theirs.start < reached { continue }
-    (whole, part) = if fullness(theirs) >= fullness(mine) { (theirs, mine) } else { (mine, theirs) }
-    found.push(share(whole, part, unordered) else continue)
+    shared = if fullness(theirs) >= fullness(mine) {
+      share(theirs, mine, unordered)
+    } else {
+      share(mine, theirs, unordered)
+    }
+
+    found.push(shared else continue)
     reached = theirs.end()
   }
 
@@ -82,25 +94,35 @@ fn shared_days(
 }
 
 // Between two that have all of a day, a list of only that day gives way.
-fn fullness(day: Day) -> (Int, Bool) { (day.rows.size, day.has_start or day.has_end) }
+fn fullness(day: Day) -> (Int, Bool) { (day.rows.size, not day.has_neither_end()) }
 
-fn overlap_by_days(left: [Row], right: [Row], days: [SharedDay]) -> Overlap {
+fn trial_of(left: [Row], right: [Row], days: [SharedDay]) -> Trial {
   var lefts = left.list(), rights = right.list()
   for day in days { day.apply(edit lefts, edit rights) }
 
   var plan = List<Step>(), i: Size = 0, j: Size = 0
   for day in days {
-    (theirs, mine) = if day.whole.is_left { (day.whole, day.part) } else { (day.part, day.whole) }
+    theirs = if day.whole.is_left { day.whole } else { day.part }
+    mine = if day.whole.is_left { day.part } else { day.whole }
     plan += plan_between(lefts[i..theirs.start], rights[j..mine.start]) + day.plan()
     (i, j) = (theirs.end(), mine.end())
   }
 
-  var found = overlap_of(lefts, rights, plan + plan_between(lefts[i..], rights[j..]))
+  plan += plan_between(lefts[i..], rights[j..])
+  var found = overlap_of(lefts, rights, plan)
   excused = Set.of(days.flat_map(it => it.excused()))
   found.strays.retain(place => not excused.has(place))
   found.differences += stretches_aside(left + right, lefts + rights)
     .count(it => differs(it, found.moves))
-  Overlap { ..found, days: days.filter(it => it.change is not none) }
+  found.days = days.filter(it => it.change is not none)
+
+  inside = days.filter(it => it.part.has_neither_end())
+  misfits = inside.count(it => {
+    not could_be_inside(rows_of(it.part.rows), weave(lefts, rights, plan), found.moves)
+  })
+
+  found.differences += misfits
+  Trial { overlap: found, is_inside: not inside.is_empty(), is_far_fetched: misfits > 0 }
 }
 
 fn plan_between(left: [Row], right: [Row]) -> List<Step> {
@@ -119,7 +141,5 @@ fn stretches_aside(before: [Row], after: [Row]) -> List<Stretch> {
 // Whether it can't add up, with the moves that the table would show.
 fn differs(stretch: Stretch, moves: Map<Place, Int>) -> Bool {
   (some(from), some(to)) = (stretch.opening, stretch.closing) else return false
-  terms =
-    stretch.rows.map(row => moves.get(row.place()).map(move => Term.exactly(move)) else row.term())
-  solve(terms, to.cents - from.cents) is :impossible
+  not could_carry(from, terms_in(stretch.rows, moves), to)
 }

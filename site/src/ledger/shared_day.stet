@@ -21,27 +21,23 @@ type Change =
 
 pub fn Day.end(self) -> Size { @start + @rows.size }
 
+pub fn Day.has_neither_end(self) -> Bool { not @has_start and not @has_end }
+
 // `unordered` has the rows that no statement gives an order within their day.
 pub fn share(whole: Day, take part: Day, unordered: Set<Place>) -> SharedDay? {
   if part.rows.size == whole.rows.size { part = Day { ..part, has_start: true, has_end: true } }
   if in_place(whole, part) is some(partners) { return SharedDay { whole, part, partners } }
-  if not part.has_start and not part.has_end { return none }
-  partners = try if part.has_start {
-    partners_in(whole.rows, part.rows)
-  } else {
+  partners = try if part.has_end and not part.has_start {
     latest_partners(whole.rows, part.rows)
+  } else {
+    partners_in(whole.rows, part.rows)
   }
 
-  if part.has_start and part.has_end {
-    return SharedDay {
-      whole,
-      part,
-      partners,
-      change: if is_rising(partners) { none } else { :follow },
-    }
-  }
+  // It has only lost a line, which needs no change of order.
+  if part.has_start and part.has_end and partners == partners.sorted() { return none }
 
-  if not whole.rows.all(it => it.row.places().any(place => unordered.has(place))) {
+  is_unordered = whole.rows.all(it => it.row.places().any(place => unordered.has(place)))
+  if part.has_start == part.has_end or not is_unordered {
     return SharedDay { whole, part, partners, change: :follow }
   }
 
@@ -74,8 +70,6 @@ fn in_place(whole: Day, part: Day) -> List<Int>? {
 fn latest_partners(whole: [Listed], part: [Listed]) -> List<Int>? {
   (try partners_in(whole.reversed(), part.reversed())).reversed().map(at => whole.size - 1 - at)
 }
-
-fn is_rising(partners: [Int]) -> Bool { partners == partners.sorted() }
 
 // Weaves the day, once the change has been made.
 pub fn SharedDay.plan(self) -> List<Step> {

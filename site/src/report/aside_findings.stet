@@ -69,14 +69,15 @@ pub fn untied_warnings(aside: [Stretch], stretches: [Stretch]) -> List<Finding> 
   claim result.all(it => it.remedies.is_empty())
 
   tied = Set.of(stretches.filter_map(it => it.closing?.place.statement))
+  with_rows = Set.of(aside.filter_map(it => it.rows.first()?.place().statement))
   untied = aside
-    .filter(it => it.opening is none and not it.rows.is_empty())
+    .filter(it => it.opening is none)
     .filter_map(it => it.closing?.place)
-    .filter(place => not tied.has(place.statement))
+    .filter(place => with_rows.has(place.statement) and not tied.has(place.statement))
   untied.map(place => Finding {
     kind: :warning,
     title: "Statement {name_of(place.statement)}’s balances can’t be checked against the table",
-    detail: "They’re all in the middle of a day that it lists in another order. Its opening or closing balance would tie them in.",
+    detail: "They’re all in the middle of a day that it lists in another order. Its opening or closing balance would tie them in, if it has the whole day.",
     places: [place],
   })
 }

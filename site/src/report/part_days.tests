@@ -122,6 +122,23 @@ test "a list of only that day leaves it in the statement's order" {
   expect outline([march, one_day]) == ["{untied} at B2"]
 }
 
+test "so it does if the list's own balances show that other rows came first" {
+  expect rows(march, "30 Mar 2026 ATM 40.00 470.00")[2] == "ATM 970.00 2"
+  expect outline([march, "30 Mar 2026 ATM 40.00 470.00"]) == ["{untied} at B1"]
+  expect outline([march, "Opening balance 510.00\n30 Mar 2026 ATM 40.00"]) == ["{untied} at B1"]
+}
+
+test "its balances count in full if they fit the statement's order" {
+  expect all_clear(march, "30 Mar 2026 ATM 40.00 970.00")[2] == "ATM 970.00 2"
+}
+
+test "those that are set aside still have to add up" {
+  list = "30 Mar 2026 RENT 500.00 490.00\n30 Mar 2026 REFUND 20.00 515.00\nClosing balance 515.00"
+  expect rows(march, list) == rows(march, one_day)
+  expect outline([march, list])
+    == ["difference: At best, 5.00 is unexplained at B1 B2", "{untied} at B1"]
+}
+
 const coffees = """
   Statement period 1 March 2026 to 31 March 2026
   Opening balance 100.00
@@ -147,4 +164,17 @@ test "a coffee that was bought after the statement closed is kept" {
     "SHOP 90.00 1", "REFUND 110.00 1", "CAFE 106.60 1", "CAFE 103.20 1", "CAFE 99.80 1",
     "BUS 97.80 1",
   ]
+}
+
+test "so it is on a list of only that day, since no order of the day gives its balance" {
+  expect all_clear(coffees, "31 Mar 2026 CAFE 3.40 99.80")
+    == ["SHOP 90.00 1", "REFUND 110.00 1", "CAFE 106.60 1", "CAFE 103.20 1", "CAFE 99.80 1"]
+}
+
+test "the page asks if the balances fit a shared row and an extra one" {
+  // Its balance follows from the statement's last, or from a day that has the bus fare first.
+  statement = "Opening balance 100.00\n30 Mar 2026 SHOP 10.00\n31 Mar 2026 CAFE 2.00\n31 Mar 2026 BUS 4.00\n31 Mar 2026 TEA 4.00 80.00"
+  expect outline([statement, "31 Mar 2026 CAFE 2.00 84.00"]) == ["{untied} at B1"]
+  expect outline([statement, "31 Mar 2026 BUS 4.00 84.00"])[0]
+    == "question: How does statement B meet the others? at B1"
 }
