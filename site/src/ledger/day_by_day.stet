@@ -24,8 +24,9 @@ pub fn or_day_by_day(
   settled = settled_rows(left[..first])
   tail = left[settled..]
   days = shared_days(days_of(tail, is_left: true), days_of(right), unordered)
-  if days.all(it => it.change is none) { return usual.list() }
-  trial = trial_of(tail, right, days)
+  most = days.sum(it => it.partners.size)
+  if usual.any(it => it.cost() == 0 and it.way.shared >= most) { return usual.list() }
+  trial = best_trial(tail, right, days, unordered)
   if not trial.is_as_good_as(usual) { return usual.list() }
   cheapest(usual + [trial.overlap.after(settled)])
 }
@@ -36,6 +37,7 @@ data Trial { overlap: Overlap, is_inside: Bool, is_far_fetched: Bool }
 
 // Whether it's worth offering beside them, or in their place.
 fn Trial.is_as_good_as(self, usual: [Overlap]) -> Bool {
+  if @overlap.days.is_empty() { return false }
   (cost, least) = (@overlap.cost(), usual[0].cost())
   rival = usual.first_where(it => it.way.shared == @overlap.way.shared)
     else return cost < least or (cost == least and not @is_far_fetched)
@@ -95,6 +97,25 @@ fn shared_days(
 
 // Between two that have all of a day, a list of only that day gives way.
 fn fullness(day: Day) -> (Int, Bool) { (day.rows.size, not day.has_neither_end()) }
+
+fn best_trial(
+  left: [Row],
+  right: [Row],
+  take days: List<SharedDay>,
+  unordered: Set<Place>,
+) -> Trial {
+  var best = trial_of(left, right, days)
+  for at in 0..days.size {
+    for other in days[at].other_pairings(unordered) {
+      if best.overlap.cost() == 0 { return best }
+      earlier = replace(edit days[at], other)
+      trial = trial_of(left, right, days)
+      if trial.overlap.cost() < best.overlap.cost() { best = trial } else { days[at] = earlier }
+    }
+  }
+
+  best
+}
 
 fn trial_of(left: [Row], right: [Row], days: [SharedDay]) -> Trial {
   var lefts = left.list(), rights = right.list()

@@ -71,6 +71,30 @@ fn latest_partners(whole: [Listed], part: [Listed]) -> List<Int>? {
   (try partners_in(whole.reversed(), part.reversed())).reversed().map(at => whole.size - 1 - at)
 }
 
+// Where only a sign could tell which row one of the part's is, and its own balances don't give
+// that, returns the day with each number of those rows as money in.
+pub fn SharedDay.other_pairings(self, unordered: Set<Place>) -> List<SharedDay> {
+  if @part.rows.size == @whole.rows.size { return [] }
+  moves = Set.of(@whole.rows.filter_map(it => it.move))
+  open = List.filled_by(@part.rows.size, at => at).filter(at => {
+    amount: Int = @part.rows[at].row.amount()
+    @part.rows[at].move is none and moves.has(amount) and moves.has(-amount)
+  })
+
+  if open.is_empty() { return [] }
+  var part = copy @part, found = List<SharedDay>()
+  for ins in 0..=open.size {
+    for done, at in open {
+      amount: Int = part.rows[at].row.amount()
+      part.rows[at].move = if done < ins { amount } else { -amount }
+    }
+
+    found.push(share(@whole, copy part, unordered) else continue)
+  }
+
+  found
+}
+
 // Weaves the day, once the change has been made.
 pub fn SharedDay.plan(self) -> List<Step> {
   var plan = List.filled(@whole.rows.size, if @whole.is_left { Step.left } else { Step.right })

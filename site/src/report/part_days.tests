@@ -178,3 +178,22 @@ test "the page asks if the balances fit a shared row and an extra one" {
   expect outline([statement, "31 Mar 2026 BUS 4.00 84.00"])[0]
     == "question: How does statement B meet the others? at B1"
 }
+
+const transfers = """
+  Statement period 1 March 2026 to 31 March 2026
+  Opening balance 100.00
+  Withdrawals
+  14 Mar SHOP 10.00
+  31 Mar TRANSFER 20.00
+  Deposits
+  31 Mar TRANSFER 20.00
+  Closing balance 90.00
+  """
+
+test "a row that may be a transfer in or a transfer out is tried as each" {
+  // As the transfer in, it's shared. As a third, it would follow from the closing balance.
+  expect outline([transfers, "31 Mar 2026 TRANSFER 20.00 110.00"])[0]
+    == "question: How does statement B meet the others? at B1"
+  expect all_clear(transfers, "14 Mar 2026 SHOP 10.00\n31 Mar 2026 TRANSFER 20.00 110.00")
+    == ["SHOP 90.00 2", "TRANSFER 110.00 2", "TRANSFER 90.00 1"]
+}
