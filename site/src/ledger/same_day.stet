@@ -2,6 +2,7 @@
 import time { Date }
 
 import ./align { are_worded_alike }
+import ./partners { Listed, in_order_of, partners_in, with_moves }
 import ./payees { Mismatches }
 import ./row { Balance, Row, Transaction, printings }
 import ./stretch { Stretch, closes_at, stretches_of }
@@ -23,11 +24,36 @@ pub fn match_day_order(left: [Row], edit right: List<Row>) {
     mismatches = Mismatches(wanted, right[start..start + size])
     if is_shuffled(right[start..start + size], wanted, mismatches)
         and share_an_end(left, right, day) {
-      rearrange(edit right, start, wanted, (rest, next) => closest(rest, next, mismatches))
+      if order_by_signs(left, right, start, size) is some(own) {
+        put_in_order(edit right, start, own)
+      } else {
+        rearrange(edit right, start, wanted, (rest, next) => closest(rest, next, mismatches))
+      }
     }
 
     start += size
   }
+}
+
+// If an amount goes both ways on the day that's at `start`, only the balances may tell which rows
+// go together. Returns the right side's rows for it, in the left side's order.
+fn order_by_signs(left: [Row], right: [Row], start: Size, size: Size) -> List<Row>? {
+  if Set.of(right[start..start + size].map(row => row.amount())).size == size { return none }
+  day = right[start].date()
+  whole = with_moves_at(left, try left.find_where(row => row.date() == day), size)
+  part = with_moves_at(right, start, size)
+  moves = Set.of((whole + part).filter_map(it => it.move))
+  if not moves.keys().any(move => move > 0 and moves.has(-move)) { return none }
+  in_order_of(try partners_in(whole, part), part)
+}
+
+// Only the stretches that those rows are in need to be worked out.
+fn with_moves_at(rows: [Row], start: Size, size: Size) -> List<Listed> {
+  from = rows[..start].find_last_where(row => not row.after.is_empty()) else 0
+  end = start + size
+  to = rows[end..].find_where(row => not row.after.is_empty()).map(at => end + at + 1)
+    else rows.size
+  with_moves(rows[from..to])[start - from..end - from].list()
 }
 
 pub fn balances_on(rows: [Row]) -> Set<Balance> {

@@ -97,3 +97,14 @@ test "printed signs tell a purchase from its refund in either order" {
     statement("SHOP +20.00 119.00\nSHOP -20.00 99.00"),
   ]) == []
 }
+
+test "so do the balances, where the two are worded the same" {
+  first = statement("SHOP 20.00 79.00\nBUS 2.00 77.00\nSHOP 20.00 97.00")
+  second = statement("BUS 2.00 97.00\nSHOP 20.00 117.00\nSHOP 20.00 97.00")
+  expect outline([first, second]) == [] and outline([second, first]) == []
+  expect table_of([first, second])[1..] == [
+    "2026-03-02 SHOP −20.00 79.00 verified A3+B5",
+    "2026-03-02 BUS −2.00 77.00 verified A4+B3",
+    "2026-03-02 SHOP 20.00 97.00 verified A5+B4",
+  ]
+}
