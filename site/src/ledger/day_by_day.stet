@@ -1,14 +1,15 @@
 // A list may begin or end partway through a day, which a statement has in another order. No cut
 // lines those up, so this joins them a day at a time, and tries that against the balances too.
 import ./align { Cut, align }
+import ./day_order { Grouped }
 import ./dispute { as_balanced_by }
 import ./inside_day { could_be_inside, could_carry, terms_in }
-import ./overlap { Overlap, cheapest, overlap_of, settled_rows }
+import ./overlap { Overlap, Way, cheapest, overlap_of, settled_rows }
 import ./partners { rows_of, with_moves }
 import ./payees { Mismatches }
 import ./row { Place, Row }
 import ./same_day { balances_on, set_aside }
-import ./shared_day { Day, SharedDay, share }
+import ./shared_day { Day, SharedDay, share, shares_with_extras }
 import ./stretch { Stretch }
 import ./weave { Step, weave }
 
@@ -17,18 +18,28 @@ pub fn or_day_by_day(
   usual: [Overlap],
   left: [Row],
   right: [Row],
-  unordered: Set<Place>,
+  grouped: Grouped,
 ) -> List<Overlap> {
   first_day = right.map(row => row.date()).min() else return usual.list()
   first = left.find_where(row => row.date() >= first_day) else return usual.list()
   settled = settled_rows(left[..first])
   tail = left[settled..]
-  days = shared_days(days_of(tail, is_left: true), days_of(right), unordered)
+  common = common_days(tail, right)
+  days = shared_days(common, grouped)
   most = days.sum(it => it.partners.size)
   if usual.any(it => it.cost() == 0 and it.way.shared >= most) { return usual.list() }
-  trial = best_trial(tail, right, days, unordered)
-  if not trial.is_as_good_as(usual) { return usual.list() }
-  cheapest(usual + [trial.overlap.after(settled)])
+  trial = best_trial(tail, right, days, grouped)
+  var options = usual.list()
+  if trial.is_as_good_as(usual) { options = cheapest(usual + [trial.overlap.after(settled)]) }
+
+  // It takes the balances to show that some of a day's rows are shared, and others are extra.
+  differences = options.map(it => it.differences).min() else panic("there's always a way")
+  if differences == 0 { return options }
+  for overlap in with_extras(tail, right, common, grouped) {
+    if overlap.differences < differences { options.push(overlap.after(settled)) }
+  }
+
+  cheapest(options)
 }
 
 // It `is_inside` if a list has only part of one day, and none of its balances are in the table. It
@@ -47,8 +58,23 @@ fn Trial.is_as_good_as(self, usual: [Overlap]) -> Bool {
   cost < least and not @is_far_fetched and (mended > 0 or (mended == 0 and not @is_inside))
 }
 
-// Leaves out any day whose rows aren't all together.
-fn days_of(rows: [Row], is_left: Bool = false) -> Map<Int, Day> {
+// Returns the left side's rows and the right's for each day that both have, in the order of both.
+// It leaves out any day whose rows aren't all together.
+fn common_days(left: [Row], right: [Row]) -> List<(Day, Day)> {
+  lefts = days_of(left, is_left: true).group_by(it => it.date().day_number())
+  var found = List<(Day, Day)>(), reached = 0
+  for number, rights in days_of(right).group_by(it => it.date().day_number()) {
+    [mine] = rights else continue
+    some([theirs]) = lefts.get(number) else continue
+    if theirs.start < reached { continue }
+    found.push((copy theirs, copy mine))
+    reached = theirs.end()
+  }
+
+  found
+}
+
+fn days_of(rows: [Row], is_left: Bool = false) -> List<Day> {
   var days = List<Day>(), start: Size = 0
   for run in with_moves(rows).chunks_by(it => it.row.date()) {
     end = start + run.size
@@ -63,50 +89,29 @@ fn days_of(rows: [Row], is_left: Bool = false) -> Map<Int, Day> {
     start = end
   }
 
-  runs = days.group_by(it => it.rows[0].row.date().day_number())
-  Map.of(
-    runs.values().filter(it => it.size == 1),
-    it => (it[0].rows[0].row.date().day_number(), it[0]),
-  )
+  days
 }
 
 fn share_a_statement(a: Row, b: Row) -> Bool { a.places().any(it => b.is_in(it.statement)) }
 
-// Returns the days on which one side has all of the other's rows, in the order of both sides.
-fn shared_days(
-  left: Map<Int, Day>,
-  right: Map<Int, Day>,
-  unordered: Set<Place>,
-) -> List<SharedDay> {
-  var found = List<SharedDay>(), reached = 0
-  for number, mine in right {
-    theirs = left.get(number) else continue
-    if theirs.start < reached { continue }
-    shared = if fullness(theirs) >= fullness(mine) {
-      share(theirs, mine, unordered)
+// Returns the days on which one side has all of the other's rows.
+fn shared_days(common: [(Day, Day)], grouped: Grouped) -> List<SharedDay> {
+  common.filter_map(((theirs, mine)) => {
+    if fullness(theirs) >= fullness(mine) {
+      share(theirs, mine, grouped)
     } else {
-      share(mine, theirs, unordered)
+      share(mine, theirs, grouped)
     }
-
-    found.push(shared else continue)
-    reached = theirs.end()
-  }
-
-  found
+  })
 }
 
 // Between two that have all of a day, a list of only that day gives way.
 fn fullness(day: Day) -> (Int, Bool) { (day.rows.size, not day.has_neither_end()) }
 
-fn best_trial(
-  left: [Row],
-  right: [Row],
-  take days: List<SharedDay>,
-  unordered: Set<Place>,
-) -> Trial {
+fn best_trial(left: [Row], right: [Row], take days: List<SharedDay>, grouped: Grouped) -> Trial {
   var best = trial_of(left, right, days)
   for at in 0..days.size {
-    for other in days[at].other_pairings(unordered) {
+    for other in days[at].other_pairings(grouped) {
       if best.overlap.cost() == 0 { return best }
       earlier = replace(edit days[at], other)
       trial = trial_of(left, right, days)
@@ -115,6 +120,22 @@ fn best_trial(
   }
 
   best
+}
+
+fn with_extras(left: [Row], right: [Row], common: [(Day, Day)], grouped: Grouped) -> List<Overlap> {
+  var found = List<Overlap>()
+  for (theirs, mine) in common {
+    for day in shares_with_extras(theirs, mine, grouped) {
+      found.push(trial_of(left, right, [day]).overlap)
+    }
+
+    for day in shares_with_extras(mine, theirs, grouped) {
+      overlap = trial_of(left, right, [day]).overlap
+      found.push(Overlap { ..overlap, way: Way { ..overlap.way, starts_earlier: true } })
+    }
+  }
+
+  found
 }
 
 fn trial_of(left: [Row], right: [Row], days: [SharedDay]) -> Trial {

@@ -8,6 +8,16 @@ import ./weave { times }
 // Each day as each ungrouped statement lists it, by the day's number.
 pub type DayOrders { days: Map<Int, List<List<Listed>>> = Map() }
 
+// The grouped statements' rows, each with the statement that gave its day an order, if one did.
+pub data Grouped { ordered_by: Map<Place, Int?> = Map() }
+
+// Whether the row may move within its day, to suit the statement that `asker` is from.
+pub fn Grouped.is_free(self, row: Row, asker: Row) -> Bool {
+  row.places()
+    .filter_map(place => @ordered_by.get(place))
+    .any(source => { asker.is_in(source else return true) })
+}
+
 // Where several parts have a day, the first of them counts.
 pub fn DayOrders.new(parts: [Part]) -> DayOrders {
   var found = DayOrders {}
@@ -23,8 +33,7 @@ pub fn DayOrders.new(parts: [Part]) -> DayOrders {
 }
 
 // Puts each day of a grouped statement in the order of an ungrouped one that has all of its rows.
-// The other days' rows are added to `unordered`.
-pub fn DayOrders.apply(self, edit rows: List<Row>, edit unordered: Set<Place>) {
+pub fn DayOrders.apply(self, edit rows: List<Row>, edit grouped: Grouped) {
   claim every it: Transaction { times(rows, it) == times(old rows, it) }
   claim every it: Balance {
     if printings(rows, it) > 0 { printings(old rows, it) > 0 }
@@ -34,21 +43,24 @@ pub fn DayOrders.apply(self, edit rows: List<Row>, edit unordered: Set<Place>) {
   while start < rows.size {
     day = day_of(rows[start])
     size = rows[start..].find_where(row => day_of(row) != day) else rows.size - start
-    if @order_of(rows[start..start + size]) is some(wanted) {
-      put_in_order(edit rows, start, wanted)
-    } else {
-      for row in rows[start..start + size] { unordered.add(row.place()) }
-    }
-
+    order = @order_of(rows[start..start + size])
+    if order is some((_, wanted)) { put_in_order(edit rows, start, wanted) }
+    for row in rows[start..start + size] { grouped.ordered_by[row.place()] = order?.0 }
     start += size
   }
 }
 
-// `day` is a grouped statement's rows for one day.
-fn DayOrders.order_of(self, day: [Row]) -> List<Row>? {
+// `day` is a grouped statement's rows for one day. Returns the first statement that has them all,
+// and its order for them.
+fn DayOrders.order_of(self, day: [Row]) -> (Int, List<Row>)? {
   lists = try @days.get(day_of(day[0]))
   part = day.map(row => Listed { row, move: row.term().known_move() })
-  in_order_of(try lists.filter_map(whole => partners_in(whole, part)).first(), part)
+  for whole in lists {
+    partners = partners_in(whole, part) else continue
+    return (whole[0].row.place().statement, in_order_of(partners, part))
+  }
+
+  none
 }
 
 fn day_of(row: Row) -> Int { row.date().day_number() }

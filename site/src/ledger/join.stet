@@ -3,7 +3,7 @@ import time { Date }
 
 import ./day_by_day { or_day_by_day }
 import ./day_ends { end_days }
-import ./day_order { DayOrders }
+import ./day_order { DayOrders, Grouped }
 import ./overlap { Overlap, Way, best_overlaps }
 import ./row { Balance, Place, Row, Transaction, printings }
 import ./same_day { balances_on, match_day_order, set_aside }
@@ -39,8 +39,7 @@ pub data Joined {
   rows: List<Row> = [],
   doubts: List<Doubt> = [],
   strays: List<Place> = [],
-  // A grouped statement's rows, on the days that no other statement gives the order of.
-  unordered: Set<Place> = Set(),
+  grouped: Grouped = Grouped {},
   // One statement's own stretches, round the balances that have no place among the rows.
   aside: List<Stretch> = [],
 }
@@ -132,10 +131,10 @@ fn Joined.add(edit self, part: Part, orders: DayOrders, is_later: Bool = false) 
   }
 
   var rows = copy part.rows
-  if part.is_grouped { orders.apply(edit rows, edit @unordered) }
+  if part.is_grouped { orders.apply(edit rows, edit @grouped) }
   match_day_order(@rows, edit rows)
   var options = best_overlaps(@rows, rows, is_later: is_later)
-  if not is_later { options = or_day_by_day(options, @rows, rows, @unordered) }
+  if not is_later { options = or_day_by_day(options, @rows, rows, @grouped) }
   (overlap, doubt) = choose(options, part)
   for day in overlap.days { day.apply(edit @rows, edit rows, skipped: overlap.settled) }
   @rows = weave(@rows, rows, overlap.plan)

@@ -1,4 +1,7 @@
 // One side has all of a day, and the other has some of the same rows, in any order.
+import time { Date }
+
+import ./day_order { Grouped }
 import ./partners { Listed, in_order_of, partners_in, rows_of }
 import ./payees { Mismatches }
 import ./row { Balance, Place, Row, Transaction, printings }
@@ -19,12 +22,15 @@ type Change =
   // The part takes the whole day's order, and gives up its balances inside the day.
   | follow
 
+pub fn Day.date(self) -> Date { @rows[0].row.date() }
+
 pub fn Day.end(self) -> Size { @start + @rows.size }
 
 pub fn Day.has_neither_end(self) -> Bool { not @has_start and not @has_end }
 
-// `unordered` has the rows that no statement gives an order within their day.
-pub fn share(whole: Day, take part: Day, unordered: Set<Place>) -> SharedDay? {
+// Returns none unless each of the part's rows is one of the whole's.
+pub fn share(whole: Day, take part: Day, grouped: Grouped) -> SharedDay? {
+  if part.rows.size > whole.rows.size { return none }
   if part.rows.size == whole.rows.size { part = Day { ..part, has_start: true, has_end: true } }
   if in_place(whole, part) is some(partners) { return SharedDay { whole, part, partners } }
   partners = try if part.has_end and not part.has_start {
@@ -36,7 +42,7 @@ pub fn share(whole: Day, take part: Day, unordered: Set<Place>) -> SharedDay? {
   // It has only lost a line, which needs no change of order.
   if part.has_start and part.has_end and partners == partners.sorted() { return none }
 
-  is_unordered = whole.rows.all(it => it.row.places().any(place => unordered.has(place)))
+  is_unordered = whole.rows.all(it => grouped.is_free(it.row, part.rows[0].row))
   if part.has_start == part.has_end or not is_unordered {
     return SharedDay { whole, part, partners, change: :follow }
   }
@@ -45,6 +51,29 @@ pub fn share(whole: Day, take part: Day, unordered: Set<Place>) -> SharedDay? {
   others = rows_of(whole.rows).filter(row => not shared.has(row))
   wanted = if part.has_start { shared + others } else { others + shared }
   SharedDay { whole, part, partners: at_its_end(whole, part), change: :regroup(wanted) }
+}
+
+// One side may stop partway through the day, and the other begin a little before that. Returns each
+// way for them to share just the rows on one side of a balance.
+pub fn shares_with_extras(early: Day, late: Day, grouped: Grouped) -> List<SharedDay> {
+  if early.has_end or late.has_start { return [] }
+  var found = List<SharedDay>()
+  for at in late.breaks() {
+    first = Day { ..late, rows: late.rows[..at], has_end: true }
+    if share(early, first, grouped) is some(it) { found.push(it) }
+  }
+
+  for at in early.breaks() {
+    last = Day { ..early, start: early.start + at, rows: early.rows[at..], has_start: true }
+    if share(late, last, grouped) is some(it) { found.push(it) }
+  }
+
+  found
+}
+
+// How many rows come before each balance inside the day.
+fn Day.breaks(self) -> List<Int> {
+  List.filled_by(@rows.size - 1, at => at + 1).filter(at => not @rows[at - 1].row.after.is_empty())
 }
 
 // Where the part's rows would be, at whichever end of the day it has.
@@ -73,7 +102,7 @@ fn latest_partners(whole: [Listed], part: [Listed]) -> List<Int>? {
 
 // Where only a sign could tell which row one of the part's is, and its own balances don't give
 // that, returns the day with each number of those rows as money in.
-pub fn SharedDay.other_pairings(self, unordered: Set<Place>) -> List<SharedDay> {
+pub fn SharedDay.other_pairings(self, grouped: Grouped) -> List<SharedDay> {
   if @part.rows.size == @whole.rows.size { return [] }
   moves = Set.of(@whole.rows.filter_map(it => it.move))
   open = List.filled_by(@part.rows.size, at => at).filter(at => {
@@ -89,7 +118,7 @@ pub fn SharedDay.other_pairings(self, unordered: Set<Place>) -> List<SharedDay> 
       part.rows[at].move = if done < ins { amount } else { -amount }
     }
 
-    found.push(share(@whole, copy part, unordered) else continue)
+    found.push(share(@whole, copy part, grouped) else continue)
   }
 
   found

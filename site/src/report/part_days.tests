@@ -171,6 +171,20 @@ test "so it is on a list of only that day, since no order of the day gives its b
     == ["SHOP 90.00 1", "REFUND 110.00 1", "CAFE 106.60 1", "CAFE 103.20 1", "CAFE 99.80 1"]
 }
 
+test "and so it is if the list has some of the statement's rows before it" {
+  third = "2 Apr 2026 BUS 2.00 97.80\n31 Mar 2026 CAFE 3.40 99.80\n31 Mar 2026 REFUND 20.00 103.20"
+  expect all_clear(coffees, third) == [
+    "SHOP 90.00 1", "CAFE 86.60 1", "CAFE 83.20 1", "REFUND 103.20 2", "CAFE 99.80 1",
+    "BUS 97.80 1",
+  ]
+}
+
+test "a row from before the statement opened is kept too" {
+  list = "Opening balance 1,022.00\n29 Mar 2026 BUS 2.00 1,020.00\n30 Mar 2026 ATM 20.00 1,000.00\n30 Mar 2026 RENT 500.00 500.00"
+  expect all_clear(withdrawals, list)
+    == ["BUS 1020.00 1", "ATM 1000.00 1", "RENT 500.00 2", "ATM 480.00 1", "ATM 460.00 1"]
+}
+
 test "the page asks if the balances fit a shared row and an extra one" {
   // Its balance follows from the statement's last, or from a day that has the bus fare first.
   statement = "Opening balance 100.00\n30 Mar 2026 SHOP 10.00\n31 Mar 2026 CAFE 2.00\n31 Mar 2026 BUS 4.00\n31 Mar 2026 TEA 4.00 80.00"
