@@ -1,15 +1,16 @@
 // A list may begin or end partway through a day, which a statement has in another order. No cut
 // lines those up, so this joins them a day at a time, and tries that against the balances too.
 import ./align { Cut, align }
+import ./common_days { Day, common_days }
 import ./day_order { Grouped }
 import ./dispute { as_balanced_by }
 import ./inside_day { could_be_inside, could_carry, terms_in }
 import ./overlap { Overlap, Way, cheapest, overlap_of, settled_rows }
-import ./partners { rows_of, with_moves }
+import ./partners { rows_of }
 import ./payees { Mismatches }
 import ./row { Place, Row }
 import ./same_day { balances_on, set_aside }
-import ./shared_day { Day, SharedDay, share, shares_with_extras }
+import ./shared_day { SharedDay, share, shares_with_extras }
 import ./stretch { Stretch }
 import ./weave { Step, weave }
 
@@ -57,42 +58,6 @@ fn Trial.is_as_good_as(self, usual: [Overlap]) -> Bool {
   mended = rival.differences - @overlap.differences
   cost < least and not @is_far_fetched and (mended > 0 or (mended == 0 and not @is_inside))
 }
-
-// Returns the left side's rows and the right's for each day that both have, in the order of both.
-// It leaves out any day whose rows aren't all together.
-fn common_days(left: [Row], right: [Row]) -> List<(Day, Day)> {
-  lefts = days_of(left, is_left: true).group_by(it => it.date().day_number())
-  var found = List<(Day, Day)>(), reached = 0
-  for number, rights in days_of(right).group_by(it => it.date().day_number()) {
-    [mine] = rights else continue
-    some([theirs]) = lefts.get(number) else continue
-    if theirs.start < reached { continue }
-    found.push((copy theirs, copy mine))
-    reached = theirs.end()
-  }
-
-  found
-}
-
-fn days_of(rows: [Row], is_left: Bool = false) -> List<Day> {
-  var days = List<Day>(), start: Size = 0
-  for run in with_moves(rows).chunks_by(it => it.row.date()) {
-    end = start + run.size
-    days.push(Day {
-      is_left,
-      start,
-      rows: run.list(),
-      has_start: start > 0 and share_a_statement(rows[start - 1], rows[start]),
-      has_end: end < rows.size and share_a_statement(rows[end - 1], rows[end]),
-    })
-
-    start = end
-  }
-
-  days
-}
-
-fn share_a_statement(a: Row, b: Row) -> Bool { a.places().any(it => b.is_in(it.statement)) }
 
 // Returns the days on which one side has all of the other's rows.
 fn shared_days(common: [(Day, Day)], grouped: Grouped) -> List<SharedDay> {
@@ -160,7 +125,12 @@ fn trial_of(left: [Row], right: [Row], days: [SharedDay]) -> Trial {
 
   inside = days.filter(it => it.part.has_neither_end())
   misfits = inside.count(it => {
-    not could_be_inside(rows_of(it.part.rows), weave(lefts, rights, plan), found.moves)
+    not could_be_inside(
+      rows_of(it.part.rows),
+      rows_of(it.whole.rows),
+      weave(lefts, rights, plan),
+      found.moves,
+    )
   })
 
   found.differences += misfits

@@ -2,12 +2,11 @@
 import ./row { Balance, Place, Row }
 import ./signs { Term, solve }
 
-// Whether some order of that day of the table gives any of the list's balances, if it has some.
-// `moves` are those that the table settles.
-pub fn could_be_inside(list: [Row], rows: [Row], moves: Map<Place, Int>) -> Bool {
-  day = list[0].date()
-  start = rows.find_where(row => row.date() == day) else panic("the table has the list's rows")
-  end = 1 + (rows.find_last_where(row => row.date() == day) else start)
+// Whether some order of the day gives any of the list's balances, if it has some. `rows` are the
+// table's, and `moves` are those that it settles.
+pub fn could_be_inside(list: [Row], day: [Row], rows: [Row], moves: Map<Place, Int>) -> Bool {
+  start = rows.find_where(row => row.places().has(day[0].place())) else panic("it's in the table")
+  end = start + day.size
   others = rows[start..end].filter(row => not list.any(it => row.places().has(it.place())))
   optional = terms_in(others, moves).flat_map(or_left_out)
 

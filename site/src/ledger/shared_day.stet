@@ -1,16 +1,11 @@
 // One side has all of a day, and the other has some of the same rows, in any order.
-import time { Date }
-
+import ./common_days { Day }
 import ./day_order { Grouped }
 import ./partners { Listed, in_order_of, partners_in, rows_of }
 import ./payees { Mismatches }
 import ./row { Balance, Place, Row, Transaction, printings }
 import ./same_day { put_in_order }
 import ./weave { Step, times }
-
-// One side's rows for a day, which begin at `start`. It has the day's start if it comes from
-// earlier rows, and its end if it goes on to later ones.
-pub data Day { is_left: Bool, start: Size, rows: List<Listed>, has_start: Bool, has_end: Bool }
 
 // `partners` says where each of the part's rows is in the whole.
 pub data SharedDay { whole: Day, part: Day, partners: List<Int>, change: Change? = none }
@@ -21,12 +16,6 @@ type Change =
   | regroup(List<Row>)
   // The part takes the whole day's order, and gives up its balances inside the day.
   | follow
-
-pub fn Day.date(self) -> Date { @rows[0].row.date() }
-
-pub fn Day.end(self) -> Size { @start + @rows.size }
-
-pub fn Day.has_neither_end(self) -> Bool { not @has_start and not @has_end }
 
 // Returns none unless each of the part's rows is one of the whole's.
 pub fn share(whole: Day, take part: Day, grouped: Grouped) -> SharedDay? {
@@ -42,7 +31,9 @@ pub fn share(whole: Day, take part: Day, grouped: Grouped) -> SharedDay? {
   // It has only lost a line, which needs no change of order.
   if part.has_start and part.has_end and partners == partners.sorted() { return none }
 
-  is_unordered = whole.rows.all(it => grouped.is_free(it.row, part.rows[0].row))
+  first = part.rows[0].row
+  is_unordered =
+    whole.rows.all(it => it.row.date() == first.date() and grouped.is_free(it.row, first))
   if part.has_start == part.has_end or not is_unordered {
     return SharedDay { whole, part, partners, change: :follow }
   }
@@ -69,11 +60,6 @@ pub fn shares_with_extras(early: Day, late: Day, grouped: Grouped) -> List<Share
   }
 
   found
-}
-
-// How many rows come before each balance inside the day.
-fn Day.breaks(self) -> List<Int> {
-  List.filled_by(@rows.size - 1, at => at + 1).filter(at => not @rows[at - 1].row.after.is_empty())
 }
 
 // Where the part's rows would be, at whichever end of the day it has.

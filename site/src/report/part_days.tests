@@ -211,3 +211,15 @@ test "a row that may be a transfer in or a transfer out is tried as each" {
   expect all_clear(transfers, "14 Mar 2026 SHOP 10.00\n31 Mar 2026 TRANSFER 20.00 110.00")
     == ["SHOP 90.00 2", "TRANSFER 110.00 2", "TRANSFER 90.00 1"]
 }
+
+test "days that a statement has mixed together count as one" {
+  posted = """
+    Statement period 1 March 2026 to 31 March 2026
+    Opening balance 1,000.00
+    30 Mar ATM 20.00 980.00
+    31 Mar ATM 20.00 960.00
+    30 Mar RENT 500.00 460.00
+    """
+  expect all_clear(posted, from_the_atm)
+    == ["ATM 980.00 2", "ATM 960.00 2", "RENT 460.00 1", "CAFE 456.60 1"]
+}
