@@ -153,6 +153,7 @@ test "a list adds no row that the statement has, and reverses no sign, unless th
   seed: Int,
 ) {
   paste = paste_of(seed)
+  alone = report_of(workbook_of(paste.texts[..1], account: :bank)).entries
   for report in paste.reports().filter(it => not asks_how_they_meet(it)) {
     expect report.entries.map(it => (it.date, it.description, it.amount())).sorted()
       == paste.truth.map(it => (it.date, it.payee, it.move.abs())).sorted()
@@ -160,6 +161,13 @@ test "a list adds no row that the statement has, and reverses no sign, unless th
     expect report.findings.all(it => it.kind is not :difference | :gap)
     expect_days_ended(report)
 
+    for own in alone.filter(it => it.in_or_out is none) {
+      expect report.entries.first_where(it => it.sources.has(own.sources[0]))?.net() != -own.net()
+    }
+
+    // A list of one day can fit the statement's order by chance, and its balances then count.
+    is_one_day = paste.listed.all(it => it.date == paste.listed[0].date)
+    if is_one_day and alone.any(it => it.in_or_out is not none) { continue }
     var moves = paste.truth.map(it => (it.date, it.payee, it.move))
     for entry in report.entries.filter(it => it.in_or_out is none) {
       at = moves.find((entry.date, entry.description, entry.net()))
