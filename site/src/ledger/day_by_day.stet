@@ -10,7 +10,7 @@ import ./partners { rows_of }
 import ./payees { Mismatches }
 import ./row { Place, Row }
 import ./same_day { balances_on, set_aside }
-import ./shared_day { SharedDay, share, shares_with_extras }
+import ./shared_day { SharedDay, make_changes, share, shares_with_extras }
 import ./stretch { Stretch }
 import ./weave { Step, weave }
 
@@ -105,7 +105,7 @@ fn with_extras(left: [Row], right: [Row], common: [(Day, Day)], grouped: Grouped
 
 fn trial_of(left: [Row], right: [Row], days: [SharedDay]) -> Trial {
   var lefts = left.list(), rights = right.list()
-  for day in days { day.apply(edit lefts, edit rights) }
+  make_changes(days, edit lefts, edit rights)
 
   var plan = List<Step>(), i: Size = 0, j: Size = 0
   for day in days {

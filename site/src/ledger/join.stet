@@ -7,6 +7,7 @@ import ./day_order { DayOrders, Grouped }
 import ./overlap { Overlap, Way, best_overlaps }
 import ./row { Balance, Place, Row, Transaction, printings }
 import ./same_day { balances_on, match_day_order, set_aside }
+import ./shared_day { make_changes }
 import ./stretch { Stretch, closes_at }
 import ./weave { times, weave }
 
@@ -89,9 +90,31 @@ pub fn join(parts: [Part]) -> Joined {
     joined.add(waiting.remove(next), orders, is_later: is_later)
   }
 
-  kept = balances_on(joined.rows)
-  joined.aside = parts.sorted_by(first_day).flat_map(part => set_aside(part.rows, kept))
+  joined.aside = aside_from(joined.rows, parts.sorted_by(first_day))
   joined
+}
+
+// Each statement's own stretches, round its balances that aren't on the rows.
+fn aside_from(rows: [Row], parts: [Part]) -> List<Stretch> {
+  claim every it: Balance {
+    if parts.sum(part => printings(part.rows, it)) > 0 {
+      printings(rows, it) > 0 or closes_at(result, it)
+    }
+  }
+
+  kept = balances_on(rows)
+  var aside = List<Stretch>()
+  for done, each in parts {
+    invariant every it: Balance {
+      if parts[..done].sum(part => printings(part.rows, it)) > 0 {
+        kept.has(it) or closes_at(aside, it)
+      }
+    }
+
+    aside += set_aside(each.rows, kept)
+  }
+
+  aside
 }
 
 pub fn Joined.open_doubts(self) -> List<Doubt> { @doubts.filter(doubt => not doubt.is_answered) }
@@ -136,7 +159,7 @@ fn Joined.add(edit self, part: Part, orders: DayOrders, is_later: Bool = false) 
   var options = best_overlaps(@rows, rows, is_later: is_later)
   if not is_later { options = or_day_by_day(options, @rows, rows, @grouped) }
   (overlap, doubt) = choose(options, part)
-  for day in overlap.days { day.apply(edit @rows, edit rows, skipped: overlap.settled) }
+  make_changes(overlap.days, edit @rows, edit rows, skipped: overlap.settled)
   @rows = weave(@rows, rows, overlap.plan)
   end_days(edit @rows)
   @strays += overlap.strays

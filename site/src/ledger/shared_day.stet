@@ -122,8 +122,13 @@ pub fn SharedDay.excused(self) -> List<Place> {
   if @part.has_start and @part.has_end { [] } else { @whole.rows.map(it => it.row.place()) }
 }
 
-// `left` has `skipped` more rows at its start than when the day was found.
-pub fn SharedDay.apply(self, edit left: List<Row>, edit right: List<Row>, skipped: Size = 0) {
+// `left` has `skipped` more rows at its start than when the days were found.
+pub fn make_changes(
+  days: [SharedDay],
+  edit left: List<Row>,
+  edit right: List<Row>,
+  skipped: Size = 0,
+) {
   claim every it: Transaction {
     times(left, it) == times(old left, it) and times(right, it) == times(old right, it)
   }
@@ -134,20 +139,38 @@ pub fn SharedDay.apply(self, edit left: List<Row>, edit right: List<Row>, skippe
     }
   }
 
-  if @whole.is_left {
-    @apply_at(edit left, skipped + @whole.start, edit right, @part.start)
-  } else {
-    @apply_at(edit right, @whole.start, edit left, skipped + @part.start)
+  for day in days {
+    invariant every it: Balance {
+      if printings(left, it) + printings(right, it) > 0 {
+        printings(old left, it) + printings(old right, it) > 0
+      }
+    }
+
+    if day.whole.is_left {
+      day.apply(edit left, skipped + day.whole.start, edit right, day.part.start)
+    } else {
+      day.apply(edit right, day.whole.start, edit left, skipped + day.part.start)
+    }
   }
 }
 
-fn SharedDay.apply_at(
+fn SharedDay.apply(
   self,
   edit whole: List<Row>,
   whole_at: Size,
   edit part: List<Row>,
   part_at: Size,
 ) {
+  claim every it: Transaction {
+    times(whole, it) == times(old whole, it) and times(part, it) == times(old part, it)
+  }
+
+  claim every it: Balance {
+    if printings(whole, it) + printings(part, it) > 0 {
+      printings(old whole, it) + printings(old part, it) > 0
+    }
+  }
+
   match @change else return {
     :regroup(wanted) => regroup(edit whole, whole_at, wanted)
     :follow => {
