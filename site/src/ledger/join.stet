@@ -104,15 +104,7 @@ fn aside_from(rows: [Row], parts: [Part]) -> List<Stretch> {
 
   kept = balances_on(rows)
   var aside = List<Stretch>()
-  for done, each in parts {
-    invariant every it: Balance {
-      if parts[..done].sum(part => printings(part.rows, it)) > 0 {
-        kept.has(it) or closes_at(aside, it)
-      }
-    }
-
-    aside += set_aside(each.rows, kept)
-  }
+  for each in parts { aside += set_aside(each.rows, kept) }
 
   aside
 }

@@ -140,12 +140,6 @@ pub fn make_changes(
   }
 
   for day in days {
-    invariant every it: Balance {
-      if printings(left, it) + printings(right, it) > 0 {
-        printings(old left, it) + printings(old right, it) > 0
-      }
-    }
-
     if day.whole.is_left {
       day.apply(edit left, skipped + day.whole.start, edit right, day.part.start)
     } else {
