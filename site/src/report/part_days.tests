@@ -21,7 +21,7 @@ fn all_clear(statement: Text, list: Text) -> List<Text> {
   rows(statement, list)
 }
 
-const withdrawals = """
+pub const withdrawals = """
   Statement period 1 March 2026 to 31 March 2026
   Opening balance 1,000.00
   ATM withdrawals
@@ -32,7 +32,7 @@ const withdrawals = """
   Closing balance 460.00
   """
 
-const from_the_atm = """
+pub const from_the_atm = """
   2 Apr 2026 CAFE 3.40 456.60
   31 Mar 2026 ATM 20.00 460.00
   30 Mar 2026 ATM 20.00 480.00
@@ -61,7 +61,7 @@ test "an ungrouped statement's day keeps its order" {
     == ["ATM 980.00 2", "RENT 480.00 1", "ATM 460.00 2", "CAFE 456.60 1"]
 }
 
-const march = """
+pub const march = """
   Statement period 1 March 2026 to 31 March 2026
   Opening balance 1,000.00
   Deposits
@@ -113,7 +113,7 @@ test "a list that ends partway through the day has its rows put first" {
   ]
 }
 
-const one_day = "30 Mar 2026 REFUND 20.00 510.00\n30 Mar 2026 RENT 500.00 490.00"
+pub const one_day = "30 Mar 2026 REFUND 20.00 510.00\n30 Mar 2026 RENT 500.00 490.00"
 const untied = "warning: Statement B’s balances can’t be checked against the table"
 
 test "a list of only that day leaves it in the statement's order" {
