@@ -1,9 +1,9 @@
 // Cuts the two sides of a join into the days that both have.
 import ./partners { Listed, with_moves }
-import ./row { Row }
+import ./row { Balance, Row }
 
 // One side's rows for a day, which begin at `start`. It has the day's start if it comes from
-// earlier rows, and its end if it goes on to later ones.
+// earlier rows, and its end if it goes on to later ones. A daily balance there shows that too.
 pub data Day { is_left: Bool, start: Size, rows: List<Listed>, has_start: Bool, has_end: Bool }
 
 pub fn Day.end(self) -> Size { @start + @rows.size }
@@ -13,6 +13,12 @@ pub fn Day.has_neither_end(self) -> Bool { not @has_start and not @has_end }
 // How many rows come before each balance inside the day.
 pub fn Day.breaks(self) -> List<Int> {
   List.filled_by(@rows.size - 1, at => at + 1).filter(at => not @rows[at - 1].row.after.is_empty())
+}
+
+// A daily balance is never set aside, so rows that have one among them can't be moved.
+pub fn Day.is_fixed(self) -> Bool {
+  @rows[..@rows.size - 1].any(it => has_daily(it.row.after))
+    or @rows[1..].any(it => has_daily(it.row.before))
 }
 
 // Returns the left side's rows and the right's for each day, oldest first. Days whose rows are
@@ -55,10 +61,14 @@ fn day_at(side: [Listed], start: Size, end: Size, is_left: Bool = false) -> Day 
     is_left,
     start,
     rows: side[start..end],
-    has_start: start > 0 and share_a_statement(side[start - 1].row, side[start].row),
-    has_end: end < side.size and share_a_statement(side[end - 1].row, side[end].row),
+    has_start: has_daily(side[start].row.before)
+      or (start > 0 and share_a_statement(side[start - 1].row, side[start].row)),
+    has_end: has_daily(side[end - 1].row.after)
+      or (end < side.size and share_a_statement(side[end - 1].row, side[end].row)),
   }
 }
+
+fn has_daily(balances: [Balance]) -> Bool { balances.any(it => it.day is not none) }
 
 fn share_a_statement(a: Row, b: Row) -> Bool { a.places().any(it => b.is_in(it.statement)) }
 

@@ -70,8 +70,10 @@ fn shared_days(common: [(Day, Day)], grouped: Grouped) -> List<SharedDay> {
   })
 }
 
-// Between two that have all of a day, a list of only that day gives way.
-fn fullness(day: Day) -> (Int, Bool) { (day.rows.size, not day.has_neither_end()) }
+// Between two that have all of a day, one that can move gives way, or else a list of only that day.
+fn fullness(day: Day) -> (Int, Bool, Bool) {
+  (day.rows.size, day.is_fixed(), not day.has_neither_end())
+}
 
 fn best_trial(left: [Row], right: [Row], take days: List<SharedDay>, grouped: Grouped) -> Trial {
   var best = trial_of(left, right, days)

@@ -34,7 +34,8 @@ pub fn share(whole: Day, take part: Day, grouped: Grouped) -> SharedDay? {
   first = part.rows[0].row
   is_unordered =
     whole.rows.all(it => it.row.date() == first.date() and grouped.is_free(it.row, first))
-  if part.has_start == part.has_end or not is_unordered {
+  if part.has_start == part.has_end or not is_unordered or whole.is_fixed() {
+    if part.is_fixed() { return none }
     return SharedDay { whole, part, partners, change: :follow }
   }
 
@@ -169,10 +170,11 @@ fn SharedDay.apply(
     :regroup(wanted) => regroup(edit whole, whole_at, wanted)
     :follow => {
       put_in_order(edit part, part_at, in_order_of(@partners, @part.rows))
-      if @part.rows.size < @whole.rows.size { part[part_at].before.clear() }
 
-      // The day ends on the same balance in any order.
+      // The day starts and ends on the same balances in any order.
+      opening = replace(edit part[part_at].before, [])
       closing = replace(edit part[part_at + @part.rows.size - 1].after, [])
+      if @part.has_start { whole[whole_at].before += opening }
       if @part.has_end { whole[whole_at + @whole.rows.size - 1].after += closing }
     }
   }

@@ -223,3 +223,15 @@ test "days that a statement has mixed together count as one" {
   expect all_clear(posted, from_the_atm)
     == ["ATM 980.00 2", "ATM 960.00 2", "RENT 460.00 1", "CAFE 456.60 1"]
 }
+
+test "a daily balance is never set aside" {
+  daily = "30 Mar 2026 ATM 20.00\nDaily balances\n30 Mar 480.00"
+  expect all_clear(ungrouped, daily) == ["ATM 980.00 2", "RENT 480.00 1", "ATM 460.00 1"]
+}
+
+test "nor is one that a list has mixed days round" {
+  statement = "{withdrawals}\nDaily balances\n30 Mar 480.00 31 Mar 460.00"
+  list = "30 Mar 2026 ATM 20.00 980.00\n31 Mar 2026 ATM 20.00 960.00\n30 Mar 2026 RENT 500.00 460.00\n2 Apr 2026 CAFE 3.40 456.60"
+  expect all_clear(statement, list)
+    == ["ATM 980.00 2", "RENT 480.00 2", "ATM 460.00 2", "CAFE 456.60 1"]
+}
