@@ -10,6 +10,11 @@ pub fn Day.end(self) -> Size { @start + @rows.size }
 
 pub fn Day.has_neither_end(self) -> Bool { not @has_start and not @has_end }
 
+// Whether it takes several statements to give these rows.
+pub fn Day.is_in_pieces(self) -> Bool {
+  not @rows[0].row.places().any(place => @rows.all(it => it.row.is_in(place.statement)))
+}
+
 // How many rows come before each balance inside the day.
 pub fn Day.breaks(self) -> List<Int> {
   List.filled_by(@rows.size - 1, at => at + 1).filter(at => not @rows[at - 1].row.after.is_empty())

@@ -51,8 +51,11 @@ data Trial { overlap: Overlap, is_inside: Bool, is_far_fetched: Bool }
 fn Trial.is_as_good_as(self, usual: [Overlap]) -> Bool {
   if @overlap.days.is_empty() { return false }
   (cost, least) = (@overlap.cost(), usual[0].cost())
-  rival = usual.first_where(it => it.way.shared == @overlap.way.shared)
-    else return cost < least or (cost == least and not @is_far_fetched)
+  rival = usual.first_where(it => it.way.shared == @overlap.way.shared) else {
+    // A day in three pieces gets a warning, and not a question.
+    is_worth_asking = not @is_far_fetched and not @overlap.days.any(it => it.part.is_in_pieces())
+    return cost < least or (cost == least and is_worth_asking)
+  }
 
   // They share as many rows, so a balance is only set aside if that explains something.
   mended = rival.differences - @overlap.differences
