@@ -170,14 +170,33 @@ fn SharedDay.apply(
     :regroup(wanted) => regroup(edit whole, whole_at, wanted)
     :follow => {
       put_in_order(edit part, part_at, in_order_of(@partners, @part.rows))
-
-      // The day starts and ends on the same balances in any order.
-      opening = replace(edit part[part_at].before, [])
-      closing = replace(edit part[part_at + @part.rows.size - 1].after, [])
-      if @part.has_start { whole[whole_at].before += opening }
-      if @part.has_end { whole[whole_at + @whole.rows.size - 1].after += closing }
+      pass_on_ends(@part, edit part, part_at, edit whole, whole_at, whole_at + @whole.rows.size - 1)
     }
   }
+}
+
+// The day starts and ends on the same balances in any order, so those go to the whole day's first
+// and last rows.
+fn pass_on_ends(
+  day: Day,
+  edit part: List<Row>,
+  part_at: Size,
+  edit whole: List<Row>,
+  first: Int,
+  last: Int,
+) {
+  claim every it: Transaction {
+    times(whole, it) == times(old whole, it) and times(part, it) == times(old part, it)
+  }
+
+  claim every it: Balance {
+    printings(whole, it) + printings(part, it) <= printings(old whole, it) + printings(old part, it)
+  }
+
+  opening = replace(edit part[part_at].before, [])
+  if day.has_start { whole[first].before += opening }
+  closing = replace(edit part[part_at + day.rows.size - 1].after, [])
+  if day.has_end { whole[last].after += closing }
 }
 
 // The rows at each end that don't move keep their balances, which may be another list's.
