@@ -4,6 +4,7 @@ import random { Rng }
 import time { Date }
 
 import ../helpers { workbook_of }
+import ./bookkeeping { lines_of }
 import ./entry { Status }
 import ./grouped_histories { Format, expect_days_ended, plain, print_grouped }
 import ./printer { Fact, Habits, figure, long, print }
@@ -201,5 +202,29 @@ test "where the balances leave no doubt, the page doesn't ask, and a cut day has
       expect entries.map(it => (it.net(), it.status))
         == paste.order_of(date).map(move => (move, Status.verified))
     }
+  }
+}
+
+// The IDs that a history's transactions should have, on the days that `days` has.
+fn true_ids(history: [Fact], days: [Fact]) -> List<Text> {
+  var ids = List<Text>()
+  for at, fact in history {
+    if not days.any(it => it.date == fact.date) { continue }
+    nth = history[..=at].count(it => it.date == fact.date and it.move == fact.move)
+    ids.push("{if fact.move < 0 { "out" } else { "in" }}-{fact.date}-{fact.move.abs()}-{nth}")
+  }
+
+  ids.sorted()
+}
+
+test "a whole day has the same IDs, with or without a list, and in either order of pasting" (
+  seed: Int,
+) {
+  paste = paste_of(seed)
+  alone = report_of(workbook_of(paste.texts[..1], account: :bank))
+  for report in [alone] + paste.reports() {
+    if report.findings.any(it => it.kind == :question) { continue }
+    lines = lines_of(report.entries).filter(line => paste.printed.any(it => it.date == line.date))
+    expect lines.map(it => it.id.written()).sorted() == true_ids(paste.truth, paste.printed)
   }
 }

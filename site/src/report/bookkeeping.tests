@@ -1,0 +1,79 @@
+import ../helpers { workbook_of }
+import ./report { report_of }
+
+pub const march = """
+  Statement period 1 March 2026 to 31 March 2026
+  Opening balance 1,000.00
+  2 Mar CORNER CAFE 3.40 996.60
+  14 Mar ACME, INC PAYROLL 1,200.00 2,196.60
+  30 Mar RENT 500.00 1,696.60
+  31 Mar CITY BUSES 2.00 1,694.60
+  Closing balance 1,694.60
+  """
+
+pub const recent = """
+  2 Apr 2026 Greenway Grocers 20.00 1,668.60
+  31 Mar 2026 Pixel Books 6.00 1,688.60
+  31 Mar 2026 Card payment to City Buses Ltd 2.00 1,694.60
+  """
+
+// Returns each line as "ID description".
+fn named(texts: [Text]) -> List<Text> {
+  lines_of(report_of(workbook_of(texts)).entries).map(it => "{it.id.written()} {it.description}")
+}
+
+// Customers have imported IDs of this form, so these must stay as they are.
+test "an ID is the direction, the date, the cents and a count" {
+  expect named([march]) == [
+    "out-2026-03-02-340-1 CORNER CAFE",
+    "in-2026-03-14-120000-1 ACME, INC PAYROLL",
+    "out-2026-03-30-50000-1 RENT",
+    "out-2026-03-31-200-1 CITY BUSES",
+  ]
+}
+
+test "an ID outlasts another statement and its wording, in either order of pasting" {
+  for texts in [[Text(march), recent], [Text(recent), march]] {
+    expect named(texts)
+      == named([march])[..3] + [
+        "out-2026-03-31-200-1 Card payment to City Buses Ltd",
+        "out-2026-03-31-600-1 Pixel Books",
+        "out-2026-04-02-2000-1 Greenway Grocers",
+      ]
+  }
+}
+
+test "like rows are counted in order, apart from a refund and from other days" {
+  text = """
+    2 Mar 2026 CAFE -3.40
+    2 Mar 2026 CAFE +3.40
+    3 Mar 2026 CAFE -3.40
+    2 Mar 2026 CAFE -3.40
+    3 Mar 2026 BAKERY -3.40
+    """
+  expect named([text]) == [
+    "out-2026-03-02-340-1 CAFE",
+    "in-2026-03-02-340-1 CAFE",
+    "out-2026-03-03-340-1 CAFE",
+    "out-2026-03-02-340-2 CAFE",
+    "out-2026-03-03-340-2 BAKERY",
+  ]
+}
+
+const morning = "Opening balance 50.00\n2 Mar 2026 NEWSAGENT 3.40 46.60"
+const afternoon = "Opening balance 46.60\n2 Mar 2026 CAFE 3.40 43.20"
+
+test "the rest of a day gets new IDs, so long as its start is still pasted" {
+  expect named([morning]) == ["out-2026-03-02-340-1 NEWSAGENT"]
+  for texts in [[Text(morning), afternoon], [Text(afternoon), morning]] {
+    expect named(texts) == ["out-2026-03-02-340-1 NEWSAGENT", "out-2026-03-02-340-2 CAFE"]
+  }
+
+  // README.md gives this limit.
+  expect named([afternoon]) == ["out-2026-03-02-340-1 CAFE"]
+}
+
+test "the longest ID has room for a billion like rows, less one" {
+  date = Date { year: 9999, month: 12, day: 31 }
+  expect Id { date, cents: -99_999_999_999_999, nth: 999_999_999 }.written().size <= 40
+}
