@@ -73,6 +73,26 @@ test "the rest of a day gets new IDs, so long as its start is still pasted" {
   expect named([afternoon]) == ["out-2026-03-02-340-1 CAFE"]
 }
 
+// README.md gives this limit. In truth both coffees went out, and the shoes were refunded.
+test "where a list of one day fits by chance, the IDs follow the table's signs" {
+  statement = """
+    Statement period 13 Mar 2026 to 14 Mar 2026
+    Opening balance 10,000.00
+    13 Mar R OKAFOR 20.00 10,020.00
+    14 Mar R OKAFOR 20.00
+    14 Mar R OKAFOR 20.00
+    14 Mar CORNER CAFE 3.40
+    14 Mar SHOE SHOP 23.40
+    14 Mar R OKAFOR 20.00
+    14 Mar CORNER CAFE 3.40 10,056.60
+    """
+  report =
+    report_of(workbook_of([statement, "14 Mar 2026 R OKAFOR 20.00 10,053.20"], account: :bank))
+  expect report.findings == []
+  expect report.entries.map(it => it.net()) == [2000, 2000, 2000, -340, -2340, 2000, 340]
+  expect lines_of(report.entries).map(it => it.id.cents) == report.entries.map(it => it.net())
+}
+
 test "the longest ID has room for a billion like rows, less one" {
   date = Date { year: 9999, month: 12, day: 31 }
   expect Id { date, cents: -99_999_999_999_999, nth: 999_999_999 }.written().size <= 40

@@ -5,7 +5,7 @@ import time { Date }
 
 import ../helpers { workbook_of }
 import ./bookkeeping { lines_of }
-import ./entry { Status }
+import ./entry { Entry, Status }
 import ./grouped_histories { Format, expect_days_ended, plain, print_grouped }
 import ./printer { Fact, Habits, figure, long, print }
 import ./report { Report, report_of }
@@ -146,6 +146,12 @@ fn Paste.reports(self) -> List<Report> {
   })
 }
 
+// A list of one day can fit the statement's order by chance, and its balances then count. That can
+// wrongly settle a sign that the statement leaves open when it's `alone`.
+fn Paste.could_fit_by_chance(self, alone: [Entry]) -> Bool {
+  @listed.all(it => it.date == @listed[0].date) and alone.any(it => it.in_or_out is not none)
+}
+
 fn asks_how_they_meet(report: Report) -> Bool {
   report.findings.any(it => it.remedies is [:choose_overlap(_)])
 }
@@ -166,9 +172,7 @@ test "a list adds no row that the statement has, and reverses no sign, unless th
       expect report.entries.first_where(it => it.sources.has(own.sources[0]))?.net() != -own.net()
     }
 
-    // A list of one day can fit the statement's order by chance, and its balances then count.
-    is_one_day = paste.listed.all(it => it.date == paste.listed[0].date)
-    if is_one_day and alone.any(it => it.in_or_out is not none) { continue }
+    if paste.could_fit_by_chance(alone) { continue }
     var moves = paste.truth.map(it => (it.date, it.payee, it.move))
     for entry in report.entries.filter(it => it.in_or_out is none) {
       at = moves.find((entry.date, entry.description, entry.net()))
@@ -205,11 +209,10 @@ test "where the balances leave no doubt, the page doesn't ask, and a cut day has
   }
 }
 
-// The IDs that a history's transactions should have, on the days that `days` has.
-fn true_ids(history: [Fact], days: [Fact]) -> List<Text> {
+// The IDs that whole days of a history should have.
+fn true_ids(history: [Fact]) -> List<Text> {
   var ids = List<Text>()
   for at, fact in history {
-    if not days.any(it => it.date == fact.date) { continue }
     nth = history[..=at].count(it => it.date == fact.date and it.move == fact.move)
     ids.push("{if fact.move < 0 { "out" } else { "in" }}-{fact.date}-{fact.move.abs()}-{nth}")
   }
@@ -225,6 +228,9 @@ test "a whole day has the same IDs, with or without a list, and in either order 
   for report in [alone] + paste.reports() {
     if report.findings.any(it => it.kind == :question) { continue }
     lines = lines_of(report.entries).filter(line => paste.printed.any(it => it.date == line.date))
-    expect lines.map(it => it.id.written()).sorted() == true_ids(paste.truth, paste.printed)
+    expect lines.map(it => (it.id.date, it.id.cents.abs())).sorted()
+      == paste.printed.map(it => (it.date, it.move.abs())).sorted()
+    if paste.could_fit_by_chance(alone.entries) { continue }
+    expect lines.map(it => it.id.written()).sorted() == true_ids(paste.printed)
   }
 }
