@@ -19,7 +19,7 @@ pub const recent = """
 
 // Returns each line as "ID description".
 fn named(texts: [Text]) -> List<Text> {
-  lines_of(report_of(workbook_of(texts)).entries).map(it => "{it.id.written()} {it.description}")
+  lines_of(report_of(workbook_of(texts))).map(it => "{it.id.written()} {it.description}")
 }
 
 // Customers have imported IDs of this form, so these must stay as they are.
@@ -90,10 +90,46 @@ test "where a list of one day fits by chance, the IDs follow the table's signs" 
     report_of(workbook_of([statement, "14 Mar 2026 R OKAFOR 20.00 10,053.20"], account: :bank))
   expect report.findings == []
   expect report.entries.map(it => it.net()) == [2000, 2000, 2000, -340, -2340, 2000, 340]
-  expect lines_of(report.entries).map(it => it.id.cents) == report.entries.map(it => it.net())
+  expect lines_of(report).map(it => it.id.cents) == report.entries.map(it => it.net())
 }
 
 test "the longest ID has room for a billion like rows, less one" {
   date = Date { year: 9999, month: 12, day: 31 }
   expect Id { date, cents: -99_999_999_999_999, nth: 999_999_999 }.written().size <= 40
+}
+
+fn advice_for(texts: [Text]) -> Text? {
+  _ = named(texts) catch unsettled { return unsettled.advice() }
+  none
+}
+
+test "a question about signs is named by its first amount" {
+  expect advice_for([recent]) == "Answer this first: Which way did the 2.00 on line A3 go?"
+  expect advice_for(["Opening balance 9.00\n2 Mar 2026 TEA 1.00\n3 Mar 2026 BUS 1.00 9.00"])
+    == "Answer this first: Which way did the 1.00 on line A2 go?"
+}
+
+test "any other question stops it too, though every amount has a sign" {
+  expect advice_for(["2 Mar TEA -1.00"])
+    == "Answer this first: Which year does statement A begin in?"
+  expect advice_for(["03/04/2026 TEA -1.00"])
+    == "Answer this first: Is 03/04 the 3rd of April, or March the 4th?"
+}
+
+test "a difference stops it only while an amount has no sign" {
+  expect advice_for([march.replace("RENT 500", "RENT 550")])
+    == "There’s no sign for the 550.00 on line A5. First mend what doesn’t add up, or mark it as in or out in the table."
+  expect advice_for([march.replace("RENT 500", "RENT -550")]) is none
+  expect advice_for([march.replace("RENT 500.00 1,696.60", "RENT 550.00 1,696.60 [out]")]) is none
+}
+
+test "a question is named before an amount with no sign" {
+  expect advice_for([march.replace("RENT 500", "RENT 550") + "\nCredit limit 2,000.00"])
+    == "Answer this first: Is this a credit card?"
+}
+
+test "a warning doesn't stop it, and nor does an amount of nothing" {
+  expect named([march, "Dear customer"]) == named([march])
+  expect named(["2 Mar 2026 FEE WAIVED 0.00"]) == ["in-2026-03-02-0-1 FEE WAIVED"]
+  expect named(["2 Mar 2026 FEE WAIVED -0.00"]) == ["in-2026-03-02-0-1 FEE WAIVED"]
 }

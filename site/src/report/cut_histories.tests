@@ -227,7 +227,7 @@ test "a whole day has the same IDs, with or without a list, and in either order 
   alone = report_of(workbook_of(paste.texts[..1], account: :bank))
   for report in [alone] + paste.reports() {
     if report.findings.any(it => it.kind == :question) { continue }
-    lines = lines_of(report.entries).filter(line => paste.printed.any(it => it.date == line.date))
+    lines = lines_of(report).filter(line => paste.printed.any(it => it.date == line.date))
     expect lines.map(it => (it.id.date, it.id.cents.abs())).sorted()
       == paste.printed.map(it => (it.date, it.move.abs())).sorted()
     if paste.could_fit_by_chance(alone.entries) { continue }
