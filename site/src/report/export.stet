@@ -1,8 +1,9 @@
-// The table as a spreadsheet takes it. A payee chooses its own description, so both writers stop a
-// cell from running as a formula.
+// The table as a spreadsheet or a bookkeeping program takes it. A payee chooses its own
+// description, so every writer stops a cell from running as a formula.
 import csv
 import extra/data_table/clipboard_text
 
+import ./bookkeeping { Line }
 import ./entry { Entry, Money }
 import ./wording
 
@@ -19,6 +20,17 @@ pub fn as_csv(entries: [Entry]) -> Text {
 }
 
 pub fn for_clipboard(entries: [Entry]) -> Text { clipboard_text.write(rows(entries)) }
+
+// This has no mark at the start, which a program could take for part of the first heading.
+pub fn for_bookkeeping(lines: [Line]) -> Text {
+  var writer = csv.Writer.for_people(',', [:general, :general, :words])
+  writer.write_row(["Date", "Amount", "Description", "ID"])
+  for line in lines {
+    writer.write_row(["{line.date}", "{line.amount}", line.description, line.id.written()])
+  }
+
+  writer.take_text()
+}
 
 fn rows(entries: [Entry]) -> List<List<Text>> { [headings] + entries.map(cells) }
 
