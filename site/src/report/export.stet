@@ -29,6 +29,15 @@ pub fn for_bookkeeping(lines: [Line]) -> Text {
     writer.write_row(["{line.date}", "{line.amount}", line.description, line.id.written()])
   }
 
+  with_fewest_quotes(writer.take_text())
+}
+
+// The writer for people quotes every cell of a row that has a minus. Its marks stay.
+fn with_fewest_quotes(file: Str) -> Text {
+  written = csv.rows(file, ',') catch _ { panic("the writer's own file can be read") }
+  var writer = csv.Writer.for_programs(',')
+  for row in written { writer.write_row(row) }
+
   writer.take_text()
 }
 
