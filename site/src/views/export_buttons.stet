@@ -3,7 +3,8 @@ import browser
 import icons { Icon }
 import widgets/toasts
 
-import ../report/export { as_csv, for_clipboard }
+import ../report/bookkeeping { lines_of }
+import ../report/export { as_csv, for_bookkeeping, for_clipboard }
 import ../state
 
 pub view ExportButtons() {
@@ -14,6 +15,9 @@ pub view ExportButtons() {
   </button>
   <button class="primary" disabled={@is_empty} on.click={download()}>
     <Icon name={icons.download}/>"Download CSV"
+  </button>
+  <button disabled={@is_empty} on.click={download_for_bookkeeping()}>
+    <Icon name={icons.download}/>"Download for bookkeeping"
   </button>
 }
 
@@ -29,6 +33,16 @@ action copy_table() {
 
 fn download() {
   Files.download(File([as_csv(state.report.entries)], "transactions.csv"))
+  announce("Downloaded")
+}
+
+fn download_for_bookkeeping() {
+  lines = lines_of(state.report) catch unsettled {
+    toasts.show("Nothing was saved. {unsettled.advice()}", kind: :warning, duration: 10s)
+    return
+  }
+
+  Files.download(File([for_bookkeeping(lines)], "bookkeeping.csv"))
   announce("Downloaded")
 }
 

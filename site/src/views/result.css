@@ -11,6 +11,10 @@
 .summary { display: flex; flex-wrap: wrap; align-items: center; gap: 0.5rem }
 .summary h2 { flex: 1 1 19rem; margin: 0; font-size: 1.6rem }
 
+/* The buttons go below the heading together, and on a phone they fill two rows. */
+.exports { display: flex; flex-wrap: wrap; gap: 0.5rem }
+.exports > :global(button) { flex: 1 1 auto }
+
 .stages {
   display: flex;
   flex-wrap: wrap;

@@ -23,7 +23,7 @@ view Summary() {
     <h2>
       "{@totals.verified.with_commas()} of {@count.with_noun("transaction", "transactions")} verified"
     </h2>
-    <ExportButtons/>
+    <div class="exports"><ExportButtons/></div>
   </header>
   <Stages/>
   <dl class="stats">
