@@ -66,6 +66,11 @@ pub spec fn Entry.shows(self, stretch: Stretch, at: Int) -> Bool {
     }
 }
 
+// Whether its net is the amount that it shows, with a minus just if that's money out.
+pub spec fn Entry.nets_as_shown(self) -> Bool {
+  @in_or_out is not none or (@net().abs() == @amount() and (@net() < 0) == (@money_out is not none))
+}
+
 // Whether only the note has changed, or a status that's no longer Verified.
 pub spec fn Entry.restates(self, earlier: Entry) -> Bool {
   self == Entry { ..earlier, note: @note, status: @status }

@@ -49,6 +49,20 @@ pub proof fn verified_adds_up(entries: [Entry], stretch: Stretch) {
   claim adds_up(entries, stretch)
 }
 
+// The entry at `i` is in one of the first `count` sections, which says what its net is.
+pub proof fn net_is_shown(entries: [Entry], stretches: [Stretch], i: Int, count: Int) {
+  require is_table_of(entries, stretches)
+  require 0 <= count <= stretches.size and 0 <= i < start_of(stretches, count) and i < entries.size
+  claim entries[i].nets_as_shown()
+
+  start = start_of(stretches, count - 1)
+  if i < start {
+    net_is_shown(entries, stretches, i, count - 1)
+  } else {
+    prove section(entries, stretches, count - 1)[i - start].shows(stretches[count - 1], i - start)
+  }
+}
+
 // Changing the notes, or taking back a verdict, leaves the table true to its stretches.
 pub proof fn still_the_table(entries: [Entry], earlier: [Entry], stretches: [Stretch]) {
   require is_table_of(earlier, stretches) and entries.size == earlier.size
