@@ -29,7 +29,6 @@ pub fn Id.written(self) -> Text {
   claim result[0] is 'a'..='z' and result.bytes.all(it => it is 'a'..='z' | '0'..='9' | '-')
   claim if Cents.of(@cents.abs()) is not none and 1 <= @nth <= 1_000_000_000 { result.size <= 40 }
 
-  prove "{@date}".size == 10
   proof has_few_digits(@cents.abs(), 14)
   proof has_few_digits(@nth, 10)
   "{if @cents < 0 { "out" } else { "in" }}-{@date}-{@cents.abs()}-{@nth}"

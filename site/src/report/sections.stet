@@ -56,11 +56,7 @@ pub proof fn net_is_shown(entries: [Entry], stretches: [Stretch], i: Int, count:
   claim entries[i].nets_as_shown()
 
   start = start_of(stretches, count - 1)
-  if i < start {
-    net_is_shown(entries, stretches, i, count - 1)
-  } else {
-    prove section(entries, stretches, count - 1)[i - start].shows(stretches[count - 1], i - start)
-  }
+  if i < start { net_is_shown(entries, stretches, i, count - 1) }
 }
 
 // Changing the notes, or taking back a verdict, leaves the table true to its stretches.
