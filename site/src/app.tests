@@ -1,8 +1,10 @@
+import csv
 import json
 import test_tabs { css, open_blank_tab, open_tab }
 import time { Date }
 
 import ./helpers { workbook_of }
+import ./report/entry { Money }
 import ./report/printer { Fact, Habits, print }
 import ./report/wording { money }
 
@@ -105,6 +107,11 @@ test "two years of overlapping statements join up" {
   expect tab.is_visible("2,900 of 2,900 transactions verified")
   expect tab.texts(css(".stats dd"))
     == [money(facts.sum(it => max(0, it.move))), money(facts.sum(it => max(0, -it.move)))]
+
+  tab.click("Download for bookkeeping")
+  lines = csv.rows(tab.downloads()[0].body.utf8_lossy(), ',')[1..]
+  expect lines.map(it => (it[0], it[1])) == facts.map(it => ("{it.date}", "{Money.units(it.move)}"))
+  expect Set.of(lines.map(it => it[3])).size == facts.size
 }
 
 test "no run of clicks and keys breaks the page" {
