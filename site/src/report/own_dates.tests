@@ -1,7 +1,10 @@
 // Rows belong in the years that their statement's own dates give.
+import time { Date }
+
 import ../helpers { outline, workbook_of }
 import ../workbook { Workbook }
 import ./bookkeeping { lines_of }
+import ./printer { long, short }
 import ./report { report_of }
 
 fn dates_of(workbook: Workbook) -> Text {
@@ -82,4 +85,79 @@ test "nor does a number that begins the first description" {
     12 Mar TEA 1.00 975.60
     """
   expect dates(text) == "2026-03-02 2026-03-09 2026-03-12"
+}
+
+// How a bank gives its first day (F) and its last (T) or their month (M), round its rows (R).
+table Form         | text: Str {
+  period           | "Statement period F to T\nR"
+  statement_date   | "Statement date T\nR"
+  closing_date     | "Statement closing date T\nR"
+  start_and_end    | "Statement start date F\nStatement end date T\nR"
+  forward          | "F Balance forward 0.00\nR"
+  balances         | "Opening balance on F 0.00\nR\nClosing balance on T 0.00"
+  date_at_the_foot | "R\nStatement date T"
+  month            | "M\nR"
+  reprint          | "Statement for M\nStatement printed 9 Jan 2027\nR"
+}
+
+fn printed(form: Form, from: Date, to: Date, days: [Date]) -> Text {
+  rows = days.map(day => "{short(day, :named)} SHOP -1.00").join("\n")
+  words = form.text.replace("\n", " \n ").split_text(" ").map(word => match word {
+    "F" => long(from)
+    "T" => long(to)
+    "M" => Text(long(to).cut(' ').1 else panic("it has a month"))
+    "R" => rows
+    else => Text(word)
+  })
+
+  words.join(" ")
+}
+
+fn later(date: Date, days: Int) -> Date { date.plus_days(days) else panic("it's in range") }
+
+fn written(days: [Date]) -> Text { days.map(it => "{it}").join(" ") }
+
+const first_day = Date { year: 2019, month: 1, day: 1 }
+
+type Months = Int where 1 <= it <= 14
+type DayOfMonth = Int where 0 <= it <= 27
+
+test "any months in one paste are each in their own year, however they're headed" (
+  form: Form,
+  months: List<(Months, DayOfMonth, List<DayOfMonth>)>,
+  is_newest_first: Bool,
+) {
+  var texts = List<Text>(), truth = List<Date>(), from = first_day
+  for (wait, day, others) in months.first_items(5) {
+    from = from.plus_months(wait) else panic("it's in range")
+    to = from.with_day(time.days_in_month(from.year, from.month))
+    days = ([day] + others.first_items(2)).sorted().map(it => later(from, it))
+    texts.push(printed(form, from, to, if is_newest_first { days.reversed() } else { days }))
+    truth += days
+  }
+
+  if is_newest_first { texts.reverse() }
+  expect dates(texts.join("\n")) == written(truth)
+}
+
+type Offset = Int where 0 <= it <= 364
+
+test "a statement of up to a year gets its true dates, or else asks and then gets them" (
+  form: Form,
+  start: Offset,
+  length: Offset,
+  offsets: (Offset, List<Offset>),
+) {
+  if form is :month | :reprint { return }
+  from = later(first_day, start)
+  days = ([offsets.0] + offsets.1.first_items(4)).map(it => later(from, it % (length + 1))).sorted()
+  var workbook = workbook_of([printed(form, from, later(from, length), days)])
+  for _ in 0..2 {
+    for remedy in report_of(workbook).findings.flat_map(it => it.remedies) {
+      if remedy is :choose_direction(_) { workbook.statements[0].is_newest_first = false }
+      if remedy is :choose_year(_, _) { workbook.statements[0].first_year = days[0].year }
+    }
+  }
+
+  expect dates_of(workbook) == written(days)
 }
