@@ -1,7 +1,9 @@
 // Decides where each statement's years come from.
 import time { Date }
 
+import ./bounds { days_near, earliest_in }
 import ./heading { Clue }
+import ./own_dates { Run }
 import ./printed_date { DayOfYear }
 import ./years { Anchor, Period, in_year, nearest, supply_unordered, supply_years }
 
@@ -15,19 +17,25 @@ pub type YearSource =
   | neighbor
   // Nothing says, so the page asks.
   | guessed
+  // The dates on that line leave it open, so the page asks.
+  | unsettled(line: Int)
 
 // `days` are oldest first, unless they're unordered. `is_reversed` says that they're the other way
 // round from how they were printed, and is none if that can't be told.
 pub data Undated {
   days: List<DayOfYear>,
   is_reversed: Bool?,
-  clue: Clue?,
+  // They're in the order of `days`. There are none if nothing outside the rows has a year.
+  runs: List<Run>,
+  period: Clue? = none,
   first_year: time.Year?,
   pasted_on: Date,
   // Each day gets its year by itself, and not from the one before it.
   is_unordered: Bool = false,
   // The days of its daily balances, as they're printed.
   balance_days: List<DayOfYear> = [],
+  // For each of those, which of `days` is printed above it, or else first.
+  balance_rows: List<Int> = [],
 }
 
 pub data Dated { dates: List<Date>, source: YearSource }
@@ -40,37 +48,113 @@ pub fn date_all(statements: [Undated]) -> List<Dated> {
   fill_in(edit dated, statements)
 }
 
-// The period that it prints, unless the customer has chosen its year.
+// The period that it prints, unless its years are from something else.
 pub fn Undated.printed_period(self, dated: Dated) -> Period? {
-  if dated.source is :chosen { none } else { @clue?.period }
+  match dated.source {
+    :chosen | :unsettled(_) => none
+    :heading(line) if line != @period?.line => none
+    else => @period?.days
+  }
 }
 
 // Dates its daily balances, once its transactions are dated.
 pub fn Undated.balance_dates(self, dated: Dated) -> List<Date> {
+  if @runs.size > 1 {
+    return List.filled_by(@balance_days.size, at => {
+      nearest(@balance_days[at], Period.around(dated.dates[@balance_rows[at]], 0, 0))
+    })
+  }
+
+  anchor = @runs.first()?.options[0].bounds.anchor() else @recently()
   period = (@printed_period(dated) else Period.spanning(dated.dates))
-    else return supply_unordered(@balance_days, @clue?.anchor else @recently())
+    else return supply_unordered(@balance_days, anchor)
   @balance_days.map(day => nearest(day, period))
 }
 
 fn by_itself(statement: Undated) -> Dated? {
   if statement.days.is_empty() or statement.days.any(day => day.year is not none) {
-    if statement.is_unordered {
-      return statement.each_in(statement.known_period(), :transactions)
+    dates = statement.by_transactions()
+    line = statement.line_against(dates) else return Dated { dates, source: :transactions }
+    if statement.first_year is none { return Dated { dates, source: :unsettled(line) } }
+    days = statement.days.map(day => DayOfYear { ..day, year: none })
+    return by_itself(Undated { ..statement, days })
+  }
+
+  headed = statement.by_headings()
+  year = statement.first_year else return headed
+
+  // If its headings begin it in that year too, they say where the other rows go.
+  if headed is some(it)
+      and statement.start_of(it.dates).year == year
+      and (it.source is :heading(_) or statement.runs.size == 1) {
+    return Dated { dates: it.dates, source: :chosen }
+  }
+
+  statement.dated(:first_in(Period.of_year(year)), :chosen)
+}
+
+fn Undated.by_headings(self) -> Dated? {
+  var dates = List<Date>(), source: YearSource? = none
+  for run in @runs {
+    supplied = run.supply(@days[dates.size..dates.size + run.size], is_unordered: @is_unordered)
+    dates += supplied.dates
+    if not supplied.is_sure {
+      source = :unsettled(supplied.line)
+    } else if source is none or (supplied.line == @period?.line and source is some(:heading(_))) {
+      source = :heading(supplied.line)
+    }
+  }
+
+  Dated { dates, source: try source }
+}
+
+// The rows that print their years date the others, unless that puts one outside its own statement.
+fn Undated.by_transactions(self) -> List<Date> {
+  var dates = if @is_unordered {
+    period = @known_period()
+    @days.map(day => nearest(day, period))
+  } else {
+    supply_years(@days, @recently())
+  }
+
+  var start = 0
+  for run in @runs {
+    end = start + run.size
+    if @mended(run, @days[start..end], dates[start..end]) is some(mended) {
+      for at, date in mended { dates[start + at] = date }
     }
 
-    return statement.dated(statement.recently(), :transactions)
+    start = end
   }
 
-  if statement.first_year is some(year) {
-    return statement.dated(:first_in(Period.of_year(year)), :chosen)
+  dates
+}
+
+// Returns the run's dates, if its heading gives better ones than `dates`.
+fn Undated.mended(self, run: Run, days: [DayOfYear], dates: [Date]) -> List<Date>? {
+  if days.all(day => day.year is none) {
+    supplied = run.supply(days, is_unordered: @is_unordered)
+    return if supplied.is_sure { supplied.dates } else { none }
   }
 
-  clue = try statement.clue
-  if statement.is_unordered {
-    return statement.each_in(clue.anchor.period(), :heading(clue.line))
-  }
+  bounds = try run.own_bounds()
+  period = bounds.days()
+  if dates.all(date => period.has(date)) { return none }
+  inside = try earliest_in(days, period, is_unordered: @is_unordered)
+  if inside.all(date => period.distance_to(date) <= days_near) { inside } else { none }
+}
 
-  statement.dated(clue.anchor, :heading(clue.line))
+// Returns the line of its own dates, if a row's year has taken all the others far outside them.
+// That year may be part of a name, as in "2020 VISION", or the heading may be a later reprint's.
+fn Undated.line_against(self, dates: [Date]) -> Int? {
+  [run] = @runs else return none
+  if @days.all(day => day.year is not none) { return none }
+  is_far = (try run.own_bounds()).days().distance_to_nearest(dates) > days_near
+  if is_far { run.options[0].line } else { none }
+}
+
+fn Undated.start_of(self, dates: [Date]) -> Date {
+  if @is_unordered { dates.sorted()[0] } else { dates[0] }
 }
 
 // Takes the latest years that put no transaction after the day that it was pasted.
@@ -87,8 +171,7 @@ fn all_guessed(statements: [Undated]) -> List<Dated> {
 
   dated = statements.map(by_itself)
   years_ahead = time.days_between(today, latest).ceil_div(366)
-  dates = guess[first].dates
-  start = if statement.is_unordered { dates.sorted()[0] } else { dates[0] }
+  start = statement.start_of(guess[first].dates)
   dated[first] = statement.dated(:first_in(Period.of_year(start.year - years_ahead)), :guessed)
   fill_in(edit dated, statements)
 }
@@ -111,15 +194,11 @@ fn fill_one(edit dated: Dated?, statement: Undated, neighbor: Period?) -> Period
 
 fn Undated.beside(self, neighbor: Period) -> Dated {
   options = [@supplied(:first_in(neighbor)), @supplied(:last_in(neighbor))]
-  dates = options.min_by(it => distance(it, neighbor)) else panic("there are two options")
+  dates = options.min_by(it => neighbor.distance_to_nearest(it)) else panic("there are two options")
   Dated {
     dates,
-    source: if distance(dates, neighbor) <= neighbor_days { :neighbor } else { :guessed },
+    source: if neighbor.distance_to_nearest(dates) <= neighbor_days { :neighbor } else { :guessed },
   }
-}
-
-fn distance(dates: [Date], period: Period) -> Int {
-  dates.map(date => period.distance_to(date)).min() else 0
 }
 
 fn Undated.recently(self) -> Anchor { :last_in(Period.around(@pasted_on, 364, 0)) }
@@ -132,12 +211,8 @@ fn Undated.supplied(self, anchor: Anchor) -> List<Date> {
   if @is_unordered { supply_unordered(@days, anchor) } else { supply_years(@days, anchor) }
 }
 
-fn Undated.each_in(self, period: Period, source: YearSource) -> Dated {
-  Dated { dates: @days.map(day => nearest(day, period)), source }
-}
-
 // The printed period, or else that of the days which have their years.
 fn Undated.known_period(self) -> Period {
   dates = @days.filter_map(day => day.year.map(year => in_year(day, year)))
-  @clue?.period else (Period.spanning(dates) else @recently().period())
+  @period?.days else (Period.spanning(dates) else @recently().period())
 }

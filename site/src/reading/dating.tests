@@ -1,11 +1,12 @@
 import ../helpers { today }
+import ./own_dates { runs_of }
 
 const new_year = [DayOfYear { month: 1, day: 20 }, DayOfYear { month: 12, day: 19 }]
 
 const unordered = Undated {
   days: new_year.list(),
   is_reversed: false,
-  clue: none,
+  runs: [],
   first_year: none,
   pasted_on: today,
   is_unordered: true,
@@ -16,8 +17,8 @@ fn dates(statements: [Undated]) -> Text {
 }
 
 test "unordered days have December before January, wherever the year comes from" {
-  month = Clue { line: 1, anchor: :last_in(Period.of_month(2024, 1)) }
-  expect dates([Undated { ..unordered, clue: month }]) == "2024-01-20 2023-12-19"
+  month = Clue { line: 1, kind: :month, days: Period.of_month(2024, 1) }
+  expect dates([Undated { ..unordered, runs: runs_of([month], [2, 3]) }]) == "2024-01-20 2023-12-19"
   expect dates([Undated { ..unordered, first_year: 2021 }]) == "2022-01-20 2021-12-19"
   expect dates([unordered]) == "2026-01-20 2025-12-19"
 
@@ -27,7 +28,7 @@ test "unordered days have December before January, wherever the year comes from"
 }
 
 test "a printed period of a whole year has January first" {
-  period = Period.of_year(2025)
-  clue = Clue { line: 1, anchor: :all_in(period), period }
-  expect dates([Undated { ..unordered, clue }]) == "2025-01-20 2025-12-19"
+  period = Clue { line: 1, kind: :period, days: Period.of_year(2025) }
+  expect dates([Undated { ..unordered, runs: runs_of([period], [2, 3]), period }])
+    == "2025-01-20 2025-12-19"
 }

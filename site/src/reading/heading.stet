@@ -1,18 +1,62 @@
 // Finds what a statement says about its own dates, outside its transactions.
-import ./gather { PrintedBalance }
+import ./gather { Draft, Role }
 import ./line { Line, could_be_sort_code, words_of }
-import ./phrases { plain }
+import ./phrases { plain, split }
 import ./printed_date { DateOrder, PrintedDate, read_date, read_full_year, read_month }
-import ./years { Anchor, Period, in_year, supply_years }
+import ./years { Period, in_year, supply_years }
 
-// A statement is taken to end within this many days of a date that it's headed with.
-const reach = 300
+// What a line's dates are. The higher its rank, the more surely they're the statement's own.
+pub table Kind | rank: Int {
+  period       | 3
+  month        | 3
+  end          | 3
+  start        | 2
+  closing      | 2
+  other_period | 1
+  other_month  | 1
+  printed      | 1
+  balance      | 0
+  lone         | 0
+}
 
-// `period` is there if the statement prints both of its ends.
-pub data Clue { line: Int, anchor: Anchor, period: Period? = none }
+// For a single date, `days` has just that one.
+pub data Clue { line: Int, kind: Kind, days: Period }
 
 // The dates of a line, each with the word before it.
 data Mention { date: PrintedDate, after: Text }
+
+const period_words = split("""
+  account activity billing covered cycle date dates for from period summary the transactions your
+  """)
+
+const start_words = split("start starts starting begins beginning opening from brought previous")
+const printing_words = split("printed issued generated produced created downloaded")
+
+// Returns the lines outside the transactions. The next statement's heading may have been taken for
+// the end of a description, but it's worded as the first one's is.
+pub fn heading_of(lines: [Line], roles: [Role], drafts: [Draft]) -> List<Line> {
+  top = lines[..(drafts.first()?.line else 1) - 1].filter(line => line.is_words())
+  wordings = top.filter(line => not clues_in([line], :day_first).is_empty()).map(wording_of)
+  lines.filter(line => match roles[line.number - 1] {
+    :set_aside | :balance | :no_date => true
+    :description if not wordings.is_empty() and line.is_words() => {
+      next = drafts.get(drafts.partition_point(it => it.line < line.number)) else return false
+      wordings.has(wording_of(line)) and could_head(line, next.date)
+    }
+    else => false
+  })
+}
+
+fn wording_of(line: Line) -> List<Text> {
+  plain(line.words).map(word => if read_month(word) is none { word } else { Text("month") })
+}
+
+// A payee's line may be just a month too, such as the one that the rent is for.
+fn could_head(line: Line, row: PrintedDate) -> Bool {
+  if not names_in(line).is_empty() { return true }
+  month = read_month(line.words[0]) else return false
+  DateOrder.all.any(order => row.in_order(order).month == month)
+}
 
 pub fn dates_in(lines: [Line]) -> List<PrintedDate> {
   lines
@@ -21,26 +65,24 @@ pub fn dates_in(lines: [Line]) -> List<PrintedDate> {
     .filter(it => it.year is not none)
 }
 
-// Returns the best clue. Dates such as "Customer since 3 May 2009" aren't clues.
-pub fn clue_in(lines: [Line], order: DateOrder) -> Clue? {
-  about_statement = lines.filter(is_about_statement)
-  clues = about_statement.filter_map(line => period_in(line, order))
-    + lines.filter_map(line => period_in(line, order))
-    + about_statement.filter_map(line => date_in(line, order))
-    + about_statement.filter_map(month_in)
-  clues.first()
+// Dates such as "Customer since 3 May 2009" aren't clues.
+pub fn clues_in(lines: [Line], order: DateOrder) -> List<Clue> {
+  lines.filter_map(line => {
+    if period_in(line, order) is some(clue) { return clue }
+    if is_about_statement(line) { date_in(line, order) else month_in(line) } else { none }
+  })
 }
 
-// Daily balances may print the years that the transactions don't.
-pub fn clue_of_daily(daily: [PrintedBalance], order: DateOrder) -> Clue? {
-  dates = daily.filter_map(it => in_year((try it.date).in_order(order), try it.date?.year))
-  period = try Period.spanning(dates)
-  Clue { line: daily[0].line, anchor: :all_in(period) }
+// The statement's own period, or else any other.
+pub fn printed_period(clues: [Clue]) -> Clue? {
+  clues.first_where(it => it.kind == :period) else clues.first_where(it => it.kind == :other_period)
 }
+
+fn names_in(line: Line) -> List<Text> { plain(line.words).filter(word => read_month(word) is none) }
 
 // It names the statement or a balance, or it has nothing but a date.
 fn is_about_statement(line: Line) -> Bool {
-  names = plain(line.words).filter(word => read_month(word) is none)
+  names = names_in(line)
   if names.has("due") or names.has("next") or names.has("last") { return false }
   names.is_empty()
     or line.label() is not none
@@ -56,31 +98,49 @@ fn period_in(line: Line, order: DateOrder) -> Clue? {
     :last_in(Period.of_year(year)),
   ) else panic("there's a date for each day")
 
-  // A period never runs backward, however long it is.
-  period = Period { from: if from > to { try from.plus_months(-12) } else { from }, to }
-  Clue { line: line.number, anchor: :all_in(period), period }
+  names = names_in(line)
+  is_own = (names.has("statement") and is_about_statement(line))
+    or names.all(word => period_words.has(word) or phrases.is_range_word(word))
+  Clue {
+    line: line.number,
+    kind: if is_own { :period } else { :other_period },
+    // A period never runs backward, however long it is.
+    days: Period { from: if from > to { try from.plus_months(-12) } else { from }, to },
+  }
 }
 
+// Of several dates on a line, the latest is the statement's end.
 fn date_in(line: Line, order: DateOrder) -> Clue? {
-  printed = (try mentions(all_words(line)).last()).date
-  date = in_year(printed.in_order(order), try printed.year)
-  names = plain(line.words)
-  is_start = line.label() == :opening or names.has("brought") or names.has("from")
-  anchor: Anchor = if is_start {
-    :first_in(Period.around(date, 0, reach))
-  } else {
-    :last_in(Period.around(date, reach, 0))
+  dates =
+    mentions(all_words(line)).filter_map(it => in_year(it.date.in_order(order), try it.date.year))
+  date = try dates.max()
+  kind = if dates.size == 1 { kind_of_date(line) } else { :end }
+  Clue { line: line.number, kind, days: Period.around(date, 0, 0) }
+}
+
+fn kind_of_date(line: Line) -> Kind {
+  match line.label() {
+    some(:opening | :brought_forward) => return :start
+    some(:closing) => return :closing
+    some(_) => return :balance
+    none => {}
   }
 
-  Clue { line: line.number, anchor }
+  names = names_in(line)
+  if names.is_empty() { return :lone }
+  if names.any(word => start_words.has(word)) { return :start }
+  if names.any(word => printing_words.has(word)) { :printed } else { :end }
 }
 
-// As in "Statement for March 2026".
+// As in "Statement for March 2026", or "January to March 2026".
 fn month_in(line: Line) -> Clue? {
   words = all_words(line)
-  year = try words.filter_map(read_full_year).last()
-  month = try words.filter_map(read_month).last()
-  Clue { line: line.number, anchor: :last_in(Period.of_month(year, month)) }
+  (years, months) = (words.filter_map(read_full_year), words.filter_map(read_month))
+  last = Period.of_month(try years.last(), try months.last())
+  first = Period.of_month(years[0], months[0]).from
+  from = if first > last.from { try first.plus_months(-12) } else { first }
+  kind: Kind = if names_in(line).has("statement") { :month } else { :other_month }
+  Clue { line: line.number, kind, days: Period { ..last, from } }
 }
 
 fn mentions(words: [Text]) -> List<Mention> {

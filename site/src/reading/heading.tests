@@ -1,15 +1,18 @@
+import ./own_dates { runs_of }
 import ./printed_date { DayOfYear }
 import ./style { read_lines }
 
 fn period(text: Str, order: DateOrder = :day_first) -> Text {
-  found = clue_in(read_lines(text), order)?.period else return "none"
+  found = printed_period(clues_in(read_lines(text), order))?.days else return "none"
   "{found.from} {found.to}"
 }
 
 // Returns the date that a transaction on the 30th of December gets under this heading.
 fn december(text: Str) -> Text {
-  clue = clue_in(read_lines(text), :day_first) else return "none"
-  "{supply_years([DayOfYear { month: 12, day: 30 }], clue.anchor)[0]}"
+  lines = read_lines(text)
+  clues = clues_in(lines, :day_first)
+  if clues.is_empty() { return "none" }
+  "{runs_of(clues, [lines.size + 1])[0].supply([DayOfYear { month: 12, day: 30 }]).dates[0]}"
 }
 
 test "a period is read in its usual forms" {

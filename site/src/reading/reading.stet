@@ -13,9 +13,10 @@ import ./dashes { DashMeaning, first_dash, with_dashes_as }
 import ./dating { Dated, Undated, YearSource, date_all }
 import ./gather { Item, PrintedBalance, Role, balances_of, drafts_of, gather }
 import ./grouping { gather_grouped }
-import ./heading { clue_in, clue_of_daily, dates_in }
+import ./heading { clues_in, dates_in, heading_of, printed_period }
 import ./line { Line }
 import ./order { is_newest_first, likelier_order, runs_backward, shown_order, with_summary_placed }
+import ./own_dates { Run, run_of_daily, runs_of, years_in_order }
 import ./printed_date { DateOrder, PrintedDate }
 import ./section { Section, Sum, section_at, sums_of }
 import ./style { lines_in, style_of }
@@ -188,8 +189,6 @@ fn sheet_of(statement: Statement) -> Sheet {
   }
 
   gathered = grouped?.gathered else gather(lines, known: tables)
-  heading =
-    lines.filter(line => gathered.roles[line.number - 1] is :set_aside | :balance | :no_date)
   Sheet {
     statement,
     lines,
@@ -197,7 +196,7 @@ fn sheet_of(statement: Statement) -> Sheet {
     items: gathered.items,
     sections: grouped?.sections else [],
     is_by_date: grouped is not none or gathered.items.any(it => it.is_daily()),
-    heading,
+    heading: heading_of(lines, gathered.roles, drafts_of(gathered.items)),
   }
 }
 
@@ -281,38 +280,69 @@ fn Sheet.swappable(self) -> Place? {
   // The heading's dates only matter if they supply other years.
   if not dates_in(@heading).any(date => date.could_swap()) { return none }
   (day_first, month_first) = (@undated(:day_first), @undated(:month_first))
-  if date_all([day_first]) == date_all([month_first]) {
+  if date_all([day_first])[0].dates == date_all([month_first])[0].dates {
     none
   } else {
-    @place(try day_first.clue?.line)
+    @place(try day_first.runs.first()?.options[0].line)
   }
 }
 
 fn Sheet.place(self, line: Int) -> Place { Place { statement: @statement.id, line } }
 
 fn Sheet.undated(self, order: DateOrder) -> Undated {
-  clue = clue_in(@heading, order) else clue_of_daily(@daily(), order)
-  is_reversed = @statement.is_newest_first else @direction(order, clue?.period)
+  clues = clues_in(@heading, order)
+  rows = drafts_of(@items).map(draft => draft.line)
+  runs = if clues.is_empty() {
+    run_of_daily(@daily(), order, rows.size)
+  } else {
+    runs_of(clues, rows)
+  }
+
+  period = printed_period(clues)
   days = @row_dates().map(date => date.in_order(order))
+  is_reversed = @statement.is_newest_first else @direction(order, period?.days, runs)
   Undated {
     days: if is_reversed == true { days.reversed() } else { days },
     is_reversed,
-    clue,
+    runs: if is_reversed == true { runs.reversed() } else { runs },
+    period,
     first_year: @statement.first_year,
     pasted_on: @statement.pasted_on,
     is_unordered: @is_by_date,
     balance_days: @daily_dates().map(date => date.in_order(order)),
+    balance_rows: @daily().map(balance => {
+      above = max(0, rows.partition_point(line => line < balance.line) - 1)
+      if is_reversed == true { rows.size - 1 - above } else { above }
+    }),
   }
 }
 
-fn Sheet.direction(self, order: DateOrder, period: Period?) -> Bool? {
-  if not @is_by_date { return is_newest_first(@items, order, period) }
-  runs_backward(
-    @items.filter(it => not it.is_daily()),
-    order,
-    period,
-    is_grouped: not @sections.is_empty(),
-  )
+fn Sheet.direction(self, order: DateOrder, period: Period?, runs: [Run]) -> Bool? {
+  if @is_by_date {
+    listed = @items.filter(it => not it.is_daily())
+    return runs_backward(listed, order, period, is_grouped: not @sections.is_empty())
+  }
+
+  usual = is_newest_first(@items, order, period)
+  dates = years_in_order(runs, @row_dates().map(date => date.in_order(order))) else return usual
+  by_own_dates = is_newest_first(with_years(@items, dates), order, period) else return usual
+
+  // With only one date to go by, a row may be just beyond it, and not nearly a year the other way.
+  has_one_date = runs is [only] and only.has_one_end()
+  if has_one_date and usual == (not by_own_dates) { none } else { by_own_dates }
+}
+
+// There's a date for each transaction.
+fn with_years(take items: List<Item>, dates: [Date]) -> List<Item> {
+  var passed = 0
+  for edit item in items {
+    if edit item is :transaction(draft) {
+      draft.date.year = dates[passed].year
+      passed += 1
+    }
+  }
+
+  items
 }
 
 fn Sheet.reading(self, undated: Undated, dated: Dated, account: Account) -> Reading {

@@ -1,9 +1,12 @@
 // Learns a statement's habits from a first reading, and then reads its lines with them.
+import ./bounds { days_near }
 import ./figure { read_figure }
+import ./heading { clues_in }
 import ./line { Line, Style, could_be_sort_code, read_line, with_cents, words_of }
 import ./phrases { currency_codes }
 import ./pencil { split_mark }
-import ./printed_date { read_date, read_month }
+import ./printed_date { DateOrder, read_date, read_month }
+import ./years { in_year }
 
 pub fn read_lines(text: Str) -> List<Line> {
   texts = text.split_text("\n")
@@ -16,7 +19,8 @@ pub fn lines_in(texts: [Str], style: Style) -> List<Line> {
     var line = read_line(index + 1, each, style)
     if style.years == :four_digits and line.date?.year is some(printed) and is_transaction(line) {
       // Where few lines have a year, "3 Jan 2020 VISION" may well be an optician.
-      is_likely = if year is some(last) { 0 <= printed - last <= 1 } else { not has_begun }
+      is_likely = (has_begun or suits_period(line, printed, lines))
+        and if year is some(last) { 0 <= printed - last <= 1 } else { not has_begun }
       if not is_likely {
         line = read_line(index + 1, each, Style { ..style, years: :never_read })
       }
@@ -28,6 +32,15 @@ pub fn lines_in(texts: [Str], style: Style) -> List<Line> {
   }
 
   lines
+}
+
+// Whether that year puts the line near the statement's own period, if that's printed above it.
+fn suits_period(line: Line, year: Int, above: [Line]) -> Bool {
+  DateOrder.all.any(order => {
+    period = clues_in(above, order).first_where(it => it.kind == :period) else return true
+    date = line.date else panic("it has a year")
+    period.days.distance_to(in_year(date.in_order(order), year)) <= days_near
+  })
 }
 
 fn is_transaction(line: Line) -> Bool { not line.words.is_empty() and line.label() is none }

@@ -28,9 +28,15 @@ pub fn Period.of_year(year: Int) -> Period {
   Period { from: Period.of_month(year, 1).from, to: Period.of_month(year, 12).to }
 }
 
+pub fn Period.has(self, date: Date) -> Bool { @from <= date <= @to }
+
 // Returns how many days the date is outside the period.
 pub fn Period.distance_to(self, date: Date) -> Int {
   max(0, max(time.days_between(date, @from), time.days_between(@to, date)))
+}
+
+pub fn Period.distance_to_nearest(self, dates: [Date]) -> Int {
+  dates.map(date => @distance_to(date)).min() else 0
 }
 
 pub fn Period.spanning(dates: [Date]) -> Period? {

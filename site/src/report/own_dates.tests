@@ -87,6 +87,78 @@ test "nor does a number that begins the first description" {
   expect dates(text) == "2026-03-02 2026-03-09 2026-03-12"
 }
 
+fn rows(days: [Str]) -> Text { days.map(day => "{day} SHOP -1.00").join("\n") }
+
+test "the page asks where the dates don't settle the year, and goes by the answer" {
+  for (heading, first) in [
+    ("Statement date 31 March 2026", "2 Mar"),
+    ("Statement date 1 March 2026", "2 Mar"),
+    ("Statement period 1 Jan 2025 to 31 Dec 2026", "2 Mar"),
+    ("Statement period 1 Oct 2026 to 31 Oct 2026", "2 Mar"),
+    ("Statement printed 9 Jan 2027", "2 Mar"),
+    ("Statement date 31 May 2026\nTax year 1 Jan 2025 to 31 Dec 2025", "2 Mar"),
+    ("Statement date 31 May 2026", "2 Mar 2020"),
+  ] {
+    var workbook = workbook_of(["{heading}\n{rows([first, "9 Apr", "12 May"])}"])
+    expect report_of(workbook).findings[0].remedies is [:choose_year(1, _)]
+    for year in [2025, 2026] {
+      workbook.statements[0].first_year = time.Year.of(year)
+      expect report_of(workbook).findings.all(it => it.kind != :question)
+      expect dates_of(workbook) == "{year}-03-02 {year}-04-09 {year}-05-12"
+    }
+  }
+}
+
+test "it asks which way the rows run if they're only inside its dates the other way round" {
+  expect outline(["Statement date 31 March 2026\n{rows(["30 Mar", "2 Apr"])}"])[0]
+    == "question: Which way does statement A run? at A2 A3"
+}
+
+test "choosing the year that a quiet statement begins in keeps its last row there too" {
+  var workbook = workbook_of([quiet_year])
+  workbook.statements[0].first_year = 2026
+  expect dates_of(workbook) == "2026-01-05 2026-01-09 2026-12-20"
+}
+
+test "so does a year on its first row, and so do its sections" {
+  for text in [
+    quiet_year.replace("5 Jan", "5 Jan 2026"),
+    "Statement date 31 Dec 2026\nDeposits\n5 Jan PAY 1.00\nFees\n9 Jan ATM 1.00\n20 Dec ATM 1.00",
+  ] {
+    expect dates(text) == "2026-01-05 2026-01-09 2026-12-20"
+  }
+}
+
+test "a late entry or a pending row stays beside its statement, with no question" {
+  expect dates("1 Mar 2026 Balance forward 9.00\n{rows(["27 Feb", "2 Mar", "9 Mar"])}")
+    == "2026-02-27 2026-03-02 2026-03-09"
+  expect dates("Statement date 31 March 2026\n{rows(["2 Mar", "9 Mar", "2 Apr"])}")
+    == "2026-03-02 2026-03-09 2026-04-02"
+}
+
+test "a month with no rows doesn't date the next one's" {
+  quiet = "Statement date 31 March 2026\nStatement date 30 April 2026"
+  expect dates("{quiet}\nStatement date 30 June 2026\n{rows(["12 Jun"])}") == "2026-06-12"
+}
+
+test "a month in a description isn't a heading" {
+  for heading in [
+    "Statement for March 2026\n2 Mar RENT -1.00\nMarch 2025",
+    "March 2026\n2 Mar RENT -1.00\nMay 2025",
+  ] {
+    expect dates("{heading}\n9 Mar GYM -1.00") == "2026-03-02 2026-03-09"
+  }
+}
+
+test "each grouped statement in a paste has its own daily balances" {
+  texts = [(2025, "1.00"), (2026, "2.00")].map(((year, held)) => {
+    "Statement for March {year}\nDeposits\n2 Mar PAY 1.00\nTotal 1.00\nDaily balances\n2 Mar {held}"
+  })
+
+  text = "Opening balance 0.00\n{texts.join("\n")}"
+  expect dates(text) == "2025-03-02 2026-03-02" and outline([text]) == []
+}
+
 // How a bank gives its first day (F) and its last (T) or their month (M), round its rows (R).
 table Form         | text: Str {
   period           | "Statement period F to T\nR"

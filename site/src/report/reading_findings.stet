@@ -2,14 +2,12 @@
 import time
 
 import ../ledger/row { Place }
+import ../reading/bounds { days_out_of_order }
 import ../reading/gather { Role }
 import ../reading/reading { Reading, Readings, is_undirected }
 import ../workbook { name_of }
 import ./entry { Entry }
 import ./finding { Finding }
-
-// A card payment can be listed some days after its date, but not this many.
-const days_out_of_order = 31
 
 // With fewer deposits than this, it's no surprise if they're most of the transactions.
 const telling_deposits = 4
@@ -124,12 +122,17 @@ fn minus_question(reading: Reading) -> Finding? {
 }
 
 fn year_question(reading: Reading) -> Finding? {
-  if reading.year_source != :guessed or reading.rows.is_empty() { return none }
-  year = reading.rows[0].date().year
+  reason: Text = match reading.year_source {
+    :guessed => "It doesn’t print one."
+    :unsettled(line) => "Line {line} doesn’t settle that."
+    else => return none
+  }
+
+  year = try reading.rows.first()?.date().year
   Finding {
     kind: :question,
     title: "Which year does statement {name_of(reading.id)} begin in?",
-    detail: "It doesn’t print one. The table has {year} for now.",
+    detail: "{reason} The table has {year} for now.",
     places: [reading.rows[0].place()],
     remedies: [:choose_year(reading.id, year)],
   }

@@ -172,7 +172,7 @@ fn year_origin(source: YearSource) -> Text {
     :chosen => "You chose the year."
     :heading(line) => "The year is from line {line}."
     :neighbor => "The year is from the statement that it adjoins."
-    :guessed => "The year is a guess."
+    :guessed | :unsettled(_) => "The year is a guess."
   }
 }
 
