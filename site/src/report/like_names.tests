@@ -1,0 +1,62 @@
+// One payee's name may be part of another's, on a day when both have the same amount.
+import ../helpers { outline, workbook_of }
+import ./report { report_of }
+
+const march = "Statement period 1 March 2026 to 31 March 2026\nOpening balance 100.00"
+
+// Returns each row's description and move, sorted. They have to be verified in either order of
+// pasting.
+fn verified(statement: Text, list: Text) -> List<Text> {
+  tables = [[statement, list], [list, statement]].map(texts => {
+    entries = report_of(workbook_of(texts)).entries
+    expect outline(texts) == [] and entries.all(it => it.status == :verified)
+    entries.map(it => "{it.description} {it.net()}").sorted()
+  })
+
+  expect tables[0] == tables[1]
+  tables[0]
+}
+
+test "ANN, ANNA and ANNE each pay once" {
+  statement = """
+    {march}
+    6 Mar SUBS ANNA 25.00 125.00
+    6 Mar SUBS ANN 25.00 150.00
+    6 Mar SUBS ANNE 25.00 175.00
+    6 Mar SHOP 54.33 120.67
+    Closing balance 120.67
+    """
+  list = """
+    2 Apr 2026 CAFE 3.40 117.27
+    6 Mar 2026 SUBS ANNE 25.00 120.67
+    6 Mar 2026 SUBS ANN 25.00 95.67
+    6 Mar 2026 SHOP 54.33 70.67
+    6 Mar 2026 SUBS ANNA 25.00 125.00
+    """
+  expect verified(statement, list)
+    == ["CAFE -340", "SHOP -5433", "SUBS ANN 2500", "SUBS ANNA 2500", "SUBS ANNE 2500"]
+}
+
+test "UBER isn't UBER EATS, and a plain TRANSFER is neither of the others" {
+  statement = """
+    {march}
+    3 Mar TRANSFER TO TOM 20.00 80.00
+    3 Mar TRANSFER 20.00 60.00
+    3 Mar TRANSFER TO SAVINGS 20.00 40.00
+    4 Mar UBER 10.00 30.00
+    4 Mar UBER EATS 10.00 20.00
+    Closing balance 20.00
+    """
+  list = """
+    2 Apr 2026 BUS -2.00 18.00
+    4 Mar 2026 UBER -10.00
+    4 Mar 2026 UBER EATS -10.00
+    3 Mar 2026 TRANSFER TO TOM -20.00
+    3 Mar 2026 TRANSFER TO SAVINGS -20.00
+    3 Mar 2026 TRANSFER -20.00
+    """
+  expect verified(statement, list) == [
+    "BUS -200", "TRANSFER -2000", "TRANSFER TO SAVINGS -2000", "TRANSFER TO TOM -2000",
+    "UBER -1000", "UBER EATS -1000",
+  ]
+}
