@@ -60,3 +60,55 @@ test "UBER isn't UBER EATS, and a plain TRANSFER is neither of the others" {
     "UBER -1000", "UBER EATS -1000",
   ]
 }
+
+table Payee | name: Str {
+  ann       | "SUBS ANN"
+  anna      | "SUBS ANNA"
+  anne      | "SUBS ANNE"
+  subs      | "SUBS"
+  ann_lee   | "ANN LEE SUBS"
+  shop      | "SHOP"
+}
+
+type Position = Int where 0 <= it <= 6
+
+// `position` is where the second paste has it.
+data Payment { payee: Payee, is_in: Bool, is_large: Bool, position: Position }
+
+fn Payment.move(self) -> Int {
+  (if @is_large { 54 } else { 25 }) * (if @is_in { 1 } else { -1 })
+}
+
+type Shown = balances | signs | both
+
+// Prints the day after an earlier one, and perhaps before a later one.
+fn paste(day: [Payment], shown: Shown, goes_on: Bool) -> Text {
+  var rows: List<(Int, Str, Int)> = [(5, "PAY", 900)] + day.map(it => (6, it.payee.name, it.move()))
+  if goes_on { rows.push((7, "RENT", -300)) }
+  var lines: List<Text> = ["Opening balance 0.00"], held = 0
+  for (number, name, move) in rows {
+    held += move
+    sign = if shown == :balances { "" } else if move < 0 { "-" } else { "+" }
+    balance = if shown == :signs { "" } else { "{held}.00" }
+    lines.push("{number} Mar 2026 {name} {sign}{move.abs()}.00 {balance}")
+  }
+
+  "{lines.join("\n")}\nClosing balance {held}.00"
+}
+
+test "two pastes that have all of a day give each payment once, with its own name" (
+  drawn: List<Payment>,
+  shown: (Shown, Shown),
+  goes_on: (Bool, Bool),
+) {
+  day = drawn.first_items(6)
+  other = day.sorted_by(it => it.position)
+  texts = [paste(day, shown.0, goes_on.0), paste(other, shown.1, goes_on.1)]
+  report = report_of(workbook_of(texts, account: :bank))
+  expect report.entries
+      .filter(it => it.date.day == 6)
+      .map(it => (it.description, it.net()))
+      .sorted()
+    == day.map(it => (Text(it.payee.name), 100 * it.move())).sorted()
+  expect report.findings == []
+}
