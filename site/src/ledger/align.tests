@@ -1,9 +1,12 @@
 import ./helpers { outline, rows_of }
+import ./partners { with_moves }
 import ./weave { weave }
 
 fn woven(first: Str, second: Str, cut: Cut = Cut { left: 0, right: 0 }) -> Text {
   (left, right) = (rows_of(1, first), rows_of(2, second))
-  outline(weave(left, right, align(left, right, cut, Mismatches(left, right))))
+  outline(
+    weave(left, right, align(left, right, cut, Mismatches(with_moves(left), with_moves(right))))
+  )
 }
 
 expect woven("1a5 1a5 2b7", "1a5 1a5 2b7 3c1") == "a12 a12 b12 c2"

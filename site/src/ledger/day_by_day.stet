@@ -6,7 +6,7 @@ import ./day_order { Grouped }
 import ./dispute { as_balanced_by }
 import ./inside_day { could_be_inside, could_carry, terms_in }
 import ./overlap { Overlap, Way, cheapest, overlap_of, settled_rows }
-import ./partners { rows_of }
+import ./partners { rows_of, with_moves }
 import ./payees { Mismatches }
 import ./row { Place, Row }
 import ./same_day { balances_on, set_aside }
@@ -143,7 +143,7 @@ fn trial_of(left: [Row], right: [Row], days: [SharedDay]) -> Trial {
 }
 
 fn plan_between(left: [Row], right: [Row]) -> List<Step> {
-  align(left, right, Cut { left: 0, right: 0 }, Mismatches(left, right))
+  align(left, right, Cut { left: 0, right: 0 }, Mismatches(with_moves(left), with_moves(right)))
 }
 
 // Each statement's own stretches, round the balances that it gave up.

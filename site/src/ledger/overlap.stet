@@ -6,6 +6,7 @@ import time { Date }
 
 import ./align { Cut, align, align_in_step, are_worded_alike }
 import ./day_ends { end_days }
+import ./partners { with_moves }
 import ./payees { Mismatches }
 import ./row { Place, Row }
 import ./shared_day { SharedDay }
@@ -54,7 +55,7 @@ pub fn best_overlaps(left: [Row], right: [Row], is_later: Bool = false) -> List<
   first = left.find_where(row => row.date() >= first_day) else left.size
   settled = settled_rows(left[..first])
   tail = left[settled..]
-  mismatches = Mismatches(tail, right)
+  mismatches = Mismatches(with_moves(tail), with_moves(right))
   var options = cuts(tail, right, first - settled, first_day).flat_map(cut => {
     plans =
       Set.of([align(tail, right, cut, mismatches), align_in_step(tail, right, cut, mismatches)])

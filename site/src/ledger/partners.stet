@@ -1,6 +1,6 @@
 // Pairs the rows that two statements have for one day, in whatever order each gives them.
 import ./align { are_worded_alike }
-import ./payees { Mismatches }
+import ./payees { Mismatches, are_worded_the_same }
 import ./row { Row }
 import ./stretch { stretches_of }
 
@@ -19,7 +19,7 @@ pub fn rows_of(listed: [Listed]) -> List<Row> { listed.map(it => it.row) }
 // good, the earliest go together.
 pub fn partners_in(whole: [Listed], part: [Listed]) -> List<Int>? {
   if whole.size < part.size { return none }
-  mismatches = Mismatches(rows_of(whole), rows_of(part))
+  mismatches = Mismatches(whole, part)
   var pairs = List<(Int, Int)>()
   for i, theirs in whole {
     for j, mine in part {
@@ -45,7 +45,7 @@ pub fn in_order_of(partners: [Int], part: [Listed]) -> List<Row> {
 }
 
 // The signs tell a purchase from its refund. A row whose sign isn't known can go with either, so it
-// takes what's left.
+// takes what's left. Unless they went opposite ways, those that are worded the same come first.
 fn likeness(a: Listed, b: Listed) -> Int {
   by_sign = match (a.move, b.move) {
     (some(theirs), some(mine)) => if theirs == mine { 6 } else { 0 }
@@ -53,5 +53,6 @@ fn likeness(a: Listed, b: Listed) -> Int {
     else => 4
   }
 
+  if by_sign > 0 and are_worded_the_same(a.row, b.row) { return by_sign + 8 }
   if are_worded_alike(a.row, b.row) { by_sign + 1 } else { by_sign }
 }

@@ -1,4 +1,5 @@
 // Tells apart the transactions that have the same day and amount, by their wording.
+import ./partners { Listed, rows_of }
 import ./row { Place, Row }
 
 // Pairs of a left row and a right one that are different payees'.
@@ -6,10 +7,10 @@ pub type Mismatches { pairs: Set<(Place, Place)> = Set() }
 
 // Two statements may word one transaction quite differently. So unlike wording only parts two rows
 // if one of them has a likelier partner.
-pub fn Mismatches.new(left: [Row], right: [Row]) -> Mismatches {
+pub fn Mismatches.new(left: [Listed], right: [Listed]) -> Mismatches {
   var found = Mismatches {}
-  lefts = left.group_by(row => row.day_and_amount())
-  for key, rights in right.group_by(row => row.day_and_amount()) {
+  lefts = left.group_by(it => it.row.day_and_amount())
+  for key, rights in right.group_by(it => it.row.day_and_amount()) {
     found.add_group(lefts.get(key) else continue, rights)
   }
 
@@ -20,11 +21,52 @@ pub fn Mismatches.allows(self, left: Row, right: Row) -> Bool {
   left.could_be(right) and not @pairs.has((left.place(), right.place()))
 }
 
-fn Mismatches.add_group(edit self, left: [Row], right: [Row]) {
+pub fn are_worded_the_same(a: Row, b: Row) -> Bool {
+  a.copies.any(one => b.copies.any(it => it.description.equals_no_case_ascii(one.description)))
+}
+
+// Rows that are worded the same go together first, however like them another is. Only those that
+// are left over may take a partner that's worded differently.
+fn Mismatches.add_group(edit self, left: [Listed], right: [Listed]) {
   if left.size == 1 and right.size == 1 { return }
+  (right_of, left_of) = pair_off(same_pairs(left, right), left.size, right.size)
+  (spare_lefts, spare_rights) = (spare(left, right_of), spare(right, left_of))
+  for a in left {
+    for b in right {
+      (mine, theirs) = (a.row.place(), b.row.place())
+      if spare_lefts.has(mine) and spare_rights.has(theirs) { continue }
+      if not are_worded_the_same(a.row, b.row) { @pairs.add((mine, theirs)) }
+    }
+  }
+
+  @add_unlike(
+    rows_of(left).filter(row => spare_lefts.has(row.place())),
+    rows_of(right).filter(row => spare_rights.has(row.place())),
+  )
+}
+
+// Leaves out those that went opposite ways. A row whose sign isn't known takes what's left.
+fn same_pairs(left: [Listed], right: [Listed]) -> List<(Int, Int)> {
+  all_pairs(left.size, right.size)
+    .filter(((i, j)) => {
+      (a, b) = (left[i], right[j])
+      are_worded_the_same(a.row, b.row) and (a.move is none or b.move is none or a.move == b.move)
+    })
+    .sorted_by(((i, j)) => [left[i].move, right[j].move].count(move => move is none))
+}
+
+// The rows that have no partner, and any on their side that could change places with one.
+fn spare(side: [Listed], partners: [Int?]) -> Set<Place> {
+  alone = List.filled_by(side.size, at => at).filter(at => partners[at] is none)
+  rows = rows_of(side).filter(row => alone.any(at => are_worded_the_same(row, side[at].row)))
+  Set.of(rows.map(row => row.place()))
+}
+
+fn Mismatches.add_unlike(edit self, left: [Row], right: [Row]) {
   (lefts, rights) = (left.map(words_of), right.map(words_of))
   scores = lefts.map(a => rights.map(b => words_in(a, b) + words_in(b, a)))
-  (right_of, left_of) = best_partners(scores, right.size)
+  best_first = all_pairs(left.size, right.size).sorted_by(((i, j)) => -scores[i][j])
+  (right_of, left_of) = pair_off(best_first, left.size, right.size)
   for i, a in lefts {
     for j, b in rights {
       // One statement may cut short what another prints in full.
@@ -39,11 +81,14 @@ fn Mismatches.add_group(edit self, left: [Row], right: [Row]) {
   }
 }
 
-// Pairs off the two sides, best score first. Returns each left's partner, and then each right's.
-fn best_partners(scores: [List<Int>], rights: Size) -> (List<Int?>, List<Int?>) {
-  var right_of = List<Int?>.filled(scores.size, none), left_of = List<Int?>.filled(rights, none)
-  pairs = List.filled_by(scores.size * rights, at => (at / rights, at % rights))
-  for (i, j) in pairs.sorted_by(((i, j)) => -scores[i][j]) {
+fn all_pairs(lefts: Size, rights: Size) -> List<(Int, Int)> {
+  List.filled_by(lefts * rights, at => (at / rights, at % rights))
+}
+
+// Takes each pair whose rows are both still free. Returns each left's partner, and then each right's.
+fn pair_off(pairs: [(Int, Int)], lefts: Size, rights: Size) -> (List<Int?>, List<Int?>) {
+  var right_of = List<Int?>.filled(lefts, none), left_of = List<Int?>.filled(rights, none)
+  for (i, j) in pairs {
     if right_of[i] is none and left_of[j] is none {
       right_of[i] = j
       left_of[j] = i

@@ -2,8 +2,9 @@
 import time { Date }
 
 import ./align { are_worded_alike }
-import ./partners { Listed, in_order_of, partners_in, with_moves }
-import ./payees { Mismatches }
+import ./overlap { settled_rows }
+import ./partners { Listed, in_order_of, partners_in, rows_of, with_moves }
+import ./payees { Mismatches, are_worded_the_same }
 import ./row { Balance, Row, Transaction, printings }
 import ./stretch { Stretch, closes_at, stretches_of }
 import ./weave { times }
@@ -15,19 +16,22 @@ pub fn match_day_order(left: [Row], edit right: List<Row>) {
     if printings(right, it) > 0 { printings(old right, it) > 0 }
   }
 
-  days = left.group_by(row => row.date().day_number())
+  first_day = right.map(row => row.date()).min() else return
+  first = left.find_where(row => row.date() >= first_day) else return
+  lefts = with_moves(left[settled_rows(left[..first])..])
+  mismatches = Mismatches(lefts, with_moves(right))
+  days = rows_of(lefts).group_by(row => row.date().day_number())
   var start: Size = 0
   while start < right.size {
     day = right[start].date()
     size = right[start..].find_where(row => row.date() != day) else right.size - start
     wanted = days.get(day.day_number()) else []
-    mismatches = Mismatches(wanted, right[start..start + size])
     if is_shuffled(right[start..start + size], wanted, mismatches)
         and share_an_end(left, right, day) {
       if order_by_signs(left, right, start, size) is some(own) {
         put_in_order(edit right, start, own)
       } else {
-        rearrange(edit right, start, wanted, (rest, next) => closest(rest, next, mismatches))
+        rearrange(edit right, start, wanted, (rest, _) => closest(rest, wanted.last_items(rest.size), mismatches))
       }
     }
 
@@ -129,12 +133,21 @@ fn rearrange(edit rows: List<Row>, start: Size, wanted: [Row], find: fn([Row], R
   }
 }
 
-fn closest(rows: [Row], wanted: Row, mismatches: Mismatches) -> Size {
-  rows.find_max_by(
-    row => (
-      row.amount() == wanted.amount(),
-      mismatches.allows(wanted, row),
-      are_worded_alike(row, wanted),
+// Returns which of the rows stands for the first that's wanted, leaving the others theirs.
+fn closest(rows: [Row], wanted: [Row], mismatches: Mismatches) -> Size {
+  next = wanted[0]
+  same = rows.find_where(row => mismatches.allows(next, row) and are_worded_the_same(next, row))
+  same else rows.find_max_by(row => {
+    is_allowed = mismatches.allows(next, row)
+    (
+      row.amount() == next.amount(),
+      is_allowed,
+      is_allowed and twins_of(row, rows) > twins_of(row, wanted),
+      are_worded_alike(row, next),
     )
-  ) else panic("there's a row left for each that's wanted")
+  }) else panic("there's a row left for each that's wanted")
+}
+
+fn twins_of(row: Row, rows: [Row]) -> Int {
+  rows.count(it => it.amount() == row.amount() and are_worded_the_same(it, row))
 }

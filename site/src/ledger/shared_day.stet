@@ -72,7 +72,7 @@ fn at_its_end(whole: Day, part: Day) -> List<Int> {
 fn in_place(whole: Day, part: Day) -> List<Int>? {
   if part.has_start == part.has_end and part.rows.size < whole.rows.size { return none }
   partners = at_its_end(whole, part)
-  mismatches = Mismatches(rows_of(whole.rows), rows_of(part.rows))
+  mismatches = Mismatches(whole.rows, part.rows)
   for at, mine in part.rows {
     theirs = whole.rows[partners[at]]
     if not mismatches.allows(theirs.row, mine.row) { return none }

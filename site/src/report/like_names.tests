@@ -112,3 +112,19 @@ test "two pastes that have all of a day give each payment once, with its own nam
     == day.map(it => (Text(it.payee.name), 100 * it.move())).sorted()
   expect report.findings == []
 }
+
+fn day_of(rows: Str) -> Text { "{march}\n1 Mar TEA 1.00 99.00\n2 Mar {rows}" }
+
+test "only the rows that are left over take a partner that's worded differently" {
+  expect verified(
+    day_of("Thomas 5.00 94.00\nSusan 5.00 89.00\nSUBS 5.00 84.00"),
+    day_of("SUBS 5.00 94.00\nSUBS 5.00 89.00\nFEE 5.00 84.00"),
+  ) == ["SUBS -500", "Susan -500", "TEA -100", "Thomas -500"]
+}
+
+test "two that are worded the same but went opposite ways aren't paired" {
+  expect verified(
+    day_of("TRANSFER 20.00 79.00\nTRANSFER FROM TOM 20.00 99.00"),
+    day_of("TRANSFER TO SAVINGS 20.00 79.00\nTRANSFER 20.00 99.00"),
+  ) == ["TEA -100", "TRANSFER FROM TOM 2000", "TRANSFER TO SAVINGS -2000"]
+}
