@@ -39,3 +39,86 @@ test "a total, and a line that continues a description, aren't" {
     """
   expect outline([text]) == [] and report_of(workbook_of([text])).totals().verified == 2
 }
+
+table Wording | text: Str {
+  bus         | "BUS"
+  money_in    | "MONEY IN"
+  money_out   | "MONEY OUT"
+  payments    | "Payments"
+  wordy       | "CARD PAYMENT TO THE OLD SHIP INN BY THE HARBOUR WALL AT WHITBY"
+}
+
+table Ending | text: Str {
+  clean      | ""
+  star       | " *"
+  close_star | "*"
+  pending    | " Pending"
+}
+
+data Purchase { wording: Wording, ending: Ending, has_date: Bool }
+
+// The amounts are such that no row's could be a total of those above it.
+test "however a row is worded or ends, it's in the table or pointed out" (
+  drawn: List<Purchase>,
+  has_signs: Bool,
+  has_balances: Bool,
+) {
+  var lines: List<Text> = ["2 Mar CAFE 1.00 99.00"], held = 99, amount = 1
+  purchases = drawn.first_items(4)
+  for at, it in purchases {
+    // With one figure, it may look just like a summary's line or small print, as README.md says.
+    is_like_total = it.wording is :money_in | :money_out | :payments
+    if not has_balances and is_like_total and at > 0 { break }
+    if not has_balances and not has_signs and it.wording != :bus { break }
+    amount *= 2
+    held -= amount
+    date = if it.has_date { "{3 + at} Mar" } else { "" }
+    figures =
+      "{if has_signs { "-" } else { "" }}{amount}.00{if has_balances { " {held}.00" } else { "" }}"
+    lines.push("{date} {it.wording.text} {figures}{it.ending.text}")
+  }
+
+  text = "{march}\n{lines.join("\n")}"
+  rows = report_of(workbook_of([text])).entries.map(it => it.sources[0].line)
+  expect (rows + warned(text)).sorted() == List.filled_by(lines.size, at => 3 + at)
+}
+
+test "however a top row's amount lacks its decimals, it's pointed out" {
+  amount = each("-500", "500", "+1,200", "-£500", "500-", "-500.5", "500 CR", "-500 Pending")
+  row = each("3 Mar 2026 RENT {amount}", "3 Mar 2026\nRENT {amount}", "3 Mar 2026\nRENT\n{amount}")
+  for top in ["", "Recent activity\nDate Description Amount Balance\n"] {
+    text = "{top}{row}\n2 Mar 2026 CAFE -3.40 96.60\nOpening balance 100.00"
+    expect warned(text) == ["{top}{row}".lines().size]
+  }
+}
+
+// Each of these may come under a row.
+const continuations: List<Text> = [
+  "Amount in EUR 23.20", "EUR 23.20 @ 1.1600", "23.20 EUR", "-23.20 EUR", "Amount 23.20 USD",
+  "Exchange rate 1.16 applied", "Includes a fee of 0.50 for cash", "Interest at 1.25 % AER",
+  "Fuel 23.45 litres", "Tip 2.00 added", "Card ending -1234", "Tel +447700900123", "Room 500",
+]
+
+// Each of these may come under the last.
+const totals: List<Text> = [
+  "Total money out 23.40", "Money out 23.40", "Money in 0.00\nMoney out 23.40", "Totals 0.00 23.40",
+  "Total money out 23.40 *", "Payments 23.40 76.60", "Overdraft limit 500.00",
+  "Available balance 576.60", "Money in 900.00\nMoney out 823.40",
+]
+
+// And these above the first.
+const headings: List<Text> = [
+  "31 March 2026 Page 1 of 2", "31 March 2026 Statement 12", "31 March 2026\nMr Smith\nPO Box 6597",
+  "31 March 2026 Tern Bank 0800 123 456", "Money in 0.00\nMoney out -23.40",
+  "Current balance 76.60 *", "1 March 2026 to 31 March 2026",
+]
+
+fn two_rows(heading: Str = "", continuation: Str = "", total: Str = "") -> Text {
+  "{heading}\n2 Mar 2026 HOTEL -20.00 80.00\n{continuation}\n3 Mar 2026 CAFE -3.40 76.60\n{total}"
+}
+
+test "no heading, total or line of a description is pointed out" {
+  for line in continuations { expect warned(two_rows(continuation: line)) == [] }
+  for line in totals { expect warned(two_rows(total: line)) == [] }
+  for line in headings { expect warned(two_rows(heading: line)) == [] }
+}
