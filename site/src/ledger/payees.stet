@@ -85,7 +85,8 @@ fn all_pairs(lefts: Size, rights: Size) -> List<(Int, Int)> {
   List.filled_by(lefts * rights, at => (at / rights, at % rights))
 }
 
-// Takes each pair whose rows are both still free. Returns each left's partner, and then each right's.
+// Takes each pair whose rows are both still free. Returns each left's partner, and then each
+// right's.
 fn pair_off(pairs: [(Int, Int)], lefts: Size, rights: Size) -> (List<Int?>, List<Int?>) {
   var right_of = List<Int?>.filled(lefts, none), left_of = List<Int?>.filled(rights, none)
   for (i, j) in pairs {

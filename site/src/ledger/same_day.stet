@@ -31,7 +31,12 @@ pub fn match_day_order(left: [Row], edit right: List<Row>) {
       if order_by_signs(left, right, start, size) is some(own) {
         put_in_order(edit right, start, own)
       } else {
-        rearrange(edit right, start, wanted, (rest, _) => closest(rest, wanted.last_items(rest.size), mismatches))
+        rearrange(
+          edit right,
+          start,
+          wanted,
+          (rest, _) => closest(rest, wanted.last_items(rest.size), mismatches),
+        )
       }
     }
 
@@ -137,15 +142,17 @@ fn rearrange(edit rows: List<Row>, start: Size, wanted: [Row], find: fn([Row], R
 fn closest(rows: [Row], wanted: [Row], mismatches: Mismatches) -> Size {
   next = wanted[0]
   same = rows.find_where(row => mismatches.allows(next, row) and are_worded_the_same(next, row))
-  same else rows.find_max_by(row => {
-    is_allowed = mismatches.allows(next, row)
-    (
-      row.amount() == next.amount(),
-      is_allowed,
-      is_allowed and twins_of(row, rows) > twins_of(row, wanted),
-      are_worded_alike(row, next),
-    )
-  }) else panic("there's a row left for each that's wanted")
+  same
+    else rows.find_max_by(row => {
+      is_allowed = mismatches.allows(next, row)
+      (
+        row.amount() == next.amount(),
+        is_allowed,
+        is_allowed and twins_of(row, rows) > twins_of(row, wanted),
+        are_worded_alike(row, next),
+      )
+    })
+    else panic("there's a row left for each that's wanted")
 }
 
 fn twins_of(row: Row, rows: [Row]) -> Int {

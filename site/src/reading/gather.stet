@@ -161,7 +161,7 @@ fn Gatherer.read(edit self, line: Line, kind: Kind, is_heading: Bool = false) {
 // A transaction that's left out still dates those under it, and takes its continuation with it.
 fn Gatherer.skip(edit self, line: Line) {
   @set_role(line, :skipped)
-  if line.figures.is_empty() { return }
+  if line.figures.is_empty() and not has_stranded_sum(line) { return }
   @note_date(line)
   if @layout.is_amount_first { @interrupt() }
 }

@@ -164,7 +164,8 @@ fn leading_date(words: [Text], style: Style) -> PrintedDate? {
   date
 }
 
-fn take_figures(edit words: List<Text>, style: Style) -> List<Figure> {
+// Removes an amount and then perhaps a balance from the end of `words`.
+pub fn take_figures(edit words: List<Text>, style: Style) -> List<Figure> {
   last = take_figure(edit words, style) else return []
   amount = take_figure(edit words, style) else return [last]
 

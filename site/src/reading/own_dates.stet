@@ -142,7 +142,8 @@ pub fn Run.own_bounds(self) -> Bounds? {
 
 // The bounds to go by before it's known which way the rows run.
 fn Run.likely_bounds(self) -> Bounds? {
-  @own_bounds() else @options.first_where(it => it.bounds.has_both_ends() or @options.size == 1)?.bounds
+  @own_bounds()
+    else @options.first_where(it => it.bounds.has_both_ends() or @options.size == 1)?.bounds
 }
 
 pub fn Run.has_one_end(self) -> Bool { @likely_bounds()?.has_both_ends() == false }
@@ -150,7 +151,8 @@ pub fn Run.has_one_end(self) -> Bool { @likely_bounds()?.has_both_ends() == fals
 // It's sure if the options that suit the days all give them the same years.
 pub fn Run.supply(self, days: [DayOfYear], is_unordered: Bool = false) -> Supplied {
   fits = @options.map(option => (option, option.bounds.fit(days, is_unordered: is_unordered)))
-  best = fits.filter(((option, _)) => option.is_own).map(((option, fit)) => merit(option, fit)).max()
+  best =
+    fits.filter(((option, _)) => option.is_own).map(((option, fit)) => merit(option, fit)).max()
 
   // It takes a row inside another's dates for those to count against the statement's own.
   limit = if best is none { days_near } else { 0 }

@@ -159,7 +159,7 @@ pub fn Reading.period(self) -> Period? {
   Period { from: try dates.min(), to: try dates.max() }
 }
 
-fn Reading.has_difference(self) -> Bool {
+pub fn Reading.has_difference(self) -> Bool {
   (stretches_of(@rows) + @aside).any(it => it.verdict == :differs)
     or @loose_balances.any(it => it.cents != @loose_balances[0].cents)
 }

@@ -44,6 +44,7 @@ table Wording | text: Str {
   bus         | "BUS"
   money_in    | "MONEY IN"
   money_out   | "MONEY OUT"
+  vat         | "VAT"
   payments    | "Payments"
   wordy       | "CARD PAYMENT TO THE OLD SHIP INN BY THE HARBOUR WALL AT WHITBY"
 }
@@ -84,7 +85,8 @@ test "however a row is worded or ends, it's in the table or pointed out" (
 }
 
 test "however a top row's amount lacks its decimals, it's pointed out" {
-  amount = each("-500", "500", "+1,200", "-£500", "500-", "-500.5", "500 CR", "-500 Pending")
+  amount =
+    each("-500", "500", "+1,200", "-£500", "500-", "(500)", "-500.5", "500 CR", "-500 Pending")
   row = each("3 Mar 2026 RENT {amount}", "3 Mar 2026\nRENT {amount}", "3 Mar 2026\nRENT\n{amount}")
   for top in ["", "Recent activity\nDate Description Amount Balance\n"] {
     text = "{top}{row}\n2 Mar 2026 CAFE -3.40 96.60\nOpening balance 100.00"
@@ -94,9 +96,20 @@ test "however a top row's amount lacks its decimals, it's pointed out" {
 
 // Each of these may come under a row.
 const continuations: List<Text> = [
-  "Amount in EUR 23.20", "EUR 23.20 @ 1.1600", "23.20 EUR", "-23.20 EUR", "Amount 23.20 USD",
-  "Exchange rate 1.16 applied", "Includes a fee of 0.50 for cash", "Interest at 1.25 % AER",
-  "Fuel 23.45 litres", "Tip 2.00 added", "Card ending -1234", "Tel +447700900123", "Room 500",
+  "Amount in EUR 23.20",
+  "EUR 23.20 @ 1.1600",
+  "23.20 EUR",
+  "-23.20 EUR",
+  "Amount 23.20 USD",
+  "Exchange rate 1.16 applied",
+  "Includes a fee of 0.50 for cash",
+  "Interest at 1.25 % AER",
+  "Fuel 23.45 litres",
+  "Tip 2.00 added",
+  "Card ending -1234",
+  "Tel +447700900123",
+  "Room 500",
+  "Card (4412)",
 ]
 
 // Each of these may come under the last.
@@ -108,9 +121,14 @@ const totals: List<Text> = [
 
 // And these above the first.
 const headings: List<Text> = [
-  "31 March 2026 Page 1 of 2", "31 March 2026 Statement 12", "31 March 2026\nMr Smith\nPO Box 6597",
-  "31 March 2026 Tern Bank 0800 123 456", "Money in 0.00\nMoney out -23.40",
-  "Current balance 76.60 *", "1 March 2026 to 31 March 2026",
+  "31 March 2026 Page 1 of 2",
+  "31 March 2026 Statement 12",
+  "31 March 2026\nMr Smith\nPO Box 6597",
+  "31 March 2026 Tern Bank 0800 123 456",
+  "Money in 0.00\nMoney out -23.40",
+  "Current balance 76.60 *",
+  "31 March 2026\nFlat 4\nDate Description Amount",
+  "1 March 2026 to 31 March 2026",
 ]
 
 fn two_rows(heading: Str = "", continuation: Str = "", total: Str = "") -> Text {
@@ -121,4 +139,12 @@ test "no heading, total or line of a description is pointed out" {
   for line in continuations { expect warned(two_rows(continuation: line)) == [] }
   for line in totals { expect warned(two_rows(total: line)) == [] }
   for line in headings { expect warned(two_rows(heading: line)) == [] }
+}
+
+test "leaving such a line out ends its warning, and it still dates the row under it" {
+  text = "{march}\n2 Mar CAFE -3.40\n3 Mar BUS -2.00 Pending\nTEA -1.00"
+  expect warned(text) == [4] and warned(text.replace("Pending", "Pending [skip]")) == []
+  expect report_of(workbook_of([text.replace("Pending", "Pending [skip]")])).entries
+      .map(it => (it.date.day, it.description))
+    == [(2, "CAFE"), (3, "TEA")]
 }

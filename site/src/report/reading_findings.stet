@@ -5,6 +5,7 @@ import ../ledger/row { Place }
 import ../reading/bounds { days_out_of_order }
 import ../reading/gather { Role }
 import ../reading/reading { Reading, Readings, is_undirected }
+import ../reading/unread { unread_lines }
 import ../workbook { name_of }
 import ./entry { Entry }
 import ./finding { Finding }
@@ -48,6 +49,7 @@ pub fn reading_findings(readings: Readings) -> List<Finding> {
       emptiness(reading),
       no_amounts(reading),
       no_dates(reading),
+      lost_rows(reading),
       odd_dates(reading),
     ]
     findings += found.filter_map(it => it)
@@ -172,6 +174,18 @@ fn unread(reading: Reading, role: Role, fault: Str) -> Finding? {
     kind: :warning,
     title: "{places.size.with_noun("line has", "lines have")} {fault}",
     detail: "Such a line isn’t in the table. A transaction starts with its date, and ends with its figures. Mend it if it’s one, or else leave it out.",
+    remedies: [:leave_out(places)],
+    places,
+  }
+}
+
+fn lost_rows(reading: Reading) -> Finding? {
+  places = unread_lines(reading).map(line => Place { statement: reading.id, line })
+  if places.is_empty() { return none }
+  Finding {
+    kind: :warning,
+    title: "{places.size.with_noun("line may be a transaction", "lines may be transactions")}",
+    detail: "Such a line has a sum, but isn’t a row of the table. If it’s a transaction, make it end with its figures and their cents, or open it and say which way it went. If not, leave it out.",
     remedies: [:leave_out(places)],
     places,
   }
