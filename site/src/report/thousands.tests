@@ -35,3 +35,56 @@ test "a decimal point is left alone" {
   expect table_of([text]) == ["2026-03-15 CHECK 101 −200.00 _ unchecked A1"]
   expect report_of(workbook_of([text])).findings.all(it => it.kind != :question)
 }
+
+type Thousands = Int where 0 <= it <= 2
+type Hundreds = Int where 1 <= it <= 3
+
+// The number is its thousands, or else it ends the payee's name.
+data Payment { number: Thousands, hundreds: Hundreds, is_in: Bool, has_balance: Bool }
+
+table Signs | into: Str | out: Str {
+  lost      | "n"       | "n"
+  leading   | "+n"      | "-n"
+  trailing  | "n+"      | "n-"
+}
+
+data Printing { payments: List<Payment>, are_thousands: Bool, signs: Signs, has_closing: Bool }
+
+// Returns each payment's description and move.
+fn Printing.truth(self) -> List<(Text, Int)> {
+  @payments.first_items(4).map(it => {
+    euros = 100 * it.hundreds + if @are_thousands { 1000 * it.number } else { 0 }
+    name: Text = if @are_thousands or it.number == 0 { "SHOP" } else { "SHOP {it.number}" }
+    (name, if it.is_in { euros } else { -euros })
+  })
+}
+
+fn Printing.figure(self, euros: Int) -> Text {
+  "{euros.abs().with_commas().replace(",", if @are_thousands { " " } else { "." })},00"
+}
+
+fn Printing.text(self) -> Text {
+  var lines: List<Text> = ["Opening balance 0,00"], held = 0
+  for at, (name, move) in @truth() {
+    held += move
+    amount = (if move < 0 { @signs.out } else { @signs.into }).replace("n", @figure(move))
+    balance = if @payments[at].has_balance { @balance(held) } else { "" }
+    lines.push("{13 + at}.03.2026 {name} {amount} {balance}")
+  }
+
+  if @has_closing { lines.push("Closing balance {@balance(held)}") }
+  lines.join("\n")
+}
+
+fn Printing.balance(self, euros: Int) -> Text {
+  @figure(euros) + if euros < 0 { "-" } else { "" }
+}
+
+test "whatever a bank means by such a space, each amount is the true one, or the page asks" (
+  printing: Printing,
+) {
+  report = report_of(workbook_of([printing.text()], account: :bank))
+  if report.findings.any(it => it.asks_meaning()) { return }
+  expect report.entries.map(it => (it.description, it.amount()))
+    == printing.truth().map(((name, move)) => (name, 100 * move.abs()))
+}
