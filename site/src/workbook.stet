@@ -8,6 +8,7 @@ import ./reading/account { Account, MinusMeaning }
 import ./reading/dashes { DashMeaning }
 import ./reading/pencil { Pencil, with_marks }
 import ./reading/printed_date { DateOrder }
+import ./reading/spaces { SpaceMeaning }
 
 // A setting that's none is left for the page to work out.
 pub data Statement {
@@ -20,6 +21,7 @@ pub data Statement {
   minus: MinusMeaning? = none,
   dash: DashMeaning? = none,
   is_grouping_off: Bool = false,
+  space: SpaceMeaning? = none,
 }
 
 pub data Workbook {
@@ -79,6 +81,7 @@ pub fn Workbook.split_at(edit self, place: Place) {
     pasted_on: whole.pasted_on,
     minus: whole.minus,
     dash: whole.dash,
+    space: whole.space,
     is_grouping_off: whole.is_grouping_off,
   })
 }

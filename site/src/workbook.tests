@@ -28,3 +28,23 @@ test "both halves of a split statement keep grouping turned off" {
   workbook.split_at(Place { statement: 1, line: 2 })
   expect workbook.statements.map(it => it.is_grouping_off) == [true, true]
 }
+
+test "a workbook that was saved before spaces were asked about opens with its answers" {
+  statement = `"id":1,"text":"2 Mar CAFE 3,40 [out]","pasted_on":"2027-01-09","first_year":2025`
+  answers = `"is_newest_first":true,"minus":"spending","dash":"minus","is_grouping_off":false`
+  saved = `{"statements":[{` + "{statement},{answers}" + `}],"account":"card"}`
+  expect json.decode<Workbook>(saved) == Workbook {
+    statements: [
+      Statement {
+        id: 1,
+        text: "2 Mar CAFE 3,40 [out]",
+        pasted_on: today,
+        first_year: 2025,
+        is_newest_first: true,
+        minus: :spending,
+        dash: :minus,
+      },
+    ],
+    account: :card,
+  }
+}

@@ -77,20 +77,25 @@ fn by_itself(statement: Undated) -> Dated? {
     line = statement.line_against(dates) else return Dated { dates, source: :transactions }
     if statement.first_year is none { return Dated { dates, source: :unsettled(line) } }
     days = statement.days.map(day => DayOfYear { ..day, year: none })
-    return by_itself(Undated { ..statement, days })
+    return Undated { ..statement, days }.by_choice()
   }
 
-  headed = statement.by_headings()
-  year = statement.first_year else return headed
+  statement.by_choice()
+}
+
+// Goes by the year that the customer chose, or else by the headings.
+fn Undated.by_choice(self) -> Dated? {
+  headed = @by_headings()
+  year = @first_year else return headed
 
   // If its headings begin it in that year too, they say where the other rows go.
   if headed is some(it)
-      and statement.start_of(it.dates).year == year
-      and (it.source is :heading(_) or statement.runs.size == 1) {
+      and @start_of(it.dates).year == year
+      and (it.source is :heading(_) or @runs.size == 1) {
     return Dated { dates: it.dates, source: :chosen }
   }
 
-  statement.dated(:first_in(Period.of_year(year)), :chosen)
+  @dated(:first_in(Period.of_year(year)), :chosen)
 }
 
 fn Undated.by_headings(self) -> Dated? {

@@ -44,6 +44,17 @@ pub fn is_leading_minus(word: Str) -> Bool {
   not is_filler(word) and is_dash(without_symbols(word).trim_prefix(code).trim_suffix(code))
 }
 
+pub fn has_decimal_comma(figure: Figure) -> Bool {
+  figure.text.bytes.last_where(byte => byte is '.' | ',') == ','
+}
+
+// Whether it has a space between two of its digits.
+pub fn is_spaced(figure: Figure) -> Bool {
+  figure.text.bytes.find(' ') is some(at)
+    and figure.text[at - 1].is_digit()
+    and figure.text[at + 1].is_digit()
+}
+
 pub fn as_negative(figure: Figure, text: Text) -> Figure {
   if figure.marker == :plain { Figure { ..figure, text, marker: :minus } } else { figure }
 }

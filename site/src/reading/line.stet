@@ -1,7 +1,7 @@
 // Takes one line apart into a date, some words, and the figures at its end.
 import ./figure {
-  Figure, as_negative, could_be_empty_column, is_dash, is_filler, is_leading_minus, is_symbol,
-  read_figure, read_marker,
+  Figure, as_negative, could_be_empty_column, has_decimal_comma, is_dash, is_filler,
+  is_leading_minus, is_spaced, is_symbol, read_figure, read_marker,
 }
 import ./pencil { Pencil, split_mark }
 import ./phrases { Label, currency_codes }
@@ -18,6 +18,8 @@ pub data Style {
   has_second_dates: Bool = false,
   // 1 234,56 is one figure.
   has_spaced_thousands: Bool = false,
+  // No balance shows that, so it only goes for what could be an amount with a decimal comma.
+  has_only_spaced_amounts: Bool = false,
   // It has been through a spreadsheet, which made 3.50 into 3.5.
   has_short_cells: Bool = false,
   // A code such as EUR that's printed beside the figures.
@@ -87,6 +89,10 @@ pub fn read_line(number: Int, text: Str, style: Style) -> Line {
     pencil,
   }
 
+  if style.has_only_spaced_amounts and line.figures.any(it => is_misjoined(it, line, bare)) {
+    return read_line(number, text, Style { ..style, has_spaced_thousands: false })
+  }
+
   // No column comes after the balance, so a dash there is its minus.
   is_balance = line.figures.size == 2 or line.label() is not none
   if is_balance and words is [.., before, last] and is_dash(last) and not is_dash(before) {
@@ -96,6 +102,17 @@ pub fn read_line(number: Int, text: Str, style: Style) -> Line {
   }
 
   line
+}
+
+// Thousands never begin with a zero, or in another cell. In a balance's line, they may be a day.
+fn is_misjoined(figure: Figure, line: Line, text: Str) -> Bool {
+  if not is_spaced(figure) { return false }
+  start = figure.text.bytes.find_where(byte => byte.is_digit()) else panic("it's a number")
+  (whole, _) = figure.text[start..].cut(',')
+  not has_decimal_comma(figure)
+    or line.label() is not none
+    or whole.starts_with("0")
+    or not text.split_text("\t").any(cell => words_of(cell).join(" ").contains("{whole},"))
 }
 
 pub fn words_of(text: Str) -> List<Text> {

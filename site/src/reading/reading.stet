@@ -14,11 +14,15 @@ import ./dating { Dated, Undated, YearSource, date_all }
 import ./gather { Item, PrintedBalance, Role, balances_of, drafts_of, gather }
 import ./grouping { gather_grouped }
 import ./heading { clues_in, dates_in, heading_of, printed_period }
-import ./line { Line }
+import ./line { Line, Style }
 import ./order { is_newest_first, likelier_order, runs_backward, shown_order, with_summary_placed }
 import ./own_dates { Run, run_of_daily, runs_of, years_in_order }
 import ./printed_date { DateOrder, PrintedDate }
 import ./section { Section, Sum, section_at, sums_of }
+import ./spaces {
+  SpaceMeaning, could_have_spaces, first_space, has_other_thousands, has_signed_thousands,
+  has_spaced_balance,
+}
 import ./style { lines_in, style_of }
 import ./years { Period }
 
@@ -52,6 +56,9 @@ pub data Reading {
   dash: DashMeaning?,
   // Its first such dash, if neither the customer nor the balances have said what that means.
   open_dash: Place?,
+  // The same, for a space that may part an amount's thousands.
+  space: SpaceMeaning?,
+  open_space: Place?,
 }
 
 // `swappable` is a line whose date could be read either way, if nothing settles which.
@@ -78,6 +85,10 @@ data Sheet {
   heading: List<Line>,
   dash: DashMeaning? = none,
   open_dash: Place? = none,
+  // No balance beside an amount shows what a space in one means, and some line may have one.
+  could_have_spaces: Bool,
+  space: SpaceMeaning? = none,
+  open_space: Place? = none,
 }
 
 // Whether it can't be told which way the statement with that id runs.
@@ -85,11 +96,14 @@ pub spec fn is_undirected(readings: [Reading], id: Int) -> Bool {
   readings.any(it => it.id == id and it.is_newest_first is none)
 }
 
-// Whether it goes by what the customer said that the statement's minus and dash mean.
+// Whether it goes by what the customer said that the statement's minus, dash and spaces mean.
 pub spec fn Reading.heeds(self, statement: Statement, account: Account) -> Bool {
   (if statement.dash is some(said) {
     @open_dash is none and (@dash is none or @dash == some(said))
   })
+    and (if statement.space is some(said) {
+      @open_space is none and (@space is none or @space == some(said))
+    })
     and if statement.minus is some(said) {
       @open_minus is none and match @notation {
         :bank => account == :bank
@@ -113,7 +127,7 @@ pub fn read_all(workbook: Workbook) -> Readings {
     result.list[i].heeds(statement, result.account)
   }
 
-  printed = workbook.statements.map(sheet_of)
+  printed = workbook.statements.map(statement => sheet_of(statement))
   card_wording = if workbook.account is none {
     printed.filter_map(it => it.card_wording()).first()
   } else {
@@ -124,7 +138,7 @@ pub fn read_all(workbook: Workbook) -> Readings {
   known_order = workbook.date_order else shown_order(printed.flat_map(sheet => sheet.dates()))
   date_order = known_order else likelier_order(printed.flat_map(sheet => sheet.row_dates()))
 
-  sheets = printed.map(sheet => sheet.with_dashes_read(date_order, account))
+  sheets = printed.map(sheet => sheet.with_marks_read(date_order, account))
   undated = sheets.map(sheet => sheet.undated(sheet.order(date_order)))
   dated = date_all(undated)
   apart = List.filled_by(sheets.size, at => Reading {
@@ -171,7 +185,9 @@ fn Reading.adds_up(self) -> Bool {
     and @sums.all(sum => sum.rows.sum(place => moves[place]).abs() == sum.cents)
 }
 
-fn sheet_of(statement: Statement) -> Sheet {
+fn sheet_of(statement: Statement, space: SpaceMeaning = :description) -> Sheet {
+  claim result.statement == statement and result.is_as_printed()
+
   texts = statement.text.split_text("\n")
   var style = style_of(texts), lines = lines_in(texts, style)
   tables = daily_tables(lines, texts, style)
@@ -179,6 +195,12 @@ fn sheet_of(statement: Statement) -> Sheet {
   // The transactions' habits are the same with a table as without.
   if not tables.is_empty() {
     style = style_of(lines.filter(it => not tables.has(it.number)).map(it => texts[it.number - 1]))
+    lines = lines_in(texts, style)
+  }
+
+  is_open = not style.has_spaced_thousands and could_have_spaces(lines)
+  if is_open and space == :thousands {
+    style = Style { ..style, has_spaced_thousands: true, has_only_spaced_amounts: true }
     lines = lines_in(texts, style)
   }
 
@@ -197,6 +219,7 @@ fn sheet_of(statement: Statement) -> Sheet {
     sections: grouped?.sections else [],
     is_by_date: grouped is not none or gathered.items.any(it => it.is_daily()),
     heading: heading_of(lines, gathered.roles, drafts_of(gathered.items)),
+    could_have_spaces: is_open,
   }
 }
 
@@ -216,14 +239,64 @@ fn Sheet.card_heading(self, as_bank: Reading, usual: DateOrder) -> Place? {
 
 fn Sheet.adds_up_as_card(self, minus: MinusMeaning, usual: DateOrder) -> Bool {
   sheet =
-    Sheet { ..self, statement: Statement { ..@statement, minus } }.with_dashes_read(usual, :card)
+    Sheet { ..self, statement: Statement { ..@statement, minus } }.with_marks_read(usual, :card)
   undated = sheet.undated(sheet.order(usual))
   sheet.reading(undated, date_all([undated])[0], :card).adds_up()
+}
+
+// Whether nothing has been made of its dashes or its spaces yet.
+spec fn Sheet.is_as_printed(self) -> Bool {
+  @dash is none and @open_dash is none and @space is none and @open_space is none
+}
+
+fn Sheet.with_marks_read(self, usual: DateOrder, account: Account) -> Sheet {
+  @with_spaces_read(usual, account).with_dashes_read(usual, account)
+}
+
+// Goes by the customer's answer, or else by the first of the statement's habits that tells.
+fn Sheet.with_spaces_read(self, usual: DateOrder, account: Account) -> Sheet {
+  claim result.statement == @statement
+  claim if @is_as_printed() {
+    result.dash is none
+      and result.open_dash is none
+      and if @statement.space is some(said) {
+        result.open_space is none and (result.space is none or result.space == some(said))
+      }
+  }
+
+  if not @could_have_spaces { return self }
+  joined = Sheet { ..sheet_of(@statement, :thousands), space: :thousands }
+  line = first_space(joined.items) else return self
+  apart = Sheet { ..self, space: :description }
+  if @statement.space is some(said) {
+    return if said == :thousands { joined } else { apart }
+  }
+
+  if has_spaced_balance(joined.items) { return joined }
+  if has_other_thousands(@lines) { return apart }
+  fits = joined.could_add_up_somehow(usual, account)
+  if fits != apart.could_add_up_somehow(usual, account) {
+    return if fits { joined } else { apart }
+  }
+
+  if has_signed_thousands(joined.items) {
+    joined
+  } else {
+    Sheet { ..apart, open_space: @place(line) }
+  }
+}
+
+// Whether it could with some meaning that its dashes may have.
+fn Sheet.could_add_up_somehow(self, usual: DateOrder, account: Account) -> Bool {
+  meanings = DashMeaning.all.filter(it => it == (@statement.dash else it))
+  meanings.any(it => @with_dashes(it).could_add_up(@order(usual), account))
 }
 
 // Goes by the customer's answer, or else by the only meaning that the sheet's balances allow.
 fn Sheet.with_dashes_read(self, usual: DateOrder, account: Account) -> Sheet {
   claim result.statement == @statement
+    and result.space == @space
+    and result.open_space == @open_space
   claim if @statement.dash is some(said) {
     result.open_dash == @open_dash and (result.dash == @dash or result.dash == some(said))
   }
@@ -348,6 +421,7 @@ fn with_years(take items: List<Item>, dates: [Date]) -> List<Item> {
 fn Sheet.reading(self, undated: Undated, dated: Dated, account: Account) -> Reading {
   claim result.id == @statement.id and result.is_newest_first == undated.is_reversed
   claim result.dash == @dash and result.open_dash == @open_dash
+  claim result.space == @space and result.open_space == @open_space
   claim match result.notation {
     :bank => account == :bank
     :card => @statement.minus != :spending
@@ -389,6 +463,8 @@ fn Sheet.reading(self, undated: Undated, dated: Dated, account: Account) -> Read
     notation,
     dash: @dash,
     open_dash: @open_dash,
+    space: @space,
+    open_space: @open_space,
   }
 
   if @is_by_date {

@@ -1,6 +1,6 @@
 // Learns a statement's habits from a first reading, and then reads its lines with them.
 import ./bounds { days_near }
-import ./figure { read_figure }
+import ./figure { is_spaced, read_figure }
 import ./heading { clues_in }
 import ./line { Line, Style, could_be_sort_code, read_line, with_cents, words_of }
 import ./phrases { currency_codes }
@@ -76,10 +76,7 @@ fn could_start_transaction(line: Line) -> Bool {
 fn has_spaced_balance(line: Line) -> Bool {
   last = line.figures.last() else return false
   is_balance = line.figures.size == 2 or line.label() is not none
-  is_balance
-    and last.text.bytes.find(' ') is some(at)
-    and last.text[at + 1].is_digit()
-    and not is_after_month(line)
+  is_balance and is_spaced(last) and not is_after_month(line)
 }
 
 // In "Balance on March 31 250.00", the 31 is a day.

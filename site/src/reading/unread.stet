@@ -129,7 +129,13 @@ fn as_stranded(sums: Sums, above: Above) -> Likeness? {
 fn is_currency(word: Text) -> Bool { currency_codes.has(word.upper_ascii()) }
 
 // As in "MONEY IN 20.00 116.60". A real total says so, or the rows above it could come to it.
-fn as_total(sums: Sums, above: Above, previous: Line?, next: Line?, reading: Reading) -> Likeness? {
+fn as_total(
+  sums: Sums,
+  above: Above,
+  previous: read Line?,
+  next: read Line?,
+  reading: Reading,
+) -> Likeness? {
   if not above.is_among_rows { return none }
   says_so = plain(sums.before).any(word => summing_words.has(word))
   if sums.figures is [amount, balance] {

@@ -21,6 +21,7 @@ pub type Remedy =
   | choose_account
   | choose_minus(statement: Int)
   | choose_dash(statement: Int)
+  | choose_space(statement: Int)
   | choose_date_order
   | choose_direction(statement: Int)
   | choose_year(statement: Int, year: Int)
@@ -47,9 +48,9 @@ pub fn Finding.pinned(self) -> List<Place> {
 
 pub fn Finding.asks_account(self) -> Bool { @remedies.any(remedy => remedy is :choose_account) }
 
-// Whether it asks what a statement's minus or dash means.
+// Whether it asks what a statement's minus, dash or space means.
 pub fn Finding.asks_meaning(self) -> Bool {
-  @remedies.any(remedy => remedy is :choose_minus(_) | :choose_dash(_))
+  @remedies.any(remedy => remedy is :choose_minus(_) | :choose_dash(_) | :choose_space(_))
 }
 
 // Whether it's a question, with buttons for which way the amount on that line went.

@@ -42,6 +42,7 @@ pub fn reading_findings(readings: Readings) -> List<Finding> {
     }
 
     found = [
+      space_question(reading),
       dash_question(reading),
       minus_question(reading),
       year_question(reading),
@@ -100,6 +101,16 @@ fn date_order_question(place: Place) -> Finding {
     detail: "Every date here could be read either way round.",
     places: [place],
     remedies: [:choose_date_order],
+  }
+}
+
+fn space_question(reading: Reading) -> Finding? {
+  Finding {
+    kind: :question,
+    title: "Is a space in an amount between its thousands on statement {name_of(reading.id)}?",
+    detail: "In “RENT 1 200,00”, the 1 may be a thousand or end the description, and the balances don’t settle which. Such numbers are read as description for now, and your answer may change the amounts.",
+    places: [try reading.open_space],
+    remedies: [:choose_space(reading.id)],
   }
 }
 

@@ -73,9 +73,9 @@ pub type Report {
   }
   // No row is called verified while the page is asking what kind of account it is.
   claim if @findings.any(it => it.asks_account()) { @entries.all(it => it.status is not :verified) }
-  // Nor while it's asking what a minus or a dash means, on any statement.
+  // Nor while it's asking what a minus, a dash or a space means, on any statement.
   claim if @findings.any(
-    it => it.remedies.any(remedy => remedy is :choose_minus(_) | :choose_dash(_))
+    it => it.remedies.any(remedy => remedy is :choose_minus(_) | :choose_dash(_) | :choose_space(_))
   ) {
     @entries.all(it => it.status is not :verified)
   }
@@ -143,7 +143,8 @@ pub fn report_of(workbook: Workbook) -> Report {
     }
   }
 
-  // Once she has said what a statement's minus or dash means, no other statement changes that.
+  // Once she has said what a statement's minus, dash or space means, no other statement changes
+  // that.
   claim result.readings.list.size == workbook.statements.size
     and every i, statement in workbook.statements {
       result.readings.list[i].heeds(statement, result.readings.account)

@@ -1,6 +1,7 @@
 // The questions about what a statement's marks mean, as the page asks and keeps them.
 import test_tabs { BrowserTab, css }
 
+import ../report/thousands { rent }
 import ./helpers { findings, headline, last_balance, page_with, pins, totals }
 
 with test_tabs
@@ -91,4 +92,28 @@ test "what a dash means is asked, kept, and can be undone or changed" {
 test "a balance's dash is shown once, where it's printed" {
   text = "Opening balance – GBP 1.00\n13 Mar 2026 TEA - GREEN 3.00 – 4.00"
   expect page_with([text]).texts(css(".line .words")) == text.lines().map(it => Text(it))
+}
+
+test "what a space in an amount means is asked, kept, and can be undone or changed" {
+  question = "Is a space in an amount between its thousands on statement A?"
+  tab = page_with([rent])
+  expect findings(tab)[0] == question and pins(tab)[0] == "A1"
+  tab.click("Download for bookkeeping")
+  expect tab.downloads().is_empty()
+
+  tab.click("They’re part of the description")
+  expect not findings(tab).has(question) and totals(tab) == ["0.00", "203.40"]
+  tab.click("Undo")
+
+  tab.click("They’re thousands")
+  tab.reload()
+  expect not findings(tab).has(question) and totals(tab) == ["0.00", "1,203.40"]
+  expect tab.texts(css(".line .words")) == rent.lines().map(it => Text(it))
+  tab.click("Download for bookkeeping")
+  expect tab.downloads()[0].body.utf8_lossy().contains("2026-03-15,-1200.00,RENT,")
+
+  tab.click("How it’s read")
+  expect tab.is_visible("It’s read as a thousand.")
+  tab.type("The 1 in 1 200,00 is", "Part of the description")
+  expect totals(tab) == ["0.00", "203.40"]
 }

@@ -43,6 +43,14 @@ pub view RemedyButtons(remedy: Remedy) {
           "They’re empty columns"
         </button>
       }
+      :choose_space(id) => {
+        <button class="small" on.click={state.change_statement(id, it => it.space = :thousands)}>
+          "They’re thousands"
+        </button>
+        <button class="small" on.click={state.change_statement(id, it => it.space = :description)}>
+          "They’re part of the description"
+        </button>
+      }
       :choose_date_order => {
         <button class="small" on.click={state.change(it => it.date_order = :day_first)}>
           "3 April"

@@ -6,6 +6,7 @@ import ../reading/account { Notation }
 import ../reading/dashes { DashMeaning }
 import ../reading/dating { YearSource }
 import ../reading/reading { Reading }
+import ../reading/spaces { SpaceMeaning }
 import ../state
 import ../workbook { Statement }
 
@@ -27,6 +28,7 @@ pub view Settings(reading: Reading) {
         }
         <YearField reading={reading} statement={statement}/>
         <OrderField reading={reading} statement={statement}/>
+        if reading.space is some(space) { <SpaceField statement={statement} meaning={space}/> }
         if reading.dash is some(dash) { <DashField statement={statement} meaning={dash}/> }
         if reading.notation != :bank { <MinusField statement={statement}/> }
       }
@@ -101,6 +103,28 @@ view OrderField(reading: Reading, statement: Statement) {
       "Ask about its overlap again"
     </button>
   }
+}
+
+view SpaceField(statement: Statement, meaning: SpaceMeaning) {
+  <label>
+    "The 1 in 1 200,00 is"
+    <select
+      aria-label="The 1 in 1 200,00 is"
+      value={statement.space}
+      on.change={state.change_statement(statement.id, it => it.space = value)}
+    >
+      <option value="">"Work it out"</option>
+      <option value="thousands">"A thousand"</option>
+      <option value="description">"Part of the description"</option>
+    </select>
+    <small>
+      if meaning == :thousands {
+        "It’s read as a thousand."
+      } else {
+        "It’s read as part of the description."
+      }
+    </small>
+  </label>
 }
 
 view DashField(statement: Statement, meaning: DashMeaning) {
