@@ -33,11 +33,16 @@ pub data PrintedBalance {
   date: PrintedDate? = none,
 }
 
+// A date that's alone on its line. `above` is one before it, with more on its line, that no row has
+// taken.
+pub data LoneDate { line: Int, above: PrintedDate? }
+
 // `line` is the one that has the amount, and `nth` is as in a Place.
 pub data Draft {
   line: Int,
   nth: Int = 0,
   date: PrintedDate,
+  lone: LoneDate? = none,
   description: Text,
   amount: Figure,
   balance: PrintedBalance?,
@@ -55,6 +60,9 @@ type Gatherer {
   roles: List<Role>,
   // Banks often print the date only on a day's first transaction.
   date: PrintedDate? = none,
+  // The line of that date if it's alone there, and the last other date if no row has taken it.
+  lone_line: Int? = none,
+  untaken: PrintedDate? = none,
   // Lines of text that may belong to the last amount, or to the next.
   waiting: List<Line> = [],
   // Nothing has come between the last transaction and the waiting lines.
@@ -104,6 +112,18 @@ fn free_last_balance(edit items: List<Item>, lines: [Line]) {
   }
 }
 
+// Its date if that has more on its line, or else any such date above it that no row has taken.
+pub fn Draft.date_in_line(self) -> PrintedDate? {
+  if @lone is some(it) { it.above } else { @date }
+}
+
+pub fn Item.line(self) -> Int {
+  match self {
+    :transaction(draft) => draft.line
+    :balance(balance) => balance.line
+  }
+}
+
 pub fn Item.is_daily(self) -> Bool { self is :balance(balance) and balance.label == :daily }
 
 // Whether a transaction has a balance beside it.
@@ -139,6 +159,7 @@ fn Gatherer.read(edit self, line: Line, kind: Kind, is_heading: Bool = false) {
     :divider(role) => {
       @flush()
       @date = none
+      @untaken = none
       @can_continue = false
       @set_role(line, role)
     }
@@ -193,6 +214,8 @@ fn Gatherer.read_checks(edit self, line: Line, drafts: [Draft]) {
   @flush()
   for draft in drafts { @items.push(:transaction(draft)) }
   @date = drafts.last()?.date
+  @lone_line = none
+  @untaken = none
   @can_continue = false
   @is_past_closing = false
   @set_role(line, :transaction)
@@ -212,9 +235,11 @@ fn Gatherer.read_amount(edit self, line: Line) {
   for each in above { @set_role(each, :description) }
   @set_role(line, :transaction)
   @can_continue = true
+  untaken = @untaken.take()
   @items.push(:transaction(Draft {
     line: line.number,
     date,
+    lone: @lone_line.map(number => LoneDate { line: number, above: untaken }),
     description: (above.flat_map(all_words) + line.words).join(" "),
     amount: line.figures[0],
     balance: line.figures.get(1).map(figure => PrintedBalance { line: line.number, figure }),
@@ -240,6 +265,8 @@ fn Gatherer.note_date(edit self, line: Line) {
   date = line.date else return
   @flush()
   @date = date
+  @lone_line = if line.is_lone_date() { line.number } else { none }
+  if @lone_line is none { @untaken = date }
   @can_continue = false
   @is_past_closing = false
 }

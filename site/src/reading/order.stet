@@ -162,6 +162,10 @@ fn labeled(items: [Item], label: Label) -> Int? {
   none
 }
 
+pub fn days_from(one: PrintedDate, other: PrintedDate, order: DateOrder, period: Period?) -> Int {
+  steps([one, other], order, period)[0]
+}
+
 // Returns roughly how many days each date is after the one before it.
 fn steps(dates: [PrintedDate], order: DateOrder, period: Period? = none) -> List<Int> {
   var days = dates.map(date => date.in_order(order))

@@ -23,6 +23,7 @@ import ./spaces {
   SpaceMeaning, could_have_spaces, first_space, has_other_thousands, has_signed_thousands,
   has_spaced_balance,
 }
+import ./strays { Calendar, stray_dates, with_dates }
 import ./style { lines_in, style_of }
 import ./years { Period }
 
@@ -250,7 +251,43 @@ spec fn Sheet.is_as_printed(self) -> Bool {
 }
 
 fn Sheet.with_marks_read(self, usual: DateOrder, account: Account) -> Sheet {
-  @with_spaces_read(usual, account).with_dashes_read(usual, account)
+  @without_strays(usual).with_spaces_read(usual, account).with_dashes_read(usual, account)
+}
+
+// A row whose date is a stray one takes the date above, and that line is set aside.
+fn Sheet.without_strays(self, usual: DateOrder) -> Sheet {
+  claim result
+    == Sheet { ..self, items: result.items, roles: result.roles, heading: result.heading }
+
+  strays = @strays(@order(usual))
+  if strays.is_empty() { return self }
+  var roles = copy @roles
+  for line, _ in strays { roles[line - 1] = :set_aside }
+  items = with_dates(strays, @items)
+  Sheet { ..self, heading: heading_of(@lines, roles, drafts_of(items)), items, roles }
+}
+
+// Each section has an order of its own.
+fn Sheet.strays(self, order: DateOrder) -> Map<Int, PrintedDate> {
+  var found = Map<Int, PrintedDate>()
+  if drafts_of(@items).all(draft => draft.lone is none) { return found }
+  in_line = @lines.count(line => {
+    line.date is not none
+      and not line.words.is_empty()
+      and @roles[line.number - 1] is :transaction | :description | :no_amount
+  })
+
+  runs = @runs(order)
+  bounds = if runs is [only] { only.own_bounds() } else { none }
+  period = if bounds is some(:within(days)) { some(days) } else { none }
+  calendar = Calendar { order, period, is_newest_first: @statement.is_newest_first }
+  for items in @items
+      .filter(it => not it.is_daily())
+      .chunks_by(it => section_at(@sections, it.line())) {
+    for line, date in stray_dates(items, in_line, calendar) { found[line] = date }
+  }
+
+  found
 }
 
 // Goes by the customer's answer, or else by the first of the statement's habits that tells.
@@ -265,7 +302,7 @@ fn Sheet.with_spaces_read(self, usual: DateOrder, account: Account) -> Sheet {
   }
 
   if not @could_have_spaces { return self }
-  joined = Sheet { ..sheet_of(@statement, :thousands), space: :thousands }
+  joined = Sheet { ..sheet_of(@statement, :thousands).without_strays(usual), space: :thousands }
   line = first_space(joined.items) else return self
   apart = Sheet { ..self, space: :description }
   if @statement.space is some(said) {
@@ -362,16 +399,15 @@ fn Sheet.swappable(self) -> Place? {
 
 fn Sheet.place(self, line: Int) -> Place { Place { statement: @statement.id, line } }
 
-fn Sheet.undated(self, order: DateOrder) -> Undated {
+fn Sheet.runs(self, order: DateOrder) -> List<Run> {
   clues = clues_in(@heading, order)
   rows = drafts_of(@items).map(draft => draft.line)
-  runs = if clues.is_empty() {
-    run_of_daily(@daily(), order, rows.size)
-  } else {
-    runs_of(clues, rows)
-  }
+  if clues.is_empty() { run_of_daily(@daily(), order, rows.size) } else { runs_of(clues, rows) }
+}
 
-  period = printed_period(clues)
+fn Sheet.undated(self, order: DateOrder) -> Undated {
+  (runs, period) = (@runs(order), printed_period(clues_in(@heading, order)))
+  rows = drafts_of(@items).map(draft => draft.line)
   days = @row_dates().map(date => date.in_order(order))
   is_reversed = @statement.is_newest_first else @direction(order, period?.days, runs)
   Undated {

@@ -26,6 +26,34 @@ test "one that keeps them in order is" {
   expect buses_after("6 Mar") == "2026-03-06 Card Payment to City Buses"
 }
 
+fn days_of(text: Text) -> List<Int> {
+  report_of(workbook_of([text])).entries
+    .sorted_by(it => it.sources[0].line)
+    .map(it => Int(it.date.day))
+}
+
+test "where dates are usually alone on their lines, a late entry keeps its own" {
+  expect days_of("{march}\n4 Mar\nCAFE -1.00\n2 Mar\nBUS -1.00\n9 Mar\nGYM -1.00") == [4, 2, 9]
+  expect days_of(
+    "{march}\n3 Mar TEA -1.00\n4 Mar\nCAFE -1.00\n6 Mar\nTEA -1.00\n2 Mar\nBUS -1.00\n9 Mar\nGYM -1.00"
+  ) == [3, 4, 6, 2, 9]
+}
+
+test "with one dated row, the balances say which way is out of order" {
+  expect days_of("{march}\n4 Mar CAFE On 3.40\n02 Mar\nBUS 2.00 94.60") == [4, 4]
+  expect days_of("{march}\n4 Mar CAFE -3.40\n02 Mar\nBUS -2.00") == [4, 2]
+}
+
+test "the date above may be that of a row whose amount is still to come" {
+  expect days_of("{march}\n3 Mar TEA -1.00\n4 Mar CAFE On\n02 Mar\nLEEDS -3.40\n9 Mar GYM -1.00")
+    == [3, 4, 9]
+}
+
+test "each section has its own order" {
+  deposits = "Deposits\n4 Mar PAY 1.00\n02 Mar\nPAY 1.00\n20 Mar PAY 1.00"
+  expect days_of("{march}\n{deposits}\nFees\n3 Mar\nATM 1.00\n9 Mar ATM 1.00") == [4, 4, 20, 3, 9]
+}
+
 type Day = Int where 1 <= it <= 31
 type Wait = Int where 1 <= it <= 3
 
