@@ -39,12 +39,16 @@ pub fn heading_of(lines: [Line], roles: [Role], drafts: [Draft]) -> List<Line> {
   wordings = top.filter(line => not clues_in([line], :day_first).is_empty()).map(wording_of)
   lines.filter(line => match roles[line.number - 1] {
     :set_aside | :balance | :no_date => true
-    :description if not wordings.is_empty() and line.is_words() => {
+    :description if not wordings.is_empty() and line.is_words() and could_have_year(line) => {
       next = drafts.get(drafts.partition_point(it => it.line < line.number)) else return false
       wordings.has(wording_of(line)) and could_head(line, next.date)
     }
     else => false
   })
+}
+
+fn could_have_year(line: Line) -> Bool {
+  line.words.sum(word => word.bytes.count(byte => byte.is_digit())) >= 4
 }
 
 fn wording_of(line: Line) -> List<Text> {

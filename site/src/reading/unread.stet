@@ -42,39 +42,46 @@ pub fn unread_lines(reading: Reading) -> List<Int> {
   var found = List<(Int, Likeness)>(), above = Above {}
   for at, line in lines {
     role = reading.roles[line.number - 1]
-    sums = sums_in(line)
     if line.date is not none and role is :transaction | :description | :no_amount {
       above.is_among_rows = true
       above.day.clear()
     }
 
-    if role is :set_aside | :description and line.label() is none {
-      likeness = match sums {
-        some(it) if line.date is none and it.is_summing() => if reading.sections.is_empty() {
-          as_total(it, above, lines.get(at - 1), lines.get(at + 1), reading)
-        } else {
-          none
-        }
-        some(it) => if line.figures.is_empty() { as_stranded(it, above) } else { none }
-        none => as_whole(line, lines[..at], above, is_set_aside: role == :set_aside)
-      }
-
-      if likeness is some(it) { found.push((line.number, it)) }
+    if role is :set_aside | :description
+        and likeness_of(lines, at, above, reading) is some(likeness)
+        and line.label() is none {
+      found.push((line.number, likeness))
     }
 
     if rows.get(line.number) is some(amount) { above.add(amount) }
-    if role == :balance or sums?.figures.size == 2 { above.balance = sums?.figures.last()?.cents }
-    if line.label() == :closing { above.is_among_rows = false }
+    if role == :balance or line.figures.size == 2 { above.balance = line.figures.last()?.cents }
+    if role == :balance and line.label() == :closing { above.is_among_rows = false }
 
     // All that's above the top of the table is the bank's heading.
-    is_top = line.label() == :opening or is_column_heading(line.words)
-    if is_top and above.amounts.is_empty() { found.clear() }
+    if above.amounts.is_empty() and (line.label() == :opening or is_column_heading(line.words)) {
+      found.clear()
+    }
   }
 
   adds_up = found.any(it => it.1 == :possibly) and not reading.has_difference()
   found
     .filter(((line, it)) => it == :plainly or not (adds_up and is_between_balances(line, reading)))
     .map(it => it.0)
+}
+
+fn likeness_of(lines: [Line], at: Size, above: Above, reading: Reading) -> Likeness? {
+  line = lines[at]
+  sums = sums_in(line) else {
+    is_set_aside = reading.roles[line.number - 1] == :set_aside
+    return as_whole(line, lines[..at], above, is_set_aside: is_set_aside)
+  }
+
+  if line.date is none and sums.is_summing() {
+    if not reading.sections.is_empty() { return none }
+    return as_total(sums, above, lines.get(at - 1), lines.get(at + 1), reading)
+  }
+
+  if line.figures.is_empty() { as_stranded(sums, above) } else { none }
 }
 
 fn Above.add(edit self, amount: Int) {
@@ -88,6 +95,7 @@ fn sums_in(line: Line) -> Sums? {
     return Sums { before: line.words, figures: line.figures, after: [] }
   }
 
+  if not line.words.any(word => word.has('.') or word.has(',')) { return none }
   var before = line.words.map(without_marks)
   var end = 1 + try before.find_last_where(word => read_figure(word) is not none)
   if line.words.get(end) is some(next) and read_marker(next) is not none { end += 1 }
@@ -160,7 +168,10 @@ fn is_summary_line(line: Line) -> Bool {
 
 // As in "RENT -500". Below the top row, one that has its own date is found for lack of an amount.
 fn as_whole(line: Line, earlier: [Line], above: Above, is_set_aside: Bool = false) -> Likeness? {
-  figure = try line.words.last_items(2).filter_map(it => read_whole(it)).last()
+  // Below the top row, it has to begin with a sign.
+  ending =
+    line.words.last_items(2).filter(word => above.amounts.is_empty() or not word[0].is_digit())
+  figure = try ending.filter_map(it => read_whole(it)).last()
   is_signed = figure.marker != :plain
   if is_furniture(line) or (not is_signed and line.words.any(is_numbering)) { return none }
 
@@ -192,7 +203,7 @@ fn is_numbering(word: Text) -> Bool {
 
 // Reads a sum that lacks one of its decimals, or both.
 fn read_whole(word: Str) -> Figure? {
-  if word.bytes.count(byte => byte.is_digit()) > max_digits { return none }
+  if not (1 <= word.bytes.count(byte => byte.is_digit()) <= max_digits) { return none }
   number = word.trim_end_chars(ascii_set("-)"))
   ["0", ".00", ",00"]
     .filter_map(cents => read_figure("{number}{cents}{word[number.size..]}"))
