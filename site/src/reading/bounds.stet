@@ -13,6 +13,7 @@ const days_beyond = 7
 // A date says nothing of rows that are all further from it than this.
 pub const days_near = 92
 const half_a_year = 183
+const eleven_months = 333
 
 // Where a year is too short for the rows, one end is taken to be within this many days of the date.
 const reach = 300
@@ -66,7 +67,8 @@ pub fn Bounds.fit(self, days: [DayOfYear], is_unordered: Bool = false) -> Fit {
 
   // What looks nearly a year from the date may be just the other side of it.
   if near == inside or (not is_unordered and steps_back(near) > steps_back(inside)) {
-    return Fit { dates: inside, is_sure: @is_close_to(inside) }
+    could_be_beyond = inside.any(date => @distance_to([date]) > eleven_months)
+    return Fit { dates: inside, is_sure: @is_close_to(inside) or not could_be_beyond }
   }
 
   if is_unordered and self is :from(_) and @is_close_to(near) {

@@ -136,6 +136,11 @@ test "a late entry or a pending row stays beside its statement, with no question
     == "2026-03-02 2026-03-09 2026-04-02"
 }
 
+test "rows that are all months before the statement's date are in the year up to it" {
+  expect dates("Statement date 31 December 2026\n{rows(["5 Feb", "9 Mar"])}")
+    == "2026-02-05 2026-03-09"
+}
+
 test "a month with no rows doesn't date the next one's" {
   quiet = "Statement date 31 March 2026\nStatement date 30 April 2026"
   expect dates("{quiet}\nStatement date 30 June 2026\n{rows(["12 Jun"])}") == "2026-06-12"

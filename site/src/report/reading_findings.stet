@@ -196,7 +196,7 @@ fn lost_rows(reading: Reading) -> Finding? {
   Finding {
     kind: :warning,
     title: "{places.size.with_noun("line may be a transaction", "lines may be transactions")}",
-    detail: "Such a line has a sum, but isn’t a row of the table. If it’s a transaction, make it end with its figures and their cents, or open it and say which way it went. If not, leave it out.",
+    detail: "Such a line has a sum, but isn’t a row of the table. If it’s a transaction, make it start with its date, and end with its figures and their cents. If not, leave it out.",
     remedies: [:leave_out(places)],
     places,
   }
