@@ -1,5 +1,7 @@
 # Reviews
 
+These are as they were written. Bugs 2 to 5 and 8 to 10 have since been fixed, and so have parts of 1 and 11. "Other limits" in README.md has what remains, and the choices that the owner kept.
+
 ## 2027-01-09, at 5d6b556
 
 I tried about 100 statements written by hand, with wording that resembles a date, a total or a heading. On the page I tried the main proved rules, the largest amounts, the same paste twice, editing, Undo after removing and clearing, a reload, two tabs, full storage and a 320 px screen. Through a caller that isn't committed, I tried 103,719 made-up histories cut into two or three statements of whole days, 300,000 mangled pastes, and 5,000 rows in 35 statements.
