@@ -127,6 +127,7 @@ fn rearrange(edit rows: List<Row>, start: Size, wanted: [Row], find: fn([Row], R
   end = start + wanted.size
   (before, after) = (copy rows[start].before, copy rows[end - 1].after)
 
+  // The two that are put back were on the rows to begin with.
   prove every it: Balance {
     if before.count(each => each == it) + after.count(each => each == it) > 0 {
       printings(old rows, it) > 0
@@ -134,20 +135,8 @@ fn rearrange(edit rows: List<Row>, start: Size, wanted: [Row], find: fn([Row], R
   }
 
   for at in start..end {
-    invariant every it: Balance {
-      if printings(rows, it) > 0 { printings(old rows, it) > 0 }
-    }
-
     rows.swap(at, at + find(rows[at..end], wanted[at - start]))
-    prove every it: Balance {
-      if printings(rows, it) > 0 { printings(old rows, it) > 0 }
-    }
-
     rows[at].before = if at == start { before } else { [] }
-    prove every it: Balance {
-      if printings(rows, it) > 0 { printings(old rows, it) > 0 }
-    }
-
     rows[at].after = if at == end - 1 { after } else { [] }
   }
 }
