@@ -220,3 +220,7 @@ test "a line that just says Balance, under the last transaction, closes it" {
     == ["2026-03-14 ATM −10.00 90.00 verified A6", "2026-03-30 PAY 20.00 110.00 verified A4"]
   expect not is_grouped("Deposits\n13 Mar A 1.00\nBalance 5.00\nFees\n14 Mar B 1.00\nBalance 4.00")
 }
+
+test "a Total with no figure, under a row that has no amount yet, isn't its amount" {
+  expect outline(["{period}\n2 Mar CAFE\nTotal\nDeposits\n3 Mar PAY 1.00"]).size > 0
+}
