@@ -132,13 +132,53 @@ test "statements printed from a history give it back" (
   }
 }
 
-type Piece = Int where 0 <= it <= 31
+type Piece = Int where 0 <= it <= 43
 
 const pieces: List<Text> = [
-  "\n", "\n", "\n", "\n", "\n2 Mar", "\n2 Mar", "\n3 Mar 2026", "\n29/02", "\n31.12.99", "\n01/02",
-  "\t", "CAFE", "CAFE", "Total", "é€", "3.50", "3.50", "3.50", "7.00", "0.00", "-3.50",
-  "999,999,999,999.99", "1", "CR", "[in]", "[skip]", "\nOpening balance", "\nClosing balance",
-  "\nBalance", "to", "1 Jan 2026", "\nStatement",
+  "\n",
+  "\n",
+  "\n",
+  "\n",
+  "\n2 Mar",
+  "\n2 Mar",
+  "\n3 Mar 2026",
+  "\n29/02",
+  "\n31.12.99",
+  "\n01/02",
+  "\t",
+  "CAFE",
+  "CAFE",
+  "Total",
+  "é€",
+  "3.50",
+  "3.50",
+  "3.50",
+  "7.00",
+  "0.00",
+  "-3.50",
+  "999,999,999,999.99",
+  "1",
+  "CR",
+  "[in]",
+  "[skip]",
+  "\nOpening balance",
+  "\nClosing balance",
+  "\nBalance",
+  "to",
+  "1 Jan 2026",
+  "\nStatement",
+  "\nTotal",
+  "\nDeposits\n",
+  "\n2 Mar CAFE",
+  "\nStatement date 30 April 2026",
+  "\nFebruary 2026",
+  "\n3 Mar 2026 Balance forward",
+  "\n02 Mar\n",
+  "\nMONEY IN",
+  "*",
+  "-500",
+  "3,50",
+  "-1 200,00",
 ]
 
 fn texts_of(pastes: [List<Piece>]) -> List<Text> {
