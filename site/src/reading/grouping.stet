@@ -167,7 +167,8 @@ fn Scan.is_summary(self, wording: [Text]) -> Bool {
 
 fn Scan.leave_out(edit self, line: Line, sum: Line) {
   @kinds[line.number] = :furniture
-  @kinds[sum.number] = if @sections.is_empty() and sum == line { :total } else { :furniture }
+  could_be_amount = @sections.is_empty() and sum == line and not line.figures.is_empty()
+  @kinds[sum.number] = if could_be_amount { :total } else { :furniture }
 }
 
 fn Scan.note_row(edit self, has_amount: Bool = true) {
