@@ -1,8 +1,7 @@
 // A table of daily balances, on statements that aren't grouped.
 import ../helpers { outline, table_of, workbook_of }
+import ./fixtures { march_period }
 import ./report { report_of }
-
-const period = "Statement period 1 March 2026 to 31 March 2026"
 
 const top = """
   Statement period 1 March 2026 to 31 March 2026
@@ -22,7 +21,7 @@ test "daily balances settle the signs, however their table is laid out" {
     "Daily balances\n15 Mar 480.00\n16 Mar 500.00",
     "DAILY ENDING BALANCE\nDATE AMOUNT\n03/16 500.00\n03/15 $480.00",
     "Daily ledger balances\nDate Balance ($) Date Balance ($)\n1 Mar 500.00 16 Mar 500.00\n15 Mar 480.00 CR 31 Mar 500.00",
-    "Balance by date\n15 Mar 26 GBP 480.00\nPage 2 of 2\n{period}\nTern Bank\n16 Mar 26 GBP 500.00",
+    "Balance by date\n15 Mar 26 GBP 480.00\nPage 2 of 2\n{march_period}\nTern Bank\n16 Mar 26 GBP 500.00",
     "Daily balance summary\nDate\nAmount\n15 Mar\n480.00\n16 Mar\n\n500.00",
   ] {
     expect table_of(["{top}\n{rest}"]) == settled and outline(["{top}\n{rest}"]) == []
@@ -45,7 +44,7 @@ test "a line of the table can be left out, and one that's miscopied is pointed o
 }
 
 test "the table may come first, and ends where the transactions begin" {
-  table = "{period}\nOpening balance 500.00\nDaily balances\n15 Mar 480.00\n16 Mar 500.00"
+  table = "{march_period}\nOpening balance 500.00\nDaily balances\n15 Mar 480.00\n16 Mar 500.00"
   expect table_of(["{table}\n15 Mar ATM 20.00\n16 Mar 20.00"])
     == ["2026-03-15 ATM −20.00 480.00 verified A6", "2026-03-16  20.00 500.00 verified A7"]
   expect table_of(["{table}\nDate Description Amount\n15 Mar 20.00\nATM\n16 Mar 20.00\nREFUND"])
@@ -84,7 +83,7 @@ test "a daily balance's date counts like a transaction's" {
 }
 
 test "so does its minus, or a dash before it" {
-  start = "{period}\nOpening balance 10.00\n15 Mar ATM 20.00\nDaily balances"
+  start = "{march_period}\nOpening balance 10.00\n15 Mar ATM 20.00\nDaily balances"
   for balance in ["-10.00", "10.00 -", "10.00 DR", "- 10.00"] {
     expect table_of(["{start}\n15 Mar {balance} 16 Mar {balance}"])
       == ["2026-03-15 ATM −20.00 -10.00 verified A3"]
@@ -95,14 +94,14 @@ test "so does its minus, or a dash before it" {
 }
 
 test "the table doesn't change how the transactions' lines are read" {
-  text = "{period}\nOpening balance 500.00\n15 Mar 26 16 Mar 26 ATM 20.00\nDaily balances\n13 Mar 500.00\n14 Mar 500.00\n15 Mar 480.00"
+  text = "{march_period}\nOpening balance 500.00\n15 Mar 26 16 Mar 26 ATM 20.00\nDaily balances\n13 Mar 500.00\n14 Mar 500.00\n15 Mar 480.00"
   expect table_of([text.replace("\nDaily", "\n16 Mar 26 16 Mar 26 BUS 2.00\nDaily")])[0]
     == "2026-03-15 ATM −20.00 480.00 verified A3"
 }
 
 test "a balance that's carried forward is still checked, even if the dates move rows across it" {
   for (day, row, pins) in [("16", "A3", "A4 A8"), ("14", "A5", "A4 A6")] {
-    text = "{period}\nBrought forward 500.00\n15 Mar ATM 20.00\nCarried forward 480.00\n{day} Mar BUS 2.00\nCarried forward 478.00\nDaily balances\n17 Mar 478.00"
+    text = "{march_period}\nBrought forward 500.00\n15 Mar ATM 20.00\nCarried forward 480.00\n{day} Mar BUS 2.00\nCarried forward 478.00\nDaily balances\n17 Mar 478.00"
     expect outline([text]) == [] and table_of([text])[0].ends_with("verified {row}")
     expect outline([text.replace("480.00", "481.00")]).map(it => it.last_bytes(5))
       == ["A2 A4", pins]

@@ -2,6 +2,7 @@
 import ../helpers { outline, table_of, workbook_of }
 import ../reading/account { Account }
 import ../reading/reading { read_all }
+import ./fixtures { march_heading, march_period }
 
 pub const harbor = """
   First Harbor Bank
@@ -30,8 +31,7 @@ pub const harbor = """
   """
 
 pub const two_pages = """
-  Statement period 1 March 2026 to 31 March 2026
-  Opening balance 100.00
+  {march_heading}
   Deposits
   20 Mar REFUND 3.40
   Withdrawals
@@ -43,15 +43,13 @@ pub const two_pages = """
   Closing balance 96.60
   """
 
-const period = "Statement period 1 March 2026 to 31 March 2026"
-
 // Returns each row's description and amount, with no balances to settle a sign.
 pub fn moves(body: Str, account: Account = :bank) -> List<Text> {
-  table_of(["{period}\n{body}"], account: account).map(it => it[11..].cut_text(" _ ").0)
+  table_of(["{march_period}\n{body}"], account: account).map(it => it[11..].cut_text(" _ ").0)
 }
 
 fn is_grouped(body: Str) -> Bool {
-  not read_all(workbook_of(["{period}\n{body}"])).list[0].sections.is_empty()
+  not read_all(workbook_of(["{march_period}\n{body}"])).list[0].sections.is_empty()
 }
 
 test "sections become one table in date order, with or without the daily balances" {
@@ -131,8 +129,7 @@ test "a description goes on over several lines, but not into a heading or a tota
 }
 
 test "a row takes no date or amount from another section" {
-  text =
-    "{period}\nDeposits\n12 Mar A 1.00\n13 Mar B\nTotal deposits 1.00\nFees\nC 2.00\n14 Mar D 3.00"
+  text = "{march_period}\nDeposits\n12 Mar A 1.00\n13 Mar B\nTotal deposits 1.00\nFees\nC 2.00\n14 Mar D 3.00"
   expect table_of([text]).map(it => it.last_bytes(2)) == ["A3", "A8"]
   expect outline([text])[..2] == [
     "warning: 1 line has a date but no amount at A4",
@@ -143,7 +140,7 @@ test "a row takes no date or amount from another section" {
 test "a summary is left out with no warning, wherever it is" {
   summary = "Checks -500.00\nService fees\n-12.00\nTotal checks 500.00\nInterest paid 0.00"
   rows = "Deposits\n13 Mar A 1.00\nFees\n14 Mar B 3.00"
-  (opening, closing) = ("{period}\nOpening balance 5.00", "Closing balance 3.00")
+  (opening, closing) = ("{march_period}\nOpening balance 5.00", "Closing balance 3.00")
   for text in [
     "{opening}\n{summary}\n{closing}\n{rows}",
     "31 March 2026\n{summary}\n{rows}\n{closing}\nOpening balance 5.00",
@@ -201,7 +198,7 @@ test "wording has the first say in where that's pinned, and an answer closes it"
 test "it isn't asked if the statement adds up both ways, or neither" {
   expect questions(card.replace("65.95", "66.95")) == []
   expect outline([
-    "{period}\nOpening balance 5.00\nCredits\n13 Mar A 1.00\nDebits\n14 Mar B 1.00\nClosing balance 5.00",
+    "{march_period}\nOpening balance 5.00\nCredits\n13 Mar A 1.00\nDebits\n14 Mar B 1.00\nClosing balance 5.00",
   ]) == []
 }
 
@@ -214,7 +211,7 @@ test "it's asked of a card that puts a minus on spending" {
 }
 
 test "a line that just says Balance, under the last transaction, closes it" {
-  text = "{period}\nOpening balance 100.00\nDeposits\n30 Mar PAY 20.00\nFees\n14 Mar ATM 10.00\nBalance 110.00"
+  text = "{march_period}\nOpening balance 100.00\nDeposits\n30 Mar PAY 20.00\nFees\n14 Mar ATM 10.00\nBalance 110.00"
   expect outline([text]) == []
   expect table_of([text])
     == ["2026-03-14 ATM −10.00 90.00 verified A6", "2026-03-30 PAY 20.00 110.00 verified A4"]
@@ -222,5 +219,5 @@ test "a line that just says Balance, under the last transaction, closes it" {
 }
 
 test "a Total with no figure, under a row that has no amount yet, isn't its amount" {
-  expect outline(["{period}\n2 Mar CAFE\nTotal\nDeposits\n3 Mar PAY 1.00"]).size > 0
+  expect outline(["{march_period}\n2 Mar CAFE\nTotal\nDeposits\n3 Mar PAY 1.00"]).size > 0
 }

@@ -1,11 +1,11 @@
 // A grouped statement, beside others that have the same days.
 import ../helpers { outline, table_of, workbook_of }
+import ./fixtures { all_clear, march_heading }
 import ./grouped { harbor }
 import ./report { report_of }
 
 const paper = """
-  Statement period 1 March 2026 to 31 March 2026
-  Opening balance 100.00
+  {march_heading}
   Deposits
   30 Mar REFUND 20.00
   Withdrawals
@@ -22,37 +22,23 @@ const website = """
   30 Mar 2026 CAFE 3.40 86.60
   """
 
-// Returns each row's description and balance, and how many lines it has. That has to be the same in
-// either order of pasting, with no findings.
-fn joined(first: Text, second: Text) -> List<Text> {
-  tables = [[first, second], [second, first]].map(texts => {
-    expect outline(texts) == []
-    report_of(workbook_of(texts)).entries.map(it => {
-      "{it.description} {it.balance else panic("it's verified")} {it.sources.size}"
-    })
-  })
-
-  expect tables[0] == tables[1]
-  tables[0]
-}
-
 const day: List<Text> = ["CAFE 86.60 2", "REFUND 106.60 2", "CAFE 103.20 2"]
 
 test "a day takes the order of an ungrouped statement that has all of it" {
-  expect joined(paper, website) == ["SHOP 90.00 1"] + day + ["BUS 101.20 1"]
+  expect all_clear(paper, website) == ["SHOP 90.00 1"] + day + ["BUS 101.20 1"]
 }
 
 test "that's so whichever starts first, and if it has nothing but that day" {
   earlier =
     "{website}\n14 Mar 2026 SHOP 10.00 90.00\n27 Feb 2026 PAY 1.00 100.00\nOpening balance 99.00"
-  expect joined(paper, earlier) == ["PAY 100.00 1", "SHOP 90.00 2"] + day + ["BUS 101.20 1"]
-  expect joined(paper, website.cut_text("101.20\n").1 else "") == ["SHOP 90.00 1"] + day
+  expect all_clear(paper, earlier) == ["PAY 100.00 1", "SHOP 90.00 2"] + day + ["BUS 101.20 1"]
+  expect all_clear(paper, website.cut_text("101.20\n").1 else "") == ["SHOP 90.00 1"] + day
 }
 
 test "its balances tell a transfer in from one that's worded the same and goes out" {
   same = paper.replace("REFUND 20.00", "CAFE 3.40").replace("103.20", "86.60")
   online = "14 Mar 2026 SHOP 10.00\n30 Mar 2026 CAFE 3.40 86.60\n30 Mar 2026 CAFE 3.40 83.20\n30 Mar 2026 CAFE 3.40 86.60\n2 Apr 2026 BUS 2.00 84.60"
-  expect joined(same, online)
+  expect all_clear(same, online)
     == ["SHOP 90.00 2", "CAFE 86.60 2", "CAFE 83.20 2", "CAFE 86.60 2", "BUS 84.60 1"]
 }
 
@@ -66,7 +52,7 @@ test "its balances count in full, so a wrong one keeps its rows from being verif
 test "they settle the signs that a heading doesn't give" {
   both =
     paper.replace("Deposits", "Deposits and withdrawals").replace("Withdrawals", "Debits\nCredits")
-  expect joined(both, website) == joined(paper, website)
+  expect all_clear(both, website) == all_clear(paper, website)
 }
 
 test "an answer on the other statement's line outranks the heading, and shows in the total" {

@@ -1,25 +1,19 @@
 // One payee's name may be part of another's, on a day when both have the same amount.
-import ../helpers { outline, workbook_of }
+import ../helpers { workbook_of }
+import ./fixtures { expect_all_clear, in_either_order, march_heading }
 import ./report { report_of }
 
-const march = "Statement period 1 March 2026 to 31 March 2026\nOpening balance 100.00"
-
-// Returns each row's description and move, sorted. They have to be verified in either order of
-// pasting.
+// Returns each row's description and move, sorted. They have to get the all-clear.
 fn verified(statement: Text, list: Text) -> List<Text> {
-  tables = [[statement, list], [list, statement]].map(texts => {
-    entries = report_of(workbook_of(texts)).entries
-    expect outline(texts) == [] and entries.all(it => it.status == :verified)
-    entries.map(it => "{it.description} {it.net()}").sorted()
+  in_either_order(statement, list, report => {
+    expect_all_clear(report)
+    report.entries.map(it => "{it.description} {it.net()}").sorted()
   })
-
-  expect tables[0] == tables[1]
-  tables[0]
 }
 
 test "ANN, ANNA and ANNE each pay once" {
   statement = """
-    {march}
+    {march_heading}
     6 Mar SUBS ANNA 25.00 125.00
     6 Mar SUBS ANN 25.00 150.00
     6 Mar SUBS ANNE 25.00 175.00
@@ -39,7 +33,7 @@ test "ANN, ANNA and ANNE each pay once" {
 
 test "UBER isn't UBER EATS, and a plain TRANSFER is neither of the others" {
   statement = """
-    {march}
+    {march_heading}
     3 Mar TRANSFER TO TOM 20.00 80.00
     3 Mar TRANSFER 20.00 60.00
     3 Mar TRANSFER TO SAVINGS 20.00 40.00
@@ -113,7 +107,7 @@ test "two pastes that have all of a day give each payment once, with its own nam
   expect report.findings == []
 }
 
-fn day_of(rows: Str) -> Text { "{march}\n1 Mar TEA 1.00 99.00\n2 Mar {rows}" }
+fn day_of(rows: Str) -> Text { "{march_heading}\n1 Mar TEA 1.00 99.00\n2 Mar {rows}" }
 
 test "only the rows that are left over take a partner that's worded differently" {
   expect verified(

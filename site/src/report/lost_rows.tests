@@ -1,9 +1,8 @@
 // A transaction that can't be read has to be pointed out, and other lines with sums have to not be.
 import ../helpers { outline, workbook_of }
 import ../ledger/row { Place }
+import ./fixtures { march_heading }
 import ./report { report_of }
-
-const march = "Statement period 1 March 2026 to 31 March 2026\nOpening balance 100.00"
 
 // The lines that the page offers to leave out.
 fn warned(text: Text) -> List<Int> {
@@ -15,7 +14,7 @@ fn warned(text: Text) -> List<Int> {
 test "a row with something after its figures, or that's worded like a total, is pointed out" {
   line =
     each("BUS 2.00 94.60 *", "BUS -2.00 Pending", "MONEY IN 20.00 116.60", "MONEY OUT 3.00 93.60")
-  expect warned("{march}\n2 Mar CAFE 3.40 96.60\n{line}") == [4]
+  expect warned("{march_heading}\n2 Mar CAFE 3.40 96.60\n{line}") == [4]
 }
 
 test "so is a top row whose amount has no decimals" {
@@ -30,7 +29,7 @@ test "so is a top row whose amount has no decimals" {
 
 test "a total, and a line that continues a description, aren't" {
   text = """
-    {march}
+    {march_heading}
     2 Mar HOTEL 20.00 80.00
     Amount in EUR 23.20
     3 Mar CAFE 3.40 76.60
@@ -79,7 +78,7 @@ test "however a row is worded or ends, it's in the table or pointed out" (
     lines.push("{date} {it.wording.text} {figures}{it.ending.text}")
   }
 
-  text = "{march}\n{lines.join("\n")}"
+  text = "{march_heading}\n{lines.join("\n")}"
   rows = report_of(workbook_of([text])).entries.map(it => it.sources[0].line)
   expect (rows + warned(text)).sorted() == List.filled_by(lines.size, at => 3 + at)
 }
@@ -142,7 +141,7 @@ test "no heading, total or line of a description is pointed out" {
 }
 
 test "leaving such a line out ends its warning, and it still dates the row under it" {
-  text = "{march}\n2 Mar CAFE -3.40\n3 Mar BUS -2.00 Pending\nTEA -1.00"
+  text = "{march_heading}\n2 Mar CAFE -3.40\n3 Mar BUS -2.00 Pending\nTEA -1.00"
   expect warned(text) == [4] and warned(text.replace("Pending", "Pending [skip]")) == []
   expect report_of(workbook_of([text.replace("Pending", "Pending [skip]")])).entries
       .map(it => (it.date.day, it.description))

@@ -6,6 +6,7 @@ import ../ledger/join { Answer }
 import ../reading/printed_date { DateOrder }
 import ../workbook { Workbook }
 import ./finding { Remedy }
+import ./fixtures { statuses }
 import ./report { report_of }
 import ./scraps { Dating, Scrap, workbook_from }
 
@@ -71,10 +72,6 @@ test "the row after a statement that may run either way waits too, but not the r
   var workbook = workbook_of([before, either_way, after])
   workbook.statements[1].is_newest_first = true
   expect report_of(workbook).entries.map(it => (it.net(), it.status))[3] == (100, :verified)
-}
-
-fn statuses(texts: [Text]) -> Text {
-  report_of(workbook_of(texts)).entries.map(it => it.status.name).join(" ")
 }
 
 test "a row waits if the balance that closes it is such a statement's" {

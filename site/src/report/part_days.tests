@@ -1,25 +1,7 @@
 // A list from a bank's website, which has only part of a day that a statement has all of.
 import ../helpers { outline, workbook_of }
+import ./fixtures { all_clear, brief_rows, in_either_order, march_heading }
 import ./report { report_of }
-
-// Returns each row's description, its balance or else its status, and how many lines it has. That
-// has to be the same in either order of pasting.
-fn rows(statement: Text, list: Text) -> List<Text> {
-  tables = [[statement, list], [list, statement]].map(texts => {
-    report_of(workbook_of(texts)).entries.map(it => {
-      shown = if it.status == :verified { it.balance.map(sum => "{sum}") } else { none }
-      "{it.description} {shown else it.status.name} {it.sources.size}"
-    })
-  })
-
-  expect tables[0] == tables[1]
-  tables[0]
-}
-
-fn all_clear(statement: Text, list: Text) -> List<Text> {
-  expect outline([statement, list]) == [] and outline([list, statement]) == []
-  rows(statement, list)
-}
 
 pub const withdrawals = """
   Statement period 1 March 2026 to 31 March 2026
@@ -91,7 +73,7 @@ test "the list's rows keep its order, and the day's others stay as printed" {
 
 test "its balances count in full, so a miscopied one is a difference" {
   list = from_the_refund.replace("510.00", "515.00")
-  expect rows(march, list) == [
+  expect in_either_order(march, list, brief_rows) == [
     "SHOP difference 1", "RENT difference 1", "REFUND difference 2", "ATM difference 2",
     "BUS 468.00 2", "CAFE 464.60 1",
   ]
@@ -117,13 +99,13 @@ pub const one_day = "30 Mar 2026 REFUND 20.00 510.00\n30 Mar 2026 RENT 500.00 49
 const untied = "warning: Statement B’s balances can’t be checked against the table"
 
 test "a list of only that day leaves it in the statement's order" {
-  expect rows(march, one_day)
+  expect in_either_order(march, one_day, brief_rows)
     == ["SHOP 990.00 1", "REFUND 1010.00 2", "ATM 970.00 1", "RENT 470.00 2", "BUS 468.00 1"]
   expect outline([march, one_day]) == ["{untied} at B2"]
 }
 
 test "so it does if the list's own balances show that other rows came first" {
-  expect rows(march, "30 Mar 2026 ATM 40.00 470.00")[2] == "ATM 970.00 2"
+  expect in_either_order(march, "30 Mar 2026 ATM 40.00 470.00", brief_rows)[2] == "ATM 970.00 2"
   expect outline([march, "30 Mar 2026 ATM 40.00 470.00"]) == ["{untied} at B1"]
   expect outline([march, "Opening balance 510.00\n30 Mar 2026 ATM 40.00"]) == ["{untied} at B1"]
 }
@@ -134,14 +116,13 @@ test "its balances count in full if they fit the statement's order" {
 
 test "those that are set aside still have to add up" {
   list = "30 Mar 2026 RENT 500.00 490.00\n30 Mar 2026 REFUND 20.00 515.00\nClosing balance 515.00"
-  expect rows(march, list) == rows(march, one_day)
+  expect in_either_order(march, list, brief_rows) == in_either_order(march, one_day, brief_rows)
   expect outline([march, list])
     == ["difference: At best, 5.00 is unexplained at B1 B2", "{untied} at B1"]
 }
 
 const coffees = """
-  Statement period 1 March 2026 to 31 March 2026
-  Opening balance 100.00
+  {march_heading}
   Deposits
   31 Mar REFUND 20.00
   Withdrawals
@@ -194,8 +175,7 @@ test "the page asks if the balances fit a shared row and an extra one" {
 }
 
 const transfers = """
-  Statement period 1 March 2026 to 31 March 2026
-  Opening balance 100.00
+  {march_heading}
   Withdrawals
   14 Mar SHOP 10.00
   31 Mar TRANSFER 20.00

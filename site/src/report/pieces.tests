@@ -1,6 +1,6 @@
 // Statements are joined one at a time, so three pieces of one day can be joined wrongly.
-import ../helpers { outline, table_of, workbook_of }
-import ./report { report_of }
+import ../helpers { outline, table_of }
+import ./fixtures { statuses }
 
 fn piece(opening: Str, lines: Str, closing: Str) -> Text {
   """
@@ -43,10 +43,6 @@ const days = """
 
 const start = "Opening balance 100.00\n1 Mar 2026 TEA 1.00 99.00\n2 Mar 2026 CAFE 3.50 95.50"
 const end = "3 Mar 2026 PAY 10.00 100.00\n2 Mar 2026 BUS 2.00\n2 Mar 2026 CAFE 3.50 92.00"
-
-fn statuses(texts: [Text]) -> Text {
-  report_of(workbook_of(texts)).entries.map(it => it.status.name).join(" ")
-}
 
 test "only that day's rows are unchecked, and the warning is on each statement's top line for it" {
   expect outline([days, start, end]) == ["warning: 2 Mar 2026 may be joined wrongly at A3 B3 C2"]

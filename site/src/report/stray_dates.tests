@@ -1,12 +1,11 @@
 // A date that's alone on its line may be the end of a description, or the top of a page.
 import ../helpers { outline, table_of, workbook_of }
+import ./fixtures { march_heading }
 import ./report { report_of }
-
-const march = "Statement period 1 March 2026 to 31 March 2026\nOpening balance 100.00"
 
 fn buses_after(lines: Str) -> Text {
   text = """
-    {march}
+    {march_heading}
     4 Mar Card Payment to Corner Cafe On 3.40
     {lines}
     Card Payment to City Buses 2.00 94.60
@@ -33,25 +32,28 @@ fn days_of(text: Text) -> List<Int> {
 }
 
 test "where dates are usually alone on their lines, a late entry keeps its own" {
-  expect days_of("{march}\n4 Mar\nCAFE -1.00\n2 Mar\nBUS -1.00\n9 Mar\nGYM -1.00") == [4, 2, 9]
+  expect days_of("{march_heading}\n4 Mar\nCAFE -1.00\n2 Mar\nBUS -1.00\n9 Mar\nGYM -1.00")
+    == [4, 2, 9]
   expect days_of(
-    "{march}\n3 Mar TEA -1.00\n4 Mar\nCAFE -1.00\n6 Mar\nTEA -1.00\n2 Mar\nBUS -1.00\n9 Mar\nGYM -1.00"
+    "{march_heading}\n3 Mar TEA -1.00\n4 Mar\nCAFE -1.00\n6 Mar\nTEA -1.00\n2 Mar\nBUS -1.00\n9 Mar\nGYM -1.00"
   ) == [3, 4, 6, 2, 9]
 }
 
 test "with one dated row, the balances say which way is out of order" {
-  expect days_of("{march}\n4 Mar CAFE On 3.40\n02 Mar\nBUS 2.00 94.60") == [4, 4]
-  expect days_of("{march}\n4 Mar CAFE -3.40\n02 Mar\nBUS -2.00") == [4, 2]
+  expect days_of("{march_heading}\n4 Mar CAFE On 3.40\n02 Mar\nBUS 2.00 94.60") == [4, 4]
+  expect days_of("{march_heading}\n4 Mar CAFE -3.40\n02 Mar\nBUS -2.00") == [4, 2]
 }
 
 test "the date above may be that of a row whose amount is still to come" {
-  expect days_of("{march}\n3 Mar TEA -1.00\n4 Mar CAFE On\n02 Mar\nLEEDS -3.40\n9 Mar GYM -1.00")
-    == [3, 4, 9]
+  expect days_of(
+    "{march_heading}\n3 Mar TEA -1.00\n4 Mar CAFE On\n02 Mar\nLEEDS -3.40\n9 Mar GYM -1.00"
+  ) == [3, 4, 9]
 }
 
 test "each section has its own order" {
   deposits = "Deposits\n4 Mar PAY 1.00\n02 Mar\nPAY 1.00\n20 Mar PAY 1.00"
-  expect days_of("{march}\n{deposits}\nFees\n3 Mar\nATM 1.00\n9 Mar ATM 1.00") == [4, 4, 20, 3, 9]
+  expect days_of("{march_heading}\n{deposits}\nFees\n3 Mar\nATM 1.00\n9 Mar ATM 1.00")
+    == [4, 4, 20, 3, 9]
 }
 
 type Day = Int where 1 <= it <= 31
@@ -92,6 +94,6 @@ test "whatever dates stray among the rows, each keeps its day unless the date co
     }
   }
 
-  report = report_of(workbook_of(["{march}\n{lines.join("\n")}"]))
+  report = report_of(workbook_of(["{march_heading}\n{lines.join("\n")}"]))
   expect report.entries.map(it => Int(it.date.day)) == truth.sorted()
 }

@@ -1,14 +1,11 @@
 import ../helpers { outline, table_of, workbook_of }
+import ./fixtures { statuses }
 import ./grouped { harbor, two_pages }
 import ./report { report_of }
 
-fn statuses(text: Text) -> Text {
-  report_of(workbook_of([text])).entries.map(it => it.status.name).join(" ")
-}
-
 test "a miscopied amount shows in its section's total, and between two daily balances" {
   text = harbor.replace("62.00", "26.00")
-  expect statuses(text) == "verified verified verified verified difference"
+  expect statuses([text]) == "verified verified verified verified difference"
   expect outline([text]) == [
     "difference: 36.00 is unexplained in a section at A10 A13",
     "difference: 36.00 is unexplained at A22 A23",
@@ -21,7 +18,7 @@ test "a miscopied amount shows in its section's total, and between two daily bal
 
 test "so does a line that's left out" {
   text = harbor.replace("Cafe 4.50", "Cafe 4.50 [skip]")
-  expect statuses(text) == "verified verified verified verified"
+  expect statuses([text]) == "verified verified verified verified"
   expect outline([text]) == [
     "difference: 4.50 is unexplained in a section at A10 A13",
     "difference: 4.50 is unexplained at A19 A20",
@@ -39,7 +36,7 @@ test "two lost lines that cancel out leave every row verified, but there's no al
 
 test "the rows are netted, over all of a section's pages" {
   text = two_pages.replace_first("CAFE 3.40", "CAFE 3.40 [in]")
-  expect statuses(text) == "difference difference difference"
+  expect statuses([text]) == "difference difference difference"
   expect outline([text]) == [
     "difference: 6.80 is unexplained in a section at A5 A10",
     "difference: 6.80 is unexplained at A2 A11",
