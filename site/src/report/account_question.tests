@@ -1,11 +1,9 @@
 // What asking about the kind of account may change, over generated statements.
-import time { Date }
-
 import ../helpers { workbook_of }
 import ../reading/account { Account }
 import ../workbook { Workbook, name_of }
 import ./entry { Entry }
-import ./printer { Fact, Habits, print }
+import ./printer { Fact, Habits, in_march, print, with_balances }
 import ./report { report_of }
 import ./wording
 
@@ -18,14 +16,12 @@ data Paste { from: Day, to: Day, lost: Day?, has_opening: Bool, habits: Habits }
 
 // On each day, the balance rises unless that's one of the `falls`.
 fn texts_of(pastes: [Paste], falls: [Day]) -> List<Text> {
-  var facts = List<Fact>(), balance = 100_000
-  for day in 0..days {
+  transfers = List.filled_by(days, day => {
     move = (if falls.has(day) { -100 } else { 100 }) * 2.pow(day)
-    balance += move
-    date = Date { year: 2026, month: 3, day: 13 + day }
-    facts.push(Fact { date, kind: "TRANSFER", payee: "R OKAFOR", move, balance })
-  }
+    Fact { date: in_march(13 + day), kind: "TRANSFER", payee: "R OKAFOR", move }
+  })
 
+  facts = with_balances(transfers, 100_000)
   pastes.first_items(3).filter_map(paste => {
     kept = facts[min(paste.from, paste.to)..=max(paste.from, paste.to)].filter(
       fact => paste.lost != fact.date.day - 13

@@ -1,8 +1,6 @@
 // The balances that can't go on the table's rows are still checked.
-import time { Date }
-
 import ../helpers { outline, workbook_of }
-import ./printer { Fact, Habits, print }
+import ./printer { Fact, Habits, in_march, print, with_balances }
 import ./report { report_of }
 
 // Both list the 2nd of March, which has a shop, a friend and a refund, in different orders.
@@ -67,19 +65,16 @@ test "a statement whose only balance is inside such a day doesn't get the all-cl
 type Slot = Int where 0 <= it < 12
 
 // Four days of three transactions. Each of `swaps` changes places with the first of its day.
-fn history(swaps: [Slot]) -> List<Fact> {
+fn four_days(swaps: [Slot]) -> List<Fact> {
   var order = List.filled_by(12, at => at)
   for at in swaps { order.swap(at, at - at % 3) }
 
-  var facts = List<Fact>(), balance = 1_000_000
-  for at in order {
+  facts = order.map(at => {
     move = (if at % 4 == 1 { 100 } else { -100 }) * 2.pow(at)
-    balance += move
-    date = Date { year: 2026, month: 3, day: 13 + at / 3 }
-    facts.push(Fact { date, kind: "TRANSFER", payee: "R OKAFOR", move, balance })
-  }
+    Fact { date: in_march(13 + at / 3), kind: "TRANSFER", payee: "R OKAFOR", move }
+  })
 
-  facts
+  with_balances(facts, 1_000_000)
 }
 
 test "days in any order join up, and a cent out in any one balance is a difference" (
@@ -87,13 +82,13 @@ test "days in any order join up, and a cent out in any one balance is a differen
   wrong: Slot,
   habits: Habits,
 ) {
-  first = print(history([]), habits)
+  first = print(four_days([]), habits)
   each_row = Habits { ..habits, has_daily_balances: false }
-  var facts = history(swaps)
+  var facts = four_days(swaps)
   report = report_of(workbook_of([first, print(facts, each_row)]))
   expect report.findings == []
   expect report.entries.map(it => (it.net(), it.balance?.units, it.sources.size))
-    == history([]).map(it => (it.move, some(it.balance), 2))
+    == four_days([]).map(it => (it.move, some(it.balance), 2))
 
   facts[wrong].balance += 1
   expect report_of(workbook_of([first, print(facts, each_row)])).findings.any(it => {

@@ -6,8 +6,11 @@ import time { Date }
 import ../helpers { workbook_of }
 import ./bookkeeping { lines_of }
 import ./entry { Entry, Status }
-import ./grouped_histories { Format, expect_days_ended, plain, print_grouped }
-import ./printer { Fact, Habits, figure, long, print }
+import ./grouped_histories { expect_days_ended }
+import ./printer {
+  Fact, Format, Habits, figure, in_march, long, opening_of, plain, print, print_grouped,
+  with_balances,
+}
 import ./report { Report, report_of }
 
 table Event | heading: Str | payee: Str    | move: Int {
@@ -35,31 +38,17 @@ data Paste {
 }
 
 // With `is_distinct`, no two choices of transactions come to the same sum.
-fn history_of(edit rng: Rng, is_distinct: Bool = false) -> List<Fact> {
-  var facts = List<Fact>(), day = 13, balance = 1_000_000
+fn random_history(edit rng: Rng, is_distinct: Bool = false) -> List<Fact> {
+  var facts = List<Fact>(), day = 13
   for at in 0..rng.between(2, 10) {
     if rng.chance(0.3) { day += 1 }
     event = Event.all[rng.below(Event.all.size)]
     move = if is_distinct { event.move / event.move.abs() * 3.pow(at) } else { event.move }
-    balance += move
-    date = Date.of(2026, 3, day) else panic("it's in March")
-    facts.push(Fact { date, kind: event.heading, payee: event.payee, move, balance })
+    facts.push(Fact { date: in_march(day), kind: event.heading, payee: event.payee, move })
   }
 
-  facts
+  with_balances(facts, 1_000_000)
 }
-
-fn with_balances(take facts: List<Fact>, opening: Int) -> List<Fact> {
-  var balance = opening
-  for edit fact in facts {
-    balance += fact.move
-    fact.balance = balance
-  }
-
-  facts
-}
-
-fn opening_of(facts: [Fact]) -> Int { facts[0].balance - facts[0].move }
 
 // A list that stops partway through a day has no balance for that day's end.
 fn print_list(history: [Fact], from: Int, to: Int, look: Look) -> Text {
@@ -85,7 +74,7 @@ fn print_list(history: [Fact], from: Int, to: Int, look: Look) -> Text {
 // The statement has the days from some day to a later one, and shares at least one with the list.
 fn paste_of(seed: Int, is_distinct: Bool = false) -> Paste {
   var rng = random.new(seed)
-  history = history_of(edit rng, is_distinct: is_distinct)
+  history = random_history(edit rng, is_distinct: is_distinct)
   from = rng.below(history.size)
   to = rng.between(from + 1, history.size)
   met = history[rng.between(from, to - 1)].date.day

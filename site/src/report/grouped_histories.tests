@@ -3,104 +3,31 @@ import time { Date }
 
 import ../helpers { workbook_of }
 import ./annotation { annotate }
-import ./printer { DateStyle, Fact, Habits, figure, long, print, short }
+import ./printer { Fact, Format, checks_heading, plain, print, print_grouped, with_balances }
 import ./report { Report, report_of }
 
 table Event | heading: Str                   | payee: Str    | move: Int {
   coffee    | "ATM & Debit Card Withdrawals" | "CORNER CAFE" | -340
   sent      | "Electronic Withdrawals"       | "R OKAFOR"    | -4_500
   refund    | "Deposits and Additions"       | "R OKAFOR"    | 4_500
-  check     | "Checks Paid"                  | "Check"       | -4_500
+  check     | checks_heading                 | "Check"       | -4_500
   fee       | "Service fees"                 | "MONTHLY FEE" | -340
 }
 
 type Wait = Int where 0 <= it <= 2
 type Count = Int where 0 <= it <= 9
-type Columns = Int where 1 <= it <= 3
-
-pub data Format {
-  dates: DateStyle,
-  has_totals: Bool,
-  has_summary: Bool,
-  has_page_breaks: Bool,
-  has_daily_balances: Bool,
-  is_backward: Bool,
-  is_number_first: Bool,
-  columns: Columns,
-}
-
-pub const plain = Habits {
-  layout: :one_line,
-  dates: :named,
-  has_decimal_comma: false,
-  has_daily_balances: false,
-  is_newest_first: false,
-}
 
 // It runs over New Year, and in and out of an overdraft. A fact's kind is its section's heading.
-fn history_of(events: [(Event, Wait)]) -> List<Fact> {
-  var facts = List<Fact>(), date = Date { year: 2025, month: 12, day: 27 }, balance = 5_000
+fn over_new_year(events: [(Event, Wait)]) -> List<Fact> {
+  var facts = List<Fact>(), date = Date { year: 2025, month: 12, day: 27 }
   for at, (event, wait) in events.first_items(14) {
     date = date.plus_days(wait / 2 * wait) else panic("it's in range")
-    balance += event.move
     payee = if event == :check { "Check {101 + at}" } else { Text(event.payee) }
-    facts.push(Fact { date, kind: event.heading, payee, move: event.move, balance })
+    facts.push(Fact { date, kind: event.heading, payee, move: event.move })
   }
 
-  facts
+  with_balances(facts, 5_000)
 }
-
-pub fn print_grouped(facts: [Fact], format: Format) -> Text {
-  (first, last) = (facts[0], facts[facts.size - 1])
-  var sections = facts.group_by(fact => fact.kind).values().sorted_by(it => it[0].kind[..])
-  if format.is_backward { sections.reverse() }
-  var lines: List<Text> = [
-    "Statement period {long(first.date)} to {long(last.date)}",
-    "Beginning balance {figure(first.balance - first.move, plain)}",
-  ]
-
-  if format.has_summary { lines += sections.map(it => "{it[0].kind} {total(it)}") }
-  lines.push("Ending balance {figure(last.balance, plain)}")
-  for section in sections {
-    lines.push(section[0].kind)
-    for at, line in lines_of(section, format) {
-      if format.has_page_breaks and at == 1 { lines += ["Page 2", "{section[0].kind} (continued)"] }
-      lines.push(line)
-    }
-
-    if format.has_totals or sections.size == 1 {
-      lines.push("Total {section[0].kind} {total(section)}")
-    }
-  }
-
-  if format.has_daily_balances {
-    var ends = facts.chunks_by(fact => fact.date).map(day => day[day.size - 1])
-    if format.is_backward { ends.reverse() }
-    lines.push("Daily ending balance")
-    lines += in_columns(
-      ends.map(it => "{short(it.date, format.dates)} {figure(it.balance, plain)}"),
-      format,
-    )
-  }
-
-  lines.join("\n")
-}
-
-fn lines_of(section: [Fact], format: Format) -> List<Text> {
-  lines = section.map(fact => {
-    (date, amount) = (short(fact.date, format.dates), figure(fact.move.abs(), plain))
-    number = fact.payee.strip_prefix("Check ") else return "{date} {fact.payee} {amount}"
-    if format.is_number_first { "{number} {date} {amount}" } else { "{date} {number} {amount}" }
-  })
-
-  if section[0].kind == Event.check.heading { in_columns(lines, format) } else { lines }
-}
-
-fn in_columns(cells: [Text], format: Format) -> List<Text> {
-  cells.chunks(format.columns).list().map(line => line.join(" "))
-}
-
-fn total(facts: [Fact]) -> Text { figure(facts.sum(fact => fact.move).abs(), plain) }
 
 fn report_on(texts: [Text]) -> Report {
   var workbook = workbook_of(texts, account: :bank)
@@ -130,7 +57,7 @@ pub fn expect_days_ended(report: Report) {
 }
 
 test "a grouped statement gives its history back" (events: List<(Event, Wait)>, format: Format) {
-  facts = history_of(events)
+  facts = over_new_year(events)
   if facts.is_empty() { return }
   report = report_on([print_grouped(facts, format)])
   expect report.findings == []
@@ -145,7 +72,7 @@ test "with any one amount miscopied, there's no all-clear" (
   format: Format,
   wrong: Count,
 ) {
-  facts = history_of(events)
+  facts = over_new_year(events)
   if facts.is_empty() { return }
 
   // Without its balances, only the totals can show it. Each sign is known, so nothing else is
@@ -166,7 +93,7 @@ test "grouped and ungrouped statements of a history join up, in any order of pas
   windows: List<(Count, Count, Format?, Bool)>,
   is_backward: Bool,
 ) {
-  days = history_of(events).chunks_by(fact => fact.date).map(day => day.list())
+  days = over_new_year(events).chunks_by(fact => fact.date).map(day => day.list())
   var texts = List<Text>(), ordered = Set<Int>(), covered = 0
   for (back, length, grouped, is_first) in windows.first_items(3) {
     start = max(0, covered - back)

@@ -3,7 +3,7 @@ import time { Date }
 import ../helpers { table_of, workbook_of }
 import ../reading/reading { read_all }
 import ../workbook { name_of }
-import ./printer { Fact, Habits, print }
+import ./printer { Fact, Habits, print, with_balances }
 import ./timeline { timeline_of }
 import ./wording
 
@@ -74,15 +74,14 @@ type Wait = Int where 0 <= it <= 2
 type Count = Int where 0 <= it <= 9
 
 // It runs over New Year, and in and out of an overdraft.
-fn history_of(events: [(Event, Wait)]) -> List<Fact> {
-  var facts = List<Fact>(), date = Date { year: 2025, month: 12, day: 24 }, balance = 100_000
+fn card_payments(events: [(Event, Wait)]) -> List<Fact> {
+  var facts = List<Fact>(), date = Date { year: 2025, month: 12, day: 24 }
   for (event, wait) in events.first_items(24) {
     date = date.plus_days(wait) else panic("it's in range")
-    balance += event.move
-    facts.push(Fact { date, kind: "CARD PAYMENT", payee: event.payee, move: event.move, balance })
+    facts.push(Fact { date, kind: "CARD PAYMENT", payee: event.payee, move: event.move })
   }
 
-  facts
+  with_balances(facts, 100_000)
 }
 
 // Each statement has whole days, and starts no later than the day after those before it end.
@@ -90,7 +89,7 @@ test "statements printed from a history give it back" (
   events: List<(Event, Wait)>,
   windows: List<(Count, Count, Habits)>,
 ) {
-  days = history_of(events).chunks_by(fact => fact.date).map(day => day.list())
+  days = card_payments(events).chunks_by(fact => fact.date).map(day => day.list())
   var texts = List<Text>(), directions = List<Bool>(), covered = 0
   for (back, length, habits) in windows.first_items(4) {
     start = max(0, covered - back)

@@ -1,8 +1,6 @@
 // Two statements may list a day in different orders, and two of its payees have the same amount.
-import time { Date }
-
 import ../helpers { outline, table_of, workbook_of }
-import ./printer { Fact, Habits, print }
+import ./printer { Fact, Habits, in_march, print, with_balances }
 import ./report { report_of }
 
 fn statement(day: Str) -> Text {
@@ -40,18 +38,15 @@ table Event | payee: Str              | move: Int {
 }
 
 // The day comes between a payday and a rent day.
-fn history(day: [Event]) -> List<Fact> {
+fn three_days(day: [Event]) -> List<Fact> {
   all: List<(Int, Text, Int)> = [(13, Text("PAY"), 90_000)]
     + day.map(it => (14, Text(it.payee), it.move))
     + [(15, Text("RENT"), -70_000)]
-  var facts = List<Fact>(), balance = 0
-  for (number, payee, move) in all {
-    balance += move
-    date = Date.of(2026, 3, number) else panic("it's in March")
-    facts.push(Fact { date, kind: "CARD PAYMENT", payee, move, balance })
-  }
+  facts = all.map(((number, payee, move)) => {
+    Fact { date: in_march(number), kind: "CARD PAYMENT", payee, move }
+  })
 
-  facts
+  with_balances(facts, 0)
 }
 
 type Position = Int where 0 <= it <= 6
@@ -63,8 +58,8 @@ test "in whatever order a day is listed, a row's lines are all one payee's" (
   habits: (Habits, Habits),
 ) {
   day = ranked.first_items(5)
-  truth = history(day.map(it => it.0))
-  reordered = history(day.sorted_by(it => it.1).map(it => it.0))
+  truth = three_days(day.map(it => it.0))
+  reordered = three_days(day.sorted_by(it => it.1).map(it => it.0))
   other = reordered.first_items(kept.map(it => it + 1) else reordered.size)
   report = report_of(workbook_of([print(truth, habits.0), print(other, habits.1)], account: :bank))
   for row in report.stretches.flat_map(it => it.rows) {

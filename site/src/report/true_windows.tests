@@ -1,5 +1,6 @@
 // Statements that are true pieces of one history, which is nearly all the same shop and amount.
 import ../helpers { today, workbook_of }
+import ./printer { Fact, figure, in_march, long, opening_of, plain, with_balances }
 import ./report { report_of }
 
 type Edge = Int where 0 <= it <= 7
@@ -10,33 +11,31 @@ data Event { is_refund: Bool, is_next_day: Bool }
 // It starts `back` rows before the end of those before it, so that there's no gap.
 data Window { back: Edge, length: Edge, shown: Shown, has_opening: Bool, has_closing: Bool }
 
-data Fact { day: Int, move: Int, balance: Int }
-
-fn history_of(events: [Event]) -> List<Fact> {
-  var facts = List<Fact>(), day = 13, balance = 500
+fn shop_visits(events: [Event]) -> List<Fact> {
+  var facts = List<Fact>(), day = 13
   for event in events.first_items(8) {
     if event.is_next_day { day += 1 }
-    move = if event.is_refund { 20 } else { -20 }
-    balance += move
-    facts.push(Fact { day, move, balance })
+    move = if event.is_refund { 2000 } else { -2000 }
+    facts.push(Fact { date: in_march(day), kind: "", payee: "SHOP", move })
   }
 
-  facts
+  with_balances(facts, 50_000)
 }
 
 // Its transactions begin on the second line.
 fn text_of(facts: [Fact], window: Window) -> Text {
   var lines: List<Text> = [
-    if window.has_opening { "Opening balance {facts[0].balance - facts[0].move}.00" } else { "" },
+    if window.has_opening { "Opening balance {figure(opening_of(facts), plain)}" } else { "" },
   ]
   for at, fact in facts {
-    ends_day = facts.get(at + 1)?.day != fact.day
+    ends_day = facts.get(at + 1)?.date != fact.date
     is_shown = window.shown == :each_row or (window.shown == :each_day and ends_day)
-    lines.push("{fact.day} Mar 2026 SHOP 20.00 {if is_shown { "{fact.balance}.00" } else { "" }}")
+    balance = if is_shown { figure(fact.balance, plain) } else { "" }
+    lines.push("{long(fact.date)} SHOP 20.00 {balance}")
   }
 
   if window.has_closing {
-    lines.push("Closing balance {facts[facts.size - 1].balance}.00")
+    lines.push("Closing balance {figure(facts[facts.size - 1].balance, plain)}")
   }
 
   lines.join("\n")
@@ -48,7 +47,7 @@ test "however two true statements overlap, a verified sign is the true one" (
   is_pasted_backward: Bool,
   has_earlier: Bool,
 ) {
-  facts = history_of(events)
+  facts = shop_visits(events)
   var pieces = List<(Int, Text)>(), covered = 0
   for window in [windows.0, windows.1] {
     start = max(0, covered - window.back)
@@ -63,7 +62,7 @@ test "however two true statements overlap, a verified sign is the true one" (
   for edit statement in workbook.statements { statement.is_newest_first = false }
   for entry in report_of(workbook).entries.filter(it => it.status == :verified) {
     for place in entry.sources.filter(it => it.statement <= pieces.size) {
-      expect entry.net() == 100 * facts[pieces[place.statement - 1].0 + place.line - 2].move
+      expect entry.net() == facts[pieces[place.statement - 1].0 + place.line - 2].move
     }
   }
 }
@@ -74,7 +73,7 @@ test "however many pieces a day is in, what's verified is true, and the all-clea
   whole_at: Edge,
 ) {
   facts =
-    history_of(refunds.first_items(4).map(is_refund => Event { is_refund, is_next_day: false }))
+    shop_visits(refunds.first_items(4).map(is_refund => Event { is_refund, is_next_day: false }))
   if facts.is_empty() { return }
 
   // One piece is the whole day, so that there's no gap.
@@ -100,7 +99,7 @@ test "however many pieces a day is in, what's verified is true, and the all-clea
   expect not report.findings.is_empty() or report.entries.size == facts.size
   for entry in report.entries.filter(it => it.status == :verified) {
     for place in entry.sources {
-      expect entry.net() == 100 * facts[spans[place.statement - 1].0 + place.line - 2].move
+      expect entry.net() == facts[spans[place.statement - 1].0 + place.line - 2].move
     }
   }
 }
