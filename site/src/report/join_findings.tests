@@ -1,4 +1,5 @@
 import ../helpers { outline, workbook_of }
+import ./fixtures { march_heading, statuses }
 import ./report { report_of }
 
 const march = "1 Mar 2026 to 31 Mar 2026\nOpening balance 100.00\n2 Mar CAFE 3.50 96.50"
@@ -9,6 +10,24 @@ test "a missing month is a gap even if the balances agree" {
   expect report_of(workbook_of([may, march])).entries[1].note
     == "No statement covers 1–30 Apr 2026."
   expect outline([march, may.replace("May", "Apr").replace("31", "30")]) == []
+}
+
+test "four missing days between printed periods are a gap, and three aren't" {
+  first = "{march_heading}\n2 Mar CAFE 3.40 96.60"
+  april =
+    "Statement period 4 April 2026 to 30 April 2026\nOpening balance 96.60\n9 Apr BUS 2.00 94.60"
+  later = april.replace("4 April", "5 April")
+  expect outline([first, april]) == []
+  expect outline([first, later]) == ["gap: No statement covers 1–4 Apr 2026 at A3 B3"]
+  expect statuses([first, april]) == "verified verified"
+  expect statuses([first, later]) == "verified verified"
+}
+
+test "where a period isn't printed, it takes 31" {
+  first = "{march_heading}\n2 Mar CAFE 3.40 96.60"
+  expect outline([first, "1 May 2026 BUS -2.00 94.60"]) == []
+  expect outline([first, "2 May 2026 BUS -2.00 94.60"])
+    == ["gap: No statement covers 1 Apr – 1 May 2026 at A3 B1"]
 }
 
 test "a statement with no transactions still covers its month" {

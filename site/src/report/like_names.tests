@@ -31,6 +31,28 @@ test "ANN, ANNA and ANNE each pay once" {
     == ["CAFE -340", "SHOP -5433", "SUBS ANN 2500", "SUBS ANNA 2500", "SUBS ANNE 2500"]
 }
 
+test "names that differ only in their case are worded the same" {
+  statement = """
+    {march_heading}
+    6 Mar SUBS ANNA 25.00 125.00
+    6 Mar SUBS ANN 25.00 150.00
+    6 Mar SHOP 54.33 95.67
+    Closing balance 95.67
+    """
+  list = """
+    2 Apr 2026 Cafe 3.40 92.27
+    6 Mar 2026 Subs Anna 25.00 95.67
+    6 Mar 2026 Shop 54.33 70.67
+    6 Mar 2026 Subs Ann 25.00 125.00
+    """
+  lines = in_either_order(statement, list, report => {
+    expect_all_clear(report)
+    report.entries.map(it => it.sources.map(place => "{place.line}").sorted().join("+")).sorted()
+  })
+
+  expect lines == ["1", "2+3", "3+5", "4+4"]
+}
+
 test "UBER isn't UBER EATS, and a plain TRANSFER is neither of the others" {
   statement = """
     {march_heading}

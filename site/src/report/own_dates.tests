@@ -4,6 +4,7 @@ import time { Date }
 import ../helpers { outline, workbook_of }
 import ../workbook { Workbook }
 import ./bookkeeping { lines_of }
+import ./fixtures { statuses }
 import ./printer { long, short }
 import ./report { report_of }
 
@@ -134,6 +135,50 @@ test "a late entry or a pending row stays beside its statement, with no question
     == "2026-02-27 2026-03-02 2026-03-09"
   expect dates("Statement date 31 March 2026\n{rows(["2 Mar", "9 Mar", "2 Apr"])}")
     == "2026-03-02 2026-03-09 2026-04-02"
+}
+
+test "a row may be 7 days beyond the statement's date, and at 8 the page asks" {
+  text = """
+    Statement date 31 March 2026
+    Opening balance 100.00
+    2 Mar CAFE 3.40 96.60
+    9 Mar GYM 20.00 76.60
+    7 Apr BUS 2.00 74.60
+    """
+  expect dates(text) == "2026-03-02 2026-03-09 2026-04-07" and outline([text]) == []
+  expect statuses([text]) == "verified verified verified"
+
+  beyond = text.replace("7 Apr", "8 Apr")
+  expect dates_of(workbook_of([beyond])) == "2026-03-02 2026-03-09 2026-04-08"
+  expect outline([beyond]) == ["question: Which year does statement A begin in? at A3"]
+  expect statuses([beyond]) == "verified verified verified"
+}
+
+test "between a start and an end, a late entry that's listed last keeps its year and its place" {
+  text = """
+    Statement date 31 March 2026
+    1 Mar 2026 Balance forward 100.00
+    2 Mar CAFE 3.40 96.60
+    9 Mar GYM 20.00 76.60
+    12 Mar TEA 1.00 75.60
+    27 Feb BUS 2.00 73.60
+    """
+  expect dates(text) == "2026-03-02 2026-03-09 2026-03-12 2026-02-27" and outline([text]) == []
+  expect statuses([text]) == "verified verified verified verified"
+}
+
+test "a statement 45 days from another takes its year, and at 46 the page asks" {
+  first = "Opening balance 100.00\n2 Mar 2026 CAFE 3.40 96.60"
+  (near, far) = ("16 Apr BUS -2.00 94.60", "17 Apr BUS -2.00 94.60")
+  expect dates_of(workbook_of([first, near])) == "2026-03-02 2026-04-16"
+  expect outline([first, near]) == ["gap: No statement covers 3 Mar – 15 Apr 2026 at A2 B1"]
+  expect statuses([first, near]) == "verified verified"
+
+  expect outline([first, far]) == [
+    "question: Which year does statement B begin in? at B1",
+    "gap: No statement covers 3 Mar – 16 Apr 2026 at A2 B1",
+  ]
+  expect statuses([first, far]) == "question question"
 }
 
 test "rows that are all months before the statement's date are in the year up to it" {

@@ -1,5 +1,6 @@
 import test_tabs { css, role }
 
+import ../report/fixtures { march_heading }
 import ./helpers { dates, findings, headline, page_with, page_with_example, pins, totals }
 
 with test_tabs
@@ -190,4 +191,19 @@ test "a day that's in pieces is unchecked until it's pasted whole" {
 
   tab.click("C2 came in")
   expect tab.is_visible(all_clear) and headline(tab) == "3 of 3 transactions verified"
+}
+
+test "lines that may be transactions are left out together, and one Undo brings them back" {
+  tab = page_with([
+    "{march_heading}\n2 Mar CAFE 3.40 96.60\nBUS -2.00 Pending\nMONEY IN 20.00 116.60",
+  ])
+  expect findings(tab) == ["2 lines may be transactions"] and pins(tab) == ["A4", "A5"]
+  expect tab.texts(css("tbody .description")) == ["CAFE BUS -2.00 Pending"]
+
+  tab.click("Leave out these 2 lines")
+  expect findings(tab) == [] and tab.texts(css("tbody .description")) == ["CAFE"]
+
+  tab.click("Undo")
+  expect findings(tab) == ["2 lines may be transactions"] and pins(tab) == ["A4", "A5"]
+  expect tab.texts(css("tbody .description")) == ["CAFE BUS -2.00 Pending"]
 }

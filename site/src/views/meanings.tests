@@ -117,3 +117,26 @@ test "what a space in an amount means is asked, kept, and can be undone or chang
   tab.type("The 1 in 1 200,00 is", "Part of the description")
   expect totals(tab) == ["0.00", "203.40"]
 }
+
+fn questions(tab: BrowserTab) -> List<Text> { tab.texts(css(".finding.is-question h3")) }
+
+test "a space is asked about before a dash, and each has an answer of its own" {
+  set_time_limit(120s)
+  space = "Is a space in an amount between its thousands on statement A?"
+  dash = "What does a dash before a balance mean on statement A?"
+  tab = page_with(["15.03.2026 RENT 1 200,00-\n17.03.2026 CAFE 3,40- - 96,60"])
+  expect questions(tab) == [space, dash] and pins(tab)[..2] == ["A1", "A2"]
+
+  tab.click("They’re thousands")
+  expect questions(tab) == [dash] and totals(tab) == ["0.00", "1,203.40"]
+  tab.click("They’re minuses")
+  expect questions(tab) == [] and last_balance(tab) == "−96.60"
+  tab.reload()
+  expect questions(tab) == [] and totals(tab) == ["0.00", "1,203.40"]
+  expect last_balance(tab) == "−96.60"
+
+  tab.click("How it’s read")
+  tab.type("The 1 in 1 200,00 is", "Work it out")
+  expect questions(tab) == [space] and totals(tab) == ["0.00", "203.40"]
+  expect last_balance(tab) == "−96.60"
+}
