@@ -2,7 +2,7 @@
 // lines those up, so this joins them a day at a time, and tries that against the balances too.
 import ./align { Cut, align }
 import ./common_days { Day, common_days }
-import ./day_order { Grouped }
+import ./day_order { GroupedRows }
 import ./dispute { as_balanced_by }
 import ./inside_day { could_be_inside, could_carry, terms_in }
 import ./overlap { Overlap, Way, cheapest, overlap_of, settled_rows }
@@ -19,7 +19,7 @@ pub fn or_day_by_day(
   usual: [Overlap],
   left: [Row],
   right: [Row],
-  grouped: Grouped,
+  grouped: GroupedRows,
 ) -> List<Overlap> {
   first_day = right.map(row => row.date()).min() else return usual.list()
   first = left.find_where(row => row.date() >= first_day) else return usual.list()
@@ -63,7 +63,7 @@ fn Trial.is_as_good_as(self, usual: [Overlap]) -> Bool {
 }
 
 // Returns the days on which one side has all of the other's rows.
-fn shared_days(common: [(Day, Day)], grouped: Grouped) -> List<SharedDay> {
+fn shared_days(common: [(Day, Day)], grouped: GroupedRows) -> List<SharedDay> {
   common.filter_map(((theirs, mine)) => {
     if fullness(theirs) >= fullness(mine) {
       share(theirs, mine, grouped)
@@ -78,7 +78,12 @@ fn fullness(day: Day) -> (Int, Bool, Bool) {
   (day.rows.size, day.is_fixed(), not day.has_neither_end())
 }
 
-fn best_trial(left: [Row], right: [Row], take days: List<SharedDay>, grouped: Grouped) -> Trial {
+fn best_trial(
+  left: [Row],
+  right: [Row],
+  take days: List<SharedDay>,
+  grouped: GroupedRows,
+) -> Trial {
   var best = trial_of(left, right, days)
   for at in 0..days.size {
     for other in days[at].other_pairings(grouped) {
@@ -92,7 +97,12 @@ fn best_trial(left: [Row], right: [Row], take days: List<SharedDay>, grouped: Gr
   best
 }
 
-fn with_extras(left: [Row], right: [Row], common: [(Day, Day)], grouped: Grouped) -> List<Overlap> {
+fn with_extras(
+  left: [Row],
+  right: [Row],
+  common: [(Day, Day)],
+  grouped: GroupedRows,
+) -> List<Overlap> {
   var found = List<Overlap>()
   for (theirs, mine) in common {
     for day in shares_with_extras(theirs, mine, grouped) {

@@ -9,10 +9,10 @@ import ./weave { times }
 pub type DayOrders { days: Map<Int, List<List<Listed>>> = Map() }
 
 // The grouped statements' rows, each with the statement that gave its day an order, if one did.
-pub data Grouped { ordered_by: Map<Place, Int?> = Map() }
+pub data GroupedRows { ordered_by: Map<Place, Int?> = Map() }
 
 // Whether the row may move within its day, to suit the statement that `asker` is from.
-pub fn Grouped.is_free(self, row: Row, asker: Row) -> Bool {
+pub fn GroupedRows.is_free(self, row: Row, asker: Row) -> Bool {
   row.places()
     .filter_map(place => @ordered_by.get(place))
     .any(source => { asker.is_in(source else return true) })
@@ -33,7 +33,7 @@ pub fn DayOrders.new(parts: [Part]) -> DayOrders {
 }
 
 // Puts each day of a grouped statement in the order of an ungrouped one that has all of its rows.
-pub fn DayOrders.apply(self, edit rows: List<Row>, edit grouped: Grouped) {
+pub fn DayOrders.apply(self, edit rows: List<Row>, edit grouped: GroupedRows) {
   claim every it: Transaction { times(rows, it) == times(old rows, it) }
   claim every it: Balance {
     if printings(rows, it) > 0 { printings(old rows, it) > 0 }

@@ -3,7 +3,7 @@ import time { Date }
 
 import ./day_by_day { or_day_by_day }
 import ./day_ends { end_days }
-import ./day_order { DayOrders, Grouped }
+import ./day_order { DayOrders, GroupedRows }
 import ./overlap { Overlap, Way, best_overlaps }
 import ./row { Balance, Place, Row, Transaction, printings }
 import ./same_day { balances_on, match_day_order, set_aside }
@@ -40,7 +40,7 @@ pub data Joined {
   rows: List<Row> = [],
   doubts: List<Doubt> = [],
   strays: List<Place> = [],
-  grouped: Grouped = Grouped {},
+  grouped: GroupedRows = GroupedRows {},
   // One statement's own stretches, round the balances that have no place among the rows.
   aside: List<Stretch> = [],
 }

@@ -63,7 +63,7 @@ fn spare(side: [Listed], partners: [Int?]) -> Set<Place> {
 }
 
 fn Mismatches.add_unlike(edit self, left: [Row], right: [Row]) {
-  (lefts, rights) = (left.map(words_of), right.map(words_of))
+  (lefts, rights) = (left.map(payee_words), right.map(payee_words))
   scores = lefts.map(a => rights.map(b => words_in(a, b) + words_in(b, a)))
   best_first = all_pairs(left.size, right.size).sorted_by(((i, j)) => -scores[i][j])
   (right_of, left_of) = pair_off(best_first, left.size, right.size)
@@ -103,7 +103,7 @@ fn score(scores: [List<Int>], left: Int?, right: Int?) -> Int {
   if left is some(i) and right is some(j) { scores[i][j] } else { 0 }
 }
 
-fn words_of(row: Row) -> List<Text> {
+fn payee_words(row: Row) -> List<Text> {
   row.copies[0].description.lower_ascii().words().list().map(word => Text(word))
 }
 

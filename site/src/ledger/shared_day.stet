@@ -1,6 +1,6 @@
 // One side has all of a day, and the other has some of the same rows, in any order.
 import ./common_days { Day }
-import ./day_order { Grouped }
+import ./day_order { GroupedRows }
 import ./partners { Listed, in_order_of, partners_in, rows_of }
 import ./payees { Mismatches }
 import ./row { Balance, Place, Row, Transaction, printings }
@@ -18,7 +18,7 @@ type Change =
   | follow
 
 // Returns none unless each of the part's rows is one of the whole's.
-pub fn share(whole: Day, take part: Day, grouped: Grouped) -> SharedDay? {
+pub fn share(whole: Day, take part: Day, grouped: GroupedRows) -> SharedDay? {
   if part.rows.size > whole.rows.size { return none }
   if part.rows.size == whole.rows.size { part = Day { ..part, has_start: true, has_end: true } }
   if in_place(whole, part) is some(partners) { return SharedDay { whole, part, partners } }
@@ -47,7 +47,7 @@ pub fn share(whole: Day, take part: Day, grouped: Grouped) -> SharedDay? {
 
 // One side may stop partway through the day, and the other begin a little before that. Returns each
 // way for them to share just the rows on one side of a balance.
-pub fn shares_with_extras(early: Day, late: Day, grouped: Grouped) -> List<SharedDay> {
+pub fn shares_with_extras(early: Day, late: Day, grouped: GroupedRows) -> List<SharedDay> {
   if early.has_end or late.has_start { return [] }
   var found = List<SharedDay>()
   for at in late.breaks() {
@@ -89,7 +89,7 @@ fn latest_partners(whole: [Listed], part: [Listed]) -> List<Int>? {
 
 // Where only a sign could tell which row one of the part's is, and its own balances don't give
 // that, returns the day with each number of those rows as money in.
-pub fn SharedDay.other_pairings(self, grouped: Grouped) -> List<SharedDay> {
+pub fn SharedDay.other_pairings(self, grouped: GroupedRows) -> List<SharedDay> {
   if @part.rows.size == @whole.rows.size { return [] }
   moves = Set.of(@whole.rows.filter_map(it => it.move))
   open = List.filled_by(@part.rows.size, at => at).filter(at => {

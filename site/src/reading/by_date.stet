@@ -22,17 +22,18 @@ pub fn in_date_order(printed: [Row]) -> List<Row> {
   claim every it: Transaction { times(result, it) == times(printed, it) }
   claim is_in_date_order(result)
 
-  var rows = printed.sorted_by(rank), latest = rank(printed.first() else return [])
+  var rows = printed.sorted_by(date_and_place)
+  var latest = date_and_place(printed.first() else return [])
   for at, each in printed {
-    latest = max(latest, rank(each))
+    latest = max(latest, date_and_place(each))
     rows[at].before = if at == 0 { each.before } else { [] }
-    rows[at].after = if latest == rank(rows[at]) { each.after } else { [] }
+    rows[at].after = if latest == date_and_place(rows[at]) { each.after } else { [] }
   }
 
   rows
 }
 
-fn rank(row: Row) -> (Date, Int, Int) { (row.date(), row.place().line, row.place().nth) }
+fn date_and_place(row: Row) -> (Date, Int, Int) { (row.date(), row.place().line, row.place().nth) }
 
 // Puts each balance at the end of its day. Both lists are in order of date.
 pub fn place_daily(edit rows: List<Row>, daily: [Balance]) {

@@ -8,7 +8,8 @@ const marks = ascii_set("*^#")
 
 // Returns none if it isn't all checks. Some of several may have no number, but not all.
 pub fn checks_on(line: Line, text: Str, style: Style) -> List<Draft>? {
-  parts = cut_after_figures(text, style, cells: 3).filter(words => not bare(words).is_empty())
+  parts = cut_after_figures(text, style, cells: 3)
+    .filter(words => not without_check_words(words).is_empty())
   var checks = List<Draft>()
   for at, words in parts {
     check = try check_in(line, words, style)
@@ -23,7 +24,7 @@ fn check_in(line: Line, words: [Text], style: Style) -> Draft? {
   for has_spaced_thousands in [style.has_spaced_thousands, false] {
     var rest = words.list()
     amount = try take_figure(edit rest, Style { ..style, has_spaced_thousands })
-    (date, name) = date_and_name(bare(rest)) else continue
+    (date, name) = date_and_name(without_check_words(rest)) else continue
     if name.is_empty() and has_spaced_thousands and amount.text.has(' ') { continue }
     description = "Check {name.join(" ")}".trim()
     return Draft {
@@ -56,7 +57,7 @@ fn whole_date(words: [Text]) -> PrintedDate? {
 
 fn is_number(word: Str) -> Bool { word.bytes.all(byte => byte.is_digit()) }
 
-fn bare(words: [Text]) -> List<Text> {
+fn without_check_words(words: [Text]) -> List<Text> {
   words
     .map(word => Text(word.trim_chars(marks)))
     .filter(word => word.lower_ascii() is not "" | "check" | "cheque" | "no." | "|")

@@ -1,7 +1,7 @@
 // Finds the tables that give the balance at the end of each day.
 import ./figure { as_negative, is_dash }
 import ./gather { PrintedBalance }
-import ./layout { Kind }
+import ./layout { LineKind }
 import ./line { Line, Style, cut_after_figures, figure_under, take_figure }
 import ./phrases { currency_codes, is_daily_column_heading, is_daily_title, plain }
 import ./printed_date { read_date, read_month }
@@ -9,8 +9,8 @@ import ./section { is_heading }
 
 // Returns the kind of each line that's in such a table, by its number. A table goes on over page
 // breaks and small print, until transactions begin.
-pub fn daily_tables(lines: [Line], texts: [Str], style: Style) -> Map<Int, Kind> {
-  var kinds = Map<Int, Kind>(), title: Int? = none
+pub fn daily_tables(lines: [Line], texts: [Str], style: Style) -> Map<Int, LineKind> {
+  var kinds = Map<Int, LineKind>(), title: Int? = none
   for at, line in lines {
     if line.is_words() and is_daily_title(line.words) {
       title = line.number
@@ -19,7 +19,7 @@ pub fn daily_tables(lines: [Line], texts: [Str], style: Style) -> Map<Int, Kind>
 
     top = title else continue
     if line.pencil is some(:money_in | :money_out) or kinds.has(line.number) { continue }
-    if balances_on(line.number, texts[at], style) is some(balances) {
+    if daily_balances_on(line.number, texts[at], style) is some(balances) {
       kinds[top] = :daily_title
       kinds[line.number] = :daily(if line.pencil is none { balances } else { [] })
     } else if line.is_lone_date() and figure_under(lines[at + 1..]) is some(under) {
@@ -48,7 +48,7 @@ pub fn daily_tables(lines: [Line], texts: [Str], style: Style) -> Map<Int, Kind>
   if kinds.any((_, kind) => kind == :daily_title) { kinds } else { Map() }
 }
 
-fn balances_on(number: Int, text: Str, style: Style) -> List<PrintedBalance>? {
+fn daily_balances_on(number: Int, text: Str, style: Style) -> List<PrintedBalance>? {
   var balances = List<PrintedBalance>()
   for words in cut_after_figures(text, style, cells: 2) {
     balances.push(try balance_in(number, words, style))

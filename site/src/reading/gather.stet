@@ -1,6 +1,6 @@
 // Gathers each transaction from the lines that it's scattered over.
 import ./figure { Figure, read_figure }
-import ./layout { Kind, Layout, layout_of }
+import ./layout { LineKind, Layout, layout_of }
 import ./line { Line }
 import ./pencil { Pencil }
 import ./phrases { Label, could_be_total }
@@ -73,7 +73,7 @@ type Gatherer {
 }
 
 // `known` has the kinds that earlier stages found, by line number.
-pub fn gather(lines: [Line], known: Map<Int, Kind> = Map()) -> Gathered {
+pub fn gather(lines: [Line], known: Map<Int, LineKind> = Map()) -> Gathered {
   layout = layout_of(lines, known)
   var gatherer = Gatherer { layout, roles: List.filled(lines.size, Role.set_aside) }
   for at, line in lines {
@@ -143,7 +143,7 @@ pub fn balances_of(items: [Item]) -> List<PrintedBalance> {
   })
 }
 
-fn Gatherer.read(edit self, line: Line, kind: Kind, is_heading: Bool = false) {
+fn Gatherer.read(edit self, line: Line, kind: LineKind, is_heading: Bool = false) {
   label = if kind == :blank { @label } else { @label.take() }
   match kind {
     :skipped => @skip(line)
@@ -240,7 +240,7 @@ fn Gatherer.read_amount(edit self, line: Line) {
     line: line.number,
     date,
     lone: @lone_line.map(number => LoneDate { line: number, above: untaken }),
-    description: (above.flat_map(all_words) + line.words).join(" "),
+    description: (above.flat_map(words_and_figures) + line.words).join(" "),
     amount: line.figures[0],
     balance: line.figures.get(1).map(figure => PrintedBalance { line: line.number, figure }),
     pencil: line.pencil,
@@ -288,7 +288,7 @@ fn Gatherer.flush(edit self) {
   if not @can_continue { return }
   for line in lines.first_items(max_continuation) {
     if edit @items.last() is some(:transaction(draft)) {
-      draft.description = "{draft.description} {all_words(line).join(" ")}".trim()
+      draft.description = "{draft.description} {words_and_figures(line).join(" ")}".trim()
     }
 
     @set_role(line, :description)
@@ -306,4 +306,6 @@ fn has_stranded_sum(line: Line) -> Bool {
 }
 
 // A line of text may end in a foreign price.
-fn all_words(line: Line) -> List<Text> { line.words + line.figures.map(figure => figure.text) }
+fn words_and_figures(line: Line) -> List<Text> {
+  line.words + line.figures.map(figure => figure.text)
+}

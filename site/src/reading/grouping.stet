@@ -1,18 +1,18 @@
 // Finds the sections of a statement that's grouped by kind.
 import ./checks { checks_on }
 import ./gather { Gathered, drafts_of, gather, has_running_balance }
-import ./layout { Kind, is_furniture }
+import ./layout { LineKind, is_furniture }
 import ./line { Line, Style, figure_under }
 import ./phrases { terms }
 import ./section {
   Section, Total, is_bank_wording, is_continued, is_heading, is_total_word, kinds_in, section_at,
 }
 
-pub data Grouped { gathered: Gathered, sections: List<Section> }
+pub data GroupedLines { gathered: Gathered, sections: List<Section> }
 
 type Scan {
   // The kinds of the lines that `gather` couldn't tell by itself, by number.
-  kinds: Map<Int, Kind>,
+  kinds: Map<Int, LineKind>,
   // The wording of each line that looks like a heading, by number.
   headings: Map<Int, List<Text>>,
   sections: List<Section> = [],
@@ -30,8 +30,8 @@ pub fn gather_grouped(
   lines: [Line],
   texts: [Str],
   style: Style,
-  tables: Map<Int, Kind>,
-) -> Grouped? {
+  tables: Map<Int, LineKind>,
+) -> GroupedLines? {
   headings = Map.of(
     lines.filter(line => line.is_words() and is_heading(line.words)),
     line => (line.number, terms(line.words)),
@@ -53,7 +53,7 @@ pub fn gather_grouped(
   is_followed =
     (try section_at(scan.sections, first)) + 1 < scan.sections.size or scan.last_total > first
   if not is_followed or has_running_balance(gathered.items) { return none }
-  Grouped { gathered, sections: scan.sections }
+  GroupedLines { gathered, sections: scan.sections }
 }
 
 fn Scan.takes_checks(self, line: Line) -> Bool {

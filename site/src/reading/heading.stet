@@ -6,21 +6,21 @@ import ./printed_date { DateOrder, PrintedDate, read_date, read_full_year, read_
 import ./years { Period, in_year, supply_years }
 
 // What a line's dates are. The higher its rank, the more surely they're the statement's own.
-pub table Kind | rank: Int {
-  period       | 3
-  month        | 3
-  end          | 3
-  start        | 2
-  closing      | 2
-  other_period | 1
-  other_month  | 1
-  printed      | 1
-  balance      | 0
-  lone         | 0
+pub table ClueKind | rank: Int {
+  period           | 3
+  month            | 3
+  end              | 3
+  start            | 2
+  closing          | 2
+  other_period     | 1
+  other_month      | 1
+  printed          | 1
+  balance          | 0
+  lone             | 0
 }
 
 // For a single date, `days` has just that one.
-pub data Clue { line: Int, kind: Kind, days: Period }
+pub data Clue { line: Int, kind: ClueKind, days: Period }
 
 // The dates of a line, each with the word before it.
 data Mention { date: PrintedDate, after: Text }
@@ -64,7 +64,7 @@ fn could_head(line: Line, row: PrintedDate) -> Bool {
 
 pub fn dates_in(lines: [Line]) -> List<PrintedDate> {
   lines
-    .flat_map(line => mentions(all_words(line)))
+    .flat_map(line => mentions(date_and_words(line)))
     .map(it => it.date)
     .filter(it => it.year is not none)
 }
@@ -94,7 +94,7 @@ fn is_about_statement(line: Line) -> Bool {
 }
 
 fn period_in(line: Line, order: DateOrder) -> Clue? {
-  [start, end] = mentions(all_words(line)) else return none
+  [start, end] = mentions(date_and_words(line)) else return none
   if not phrases.is_range_word(end.after) { return none }
   year = try end.date.year
   [from, to] = supply_years(
@@ -115,14 +115,14 @@ fn period_in(line: Line, order: DateOrder) -> Clue? {
 
 // Of several dates on a line, the latest is the statement's end.
 fn date_in(line: Line, order: DateOrder) -> Clue? {
-  dates =
-    mentions(all_words(line)).filter_map(it => in_year(it.date.in_order(order), try it.date.year))
+  dates = mentions(date_and_words(line))
+    .filter_map(it => in_year(it.date.in_order(order), try it.date.year))
   date = try dates.max()
   kind = if dates.size == 1 { kind_of_date(line) } else { :end }
   Clue { line: line.number, kind, days: Period.around(date, 0, 0) }
 }
 
-fn kind_of_date(line: Line) -> Kind {
+fn kind_of_date(line: Line) -> ClueKind {
   match line.label() {
     some(:opening | :brought_forward) => return :start
     some(:closing) => return :closing
@@ -138,12 +138,12 @@ fn kind_of_date(line: Line) -> Kind {
 
 // As in "Statement for March 2026", or "January to March 2026".
 fn month_in(line: Line) -> Clue? {
-  words = all_words(line)
+  words = date_and_words(line)
   (years, months) = (words.filter_map(read_full_year), words.filter_map(read_month))
   last = Period.of_month(try years.last(), try months.last())
   first = Period.of_month(years[0], months[0]).from
   from = if first > last.from { try first.plus_months(-12) } else { first }
-  kind: Kind = if names_in(line).has("statement") { :month } else { :other_month }
+  kind: ClueKind = if names_in(line).has("statement") { :month } else { :other_month }
   Clue { line: line.number, kind, days: Period { ..last, from } }
 }
 
@@ -170,7 +170,7 @@ fn is_sort_code(words: [Text], at: Size) -> Bool {
 }
 
 // The dash in 01/03/2026-31/03/2026 is made a word of its own.
-fn all_words(line: Line) -> List<Text> {
+fn date_and_words(line: Line) -> List<Text> {
   (words_of(line.date_text) + line.words).flat_map(word => {
     words_of(if word.has('/') { word.replace("-", " - ") } else { word.replace("–", " – ") })
   })

@@ -4,7 +4,7 @@ import ./line { Line }
 import ./phrases { Label, currency_codes }
 import ./printed_date { read_date }
 
-pub type Kind =
+pub type LineKind =
   | blank
   | skipped
   | label(Label)
@@ -24,7 +24,7 @@ pub type Kind =
 
 pub data Layout {
   // One for each line.
-  kinds: List<Kind>,
+  kinds: List<LineKind>,
   // The position of the first line after the bank's heading, as far as that can be told.
   body_start: Size,
   // The amount is on a transaction's first line, and not its last.
@@ -34,7 +34,7 @@ pub data Layout {
 }
 
 // `known` has the kinds that earlier stages found, by line number.
-pub fn layout_of(lines: [Line], known: Map<Int, Kind>) -> Layout {
+pub fn layout_of(lines: [Line], known: Map<Int, LineKind>) -> Layout {
   var kinds = lines.map(line => known.get(line.number) else kind_of(line))
   body_start = body_start_of(lines, kinds)
   for at in body_start..lines.size {
@@ -51,7 +51,7 @@ pub fn layout_of(lines: [Line], known: Map<Int, Kind>) -> Layout {
   }
 }
 
-fn kind_of(line: Line) -> Kind {
+fn kind_of(line: Line) -> LineKind {
   if line.pencil == :skip { return :skipped }
   if line.is_blank() { return :blank }
 
@@ -89,7 +89,7 @@ fn is_foreign_price(line: Line) -> Bool {
 
 // Text between an amount and the next date shows that amounts come first, and a date with words but
 // no amount shows that they come last. A transaction on one line shows neither.
-fn is_amount_first(lines: [Line], kinds: [Kind]) -> Bool {
+fn is_amount_first(lines: [Line], kinds: [LineKind]) -> Bool {
   var first = 0, last = 0, is_after_text = false
   for at, line in lines {
     if kinds[at] == :blank { continue }
@@ -102,7 +102,7 @@ fn is_amount_first(lines: [Line], kinds: [Kind]) -> Bool {
 }
 
 // The body begins at the last column headings or opening balance before the first transaction.
-fn body_start_of(lines: [Line], kinds: [Kind]) -> Size {
+fn body_start_of(lines: [Line], kinds: [LineKind]) -> Size {
   last_amount = kinds.find_last_where(kind => kind is :amount | :checks(_)) else return 0
   var start: Size = 0, has_date = false
   for at, line in lines[..last_amount] {

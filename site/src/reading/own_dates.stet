@@ -3,7 +3,7 @@ import time { Date }
 
 import ./bounds { Bounds, Fit, days_near }
 import ./gather { PrintedBalance }
-import ./heading { Clue, Kind }
+import ./heading { Clue, ClueKind }
 import ./printed_date { DateOrder, DayOfYear }
 import ./years { Period, in_year }
 
@@ -129,7 +129,7 @@ fn unnamed(clues: [Clue]) -> List<Option> {
   [other(clue, :until(clue.days.to)), other(clue, :from(clue.days.to))]
 }
 
-fn of_kind(clues: [Clue], kind: Kind) -> List<Clue> { clues.filter(it => it.kind == kind) }
+fn of_kind(clues: [Clue], kind: ClueKind) -> List<Clue> { clues.filter(it => it.kind == kind) }
 
 fn own(clue: Clue, bounds: Bounds) -> Option { Option { line: clue.line, bounds, is_own: true } }
 
@@ -151,13 +151,15 @@ pub fn Run.has_one_end(self) -> Bool { @likely_bounds()?.has_both_ends() == fals
 // It's sure if the options that suit the days all give them the same years.
 pub fn Run.supply(self, days: [DayOfYear], is_unordered: Bool = false) -> Supplied {
   fits = @options.map(option => (option, option.bounds.fit(days, is_unordered: is_unordered)))
-  best =
-    fits.filter(((option, _)) => option.is_own).map(((option, fit)) => merit(option, fit)).max()
+  best = fits
+    .filter(((option, _)) => option.is_own)
+    .map(((option, fit)) => suitability(option, fit))
+    .max()
 
   // It takes a row inside another's dates for those to count against the statement's own.
   limit = if best is none { days_near } else { 0 }
   suited = fits.filter(((option, fit)) => {
-    if option.is_own { return best == merit(option, fit) }
+    if option.is_own { return best == suitability(option, fit) }
     fit.is_sure and option.bounds.distance_to(fit.dates) <= limit
   })
 
@@ -173,7 +175,7 @@ pub fn Run.supply(self, days: [DayOfYear], is_unordered: Bool = false) -> Suppli
   Supplied { dates: guess.dates, line: likeliest.line, is_sure: false }
 }
 
-fn merit(option: Option, fit: Fit) -> (Bool, Bool) {
+fn suitability(option: Option, fit: Fit) -> (Bool, Bool) {
   (fit.is_sure, option.bounds.distance_to(fit.dates) <= days_near)
 }
 

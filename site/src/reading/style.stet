@@ -58,7 +58,7 @@ pub fn style_of(texts: [Str]) -> Style {
     has_hyphenated_dates: 2 * starts.count(line => could_be_sort_code(line.date_text))
       >= starts.size,
     has_second_dates: 2 * dated.count(line => read_date(line.words) is not none) > dated.size,
-    has_spaced_thousands: lines.any(has_spaced_balance),
+    has_spaced_thousands: lines.any(ends_in_spaced_balance),
     has_short_cells: texts.any(ends_in_short_cell),
     currency,
   }
@@ -73,7 +73,7 @@ fn could_start_transaction(line: Line) -> Bool {
 }
 
 // A number before an amount may be a shop's, but one before a balance can only be its thousands.
-fn has_spaced_balance(line: Line) -> Bool {
+fn ends_in_spaced_balance(line: Line) -> Bool {
   last = line.figures.last() else return false
   is_balance = line.figures.size == 2 or line.label() is not none
   is_balance and is_spaced(last) and not is_after_month(line)

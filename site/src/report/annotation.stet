@@ -4,7 +4,7 @@ import ../reading/gather { Role }
 import ../reading/line { Line }
 import ../reading/reading { Reading }
 import ./entry { Basis, Entry }
-import ./finding { Kind }
+import ./finding { FindingKind }
 import ./report { Report }
 import ./wording
 
@@ -18,12 +18,12 @@ pub data Annotation {
   line: Line,
   role: Role,
   entries: List<Entry>,
-  flag: Kind?,
+  flag: FindingKind?,
   remark: Remark?,
 }
 
 pub fn annotate(reading: Reading, report: Report) -> List<Annotation> {
-  var rows = Map<Place, List<(Int, Int)>>(), flags = Map<Place, Kind>()
+  var rows = Map<Place, List<(Int, Int)>>(), flags = Map<Place, FindingKind>()
   for at, entry in report.entries {
     for place in entry.sources.filter(it => it.statement == reading.id) {
       rows.get_or_insert(place.whole_line(), []).push((place.nth, at))

@@ -1,5 +1,5 @@
 import ../helpers { outline, workbook_of }
-import ./finding { Kind }
+import ./finding { FindingKind }
 import ./report { report_of }
 
 fn findings(texts: [Text]) -> List<Finding> { report_of(workbook_of(texts)).findings }
@@ -27,7 +27,7 @@ test "a difference gives the least that's unexplained, and is exact once the sig
 test "two statements that disagree in their overlap have a difference, and not a gap" {
   longer = "{march}\n3 Mar BUS 2.00 94.50\n4 Mar PAY 9.00 103.50"
   expect findings([longer, longer.replace("103.50", "103.60")]).map(it => (it.kind, it.title))
-    == [(Kind.difference, "0.10 is unexplained")]
+    == [(FindingKind.difference, "0.10 is unexplained")]
 }
 
 test "a line that was copied twice is named, but not merged" {

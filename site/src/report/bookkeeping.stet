@@ -12,7 +12,7 @@ import ./wording
 // `nth` counts, from 1, the table's rows that have this date and signed amount.
 pub data Id { date: Date, cents: Int, nth: Int }
 
-pub data Line { date: Date, amount: Money, description: Text, id: Id }
+pub data BookLine { date: Date, amount: Money, description: Text, id: Id }
 
 // What has to be settled first, since a line has no status to show any doubt.
 pub type Unsettled = question(Text) | no_sign(amount: Text)
@@ -47,7 +47,7 @@ spec fn like_rows(entries: [Entry], date: Date, cents: Int) -> Int {
 }
 
 // Whether there's a line for each row, in order, and its ID counts the like rows down to that one.
-spec fn are_lines_for(lines: [Line], entries: [Entry]) -> Bool {
+spec fn are_lines_for(lines: [BookLine], entries: [Entry]) -> Bool {
   lines.size == entries.size and every i in 0..lines.size {
     lines[i].date == entries[i].date
       and lines[i].amount.units == entries[i].net()
@@ -58,7 +58,7 @@ spec fn are_lines_for(lines: [Line], entries: [Entry]) -> Bool {
   }
 }
 
-pub fn lines_of(report: Report) -> List<Line> {
+pub fn lines_of(report: Report) -> List<BookLine> {
   claim fails
     == (report.findings.any(it => it.kind is :question)
       or report.entries.any(it => it.in_or_out is not none))
@@ -88,10 +88,10 @@ pub fn lines_of(report: Report) -> List<Line> {
   numbered(report.entries)
 }
 
-fn numbered(entries: [Entry]) -> List<Line> {
+fn numbered(entries: [Entry]) -> List<BookLine> {
   claim are_lines_for(result, entries)
 
-  var lines = List<Line>(), seen = Map<(Date, Int), Int>()
+  var lines = List<BookLine>(), seen = Map<(Date, Int), Int>()
   for at, entry in entries {
     invariant are_lines_for(lines, entries[..at])
     invariant every day: Date {
@@ -103,7 +103,7 @@ fn numbered(entries: [Entry]) -> List<Line> {
     (date, cents) = (entry.date, entry.net())
     nth = 1 + (seen.get((date, cents)) else 0)
     seen[(date, cents)] = nth
-    lines.push(Line {
+    lines.push(BookLine {
       date,
       amount: Money.units(cents),
       description: entry.description,
@@ -126,13 +126,13 @@ fn amount_on_line(entry: Entry) -> Text {
 }
 
 // No line makes the program skip another of the same download.
-pub proof fn ids_differ(lines: [Line], entries: [Entry], earlier: Int, later: Int) {
+pub proof fn ids_differ(lines: [BookLine], entries: [Entry], earlier: Int, later: Int) {
   require are_lines_for(lines, entries) and 0 <= earlier < later < lines.size
   claim lines[earlier].id != lines[later].id
 }
 
 // So which IDs a day has depends only on its signed amounts.
-proof fn ids_are_counted(lines: [Line], entries: [Entry], id: Id) {
+proof fn ids_are_counted(lines: [BookLine], entries: [Entry], id: Id) {
   require are_lines_for(lines, entries)
   claim lines.any(it => it.id == id) == (1 <= id.nth <= like_rows(entries, id.date, id.cents))
 
@@ -147,9 +147,9 @@ spec fn moves_on(entries: [Entry], day: Date) -> [Int] {
 
 // Two tables with the same signed amounts on a day, in any order, give the same IDs for it.
 pub proof fn same_day_same_ids(
-  lines: [Line],
+  lines: [BookLine],
   entries: [Entry],
-  other_lines: [Line],
+  other_lines: [BookLine],
   other_entries: [Entry],
   id: Id,
 ) {

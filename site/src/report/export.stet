@@ -3,7 +3,7 @@
 import csv
 import extra/data_table/clipboard_text
 
-import ./bookkeeping { Line }
+import ./bookkeeping { BookLine }
 import ./entry { Entry, Money }
 import ./wording
 
@@ -22,7 +22,7 @@ pub fn as_csv(entries: [Entry]) -> Text {
 pub fn for_clipboard(entries: [Entry]) -> Text { clipboard_text.write(rows(entries)) }
 
 // This has no mark at the start, which a program could take for part of the first heading.
-pub fn for_bookkeeping(lines: [Line]) -> Text {
+pub fn for_bookkeeping(lines: [BookLine]) -> Text {
   var writer = csv.Writer.for_people(',', [:general, :general, :words])
   writer.write_row(["Date", "Amount", "Description", "ID"])
   for line in lines {

@@ -68,7 +68,7 @@ test "any description is written as it is in the other download" (description: T
   report = report_of(workbook_of(["2 Mar 2026 SHOP -1.00"]))
   for words in odd + [description] {
     entries = report.entries.map(it => Entry { ..it, description: words })
-    lines = lines_of(report).map(it => Line { ..it, description: words })
+    lines = lines_of(report).map(it => BookLine { ..it, description: words })
     expect csv.rows(for_bookkeeping(lines), ',')[1]
       == ["2026-03-02", "-1.00", csv.rows(as_csv(entries), ',')[1][1], "out-2026-03-02-100-1"]
   }

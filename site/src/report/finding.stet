@@ -6,11 +6,11 @@ import ../ledger/row { Place }
 import ../ledger/stretch { Stretch }
 
 // In the order that they're listed. An answer can change all that comes after it.
-pub table Kind | label: Str {
-  question     | "Question"
-  difference   | "Difference"
-  gap          | "Gap"
-  warning      | "Check"
+pub table FindingKind | label: Str {
+  question            | "Question"
+  difference          | "Difference"
+  gap                 | "Gap"
+  warning             | "Check"
 }
 
 // What the customer can do about a finding, short of editing the text.
@@ -31,7 +31,7 @@ pub type Remedy =
 
 // `places` are the lines that it's pinned to, and `row` is where in the table it's noted.
 pub data Finding {
-  kind: Kind,
+  kind: FindingKind,
   title: Text,
   detail: Text,
   places: List<Place>,

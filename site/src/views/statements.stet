@@ -31,7 +31,9 @@ pub view Statements() {
         <AddButton/>
       </header>
       <tabs.Panel id="statements" class="panel">
-        for reading in state.report.readings.list if reading.id == id { <Sheet reading={reading}/> }
+        for reading in state.report.readings.list if reading.id == id {
+          <StatementPanel reading={reading}/>
+        }
       </tabs.Panel>
     }
   </section>
@@ -59,7 +61,7 @@ view AddButton() {
   }
 }
 
-view Sheet(reading: Reading) {
+view StatementPanel(reading: Reading) {
   <div class="sheet-heading">
     <hgroup>
       <h2>"Statement {name_of(reading.id)}"</h2>
