@@ -133,7 +133,7 @@ fn trial_of(left: [Row], right: [Row], days: [SharedDay]) -> Trial {
   plan += plan_between(lefts[i..], rights[j..])
   var found = overlap_of(lefts, rights, plan)
   excused = Set.of(days.flat_map(it => it.excused()))
-  found.strays.retain(place => not excused.has(place))
+  found.unmatched.retain(place => not excused.has(place))
   found.differences += stretches_aside(left + right, lefts + rights)
     .count(it => differs(it, found.moves))
   found.days = days.filter(it => it.change is not none)

@@ -39,7 +39,7 @@ pub data Doubt {
 pub data Joined {
   rows: List<Row> = [],
   doubts: List<Doubt> = [],
-  strays: List<Place> = [],
+  unmatched: List<Place> = [],
   grouped: GroupedRows = GroupedRows {},
   // One statement's own stretches, round the balances that have no place among the rows.
   aside: List<Stretch> = [],
@@ -154,7 +154,7 @@ fn Joined.add(edit self, part: Part, orders: DayOrders, is_later: Bool = false) 
   make_changes(overlap.days, edit @rows, edit rows, skipped: overlap.settled)
   @rows = weave(@rows, rows, overlap.plan)
   end_days(edit @rows)
-  @strays += overlap.strays
+  @unmatched += overlap.unmatched
   if doubt is some(it) { @doubts.push(it) }
 }
 

@@ -75,7 +75,7 @@ test "so they are when a third statement has the day before" {
 test "one statement supplies a row that the other lost" {
   texts: List<Text> = ["=100 1a5=95 3c1=87", "=100 1a5=95 2b7=88 3c1=87"]
   expect joined(texts) == "a12 b2 c12"
-  expect join(parts_of(texts)).strays == [Place { statement: 2, line: 3 }]
+  expect join(parts_of(texts)).unmatched == [Place { statement: 2, line: 3 }]
 }
 
 test "a miscopied balance is a difference, and doesn't double the overlap" {

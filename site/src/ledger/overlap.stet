@@ -32,7 +32,7 @@ pub data Overlap {
   // The first of those, after its line on the left.
   first_pair: (Place, Place)? = none,
   // The rows that one side lacks, although it covers their day.
-  strays: List<Place> = [],
+  unmatched: List<Place> = [],
   // The lines whose signs this would settle, with their moves.
   moves: Map<Place, Int> = Map(),
   differences: Int = 0,
@@ -40,7 +40,7 @@ pub data Overlap {
   reworded: Int = 0,
 }
 
-pub fn Overlap.cost(self) -> Int { difference_cost * @differences + @strays.size + @reworded }
+pub fn Overlap.cost(self) -> Int { difference_cost * @differences + @unmatched.size + @reworded }
 
 // The same overlap, with that many more rows at the start of the left side.
 pub fn Overlap.after(take self, settled: Size) -> Overlap {
@@ -63,7 +63,7 @@ pub fn best_overlaps(left: [Row], right: [Row], is_later: Bool = false) -> List<
   })
 
   // The first puts one side after the other. Late entries are no reason against that.
-  if is_later { options[0].strays.clear() }
+  if is_later { options[0].unmatched.clear() }
   cheapest(options).map(it => it.after(settled))
 }
 
@@ -125,12 +125,12 @@ pub fn overlap_of(
   starts_earlier: Bool = false,
 ) -> Overlap {
   (lefts, rights) = (extents_of(left, plan, :right), extents_of(right, plan, :left))
-  var shared = List<Place>(), strays = List<Place>(), reworded = 0, i = 0, j = 0
+  var shared = List<Place>(), unmatched = List<Place>(), reworded = 0, i = 0, j = 0
   var first_pair: (Place, Place)? = none
   for at, step in plan {
     match step {
-      :left => if rights.any(it => it.surrounds(at, left[i])) { strays.push(left[i].place()) }
-      :right => if lefts.any(it => it.surrounds(at, right[j])) { strays.push(right[j].place()) }
+      :left => if rights.any(it => it.surrounds(at, left[i])) { unmatched.push(left[i].place()) }
+      :right => if lefts.any(it => it.surrounds(at, right[j])) { unmatched.push(right[j].place()) }
       :both => {
         if shared.is_empty() { first_pair = (left[i].place(), right[j].place()) }
         shared.push(right[j].place())
@@ -156,7 +156,7 @@ pub fn overlap_of(
     reworded,
     plan,
     shared,
-    strays,
+    unmatched,
   }
 }
 

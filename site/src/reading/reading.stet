@@ -23,7 +23,7 @@ import ./spaces {
   SpaceMeaning, could_have_spaces, first_space, has_other_thousands, has_signed_thousands,
   has_spaced_balance,
 }
-import ./strays { Calendar, stray_dates, with_dates }
+import ./stray_dates { Calendar, stray_dates, with_dates }
 import ./style { lines_in, style_of }
 import ./years { Period }
 

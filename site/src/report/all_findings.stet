@@ -7,10 +7,10 @@ import ./aside_findings { aside_findings, fits_table, untied_warnings }
 import ./balance_findings { balance_findings, needs_finding, speaks_for }
 import ./entry { Entry }
 import ./finding { Finding }
-import ./join_findings { dispute_question, overlap_question, silence_findings, stray_warning }
+import ./join_findings { dispute_question, overlap_question, silence_findings, unmatched_warning }
 import ./pieces { piece_warnings }
 import ./reading_findings { account_question, reading_findings }
-import ./sections { shows_all }
+import ./by_stretch { shows_all }
 import ./totals { agrees, is_pinned_to, total_findings }
 
 pub fn findings_of(
@@ -72,7 +72,7 @@ pub fn findings_of(
   findings += aside_findings(joined.aside, entries) + untied_warnings(joined.aside, stretches)
   findings += silence_findings(readings.silences, entries, findings.filter(it => it.kind == :gap))
   findings += piece_warnings(entries)
-  if stray_warning(joined.strays, entries) is some(warning) { findings.push(warning) }
+  if unmatched_warning(joined.unmatched, entries) is some(warning) { findings.push(warning) }
   findings.sort_by(finding => Int(finding.kind))
   findings
 }

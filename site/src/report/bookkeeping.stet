@@ -6,7 +6,7 @@ import ../ledger/row { Cents }
 import ./entry { Entry, Money }
 import ./finding { Finding }
 import ./report { Report }
-import ./sections { net_is_shown }
+import ./by_stretch { net_is_shown }
 import ./wording
 
 // `nth` counts, from 1, the table's rows that have this date and signed amount.

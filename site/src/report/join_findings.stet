@@ -28,12 +28,12 @@ pub fn dispute_question(places: [Place]) -> Finding {
   }
 }
 
-// A stray that the balances verify has filled a hole in the other statement, which needs no remark.
-pub fn stray_warning(strays: [Place], entries: [Entry]) -> Finding? {
+// One that the balances verify has filled a hole in the other statement, which needs no remark.
+pub fn unmatched_warning(unmatched: [Place], entries: [Entry]) -> Finding? {
   places = entries
     .filter(entry => entry.status != :verified and entry.sources.size == 1)
     .map(entry => entry.sources[0])
-    .filter(place => strays.has(place))
+    .filter(place => unmatched.has(place))
   if places.is_empty() { return none }
   Finding {
     kind: :warning,

@@ -14,8 +14,8 @@ import ./aside_findings { fits_table, still_fits }
 import ./doubtful { doubtful_places }
 import ./entry { Entry }
 import ./finding { Finding }
-import ./sections {
-  adds_up, all_entries, is_table_of, lists, section, still_the_table, verified_adds_up,
+import ./by_stretch {
+  adds_up, all_entries, is_table_of, lists, slice_for, still_the_table, verified_adds_up,
 }
 import ./totals { agrees, is_pinned_to, still_agrees }
 
@@ -33,7 +33,7 @@ pub type Report {
   claim is_chained(@stretches) and @stretches.all(is_cut_at_balances)
   // What's called verified carries its opening balance to its closing balance, to the cent.
   claim every at in 0..@stretches.size {
-    adds_up(section(@entries, @stretches, at), @stretches[at])
+    adds_up(slice_for(@entries, @stretches, at), @stretches[at])
   }
   // Each row has one entry, and every transaction is in the rows as often as it was read.
   claim lists(@entries, rows_in(@stretches))
@@ -43,7 +43,7 @@ pub type Report {
   // A sign that's left open is asked for, unless no choice of signs fits its stretch.
   claim every at in 0..@stretches.size {
     @stretches[at].verdict is :differs
-      or asks_open_signs(@findings, section(@entries, @stretches, at))
+      or asks_open_signs(@findings, slice_for(@entries, @stretches, at))
   }
   // Every balance that was read closes a stretch, and those in the table are never made up.
   claim every it: Balance {
@@ -102,7 +102,7 @@ pub type Report {
   claim if not @findings.any(it => it.holds_back() or it.could_redate(@readings.list.size)) {
     every at in 0..@stretches.size {
       if @stretches[at].verdict is :verified {
-        section(@entries, @stretches, at).all(entry => {
+        slice_for(@entries, @stretches, at).all(entry => {
           entry.status is :verified or @findings.any(it => it.unchecked_day == some(entry.date))
         })
       }
@@ -191,15 +191,16 @@ pub fn report_of(workbook: Workbook) -> Report {
 
   proof still_the_table(entries, drafted, stretches)
   prove every at in 0..stretches.size {
-    adds_up(section(entries, stretches, at), stretches[at])
+    adds_up(slice_for(entries, stretches, at), stretches[at])
   } by {
-    verified_adds_up(section(entries, stretches, at), stretches[at])
+    verified_adds_up(slice_for(entries, stretches, at), stretches[at])
   }
 
   prove every at in 0..stretches.size {
-    stretches[at].verdict is :differs or asks_open_signs(findings, section(entries, stretches, at))
+    stretches[at].verdict is :differs
+      or asks_open_signs(findings, slice_for(entries, stretches, at))
   } by {
-    open_signs_are_asked(findings, section(entries, stretches, at), stretches[at])
+    open_signs_are_asked(findings, slice_for(entries, stretches, at), stretches[at])
   }
 
   prove every stretch in joined.aside {
@@ -299,7 +300,7 @@ fn uncheck_days(edit entries: List<Entry>, findings: [Finding]) {
   }
 }
 
-// What was verified in a section still is, unless it's on such a day.
+// What was verified in a stretch still is, unless it's on such a day.
 proof fn only_those_days(
   entries: [Entry],
   earlier: [Entry],
@@ -314,8 +315,8 @@ proof fn only_those_days(
   }
 
   claim every at in 0..stretches.size {
-    if section(earlier, stretches, at).all(it => it.status is :verified) {
-      section(entries, stretches, at).all(entry => {
+    if slice_for(earlier, stretches, at).all(it => it.status is :verified) {
+      slice_for(entries, stretches, at).all(entry => {
         entry.status is :verified or findings.any(it => it.unchecked_day == some(entry.date))
       })
     }

@@ -1,4 +1,5 @@
-// The table has a *section* for each stretch, with an entry for each of its rows.
+// Makes the table a stretch at a time. Each has a *slice* of it, with an entry for each of its
+// rows.
 import ../ledger/row { Place, Row }
 import ../ledger/stretch { Stretch, rows_in }
 import ./entry { Entry, entries_of }
@@ -12,7 +13,7 @@ pub spec fn start_of(stretches: [Stretch], at: Int) -> Int {
 }
 
 // The entries for the stretch at that position.
-pub spec fn section(entries: [Entry], stretches: [Stretch], at: Int) -> [Entry] {
+pub spec fn slice_for(entries: [Entry], stretches: [Stretch], at: Int) -> [Entry] {
   require 0 <= at < stretches.size
 
   entries[
@@ -21,8 +22,9 @@ pub spec fn section(entries: [Entry], stretches: [Stretch], at: Int) -> [Entry] 
 }
 
 pub spec fn is_table_of(entries: [Entry], stretches: [Stretch]) -> Bool {
-  entries.size == start_of(stretches, stretches.size)
-    and every at in 0..stretches.size { shows_all(section(entries, stretches, at), stretches[at]) }
+  entries.size == start_of(stretches, stretches.size) and every at in 0..stretches.size {
+    shows_all(slice_for(entries, stretches, at), stretches[at])
+  }
 }
 
 pub spec fn shows_all(entries: [Entry], stretch: Stretch) -> Bool {
@@ -49,7 +51,7 @@ pub proof fn verified_adds_up(entries: [Entry], stretch: Stretch) {
   claim adds_up(entries, stretch)
 }
 
-// The entry at `i` is in one of the first `count` sections, which says what its net is.
+// The entry at `i` is in one of the first `count` slices, which says what its net is.
 pub proof fn net_is_shown(entries: [Entry], stretches: [Stretch], i: Int, count: Int) {
   require is_table_of(entries, stretches)
   require 0 <= count <= stretches.size and 0 <= i < start_of(stretches, count) and i < entries.size
@@ -69,7 +71,7 @@ pub proof fn still_the_table(entries: [Entry], earlier: [Entry], stretches: [Str
 pub fn all_entries(stretches: [Stretch], doubtful: Set<Place>) -> List<Entry> {
   claim is_table_of(result, stretches) and lists(result, rows_in(stretches))
   claim every at in 0..stretches.size {
-    every entry in section(result, stretches, at) {
+    every entry in slice_for(result, stretches, at) {
       (entry.status is :verified)
         == (stretches[at].verdict is :verified and not has_any(stretches[at], doubtful))
     }
@@ -99,7 +101,7 @@ pub fn all_entries(stretches: [Stretch], doubtful: Set<Place>) -> List<Entry> {
     invariant lists(entries, rows_in(stretches[..done]))
     invariant every at in 0..done {
       start_of(stretches, at + 1) <= entries.size
-        and section(entries, stretches, at)
+        and slice_for(entries, stretches, at)
           == entries_of(stretches[at], has_any(stretches[at], doubtful))
     }
 
