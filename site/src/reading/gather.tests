@@ -1,4 +1,4 @@
-import ./style { read_lines }
+import ./helpers { read_lines }
 
 // Returns each transaction as "day|description|amount|balance", and each balance as "=figure".
 fn gathered(text: Str) -> List<Text> {

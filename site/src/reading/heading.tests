@@ -1,6 +1,6 @@
+import ./helpers { read_lines }
 import ./own_dates { runs_of }
 import ./printed_date { DayOfYear }
-import ./style { read_lines }
 
 fn period(text: Str, order: DateOrder = :day_first) -> Text {
   found = printed_period(clues_in(read_lines(text), order))?.days else return "none"

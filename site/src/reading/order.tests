@@ -1,5 +1,5 @@
 import ./gather { gather }
-import ./style { read_lines }
+import ./helpers { read_lines }
 
 fn items(text: Str) -> List<Item> { gather(read_lines(text)).items }
 

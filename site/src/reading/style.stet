@@ -8,11 +8,6 @@ import ./pencil { split_mark }
 import ./printed_date { DateOrder, read_date, read_month }
 import ./years { in_year }
 
-pub fn read_lines(text: Str) -> List<Line> {
-  texts = text.split_text("\n")
-  lines_in(texts, style_of(texts))
-}
-
 pub fn lines_in(texts: [Str], style: Style) -> List<Line> {
   var lines = List<Line>(), year: Int? = none, has_begun = false
   for index, each in texts {

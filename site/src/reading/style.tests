@@ -1,3 +1,5 @@
+import ./helpers { read_lines }
+
 // Returns each line as "date|words|cents".
 fn parts(text: Str) -> List<Text> {
   read_lines(text).map(line => {
