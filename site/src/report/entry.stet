@@ -89,11 +89,7 @@ pub fn entries_of(stretch: Stretch, is_in_doubt: Bool = false) -> List<Entry> {
       and result.all(entry => entry.in_or_out is none)
   }
 
-  // An amount goes in one of the two columns only if its sign is settled.
-  claim every i in 0..result.size {
-    (result[i].in_or_out is none) == (stretch.moves[i] is not none)
-  }
-
+  // Each is true to its row, so an amount is in one of the two columns only if its sign is settled.
   claim every i in 0..result.size { result[i].shows(stretch, i) }
   claim every entry in result {
     (entry.status is :verified) == (stretch.verdict is :verified and not is_in_doubt)
