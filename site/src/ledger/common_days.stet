@@ -30,7 +30,7 @@ pub fn Day.is_fixed(self) -> Bool {
 // mixed together on either side, as late entries are, count as one.
 pub fn common_days(left: [Row], right: [Row]) -> List<(Day, Day)> {
   (lefts, rights) = (with_moves(left), with_moves(right))
-  days = Set.of((left + right).map(day_of)).keys().sorted()
+  days = Set.of((left + right).map(row => row.day_number())).keys().sorted()
   (left_ends, right_ends) = (ends_of(days, left), ends_of(days, right))
   var found = List<(Day, Day)>(), i: Size = 0, j: Size = 0
   for at in 0..days.size {
@@ -47,7 +47,7 @@ pub fn common_days(left: [Row], right: [Row]) -> List<(Day, Day)> {
 
 // For each of the days, how many rows there are up to its end, if no later one is among them.
 fn ends_of(days: [Int], rows: [Row]) -> List<Size?> {
-  positions = List.filled_by(rows.size, at => at).group_by(at => day_of(rows[at]))
+  positions = List.filled_by(rows.size, at => at).group_by(at => rows[at].day_number())
   var ends = List<Size?>(), passed: Size = 0, reached = 0
   for day in days {
     for at in positions.get(day) else [] {
@@ -76,5 +76,3 @@ fn day_at(side: [Listed], start: Size, end: Size, is_left: Bool = false) -> Day 
 fn has_daily(balances: [Balance]) -> Bool { balances.any(it => it.day is not none) }
 
 fn share_a_statement(a: Row, b: Row) -> Bool { a.places().any(it => b.is_in(it.statement)) }
-
-fn day_of(row: Row) -> Int { row.date().day_number() }

@@ -1,15 +1,14 @@
 // A list may begin or end partway through a day, which a statement has in another order. No cut
 // lines those up, so this joins them a day at a time, and tries that against the balances too.
 import ./align { Cut, align }
+import ./aside { stretches_aside }
 import ./common_days { Day, common_days }
 import ./day_order { GroupedRows }
-import ./dispute { as_balanced_by }
 import ./inside_day { could_be_inside, could_carry, terms_in }
 import ./overlap { Overlap, Way, cheapest, overlap_of, settled_rows }
 import ./partners { rows_of, with_moves }
 import ./payees { Mismatches }
 import ./row { Place, Row }
-import ./same_day { balances_on, set_aside }
 import ./shared_day { SharedDay, make_changes, share, shares_with_extras }
 import ./stretch { Stretch }
 import ./weave { Step, weave }
@@ -154,15 +153,6 @@ fn trial_of(left: [Row], right: [Row], days: [SharedDay]) -> Trial {
 
 fn plan_between(left: [Row], right: [Row]) -> List<Step> {
   align(left, right, Cut { left: 0, right: 0 }, Mismatches(with_moves(left), with_moves(right)))
-}
-
-// Each statement's own stretches, round the balances that it gave up.
-fn stretches_aside(before: [Row], after: [Row]) -> List<Stretch> {
-  kept = balances_on(after)
-  lost = balances_on(before).keys().filter(it => not kept.has(it))
-  Set.of(lost.map(it => it.place.statement))
-    .keys()
-    .flat_map(id => set_aside(as_balanced_by(id, before), kept))
 }
 
 // Whether it can't add up, with the moves that the table would show.

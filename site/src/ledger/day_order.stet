@@ -1,8 +1,8 @@
 // A grouped statement doesn't know the order within a day, so it takes that from one that does.
 import ./join { Part }
 import ./partners { Listed, in_order_of, partners_in, with_moves }
+import ./reorder { put_in_order }
 import ./row { Balance, Place, Row, Transaction, printings }
-import ./same_day { put_in_order }
 import ./weave { times }
 
 // Each day as each ungrouped statement lists it, by the day's number.
@@ -21,10 +21,11 @@ pub fn GroupedRows.is_free(self, row: Row, asker: Row) -> Bool {
 // Where several parts have a day, the first of them counts.
 pub fn DayOrders.new(parts: [Part]) -> DayOrders {
   var found = DayOrders {}
-  wanted = Set.of(parts.filter(it => it.is_grouped).flat_map(it => it.rows.map(day_of)))
+  wanted =
+    Set.of(parts.filter(it => it.is_grouped).flat_map(it => it.rows.map(row => row.day_number())))
   for part in parts {
-    if part.is_grouped or not part.rows.any(row => wanted.has(day_of(row))) { continue }
-    for day, rows in with_moves(part.rows).group_by(it => day_of(it.row)) {
+    if part.is_grouped or not part.rows.any(row => wanted.has(row.day_number())) { continue }
+    for day, rows in with_moves(part.rows).group_by(it => it.row.day_number()) {
       found.days.get_or_insert(day, []).push(rows)
     }
   }
@@ -41,8 +42,8 @@ pub fn DayOrders.apply(self, edit rows: List<Row>, edit grouped: GroupedRows) {
 
   var start: Size = 0
   while start < rows.size {
-    day = day_of(rows[start])
-    size = rows[start..].find_where(row => day_of(row) != day) else rows.size - start
+    day = rows[start].day_number()
+    size = rows[start..].find_where(row => row.day_number() != day) else rows.size - start
     order = @order_of(rows[start..start + size])
     if order is some((_, wanted)) { put_in_order(edit rows, start, wanted) }
     for row in rows[start..start + size] { grouped.ordered_by[row.place()] = order?.0 }
@@ -53,7 +54,7 @@ pub fn DayOrders.apply(self, edit rows: List<Row>, edit grouped: GroupedRows) {
 // `day` is a grouped statement's rows for one day. Returns the first statement that has them all,
 // and its order for them.
 fn DayOrders.order_of(self, day: [Row]) -> (Int, List<Row>)? {
-  lists = try @days.get(day_of(day[0]))
+  lists = try @days.get(day[0].day_number())
   part = day.map(row => Listed { row, move: row.term().known_move() })
   for whole in lists {
     partners = partners_in(whole, part) else continue
@@ -62,5 +63,3 @@ fn DayOrders.order_of(self, day: [Row]) -> (Int, List<Row>)? {
 
   none
 }
-
-fn day_of(row: Row) -> Int { row.date().day_number() }

@@ -1,12 +1,13 @@
 // Joins all the statements into one sequence of rows.
 import time { Date }
 
+import ./aside { aside_from }
 import ./day_by_day { or_day_by_day }
 import ./day_ends { end_days }
 import ./day_order { DayOrders, GroupedRows }
 import ./overlap { Overlap, Way, best_overlaps }
 import ./row { Balance, Place, Row, Transaction, printings }
-import ./same_day { balances_on, match_day_order, set_aside }
+import ./same_day { match_day_order }
 import ./shared_day { make_changes }
 import ./stretch { Stretch, closes_at }
 import ./weave { times, weave }
@@ -92,21 +93,6 @@ pub fn join(parts: [Part]) -> Joined {
 
   joined.aside = aside_from(joined.rows, parts.sorted_by(first_day))
   joined
-}
-
-// Each statement's own stretches, round its balances that aren't on the rows.
-fn aside_from(rows: [Row], parts: [Part]) -> List<Stretch> {
-  claim every it: Balance {
-    if parts.sum(part => printings(part.rows, it)) > 0 {
-      printings(rows, it) > 0 or closes_at(result, it)
-    }
-  }
-
-  kept = balances_on(rows)
-  var aside = List<Stretch>()
-  for each in parts { aside += set_aside(each.rows, kept) }
-
-  aside
 }
 
 pub fn Joined.open_doubts(self) -> List<Doubt> { @doubts.filter(doubt => not doubt.is_answered) }

@@ -64,9 +64,11 @@ pub fn Row.new(
 
 pub fn Row.date(self) -> time.Date { @copies[0].date }
 
+pub fn Row.day_number(self) -> Int { @date().day_number() }
+
 pub fn Row.amount(self) -> Cents { @copies[0].amount }
 
-pub fn Row.day_and_amount(self) -> (Int, Int) { (@date().day_number(), @amount()) }
+pub fn Row.day_and_amount(self) -> (Int, Int) { (@day_number(), @amount()) }
 
 pub fn Row.place(self) -> Place { @copies[0].place }
 

@@ -5,8 +5,8 @@ import ./align { are_worded_alike }
 import ./overlap { settled_rows }
 import ./partners { Listed, in_order_of, partners_in, rows_of, with_moves }
 import ./payees { Mismatches, are_worded_the_same }
+import ./reorder { put_in_order, rearrange }
 import ./row { Balance, Row, Transaction, printings }
-import ./stretch { Stretch, closes_at, stretches_of }
 import ./weave { times }
 
 // Where both sides have the same day in different orders, puts `right` in the left side's order.
@@ -20,7 +20,7 @@ pub fn match_day_order(left: [Row], edit right: List<Row>) {
   first = left.find_where(row => row.date() >= first_day) else return
   lefts = with_moves(left[settled_rows(left[..first])..])
   mismatches = Mismatches(lefts, with_moves(right))
-  days = rows_of(lefts).group_by(row => row.date().day_number())
+  days = rows_of(lefts).group_by(row => row.day_number())
   var start: Size = 0
   while start < right.size {
     day = right[start].date()
@@ -65,27 +65,6 @@ fn with_moves_at(rows: [Row], start: Size, size: Size) -> List<Listed> {
   with_moves(rows[from..to])[start - from..end - from].list()
 }
 
-pub fn balances_on(rows: [Row]) -> Set<Balance> {
-  claim every it: Balance {
-    if result.has(it) { printings(rows, it) > 0 }
-  }
-
-  Set.of(rows.flat_map(row => row.before + row.after))
-}
-
-// Returns the printed order's stretches that open or close at a balance which reordering dropped.
-pub fn set_aside(printed: [Row], kept: Set<Balance>) -> List<Stretch> {
-  claim every it: Balance {
-    if printings(printed, it) > 0 { kept.has(it) or closes_at(result, it) }
-  }
-
-  if printed.all(row => (row.before + row.after).all(it => kept.has(it))) { return [] }
-  stretches_of(printed).filter(stretch => {
-    (stretch.opening is some(from) and not kept.has(from))
-      or (stretch.closing is some(to) and not kept.has(to))
-  })
-}
-
 // Whether both have the day's start, or both its end. If not, "coffee, bus" and "bus, coffee" may
 // well be different parts of the day.
 fn share_an_end(left: [Row], right: [Row], day: Date) -> Bool {
@@ -101,44 +80,6 @@ fn is_shuffled(rows: [Row], wanted: [Row], mismatches: Mismatches) -> Bool {
   }
 
   false
-}
-
-// `wanted` has the same rows as come from `start` on.
-pub fn put_in_order(edit rows: List<Row>, start: Size, wanted: [Row]) {
-  rearrange(edit rows, start, wanted, (rest, next) => {
-    rest.find_where(row => row.place() == next.place()) else panic("they're the same rows")
-  })
-}
-
-// The balances within the day were for the old order, so only those at its two ends are kept.
-// `find` says which of the rows that are left stands for one that's wanted.
-fn rearrange(edit rows: List<Row>, start: Size, wanted: [Row], find: fn([Row], Row) -> Size) {
-  claim every it: Transaction { times(rows, it) == times(old rows, it) }
-  claim every it: Balance {
-    if printings(rows, it) > 0 { printings(old rows, it) > 0 }
-  }
-
-  // No other day is touched, and this one starts and ends on the same balances.
-  claim rows.size == old rows.size
-    and every i in 0..rows.size { start <= i < start + wanted.size or rows[i] == (old rows)[i] }
-  claim rows[start].before == (old rows)[start].before
-  claim rows[start + wanted.size - 1].after == (old rows)[start + wanted.size - 1].after
-
-  end = start + wanted.size
-  (before, after) = (copy rows[start].before, copy rows[end - 1].after)
-
-  // The two that are put back were on the rows to begin with.
-  prove every it: Balance {
-    if before.count(each => each == it) + after.count(each => each == it) > 0 {
-      printings(old rows, it) > 0
-    }
-  }
-
-  for at in start..end {
-    rows.swap(at, at + find(rows[at..end], wanted[at - start]))
-    rows[at].before = if at == start { before } else { [] }
-    rows[at].after = if at == end - 1 { after } else { [] }
-  }
 }
 
 // Returns which of the rows stands for the first that's wanted, leaving the others theirs.

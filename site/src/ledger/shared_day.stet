@@ -3,8 +3,8 @@ import ./common_days { Day }
 import ./day_order { GroupedRows }
 import ./partners { Listed, in_order_of, partners_in, rows_of }
 import ./payees { Mismatches }
+import ./reorder { put_in_order }
 import ./row { Balance, Place, Row, Transaction, printings }
-import ./same_day { put_in_order }
 import ./weave { Step, times }
 
 // `partners` says where each of the part's rows is in the whole.

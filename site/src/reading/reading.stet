@@ -1,8 +1,8 @@
 // Runs the stages that turn each statement's text into dated rows.
 import time { Date }
 
+import ../ledger/aside { balances_on, set_aside }
 import ../ledger/row { Balance, Place, Row, Transaction }
-import ../ledger/same_day { balances_on, set_aside }
 import ../ledger/stretch { Stretch, stretches_of }
 import ../workbook { Statement, Workbook }
 import ./account { Account, MinusMeaning, Notation, doubtful_minus, has_card_wording, notation_of }
