@@ -5,38 +5,36 @@ import ./aside { stretches_aside }
 import ./common_days { Day, common_days }
 import ./day_order { GroupedRows }
 import ./inside_day { could_be_inside, could_carry, terms_in }
-import ./overlap { Overlap, Way, cheapest, overlap_of, settled_rows }
+import ./overlap { Overlap, Way, cheapest, overlap_of }
 import ./partners { rows_of, with_moves }
 import ./payees { Mismatches }
 import ./row { Place, Row }
 import ./shared_day { SharedDay, make_changes, share, shares_with_extras }
 import ./stretch { Stretch }
+import ./tail { Tail }
 import ./weave { Step, weave }
 
 // `usual` are the best of the ways that keep each side's order. Returns the best of all.
 pub fn or_day_by_day(
   usual: [Overlap],
-  left: [Row],
+  tail: Tail,
   right: [Row],
   grouped: GroupedRows,
 ) -> List<Overlap> {
-  first_day = right.map(row => row.date()).min() else return usual.list()
-  first = left.find_where(row => row.date() >= first_day) else return usual.list()
-  settled = settled_rows(left[..first])
-  tail = left[settled..]
-  common = common_days(tail, right)
+  if not tail.reaches_right() { return usual.list() }
+  common = common_days(tail.rows, right)
   days = shared_days(common, grouped)
   most = days.sum(it => it.partners.size)
   if usual.any(it => it.cost() == 0 and it.way.shared >= most) { return usual.list() }
-  trial = best_trial(tail, right, days, grouped)
+  trial = best_trial(tail.rows, right, days, grouped)
   var options = usual.list()
-  if trial.is_as_good_as(usual) { options = cheapest(usual + [trial.overlap.after(settled)]) }
+  if trial.is_as_good_as(usual) { options = cheapest(usual + [trial.overlap]) }
 
   // It takes the balances to show that some of a day's rows are shared, and others are extra.
   differences = options.map(it => it.differences).min() else panic("there's always a way")
   if differences == 0 { return options }
-  for overlap in with_extras(tail, right, common, grouped) {
-    if overlap.differences < differences { options.push(overlap.after(settled)) }
+  for overlap in with_extras(tail.rows, right, common, grouped) {
+    if overlap.differences < differences { options.push(overlap) }
   }
 
   cheapest(options)

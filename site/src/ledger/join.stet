@@ -10,6 +10,7 @@ import ./row { Balance, Place, Row, Transaction, printings }
 import ./same_day { match_day_order }
 import ./shared_day { make_changes }
 import ./stretch { Stretch, closes_at }
+import ./tail { tail_of }
 import ./weave { times, weave }
 
 // Asks how a statement meets the others on its first day.
@@ -119,7 +120,10 @@ fn next_to_join(rows: [Row], waiting: [Part]) -> Size {
   day = first_day(waiting[0])
   rivals = waiting[..waiting.count(part => first_day(part) == day)]
   if rivals.size == 1 { return 0 }
-  rivals.find_min_by(part => best_overlaps(rows, part.rows)[0].cost()) else 0
+  rivals.find_min_by(part => {
+    tail = tail_of(rows, part.rows) else return 0
+    best_overlaps(tail, part.rows)[0].cost()
+  }) else 0
 }
 
 fn Joined.add(edit self, part: Part, orders: DayOrders, is_later: Bool = false) {
@@ -133,15 +137,27 @@ fn Joined.add(edit self, part: Part, orders: DayOrders, is_later: Bool = false) 
 
   var rows = copy part.rows
   if part.is_grouped { orders.apply(edit rows, edit @grouped) }
-  match_day_order(@rows, edit rows)
-  var options = best_overlaps(@rows, rows, is_later: is_later)
-  if not is_later { options = or_day_by_day(options, @rows, rows, @grouped) }
+  options = ways_to_join(@rows, edit rows, @grouped, is_later: is_later)
   (overlap, doubt) = choose(options, part)
   make_changes(overlap.days, edit @rows, edit rows, skipped: overlap.settled)
   @rows = weave(@rows, rows, overlap.plan)
   end_days(edit @rows)
   @unmatched += overlap.unmatched
   if doubt is some(it) { @doubts.push(it) }
+}
+
+// Returns those that fit best, and may put some of the right side's days in another order.
+fn ways_to_join(
+  left: [Row],
+  edit right: List<Row>,
+  grouped: GroupedRows,
+  is_later: Bool = false,
+) -> List<Overlap> {
+  tail = tail_of(left, right) else return [Overlap {}]
+  match_day_order(tail, edit right)
+  var options = best_overlaps(tail, right, is_later: is_later)
+  if not is_later { options = or_day_by_day(options, tail, right, grouped) }
+  options.map(it => it.after(tail.settled))
 }
 
 fn choose(options: [Overlap], part: Part) -> (Overlap, Doubt?) {

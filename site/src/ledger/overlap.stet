@@ -11,6 +11,7 @@ import ./payees { Mismatches }
 import ./row { Place, Row }
 import ./shared_day { SharedDay }
 import ./stretch { Stretch, stretches_of }
+import ./tail { Tail }
 import ./weave { Step, weave }
 
 // A balance that doesn't add up counts for more than a row that looks out of place.
@@ -49,27 +50,18 @@ pub fn Overlap.after(take self, settled: Size) -> Overlap {
 
 // Returns the ways that fit best and give different tables. Those that share least come first.
 // `is_later` says that the right side's printed period comes after the left's.
-pub fn best_overlaps(left: [Row], right: [Row], is_later: Bool = false) -> List<Overlap> {
-  first_day = right.map(row => row.date()).min() else return [Overlap {}]
-  if left.is_empty() { return [Overlap {}] }
-  first = left.find_where(row => row.date() >= first_day) else left.size
-  settled = settled_rows(left[..first])
-  tail = left[settled..]
-  mismatches = Mismatches(with_moves(tail), with_moves(right))
-  var options = cuts(tail, right, first - settled, first_day).flat_map(cut => {
+pub fn best_overlaps(tail: Tail, right: [Row], is_later: Bool = false) -> List<Overlap> {
+  left = tail.rows
+  mismatches = Mismatches(tail.listed, with_moves(right))
+  var options = cuts(left, right, tail.earlier, tail.first_day).flat_map(cut => {
     plans =
-      Set.of([align(tail, right, cut, mismatches), align_in_step(tail, right, cut, mismatches)])
-    plans.keys().map(plan => overlap_of(tail, right, plan, starts_earlier: cut.right > 0))
+      Set.of([align(left, right, cut, mismatches), align_in_step(left, right, cut, mismatches)])
+    plans.keys().map(plan => overlap_of(left, right, plan, starts_earlier: cut.right > 0))
   })
 
   // The first puts one side after the other. Late entries are no reason against that.
   if is_later { options[0].unmatched.clear() }
-  cheapest(options).map(it => it.after(settled))
-}
-
-// The rows before the last balance can't tell one way from another.
-pub fn settled_rows(earlier: [Row]) -> Size {
-  earlier.find_last_where(row => not row.after.is_empty()) else 0
+  cheapest(options)
 }
 
 pub fn cheapest(options: [Overlap]) -> List<Overlap> {

@@ -2,25 +2,24 @@
 import time { Date }
 
 import ./align { are_worded_alike }
-import ./overlap { settled_rows }
 import ./partners { Listed, in_order_of, partners_in, rows_of, with_moves }
 import ./payees { Mismatches, are_worded_the_same }
 import ./reorder { put_in_order, rearrange }
 import ./row { Balance, Row, Transaction, printings }
+import ./tail { Tail }
 import ./weave { times }
 
 // Where both sides have the same day in different orders, puts `right` in the left side's order.
-pub fn match_day_order(left: [Row], edit right: List<Row>) {
+pub fn match_day_order(tail: Tail, edit right: List<Row>) {
   claim every it: Transaction { times(right, it) == times(old right, it) }
   claim every it: Balance {
     if printings(right, it) > 0 { printings(old right, it) > 0 }
   }
 
-  first_day = right.map(row => row.date()).min() else return
-  first = left.find_where(row => row.date() >= first_day) else return
-  lefts = with_moves(left[settled_rows(left[..first])..])
-  mismatches = Mismatches(lefts, with_moves(right))
-  days = rows_of(lefts).group_by(row => row.day_number())
+  if not tail.reaches_right() { return }
+  left = tail.rows
+  mismatches = Mismatches(tail.listed, with_moves(right))
+  days = left.group_by(row => row.day_number())
   var start: Size = 0
   while start < right.size {
     day = right[start].date()
