@@ -1,17 +1,25 @@
-// Joins all the statements into one sequence of rows.
+// Joins all the statements into one sequence of rows, one at a time. The rows so far are the *left
+// side*, and the next statement's are the *right side*.
+//
+// A weave keeps each side's order, so the two first have to agree on the order within a day. There
+// are three cases, which are dealt with in this order:
+// 1. A grouped statement has no order of its own, and borrows one (borrowed_order.stet).
+// 2. Both sides have the whole day, and the right takes the left's order (whole_day.stet).
+// 3. One side may have only part of the day. That's a guess, so it has to fit the balances as well
+//    as the ways that move nothing do (part_day/trials.stet, against overlap.stet).
 import time { Date }
 
 import ./aside { aside_from }
-import ./day_by_day { or_day_by_day }
-import ./day_ends { end_days }
-import ./day_order { DayOrders, GroupedRows }
+import ./borrowed_order { GroupedRows, KnownOrders }
+import ./daily_balances { move_daily_balances }
 import ./overlap { Overlap, Way, best_overlaps }
+import ./part_day/sharing { reorder_shared_days }
+import ./part_day/trials { or_sharing_part_days }
 import ./row { Balance, Place, Row, Transaction, printings }
-import ./same_day { match_day_order }
-import ./shared_day { make_changes }
 import ./stretch { Stretch, closes_at }
 import ./tail { tail_of }
 import ./weave { times, weave }
+import ./whole_day { match_whole_days }
 
 // Asks how a statement meets the others on its first day.
 pub data Question { day: Date, options: List<Way> }
@@ -67,7 +75,7 @@ pub fn join(parts: [Part]) -> Joined {
   }
 
   var waiting = parts.sorted_by(first_day), joined = Joined {}
-  orders = DayOrders(waiting)
+  orders = KnownOrders(waiting)
   while not waiting.is_empty() {
     // Each transaction has been joined, or is still waiting.
     invariant every it: Transaction {
@@ -126,7 +134,7 @@ fn next_to_join(rows: [Row], waiting: [Part]) -> Size {
   }) else 0
 }
 
-fn Joined.add(edit self, part: Part, orders: DayOrders, is_later: Bool = false) {
+fn Joined.add(edit self, part: Part, orders: KnownOrders, is_later: Bool = false) {
   claim every it: Transaction {
     times(@rows, it) == times(old @rows, it) + times(part.rows, it)
   }
@@ -136,17 +144,18 @@ fn Joined.add(edit self, part: Part, orders: DayOrders, is_later: Bool = false) 
   }
 
   var rows = copy part.rows
-  if part.is_grouped { orders.apply(edit rows, edit @grouped) }
-  options = ways_to_join(@rows, edit rows, @grouped, is_later: is_later)
-  (overlap, doubt) = choose(options, part)
-  make_changes(overlap.days, edit @rows, edit rows, skipped: overlap.settled)
+  if part.is_grouped { orders.lend_to(edit rows, edit @grouped) }
+  (overlap, doubt) = choose(ways_to_join(@rows, edit rows, @grouped, is_later: is_later), part)
+
+  // A day that's shared in part is only reordered once that way has been chosen.
+  reorder_shared_days(overlap.days, edit @rows, edit rows, skipped: overlap.settled)
   @rows = weave(@rows, rows, overlap.plan)
-  end_days(edit @rows)
+  move_daily_balances(edit @rows)
   @unmatched += overlap.unmatched
   if doubt is some(it) { @doubts.push(it) }
 }
 
-// Returns those that fit best, and may put some of the right side's days in another order.
+// Puts the days that both sides have whole in one order, and returns the ways that then fit best.
 fn ways_to_join(
   left: [Row],
   edit right: List<Row>,
@@ -154,9 +163,14 @@ fn ways_to_join(
   is_later: Bool = false,
 ) -> List<Overlap> {
   tail = tail_of(left, right) else return [Overlap {}]
-  match_day_order(tail, edit right)
+  match_whole_days(tail, edit right)
   var options = best_overlaps(tail, right, is_later: is_later)
-  if not is_later { options = or_day_by_day(options, tail, right, grouped) }
+
+  // A statement for a later period has no part of an earlier one's days.
+  if not is_later {
+    options = or_sharing_part_days(options, tail, right, grouped)
+  }
+
   options.map(it => it.after(tail.settled))
 }
 

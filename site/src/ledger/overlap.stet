@@ -5,11 +5,11 @@
 import time { Date }
 
 import ./align { Cut, align, align_in_step, are_worded_alike }
-import ./day_ends { end_days }
+import ./daily_balances { move_daily_balances }
+import ./part_day/sharing { SharedDay }
 import ./partners { with_moves }
 import ./payees { Mismatches }
 import ./row { Place, Row }
-import ./shared_day { SharedDay }
 import ./stretch { Stretch, stretches_of }
 import ./tail { Tail }
 import ./weave { Step, weave }
@@ -135,7 +135,7 @@ pub fn overlap_of(
   }
 
   var woven = weave(left, right, plan)
-  end_days(edit woven)
+  move_daily_balances(edit woven)
   stretches = stretches_of(woven)
 
   // A balance from before missing days mustn't choose the way, since that gives signs too.

@@ -1,6 +1,6 @@
 // A list that has only part of one day doesn't say which of the day's other rows came before it.
-import ./row { Balance, Place, Row }
-import ./signs { Term, solve }
+import ../row { Balance, Place, Row }
+import ../signs { Term, solve }
 
 // Whether some order of the day gives any of the list's balances, if it has some. `rows` are the
 // table's, and `moves` are those that it settles.
@@ -44,13 +44,13 @@ fn or_left_out(term: Term) -> List<Term> {
 }
 
 // A balance, and how many rows come before it.
-data Mark { passed: Size, balance: Balance }
+data Checkpoint { passed: Size, balance: Balance }
 
-fn balances_in(rows: [Row]) -> List<Mark> {
-  var marks = List<Mark>()
+fn balances_in(rows: [Row]) -> List<Checkpoint> {
+  var marks = List<Checkpoint>()
   for at, row in rows {
-    marks += row.before.map(balance => Mark { passed: at, balance })
-    marks += row.after.map(balance => Mark { passed: at + 1, balance })
+    marks += row.before.map(balance => Checkpoint { passed: at, balance })
+    marks += row.after.map(balance => Checkpoint { passed: at + 1, balance })
   }
 
   marks

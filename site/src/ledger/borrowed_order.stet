@@ -6,7 +6,7 @@ import ./row { Balance, Place, Row, Transaction, printings }
 import ./weave { times }
 
 // Each day as each ungrouped statement lists it, by the day's number.
-pub type DayOrders { days: Map<Int, List<List<Listed>>> = Map() }
+pub type KnownOrders { days: Map<Int, List<List<Listed>>> = Map() }
 
 // The grouped statements' rows, each with the statement that gave its day an order, if one did.
 pub data GroupedRows { ordered_by: Map<Place, Int?> = Map() }
@@ -19,8 +19,8 @@ pub fn GroupedRows.is_free(self, row: Row, asker: Row) -> Bool {
 }
 
 // Where several parts have a day, the first of them counts.
-pub fn DayOrders.new(parts: [Part]) -> DayOrders {
-  var found = DayOrders {}
+pub fn KnownOrders.new(parts: [Part]) -> KnownOrders {
+  var found = KnownOrders {}
   wanted =
     Set.of(parts.filter(it => it.is_grouped).flat_map(it => it.rows.map(row => row.day_number())))
   for part in parts {
@@ -34,7 +34,7 @@ pub fn DayOrders.new(parts: [Part]) -> DayOrders {
 }
 
 // Puts each day of a grouped statement in the order of an ungrouped one that has all of its rows.
-pub fn DayOrders.apply(self, edit rows: List<Row>, edit grouped: GroupedRows) {
+pub fn KnownOrders.lend_to(self, edit rows: List<Row>, edit grouped: GroupedRows) {
   claim every it: Transaction { times(rows, it) == times(old rows, it) }
   claim every it: Balance {
     if printings(rows, it) > 0 { printings(old rows, it) > 0 }
@@ -53,7 +53,7 @@ pub fn DayOrders.apply(self, edit rows: List<Row>, edit grouped: GroupedRows) {
 
 // `day` is a grouped statement's rows for one day. Returns the first statement that has them all,
 // and its order for them.
-fn DayOrders.order_of(self, day: [Row]) -> (Int, List<Row>)? {
+fn KnownOrders.order_of(self, day: [Row]) -> (Int, List<Row>)? {
   lists = try @days.get(day[0].day_number())
   part = day.map(row => Listed { row, move: row.term().known_move() })
   for whole in lists {

@@ -1,6 +1,6 @@
 // Cuts the two sides of a join into the days that both have.
-import ./partners { Listed, with_moves }
-import ./row { Balance, Row }
+import ../partners { Listed, with_moves }
+import ../row { Balance, Row }
 
 // One side's rows for a day, which begin at `start`. It has the day's start if it comes from
 // earlier rows, and its end if it goes on to later ones. A daily balance there shows that too.

@@ -1,11 +1,11 @@
 // One side has all of a day, and the other has some of the same rows, in any order.
-import ./common_days { Day }
-import ./day_order { GroupedRows }
-import ./partners { Listed, in_order_of, partners_in, rows_of }
-import ./payees { Mismatches }
-import ./reorder { put_in_order }
-import ./row { Balance, Place, Row, Transaction, printings }
-import ./weave { Step, times }
+import ../borrowed_order { GroupedRows }
+import ../partners { Listed, in_order_of, partners_in, rows_of }
+import ../payees { Mismatches }
+import ../reorder { put_in_order }
+import ../row { Balance, Place, Row, Transaction, printings }
+import ../weave { Step, times }
+import ./sides { Day }
 
 // `partners` says where each of the part's rows is in the whole.
 pub data SharedDay { whole: Day, part: Day, partners: List<Int>, change: Change? = none }
@@ -124,7 +124,7 @@ pub fn SharedDay.excused(self) -> List<Place> {
 }
 
 // `left` has `skipped` more rows at its start than when the days were found.
-pub fn make_changes(
+pub fn reorder_shared_days(
   days: [SharedDay],
   edit left: List<Row>,
   edit right: List<Row>,

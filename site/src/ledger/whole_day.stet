@@ -1,8 +1,9 @@
 // A bank's website and its printed statement often list a day's transactions in different orders.
+// This is for a day that both sides have all of.
 import time { Date }
 
 import ./align { are_worded_alike }
-import ./partners { Listed, in_order_of, partners_in, rows_of, with_moves }
+import ./partners { Listed, in_order_of, partners_in, with_moves }
 import ./payees { Mismatches, are_worded_the_same }
 import ./reorder { put_in_order, rearrange }
 import ./row { Balance, Row, Transaction, printings }
@@ -10,7 +11,7 @@ import ./tail { Tail }
 import ./weave { times }
 
 // Where both sides have the same day in different orders, puts `right` in the left side's order.
-pub fn match_day_order(tail: Tail, edit right: List<Row>) {
+pub fn match_whole_days(tail: Tail, edit right: List<Row>) {
   claim every it: Transaction { times(right, it) == times(old right, it) }
   claim every it: Balance {
     if printings(right, it) > 0 { printings(old right, it) > 0 }

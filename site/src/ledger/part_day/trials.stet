@@ -1,21 +1,24 @@
 // A list may begin or end partway through a day, which a statement has in another order. No cut
 // lines those up, so this joins them a day at a time, and tries that against the balances too.
-import ./align { Cut, align }
-import ./aside { stretches_aside }
-import ./common_days { Day, common_days }
-import ./day_order { GroupedRows }
-import ./inside_day { could_be_inside, could_carry, terms_in }
-import ./overlap { Overlap, Way, cheapest, overlap_of }
-import ./partners { rows_of, with_moves }
-import ./payees { Mismatches }
-import ./row { Place, Row }
-import ./shared_day { SharedDay, make_changes, share, shares_with_extras }
-import ./stretch { Stretch }
-import ./tail { Tail }
-import ./weave { Step, weave }
+//
+// sides.stet finds the days that both have, and sharing.stet finds how one could be part of the
+// other. For a list of just one day, plausible.stet says whether its balances could be true.
+import ../align { Cut, align }
+import ../aside { stretches_aside }
+import ../borrowed_order { GroupedRows }
+import ../overlap { Overlap, Way, cheapest, overlap_of }
+import ../partners { rows_of, with_moves }
+import ../payees { Mismatches }
+import ../row { Place, Row }
+import ../stretch { Stretch }
+import ../tail { Tail }
+import ../weave { Step, weave }
+import ./plausible { could_be_inside, could_carry, terms_in }
+import ./sharing { SharedDay, reorder_shared_days, share, shares_with_extras }
+import ./sides { Day, common_days }
 
 // `usual` are the best of the ways that keep each side's order. Returns the best of all.
-pub fn or_day_by_day(
+pub fn or_sharing_part_days(
   usual: [Overlap],
   tail: Tail,
   right: [Row],
@@ -117,7 +120,7 @@ fn with_extras(
 
 fn trial_of(left: [Row], right: [Row], days: [SharedDay]) -> Trial {
   var lefts = left.list(), rights = right.list()
-  make_changes(days, edit lefts, edit rights)
+  reorder_shared_days(days, edit lefts, edit rights)
 
   var plan = List<Step>(), i: Size = 0, j: Size = 0
   for day in days {

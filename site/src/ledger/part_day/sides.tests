@@ -1,4 +1,4 @@
-import ./helpers { outline, rows_of }
+import ../helpers { outline, rows_of }
 
 // Returns each day's two sides, with < on one that has its start and > on one that has its end.
 fn days(left: Str, right: Str) -> List<Text> {

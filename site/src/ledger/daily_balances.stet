@@ -4,7 +4,7 @@ import ./weave { times }
 
 // Moves each daily balance past the rows up to its day that only other statements have. One that
 // none of its statement's rows follow stays, since what follows may be the next one's late entry.
-pub fn end_days(edit rows: List<Row>) {
+pub fn move_daily_balances(edit rows: List<Row>) {
   claim every it: Transaction { times(rows, it) == times(old rows, it) }
   claim every it: Balance { printings(rows, it) == printings(old rows, it) }
 
