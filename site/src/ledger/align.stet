@@ -1,5 +1,6 @@
 // Lines up two sequences of rows, as a diff does. Each row pairs with at most one other, and pairs
 // never cross, so two coffees on each side make two pairs.
+import ./likeness { merit }
 import ./payees { Mismatches }
 import ./row { Row }
 import ./weave { Step }
@@ -49,14 +50,6 @@ fn Cut.lead_in(self) -> List<Step> {
   List.filled(@left, Step.left) + List.filled(@right, Step.right)
 }
 
-// Two statements may word a transaction differently, but they'll have some word in common.
-pub fn are_worded_alike(a: Row, b: Row) -> Bool {
-  (first, second) = (a.copies[0].description, b.copies[0].description)
-  if first == second or first == "" or second == "" { return true }
-  lower = second.lower_ascii()
-  first.lower_ascii().words().list().any(word => word.size >= 2 and lower.contains(word))
-}
-
 // Finds the run of pairs with the most merit, and of those the earliest.
 fn best_pairs(left: [Row], right: [Row], mismatches: Mismatches) -> List<Pair> {
   positions = List.filled_by(left.size, i => i).group_by(i => left[i].day_and_amount())
@@ -81,16 +74,6 @@ fn best_pairs(left: [Row], right: [Row], mismatches: Mismatches) -> List<Pair> {
   }
 
   pairs.reversed()
-}
-
-// The balance after a row is the best way to tell one coffee from the next.
-fn merit(a: Row, b: Row) -> Int {
-  for_balance = match (a.after.first(), b.after.first()) {
-    (some(mine), some(theirs)) => if mine.cents == theirs.cents { 12 } else { 2 }
-    else => 8
-  }
-
-  if are_worded_alike(a, b) { for_balance + 3 } else { for_balance }
 }
 
 fn by_date(left: [Row], right: [Row]) -> List<Step> {

@@ -4,8 +4,9 @@
 // if they overlap and two if they don't, so each way is tried against the balances and the dates.
 import time { Date }
 
-import ./align { Cut, align, align_in_step, are_worded_alike }
+import ./align { Cut, align, align_in_step }
 import ./daily_balances { move_daily_balances }
+import ./likeness { are_worded_alike }
 import ./part_day/sharing { SharedDay }
 import ./partners { with_moves }
 import ./payees { Mismatches }

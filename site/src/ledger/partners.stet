@@ -1,6 +1,6 @@
 // Pairs the rows that two statements have for one day, in whatever order each gives them.
-import ./align { are_worded_alike }
-import ./payees { Mismatches, are_worded_the_same }
+import ./likeness { unlikeness }
+import ./payees { Mismatches }
 import ./row { Row }
 import ./stretch { stretches_of }
 
@@ -27,16 +27,9 @@ pub fn partners_in(whole: [Listed], part: [Listed]) -> List<Int>? {
     }
   }
 
-  pairs.sort_by(((i, j)) => -likeness(whole[i], part[j]))
-  var partners = List<Int?>.filled(part.size, none), taken = Set<Int>()
-  for (i, j) in pairs {
-    if partners[j] is none and not taken.has(i) {
-      partners[j] = i
-      taken.add(i)
-    }
-  }
-
-  if taken.size < part.size { none } else { partners.filter_map(it => it) }
+  pairs.sort_by(((i, j)) => unlikeness(whole[i], part[j]))
+  (_, partners) = pair_off(pairs, whole.size, part.size)
+  if partners.has(none) { none } else { partners.filter_map(it => it) }
 }
 
 // Returns the rows in the order of their partners.
@@ -44,15 +37,16 @@ pub fn in_order_of(partners: [Int], part: [Listed]) -> List<Row> {
   List.filled_by(part.size, at => at).sorted_by(at => partners[at]).map(at => part[at].row)
 }
 
-// The signs tell a purchase from its refund. A row whose sign isn't known can go with either, so it
-// takes what's left. Unless they went opposite ways, those that are worded the same come first.
-fn likeness(a: Listed, b: Listed) -> Int {
-  by_sign = match (a.move, b.move) {
-    (some(theirs), some(mine)) => if theirs == mine { 6 } else { 0 }
-    (none, none) => 2
-    else => 4
+// Takes each pair whose rows are both still free. Returns each left's partner, and then each
+// right's.
+pub fn pair_off(pairs: [(Int, Int)], lefts: Size, rights: Size) -> (List<Int?>, List<Int?>) {
+  var right_of = List<Int?>.filled(lefts, none), left_of = List<Int?>.filled(rights, none)
+  for (i, j) in pairs {
+    if right_of[i] is none and left_of[j] is none {
+      right_of[i] = j
+      left_of[j] = i
+    }
   }
 
-  if by_sign > 0 and are_worded_the_same(a.row, b.row) { return by_sign + 8 }
-  if are_worded_alike(a.row, b.row) { by_sign + 1 } else { by_sign }
+  (right_of, left_of)
 }

@@ -1,5 +1,6 @@
 // Tells apart the transactions that have the same day and amount, by their wording.
-import ./partners { Listed, rows_of }
+import ./likeness { are_worded_the_same }
+import ./partners { Listed, pair_off, rows_of }
 import ./row { Place, Row }
 
 // Pairs of a left row and a right one that are different payees'.
@@ -19,10 +20,6 @@ pub fn Mismatches.new(left: [Listed], right: [Listed]) -> Mismatches {
 
 pub fn Mismatches.allows(self, left: Row, right: Row) -> Bool {
   left.could_be(right) and not @pairs.has((left.place(), right.place()))
-}
-
-pub fn are_worded_the_same(a: Row, b: Row) -> Bool {
-  a.copies.any(one => b.copies.any(it => it.description.equals_no_case_ascii(one.description)))
 }
 
 // Rows that are worded the same go together first, however like them another is. Only those that
@@ -83,20 +80,6 @@ fn Mismatches.add_unlike(edit self, left: [Row], right: [Row]) {
 
 fn all_pairs(lefts: Size, rights: Size) -> List<(Int, Int)> {
   List.filled_by(lefts * rights, at => (at / rights, at % rights))
-}
-
-// Takes each pair whose rows are both still free. Returns each left's partner, and then each
-// right's.
-fn pair_off(pairs: [(Int, Int)], lefts: Size, rights: Size) -> (List<Int?>, List<Int?>) {
-  var right_of = List<Int?>.filled(lefts, none), left_of = List<Int?>.filled(rights, none)
-  for (i, j) in pairs {
-    if right_of[i] is none and left_of[j] is none {
-      right_of[i] = j
-      left_of[j] = i
-    }
-  }
-
-  (right_of, left_of)
 }
 
 fn score(scores: [List<Int>], left: Int?, right: Int?) -> Int {

@@ -2,9 +2,9 @@
 // This is for a day that both sides have all of.
 import time { Date }
 
-import ./align { are_worded_alike }
+import ./likeness { closest }
 import ./partners { Listed, in_order_of, partners_in, with_moves }
-import ./payees { Mismatches, are_worded_the_same }
+import ./payees { Mismatches }
 import ./reorder { put_in_order, rearrange }
 import ./row { Balance, Row, Transaction, printings }
 import ./tail { Tail }
@@ -80,25 +80,4 @@ fn is_shuffled(rows: [Row], wanted: [Row], mismatches: Mismatches) -> Bool {
   }
 
   false
-}
-
-// Returns which of the rows stands for the first that's wanted, leaving the others theirs.
-fn closest(rows: [Row], wanted: [Row], mismatches: Mismatches) -> Size {
-  next = wanted[0]
-  same = rows.find_where(row => mismatches.allows(next, row) and are_worded_the_same(next, row))
-  same
-    else rows.find_max_by(row => {
-      is_allowed = mismatches.allows(next, row)
-      (
-        row.amount() == next.amount(),
-        is_allowed,
-        is_allowed and twins_of(row, rows) > twins_of(row, wanted),
-        are_worded_alike(row, next),
-      )
-    })
-    else panic("there's a row left for each that's wanted")
-}
-
-fn twins_of(row: Row, rows: [Row]) -> Int {
-  rows.count(it => it.amount() == row.amount() and are_worded_the_same(it, row))
 }
