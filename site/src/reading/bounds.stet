@@ -1,8 +1,9 @@
 // Gives a statement's rows the years that keep them inside its own dates.
 import time { Date }
 
-import ./printed_date { DayOfYear }
-import ./years { Anchor, Period, in_year, nearest, supply_years }
+import ./period { Period }
+import ./printed_date { DayOfYear, in_year }
+import ./years { Anchor, nearest, supply_years }
 
 // A card payment can be listed some days after its date, but not this many.
 pub const days_out_of_order = 31

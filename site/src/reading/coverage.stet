@@ -2,8 +2,8 @@
 import time
 
 import ../ledger/row { Balance, Place }
+import ./period { Period }
 import ./reading { Reading }
-import ./years { Period }
 
 // A long weekend may fall between two printed periods, and a quiet month between two transactions.
 const days_between_periods = 4

@@ -4,8 +4,9 @@ import time { Date }
 import ./bounds { days_near, earliest_in }
 import ./heading { Clue }
 import ./own_dates { Run }
-import ./printed_date { DayOfYear }
-import ./years { Anchor, Period, in_year, nearest, supply_unordered, supply_years }
+import ./period { Period }
+import ./printed_date { DayOfYear, in_year }
+import ./years { Anchor, nearest, supply_unordered, supply_years }
 
 // A statement that's this close to a dated one is taken to be its neighbor without asking.
 const neighbor_days = 45
@@ -192,9 +193,7 @@ fn fill_in(edit dated: List<Dated?>, statements: [Undated]) -> List<Dated> {
 // Returns the period for the next statement to go beside.
 fn fill_one(edit dated: Dated?, statement: Undated, neighbor: Period?) -> Period? {
   if dated is none { dated = statement.beside(try neighbor) }
-  dates = try dated?.dates
-  (some(from), some(to)) = (dates.min(), dates.max()) else return neighbor
-  Period { from, to }
+  Period.spanning(try dated?.dates) else neighbor
 }
 
 fn Undated.beside(self, neighbor: Period) -> Dated {

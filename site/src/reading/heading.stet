@@ -1,9 +1,10 @@
 // Finds what a statement says about its own dates, outside its transactions.
 import ./gather { Draft, Role }
 import ./line { Line, could_be_sort_code, words_of }
+import ./period { Period }
 import ./phrases { plain, split }
-import ./printed_date { DateOrder, PrintedDate, read_date, read_full_year, read_month }
-import ./years { Period, in_year, supply_years }
+import ./printed_date { DateOrder, PrintedDate, in_year, read_date, read_full_year, read_month }
+import ./years { supply_years }
 
 // What a line's dates are. The higher its rank, the more surely they're the statement's own.
 pub table ClueKind | rank: Int {

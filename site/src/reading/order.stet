@@ -1,9 +1,10 @@
 // Puts a statement's items in the order that they happened in.
 import ./account { Notation }
 import ./gather { Draft, Item, PrintedBalance, drafts_of }
+import ./period { Period }
 import ./phrases { Label }
 import ./printed_date { DateOrder, DayOfYear, PrintedDate, year_length }
-import ./years { Period, nearest }
+import ./years { nearest }
 
 // Returns the order that most of the telling dates are in, such as 13/01.
 pub fn shown_order(dates: [PrintedDate]) -> DateOrder? {

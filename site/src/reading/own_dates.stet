@@ -4,8 +4,8 @@ import time { Date }
 import ./bounds { Bounds, Fit, days_near }
 import ./gather { PrintedBalance }
 import ./heading { Clue, ClueKind }
-import ./printed_date { DateOrder, DayOfYear }
-import ./years { Period, in_year }
+import ./period { Period }
+import ./printed_date { DateOrder, DayOfYear, in_year }
 
 // A date that's this close to a printed period is the same statement's.
 const days_after_period = 45

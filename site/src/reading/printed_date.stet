@@ -33,6 +33,13 @@ const separators = ascii_set("/-.")
 // How far into such a year the day is.
 pub fn DayOfYear.position(self) -> Int { 31 * (@month - 1) + @day }
 
+// A day that the month doesn't have becomes its last. Callers point that out to the customer.
+pub fn in_year(day: DayOfYear, year: Int) -> time.Date {
+  possible = year.clamp(0, 9999)
+  time.Date.of(possible, day.month, min(day.day, time.days_in_month(possible, day.month)))
+    else panic("the day is within its month")
+}
+
 // Returns the order that the date has to be in, if only one is possible.
 pub fn PrintedDate.only_order(self) -> DateOrder? {
   if @shape != :numeric { return none }

@@ -17,6 +17,7 @@ import ./heading { clues_in, dates_in, heading_of, printed_period }
 import ./line { Line, Style }
 import ./order { is_newest_first, likelier_order, runs_backward, shown_order, with_summary_placed }
 import ./own_dates { Run, run_of_daily, runs_of, years_in_order }
+import ./period { Period }
 import ./printed_date { DateOrder, PrintedDate }
 import ./section { Section, Sum, section_at, sums_of }
 import ./spaces {
@@ -25,7 +26,6 @@ import ./spaces {
 }
 import ./stray_dates { Calendar, stray_dates, with_dates }
 import ./style { lines_in, style_of }
-import ./years { Period }
 
 // One statement, as it was understood. Its rows are oldest first.
 pub data Reading {
@@ -171,7 +171,7 @@ pub fn read_all(workbook: Workbook) -> Readings {
 pub fn Reading.period(self) -> Period? {
   dates =
     @rows.map(row => row.date()) + (@printed_period.map(it => [it.from, it.to].list()) else [])
-  Period { from: try dates.min(), to: try dates.max() }
+  Period.spanning(dates)
 }
 
 pub fn Reading.has_difference(self) -> Bool {

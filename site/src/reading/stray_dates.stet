@@ -2,8 +2,8 @@
 // end a description, or begin a page.
 import ./gather { Draft, Item, drafts_of, has_running_balance }
 import ./order { days_from, is_newest_first }
+import ./period { Period }
 import ./printed_date { DateOrder, PrintedDate }
-import ./years { Period }
 
 // What's known of how a statement's dates run. `is_newest_first` is what the customer said.
 pub data Calendar { order: DateOrder, period: Period?, is_newest_first: Bool? }

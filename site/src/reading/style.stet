@@ -3,10 +3,9 @@ import ./bounds { days_near }
 import ./figure { is_spaced, read_figure }
 import ./heading { clues_in }
 import ./line { Line, Style, could_be_sort_code, read_line, with_cents, words_of }
-import ./phrases { currency_codes }
 import ./pencil { split_mark }
-import ./printed_date { DateOrder, read_date, read_month }
-import ./years { in_year }
+import ./phrases { currency_codes }
+import ./printed_date { DateOrder, in_year, read_date, read_month }
 
 pub fn lines_in(texts: [Str], style: Style) -> List<Line> {
   var lines = List<Line>(), year: Int? = none, has_begun = false

@@ -1,47 +1,15 @@
 // Supplies the years that a statement doesn't print.
 import time { Date }
 
-import ./printed_date { DayOfYear, year_length }
+import ./period { Period }
+import ./printed_date { DayOfYear, in_year, year_length }
 
 // A transaction is expected between this long before the one above it, and this long after.
 const days_back = 60
 const days_on = 240
 
-// Both days are included.
-pub data Period { from: Date, to: Date }
-
 // Says which of a statement's transactions are in a period, or as near to it as they can be.
 pub type Anchor = first_in(Period) | last_in(Period) | all_in(Period)
-
-pub fn Period.around(date: Date, before: Int, after: Int) -> Period {
-  Period { from: date.plus_days(-before) else date, to: date.plus_days(after) else date }
-}
-
-pub fn Period.of_month(year: Int, month: time.Month) -> Period {
-  Period {
-    from: in_year(DayOfYear { month, day: 1 }, year),
-    to: in_year(DayOfYear { month, day: 31 }, year),
-  }
-}
-
-pub fn Period.of_year(year: Int) -> Period {
-  Period { from: Period.of_month(year, 1).from, to: Period.of_month(year, 12).to }
-}
-
-pub fn Period.has(self, date: Date) -> Bool { @from <= date <= @to }
-
-// Returns how many days the date is outside the period.
-pub fn Period.distance_to(self, date: Date) -> Int {
-  max(0, max(time.days_between(date, @from), time.days_between(@to, date)))
-}
-
-pub fn Period.distance_to_nearest(self, dates: [Date]) -> Int {
-  dates.map(date => @distance_to(date)).min() else 0
-}
-
-pub fn Period.spanning(dates: [Date]) -> Period? {
-  Period { from: try dates.min(), to: try dates.max() }
-}
 
 pub fn Anchor.period(self) -> Period {
   match self {
@@ -101,11 +69,4 @@ pub fn nearest(day: DayOfYear, period: Period) -> Date {
   years = [period.from.year - 1, period.from.year, period.from.year + 1]
   years.map(year => in_year(day, year)).min_by(date => period.distance_to(date))
     else panic("there are three years")
-}
-
-// A day that the month doesn't have becomes its last. Callers point that out to the customer.
-pub fn in_year(day: DayOfYear, year: Int) -> Date {
-  possible = year.clamp(0, 9999)
-  Date.of(possible, day.month, min(day.day, time.days_in_month(possible, day.month)))
-    else panic("the day is within its month")
 }

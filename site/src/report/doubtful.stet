@@ -2,8 +2,8 @@
 // which of them has a sign right.
 import ../ledger/join { Doubt }
 import ../ledger/row { Place, Row }
+import ../reading/period { Period }
 import ../reading/reading { Reading, is_undirected }
-import ../reading/years { Period }
 
 // `doubts` are those that are open, and `rows` are all the statements' once they're joined.
 pub fn doubtful_places(
@@ -83,7 +83,4 @@ fn is_firm(row: Row, later: [Row], covered: [Period]) -> Bool {
     and later.all(it => it.date() >= row.date())
 }
 
-fn days_of(rows: [Row]) -> Period? {
-  dates = rows.map(row => row.date())
-  Period { from: try dates.min(), to: try dates.max() }
-}
+fn days_of(rows: [Row]) -> Period? { Period.spanning(rows.map(row => row.date())) }

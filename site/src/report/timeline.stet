@@ -2,8 +2,8 @@
 // from the top left corner.
 import time { Date }
 
+import ../reading/period { Period }
 import ../reading/reading { Reading }
-import ../reading/years { Period }
 import ./entry { Entry, Status }
 import ./report { Report }
 

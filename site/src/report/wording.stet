@@ -2,7 +2,7 @@
 import time { Date }
 
 import ../ledger/row { Place }
-import ../reading/years { Period }
+import ../reading/period { Period }
 import ../workbook { name_of }
 
 pub fn money(cents: Int) -> Text {
