@@ -3,9 +3,10 @@ import time { Date }
 
 import ./period { Period }
 import ./printed_date { DayOfYear, in_year }
-import ./years { Anchor, nearest, supply_years }
+import ./years { each_nearest, ending_in, has_long_step_back, starting_in }
 
-// A card payment can be listed some days after its date, but not this many.
+// A card payment can be listed some days after its date, but not this many. Any more gets a
+// warning, so it can't count as fitting inside the bounds.
 pub const days_out_of_order = 31
 
 // A row that's this far beyond a statement's only date is just pending, or a late entry.
@@ -44,15 +45,6 @@ pub fn Bounds.distance_to(self, dates: [Date]) -> Int {
   }
 }
 
-pub fn Bounds.anchor(self) -> Anchor {
-  match self {
-    :within(period) => :all_in(period)
-    :month(period) => :last_in(period)
-    :from(date) => :first_in(Period.around(date, 0, reach))
-    :until(date) => :last_in(Period.around(date, reach, 0))
-  }
-}
-
 // Dates `days`, which are oldest first unless they're unordered.
 pub fn Bounds.fit(self, days: [DayOfYear], is_unordered: Bool = false) -> Fit {
   near = @near(days, is_unordered: is_unordered)
@@ -81,13 +73,34 @@ pub fn Bounds.fit(self, days: [DayOfYear], is_unordered: Bool = false) -> Fit {
 
 // The dates that are nearest to the bounds, whether or not they're inside.
 fn Bounds.near(self, days: [DayOfYear], is_unordered: Bool = false) -> List<Date> {
-  period = @anchor().period()
-  if is_unordered { return days.map(day => nearest(day, period)) }
-  if not @has_both_ends() { return supply_years(days, @anchor()) }
-  [@anchor(), :first_in(period), :last_in(period)]
-      .map(anchor => supply_years(days, anchor))
-      .min_by(dates => @distance_to(dates))
-    else panic("there are three anchors")
+  period = @likely_days()
+  if is_unordered { return each_nearest(days, period) }
+  if not @has_both_ends() { return @line_up(days) }
+  [@line_up(days), starting_in(days, period), ending_in(days, period)].min_by(
+    dates => @distance_to(dates)
+  ) else panic("there are three ways")
+}
+
+// Dates `days`, which are oldest first, from whichever of their ends the bounds say most about.
+pub fn Bounds.line_up(self, days: [DayOfYear]) -> List<Date> {
+  match self {
+    :from(_) => starting_in(days, @likely_days())
+    :month(_) | :until(_) => ending_in(days, @likely_days())
+    :within(period) => {
+      // A long step back shows that they run on for more than a year, from the period's start.
+      dates = each_nearest(days, period)
+      if has_long_step_back(dates) { starting_in(days, period) } else { dates }
+    }
+  }
+}
+
+// Where that end is likely to be.
+fn Bounds.likely_days(self) -> Period {
+  match self {
+    :within(period) | :month(period) => period
+    :from(date) => Period.around(date, 0, reach)
+    :until(date) => Period.around(date, reach, 0)
+  }
 }
 
 // Whether the dates are plainly this statement's, though they may not all be inside.

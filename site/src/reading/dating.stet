@@ -6,7 +6,7 @@ import ./heading { Clue }
 import ./own_dates { Run }
 import ./period { Period }
 import ./printed_date { DayOfYear, in_year }
-import ./years { Anchor, nearest, supply_unordered, supply_years }
+import ./years { date_unordered, each_nearest, ending_in, nearest, starting_in }
 
 // A statement that's this close to a dated one is taken to be its neighbor without asking.
 const neighbor_days = 45
@@ -66,10 +66,13 @@ pub fn Undated.balance_dates(self, dated: Dated) -> List<Date> {
     })
   }
 
-  anchor = @runs.first()?.options[0].bounds.anchor() else @recently()
-  period = (@printed_period(dated) else Period.spanning(dated.dates))
-    else return supply_unordered(@balance_days, anchor)
-  @balance_days.map(day => nearest(day, period))
+  if (@printed_period(dated) else Period.spanning(dated.dates)) is some(period) {
+    return each_nearest(@balance_days, period)
+  }
+
+  // It has no rows, and prints no period.
+  run = @runs.first() else return ending_in(@balance_days, @past_year(), is_unordered: true)
+  date_unordered(@balance_days, days => run.options[0].bounds.line_up(days))
 }
 
 fn by_itself(statement: Undated) -> Dated? {
@@ -96,7 +99,7 @@ fn Undated.by_choice(self) -> Dated? {
     return Dated { dates: it.dates, source: :chosen }
   }
 
-  @dated(:first_in(Period.of_year(year)), :chosen)
+  Dated { dates: @starting_in(Period.of_year(year)), source: :chosen }
 }
 
 fn Undated.by_headings(self) -> Dated? {
@@ -117,10 +120,9 @@ fn Undated.by_headings(self) -> Dated? {
 // The rows that print their years date the others, unless that puts one outside its own statement.
 fn Undated.by_transactions(self) -> List<Date> {
   var dates = if @is_unordered {
-    period = @known_period()
-    @days.map(day => nearest(day, period))
+    each_nearest(@days, @known_period())
   } else {
-    supply_years(@days, @recently())
+    @ending_in(@past_year())
   }
 
   var start = 0
@@ -168,7 +170,7 @@ fn all_guessed(statements: [Undated]) -> List<Dated> {
   var dated = statements.map(by_itself)
   first = dated.find(none) else return fill_in(edit dated, statements)
   statement = statements[first]
-  dated[first] = statement.dated(statement.recently(), :guessed)
+  dated[first] = Dated { dates: statement.ending_in(statement.past_year()), source: :guessed }
   guess = fill_in(edit dated, statements)
 
   latest = guess.flat_map(it => it.dates).max() else return guess
@@ -177,8 +179,8 @@ fn all_guessed(statements: [Undated]) -> List<Dated> {
 
   dated = statements.map(by_itself)
   years_ahead = time.days_between(today, latest).ceil_div(366)
-  start = statement.start_of(guess[first].dates)
-  dated[first] = statement.dated(:first_in(Period.of_year(start.year - years_ahead)), :guessed)
+  year = statement.start_of(guess[first].dates).year - years_ahead
+  dated[first] = Dated { dates: statement.starting_in(Period.of_year(year)), source: :guessed }
   fill_in(edit dated, statements)
 }
 
@@ -197,7 +199,7 @@ fn fill_one(edit dated: Dated?, statement: Undated, neighbor: Period?) -> Period
 }
 
 fn Undated.beside(self, neighbor: Period) -> Dated {
-  options = [@supplied(:first_in(neighbor)), @supplied(:last_in(neighbor))]
+  options = [@starting_in(neighbor), @ending_in(neighbor)]
   dates = options.min_by(it => neighbor.distance_to_nearest(it)) else panic("there are two options")
   Dated {
     dates,
@@ -205,18 +207,18 @@ fn Undated.beside(self, neighbor: Period) -> Dated {
   }
 }
 
-fn Undated.recently(self) -> Anchor { :last_in(Period.around(@pasted_on, 364, 0)) }
+fn Undated.past_year(self) -> Period { Period.around(@pasted_on, 364, 0) }
 
-fn Undated.dated(self, anchor: Anchor, source: YearSource) -> Dated {
-  Dated { dates: @supplied(anchor), source }
+fn Undated.starting_in(self, period: Period) -> List<Date> {
+  starting_in(@days, period, is_unordered: @is_unordered)
 }
 
-fn Undated.supplied(self, anchor: Anchor) -> List<Date> {
-  if @is_unordered { supply_unordered(@days, anchor) } else { supply_years(@days, anchor) }
+fn Undated.ending_in(self, period: Period) -> List<Date> {
+  ending_in(@days, period, is_unordered: @is_unordered)
 }
 
 // The printed period, or else that of the days which have their years.
 fn Undated.known_period(self) -> Period {
   dates = @days.filter_map(day => day.year.map(year => in_year(day, year)))
-  @period?.days else (Period.spanning(dates) else @recently().period())
+  @period?.days else (Period.spanning(dates) else @past_year())
 }

@@ -4,7 +4,7 @@ import ./line { Line, could_be_sort_code, words_of }
 import ./period { Period }
 import ./phrases { plain, split }
 import ./printed_date { DateOrder, PrintedDate, in_year, read_date, read_full_year, read_month }
-import ./years { supply_years }
+import ./years { ending_in }
 
 // What a line's dates are. The higher its rank, the more surely they're the statement's own.
 pub table ClueKind | rank: Int {
@@ -98,9 +98,9 @@ fn period_in(line: Line, order: DateOrder) -> Clue? {
   [start, end] = mentions(date_and_words(line)) else return none
   if not phrases.is_range_word(end.after) { return none }
   year = try end.date.year
-  [from, to] = supply_years(
+  [from, to] = ending_in(
     [start.date.in_order(order), end.date.in_order(order)],
-    :last_in(Period.of_year(year)),
+    Period.of_year(year),
   ) else panic("there's a date for each day")
 
   names = names_in(line)

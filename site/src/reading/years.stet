@@ -1,25 +1,42 @@
-// Supplies the years that a statement doesn't print.
+// Gives each day the year that brings it nearest to a period, or to the day beside it. Unlike
+// bounds.stet's `earliest_in`, these always find one.
 import time { Date }
 
 import ./period { Period }
 import ./printed_date { DayOfYear, in_year, year_length }
 
-// A transaction is expected between this long before the one above it, and this long after.
+// A transaction is expected between this long before the one above it, and this long after. That's
+// further back than `days_out_of_order`, so that a row which is somewhat more out of order keeps
+// its year and gets a warning, instead of being moved by a year.
 const days_back = 60
 const days_on = 240
 
-// Says which of a statement's transactions are in a period, or as near to it as they can be.
-pub type Anchor = first_in(Period) | last_in(Period) | all_in(Period)
-
-pub fn Anchor.period(self) -> Period {
-  match self {
-    :first_in(period) | :last_in(period) | :all_in(period) => period
+// Puts the first day as near to the period as it can be, and the rest after it. The days are oldest
+// first, unless they're unordered. If any has its year, that's used in place of the period.
+pub fn starting_in(days: [DayOfYear], period: Period, is_unordered: Bool = false) -> List<Date> {
+  if is_unordered {
+    return date_unordered(days, sorted => outward_from(0, sorted, period))
   }
+
+  outward_from(0, days, period)
+}
+
+// The same, for the last day, with the rest before it.
+pub fn ending_in(days: [DayOfYear], period: Period, is_unordered: Bool = false) -> List<Date> {
+  last = days.size - 1
+  if is_unordered {
+    return date_unordered(days, sorted => outward_from(last, sorted, period))
+  }
+
+  outward_from(last, days, period)
 }
 
 // Dates `days`, which are in no order and have no years. They're taken to begin after the longest
-// part of the year that has none of them.
-pub fn supply_unordered(days: [DayOfYear], anchor: Anchor) -> List<Date> {
+// part of the year that has none of them, and `date_in_order` gets them in that order.
+pub fn date_unordered(
+  days: [DayOfYear],
+  date_in_order: fn([DayOfYear]) -> List<Date>,
+) -> List<Date> {
   var sorted = days.sorted_by(day => day.position())
   start = List.filled_by(sorted.size, at => at).max_by(at => {
     previous = sorted[(at - 1).floor_mod(sorted.size)]
@@ -27,19 +44,12 @@ pub fn supply_unordered(days: [DayOfYear], anchor: Anchor) -> List<Date> {
   }) else return []
 
   sorted.rotate_left(start)
-  period = Period.spanning(supply_years(sorted, anchor)) else panic("there's a date for each day")
-  days.map(day => nearest(day, period))
+  period = Period.spanning(date_in_order(sorted)) else panic("there's a date for each day")
+  each_nearest(days, period)
 }
 
-// Dates `days`, which are oldest first. If any has its year, that's used in place of the anchor.
-pub fn supply_years(days: [DayOfYear], anchor: Anchor) -> List<Date> {
+fn outward_from(pivot: Int, days: [DayOfYear], period: Period) -> List<Date> {
   if days.is_empty() { return [] }
-  (pivot, period) = match anchor {
-    :first_in(period) => (0, period)
-    :last_in(period) => (days.size - 1, period)
-    :all_in(period) => return in_period(days, period) else supply_years(days, :first_in(period))
-  }
-
   start = days.find_where(day => day.year is not none) else pivot
   var dates = List.filled(days.size, nearest(days[start], period))
   for at in start + 1..days.size {
@@ -53,14 +63,17 @@ pub fn supply_years(days: [DayOfYear], anchor: Anchor) -> List<Date> {
   dates
 }
 
-// Returns none if that would put them out of order, as when they run on for more than a year.
-fn in_period(days: [DayOfYear], period: Period) -> List<Date>? {
-  dates = days.map(day => nearest(day, period))
+// Whether one is further before the date above it than a transaction is expected to be.
+pub fn has_long_step_back(dates: [Date]) -> Bool {
   for at in 1..dates.size {
-    if time.days_between(dates[at], dates[at - 1]) > days_back { return none }
+    if time.days_between(dates[at], dates[at - 1]) > days_back { return true }
   }
 
-  dates
+  false
+}
+
+pub fn each_nearest(days: [DayOfYear], period: Period) -> List<Date> {
+  days.map(day => nearest(day, period))
 }
 
 // Puts the day in the earliest of the years that bring it nearest to the period.
