@@ -1,9 +1,19 @@
-// Decides where each statement's years come from.
+// Decides where each statement's years come from. That's the first of these that gives any:
+// 1. The rows' own years, unless they're far from its own dates (`by_transactions`).
+// 2. The year that the customer chose (`by_choice`).
+// 3. Its own dates (`by_headings`).
+// 4. The statement that was pasted before or after it (`beside`).
+// 5. The day that it was pasted (`all_guessed`).
+//
+// Its own dates go through the other files in this order. heading.stet finds a Clue on each line
+// that has dates. own_dates.stet cuts the rows into a Run for each statement in the paste, and
+// makes Bounds of its clues. bounds.stet puts the rows inside those if it can. If it can't, or
+// there are none, years.stet puts them as near as they'll go.
 import time { Date }
 
 import ./bounds { days_near, earliest_in }
 import ./heading { Clue }
-import ./own_dates { Run }
+import ./own_dates { Run, period_of }
 import ./period { Period }
 import ./printed_date { DayOfYear, in_year }
 import ./years { date_unordered, each_nearest, ending_in, nearest, starting_in }
@@ -28,7 +38,6 @@ pub data Undated {
   is_reversed: Bool?,
   // They're in the order of `days`. There are none if nothing outside the rows has a year.
   runs: List<Run>,
-  period: Clue? = none,
   first_year: time.Year?,
   pasted_on: Date,
   // Each day gets its year by itself, and not from the one before it.
@@ -51,10 +60,11 @@ pub fn date_all(statements: [Undated]) -> List<Dated> {
 
 // The period that it prints, unless its years are from something else.
 pub fn Undated.printed_period(self, dated: Dated) -> Period? {
+  period = try period_of(@runs)
   match dated.source {
     :chosen | :unsettled(_) => none
-    :heading(line) if line != @period?.line => none
-    else => @period?.days
+    :heading(line) if line != period.line => none
+    else => period.days
   }
 }
 
@@ -103,13 +113,14 @@ fn Undated.by_choice(self) -> Dated? {
 }
 
 fn Undated.by_headings(self) -> Dated? {
+  period = period_of(@runs)
   var dates = List<Date>(), source: YearSource? = none
   for run in @runs {
     supplied = run.supply(@days[dates.size..dates.size + run.size], is_unordered: @is_unordered)
     dates += supplied.dates
     if not supplied.is_sure {
       source = :unsettled(supplied.line)
-    } else if source is none or (supplied.line == @period?.line and source is some(:heading(_))) {
+    } else if source is none or (supplied.line == period?.line and source is some(:heading(_))) {
       source = :heading(supplied.line)
     }
   }
@@ -220,5 +231,5 @@ fn Undated.ending_in(self, period: Period) -> List<Date> {
 // The printed period, or else that of the days which have their years.
 fn Undated.known_period(self) -> Period {
   dates = @days.filter_map(day => day.year.map(year => in_year(day, year)))
-  @period?.days else (Period.spanning(dates) else @past_year())
+  period_of(@runs)?.days else (Period.spanning(dates) else @past_year())
 }

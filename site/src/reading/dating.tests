@@ -29,6 +29,6 @@ test "unordered days have December before January, wherever the year comes from"
 
 test "a printed period of a whole year has January first" {
   period = Clue { line: 1, kind: :period, days: Period.of_year(2025) }
-  expect dates([Undated { ..unordered, runs: runs_of([period], [2, 3]), period }])
+  expect dates([Undated { ..unordered, runs: runs_of([period], [2, 3]) }])
     == "2025-01-20 2025-12-19"
 }

@@ -6,18 +6,19 @@ import ./phrases { plain, split }
 import ./printed_date { DateOrder, PrintedDate, in_year, read_date, read_full_year, read_month }
 import ./years { ending_in }
 
-// What a line's dates are. The higher its rank, the more surely they're the statement's own.
-pub table ClueKind | rank: Int {
-  period           | 3
-  month            | 3
-  end              | 3
-  start            | 2
-  closing          | 2
-  other_period     | 1
-  other_month      | 1
-  printed          | 1
-  balance          | 0
-  lone             | 0
+// What a line's dates are. The higher its rank, the more surely they're the statement's own. One
+// that `counts_among_rows` is worded as no page's or payee's date is.
+pub table ClueKind | rank: Int | counts_among_rows: Bool {
+  period           | 3         | true
+  month            | 3         | true
+  end              | 3         | true
+  start            | 2         | false
+  closing          | 2         | false
+  other_period     | 1         | false
+  other_month      | 1         | false
+  printed          | 1         | false
+  balance          | 0         | false
+  lone             | 0         | false
 }
 
 // For a single date, `days` has just that one.
@@ -78,9 +79,9 @@ pub fn clues_in(lines: [Line], order: DateOrder) -> List<Clue> {
   })
 }
 
-// The statement's own period, or else any other.
-pub fn printed_period(clues: [Clue]) -> Clue? {
-  clues.first_where(it => it.kind == :period) else clues.first_where(it => it.kind == :other_period)
+// The top one that's the statement's own period, or else the top one that's any other.
+pub fn period_among(clues: [Clue]) -> Clue? {
+  clues.filter(it => it.kind is :period | :other_period).min_by(it => (it.kind != :period, it.line))
 }
 
 fn names_in(line: Line) -> List<Text> { plain(line.words).filter(word => read_month(word) is none) }

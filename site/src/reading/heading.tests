@@ -3,7 +3,7 @@ import ./own_dates { runs_of }
 import ./printed_date { DayOfYear }
 
 fn period(text: Str, order: DateOrder = :day_first) -> Text {
-  found = printed_period(clues_in(read_lines(text), order))?.days else return "none"
+  found = period_among(clues_in(read_lines(text), order))?.days else return "none"
   "{found.from} {found.to}"
 }
 

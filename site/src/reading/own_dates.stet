@@ -3,15 +3,16 @@ import time { Date }
 
 import ./bounds { Bounds, Fit, days_near }
 import ./gather { PrintedBalance }
-import ./heading { Clue, ClueKind }
+import ./heading { Clue, ClueKind, period_among }
 import ./period { Period }
 import ./printed_date { DateOrder, DayOfYear, in_year }
 
 // A date that's this close to a printed period is the same statement's.
 const days_after_period = 45
 
-// One statement's rows in a paste, with each way that its heading could bound them.
-pub data Run { size: Int, options: List<Option> }
+// One statement's rows in a paste, with each way that its heading could bound them, and the period
+// that it prints.
+pub data Run { size: Int, options: List<Option>, period: Clue? = none }
 
 // One that isn't the statement's `own` may be an offer's, a tax year's or the day of printing.
 pub data Option { line: Int, bounds: Bounds, is_own: Bool }
@@ -19,8 +20,8 @@ pub data Option { line: Int, bounds: Bounds, is_own: Bool }
 // `line` is the one that the years are from.
 pub data Supplied { dates: List<Date>, line: Int, is_sure: Bool }
 
-// A clue, and how many rows come before it.
-data Placed { clue: Clue, passed: Int }
+// A clue, and how many rows come before it. Each page may repeat it.
+data Placed { clue: Clue, passed: Int, is_repeat: Bool = false }
 
 // `rows` has each transaction's line. There has to be a clue. Returns the runs as they're printed.
 pub fn runs_of(clues: [Clue], rows: [Int]) -> List<Run> {
@@ -34,6 +35,9 @@ pub fn runs_of(clues: [Clue], rows: [Int]) -> List<Run> {
   cut(upward.sorted_by(it => it.passed), rows.size).reversed()
 }
 
+// The period that the paste as a whole is taken to print.
+pub fn period_of(runs: [Run]) -> Clue? { period_among(runs.filter_map(run => run.period)) }
+
 // Daily balances may print the years that the transactions don't.
 pub fn run_of_daily(daily: [PrintedBalance], order: DateOrder, size: Int) -> List<Run> {
   dates = daily.filter_map(it => in_year((try it.date).in_order(order), try it.date?.year))
@@ -44,11 +48,8 @@ pub fn run_of_daily(daily: [PrintedBalance], order: DateOrder, size: Int) -> Lis
 fn cut(placed: [Placed], size: Int) -> List<Run> {
   var runs = List<Run>(), start = 0, found = List<Placed>()
   for it in placed {
-    if found.any(seen => seen.clue.kind == it.clue.kind and seen.clue.days == it.clue.days) {
-      continue
-    }
-
-    if found.first() is some(top) and top.passed < it.passed < size {
+    is_repeat = found.any(seen => seen.clue.kind == it.clue.kind and seen.clue.days == it.clue.days)
+    if not is_repeat and found.first() is some(top) and top.passed < it.passed < size {
       heading = found.filter(seen => seen.passed == top.passed).map(seen => seen.clue)
       if begins_another(it.clue, heading) {
         runs.push(run_of(replace(edit found, []), start, it.passed))
@@ -56,7 +57,7 @@ fn cut(placed: [Placed], size: Int) -> List<Run> {
       }
     }
 
-    found.push(it)
+    found.push(Placed { ..it, is_repeat })
   }
 
   runs + [run_of(found, start, size)]
@@ -79,15 +80,21 @@ fn begins_another(clue: Clue, heading: [Clue]) -> Bool {
 }
 
 // A date among the rows is only used if there's no other, since it may be a page's or a payee's.
-fn run_of(found: [Placed], start: Int, end: Int) -> Run {
-  outer = found.filter(it => it.passed <= start or it.passed >= end or it.clue.kind.rank == 3)
+fn run_of(placed: [Placed], start: Int, end: Int) -> Run {
+  found = placed.filter(it => not it.is_repeat)
+  outer =
+    found.filter(it => it.passed <= start or it.passed >= end or it.clue.kind.counts_among_rows)
   clues = if outer.is_empty() {
     found.map(it => if it.clue.kind is :start | :closing { as_balance(it.clue) } else { it.clue })
   } else {
     outer.map(it => it.clue)
   }
 
-  Run { size: end - start, options: options_of(clues) }
+  Run {
+    size: end - start,
+    options: options_of(clues),
+    period: period_among(placed.map(it => it.clue)),
+  }
 }
 
 fn as_balance(clue: Clue) -> Clue { Clue { ..clue, kind: :balance } }

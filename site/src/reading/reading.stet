@@ -13,10 +13,10 @@ import ./dashes { DashMeaning, first_dash, with_dashes_as }
 import ./dating { Dated, Undated, YearSource, date_all }
 import ./gather { Item, PrintedBalance, Role, balances_of, drafts_of, gather }
 import ./grouping { gather_grouped }
-import ./heading { clues_in, dates_in, heading_of, printed_period }
+import ./heading { clues_in, dates_in, heading_of }
 import ./line { Line, Style }
 import ./order { is_newest_first, likelier_order, runs_backward, shown_order, with_summary_placed }
-import ./own_dates { Run, run_of_daily, runs_of, years_in_order }
+import ./own_dates { Run, period_of, run_of_daily, runs_of, years_in_order }
 import ./period { Period }
 import ./printed_date { DateOrder, PrintedDate }
 import ./section { Section, Sum, section_at, sums_of }
@@ -406,15 +406,14 @@ fn Sheet.runs(self, order: DateOrder) -> List<Run> {
 }
 
 fn Sheet.undated(self, order: DateOrder) -> Undated {
-  (runs, period) = (@runs(order), printed_period(clues_in(@heading, order)))
+  runs = @runs(order)
   rows = drafts_of(@items).map(draft => draft.line)
   days = @row_dates().map(date => date.in_order(order))
-  is_reversed = @statement.is_newest_first else @direction(order, period?.days, runs)
+  is_reversed = @statement.is_newest_first else @direction(order, runs)
   Undated {
     days: if is_reversed == true { days.reversed() } else { days },
     is_reversed,
     runs: if is_reversed == true { runs.reversed() } else { runs },
-    period,
     first_year: @statement.first_year,
     pasted_on: @statement.pasted_on,
     is_unordered: @is_by_date,
@@ -426,7 +425,8 @@ fn Sheet.undated(self, order: DateOrder) -> Undated {
   }
 }
 
-fn Sheet.direction(self, order: DateOrder, period: Period?, runs: [Run]) -> Bool? {
+fn Sheet.direction(self, order: DateOrder, runs: [Run]) -> Bool? {
+  period = period_of(runs)?.days
   if @is_by_date {
     listed = @items.filter(it => not it.is_daily())
     return runs_backward(listed, order, period, is_grouped: not @sections.is_empty())
