@@ -2,8 +2,6 @@
 import ../ledger/row { Direction, Sign }
 import ./figure { Figure, Marker }
 import ./gather { Draft, Item, balances_of, drafts_of }
-import ./line { Line }
-import ./phrases { plain }
 
 pub type Account = bank | card
 
@@ -17,12 +15,6 @@ pub type Notation =
   | card
   // A card's, on which a minus is spending. If its balances are signed, a plain one is in credit.
   | spending(has_signed_balances: Bool)
-
-// A bank account's statement can have these words too, so they're only a reason to ask.
-pub fn has_card_wording(line: Line) -> Bool {
-  phrase = plain(line.words).join(" ")
-  ["credit limit", "minimum payment", "card statement"].any(it => phrase.contains(it))
-}
 
 pub fn notation_of(items: [Item], account: Account, minus: MinusMeaning?) -> Notation {
   if account == :bank { return :bank }

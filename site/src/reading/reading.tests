@@ -1,3 +1,5 @@
+import time { Date }
+
 import ../helpers { workbook_of }
 import ../report/printer { Fact, Habits, print }
 import ../report/wording

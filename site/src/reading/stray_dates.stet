@@ -1,16 +1,55 @@
 // Where rows have their date and description on one line, a date that's alone on its line may just
 // end a description, or begin a page.
 import ./gather { Draft, Item, drafts_of, has_running_balance }
+import ./heading { heading_of }
 import ./order { days_from, is_newest_first }
 import ./period { Period }
 import ./printed_date { DateOrder, PrintedDate }
+import ./section { section_at }
+import ./sheet { Sheet }
 
 // What's known of how a statement's dates run. `is_newest_first` is what the customer said.
-pub data Calendar { order: DateOrder, period: Period?, is_newest_first: Bool? }
+data Calendar { order: DateOrder, period: Period?, is_newest_first: Bool? }
+
+// A row whose date is a stray one takes the date above, and that line is set aside.
+pub fn without_stray_dates(sheet: Sheet, usual: DateOrder) -> Sheet {
+  claim result
+    == Sheet { ..sheet, items: result.items, roles: result.roles, heading: result.heading }
+
+  strays = strays_by_section(sheet, sheet.order(usual))
+  if strays.is_empty() { return sheet }
+  var roles = copy sheet.roles
+  for line, _ in strays { roles[line - 1] = :set_aside }
+  items = with_dates(strays, sheet.items)
+  Sheet { ..sheet, heading: heading_of(sheet.lines, roles, drafts_of(items)), items, roles }
+}
+
+// Each section has an order of its own.
+fn strays_by_section(sheet: Sheet, order: DateOrder) -> Map<Int, PrintedDate> {
+  var found = Map<Int, PrintedDate>()
+  if drafts_of(sheet.items).all(draft => draft.lone is none) { return found }
+  in_line = sheet.lines.count(line => {
+    line.date is not none
+      and not line.words.is_empty()
+      and sheet.roles[line.number - 1] is :transaction | :description | :no_amount
+  })
+
+  runs = sheet.runs(order)
+  bounds = if runs is [only] { only.own_bounds() } else { none }
+  period = if bounds is some(:within(days)) { some(days) } else { none }
+  calendar = Calendar { order, period, is_newest_first: sheet.statement.is_newest_first }
+  for items in sheet.items
+      .filter(it => not it.is_daily())
+      .chunks_by(it => section_at(sheet.sections, it.line())) {
+    for line, date in stray_dates(items, in_line, calendar) { found[line] = date }
+  }
+
+  found
+}
 
 // Returns the line of each such date that would put a row out of order, with the date above it.
 // `in_line` counts the lines that have a row's date and its description.
-pub fn stray_dates(items: [Item], in_line: Int, calendar: Calendar) -> Map<Int, PrintedDate> {
+fn stray_dates(items: [Item], in_line: Int, calendar: Calendar) -> Map<Int, PrintedDate> {
   drafts = drafts_of(items)
   if in_line == 0 or drafts.first()?.date_in_line() is none { return Map() }
   is_reversed = (calendar.is_newest_first else calendar.direction(items)) else return Map()
@@ -28,7 +67,7 @@ pub fn stray_dates(items: [Item], in_line: Int, calendar: Calendar) -> Map<Int, 
 }
 
 // `dates` has the one to take in place of each of those lines'.
-pub fn with_dates(dates: Map<Int, PrintedDate>, take items: List<Item>) -> List<Item> {
+fn with_dates(dates: Map<Int, PrintedDate>, take items: List<Item>) -> List<Item> {
   for edit item in items {
     if edit item is :transaction(draft) and draft.lone is some(lone) {
       draft.date = dates.get(lone.line) else draft.date
