@@ -16,9 +16,10 @@ pub type Notation =
   // A card's, on which a minus is spending. If its balances are signed, a plain one is in credit.
   | spending(has_signed_balances: Bool)
 
-pub fn notation_of(items: [Item], account: Account, minus: MinusMeaning?) -> Notation {
-  if account == :bank { return :bank }
-  if minus != :spending { return :card }
+// `minus` is none on a bank account's statement.
+pub fn notation_of(items: [Item], minus: MinusMeaning?) -> Notation {
+  if minus is none { return :bank }
+  if minus == :payment { return :card }
   :spending(has_signed_balances: balances_of(items).any(it => it.figure.marker == :minus))
 }
 

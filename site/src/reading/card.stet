@@ -2,10 +2,10 @@
 import ../ledger/row { Place }
 import ../ledger/stretch { stretches_of }
 import ../workbook { Statement }
-import ./account { MinusMeaning }
+import ./account { MinusMeaning, doubtful_minus }
 import ./dating { date_all }
 import ./line { Line }
-import ./marks { open_minus, with_marks_read }
+import ./marks { with_marks_read }
 import ./phrases { plain }
 import ./printed_date { DateOrder }
 import ./reading { Reading }
@@ -30,7 +30,7 @@ pub fn card_heading_on(sheet: Sheet, as_bank: Reading, usual: DateOrder) -> Plac
   if not as_bank.has_difference() { return none }
 
   // What its minus means is only asked once it's known to be a card's.
-  is_open = open_minus(sheet) is not none
+  is_open = sheet.statement.minus is none and doubtful_minus(sheet.items) is not none
   meanings = MinusMeaning.all.filter(it => is_open or it == (sheet.statement.minus else :payment))
   if meanings.any(it => is_confirmed_as_card(sheet, it, usual)) {
     sheet.place(first.headings[0])
@@ -44,7 +44,7 @@ fn is_confirmed_as_card(sheet: Sheet, minus: MinusMeaning, usual: DateOrder) -> 
   statement = Statement { ..sheet.statement, minus }
   card = with_marks_read(Sheet { ..sheet, statement }, usual, :card)
   undated = card.undated(card.order(usual))
-  reading = reading_of(card, undated, date_all([undated])[0], :card)
+  reading = reading_of(card, undated, date_all([undated])[0])
   moves = Map.of(reading.rows, row => (row.place(), row.term().low))
   (stretches_of(reading.rows) + reading.aside).all(it => it.verdict is not :differs | :too_many)
     and reading.sums.all(sum => sum.rows.sum(place => moves[place]).abs() == sum.cents)

@@ -12,7 +12,6 @@
 import time { Date }
 
 import ./bounds { days_near, earliest_in }
-import ./heading { Clue }
 import ./own_dates { Run, period_of }
 import ./period { Period }
 import ./printed_date { DayOfYear, in_year }

@@ -1,4 +1,5 @@
 import ../helpers { today }
+import ./heading { Clue }
 import ./own_dates { runs_of }
 
 const new_year = [DayOfYear { month: 1, day: 20 }, DayOfYear { month: 12, day: 19 }]

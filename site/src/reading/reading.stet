@@ -5,18 +5,16 @@ import ../workbook { Statement, Workbook }
 import ./account { Account, Notation }
 import ./card { card_heading_on, card_wording_on }
 import ./coverage { Silence, silences_in, with_gaps_counted }
-import ./dashes { DashMeaning }
 import ./dating { YearSource, date_all }
 import ./gather { Role }
 import ./line { Line }
-import ./marks { open_minus, with_marks_read }
+import ./marks { Meanings, with_marks_read }
 import ./order { likelier_order, shown_order }
 import ./period { Period }
 import ./printed_date { DateOrder }
 import ./rows { reading_of }
 import ./section { Section, Sum }
 import ./sheet { sheet_of }
-import ./spaces { SpaceMeaning }
 import ./stray_dates { without_stray_dates }
 
 // One statement, as it was understood. Its rows are oldest first.
@@ -43,15 +41,7 @@ pub data Reading {
   // The lines whose dates don't exist, such as the 30th of February.
   impossible_dates: List<Int>,
   notation: Notation,
-  // Its first minus, if the customer has yet to say what that means.
-  open_minus: Place? = none,
-  // What a dash before a balance is read as. It's none if there's no such dash.
-  dash: DashMeaning?,
-  // Its first such dash, if neither the customer nor the balances have said what that means.
-  open_dash: Place?,
-  // The same, for a space that may part an amount's thousands.
-  space: SpaceMeaning?,
-  open_space: Place?,
+  meanings: Meanings,
 }
 
 // `swappable` is a line whose date could be read either way, if nothing settles which.
@@ -74,14 +64,9 @@ pub spec fn is_undirected(readings: [Reading], id: Int) -> Bool {
 
 // Whether it goes by what the customer said that the statement's minus, dash and spaces mean.
 pub spec fn Reading.heeds(self, statement: Statement, account: Account) -> Bool {
-  (if statement.dash is some(said) {
-    @open_dash is none and (@dash is none or @dash == some(said))
-  })
-    and (if statement.space is some(said) {
-      @open_space is none and (@space is none or @space == some(said))
-    })
+  @meanings.heed(statement)
     and if statement.minus is some(said) {
-      @open_minus is none and match @notation {
+      match @notation {
         :bank => account == :bank
         :card => said == :payment
         :spending(_) => said == :spending
@@ -115,14 +100,13 @@ pub fn read_all(workbook: Workbook) -> Readings {
   date_order = known_order else likelier_order(printed.flat_map(sheet => sheet.row_dates()))
 
   redated = printed.map(sheet => without_stray_dates(sheet, date_order))
-  sheets = redated.map(sheet => with_marks_read(sheet, date_order, account))
-  undated = sheets.map(sheet => sheet.undated(sheet.order(date_order)))
-  dated = date_all(undated)
-  apart = List.filled_by(sheets.size, at => Reading {
-    ..reading_of(sheets[at], undated[at], dated[at], account),
-    open_minus: if workbook.account == :card { open_minus(sheets[at]) } else { none },
+  sheets = redated.map(sheet => {
+    with_marks_read(sheet, date_order, account, is_account_known: workbook.account is not none)
   })
 
+  undated = sheets.map(sheet => sheet.undated(sheet.order(date_order)))
+  dated = date_all(undated)
+  apart = List.filled_by(sheets.size, at => reading_of(sheets[at], undated[at], dated[at]))
   silences = silences_in(apart)
   list = apart.map(reading => with_gaps_counted(reading, silences))
   swappable = if known_order is none {

@@ -182,7 +182,10 @@ test "however an overdraft's minus is spelled, it's never read as money in the a
 
   for text in ["3 Mar 2026 CAFE 3.50 {figure}", "3 Mar 2026 CAFE 3.50\nClosing balance {figure}"] {
     var workbook = workbook_of([text])
-    if read_all(workbook).list[0].open_dash is not none { workbook.statements[0].dash = :minus }
+    if read_all(workbook).list[0].meanings.asked_at(:dash) is not none {
+      workbook.statements[0].dash = :minus
+    }
+
     read = read_all(workbook).list[0].rows.flat_map(row => row.after).map(it => it.cents)
     expect read == [-10_350] or (unit == :code and read == [])
   }

@@ -3,7 +3,7 @@ import time { Date }
 
 import ../ledger/aside { balances_on, set_aside }
 import ../ledger/row { Balance, Place, Row, Transaction }
-import ./account { Account, Notation, notation_of }
+import ./account { Notation, notation_of }
 import ./by_date { in_date_order, place_daily }
 import ./dating { Dated, Undated }
 import ./gather { Item, PrintedBalance, drafts_of }
@@ -12,14 +12,13 @@ import ./reading { Reading }
 import ./section { section_at, sums_of }
 import ./sheet { Sheet }
 
-pub fn reading_of(sheet: Sheet, undated: Undated, dated: Dated, account: Account) -> Reading {
+pub fn reading_of(sheet: Sheet, undated: Undated, dated: Dated) -> Reading {
   claim result.id == sheet.statement.id and result.is_newest_first == undated.is_reversed
-  claim result.dash == sheet.dash and result.open_dash == sheet.open_dash
-  claim result.space == sheet.space and result.open_space == sheet.open_space
+  claim result.meanings == sheet.meanings
   claim match result.notation {
-    :bank => account == :bank
-    :card => sheet.statement.minus != :spending
-    :spending(_) => sheet.statement.minus == :spending
+    :bank => sheet.meanings.minus is none
+    :card => sheet.meanings.minus?.read_as == :payment
+    :spending(_) => sheet.meanings.minus?.read_as == :spending
   }
 
   var listed = sheet.items.filter(it => not it.is_daily())
@@ -30,7 +29,7 @@ pub fn reading_of(sheet: Sheet, undated: Undated, dated: Dated, account: Account
     if dated.dates[at].day != undated.days[at].day { impossible_dates.push_unique(draft.line) }
   }
 
-  notation = notation_of(sheet.items, account, sheet.statement.minus)
+  notation = notation_of(sheet.items, sheet.meanings.minus?.read_as)
   var daily = List<Balance>()
   days = undated.balance_dates(dated)
   for at, printed in sheet.daily() {
@@ -55,10 +54,7 @@ pub fn reading_of(sheet: Sheet, undated: Undated, dated: Dated, account: Account
     is_newest_first: undated.is_reversed,
     impossible_dates,
     notation,
-    dash: sheet.dash,
-    open_dash: sheet.open_dash,
-    space: sheet.space,
-    open_space: sheet.open_space,
+    meanings: sheet.meanings,
   }
 
   if sheet.is_by_date {

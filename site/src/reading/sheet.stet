@@ -2,13 +2,13 @@
 import ../ledger/row { Place }
 import ../workbook { Statement }
 import ./daily { daily_tables }
-import ./dashes { DashMeaning }
 import ./dating { Undated, date_all }
 import ./direction { which_way }
 import ./gather { Item, PrintedBalance, Role, balances_of, drafts_of, gather }
 import ./grouping { gather_grouped }
 import ./heading { clues_in, dates_in, heading_of }
 import ./line { Line, Style }
+import ./marks { Meanings }
 import ./order { shown_order }
 import ./own_dates { Run, run_of_daily, runs_of }
 import ./printed_date { DateOrder, PrintedDate }
@@ -25,18 +25,13 @@ pub data Sheet {
   sections: List<Section>,
   is_by_date: Bool,
   heading: List<Line>,
-  dash: DashMeaning? = none,
-  open_dash: Place? = none,
   // No balance beside an amount shows what a space in one means, and some line may have one.
   could_have_spaces: Bool,
-  space: SpaceMeaning? = none,
-  open_space: Place? = none,
+  meanings: Meanings = Meanings {},
 }
 
-// Whether nothing has been made of its dashes or its spaces yet.
-pub spec fn Sheet.is_as_printed(self) -> Bool {
-  @dash is none and @open_dash is none and @space is none and @open_space is none
-}
+// Whether nothing has been made of its marks yet.
+pub spec fn Sheet.is_as_printed(self) -> Bool { @meanings == Meanings {} }
 
 pub fn sheet_of(statement: Statement, space: SpaceMeaning = :description) -> Sheet {
   claim result.statement == statement and result.is_as_printed()

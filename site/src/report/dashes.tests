@@ -70,16 +70,16 @@ test "a dash counts wherever the balance is printed" {
 
 test "it doesn't before an amount, a column's rule, or a balance with its own mark" {
   for row in ["PAY - 3.00 103.00", "| CAFE | 3.00 | - | 97.00 |", "CAFE 3.00 - 97.00 CR"] {
-    expect report_of(workbook_of(["13 Mar 2026 {row}"])).readings.list[0].dash is none
+    expect report_of(workbook_of(["13 Mar 2026 {row}"])).readings.list[0].meanings.dash is none
   }
 }
 
 test "on a card, a dash that's a minus raises the question of what a minus means" {
   var workbook = workbook_of([overdrawn], account: :card)
-  expect report_of(workbook).findings.flat_map(it => it.remedies) == [:choose_dash(1)]
+  expect report_of(workbook).findings.flat_map(it => it.remedies) == [:choose_meaning(1, :dash)]
   workbook.statements[0].dash = :minus
   expect report_of(workbook).findings.map(it => (it.remedies, it.places))
-    == [([:choose_minus(1)], [Place { statement: 1, line: 1 }])]
+    == [([:choose_meaning(1, :minus)], [Place { statement: 1, line: 1 }])]
   workbook.statements[0].minus = :spending
   expect report_of(workbook).entries.map(it => (it.net(), it.balance?.units, it.status))
     == [(-300, -10_300, :verified), (-2000, -12_300, :verified)]

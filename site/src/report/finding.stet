@@ -4,6 +4,7 @@ import time { Date }
 import ../ledger/join { Doubt }
 import ../ledger/row { Place }
 import ../ledger/stretch { Stretch }
+import ../reading/marks { Mark }
 
 // In the order that they're listed. An answer can change all that comes after it.
 pub table FindingKind | label: Str {
@@ -19,9 +20,7 @@ pub type Remedy =
   | settle_dispute(List<Place>)
   | choose_overlap(Doubt)
   | choose_account
-  | choose_minus(statement: Int)
-  | choose_dash(statement: Int)
-  | choose_space(statement: Int)
+  | choose_meaning(statement: Int, mark: Mark)
   | choose_date_order
   | choose_direction(statement: Int)
   | choose_year(statement: Int, year: Int)
@@ -50,7 +49,7 @@ pub fn Finding.asks_account(self) -> Bool { @remedies.any(remedy => remedy is :c
 
 // Whether it asks what a statement's minus, dash or space means.
 pub fn Finding.asks_meaning(self) -> Bool {
-  @remedies.any(remedy => remedy is :choose_minus(_) | :choose_dash(_) | :choose_space(_))
+  @remedies.any(remedy => remedy is :choose_meaning(_, _))
 }
 
 // Whether it's a question, with buttons for which way the amount on that line went.

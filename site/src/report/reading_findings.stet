@@ -4,6 +4,7 @@ import time
 import ../ledger/row { Place }
 import ../reading/bounds { days_out_of_order }
 import ../reading/gather { Role }
+import ../reading/marks { Mark }
 import ../reading/reading { Reading, Readings, is_undirected }
 import ../reading/unread { unread_lines }
 import ../workbook { name_of }
@@ -41,10 +42,8 @@ pub fn reading_findings(readings: Readings) -> List<Finding> {
       }
     }
 
+    findings += Mark.all.filter_map(mark => meaning_question(reading, mark))
     found = [
-      space_question(reading),
-      dash_question(reading),
-      minus_question(reading),
       year_question(reading),
       direction_question(reading),
       emptiness(reading),
@@ -104,34 +103,27 @@ fn date_order_question(place: Place) -> Finding {
   }
 }
 
-fn space_question(reading: Reading) -> Finding? {
+fn meaning_question(reading: Reading, mark: Mark) -> Finding? {
+  place = try reading.meanings.asked_at(mark)
   Finding {
     kind: :question,
-    title: "Is a space in an amount between its thousands on statement {name_of(reading.id)}?",
-    detail: "In “RENT 1 200,00”, the 1 may be a thousand or end the description, and the balances don’t settle which. Such numbers are read as description for now, and your answer may change the amounts.",
-    places: [try reading.open_space],
-    remedies: [:choose_space(reading.id)],
+    title: "{question_about(mark)} on statement {name_of(reading.id)}?",
+    detail: reason_to_ask(mark),
+    places: [place],
+    remedies: [:choose_meaning(reading.id, mark)],
   }
 }
 
-fn dash_question(reading: Reading) -> Finding? {
-  Finding {
-    kind: :question,
-    title: "What does a dash before a balance mean on statement {name_of(reading.id)}?",
-    detail: "It may be a minus or an empty column, and the balances don’t settle which. Such dashes are read as empty columns for now, and your answer may reverse the amounts.",
-    places: [try reading.open_dash],
-    remedies: [:choose_dash(reading.id)],
-  }
+table question_about(mark: Mark) -> Str {
+  :space => "Is a space in an amount between its thousands"
+  :dash  => "What does a dash before a balance mean"
+  :minus => "What does a minus mean"
 }
 
-fn minus_question(reading: Reading) -> Finding? {
-  Finding {
-    kind: :question,
-    title: "What does a minus mean on statement {name_of(reading.id)}?",
-    detail: "Some cards put a minus on payments, and others on spending and on what’s owed. It’s read as a payment for now, and your answer may reverse the amounts.",
-    places: [try reading.open_minus],
-    remedies: [:choose_minus(reading.id)],
-  }
+table reason_to_ask(mark: Mark) -> Str {
+  :space => "In “RENT 1 200,00”, the 1 may be a thousand or end the description, and the balances don’t settle which. Such numbers are read as description for now, and your answer may change the amounts."
+  :dash  => "It may be a minus or an empty column, and the balances don’t settle which. Such dashes are read as empty columns for now, and your answer may reverse the amounts."
+  :minus => "Some cards put a minus on payments, and others on spending and on what’s owed. It’s read as a payment for now, and your answer may reverse the amounts."
 }
 
 fn year_question(reading: Reading) -> Finding? {

@@ -11,12 +11,12 @@ import ../reading/reading { Reading, Readings, read_all }
 import ../workbook { Workbook }
 import ./all_findings { asks_open_signs, findings_of, open_signs_are_asked }
 import ./aside_findings { fits_table, still_fits }
-import ./doubtful { doubtful_places }
-import ./entry { Entry }
-import ./finding { Finding }
 import ./by_stretch {
   adds_up, all_entries, is_table_of, lists, slice_for, still_the_table, verified_adds_up,
 }
+import ./doubtful { doubtful_places }
+import ./entry { Entry }
+import ./finding { Finding }
 import ./totals { agrees, is_pinned_to, still_agrees }
 
 pub type Report {
@@ -74,9 +74,7 @@ pub type Report {
   // No row is called verified while the page is asking what kind of account it is.
   claim if @findings.any(it => it.asks_account()) { @entries.all(it => it.status is not :verified) }
   // Nor while it's asking what a minus, a dash or a space means, on any statement.
-  claim if @findings.any(
-    it => it.remedies.any(remedy => remedy is :choose_minus(_) | :choose_dash(_) | :choose_space(_))
-  ) {
+  claim if @findings.any(it => it.remedies.any(remedy => remedy is :choose_meaning(_, _))) {
     @entries.all(it => it.status is not :verified)
   }
   // Nor while it's asking which number is the month, or for a year that could reorder statements.

@@ -136,6 +136,8 @@ test "a space is asked about before a dash, and each has an answer of its own" {
   expect last_balance(tab) == "−96.60"
 
   tab.click("How it’s read")
+  expect tab.value("The 1 in 1 200,00 is") == "thousands"
+  expect tab.value("A dash before a balance means") == "minus"
   tab.type("The 1 in 1 200,00 is", "Work it out")
   expect questions(tab) == [space] and totals(tab) == ["0.00", "203.40"]
   expect last_balance(tab) == "−96.60"

@@ -27,7 +27,7 @@ pub view RemedyButtons(remedy: Remedy) {
           "It’s a bank account"
         </button>
       }
-      :choose_minus(id) => {
+      :choose_meaning(id, :minus) => {
         <button class="small" on.click={state.change_statement(id, it => it.minus = :payment)}>
           "A payment"
         </button>
@@ -35,7 +35,7 @@ pub view RemedyButtons(remedy: Remedy) {
           "Spending"
         </button>
       }
-      :choose_dash(id) => {
+      :choose_meaning(id, :dash) => {
         <button class="small" on.click={state.change_statement(id, it => it.dash = :minus)}>
           "They’re minuses"
         </button>
@@ -43,7 +43,7 @@ pub view RemedyButtons(remedy: Remedy) {
           "They’re empty columns"
         </button>
       }
-      :choose_space(id) => {
+      :choose_meaning(id, :space) => {
         <button class="small" on.click={state.change_statement(id, it => it.space = :thousands)}>
           "They’re thousands"
         </button>

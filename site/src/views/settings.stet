@@ -2,9 +2,10 @@
 import icons { Icon }
 import widgets/menus
 
-import ../reading/account { Notation }
+import ../reading/account { MinusMeaning, Notation }
 import ../reading/dashes { DashMeaning }
 import ../reading/dating { YearSource }
+import ../reading/marks { Meanings }
 import ../reading/reading { Reading }
 import ../reading/spaces { SpaceMeaning }
 import ../state
@@ -28,9 +29,7 @@ pub view Settings(reading: Reading) {
         }
         <YearField reading={reading} statement={statement}/>
         <OrderField reading={reading} statement={statement}/>
-        if reading.space is some(space) { <SpaceField statement={statement} meaning={space}/> }
-        if reading.dash is some(dash) { <DashField statement={statement} meaning={dash}/> }
-        if reading.notation != :bank { <MinusField statement={statement}/> }
+        <MeaningFields meanings={reading.meanings} statement={statement}/>
       }
       <hr/>
       <AccountFields notation={reading.notation}/>
@@ -105,59 +104,51 @@ view OrderField(reading: Reading, statement: Statement) {
   }
 }
 
-view SpaceField(statement: Statement, meaning: SpaceMeaning) {
-  <label>
-    "The 1 in 1 200,00 is"
-    <select
-      aria-label="The 1 in 1 200,00 is"
-      value={statement.space}
-      on.change={state.change_statement(statement.id, it => it.space = value)}
+view MeaningFields(meanings: Meanings, statement: Statement) {
+  if meanings.space is some(space) {
+    <MeaningField
+      label="The 1 in 1 200,00 is"
+      said={statement.space?.name else ""}
+      note={space_note(space.read_as)}
+      on.choose={state.change_statement(statement.id, it => it.space = SpaceMeaning.from_name(value))}
     >
-      <option value="">"Work it out"</option>
       <option value="thousands">"A thousand"</option>
       <option value="description">"Part of the description"</option>
-    </select>
-    <small>
-      if meaning == :thousands {
-        "It’s read as a thousand."
-      } else {
-        "It’s read as part of the description."
-      }
-    </small>
-  </label>
-}
-
-view DashField(statement: Statement, meaning: DashMeaning) {
-  <label>
-    "A dash before a balance means"
-    <select
-      aria-label="A dash before a balance means"
-      value={statement.dash}
-      on.change={state.change_statement(statement.id, it => it.dash = value)}
+    </MeaningField>
+  }
+  if meanings.dash is some(dash) {
+    <MeaningField
+      label="A dash before a balance means"
+      said={statement.dash?.name else ""}
+      note={dash_note(dash.read_as)}
+      on.choose={state.change_statement(statement.id, it => it.dash = DashMeaning.from_name(value))}
     >
-      <option value="">"Work it out"</option>
       <option value="minus">"A minus"</option>
       <option value="empty_column">"An empty column"</option>
-    </select>
-    <small>
-      if meaning == :minus { "It’s read as a minus." } else { "It’s read as an empty column." }
-    </small>
-  </label>
-}
-
-view MinusField(statement: Statement) {
-  <label>
-    "A minus means"
-    <select
-      aria-label="A minus means"
-      value={statement.minus}
-      on.change={state.change_statement(statement.id, it => it.minus = value)}
+    </MeaningField>
+  }
+  if meanings.minus is not none {
+    <MeaningField
+      label="A minus means"
+      said={statement.minus?.name else ""}
+      note="It’s read as a payment unless you say otherwise."
+      on.choose={state.change_statement(statement.id, it => it.minus = MinusMeaning.from_name(value))}
     >
-      <option value="">"Work it out"</option>
       <option value="payment">"A payment"</option>
       <option value="spending">"Spending"</option>
+    </MeaningField>
+  }
+}
+
+// The children are an option for each meaning. They go by its name, which is "" to work it out.
+view MeaningField(label: Str, said: Str, note: Str, children: view(), on.choose: Text) {
+  <label>
+    {label}
+    <select aria-label={label} value={said} on.change={on.choose(value)}>
+      <option value="">"Work it out"</option>
+      children()
     </select>
-    <small>"It’s read as a payment unless you say otherwise."</small>
+    <small>{note}</small>
   </label>
 }
 
@@ -198,6 +189,16 @@ fn year_origin(source: YearSource) -> Text {
     :neighbor => "The year is from the statement that it adjoins."
     :guessed | :unsettled(_) => "The year is a guess."
   }
+}
+
+table space_note(meaning: SpaceMeaning) -> Str {
+  :thousands => "It’s read as a thousand."
+  :description => "It’s read as part of the description."
+}
+
+table dash_note(meaning: DashMeaning) -> Str {
+  :minus => "It’s read as a minus."
+  :empty_column => "It’s read as an empty column."
 }
 
 table meaning_of_balance(notation: Notation) -> Str {
