@@ -1,10 +1,12 @@
 // Gathers each transaction from the lines that it's scattered over.
-import ./figure { Figure, read_figure }
-import ./layout { LineKind, Layout, layout_of }
+import ./figure { Figure }
+import ./layout { Layout, LineKind, layout_of }
 import ./line { Line }
 import ./pencil { Pencil }
 import ./phrases { Label, could_be_total }
 import ./printed_date { PrintedDate }
+import ./stranded { has_dated_sum }
+import ./unread { flag_dated_sums }
 
 // More lines than this under an amount are the page's footer.
 const max_continuation = 4
@@ -81,14 +83,7 @@ pub fn gather(lines: [Line], known: Map<Int, LineKind> = Map()) -> Gathered {
   }
 
   gatherer.flush()
-
-  // Even among the heading's lines, one with a date and a sum may be a transaction.
-  for at, line in lines {
-    if layout.kinds[at] == :text and gatherer.roles[at] == :set_aside and has_stranded_sum(line) {
-      gatherer.roles[at] = :no_amount
-    }
-  }
-
+  flag_dated_sums(lines, layout.kinds, edit gatherer.roles)
   if not known.is_empty() { free_last_balance(edit gatherer.items, lines) }
   if has_running_balance(gatherer.items) {
     gatherer.items.retain(item => not item.is_daily())
@@ -182,7 +177,7 @@ fn Gatherer.read(edit self, line: Line, kind: LineKind, is_heading: Bool = false
 // A transaction that's left out still dates those under it, and takes its continuation with it.
 fn Gatherer.skip(edit self, line: Line) {
   @set_role(line, :skipped)
-  if line.figures.is_empty() and not has_stranded_sum(line) { return }
+  if line.figures.is_empty() and not has_dated_sum(line) { return }
   @note_date(line)
   if @layout.is_amount_first { @interrupt() }
 }
@@ -300,10 +295,6 @@ fn Gatherer.has_begun_transaction(self) -> Bool {
 }
 
 fn Gatherer.set_role(edit self, line: Line, role: Role) { @roles[line.number - 1] = role }
-
-fn has_stranded_sum(line: Line) -> Bool {
-  line.date is not none and line.words.any(word => read_figure(word) is not none)
-}
 
 // A line of text may end in a foreign price.
 fn words_and_figures(line: Line) -> List<Text> {

@@ -16,6 +16,7 @@ import ./rows { reading_of }
 import ./section { Section, Sum }
 import ./sheet { sheet_of }
 import ./stray_dates { without_stray_dates }
+import ./unread { Unread, unread_in }
 
 // One statement, as it was understood. Its rows are oldest first.
 pub data Reading {
@@ -42,6 +43,8 @@ pub data Reading {
   impossible_dates: List<Int>,
   notation: Notation,
   meanings: Meanings,
+  // The lines that may be transactions too. A reading that's only tried out has none.
+  unread: List<Unread> = [],
 }
 
 // `swappable` is a line whose date could be read either way, if nothing settles which.
@@ -108,7 +111,7 @@ pub fn read_all(workbook: Workbook) -> Readings {
   dated = date_all(undated)
   apart = List.filled_by(sheets.size, at => reading_of(sheets[at], undated[at], dated[at]))
   silences = silences_in(apart)
-  list = apart.map(reading => with_gaps_counted(reading, silences))
+  list = apart.map(it => Reading { ..with_gaps_counted(it, silences), unread: unread_in(it) })
   swappable = if known_order is none {
     sheets.filter_map(it => it.swappable()).first()
   } else {

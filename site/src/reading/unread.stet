@@ -1,19 +1,26 @@
-// Finds the lines that may be transactions, though they were set aside or put in a description.
+// Finds every line that may be a transaction, but didn't become a row.
 import ../ledger/row { Row }
 import ../ledger/signs { Term, solve }
-import ./figure { Figure, read_figure, read_marker }
-import ./layout { is_furniture }
-import ./line { Line, Style, take_figures }
+import ./figure { read_marker }
+import ./gather { Role }
+import ./layout { LineKind, is_furniture }
+import ./line { Line }
 import ./phrases { could_be_total, currency_codes, is_column_heading, is_total, plain, split }
 import ./printed_date { read_month }
 import ./reading { Reading }
+import ./stranded { Sums, has_dated_sum, read_whole, sums_in, without_footnote }
+
+pub type Fault =
+  | no_amount
+  | no_date
+  // It has a sum, but was set aside or put in a description.
+  | passed_over
+
+pub data Unread { line: Int, fault: Fault }
 
 // How much a line looks like a transaction. One that only could be is let off if the balances on
 // each side of it add up without it.
-type Likeness = plainly | possibly
-
-// A line's words round its last figures.
-data Sums { before: List<Text>, figures: List<Figure>, after: List<Text> }
+type Suspicion = plainly | possibly
 
 // What has come above a line.
 type Above {
@@ -25,9 +32,6 @@ type Above {
   is_among_rows: Bool = false,
 }
 
-// A longer number with no decimals is an account's or a phone's.
-const max_digits = 7
-
 // A row that's spread over several lines has its amount within this many of its date.
 const max_lines = 4
 
@@ -36,10 +40,35 @@ const pricing_words = split("incl included includes including rate vat")
 const joining_words = split("amount at exchange foreign in")
 const numbering_words = split("account box no number page sheet statement")
 
-pub fn unread_lines(reading: Reading) -> List<Int> {
+pub fn unread_in(reading: Reading) -> List<Unread> {
+  flagged = reading.lines.filter_map(line => {
+    Unread { line: line.number, fault: try fault_of(reading.roles[line.number - 1]) }
+  })
+
+  flagged + passed_over(reading).map(line => Unread { line, fault: :passed_over })
+}
+
+table fault_of(role: Role) -> Fault? {
+  :no_amount => :no_amount
+  :no_date   => :no_date
+  else       => none
+}
+
+// Even among the heading's lines, one with a date and a sum may be a transaction. This can't wait
+// for `unread_in`, since such a line would supply a year meanwhile, as the heading's others do.
+pub fn flag_dated_sums(lines: [Line], kinds: [LineKind], edit roles: List<Role>) {
+  for at, line in lines {
+    if kinds[at] == :text and roles[at] == :set_aside and has_dated_sum(line) {
+      roles[at] = :no_amount
+    }
+  }
+}
+
+// These need the rows and their balances, which can show that a line is no transaction.
+fn passed_over(reading: Reading) -> List<Int> {
   rows = Map.of(reading.rows, row => (row.place().line, row.amount()))
   lines = reading.lines.filter(line => not line.is_blank() and line.pencil != :skip)
-  var found = List<(Int, Likeness)>(), above = Above {}
+  var found = List<(Int, Suspicion)>(), above = Above {}
   for at, line in lines {
     role = reading.roles[line.number - 1]
     if line.date is not none and role is :transaction | :description | :no_amount {
@@ -48,9 +77,9 @@ pub fn unread_lines(reading: Reading) -> List<Int> {
     }
 
     if role is :set_aside | :description
-        and likeness_of(lines, at, above, reading) is some(likeness)
+        and suspicion_of(lines, at, above, reading) is some(suspicion)
         and line.label() is none {
-      found.push((line.number, likeness))
+      found.push((line.number, suspicion))
     }
 
     if rows.get(line.number) is some(amount) { above.add(amount) }
@@ -69,14 +98,14 @@ pub fn unread_lines(reading: Reading) -> List<Int> {
     .map(it => it.0)
 }
 
-fn likeness_of(lines: [Line], at: Size, above: Above, reading: Reading) -> Likeness? {
+fn suspicion_of(lines: [Line], at: Size, above: Above, reading: Reading) -> Suspicion? {
   line = lines[at]
   sums = sums_in(line) else {
     is_set_aside = reading.roles[line.number - 1] == :set_aside
     return as_whole(line, lines[..at], above, is_set_aside: is_set_aside)
   }
 
-  if line.date is none and sums.is_summing() {
+  if line.date is none and is_summing(sums) {
     if not reading.sections.is_empty() { return none }
     return as_total(sums, above, lines.get(at - 1), lines.get(at + 1), reading)
   }
@@ -90,34 +119,12 @@ fn Above.add(edit self, amount: Int) {
   @is_among_rows = true
 }
 
-fn sums_in(line: Line) -> Sums? {
-  if not line.figures.is_empty() {
-    return Sums { before: line.words, figures: line.figures, after: [] }
-  }
-
-  if not line.words.any(word => word.has('.') or word.has(',')) { return none }
-  var before = line.words.map(without_marks)
-  var end = 1 + try before.find_last_where(word => read_figure(word) is not none)
-  if line.words.get(end) is some(next) and read_marker(next) is not none { end += 1 }
-  before.truncate(end)
-  currency = before.first_where(word => currency_codes.has(word)).map(it => Text(it))
-  figures = take_figures(edit before, Style { currency })
-  if figures.is_empty() { return none }
-  Sums {
-    before: before + (currency.map(it => [it].list()) else []),
-    figures,
-    after: line.words[end..],
-  }
+fn is_summing(sums: Sums) -> Bool {
+  is_total(sums.before) or plain(sums.before).last() == "balance"
 }
-
-fn without_marks(word: Text) -> Text {
-  word.trim_suffix("†").trim_suffix("‡").trim_end_chars(ascii_set("*^#"))
-}
-
-fn Sums.is_summing(self) -> Bool { is_total(@before) or plain(@before).last() == "balance" }
 
 // As in "BUS 2.00 94.60 *" or "BUS -2.00 Pending", but not "-23.20 EUR" or "Rate 1.16 applied".
-fn as_stranded(sums: Sums, above: Above) -> Likeness? {
+fn as_stranded(sums: Sums, above: Above) -> Suspicion? {
   names = plain(sums.before + sums.after)
   is_foreign = names.any(is_currency) or (sums.before + sums.after).has("@")
   has_payee =
@@ -129,7 +136,7 @@ fn as_stranded(sums: Sums, above: Above) -> Likeness? {
   }
 
   if not above.is_among_rows or sums.after.size > 1 { return none }
-  if sums.after.all(word => without_marks(word) == "") { return :plainly }
+  if sums.after.all(word => without_footnote(word) == "") { return :plainly }
   is_price = is_foreign or sums.after.has("%") or names.any(it => pricing_words.has(it))
   if is_price or sums.before.is_empty() { none } else { :possibly }
 }
@@ -143,7 +150,7 @@ fn as_total(
   previous: read Line?,
   next: read Line?,
   reading: Reading,
-) -> Likeness? {
+) -> Suspicion? {
   if not above.is_among_rows { return none }
   says_so = plain(sums.before).any(word => summing_words.has(word))
   if sums.figures is [amount, balance] {
@@ -167,12 +174,12 @@ fn is_summary_line(line: Line) -> Bool {
 }
 
 // As in "RENT -500". Below the top row, one that has its own date is found for lack of an amount.
-fn as_whole(line: Line, earlier: [Line], above: Above, is_set_aside: Bool = false) -> Likeness? {
+fn as_whole(line: Line, earlier: [Line], above: Above, is_set_aside: Bool = false) -> Suspicion? {
   // Below the top row, it has to begin with a sign.
   ending =
     line.words.last_items(2).filter(word => above.amounts.is_empty() or not word[0].is_digit())
-  figure = try ending.filter_map(it => read_whole(it)).last()
-  is_signed = figure.marker != :plain
+  sum = try ending.filter_map(it => read_whole(it)).last()
+  is_signed = sum != :unsigned
   if is_furniture(line) or (not is_signed and line.words.any(is_numbering)) { return none }
 
   // A number that ends an address is further from the heading's date.
@@ -186,8 +193,7 @@ fn as_whole(line: Line, earlier: [Line], above: Above, is_set_aside: Bool = fals
   if is_dated and is_set_aside and above.amounts.is_empty() { return :plainly }
 
   // Among the rows, brackets or a hyphen at the end are more often a reference's.
-  has_leading_sign =
-    is_signed and figure.text.ends_with("0") and not plain(line.words).has("ending")
+  has_leading_sign = sum == :sign_first and not plain(line.words).has("ending")
   if has_leading_sign and above.is_among_rows { :possibly } else { none }
 }
 
@@ -199,15 +205,6 @@ fn is_numbering(word: Text) -> Bool {
   word.starts_with("0")
     or read_month(word) is not none
     or plain([word]).any(it => numbering_words.has(it))
-}
-
-// Reads a sum that lacks one of its decimals, or both.
-fn read_whole(word: Str) -> Figure? {
-  if not (1 <= word.bytes.count(byte => byte.is_digit()) <= max_digits) { return none }
-  number = word.trim_end_chars(ascii_set("-)"))
-  ["0", ".00", ",00"]
-    .filter_map(cents => read_figure("{number}{cents}{word[number.size..]}"))
-    .first()
 }
 
 fn is_between_balances(line: Int, reading: Reading) -> Bool {

@@ -3,10 +3,9 @@ import time
 
 import ../ledger/row { Place }
 import ../reading/bounds { days_out_of_order }
-import ../reading/gather { Role }
 import ../reading/marks { Mark }
 import ../reading/reading { Reading, Readings, is_undirected }
-import ../reading/unread { unread_lines }
+import ../reading/unread { Fault }
 import ../workbook { name_of }
 import ./entry { Entry }
 import ./finding { Finding }
@@ -47,9 +46,9 @@ pub fn reading_findings(readings: Readings) -> List<Finding> {
       year_question(reading),
       direction_question(reading),
       emptiness(reading),
-      no_amounts(reading),
-      no_dates(reading),
-      lost_rows(reading),
+      unread_warning(reading, :no_amount),
+      unread_warning(reading, :no_date),
+      unread_warning(reading, :passed_over),
       odd_dates(reading),
     ]
     findings += found.filter_map(it => it)
@@ -164,34 +163,29 @@ fn emptiness(reading: Reading) -> Finding? {
   }
 }
 
-fn no_amounts(reading: Reading) -> Finding? { unread(reading, :no_amount, "a date but no amount") }
-
-fn no_dates(reading: Reading) -> Finding? { unread(reading, :no_date, "an amount but no date") }
-
-fn unread(reading: Reading, role: Role, fault: Str) -> Finding? {
-  places = reading.lines
-    .filter(line => reading.roles[line.number - 1] == role)
-    .map(line => Place { statement: reading.id, line: line.number })
+fn unread_warning(reading: Reading, fault: Fault) -> Finding? {
+  places = reading.unread
+    .filter(it => it.fault == fault)
+    .map(it => Place { statement: reading.id, line: it.line })
   if places.is_empty() { return none }
+  lines_have = places.size.with_noun("line has", "lines have")
   Finding {
     kind: :warning,
-    title: "{places.size.with_noun("line has", "lines have")} {fault}",
-    detail: "Such a line isn’t in the table. A transaction starts with its date, and ends with its figures. Mend it if it’s one, or else leave it out.",
+    title: match fault {
+      :no_amount => "{lines_have} a date but no amount"
+      :no_date => "{lines_have} an amount but no date"
+      :passed_over =>
+        places.size.with_noun("line may be a transaction", "lines may be transactions")
+    },
+    detail: advice_for_unread(fault),
     remedies: [:leave_out(places)],
     places,
   }
 }
 
-fn lost_rows(reading: Reading) -> Finding? {
-  places = unread_lines(reading).map(line => Place { statement: reading.id, line })
-  if places.is_empty() { return none }
-  Finding {
-    kind: :warning,
-    title: "{places.size.with_noun("line may be a transaction", "lines may be transactions")}",
-    detail: "Such a line has a sum, but isn’t a row of the table. If it’s a transaction, make it start with its date, and end with its figures and their cents. If not, leave it out.",
-    remedies: [:leave_out(places)],
-    places,
-  }
+table advice_for_unread(fault: Fault) -> Str {
+  :no_amount or :no_date => "Such a line isn’t in the table. A transaction starts with its date, and ends with its figures. Mend it if it’s one, or else leave it out."
+  :passed_over           => "Such a line has a sum, but isn’t a row of the table. If it’s a transaction, make it start with its date, and end with its figures and their cents. If not, leave it out."
 }
 
 fn odd_dates(reading: Reading) -> Finding? {
