@@ -3,9 +3,10 @@ import ./figure { Figure }
 import ./layout { Layout, LineKind, layout_of }
 import ./line { Line }
 import ./pencil { Pencil }
-import ./phrases { Label, could_be_total }
+import ./phrases { Label }
 import ./printed_date { PrintedDate }
 import ./stranded { has_dated_sum }
+import ./total_wording { could_be_total }
 import ./unread { flag_dated_sums }
 
 // More lines than this under an amount are the page's footer.

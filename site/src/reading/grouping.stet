@@ -4,9 +4,8 @@ import ./gather { Gathered, drafts_of, gather, has_running_balance }
 import ./layout { LineKind, is_furniture }
 import ./line { Line, Style, figure_under }
 import ./phrases { terms }
-import ./section {
-  Section, Total, is_bank_wording, is_continued, is_heading, is_total_word, kinds_in, section_at,
-}
+import ./section { Section, Total, is_bank_wording, is_continued, is_heading, kinds_in, section_at }
+import ./total_wording { is_total_word }
 
 pub data GroupedLines { gathered: Gathered, sections: List<Section> }
 

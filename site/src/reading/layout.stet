@@ -3,6 +3,7 @@ import ./gather { Draft, PrintedBalance, Role }
 import ./line { Line }
 import ./phrases { Label, currency_codes }
 import ./printed_date { read_date }
+import ./total_wording { is_total }
 
 pub type LineKind =
   | blank
@@ -63,13 +64,7 @@ fn kind_of(line: Line) -> LineKind {
   }
 
   if line.date is not none { return :amount }
-  if phrases.is_total(line.words) {
-    :total
-  } else if is_foreign_price(line) {
-    :text
-  } else {
-    :amount
-  }
+  if is_total(line.words) { :total } else if is_foreign_price(line) { :text } else { :amount }
 }
 
 pub fn is_furniture(line: Line) -> Bool {

@@ -31,17 +31,6 @@ const column_words = split("""
   payments receipts deposit deposits withdrawal withdrawals withdrawn value and
   """)
 
-const total_words = split("""
-  total totals subtotal turnover deposits withdrawals payments receipts credits debits purchases
-  money limit minimum available rate
-  """)
-
-// These only make a total along with one of `total_words`. Alone, INTEREST is a transaction.
-const other_total_words = split("""
-  in out paid and other of for this the page period year to date fees charges interest charged
-  payment due amount balance credit overdraft arranged additions subtractions transaction
-  """)
-
 const daily_words = split("""
   daily ending ledger closing running account balance balances summary information detail details
   your activity history record end of day by date continued cont cont'd
@@ -58,18 +47,6 @@ pub fn label_of(words: [Text]) -> Label? {
 pub fn is_column_heading(words: [Text]) -> Bool {
   names = plain(words)
   names.size >= 3 and names.has("date") and names.all(word => column_words.has(word))
-}
-
-pub fn is_total(words: [Text]) -> Bool {
-  names = plain(words)
-  names.join(" ").contains("opening balance")
-    or (names.any(word => total_words.has(word)) and could_be_total(words))
-}
-
-// "Interest charged" is a total in a heading, but a transaction further down.
-pub fn could_be_total(words: [Text]) -> Bool {
-  not words.is_empty()
-    and plain(words).all(word => total_words.has(word) or other_total_words.has(word))
 }
 
 // Page numbers, "continued overleaf" and the small print, which is wordier than any description.

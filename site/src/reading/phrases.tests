@@ -7,10 +7,5 @@ expect label_of(split("NEW BALANCE ATHLETICS")) is none
 expect is_column_heading(split("Date Description Money out (£) Money in(£) Balance"))
 expect not is_column_heading(split("PAYMENT IN CREDIT"))
 
-expect is_total(split("Total money in"))
-expect is_total(split("Arranged overdraft limit"))
-expect not is_total(split("TOTAL PETROL STATION"))
-expect not is_total(split("INTEREST PAID"))
-
 expect is_page_furniture(split("Page 2 of 3"))
 expect not is_page_furniture(split("PAGE ONE BOOKS"))

@@ -3,6 +3,7 @@ import ../ledger/row { Cents, Direction, Place, Row }
 import ./account { Notation }
 import ./phrases { split, terms }
 import ./printed_date { read_full_year }
+import ./total_wording { section_total_words }
 
 // What a heading can name.
 pub type Named = money_in | money_out | checks | payments
@@ -22,8 +23,6 @@ const heading_words = split("""
   from interest item items maintenance misc miscellaneous monthly new of on online other overdraft
   paid payment period pos posted service the this to transfer transfers wire withdrawal your
   """)
-
-const total_words = split("total totals subtotal money in out received refunds returned returns")
 
 table named_by(word: Str) -> Named? {
   "deposits" or "additions" or "credits"      => :money_in
@@ -58,12 +57,12 @@ pub fn is_heading(words: [Text]) -> Bool {
 // has a year is for that whole year.
 pub fn is_bank_wording(wording: [Text]) -> Bool {
   wording.any(word => not is_count(word))
-    and wording.all(word => is_heading_word(word) or total_words.has(word) or is_count(word))
+    and wording.all(
+      word => is_heading_word(word) or section_total_words.has(word) or is_count(word)
+    )
 }
 
 pub fn is_continued(word: Str) -> Bool { word is "continued" | "cont" | "cont'd" }
-
-pub fn is_total_word(word: Str) -> Bool { word is "total" | "totals" }
 
 // It's none if the heading names both directions.
 pub fn Section.direction(self, notation: Notation) -> Direction? {

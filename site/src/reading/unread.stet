@@ -5,10 +5,11 @@ import ./figure { read_marker }
 import ./gather { Role }
 import ./layout { LineKind, is_furniture }
 import ./line { Line }
-import ./phrases { could_be_total, currency_codes, is_column_heading, is_total, plain, split }
+import ./phrases { currency_codes, is_column_heading, plain, split }
 import ./printed_date { read_month }
 import ./reading { Reading }
 import ./stranded { Sums, has_dated_sum, read_whole, sums_in, without_footnote }
+import ./total_wording { could_be_total, is_total, says_it_is_a_total }
 
 pub type Fault =
   | no_amount
@@ -35,7 +36,6 @@ type Above {
 // A row that's spread over several lines has its amount within this many of its date.
 const max_lines = 4
 
-const summing_words = split("total totals subtotal turnover limit minimum available rate balance")
 const pricing_words = split("incl included includes including rate vat")
 const joining_words = split("amount at exchange foreign in")
 const numbering_words = split("account box no number page sheet statement")
@@ -152,7 +152,7 @@ fn as_total(
   reading: Reading,
 ) -> Suspicion? {
   if not above.is_among_rows { return none }
-  says_so = plain(sums.before).any(word => summing_words.has(word))
+  says_so = says_it_is_a_total(sums.before)
   if sums.figures is [amount, balance] {
     if above.balance.map(it => (it - balance.cents).abs()) == amount.cents and amount.cents > 0 {
       return :plainly
