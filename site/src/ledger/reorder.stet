@@ -2,16 +2,9 @@
 import ./row { Balance, Row, Transaction, printings }
 import ./weave { times }
 
-// `wanted` has the same rows as come from `start` on.
+// `wanted` has the same rows as come from `start` on. The balances among them were for the old
+// order, so only those at the two ends are kept.
 pub fn put_in_order(edit rows: List<Row>, start: Size, wanted: [Row]) {
-  rearrange(edit rows, start, wanted, (rest, next) => {
-    rest.find_where(row => row.place() == next.place()) else panic("they're the same rows")
-  })
-}
-
-// The balances within the day were for the old order, so only those at its two ends are kept.
-// `find` says which of the rows that are left stands for one that's wanted.
-pub fn rearrange(edit rows: List<Row>, start: Size, wanted: [Row], find: fn([Row], Row) -> Size) {
   claim every it: Transaction { times(rows, it) == times(old rows, it) }
   claim every it: Balance {
     if printings(rows, it) > 0 { printings(old rows, it) > 0 }
@@ -34,7 +27,9 @@ pub fn rearrange(edit rows: List<Row>, start: Size, wanted: [Row], find: fn([Row
   }
 
   for at in start..end {
-    rows.swap(at, at + find(rows[at..end], wanted[at - start]))
+    next = wanted[at - start].place()
+    found = rows[at..end].find_where(row => row.place() == next) else panic("they're the same rows")
+    rows.swap(at, at + found)
     rows[at].before = if at == start { before } else { [] }
     rows[at].after = if at == end - 1 { after } else { [] }
   }

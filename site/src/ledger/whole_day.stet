@@ -5,7 +5,7 @@ import time { Date }
 import ./likeness { closest }
 import ./partners { Listed, in_order_of, partners_in, with_moves }
 import ./payees { Mismatches }
-import ./reorder { put_in_order, rearrange }
+import ./reorder { put_in_order }
 import ./row { Balance, Row, Transaction, printings }
 import ./tail { Tail }
 import ./weave { times }
@@ -28,16 +28,9 @@ pub fn match_whole_days(tail: Tail, edit right: List<Row>) {
     wanted = days.get(day.day_number()) else []
     if is_shuffled(right[start..start + size], wanted, mismatches)
         and share_an_end(left, right, day) {
-      if order_by_signs(left, right, start, size) is some(own) {
-        put_in_order(edit right, start, own)
-      } else {
-        rearrange(
-          edit right,
-          start,
-          wanted,
-          (rest, _) => closest(rest, wanted.last_items(rest.size), mismatches),
-        )
-      }
+      order = order_by_signs(left, right, start, size)
+        else order_by_wording(right[start..start + size].list(), wanted, mismatches)
+      put_in_order(edit right, start, order)
     }
 
     start += size
@@ -54,6 +47,14 @@ fn order_by_signs(left: [Row], right: [Row], start: Size, size: Size) -> List<Ro
   moves = Set.of((whole + part).filter_map(it => it.move))
   if not moves.keys().any(move => move > 0 and moves.has(-move)) { return none }
   in_order_of(try partners_in(whole, part), part)
+}
+
+fn order_by_wording(take rows: List<Row>, wanted: [Row], mismatches: Mismatches) -> List<Row> {
+  for at in 0..rows.size {
+    rows.swap(at, at + closest(rows[at..], wanted[at..], mismatches))
+  }
+
+  rows
 }
 
 // Only the stretches that those rows are in need to be worked out.
