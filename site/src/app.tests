@@ -33,6 +33,39 @@ test "a pasted statement becomes a table" {
   expect tab.is_visible("3 of 3 transactions verified")
 }
 
+// README.md shows all of this.
+test "the README's statement gives its table and its file for bookkeeping" {
+  statement = """
+    Statement period 1 March 2026 to 31 March 2026
+    Opening balance 100.00
+    2 Mar CORNER CAFE 3.40
+    CORNER CAFE 3.40 93.20
+    14 Mar TRANSFER
+    R OKAFOR 42.50 135.70
+    Closing balance 135.70
+    """
+  tab = open_tab("/")
+  tab.type("Statement text", statement)
+  tab.click("Add statement")
+  expect tab.is_visible("Everything adds up to the cent, from the first balance to the last.")
+  expect tab.texts(css("tbody time")) == ["2 Mar 2026", "2 Mar 2026", "14 Mar 2026"]
+  expect tab.texts(css("tbody .description")) == ["CORNER CAFE", "CORNER CAFE", "TRANSFER R OKAFOR"]
+  expect tab.texts(css("tbody .money-in")) == ["", "", "42.50"]
+  expect tab.texts(css("tbody .money-out")) == ["3.40", "3.40", ""]
+  expect tab.texts(css("tbody .balance")) == ["96.60", "93.20", "135.70"]
+  expect tab.texts(css("tbody .verdict")) == ["Verified", "Verified", "Verified"]
+  expect tab.texts(css("tbody .line-link")) == ["A3", "A4", "A6"]
+
+  tab.click("Download for bookkeeping")
+  file = """
+    Date,Amount,Description,ID
+    2026-03-02,-3.40,CORNER CAFE,out-2026-03-02-340-1
+    2026-03-02,-3.40,CORNER CAFE,out-2026-03-02-340-2
+    2026-03-14,42.50,TRANSFER R OKAFOR,in-2026-03-14-4250-1
+    """
+  expect tab.downloads()[0].body.utf8_lossy().lines() == file.lines()
+}
+
 test "each stage says how much it did" {
   tab = open_tab("/")
   tab.click("Try an example")
