@@ -110,7 +110,10 @@ view MeaningFields(meanings: Meanings, statement: Statement) {
       label="The 1 in 1 200,00 is"
       said={statement.space?.name else ""}
       note={space_note(space.read_as)}
-      on.choose={state.change_statement(statement.id, it => it.space = SpaceMeaning.from_name(value))}
+      on.choose={state.change_statement(
+        statement.id,
+        it => it.space = SpaceMeaning.from_name(value),
+      )}
     >
       <option value="thousands">"A thousand"</option>
       <option value="description">"Part of the description"</option>
@@ -132,7 +135,10 @@ view MeaningFields(meanings: Meanings, statement: Statement) {
       label="A minus means"
       said={statement.minus?.name else ""}
       note="It’s read as a payment unless you say otherwise."
-      on.choose={state.change_statement(statement.id, it => it.minus = MinusMeaning.from_name(value))}
+      on.choose={state.change_statement(
+        statement.id,
+        it => it.minus = MinusMeaning.from_name(value),
+      )}
     >
       <option value="payment">"A payment"</option>
       <option value="spending">"Spending"</option>
@@ -192,12 +198,12 @@ fn year_origin(source: YearSource) -> Text {
 }
 
 table space_note(meaning: SpaceMeaning) -> Str {
-  :thousands => "It’s read as a thousand."
+  :thousands   => "It’s read as a thousand."
   :description => "It’s read as part of the description."
 }
 
 table dash_note(meaning: DashMeaning) -> Str {
-  :minus => "It’s read as a minus."
+  :minus        => "It’s read as a minus."
   :empty_column => "It’s read as an empty column."
 }
 
